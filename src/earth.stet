@@ -1,0 +1,29 @@
+// Places on the Earth, which is taken to be a sphere.
+
+pub const radius_km = 6371.0
+
+pub type Latitude = F64 where -90.0 <= it <= 90.0, "must be from -90 to 90"
+pub type Longitude = F64 where -180.0 <= it <= 180.0, "must be from -180 to 180"
+
+// A point on the sphere of radius 1. In this form the poles and the date line aren't special.
+pub data Place { x: F64, y: F64, z: F64 }
+
+pub fn place(latitude: Latitude, longitude: Longitude) -> Place {
+  north = latitude.to_radians()
+  east = longitude.to_radians()
+  Place { x: north.cos() * east.cos(), y: north.cos() * east.sin(), z: north.sin() }
+}
+
+// Returns the great-circle distance.
+pub fn Place.km_to(self, other: Place) -> F64 {
+  (dx, dy, dz) = (@x - other.x, @y - other.y, @z - other.z)
+  half_chord = (dx * dx + dy * dy + dz * dz).sqrt() / 2.0
+  2.0 * radius_km * min(half_chord, 1.0).asin()  // Opposite points can round to just over 1.
+}
+
+test "distances match known ones" {
+  expect place(51.5074, -0.1278).km_to(place(48.8566, 2.3522)).is_near(343.6, 0.1)
+  expect place(0.0, 179.5).km_to(place(0.0, -179.5)).is_near(111.19, 0.01)
+  expect place(90.0, 10.0).km_to(place(-90.0, 70.0)).is_near(20_015.09, 0.01)
+  expect place(12.0, 34.0).km_to(place(12.0, 34.0)) == 0.0
+}

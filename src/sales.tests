@@ -1,0 +1,24 @@
+import ./samples { account, held, locked, person }
+
+fn owners_allowed(team: [Person], wanted: Account) -> List<Int> {
+  List.filled_by(team.size, index => index).filter(index => may_own(team, index, wanted))
+}
+
+test "an owner needs capacity and the language, and has to hold any lock" {
+  team = [person(0.0, 10, ["en"]), person(0.0, 10, ["en", "fr"]), person(0.0, 0, ["fr", "de"])]
+  expect owners_allowed(team, account(0.0, 1)) == [0, 1]
+  expect owners_allowed(team, account(0.0, 1, "fr")) == [1]
+  expect owners_allowed(team, held(account(0.0, 1, "en"), 0)) == [0, 1]
+  expect owners_allowed(team, locked(account(0.0, 1, "en"), 0)) == [0]
+}
+
+test "each obstacle is named" {
+  team = [person(0.0, 10, ["en"]), person(0.0, 10, ["fr"]), person(0.0, 0, ["de"])]
+  orphan = Account { ..account(0.0, 1), incumbent: :departed("zed") }
+  expect obstacle(team, account(0.0, 99, "fr")) is none
+  expect obstacle(team, orphan) is none
+  expect obstacle(team, account(0.0, 1, "de")) == :no_speaker
+  expect obstacle(team[2..], account(0.0, 1)) == :no_capacity
+  expect obstacle(team, locked(account(0.0, 1, "fr"), 0)) == :owner_ineligible
+  expect obstacle(team, Account { ..orphan, is_locked: true }) == :owner_gone
+}
