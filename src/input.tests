@@ -1,0 +1,69 @@
+const team_header = "id,latitude,longitude,capacity,languages\n"
+const account_header = "id,latitude,longitude,hours,language,owner,locked\n"
+
+fn accounts_from(rows: Str) -> List<Account> {
+  read_accounts(account_header + rows, read_team(team_header + "ann,0,0,1,\nbo,0,0,1,"))
+}
+
+fn complaint(rows: Str) -> Text {
+  _ = accounts_from(rows) catch e { return e.message }
+  "accepted"
+}
+
+test "a team is read as a spreadsheet saves it" {
+  text = "\u{feff}Capacity, ID ,Note,Latitude,Longitude,Languages\r\n"
+    + "1200.5, ann ,x,51.5,-0.1,\"EN, fr; De;\"\r\n,,,,,\r\n"
+  base = earth.place(51.5, -0.1)
+  expect read_team(text)
+    == [Person { id: "ann", base, capacity: 120_050, languages: ["en", "fr", "de"] }]
+}
+
+test "an account has its work, language, owner and lock" {
+  accounts = accounts_from("a,1,2,0.25, FR ,bo,yes\nb,1,2,7,,zed,no\nc,1,2,0,,,")
+  place = earth.place(1.0, 2.0)
+  expect accounts == [
+    Account { id: "a", place, work: 25, language: "fr", incumbent: :person(1), is_locked: true },
+    Account { id: "b", place, work: 700, incumbent: :departed("zed") },
+    Account { id: "c", place, work: 0 },
+  ]
+}
+
+test "a missing column is refused, even with no rows" {
+  expect read_accounts("id,latitude,longitude,hours,language,owner,lock\n", []) fails InvalidInput {
+    message: "there's no locked column",
+  }
+
+  expect read_team("") fails InvalidInput { message: "there's no id column" }
+}
+
+test "rows that contradict themselves or each other are refused" {
+  expect complaint("a,0,0,1,,,\na,0,0,1,,,") == "line 3: a is listed twice"
+  expect complaint("a,0,0,1,,,yes") == "line 2: a is locked, but has no owner"
+  expect complaint("a,0,0,1,en;fr,,") == "line 2: a has more than one language"
+  expect read_team(team_header + "ann,0,0,1,\nann,0,0,1,") fails InvalidInput {
+    message: "line 3: ann is listed twice",
+  }
+}
+
+test "a bad cell is refused by its line and column" {
+  (row, column) = each(
+    (" ,0,0,1,,,", "id"),
+    ("a,90.1,0,1,,,", "latitude"),
+    ("a,NaN,0,1,,,", "latitude"),
+    ("a,0,-181,1,,,", "longitude"),
+    ("a,0,0,-1,,,", "hours"),
+    ("a,0,0,,,,", "hours"),
+    ("a,0,0,0.001,,,", "hours"),
+    ("a,0,0,1000000000.01,,,", "hours"),
+    ("a,0,0,1,,ann,maybe", "locked"),
+  )
+  message = complaint(row)
+  expect message.contains("line 2") and message.contains(column)
+}
+
+test "damaged input is read or refused, and never panics" (position: u16, new_byte: u8?) {
+  var rows = copy "a,1.5,-2,0.25,fr,bo,yes\n\"b\",1,2,7,,zed,no\n".bytes
+  index = Int(position) % rows.size
+  if new_byte is some(byte) { rows[index] = byte } else { rows.truncate(index) }
+  _ = complaint(rows.utf8_lossy())
+}
