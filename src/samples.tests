@@ -1,4 +1,5 @@
 // Small teams and accounts for tests.
+import random
 import ./earth { Place }
 import ./sales { Account, Person }
 
@@ -19,4 +20,40 @@ pub fn held(take unowned: Account, holder: Size) -> Account {
 
 pub fn locked(take unowned: Account, holder: Size) -> Account {
   Account { ..unowned, incumbent: :person(holder), is_locked: true }
+}
+
+// Draws a team and its accounts, with all that makes them awkward: shared offices, people with no
+// capacity, accounts with no hours, locks that can't be kept and a language that nobody speaks.
+pub fn draw(seed: Int, team_size: Size, account_count: Size) -> (List<Person>, List<Account>) {
+  var rng = random.new(seed), team = List<Person>(), accounts = List<Account>()
+  usual_hours = 1 + 12 * account_count / max(team_size, 1)
+  for index in 0..team_size {
+    base = if index > 0 and rng.chance(0.2) { team[0].base } else { draw_place(edit rng) }
+    capacity = if rng.chance(0.1) { 0 } else { rng.between(usual_hours * 50, usual_hours * 150) }
+    var languages = List<Text>()
+    for language in ["en", "fr"] {
+      if rng.chance(0.6) { languages.push(language) }
+    }
+
+    team.push(Person { id: "p{index}", base, capacity, languages })
+  }
+
+  needs: List<Text?> = [none, none, none, "en", "en", "en", "fr", "eu"]
+  for index in 0..account_count {
+    holder = rng.below(team_size + 1)
+    accounts.push(Account {
+      id: "a{index}",
+      place: draw_place(edit rng),
+      work: if rng.chance(0.05) { 0 } else { rng.below(2000) },
+      language: needs[rng.below(needs.size)],
+      incumbent: if holder < team_size { :person(holder) } else { :departed("gone") },
+      is_locked: rng.chance(0.15),
+    })
+  }
+
+  (team, accounts)
+}
+
+fn draw_place(edit rng: random.Rng) -> Place {
+  earth.place(46.0 + 4.0 * rng.float(), 6.0 * rng.float())
 }

@@ -1,0 +1,126 @@
+// Works out each person's fair share of the work: the loads that are as even, in proportion to
+// capacity, as languages and locks allow. Sinkhorn scaling only converges on loads that can be
+// reached, so it aims at these and not at the team's average.
+import ./sales { Account, Person, work_per_hour }
+
+// Unlocked accounts that need the same language, or none, and so can go to the same people.
+pub data Pool { accounts: List<Size>, takers: List<Size> }
+
+pub data Shares {
+  pools: List<Pool>,
+  locked_hours: List<F64>,  // for each person
+  fair_hours: List<F64>,    // for each person, including the locked ones
+}
+
+// The least and the most hours that a plan aims to give someone.
+pub data Band { least: F64, most: F64 }
+
+pub fn to_hours(work: Int) -> F64 { F64(work) / F64(work_per_hour) }
+
+// Leaves out the accounts that nobody can serve.
+fn find_pools(team: [Person], accounts: [Account]) -> List<Pool> {
+  var by_language = Map<Text?, List<Size>>()
+  for index, account in accounts {
+    if not account.is_locked { by_language.get_or_insert(account.language, []).push(index) }
+  }
+
+  var pools = List<Pool>()
+  for language, members in by_language {
+    var takers = List<Size>()
+    for index, person in team {
+      if person.can_serve(language) { takers.push(index) }
+    }
+
+    if not takers.is_empty() { pools.push(Pool { accounts: members, takers }) }
+  }
+
+  pools
+}
+
+fn find_locked_hours(team: [Person], accounts: [Account]) -> List<F64> {
+  var locked = List.filled(team.size, 0)
+  for account in accounts {
+    :person(holder) = account.incumbent else continue
+    if account.is_locked and sales.may_own(team, holder, account) { locked[holder] += account.work }
+  }
+
+  locked.map(work => to_hours(work))
+}
+
+// Pours hours over the takers like water, so that the least busy fill first and rise together.
+// Returns what each taker gets.
+fn pour(hours: F64, takers: [Size], loads: [F64], capacities: [F64]) -> List<F64> {
+  var volume = hours, width = 0.0, level = F64.infinity()
+  for person in takers.sorted_by(taker => loads[taker] / capacities[taker]) {
+    if loads[person] / capacities[person] >= level { break }
+    volume += loads[person]
+    width += capacities[person]
+    level = volume / width
+  }
+
+  takers.map(person => max(level * capacities[person] - loads[person], 0.0))
+}
+
+// The margin keeps a team that's exactly full from being overbooked by a rounding error.
+fn is_overbooked(fair_hours: F64, capacity: F64) -> Bool { fair_hours > capacity * 1.000001 }
+
+// Pouring ends when a round moves no more than this part of any pool.
+const settled_part = 1e-10
+
+// Long chains of shared languages even out slowly. The loads can be reached after any round, so
+// stopping here only leaves them a little less even.
+const max_rounds = 5000
+
+pub fn Shares.new(team: [Person], accounts: [Account]) -> Shares {
+  var pools = find_pools(team, accounts)
+  capacities = team.map(person => to_hours(person.capacity))
+  locked_hours = find_locked_hours(team, accounts)
+  pool_hours = pools.map(pool => to_hours(pool.accounts.sum(index => Int(accounts[index].work))))
+
+  // Each pool in turn is taken back and poured again, which can only make the loads more even.
+  var loads = copy locked_hours
+  var poured = pools.map(pool => List.filled(pool.takers.size, 0.0))
+  for _ in 0..max_rounds {
+    var has_moved = false
+    for index, pool in pools {
+      for at, person in pool.takers {
+        loads[person] = max(loads[person] - poured[index][at], locked_hours[person])
+      }
+
+      portions = pour(pool_hours[index], pool.takers, loads, capacities)
+      for at, person in pool.takers {
+        loads[person] += portions[at]
+        change = (portions[at] - poured[index][at]).abs()
+        if change > settled_part * (pool_hours[index] + loads[person]) { has_moved = true }
+      }
+
+      poured[index] = portions
+    }
+
+    if not has_moved { break }
+  }
+
+  // Someone who's overbooked anyway takes no work that a colleague has room for.
+  for index, edit pool in pools {
+    is_full = pool.takers.map(person => is_overbooked(loads[person], capacities[person]))
+    if is_full.all(full => full) { continue }
+
+    var takers = List<Size>()
+    for at, person in pool.takers {
+      if not is_full[at] or poured[index][at] > 0.0 { takers.push(person) }
+    }
+
+    pool.takers = takers
+  }
+
+  Shares { pools, locked_hours, fair_hours: loads }
+}
+
+// Returns the loads within `tolerance` of a fair share, such as 0.1 for a tenth either way. The
+// band stops at the capacity, so that nobody is given overtime while a colleague could do the work.
+pub fn band(fair_hours: F64, capacity: F64, tolerance: F64) -> Band {
+  least = fair_hours * (1.0 - tolerance)
+  most = fair_hours * (1.0 + tolerance)
+  if is_overbooked(fair_hours, capacity) { return Band { least: max(least, capacity), most } }
+  Band { least, most: min(most, max(capacity, fair_hours)) }
+}
