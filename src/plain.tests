@@ -1,0 +1,50 @@
+// The plain version of the fractional table: dense, in double precision, and a cell at a time.
+import ./fairness
+import ./sales { Account, Person }
+
+// Returns the cost of an hour for each account and person. It's infinite where the table has no
+// cell: for a locked account, or for a person who isn't one of the account's takers.
+pub fn costs(
+  team: [Person],
+  accounts: [Account],
+  pools: [fairness.Pool],
+  move_km: F64,
+) -> List<List<F64>> {
+  var rows = List.filled(accounts.size, List.filled(team.size, F64.infinity()))
+  for pool in pools {
+    for index in pool.accounts {
+      for person in pool.takers {
+        charge = if accounts[index].incumbent == :person(person) { 0.0 } else { move_km }
+        rows[index][person] = accounts[index].place.km_to(team[person].base) + charge
+      }
+    }
+  }
+
+  rows
+}
+
+// Scales a row so that its shares add up to 1, unless it has no cells.
+pub fn row_shares(row: [F64], prices: [F64], blur_km: F64) -> List<F64> {
+  priced = List.filled_by(row.size, person => row[person] + prices[person])
+  some(lowest) = priced.filter(cost => cost.is_finite()).min() else return row.map(_ => 0.0)
+  weights = priced.map(cost => ((lowest - cost) / blur_km).exp())
+  total = weights.sum()
+  weights.map(weight => weight / total)
+}
+
+pub fn column_hours(accounts: [Account], shares: [List<F64>], person: Int) -> F64 {
+  List.filled_by(accounts.size, at => shares[at][person] * F64(accounts[at].work) / 100.0).sum()
+}
+
+pub fn largest_difference(a: [List<F64>], b: [List<F64>]) -> F64 {
+  var largest = 0.0
+  for index, row in a {
+    for person, share in row {
+      difference = (share - b[index][person]).abs()
+      if difference.is_nan() { return F64.infinity() }
+      largest = max(largest, difference)
+    }
+  }
+
+  largest
+}

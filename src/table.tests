@@ -1,0 +1,56 @@
+import random
+import ./fairness { Shares }
+import ./plain
+import ./samples
+
+// Teams of up to 40 fill several vectors of bases, and end partway through one.
+type TeamSize = Int where 0 <= it <= 40
+type AccountCount = Int where 0 <= it <= 150
+
+test "building and sweeping match the plain version" (
+  seed: u16,
+  team_size: TeamSize,
+  account_count: AccountCount,
+) {
+  var rng = random.new(seed)
+  move_km = [0.0, 30.0, 1000.0][rng.below(3)]
+  blur_km = [1.0, 5.0, 100.0][rng.below(3)]
+  (team, accounts) = samples.draw(seed, team_size, account_count)
+  pools = Shares(team, accounts).pools
+  arranged = Layout(team, accounts, pools)
+  prices = team.map(_ => 200.0 * (rng.float() - 0.5))
+  scales = team.map(_ => F32(0.2 + 5.0 * rng.float()))
+
+  var fast = Table()
+  fast.build(arranged, team.map(_ => 0.0), 0.0, 50.0)  // Building again leaves nothing of this.
+  fast.build(arranged, prices, move_km, blur_km)
+  var shares = List.filled(accounts.size, List.filled(team.size, 0.0))
+  fast.each_row(arranged, scales, (account, parts) => {
+    for part in parts { shares[account][part.person] += F64(part.share) }
+  })
+
+  scaled_prices = List.filled_by(team.size, at => prices[at] - blur_km * F64(scales[at]).ln())
+  expected = plain.costs(team, accounts, pools, move_km)
+    .map(row => plain.row_shares(row, scaled_prices, blur_km))
+  expect plain.largest_difference(shares, expected) < 0.001
+  for person, hours in fast.sweep(arranged, scales) {
+    expect (hours - plain.column_hours(accounts, expected, person)).abs() < 0.001 * (hours + 20.0)
+  }
+}
+
+// With many accounts the blocks are small, so most people are ruled out from a block's center.
+test "leaving out tiles loses no weight, and a long sweep loses no hours" {
+  (team, accounts) = samples.draw(7, 20, 24_000)
+  pools = Shares(team, accounts).pools
+  arranged = Layout(team, accounts, pools)
+  prices = List.filled_by(team.size, person => F64(person * 5))
+  scales = team.map(_ => F32(1))
+  var fast = Table()
+  fast.build(arranged, prices, 20.0, 2.0)
+  expect fast.tile_counts.size > blocks_per_sum
+
+  expected = plain.costs(team, accounts, pools, 20.0).map(row => plain.row_shares(row, prices, 2.0))
+  for person, hours in fast.sweep(arranged, scales) {
+    expect (hours - plain.column_hours(accounts, expected, person)).abs() < 1e-4 * (hours + 20.0)
+  }
+}
