@@ -124,3 +124,18 @@ pub fn band(fair_hours: F64, capacity: F64, tolerance: F64) -> Band {
   if is_overbooked(fair_hours, capacity) { return Band { least: max(least, capacity), most } }
   Band { least, most: min(most, max(capacity, fair_hours)) }
 }
+
+// The least that a band leaves room for, so that no price has to be infinite.
+const spare_hours = 0.005
+
+// Returns each person's band, less their locked hours.
+pub fn Shares.unlocked_bands(self, bands: [Band]) -> List<Band> {
+  List.filled_by(bands.size, at => Band {
+    least: max(bands[at].least - @locked_hours[at] - spare_hours, 0.0),
+    most: max(bands[at].most - @locked_hours[at], 0.0) + spare_hours,
+  })
+}
+
+pub fn Shares.bands(self, team: [Person], tolerance: F64) -> List<Band> {
+  List.filled_by(team.size, at => band(@fair_hours[at], to_hours(team[at].capacity), tolerance))
+}

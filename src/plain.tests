@@ -48,3 +48,41 @@ pub fn largest_difference(a: [List<F64>], b: [List<F64>]) -> F64 {
 
   largest
 }
+
+// Sinkhorn scaling as the textbook has it: one table, whose rows and columns are scaled in turn.
+// Returns each account's shares.
+pub fn scale(
+  accounts: [Account],
+  rows: [List<F64>],
+  bands: [fairness.Band],
+  blur_km: F64,
+) -> List<List<F64>> {
+  weights = rows.map(row => row_shares(row, bands.map(_ => 0.0), blur_km))
+  var shares = copy weights, scales = bands.map(_ => 1.0)
+  for _ in 0..1_000_000 {
+    var loads = bands.map(_ => 0.0)
+    for index, row in weights {
+      var total = 0.0
+      for person, weight in row { total += weight * scales[person] }
+      if total == 0.0 { continue }
+
+      for person, weight in row {
+        shares[index][person] = weight * scales[person] / total
+        loads[person] += shares[index][person] * F64(accounts[index].work) / 100.0
+      }
+    }
+
+    var largest_correction = 0.0
+    for person, band in bands {
+      if loads[person] == 0.0 { continue }
+      unscaled = loads[person] / scales[person]
+      wanted = unscaled.clamp(band.least, band.most)
+      largest_correction = max(largest_correction, (wanted - loads[person]).abs())
+      scales[person] = wanted / unscaled
+    }
+
+    if largest_correction < 1e-4 { return shares }
+  }
+
+  panic("plain scaling didn't converge")
+}
