@@ -23,8 +23,7 @@ fn solved_shares(arranged: Layout, problem: Problem) -> List<List<F64>> {
   shares
 }
 
-test "the fractional table matches the plain version" (seed: u16) {
-  set_time_limit(120s)
+fn compare_with_plain(seed: Int) {
   var rng = random.new(seed)
   (team, accounts) = samples.draw(seed, rng.between(1, 7), rng.between(1, 40))
   shares = Shares(team, accounts)
@@ -43,6 +42,16 @@ test "the fractional table matches the plain version" (seed: u16) {
   // Run further, it reaches the same table to within a minute of work in every cell.
   precise = in_hours(accounts, solved_shares(arranged, Problem { ..problem, accuracy: 1e-6 }))
   expect plain.largest_difference(precise, expected) < 1.0 / 60.0
+}
+
+test "the fractional table matches the plain version" (seed: u16) {
+  set_time_limit(120s)
+  compare_with_plain(seed)
+}
+
+test "it matches where the bands' edges add up to almost exactly the work" {
+  set_time_limit(120s)
+  compare_with_plain(each(5132, 6955))
 }
 
 test "work crosses a gap of a hundred thousand blurs if the bands need it to" {
