@@ -40,8 +40,7 @@ fn find_pools(team: [Person], accounts: [Account]) -> List<Pool> {
 fn find_locked_hours(team: [Person], accounts: [Account]) -> List<F64> {
   var locked = List.filled(team.size, 0)
   for account in accounts {
-    :person(holder) = account.incumbent else continue
-    if account.is_locked and sales.may_own(team, holder, account) { locked[holder] += account.work }
+    if sales.locked_owner(team, account) is some(holder) { locked[holder] += account.work }
   }
 
   locked.map(work => to_hours(work))

@@ -43,6 +43,12 @@ pub fn may_own(team: [Person], person: Int, account: Account) -> Bool {
     and (not account.is_locked or account.is_held_by(person))
 }
 
+// Returns the holder of a lock that can be kept.
+pub fn locked_owner(team: [Person], account: Account) -> Size? {
+  :person(holder) = account.incumbent else return none
+  if account.is_locked and may_own(team, holder, account) { holder } else { none }
+}
+
 // Why nobody may own an account.
 pub type Obstacle = no_capacity | no_speaker | owner_gone | owner_ineligible
 
