@@ -18,7 +18,7 @@ pub data Goal {
   move_km: MoveCost,  // An account stays with its owner unless moving it is worth this distance.
 }
 
-pub data Attempt { goal: Goal, plan: Plan, is_settled: Bool }
+pub data Attempt { plan: Plan, is_settled: Bool }
 
 // What all the plans for one input have in common.
 pub type Planner {
@@ -129,5 +129,5 @@ pub fn Planner.attempt(self, goal: Goal) -> Attempt {
   })
 
   owners = repair.repaired(@team, @accounts, bands, chosen, @shortlist(problem, solution))
-  Attempt { goal, plan: Plan(@team, @accounts, owners), is_settled }
+  Attempt { plan: Plan(@team, @accounts, owners), is_settled }
 }

@@ -1,0 +1,23 @@
+import ./samples { account, held, person }
+
+test "a plan is measured by its owners" {
+  team = [person(0.0, 20), person(100.0, 50)]
+  accounts = [
+    held(account(10.0, 20), 0),
+    held(account(40.0, 10), 1),
+    Account { ..account(70.0, 10), incumbent: :departed("zed") },
+    held(account(50.0, 99, "eu"), 1),
+  ]
+  score = Score(team, accounts, [24.0, 16.0], Plan(team, accounts, [0, 0, 1, none]))
+  expect score.travel_km.is_near((20.0 * 10.0 + 10.0 * 40.0 + 10.0 * 30.0) / 40.0, 1e-6)
+  expect score.uneven_hours == 6.0 and score.widest_gap == 6.0 / 16.0
+  expect score.moved == 1 and score.overload_hours == 10
+  expect score.territories.map(one => (one.accounts, one.gained, one.lost))
+    == [(2, 1, 0), (1, 0, 1)]
+}
+
+test "a plan with no work scores 0" {
+  team = [person(0.0, 20)]
+  score = Score(team, [], [0.0], Plan(team, [], []))
+  expect score.travel_km == 0.0 and score.uneven_hours == 0.0 and score.widest_gap == 0.0
+}

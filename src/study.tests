@@ -1,0 +1,25 @@
+import ./samples { account, held, person }
+
+fn goal_pairs(goals: [Goal]) -> List<(F64, F64)> { goals.map(goal => (goal.move_km, goal.within)) }
+
+test "the default move costs follow the map, and are left out if nothing can move" {
+  team = [person(0.0, 10)]
+  expect default_move_costs(Planner(team, [held(account(34.0, 1), 0)])) == [0.0, 30.0, 150.0]
+  expect default_move_costs(Planner(team, [held(account(0.0, 1), 0)])) == [0.0, 1.0, 5.0]
+  expect default_move_costs(Planner(team, [account(34.0, 1)])) == [0.0]
+}
+
+test "chosen goals are put in order, once each" {
+  goals = choose_goals(Planner([], []), [5.0, 30.0, 5.0], [9.0, 0.0])
+  expect goal_pairs(goals) == [(0.0, 30.0), (0.0, 5.0), (9.0, 30.0), (9.0, 5.0)]
+}
+
+test "fairness costs travel, and a dearer move means fewer moves" {
+  (team, accounts) = samples.draw(5, 8, 1500)
+  planner = Planner(team, accounts)
+  scores = run(planner, choose_goals(planner, [100.0, 2.0], [0.0, 200.0])).map(entry => entry.score)
+  [loose, fair, loyal_loose, loyal_fair] = scores else panic("there are four goals")
+  expect fair.uneven_hours < loose.uneven_hours and fair.travel_km > loose.travel_km
+  expect loyal_loose.moved < loose.moved and loyal_loose.travel_km > loose.travel_km
+  expect loyal_fair.moved < fair.moved and loyal_fair.travel_km > fair.travel_km
+}
