@@ -50,7 +50,12 @@ pub fn locked_owner(team: [Person], account: Account) -> Size? {
 }
 
 // Why nobody may own an account.
-pub type Obstacle = no_capacity | no_speaker | owner_gone | owner_ineligible
+pub type Obstacle =
+  | no_capacity
+  | no_speaker
+  | owner_gone
+  | owner_has_no_capacity
+  | owner_lacks_language
 
 // Returns none if somebody may own the account.
 pub fn obstacle(team: [Person], account: Account) -> Obstacle? {
@@ -58,7 +63,9 @@ pub fn obstacle(team: [Person], account: Account) -> Obstacle? {
 
   if account.is_locked {
     :person(holder) = account.incumbent else return :owner_gone
-    return if may_own(team, holder, account) { none } else { :owner_ineligible }
+    owner = team.get(holder) else return :owner_gone
+    if owner.can_serve(account.language) { return none }
+    return if owner.capacity == 0 { :owner_has_no_capacity } else { :owner_lacks_language }
   }
 
   if team.any(person => person.can_serve(account.language)) { return none }

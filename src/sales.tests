@@ -19,6 +19,7 @@ test "each obstacle is named" {
   expect obstacle(team, orphan) is none
   expect obstacle(team, account(0.0, 1, "de")) == :no_speaker
   expect obstacle(team[2..], account(0.0, 1)) == :no_capacity
-  expect obstacle(team, locked(account(0.0, 1, "fr"), 0)) == :owner_ineligible
+  expect obstacle(team, locked(account(0.0, 1, "fr"), 0)) == :owner_lacks_language
+  expect obstacle(team, locked(account(0.0, 1), 2)) == :owner_has_no_capacity
   expect obstacle(team, Account { ..orphan, is_locked: true }) == :owner_gone
 }

@@ -1,0 +1,168 @@
+// The text that the command prints.
+import unicode { Align }
+import ./fairness { to_hours }
+import ./planner { Planner }
+import ./sales { Account, Obstacle }
+import ./study { Entry }
+
+fn hours_text(hours: F64) -> Text { "{hours.to_fixed(1).with_commas()} h" }
+
+fn km_text(km: F64) -> Text { "{km.to_fixed(1).with_commas()} km" }
+
+// Always shows a sign, and never -0.
+fn signed(change: F64, places: Int) -> Text {
+  sign = if change.round_to(places) < 0.0 { "-" } else { "+" }
+  "{sign}{change.abs().to_fixed(places).with_commas()}"
+}
+
+// The first column is a name, and the rest are numbers.
+fn number_table(rows: [List<Text>]) -> Text {
+  unicode.format_table(rows, List.filled_by(rows[0].size, at => if at == 0 {
+    Align.left
+  } else {
+    :right
+  }))
+}
+
+fn summary(planner: Planner) -> Text {
+  work = to_hours(planner.accounts.sum(account => Int(account.work)))
+  capacity = to_hours(planner.team.sum(person => Int(person.capacity)))
+  "{planner.accounts.size.with_noun("account", "accounts")} with {hours_text(work)} of work, for "
+    + "{planner.team.size.with_noun("salesperson", "salespeople")} with {hours_text(capacity)} of capacity\n"
+}
+
+fn plan_table(entries: [Entry]) -> Text {
+  var rows: List<List<Text>> = [
+    ["Plan", "Move cost", "Within", "Widest gap", "Uneven", "Travel", "Moved", "Overload"],
+  ]
+  for entry in entries {
+    rows.push([
+      "{entry.number}",
+      "{entry.goal.move_km} km",
+      "{entry.goal.within}%",
+      "{(entry.score.widest_gap * 100.0).to_fixed(1)}%",
+      hours_text(entry.score.uneven_hours),
+      km_text(entry.score.travel_km),
+      entry.score.moved.with_commas(),
+      "{entry.score.overload_hours.with_commas()} h",
+    ])
+  }
+
+  number_table(rows)
+}
+
+// Less than this would print as no gain at all.
+const least_gain_hours = 0.05
+
+fn step_row(from: Entry, to: Entry) -> List<Text> {
+  gain = from.score.uneven_hours - to.score.uneven_hours
+  added_km = to.score.travel_km - from.score.travel_km
+  added_hour_km = added_km * to_hours(to.plan.loads.sum())
+  [
+    "{from.number} to {to.number}",
+    "{signed(-gain, 1)} h",
+    "{signed(added_km, 1)} km",
+    signed(F64(to.score.moved - from.score.moved), 0),
+    if gain < least_gain_hours { "no fairer" } else { "{signed(added_hour_km / gain, 0)} km" },
+  ]
+}
+
+// Compares each plan with the next fairer one at the same move cost.
+fn step_table(entries: [Entry]) -> Text? {
+  var rows: List<List<Text>> = [["Plans", "Uneven", "Travel", "Moved", "Per hour evened out"]]
+  for at in 1..entries.size {
+    if entries[at - 1].goal.move_km == entries[at].goal.move_km {
+      rows.push(step_row(entries[at - 1], entries[at]))
+    }
+  }
+
+  if rows.size == 1 { return none }
+  "What each step in fairness costs\n{number_table(rows)}"
+}
+
+fn overloads(planner: Planner, entries: [Entry]) -> Text? {
+  var lines = ""
+  for entry in entries {
+    var people = List<Text>()
+    for person, hours in entry.plan.overloads {
+      if hours > 0 {
+        people.push("{planner.team[person].id} {hours.with_commas()} h")
+      }
+    }
+
+    if not people.is_empty() {
+      lines.add(safe_line("Plan {entry.number}: {people.join(", ")}"))
+    }
+  }
+
+  if lines.is_empty() { none } else { "Overloads, rounded up to whole hours\n{lines}" }
+}
+
+// Ids come from a file, and mustn't be able to forge a line or control the terminal.
+fn safe_line(text: Str) -> Text { unicode.format_table([[text]], []) }
+
+pub fn incumbent_id(planner: Planner, account: Account) -> Text {
+  match account.incumbent {
+    :nobody => ""
+    :person(holder) => planner.team[holder].id
+    :departed(id) => id
+  }
+}
+
+pub fn explain(planner: Planner, account: Account, obstacle: Obstacle) -> Text {
+  holder = incumbent_id(planner, account)
+  language = account.language else ""
+  match obstacle {
+    :no_capacity => "nobody has any capacity"
+    :no_speaker => "nobody with capacity speaks {language}"
+    :owner_gone => "locked to {holder}, who isn't on the team"
+    :owner_has_no_capacity => "locked to {holder}, who has no capacity"
+    :owner_lacks_language => "locked to {holder}, who doesn't speak {language}"
+  }
+}
+
+// These are the same in every plan.
+fn unassignable(planner: Planner, entry: Entry) -> Text? {
+  var rows = List<List<Text>>()
+  for index, account in planner.accounts {
+    :unassignable(obstacle) = entry.plan.outcomes[index] else continue
+    rows.push([account.id, hours_text(to_hours(account.work)), explain(planner, account, obstacle)])
+  }
+
+  if rows.is_empty() { return none }
+  "Unassignable accounts\n{unicode.format_table(rows, [:left, :right])}"
+}
+
+// An owner who isn't on the team may have left, or may be a typing mistake.
+fn departed_owners(planner: Planner) -> Text? {
+  var counts = Map<Text, Int>()
+  for account in planner.accounts {
+    if account.incumbent is :departed(id) { counts.increment(id) }
+  }
+
+  if counts.is_empty() { return none }
+  rows: List<List<Text>> = counts.map((id, count) => [id, count.with_noun("account", "accounts")])
+  "Owners who aren't on the team\n{unicode.format_table(rows, [])}"
+}
+
+fn unsettled(entries: [Entry]) -> Text? {
+  numbers = entries.filter_map(entry => if entry.is_settled { none } else { "{entry.number}" })
+  if numbers.is_empty() { return none }
+  "The scaling stopped before it settled, so these plans may cost more than they need to: "
+    + "{numbers.join(", ")}\n"
+}
+
+pub fn overview(planner: Planner, entries: [Entry]) -> Text {
+  require not entries.is_empty()
+
+  sections: List<Text?> = [
+    summary(planner),
+    plan_table(entries),
+    step_table(entries),
+    overloads(planner, entries),
+    unassignable(planner, entries[0]),
+    departed_owners(planner),
+    unsettled(entries),
+  ]
+  sections.filter_map(section => section).join("\n")
+}
