@@ -39,8 +39,8 @@ test "the overview has the plans, their costs and what's left over" with scenari
     2          0 km      0%        0.0%   0.0 h  55.6 km      1       0 h
 
     What each step in fairness costs
-    Plans    Uneven    Travel  Moved  Per hour evened out
-    1 to 2  -20.0 h  +27.8 km     +1               +56 km
+    Plans    Uneven    Travel  Moved  Cost per hour evened
+    1 to 2  -20.0 h  +27.8 km     +1                +56 km
 
     Unassignable accounts
     e  7.0 h  nobody with capacity speaks eu

@@ -57,19 +57,19 @@ const least_gain_hours = 0.05
 fn step_row(from: Entry, to: Entry) -> List<Text> {
   gain = from.score.uneven_hours - to.score.uneven_hours
   added_km = to.score.travel_km - from.score.travel_km
-  added_hour_km = added_km * to_hours(to.plan.loads.sum())
+  added_cost = to.score.cost(to.goal.move_km) - from.score.cost(to.goal.move_km)
   [
     "{from.number} to {to.number}",
     "{signed(-gain, 1)} h",
     "{signed(added_km, 1)} km",
     signed(F64(to.score.moved - from.score.moved), 0),
-    if gain < least_gain_hours { "no fairer" } else { "{signed(added_hour_km / gain, 0)} km" },
+    if gain < least_gain_hours { "no fairer" } else { "{signed(added_cost / gain, 0)} km" },
   ]
 }
 
 // Compares each plan with the next fairer one at the same move cost.
 fn step_table(entries: [Entry]) -> Text? {
-  var rows: List<List<Text>> = [["Plans", "Uneven", "Travel", "Moved", "Per hour evened out"]]
+  var rows: List<List<Text>> = [["Plans", "Uneven", "Travel", "Moved", "Cost per hour evened"]]
   for at in 1..entries.size {
     if entries[at - 1].goal.move_km == entries[at].goal.move_km {
       rows.push(step_row(entries[at - 1], entries[at]))

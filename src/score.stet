@@ -6,8 +6,9 @@ import ./sales { Account, Person }
 pub data Territory {
   accounts: Int = 0,
   hour_km: F64 = 0.0,  // each account's hours times its distance from the base
-  gained: Int = 0,     // accounts that came from a colleague
-  lost: Int = 0,       // accounts that went to a colleague
+  gained_hours: F64 = 0.0,
+  gained: Int = 0,  // accounts that came from a colleague
+  lost: Int = 0,    // accounts that went to a colleague
 }
 
 pub data Score {
@@ -16,6 +17,8 @@ pub data Score {
   uneven_hours: F64,  // the hours that people have beyond their fair shares
   widest_gap: F64,    // the farthest that a load is from its fair share, as a part of that share
   moved: Int,
+  moved_hours: F64,
+  hour_km: F64,  // the territories' total
   overload_hours: Int,
 }
 
@@ -31,6 +34,7 @@ fn find_territories(team: [Person], accounts: [Account], plan: Plan) -> List<Ter
     territories[owner].hour_km += to_hours(account.work) * account.place.km_to(team[owner].base)
     if account.incumbent is :person(holder) and holder != owner {
       territories[owner].gained += 1
+      territories[owner].gained_hours += to_hours(account.work)
       territories[holder].lost += 1
     }
   }
@@ -47,12 +51,18 @@ pub fn Score.new(team: [Person], accounts: [Account], fair_hours: [F64], plan: P
   }
 
   territories = find_territories(team, accounts, plan)
+  hour_km = territories.sum(territory => territory.hour_km)
   Score {
-    travel_km: average_km(territories.sum(territory => territory.hour_km), plan.loads.sum()),
+    hour_km,
+    travel_km: average_km(hour_km, plan.loads.sum()),
     uneven_hours,
     widest_gap,
     moved: territories.sum(territory => territory.lost),
+    moved_hours: territories.sum(territory => territory.gained_hours),
     overload_hours: plan.overloads.sum(),
     territories,
   }
 }
+
+// What a plan tries to keep low: each hour's distance, plus the move cost for each hour that moved.
+pub fn Score.cost(self, move_km: F64) -> F64 { @hour_km + move_km * @moved_hours }

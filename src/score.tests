@@ -11,6 +11,7 @@ test "a plan is measured by its owners" {
   score = Score(team, accounts, [24.0, 16.0], Plan(team, accounts, [0, 0, 1, none]))
   expect score.travel_km.is_near((20.0 * 10.0 + 10.0 * 40.0 + 10.0 * 30.0) / 40.0, 1e-6)
   expect score.uneven_hours == 6.0 and score.widest_gap == 6.0 / 16.0
+  expect score.cost(7.0).is_near(900.0 + 7.0 * 10.0, 1e-6)
   expect score.moved == 1 and score.overload_hours == 10
   expect score.territories.map(one => (one.accounts, one.gained, one.lost))
     == [(2, 1, 0), (1, 0, 1)]

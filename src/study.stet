@@ -39,9 +39,29 @@ pub fn choose_goals(planner: Planner, bands: [Percent], move_costs: [MoveCost]) 
   goals.sorted_by(goal => (goal.move_km, -goal.within))
 }
 
-// Makes the plans on all cores. None depends on another, so the cores don't affect the result.
+// Whether `rival` would serve the goal as well as `own`, cost aside.
+fn is_as_fair(rival: Score, own: Score, goal: Goal) -> Bool {
+  rival.overload_hours <= own.overload_hours
+    and rival.uneven_hours <= own.uneven_hours
+    and rival.widest_gap <= max(own.widest_gap, goal.within / 100.0)
+}
+
+// With a few large accounts, rounding can be luckier for one goal than for another. So an entry
+// takes another goal's plan if that's as fair and costs less.
+fn best_for(entry: Entry, entries: [Entry]) -> Entry {
+  move_km = entry.goal.move_km
+  var best = entry.number - 1
+  for index, rival in entries {
+    is_cheaper = rival.score.cost(move_km) < entries[best].score.cost(move_km)
+    if is_cheaper and is_as_fair(rival.score, entry.score, entry.goal) { best = index }
+  }
+
+  Entry { ..entries[best], number: entry.number, goal: entry.goal, is_settled: entry.is_settled }
+}
+
+// Makes the plans on all cores. Each is made by itself, so the cores don't affect the result.
 pub fn run(planner: Planner, goals: [Goal]) -> List<Entry> {
-  parallel.filled_by(goals.size, index => {
+  entries = parallel.filled_by(goals.size, index => {
     attempt = planner.attempt(goals[index])
     Entry {
       number: index + 1,
@@ -51,4 +71,6 @@ pub fn run(planner: Planner, goals: [Goal]) -> List<Entry> {
       plan: attempt.plan,
     }
   })
+
+  entries.map(entry => best_for(entry, entries))
 }

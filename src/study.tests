@@ -23,3 +23,18 @@ test "fairness costs travel, and a dearer move means fewer moves" {
   expect loyal_loose.moved < loose.moved and loyal_loose.travel_km > loose.travel_km
   expect loyal_fair.moved < fair.moved and loyal_fair.travel_km > fair.travel_km
 }
+
+test "no plan is beaten on every count by another that's shown" (seed: u16) {
+  (team, accounts) = samples.draw(seed, 4, 25)
+  planner = Planner(team, accounts)
+  entries = run(planner, choose_goals(planner, [], []))
+  for entry in entries {
+    own = entry.score
+    for rival in entries.map(other => other.score) {
+      expect rival.cost(entry.goal.move_km) >= own.cost(entry.goal.move_km)
+        or rival.overload_hours > own.overload_hours
+        or rival.uneven_hours > own.uneven_hours
+        or rival.widest_gap > own.widest_gap
+    }
+  }
+}
