@@ -9,19 +9,25 @@ import ./planner { MoveCost, Percent, Planner }
 import ./report
 import ./study
 
+type PlanNumber = Int where it >= 1, "must be at least 1"
+
 // Divides accounts among salespeople, and shows what each extra bit of fairness costs.
 data Options {
   accounts: cli.File,          // CSV: id, latitude, longitude, hours, language, owner, locked
   team: cli.File,              // CSV: id, latitude, longitude, capacity, languages
   bands: List<Percent>,        // keep loads this near their fair shares (default 100, 20, 10 and 2)
   move_costs: List<MoveCost>,  // count moving an account as this much extra distance
+  shown: List<PlanNumber>,     // also print this plan person by person
+  out: cli.File?,              // save each account's owner in every plan, as CSV
 }
 
 Options is cli.Cli {
   accounts as "ACCOUNTS",
   team as "TEAM",
   bands as "--within PERCENT",
-  move_costs as "--move-cost KM"
+  move_costs as "--move-cost KM",
+  shown as "--show PLAN",
+  out as "--out FILE"
 }
 
 table Trouble   | exit_code: u8 {
@@ -43,15 +49,45 @@ fn load<T: Owned>(file: cli.File, parse: fn(Str) -> T fails InvalidInput) -> T {
   }
 }
 
+fn refuse_to_overwrite(out: cli.File, source: cli.File) {
+  is_same = io.is_same_file(out.path(), source.path()) catch e {
+    fail Failure { trouble: :cannot_start, message: "{e}" }
+  }
+
+  if is_same {
+    fail Failure { trouble: :cannot_start, message: "--out would overwrite an input" }
+  }
+}
+
+fn write(out: Path?, text: Str) {
+  io.save_or_print(out, add => add(text)) catch e {
+    fail Failure { trouble: :lost_output, message: "can't write the output: {e}" }
+  }
+}
+
 fn run(options: Options) {
+  if options.out is some(out) {
+    refuse_to_overwrite(out, options.accounts)
+    refuse_to_overwrite(out, options.team)
+  }
+
   team = load(options.team, text => input.read_team(text))
   accounts = load(options.accounts, text => input.read_accounts(text, team))
   planner = Planner(team, accounts)
   goals = study.choose_goals(planner, options.bands, options.move_costs)
-  entries = study.run(planner, goals)
-  io.with_stdout(add => add(report.overview(planner, entries))) catch e {
-    fail Failure { trouble: :lost_output, message: "the output is incomplete: {e}" }
+  if options.shown.any(number => number > goals.size) {
+    fail Failure { trouble: :cannot_start, message: "--show must be from 1 to {goals.size}" }
   }
+
+  entries = study.run(planner, goals)
+  if options.out is some(out) { write(out.path(), report.owners_csv(planner, entries)) }
+
+  var text = report.overview(planner, entries)
+  for number in options.shown {
+    text.add("\n{report.territories(planner, entries[number - 1])}")
+  }
+
+  write(none, text)
 }
 
 fn main() -> u8 {

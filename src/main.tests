@@ -1,5 +1,5 @@
 // These tests run the real main on a simulated machine.
-import server/scenarios { CommandResult, run_command, write_file }
+import server/scenarios { CommandResult, check_all_or_nothing, read_file, run_command, write_file }
 
 // On the equator, a degree is 111.2 km.
 const team_csv = """
@@ -92,5 +92,53 @@ test "each kind of mistake has its message and exit code" with scenarios {
       refused = run_command("accounts team {option}")
       expect refused.exit_code == 2 and refused.stdout == ""
     }
+  })
+}
+
+test "a plan can be shown person by person" with scenarios {
+  expected = """
+
+    Plan 1 by person
+    Person  Accounts    Load  Fair share  Capacity  Overload   Travel  Gained  Lost
+    ann            2  20.0 h      20.0 h   100.0 h       0 h  27.8 km       0     1
+    bo             2  20.0 h      20.0 h   100.0 h       0 h  83.4 km       1     0
+
+    """
+  with_tool(() => {
+    expect run_command("accounts team --within 0 --move-cost 0 --show 1").stdout.ends_with(expected)
+    expect run_command("accounts team --show 13")
+      == CommandResult { exit_code: 2, stderr: "territories: --show must be from 1 to 12\n" }
+  })
+}
+
+test "the saved sheet has every account's owner in every plan" with scenarios {
+  expected = """
+    id,owner,plan 1,plan 2,unassignable
+    a,ann,ann,ann,
+    b,zed,ann,bo,
+    c,ann,ann,bo,
+    d,ann,ann,ann,
+    e,bo,,,nobody with capacity speaks eu
+    f,ann,,,"locked to ann, who doesn't speak fr"
+
+    """
+  with_tool(() => {
+    expect run_command("accounts team --within 0 --within 100 --move-cost 0 --out o").exit_code == 0
+    expect read_file("o") == expected.replace("\n", "\r\n")
+  })
+}
+
+test "the sheet never replaces an input" with scenarios {
+  with_tool(() => {
+    expect run_command("accounts team --out {each("accounts", "./team")}")
+      == CommandResult { exit_code: 2, stderr: "territories: --out would overwrite an input\n" }
+    expect read_file("accounts") == accounts_csv and read_file("team") == team_csv
+  })
+}
+
+test "whatever fails, the sheet is the old one or the new one" with scenarios {
+  with_tool(() => {
+    write_file("o", "last year's")
+    check_all_or_nothing("accounts team --within 5 --move-cost 0 --out o")
   })
 }

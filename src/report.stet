@@ -1,8 +1,10 @@
-// The text that the command prints.
+// The text that the command prints and saves.
+import csv
 import unicode { Align }
 import ./fairness { to_hours }
 import ./planner { Planner }
 import ./sales { Account, Obstacle }
+import ./score
 import ./study { Entry }
 
 fn hours_text(hours: F64) -> Text { "{hours.to_fixed(1).with_commas()} h" }
@@ -101,7 +103,7 @@ fn overloads(planner: Planner, entries: [Entry]) -> Text? {
 // Ids come from a file, and mustn't be able to forge a line or control the terminal.
 fn safe_line(text: Str) -> Text { unicode.format_table([[text]], []) }
 
-pub fn incumbent_id(planner: Planner, account: Account) -> Text {
+fn incumbent_id(planner: Planner, account: Account) -> Text {
   match account.incumbent {
     :nobody => ""
     :person(holder) => planner.team[holder].id
@@ -109,7 +111,7 @@ pub fn incumbent_id(planner: Planner, account: Account) -> Text {
   }
 }
 
-pub fn explain(planner: Planner, account: Account, obstacle: Obstacle) -> Text {
+fn explain(planner: Planner, account: Account, obstacle: Obstacle) -> Text {
   holder = incumbent_id(planner, account)
   language = account.language else ""
   match obstacle {
@@ -165,4 +167,61 @@ pub fn overview(planner: Planner, entries: [Entry]) -> Text {
     unsettled(entries),
   ]
   sections.filter_map(section => section).join("\n")
+}
+
+// Shows what one plan means for each person.
+pub fn territories(planner: Planner, entry: Entry) -> Text {
+  var rows: List<List<Text>> = [
+    [
+      "Person", "Accounts", "Load", "Fair share", "Capacity", "Overload", "Travel", "Gained",
+      "Lost",
+    ],
+  ]
+  for index, person in planner.team {
+    territory = entry.score.territories[index]
+    load = entry.plan.loads[index]
+    rows.push([
+      person.id,
+      territory.accounts.with_commas(),
+      hours_text(to_hours(load)),
+      hours_text(planner.shares.fair_hours[index]),
+      hours_text(to_hours(person.capacity)),
+      "{entry.plan.overloads[index].with_commas()} h",
+      km_text(score.average_km(territory.hour_km, load)),
+      territory.gained.with_commas(),
+      territory.lost.with_commas(),
+    ])
+  }
+
+  "Plan {entry.number} by person\n{number_table(rows)}"
+}
+
+// Returns a spreadsheet with a row for each account, and its owner in each plan.
+pub fn owners_csv(planner: Planner, entries: [Entry]) -> Text {
+  var sheet = csv.Writer.for_people(',')
+  sheet.write_cell("id")
+  sheet.write_cell("owner")
+  for entry in entries { sheet.write_cell("plan {entry.number}") }
+  sheet.write_cell("unassignable")
+  sheet.end_row()
+
+  for index, account in planner.accounts {
+    sheet.write_cell(account.id)
+    sheet.write_cell(incumbent_id(planner, account))
+    var reason = ""
+    for entry in entries {
+      match entry.plan.outcomes[index] {
+        :owner(person) => sheet.write_cell(planner.team[person].id)
+        :unassignable(obstacle) => {
+          sheet.write_cell("")
+          reason = explain(planner, account, obstacle)
+        }
+      }
+    }
+
+    sheet.write_cell(reason)
+    sheet.end_row()
+  }
+
+  sheet.take_text()
 }
