@@ -4,7 +4,7 @@
 import ./sales { Account, Person, work_per_hour }
 
 // Unlocked accounts that need the same language, or none, and so can go to the same people.
-pub data Pool { accounts: List<Size>, takers: List<Size> }
+pub data Pool { accounts: List<Size>, hours: F64, takers: List<Size> }
 
 pub data Shares {
   pools: List<Pool>,
@@ -31,7 +31,8 @@ fn find_pools(team: [Person], accounts: [Account]) -> List<Pool> {
       if person.can_serve(language) { takers.push(index) }
     }
 
-    if not takers.is_empty() { pools.push(Pool { accounts: members, takers }) }
+    hours = to_hours(members.sum(index => Int(accounts[index].work)))
+    if not takers.is_empty() { pools.push(Pool { accounts: members, hours, takers }) }
   }
 
   pools
@@ -74,7 +75,6 @@ pub fn Shares.new(team: [Person], accounts: [Account]) -> Shares {
   var pools = find_pools(team, accounts)
   capacities = team.map(person => to_hours(person.capacity))
   locked_hours = find_locked_hours(team, accounts)
-  pool_hours = pools.map(pool => to_hours(pool.accounts.sum(index => Int(accounts[index].work))))
 
   // Each pool in turn is taken back and poured again, which can only make the loads more even.
   var loads = copy locked_hours
@@ -86,11 +86,11 @@ pub fn Shares.new(team: [Person], accounts: [Account]) -> Shares {
         loads[person] = max(loads[person] - poured[index][at], locked_hours[person])
       }
 
-      portions = pour(pool_hours[index], pool.takers, loads, capacities)
+      portions = pour(pool.hours, pool.takers, loads, capacities)
       for at, person in pool.takers {
         loads[person] += portions[at]
         change = (portions[at] - poured[index][at]).abs()
-        if change > settled_part * (pool_hours[index] + loads[person]) { has_moved = true }
+        if change > settled_part * (pool.hours + loads[person]) { has_moved = true }
       }
 
       poured[index] = portions

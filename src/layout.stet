@@ -22,7 +22,7 @@ pub data Section {
   blocks: List<Block>,
 }
 
-pub data Layout { sections: List<Section>, team_size: Size, account_count: Size }
+pub data Layout { sections: List<Section>, team_size: Size, account_count: Size, hours: F64 }
 
 // Interleaves the bits of the coordinates, so that sorting by the result keeps neighbors together.
 fn morton_code(place: Place) -> Int {
@@ -77,5 +77,6 @@ pub fn Layout.new(team: [Person], accounts: [Account], pools: [Pool]) -> Layout 
     sections: pools.map(pool => make_section(team, accounts, pool)),
     team_size: team.size,
     account_count: accounts.size,
+    hours: pools.sum(pool => pool.hours),
   }
 }

@@ -1,4 +1,5 @@
 import random
+import ./earth
 import ./plan { Outcome }
 import ./samples { account, held, locked, person }
 
@@ -50,4 +51,181 @@ test "any input settles and gives a plan" (seed: u16, within: Percent, move_km: 
   (team, accounts) = samples.draw(seed, rng.below(20), rng.below(80))
   attempt = Planner(team, accounts).attempt(Goal { within, move_km })
   expect attempt.is_settled and attempt.plan.outcomes.size == accounts.size
+}
+
+// Each type has a few values, so that places coincide or are opposite, and sizes are far apart.
+table Spot   | latitude: F64 | longitude: F64 {
+  home       | 10.0          | 20.0
+  next_door  | 10.0          | 20.0001
+  next_town  | 10.2          | 20.0
+  antipode   | -10.0         | -160.0
+  north_pole | 90.0          | 0.0
+  date_line  | 0.0           | 180.0
+}
+
+table Amount | work: sales.Work {
+  nothing    | 0
+  least      | 1
+  usual      | 5000
+  large      | 10_000_000
+  most       | 100_000_000_000
+}
+
+data OddPerson { spot: Spot, amount: Amount, speaks: Bool }
+data OddAccount { spot: Spot, amount: Amount, needs: Bool, holder: u8?, is_locked: Bool }
+
+fn attempt_odd(people: [OddPerson], odd_accounts: [OddAccount], goal: Goal) -> Attempt {
+  team = people.map(odd => Person {
+    id: "",
+    base: earth.place(odd.spot.latitude, odd.spot.longitude),
+    capacity: odd.amount.work,
+    languages: if odd.speaks { ["fr"] } else { [] },
+  })
+
+  accounts = odd_accounts.map(odd => Account {
+    id: "",
+    place: earth.place(odd.spot.latitude, odd.spot.longitude),
+    work: odd.amount.work,
+    language: if odd.needs { "fr" } else { none },
+    incumbent: if odd.holder is some(holder) and holder < team.size {
+      :person(holder)
+    } else {
+      :nobody
+    },
+    is_locked: odd.is_locked,
+  })
+
+  Planner(team, accounts).attempt(goal)
+}
+
+test "extreme places and sizes settle and give a plan" (
+  people: List<OddPerson>,
+  accounts: List<OddAccount>,
+  goal: Goal,
+) {
+  set_time_limit(120s)
+  attempt = attempt_odd(people, accounts, goal)
+  expect attempt.plan.outcomes.size == accounts.size
+  expect attempt.is_settled
+}
+
+test "a full person's sliver of a vast account doesn't keep the scaling from settling" {
+  people = [
+    OddPerson { spot: :antipode, amount: :least, speaks: false },
+    OddPerson { spot: :next_town, amount: :large, speaks: false },
+  ]
+  accounts = [
+    OddAccount { spot: :home, amount: :nothing, needs: false, holder: none, is_locked: false },
+    OddAccount { spot: :date_line, amount: :most, needs: false, holder: none, is_locked: false },
+    OddAccount { spot: :date_line, amount: :large, needs: false, holder: 0, is_locked: true },
+  ]
+  expect attempt_odd(people, accounts, Goal { within: 12.0, move_km: 0.0 }).is_settled
+}
+
+test "nor does the price of someone with no room, when the blur is tiny" {
+  people = [
+    OddPerson { spot: :north_pole, amount: :most, speaks: false },
+    OddPerson { spot: :next_town, amount: :most, speaks: false },
+    OddPerson { spot: :date_line, amount: :least, speaks: false },
+    OddPerson { spot: :antipode, amount: :most, speaks: false },
+  ]
+  accounts = [
+    OddAccount { spot: :date_line, amount: :large, needs: false, holder: none, is_locked: false },
+    OddAccount { spot: :antipode, amount: :nothing, needs: false, holder: none, is_locked: false },
+  ]
+  expect attempt_odd(people, accounts, Goal { within: 44.0, move_km: 0.0 }).is_settled
+}
+
+test "nor do prices that all slide together" {
+  amounts = List.filled(4, Amount.least) + List.filled(7, Amount.large) + [Amount.most]
+  people = amounts.map(amount => OddPerson { spot: :home, amount, speaks: false })
+    + [OddPerson { spot: :north_pole, amount: :most, speaks: false }]
+  only = OddAccount {
+    spot: :next_door,
+    amount: :usual,
+    needs: false,
+    holder: none,
+    is_locked: false,
+  }
+
+  expect attempt_odd(people, [only], Goal { within: 0.0, move_km: 0.0 }).is_settled
+}
+
+test "nor does a share that's only just more than negligible" {
+  people = [
+    OddPerson { spot: :next_town, amount: :least, speaks: false },
+    OddPerson { spot: :north_pole, amount: :large, speaks: false },
+  ]
+  vast = OddAccount { spot: :home, amount: :most, needs: false, holder: none, is_locked: false }
+  expect attempt_odd(people, List.filled(75, vast), Goal { within: 0.0, move_km: 0.0 }).is_settled
+}
+
+test "nor does an imbalance that's nearly negligible, far from everyone else" {
+  bases: List<(Spot, Amount)> = [
+    (:home, :most),
+    (:next_town, :usual),
+    (:next_door, :most),
+    (:north_pole, :usual),
+    (:north_pole, :least),
+  ]
+  places: List<(Spot, Amount)> = [
+    (:next_town, :large),
+    (:north_pole, :usual),
+    (:north_pole, :usual),
+    (:north_pole, :usual),
+    (:next_door, :most),
+  ]
+  people = bases.map(((spot, amount)) => OddPerson { spot, amount, speaks: false })
+  accounts = places.map(((spot, amount)) => OddAccount {
+    spot,
+    amount,
+    needs: false,
+    holder: none,
+    is_locked: false,
+  })
+
+  expect attempt_odd(people, accounts, Goal { within: 0.0, move_km: 0.0 }).is_settled
+}
+
+test "nor do many shares of a few minutes each, spread over the world" {
+  spots: List<Spot> = [:antipode, :home, :date_line, :home, :antipode]
+  people = List.filled_by(each(150, 195, 260), at => OddPerson {
+    spot: spots[at % 5],
+    amount: if at % 7 < 2 { :least } else { :usual },
+    speaks: false,
+  })
+
+  only = OddAccount {
+    spot: :antipode,
+    amount: :usual,
+    needs: false,
+    holder: none,
+    is_locked: false,
+  }
+
+  expect attempt_odd(people, [only], Goal { within: 0.0, move_km: 0.0 }).is_settled
+}
+
+// With two people, the best split gives the first the accounts that they're relatively nearest to.
+test "a plan costs little more than the best one could" (seed: u16) {
+  var rng = random.new(seed)
+  team = [person(0.0, 9000), person(300.0, 9000)]
+  accounts = List.filled_by(300, _ => Account {
+    ..account(0.0, rng.between(1, 20)),
+    place: earth.place(2.0 * rng.float(), 2.0 * rng.float()),
+  })
+
+  km = accounts.map(one => team.map(member => one.place.km_to(member.base)))
+  plan = plan_for(team, accounts, 2.0, 0.0)
+
+  var cost = 0.0, best = 0.0, room = 0.51 * F64(accounts.sum(one => Int(one.work)))
+  for index in List.filled_by(300, at => at).sorted_by(at => km[at][0] - km[at][1]) {
+    work = F64(accounts[index].work)
+    first_part = if km[index][0] < km[index][1] { min(work, room) } else { 0.0 }
+    room -= first_part
+    best += first_part * km[index][0] + (work - first_part) * km[index][1]
+    cost += work * km[index][if plan.outcomes[index] == :owner(0) { 0 } else { 1 }]
+  }
+
+  expect best * 0.9999 <= cost <= best * 1.002
 }

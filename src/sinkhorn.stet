@@ -19,28 +19,27 @@ pub data Solution {
   is_settled: Bool,  // false if it ran out of sweeps before reaching the accuracy
 }
 
-// The table is rebuilt once a price is this many blurs from the one that it was built with. Until
+// The table is rebuilt once a price has drifted by this many blurs since it was built. Until
 // then, a cell that was left out can't have grown past exp(2 * 3 - 18) of its row.
 const max_drift = 3.0
 
 // No price moves by more than this many blurs in a sweep.
 const max_step = 1.5
 
-// Loads this close to their targets are on them, whatever the accuracy.
-const negligible_hours = 0.001
-
-// The blurrier stages only find starting prices, so they needn't be as accurate.
-const rough_accuracy = 0.01
+// Loads this close to their targets are on them, however small the targets. The table leaves out
+// tiny shares, so it can't resolve a load that's a tiny part of all the work.
+fn negligible_hours(layout: Layout, accuracy: F64) -> F64 { accuracy * (1.0 + 1e-4 * layout.hours) }
 
 const first_doublings = 3
 const max_doublings = 20
 const builds_before_doubling = 6
+const max_builds_per_stage = 200
 const max_sweeps_per_stage = 20_000
 
 type Stop = settled | out_of_builds | out_of_sweeps
 
 // A price is only justified while it holds its load at the edge of the band.
-fn is_on_target(load: F64, price: F64, band: Band, accuracy: F64) -> Bool {
+fn is_on_target(load: F64, price: F64, band: Band, accuracy: F64, negligible: F64) -> Bool {
   target = if price > 0.0 {
     band.most
   } else if price < 0.0 {
@@ -49,14 +48,19 @@ fn is_on_target(load: F64, price: F64, band: Band, accuracy: F64) -> Bool {
     load.clamp(band.least, band.most)
   }
 
-  (load - target).abs() <= accuracy * target + negligible_hours
+  (load - target).abs() <= max(accuracy * target, negligible)
+}
+
+// A column whose tiles were all left out adds up to 0, which has no logarithm. And someone whose
+// room is negligible counts as full, so that their price doesn't chase a load that can't matter.
+fn effective_load(load: F64, band: Band, negligible: F64) -> F64 {
+  max(load, if band.most <= negligible { band.most } else { 1e-30 })
 }
 
 // The column step: returns the price nearest to 0 that would put this load in its band.
 fn corrected_price(load: F64, price: F64, band: Band, blur_km: F64) -> F64 {
-  visible = max(load, 1e-30)  // A column whose tiles were all left out adds up to 0.
-  lowest = price + blur_km * (visible / band.most).ln()
-  highest = price + blur_km * (visible / band.least).ln()
+  lowest = price + blur_km * (load / band.most).ln()
+  highest = price + blur_km * (load / band.least).ln()
   limited(0.0.clamp(lowest, highest), price, blur_km)
 }
 
@@ -87,14 +91,23 @@ fn Momentum.step(edit self, edit prices: [F64], loads: [F64], bands: [Band], blu
   @previous = corrected
 }
 
+// Returns how far each price has moved since the table was built, in blurs. Moving all prices alike
+// changes no share, so that part is left out, and never causes a rebuild.
+fn find_drifts(prices: [F64], built_at: [F64], blur_km: F64) -> List<F64> {
+  moves = List.filled_by(prices.size, at => (prices[at] - built_at[at]) / blur_km)
+  (some(least), some(most)) = (moves.min(), moves.max()) else return []
+  moves.map(move => move - (least + most) / 2.0)
+}
+
 // Sweeps at one blur, starting from the present prices.
 fn Solution.settle(edit self, layout: Layout, problem: Problem, max_builds: Int) -> Stop {
   blur_km = problem.blur_km
+  negligible = negligible_hours(layout, problem.accuracy)
   var momentum = Momentum { previous: @prices }
   var built_at = copy @prices, builds = 1
   @table.build(layout, @prices, problem.move_km, blur_km)
   for _ in 0..max_sweeps_per_stage {
-    var drifts = List.filled_by(@prices.size, at => (@prices[at] - built_at[at]) / blur_km)
+    var drifts = find_drifts(@prices, built_at, blur_km)
     if drifts.any(drift => drift.abs() > max_drift) {
       if builds == max_builds { return :out_of_builds }
       @table.build(layout, @prices, problem.move_km, blur_km)
@@ -104,47 +117,57 @@ fn Solution.settle(edit self, layout: Layout, problem: Problem, max_builds: Int)
     }
 
     @scales = drifts.map(drift => F32((-drift).exp()))
-    loads = @table.sweep(layout, @scales)
+    var loads = @table.sweep(layout, @scales)
     var is_done = true
     for at, band in problem.bands {
-      if not is_on_target(loads[at], @prices[at], band, problem.accuracy) { is_done = false }
+      if not is_on_target(loads[at], @prices[at], band, problem.accuracy, negligible) {
+        is_done = false
+      }
     }
 
     if is_done { return :settled }
+
+    for at, edit load in loads { load = effective_load(load, problem.bands[at], negligible) }
     momentum.step(edit @prices, loads, problem.bands, blur_km)
   }
 
   :out_of_sweeps
 }
 
-fn Problem.blurred(self, doublings: Int) -> Problem {
-  Problem { ..self, blur_km: @blur_km * 2.0.powi(doublings), accuracy: rough_accuracy }
+fn Problem.blurred(self, doublings: Int, looseness: F64) -> Problem {
+  Problem { ..self, blur_km: @blur_km * 2.0.powi(doublings), accuracy: @accuracy * looseness }
+}
+
+// Finds starting prices for the problem from blurrier ones. Prices move in steps of about a blur,
+// but a blurrier table has more tiles. So the blur only grows while the prices have far to go, and
+// then it's halved back down.
+fn Solution.anneal(edit self, layout: Layout, problem: Problem, looseness: F64) {
+  var doublings = first_doublings
+  while doublings < max_doublings {
+    stop = @settle(layout, problem.blurred(doublings, looseness), builds_before_doubling)
+    if stop is not :out_of_builds { break }
+    doublings += 1
+  }
+
+  for left in reverse 1..doublings {
+    _ = @settle(layout, problem.blurred(left, looseness), max_builds_per_stage)
+  }
 }
 
 // The bands have to be reachable, and each `most` above 0.
 pub fn solve(layout: Layout, problem: Problem) -> Solution {
   require problem.bands.size == layout.team_size, problem.blur_km > 0.0
 
-  var solution = Solution {
-    table: Table(),
-    scales: [],
-    prices: List.filled(layout.team_size, 0.0),
-    is_settled: false,
+  prices = List.filled(layout.team_size, 0.0)
+  var solution = Solution { table: Table(), scales: [], prices, is_settled: false }
+
+  // Rough starting prices nearly always do. But an imbalance that they let through may take a price
+  // thousands of kilometers to mend, which is too far for the last stage's tiny steps.
+  for looseness in [10.0, 0.5, 0.05, 0.005] {
+    solution.anneal(layout, problem, looseness)
+    solution.is_settled = solution.settle(layout, problem, max_builds_per_stage) is :settled
+    if solution.is_settled { break }
   }
 
-  // Prices move in steps of about a blur, but a blurrier table has more tiles. So the blur only
-  // grows while the prices have far to go, and then it's halved back down.
-  var doublings = first_doublings
-  while doublings < max_doublings {
-    stop = solution.settle(layout, problem.blurred(doublings), builds_before_doubling)
-    if stop is not :out_of_builds { break }
-    doublings += 1
-  }
-
-  for left in reverse 1..doublings {
-    _ = solution.settle(layout, problem.blurred(left), max_sweeps_per_stage)
-  }
-
-  solution.is_settled = solution.settle(layout, problem, max_sweeps_per_stage) is :settled
   solution
 }
