@@ -30,6 +30,14 @@ test "people who share an office share its work" {
   expect plan.loads == [5000, 10_000, 15_000, 5000, 5000, 5000, 5000]
 }
 
+test "one person's surplus is spread over a large office, even if moves are dear" {
+  team = List.filled(100, person(0.0, 25))
+  accounts =
+    List.filled_by(2000, at => held(account(10.0, 1), if at < 1000 { at / 40 } else { at % 100 }))
+  plan = plan_for(team, accounts, 10.0, 500.0)
+  expect plan.loads.all(load => 1800 <= load <= 2200)
+}
+
 test "an account that fits nobody is still assigned, and its overload reported" {
   plan = plan_for([person(0.0, 10), person(9.0, 20)], [account(0.0, 25)], 10.0, 0.0)
   expect plan.outcomes == owned_by([1]) and plan.overloads == [0, 5]

@@ -5,8 +5,15 @@ import ./sales { Account }
 import ./sinkhorn { Solution }
 import ./table { Part }
 
-// An account never goes to someone whose share is less than this part of its largest.
+// A share that's less than this part of the account's largest is a sliver.
 const least_relative_share: F32 = 0.02
+
+// Returns the person who's owed the most, among those with at least this share.
+fn farthest_behind(parts: [Part], least_share: F32, behind: [F64]) -> u32 {
+  owed = parts.max_by(part => (part.share >= least_share, behind[part.person], part.share))
+    else panic("the account has parts")
+  owed.person
+}
 
 // Returns an owner for each account that has parts. Taking each largest share would give everything
 // to one of two people who share an office. So this tracks how far each person is behind their
@@ -23,11 +30,10 @@ fn round_rows(accounts: [Account], rows: [List<Part>], team_size: Size) -> List<
     hours = fairness.to_hours(accounts[index].work)
     for part in parts { behind[part.person] += F64(part.share) * hours }
 
-    var owner = largest.person
-    for part in parts {
-      is_plausible = part.share >= least_relative_share * largest.share
-      if is_plausible and behind[part.person] > behind[owner] { owner = part.person }
-    }
+    var owner = farthest_behind(parts, least_relative_share * largest.share, behind)
+
+    // In a large office, one person's surplus may be spread over the others in nothing but slivers.
+    if behind[owner] < 0.0 { owner = farthest_behind(parts, 0.0, behind) }
 
     behind[owner] -= hours
     owners[index] = Int(owner)

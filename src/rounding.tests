@@ -9,9 +9,10 @@ test "a clear winner gets the account, and an account with no parts gets nobody"
   expect round_rows(accounts, [split(0.999), [], split(0.001)], 2) == [0, none, 1]
 }
 
-test "a sliver of every account doesn't add up to owning one" {
-  accounts = List.filled(1000, account(0.0, 5))
-  expect round_rows(accounts, List.filled(1000, split(0.99)), 2).all(owner => owner == 0)
+test "slivers win an account only when they add up to a whole one" {
+  (count, won) = each((95, 0), (1050, 10))
+  owners = round_rows(List.filled(count, account(0.0, 5)), List.filled(count, split(0.99)), 2)
+  expect owners.count(owner => owner == 1) == won
 }
 
 test "two people who split everything end within half an account of their loads" (hours: List<u8>) {

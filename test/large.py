@@ -74,7 +74,9 @@ def check_plan(number):
 
     overloads = {id: math.ceil(load - team[id].capacity) for id, load in loads.items()}
     overloads = {id: hours for id, hours in overloads.items() if hours > 0}
-    assert list(overloads) == ["p0", "p1"], overloads
+    # Only the Finnish speakers have overtime, and only once they're both full.
+    assert overloads and set(overloads) <= {"p0", "p1"}, overloads
+    assert all(loads[id] >= team[id].capacity for id in ("p0", "p1")), loads
     listed = ", ".join(f"{id} {hours:,} h" for id, hours in overloads.items())
     assert f"\nPlan {number}: {listed}\n" in report, listed
 
