@@ -38,6 +38,13 @@ pub fn may_own(team: [Person], person: Int, account: Account) -> Bool {
     account.incumbent is :person(holder) and holder == person
   }
 
+  // Nothing else rules a person out, so an account is never called unassignable needlessly.
+  claim if not result and team.get(person) is some(member) {
+    member.capacity == 0
+      or (account.language is some(needed) and not member.languages.has(needed))
+      or (account.is_locked and not (account.incumbent is :person(holder) and holder == person))
+  }
+
   0 <= person < team.size
     and team[person].can_serve(account.language)
     and (not account.is_locked or account.is_held_by(person))
