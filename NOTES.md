@@ -15,3 +15,20 @@
 4. If a plan gives me more than my capacity, it says so, in whole hours, and never understates it.
 5. The fast fractional table is the one that plain Sinkhorn scaling gives, within tolerance.
 6. The travel, balance and moves that are printed for a plan are those of its actual owners.
+
+## Other rules
+- Ids are compared exactly, apart from spaces around them. Languages and headings ignore case.
+- Hours and capacities go up to a billion. A repeated id, a lock with no owner, or an account with
+  two languages is a mistake in the file.
+- An unlocked account whose owner isn't on the team is assigned like a new one. Neither counts as
+  moved, and nor does an unassignable account.
+- Plans aim to give no overtime while an eligible colleague has room, whatever `--within` says.
+  Overtime that can't be avoided is shared within the band.
+- The default move costs are 0, one typical trip and five. A typical trip is the average distance
+  from an account to the nearest base that could take it, rounded to one digit and kept from 1 to
+  4,000 km. If no account can move, there's only 0.
+- Plans are numbered by rising move cost, and then from the widest band to the narrowest.
+- A goal takes another goal's plan if that's as fair and costs less, so two rows may be the same.
+- The same files and options always give the same plans.
+- If the scaling doesn't settle, the plan still follows the rules, and the report says so.
+- `--out` refuses to replace an input, and puts a ' before an id that a spreadsheet would run.

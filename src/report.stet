@@ -29,8 +29,9 @@ fn number_table(rows: [List<Text>]) -> Text {
 fn summary(planner: Planner) -> Text {
   work = to_hours(planner.accounts.sum(account => Int(account.work)))
   capacity = to_hours(planner.team.sum(person => Int(person.capacity)))
-  "{planner.accounts.size.with_noun("account", "accounts")} with {hours_text(work)} of work, for "
-    + "{planner.team.size.with_noun("salesperson", "salespeople")} with {hours_text(capacity)} of capacity\n"
+  accounts = planner.accounts.size.with_noun("account", "accounts")
+  people = planner.team.size.with_noun("salesperson", "salespeople")
+  "{accounts} with {hours_text(work)} of work, for {people} with {hours_text(capacity)} of capacity\n"
 }
 
 fn plan_table(entries: [Entry]) -> Text {

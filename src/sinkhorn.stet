@@ -30,6 +30,7 @@ const max_step = 1.5
 // tiny shares, so it can't resolve a load that's a tiny part of all the work.
 fn negligible_hours(layout: Layout, accuracy: F64) -> F64 { accuracy * (1.0 + 1e-4 * layout.hours) }
 
+// A stage sweeps at one blur, which is the problem's own doubled some number of times.
 const first_doublings = 3
 const max_doublings = 20
 const builds_before_doubling = 6

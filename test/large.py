@@ -24,7 +24,8 @@ def draw_person(number):
     languages = ["en"] + [language for language in ("fr", "de") if rng.random() < 0.3]
     if number < 2:
         languages.append("fi")  # Two people are too few for the Finnish accounts.
-    return Person(f"p{number}", *near_a_city(0.2), rng.choice([1500, 2500, 3000]), ";".join(languages))
+    base, capacity = near_a_city(0.2), rng.choice([1500, 2500, 3000])
+    return Person(f"p{number}", *base, capacity, ";".join(languages))
 
 
 def draw_account(number):
