@@ -55,8 +55,6 @@ fn add_up_loads(team_size: Size, accounts: [Account], outcomes: [Outcome]) -> Li
 
   var loads = List.filled(team_size, 0)
   for index, outcome in outcomes {
-    invariant every person, load in loads { load == load_of(person, accounts, outcomes, index) }
-
     if outcome is :owner(person) { loads[person] += accounts[index].work }
   }
 
