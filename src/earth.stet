@@ -14,6 +14,14 @@ pub fn place(latitude: Latitude, longitude: Longitude) -> Place {
   Place { x: north.cos() * east.cos(), y: north.cos() * east.sin(), z: north.sin() }
 }
 
+pub fn Place.axes(self) -> [F64; 3] { [@x, @y, @z] }
+
+// Returns the place that's straight above or below this point, unless it's at the Earth's core.
+pub fn Place.on_surface(self) -> Place? {
+  length = (@x * @x + @y * @y + @z * @z).sqrt()
+  if length < 1e-6 { none } else { Place { x: @x / length, y: @y / length, z: @z / length } }
+}
+
 // Returns the great-circle distance.
 pub fn Place.km_to(self, other: Place) -> F64 {
   (dx, dy, dz) = (@x - other.x, @y - other.y, @z - other.z)

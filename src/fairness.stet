@@ -4,7 +4,7 @@
 import ./sales { Account, Person, work_per_hour }
 
 // Unlocked accounts that need the same language, or none, and so can go to the same people.
-pub data Pool { accounts: List<Size>, hours: F64, takers: List<Size> }
+pub data Pool { accounts: List<u32>, hours: F64, takers: List<Size> }
 
 pub data Shares {
   pools: List<Pool>,
@@ -19,9 +19,11 @@ pub fn to_hours(work: Int) -> F64 { F64(work) / F64(work_per_hour) }
 
 // Leaves out the accounts that nobody can serve.
 fn find_pools(team: [Person], accounts: [Account]) -> List<Pool> {
-  var by_language = Map<Text?, List<Size>>()
+  var by_language = Map<Text?, List<u32>>()
   for index, account in accounts {
-    if not account.is_locked { by_language.get_or_insert(account.language, []).push(index) }
+    if not account.is_locked {
+      by_language.get_or_insert(account.language, []).push(u32(index))
+    }
   }
 
   var pools = List<Pool>()

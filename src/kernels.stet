@@ -1,31 +1,39 @@
 // Vector arithmetic on 16 numbers at a time. These are inlined into the `simd` loops that use them.
 import math { pi }
+import cpu/simd
+import cpu/simd512
 import ./earth { Place }
 
 pub const lane_count = 16
 
 pub type Lanes = [F32; lane_count]
+pub type Indexes = [u32; lane_count]
+
+pub const zeros: Lanes = [0.0; lane_count]
+pub const infinities: Lanes = [F32.infinity(); lane_count]
 
 // A Place in single precision, which is good to about a meter.
 pub data Point { x: F32, y: F32, z: F32 }
 
-pub data Points { x: Lanes, y: Lanes, z: Lanes }
+pub data Points { x: Lanes = zeros, y: Lanes = zeros, z: Lanes = zeros }
 
 pub fn to_point(place: Place) -> Point {
   Point { x: F32(place.x), y: F32(place.y), z: F32(place.z) }
 }
 
-// Spare lanes repeat the last place, so that they never hold anything far away.
-pub fn to_points(places: [Place]) -> Points {
-  require 1 <= places.size <= lane_count
+pub fn Points.at(self, lane: Size) -> Point { Point { x: @x[lane], y: @y[lane], z: @z[lane] } }
 
-  var x = [F32(0); lane_count], y = [F32(0); lane_count], z = [F32(0); lane_count]
-  for lane in 0..lane_count {
-    point = to_point(places[min(lane, places.size - 1)])
-    (x[lane], y[lane], z[lane]) = (point.x, point.y, point.z)
-  }
+pub fn Points.set(edit self, lane: Size, point: Point) {
+  (@x[lane], @y[lane], @z[lane]) = (point.x, point.y, point.z)
+}
 
-  Points { x, y, z }
+// Spare lanes repeat the last point, so that they never hold anything far away.
+pub fn to_points(points: [Point]) -> Points {
+  require 1 <= points.size <= lane_count
+
+  var all = Points {}
+  for lane in 0..lane_count { all.set(lane, points[min(lane, points.size - 1)]) }
+  all
 }
 
 // Returns the arcsine of `sine`, given its square, which is at most 1/4. The coefficients are the
@@ -35,12 +43,11 @@ inline fn small_asin(sine: F32, square: F32) -> F32 {
   sine + sine * square * ((high * square + 0.074953003) * square + 0.16666752)
 }
 
-// Returns the great-circle kilometers from one point to each of the others.
-pub inline fn distances(from: Point, to: Points) -> Lanes {
-  var km = [F32(0); lane_count]
+// Returns the kilometers of any arcs, given the squares of their chords.
+inline fn long_arcs(squared_chords: Lanes) -> Lanes {
+  var km = zeros
   for lane in 0..lane_count {
-    (dx, dy, dz) = (to.x[lane] - from.x, to.y[lane] - from.y, to.z[lane] - from.z)
-    square = (dx * dx + dy * dy + dz * dz) * 0.25
+    square = squared_chords[lane] * 0.25
     sine = square.sqrt()
 
     // Past the polynomial's range, asin(s) = pi/2 - 2 asin(sqrt((1 - s) / 2)).
@@ -56,26 +63,71 @@ pub inline fn distances(from: Point, to: Points) -> Lanes {
   km
 }
 
-// `decays` is 0 from here on, where its true value is about 15 in a billion.
-pub const cutoff: F32 = 18.0
+// Up to this square of a chord, which is about 1,400 km, three terms of a series give the arc.
+const short_square: F32 = 0.05
 
-// Returns exp(-x) for each x that isn't negative, as the 64th power of a short Taylor series.
-pub inline fn decays(xs: Lanes) -> Lanes {
-  var weights = [F32(0); lane_count]
+// Returns the great-circle kilometers between the two points in each lane.
+pub inline fn paired_distances(from: Points, to: Points) -> Lanes {
+  simd512.enable()
+  var squares = zeros
   for lane in 0..lane_count {
-    is_kept = xs[lane] < cutoff
-    y = (if is_kept { xs[lane] } else { cutoff }) * (-1.0 / 64.0)
-    root = 1.0 + y * (1.0 + y * (0.5 + y * (1.0 / 6.0 + y * (1.0 / 24.0 + y * (1.0 / 120.0)))))
-    power_4 = (root * root) * (root * root)
-    power_16 = (power_4 * power_4) * (power_4 * power_4)
-    weights[lane] = if is_kept { (power_16 * power_16) * (power_16 * power_16) } else { 0.0 }
+    (dx, dy, dz) = (to.x[lane] - from.x[lane], to.y[lane] - from.y[lane], to.z[lane] - from.z[lane])
+    squares[lane] = dx.mul_add(dx, dy.mul_add(dy, dz * dz))
+  }
+
+  var km = zeros
+  for lane in 0..lane_count {
+    bend = squares[lane].mul_add(F32(earth.radius_km * 3.0 / 640.0), F32(earth.radius_km / 24.0))
+    km[lane] = squares[lane].sqrt() * squares[lane].mul_add(bend, F32(earth.radius_km))
+  }
+
+  if lanes_below([short_square; lane_count], squares) != 0 {
+    long = long_arcs(squares)
+    for lane in 0..lane_count {
+      km[lane] = if squares[lane] > short_square { long[lane] } else { km[lane] }
+    }
+  }
+
+  km
+}
+
+// Returns the great-circle kilometers from one point to each of the others.
+pub inline fn distances(from: Point, to: Points) -> Lanes {
+  repeated = Points { x: [from.x; lane_count], y: [from.y; lane_count], z: [from.z; lane_count] }
+  paired_distances(repeated, to)
+}
+
+const log2_e: F32 = 1.442695
+
+// Adding this rounds a number to a whole one, and leaves a float's exponent for it in the low bits.
+const exponent_shifter: F32 = 12_583_039.0
+
+// Returns 2 to a power from -126 to 127, within a part in a million.
+inline fn power_of_two(power: F32) -> F32 {
+  shifted = power + exponent_shifter
+  x = power - (shifted - exponent_shifter)
+  high = x.mul_add(0.0013400432, 0.0096760365).mul_add(x, 0.05550327)
+  high.mul_add(x, 0.24022107).mul_add(x, 0.6931472).mul_add(x, 1.0)
+    * F32.from_bits(shifted.bits() <<% 23)
+}
+
+// A smaller weight is raised to this power of two, since the processor is slow on tiny numbers.
+const least_power: F32 = -60.0
+
+// Returns exp((lowest - cost) * sharpness) in each lane. No cost may be below the lowest.
+pub inline fn decays(costs: Lanes, lowest: Lanes, sharpness: F32) -> Lanes {
+  var weights = zeros
+  rate = sharpness * log2_e
+  for lane in 0..lane_count {
+    power = (lowest[lane] - costs[lane]) * rate
+    weights[lane] = power_of_two(if power > least_power { power } else { least_power })
   }
 
   weights
 }
 
 pub inline fn lane_minimums(a: Lanes, b: Lanes) -> Lanes {
-  var lower = [F32(0); lane_count]
+  var lower = zeros
   for lane in 0..lane_count {
     lower[lane] = if a[lane] < b[lane] { a[lane] } else { b[lane] }
   }
@@ -83,12 +135,47 @@ pub inline fn lane_minimums(a: Lanes, b: Lanes) -> Lanes {
   lower
 }
 
-// Returns a bit for each lane that's below the limit.
-pub inline fn lanes_below(xs: Lanes, limit: F32) -> u32 {
+// Combines the lanes by halves.
+inline fn fold(xs: Lanes, combine: fn(F32, F32) -> F32) -> F32 {
+  var eight = [F32(0); 8], four = [F32(0); 4]
+  for lane in 0..8 { eight[lane] = combine(xs[lane], xs[lane + 8]) }
+  for lane in 0..4 { four[lane] = combine(eight[lane], eight[lane + 4]) }
+  combine(combine(four[0], four[2]), combine(four[1], four[3]))
+}
+
+pub inline fn total(xs: Lanes) -> F32 { fold(xs, (a, b) => a + b) }
+
+pub inline fn least(xs: Lanes) -> F32 {
+  fold(xs, (a, b) => if a < b { a } else { b })
+}
+
+pub inline fn most(xs: Lanes) -> F32 {
+  fold(xs, (a, b) => if a > b { a } else { b })
+}
+
+// Returns a bit for each lane that's below its limit.
+pub inline fn lanes_below(xs: Lanes, limits: Lanes) -> u32 {
   var mask: u32 = 0
   for lane in 0..lane_count {
-    mask |= if xs[lane] < limit { u32(1) << lane } else { 0 }
+    mask |= if xs[lane] < limits[lane] { u32(1) << lane } else { 0 }
   }
 
   mask
+}
+
+// Returns a bit for each lane that has any of these bits set.
+pub inline fn lanes_with(xs: Indexes, bits: u32) -> u32 {
+  var mask: u32 = 0
+  for lane in 0..lane_count {
+    mask |= if xs[lane] & bits != 0 { u32(1) << lane } else { 0 }
+  }
+
+  mask
+}
+
+pub inline fn gather(items: [F32], indexes: Indexes) -> Lanes {
+  simd.enable_gathers()
+  var found = zeros
+  for lane in 0..lane_count { found[lane] = items[Int(indexes[lane])] }
+  found
 }

@@ -9,7 +9,7 @@ test "vector distances match plain ones, across a town or the world" (seed: u16)
   for degrees in [0.1, 10.0, 180.0] {
     from = draw_place(edit rng, degrees)
     places = List.filled_by(lane_count, _ => draw_place(edit rng, degrees))
-    for lane, km in distances(to_point(from), to_points(places)) {
+    for lane, km in distances(to_point(from), to_points(places.map(place => to_point(place)))) {
       exact = from.km_to(places[lane])
 
       // Near the far side of the world, a chord says little about its arc.
@@ -21,22 +21,24 @@ test "vector distances match plain ones, across a town or the world" (seed: u16)
 
 test "the nearest and farthest places have distances" {
   here = earth.place(37.0, 21.0)
-  km = distances(to_point(here), to_points([here, earth.place(-37.0, -159.0)]))
+  km = distances(to_point(here), to_points([to_point(here), to_point(earth.place(-37.0, -159.0))]))
   expect km[0] == 0.0 and (km[15] - 20_015.0).abs() < 10.0
 }
 
-test "decays match exp up to the cutoff, and are 0 after it" {
+test "decays match exp, until they're too small to matter" {
   for step in 0..1800 {
     x = F32(step) / 100.0
-    expect (F64(decays([x; lane_count])[3]) / (-F64(x)).exp() - 1.0).abs() < 1e-4
+    expect (F64(decays([x; lane_count], zeros, 1.0)[3]) / (-F64(x)).exp() - 1.0).abs() < 1e-5
   }
 
-  expect decays([each(cutoff, 1e9, F32.infinity()); lane_count]) == [0.0; lane_count]
+  expect decays([each(42.0, 1e9, F32.infinity()); lane_count], zeros, 1.0)
+    .all(x => 0.0 <= x < 1e-18)
 }
 
-test "lanes are compared one by one" {
+test "lanes are compared one by one, and combined" {
   var xs = [F32(5); lane_count]
   (xs[0], xs[15]) = (1.0, 4.0)
-  expect lanes_below(xs, 5.0) == 0x8001
-  expect lanes_below(lane_minimums(xs, [3.0; lane_count]), 3.0) == 1
+  expect lanes_below(xs, [5.0; lane_count]) == 0x8001
+  expect lanes_below(lane_minimums(xs, [3.0; lane_count]), [3.0; lane_count]) == 1
+  expect (least(xs), most(xs), total(xs)) == (1.0, 5.0, 75.0)
 }

@@ -5,8 +5,9 @@ import ./plan { Plan }
 import ./repair { Offer }
 import ./rounding
 import ./sales { Account, Person }
-import ./sinkhorn { Problem, Solution }
-import ./table { Table }
+import ./sinkhorn { Problem }
+import ./sites { Sites }
+import ./table { Table, Terms }
 
 pub type Percent = F64 where 0.0 <= it <= 100.0, "must be from 0 to 100"
 
@@ -27,6 +28,7 @@ pub type Planner {
   pub readonly shares: Shares,
   pub readonly typical_km: F64,  // the average distance to the nearest taker
   layout: Layout,
+  sites: Sites,
 }
 
 // Costs that differ by much less than the typical trip are as good as equal.
@@ -41,10 +43,10 @@ const least_blur_per_move_km = 0.001
 const shortlist_size = 4
 const shortlist_blurs = 8.0
 
-fn find_typical_km(team: [Person], accounts: [Account], layout: Layout) -> F64 {
-  var nearest = Table(), total_km = 0.0, count = 0
-  nearest.build(layout, team.map(_ => 0.0), 0.0, least_blur_km)
-  nearest.each_row(layout, team.map(_ => F32(1)), (index, parts) => {
+fn find_typical_km(team: [Person], accounts: [Account], layout: Layout, sites: Sites) -> F64 {
+  var total_km = 0.0, count = 0
+  nearest = Table(layout, sites, team.map(_ => 0.0), Terms { move_km: 0.0, blur_km: least_blur_km })
+  nearest.each_row(team.map(_ => F32(1)), (index, parts) => {
     part = parts.max_by(each_part => each_part.share) else panic("every row has a part")
     total_km += accounts[index].place.km_to(team[part.person].base)
     count += 1
@@ -56,8 +58,9 @@ fn find_typical_km(team: [Person], accounts: [Account], layout: Layout) -> F64 {
 pub fn Planner.new(take team: List<Person>, take accounts: List<Account>) -> Planner {
   shares = Shares(team, accounts)
   layout = Layout(team, accounts, shares.pools)
-  typical_km = find_typical_km(team, accounts, layout)
-  Planner { team, accounts, shares, typical_km, layout }
+  sites = Sites(layout)
+  typical_km = find_typical_km(team, accounts, layout, sites)
+  Planner { team, accounts, shares, typical_km, layout, sites }
 }
 
 // Rounding shifts each load by part of an account, so the scaling aims that far inside each band.
@@ -80,11 +83,10 @@ fn Planner.offer(self, account: Size, person: Size, move_km: F64) -> Offer {
 }
 
 // Returns the owners that repair may choose among.
-fn Planner.shortlist(self, problem: Problem, take solution: Solution) -> List<Offer> {
-  Solution { table: used, prices, .. } = take solution
-  var wide = used, offers = List<Offer>(), likeliest = List<table.Part>()
-  wide.build(@layout, prices, problem.move_km, problem.blur_km * shortlist_blurs)
-  wide.each_row(@layout, @team.map(_ => F32(1)), (index, parts) => {
+fn Planner.shortlist(self, problem: Problem, prices: [F64]) -> List<Offer> {
+  var offers = List<Offer>(), likeliest = List<table.Part>()
+  terms = Terms { move_km: problem.move_km, blur_km: problem.blur_km * shortlist_blurs }
+  Table(@layout, @sites, prices, terms).each_row(@team.map(_ => F32(1)), (index, parts) => {
     likeliest.clear()
     for part in parts {
       rank = likeliest.partition_point(other => other.share >= part.share)
@@ -119,15 +121,16 @@ pub fn Planner.attempt(self, goal: Goal) -> Attempt {
     blur_km: max(@typical_km / blurs_per_typical_trip, least_km),
   }
 
-  solution = sinkhorn.solve(@layout, problem)
+  solution = sinkhorn.solve(@layout, @sites, problem)
   is_settled = solution.is_settled
 
-  rounded = rounding.whole_owners(@accounts, @layout, solution)
+  scaled = Table(@layout, @sites, solution.built_at, solution.terms)
+  rounded = rounding.whole_owners(@accounts, scaled, solution.scales)
   chosen = List.filled_by(@accounts.size, index => {
     owner = rounded[index] else sales.locked_owner(@team, @accounts[index])
     owner.map(person => @offer(index, person, goal.move_km))
   })
 
-  owners = repair.repaired(@team, @accounts, bands, chosen, @shortlist(problem, solution))
+  owners = repair.repaired(@team, @accounts, bands, chosen, @shortlist(problem, solution.prices))
   Attempt { plan: Plan(@team, @accounts, owners), is_settled }
 }

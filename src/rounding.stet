@@ -1,9 +1,7 @@
 // Turns the fractional table into whole accounts.
 import ./fairness
-import ./layout { Layout }
 import ./sales { Account }
-import ./sinkhorn { Solution }
-import ./table { Part }
+import ./table { Part, Table }
 
 // A share that's less than this part of the account's largest is a sliver.
 const least_relative_share: F32 = 0.02
@@ -43,8 +41,8 @@ fn round_rows(accounts: [Account], rows: [List<Part>], team_size: Size) -> List<
 }
 
 // Returns an owner for each account in the table, and none for the others.
-pub fn whole_owners(accounts: [Account], layout: Layout, solution: Solution) -> List<Size?> {
+pub fn whole_owners(accounts: [Account], table: Table, scales: [F32]) -> List<Size?> {
   var rows = List.filled(accounts.size, List<Part>())
-  solution.table.each_row(layout, solution.scales, (index, parts) => { rows[index].extend(parts) })
-  round_rows(accounts, rows, layout.team_size)
+  table.each_row(scales, (index, parts) => { rows[index].extend(parts) })
+  round_rows(accounts, rows, scales.size)
 }

@@ -3,7 +3,9 @@
 // a positive one turns work away from a busy person, and a negative one draws it to an idle one.
 import ./fairness { Band }
 import ./layout { Layout }
-import ./table { Table }
+import ./sites { Sites }
+import ./sweep { Kept }
+import ./table { Table, Terms }
 
 pub data Problem {
   bands: List<Band>,      // for each person's unlocked hours
@@ -13,8 +15,9 @@ pub data Problem {
 }
 
 pub data Solution {
-  table: Table,
-  scales: List<F32>,  // for the table's columns
+  terms: Terms,
+  built_at: List<F64>,  // the prices in the table
+  scales: List<F32>,    // for the table's columns
   prices: List<F64>,
   is_settled: Bool,  // false if it ran out of sweeps before reaching the accuracy
 }
@@ -101,24 +104,30 @@ fn find_drifts(prices: [F64], built_at: [F64], blur_km: F64) -> List<F64> {
 }
 
 // Sweeps at one blur, starting from the present prices.
-fn Solution.settle(edit self, layout: Layout, problem: Problem, max_builds: Int) -> Stop {
+fn Solution.settle(
+  edit self,
+  layout: Layout,
+  sites: Sites,
+  problem: Problem,
+  max_builds: Int,
+) -> Stop {
   blur_km = problem.blur_km
   negligible = negligible_hours(layout, problem.accuracy)
   var momentum = Momentum { previous: @prices }
-  var built_at = copy @prices, builds = 1
-  @table.build(layout, @prices, problem.move_km, blur_km)
+  (@terms, @built_at) = (Terms { move_km: problem.move_km, blur_km }, @prices)
+  var kept = Kept(Table(layout, sites, @prices, @terms)), builds = 1
   for _ in 0..max_sweeps_per_stage {
-    var drifts = find_drifts(@prices, built_at, blur_km)
+    var drifts = find_drifts(@prices, @built_at, blur_km)
     if drifts.any(drift => drift.abs() > max_drift) {
       if builds == max_builds { return :out_of_builds }
-      @table.build(layout, @prices, problem.move_km, blur_km)
-      built_at = @prices
+      @built_at = @prices
+      kept = Kept(Table(layout, sites, @prices, @terms))
       builds += 1
       drifts.fill(0.0)
     }
 
     @scales = drifts.map(drift => F32((-drift).exp()))
-    var loads = @table.sweep(layout, @scales)
+    var loads = kept.sweep(@scales)
     var is_done = true
     for at, band in problem.bands {
       if not is_on_target(loads[at], @prices[at], band, problem.accuracy, negligible) {
@@ -142,31 +151,32 @@ fn Problem.blurred(self, doublings: Int, looseness: F64) -> Problem {
 // Finds starting prices for the problem from blurrier ones. Prices move in steps of about a blur,
 // but a blurrier table has more tiles. So the blur only grows while the prices have far to go, and
 // then it's halved back down.
-fn Solution.anneal(edit self, layout: Layout, problem: Problem, looseness: F64) {
+fn Solution.anneal(edit self, layout: Layout, sites: Sites, problem: Problem, looseness: F64) {
   var doublings = first_doublings
   while doublings < max_doublings {
-    stop = @settle(layout, problem.blurred(doublings, looseness), builds_before_doubling)
+    stop = @settle(layout, sites, problem.blurred(doublings, looseness), builds_before_doubling)
     if stop is not :out_of_builds { break }
     doublings += 1
   }
 
   for left in reverse 1..doublings {
-    _ = @settle(layout, problem.blurred(left, looseness), max_builds_per_stage)
+    _ = @settle(layout, sites, problem.blurred(left, looseness), max_builds_per_stage)
   }
 }
 
 // The bands have to be reachable, and each `most` above 0.
-pub fn solve(layout: Layout, problem: Problem) -> Solution {
-  require problem.bands.size == layout.team_size, problem.blur_km > 0.0
+pub fn solve(layout: Layout, sites: Sites, problem: Problem) -> Solution {
+  require problem.bands.size == sites.team_size, problem.blur_km > 0.0
 
-  prices = List.filled(layout.team_size, 0.0)
-  var solution = Solution { table: Table(), scales: [], prices, is_settled: false }
+  prices = List.filled(sites.team_size, 0.0)
+  terms = Terms { move_km: problem.move_km, blur_km: problem.blur_km }
+  var solution = Solution { terms, built_at: prices, scales: [], prices, is_settled: false }
 
   // Rough starting prices nearly always do. But an imbalance that they let through may take a price
   // thousands of kilometers to mend, which is too far for the last stage's tiny steps.
   for looseness in [10.0, 0.5, 0.05, 0.005] {
-    solution.anneal(layout, problem, looseness)
-    solution.is_settled = solution.settle(layout, problem, max_builds_per_stage) is :settled
+    solution.anneal(layout, sites, problem, looseness)
+    solution.is_settled = solution.settle(layout, sites, problem, max_builds_per_stage) is :settled
     if solution.is_settled { break }
   }
 

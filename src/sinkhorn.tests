@@ -11,14 +11,16 @@ fn in_hours(accounts: [Account], shares: [List<F64>]) -> List<List<F64>> {
   )
 }
 
-fn solved_shares(arranged: Layout, problem: Problem) -> List<List<F64>> {
-  solution = solve(arranged, problem)
+fn solved_shares(accounts: [Account], arranged: Layout, problem: Problem) -> List<List<F64>> {
+  sites = Sites(arranged)
+  solution = solve(arranged, sites, problem)
   if not solution.is_settled { panic("the scaling didn't settle") }
 
-  var shares = List.filled(arranged.account_count, List.filled(arranged.team_size, 0.0))
-  solution.table.each_row(arranged, solution.scales, (index, parts) => {
-    for part in parts { shares[index][part.person] += F64(part.share) }
-  })
+  var shares = List.filled(accounts.size, List.filled(sites.team_size, 0.0))
+  Table(arranged, sites, solution.built_at, solution.terms)
+    .each_row(solution.scales, (index, parts) => {
+      for part in parts { shares[index][part.person] += F64(part.share) }
+    })
 
   shares
 }
@@ -36,11 +38,12 @@ fn compare_with_plain(seed: Int) {
   expected = in_hours(accounts, plain.scale(accounts, costs, bands, blur_km))
 
   // As the command runs it, no cell is off by more than 0.2% of all the work.
-  usual = in_hours(accounts, solved_shares(arranged, problem))
+  usual = in_hours(accounts, solved_shares(accounts, arranged, problem))
   expect plain.largest_difference(usual, expected) <= 0.002 * shares.fair_hours.sum() + 0.005
 
   // Run further, it reaches the same table to within a minute of work in every cell.
-  precise = in_hours(accounts, solved_shares(arranged, Problem { ..problem, accuracy: 1e-6 }))
+  precise =
+    in_hours(accounts, solved_shares(accounts, arranged, Problem { ..problem, accuracy: 1e-6 }))
   expect plain.largest_difference(precise, expected) < 1.0 / 60.0
 }
 
@@ -60,7 +63,7 @@ test "work crosses a gap of a hundred thousand blurs if the bands need it to" {
   shares = Shares(team, accounts)
   bands = shares.unlocked_bands(shares.bands(team, 0.0))
   problem = Problem { bands, move_km: 0.0, blur_km: 0.05 }
-  solved = solved_shares(Layout(team, accounts, shares.pools), problem)
+  solved = solved_shares(accounts, Layout(team, accounts, shares.pools), problem)
   expect plain.largest_difference(solved, [[1.0, 0.0], [2.0 / 3.0, 1.0 / 3.0], [0.0, 1.0]]) < 0.005
 }
 
@@ -68,5 +71,6 @@ test "bands that can't be reached are reported as unsettled" {
   team = [person(0.0, 100)]
   accounts = [account(0.0, 30)]
   problem = Problem { bands: [Band { least: 0.0, most: 10.0 }], move_km: 0.0, blur_km: 0.05 }
-  expect not solve(Layout(team, accounts, Shares(team, accounts).pools), problem).is_settled
+  arranged = Layout(team, accounts, Shares(team, accounts).pools)
+  expect not solve(arranged, Sites(arranged), problem).is_settled
 }

@@ -2,15 +2,38 @@
 // person. A cell's weight is exp(-cost / blur). The cost of an hour is the distance to the person,
 // plus a charge if the account would move, plus that person's price.
 //
-// Nearly all weights are too small to matter. So the table only stores tiles, each of which is one
-// person's 16 cells for one block, and it leaves out the tiles that are all past the cutoff.
-import ./kernels { Lanes, Point, cutoff, lane_count }
-import ./layout { Block, Layout, Section }
+// Nearly all weights are too small to matter. So the table is built in tiles, each of which is one
+// site's 16 cells for one block, and it leaves out the tiles that are all past the cutoff. A tile
+// charges everyone for moving, and each row has one more cell, for what its incumbent is spared.
+//
+// Building a tile takes no longer than fetching it from memory, so a Table builds each block as
+// it's needed.
+import ./kernels { Indexes, Lanes, lane_count }
+import ./layout { Block, Layout, Patch }
+import ./sites { Site, Sites }
+
+pub data Terms {
+  move_km: F64,
+  blur_km: F64,
+  cutoff: F32 = 18.0,  // A cell that costs this many blurs more than its row's best is left out.
+}
 
 pub type Table {
-  tile_counts: List<u32> = [],  // for each block, in the layout's order
-  people: List<u32> = [],       // for each tile
-  weights: List<Lanes> = [],    // for each tile
+  pub readonly layout: read Layout,
+  pub readonly sites: read Sites,
+  pub readonly terms: Terms,
+  site_prices: List<List<Lanes>>,           // for each roster
+  holder_prices: List<F32>,                 // for each person's cells as an incumbent
+  pub readonly fractions: List<List<F32>>,  // each person's part of each office's column
+}
+
+// One block of the table. In each row, the largest weight is 1, so no row can vanish.
+pub data Cells {
+  columns: [u32],      // for each tile
+  weights: [Lanes],    // for each tile
+  held: Lanes,         // the incumbents' extra weights
+  totals: Lanes,       // for each row
+  likeliest: Indexes,  // the column of each row's largest weight
 }
 
 // The part of an account that goes to one person.
@@ -19,180 +42,250 @@ pub data Part { person: u32, share: F32 }
 // More than the error in three vector distances, at the ranges that people travel.
 const rounding_km: F32 = 0.25
 
-pub fn Table.new() -> Table { Table {} }
+// There's a price for each person, in kilometers.
+pub fn Table.new(layout: Layout, sites: Sites, prices: [F64], terms: Terms) -> Table {
+  blur_km = terms.blur_km
+  var column_prices = prices.map(price => F32(price)), fractions = List<List<F32>>()
+  for people in sites.offices {
+    var lowest = F64.infinity()
+    for person in people { lowest = min(lowest, prices[person]) }
+    weights = people.map(person => ((lowest - prices[person]) / blur_km).exp())
+    total = weights.sum()
+    column_prices.push(F32(lowest - blur_km * total.ln()))
+    fractions.push(weights.map(weight => F32(weight / total)))
+  }
 
-// Finds the takers who could have a weight in this block, as a bit for each, from their distances
-// to its center alone. An account's cost differs from the center's by at most the radius.
-inline fn find_candidates(
-  section: Section,
-  block: Block,
-  prices: [Lanes],
-  reach_km: F32,
-  edit center_costs: [Lanes],
-  edit masks: [u32],
-) {
-  var lowest = [F32.infinity(); lane_count]
-  for group, bases in section.bases {
-    var costs = kernels.distances(block.center, bases)
+  // Spare lanes have an infinite price, so they're never candidates.
+  site_prices = sites.rosters.map(roster => {
+    var grouped = List.filled(roster.points.size, kernels.infinities)
+    for at, site in roster.sites {
+      grouped[at / lane_count][at % lane_count] = column_prices[site.column]
+    }
+
+    grouped
+  })
+
+  // The incumbent's cell and their part of a tile add up to a weight with no charge for moving.
+  spared_km = terms.move_km + blur_km * (-(-terms.move_km / blur_km).expm1()).ln()
+  holder_prices = prices.map(price => F32(price - spared_km))
+  Table { layout, sites, terms, site_prices, holder_prices, fractions }
+}
+
+pub fn Table.favors_holders(self) -> Bool { @terms.move_km > 0.0 }
+
+data Candidate { site: Site, price: F32 }
+
+// Scratch space, with room for every site in each list.
+type Workspace {
+  candidates: List<Candidate>,  // the sites that could have a weight in this patch
+  count: Size = 0,              // of the candidates
+  reached: List<Indexes>,       // for each candidate, a bit for each block that it could weigh in
+  columns: List<u32>,
+  tiles: List<Lanes>,
+}
+
+fn Workspace.new(sites: Sites) -> Workspace {
+  groups = sites.rosters.map(roster => roster.points.size).max() else 0
+  blank = Candidate { site: Site { point: kernels.Points {}.at(0), column: 0 }, price: 0.0 }
+  Workspace {
+    candidates: List.filled(groups * lane_count, blank),
+    reached: List.filled(groups, [u32(0); lane_count]),
+    columns: List.filled(groups * lane_count, u32(0)),
+    tiles: List.filled(groups * lane_count, kernels.zeros),
+  }
+}
+
+fn Table.reach_km(self) -> F32 { @terms.cutoff * F32(@terms.blur_km) }
+
+// Finds the candidates from their distances to the patch's center alone, since an account's cost
+// differs from the center's by at most the radius. Then does the same for each block.
+simd fn Table.find_candidates(self, patch: Patch, edit space: Workspace) {
+  roster = @sites.rosters[patch.section]
+  prices = @site_prices[patch.section][..]
+  edit tiles = space.tiles[..]
+  var lowest = kernels.infinities
+  for group, points in roster.points {
+    var costs = kernels.distances(patch.center, points)
     group_prices = prices[group]
     for lane in 0..lane_count { costs[lane] += group_prices[lane] }
     lowest = kernels.lane_minimums(lowest, costs)
-    center_costs[group] = costs
+    tiles[group] = costs
   }
 
-  var best = F32.infinity()
-  for cost in lowest {
-    best = if cost < best { cost } else { best }
-  }
+  slack_km = @reach_km() + rounding_km
+  limit = kernels.least(lowest) + 2.0 * patch.radius_km + slack_km
+  var count = 0
+  for group in 0..roster.points.size {
+    var mask = kernels.lanes_below(tiles[group], [limit; lane_count])
+    while mask != 0 {
+      at = mask.trailing_zeros()
+      mask &= mask - 1
+      space.candidates[count] = Candidate {
+        site: roster.sites[group * lane_count + at],
+        price: prices[group][at],
+      }
 
-  limit = best + 2.0 * block.radius_km + reach_km + rounding_km
-  for group, costs in center_costs { masks[group] = kernels.lanes_below(costs, limit) }
-
-  // An incumbent pays no charge for moving, and so may be the best however far away.
-  for holder in block.holders {
-    if holder >= 0 {
-      masks[Int(holder) / lane_count] |= u32(1) << (Int(holder) % lane_count)
+      count += 1
     }
   }
+
+  var limits = kernels.infinities
+  for at, candidate in space.candidates[..count] {
+    var costs = kernels.distances(candidate.site.point, patch.centers)
+    for lane in 0..lane_count { costs[lane] += candidate.price }
+    limits = kernels.lane_minimums(limits, costs)
+    tiles[at] = costs
+  }
+
+  for lane in 0..lane_count { limits[lane] += 2.0 * patch.radii_km[lane] + slack_km }
+  space.reached[(count - 1) / lane_count] = [0; lane_count]
+  for at, costs in tiles[..count] {
+    space.reached[at / lane_count][at % lane_count] = kernels.lanes_below(costs, limits)
+  }
+
+  space.count = count
 }
 
-simd fn Table.add_section(
-  edit self,
-  section: Section,
-  prices: [Lanes],
-  move_km: F32,
-  blur_km: F32,
-) {
-  var center_costs = List.filled(prices.size, [F32(0); lane_count])
-  var masks = List.filled(prices.size, u32(0))
-  var candidates = List<u32>(), candidate_costs = List<Lanes>()
-  sharpness = 1.0 / blur_km
-  for block in section.blocks {
-    find_candidates(section, block, prices, cutoff * blur_km, edit center_costs, edit masks)
-    candidates.clear()
-    candidate_costs.clear()
-    var lowest = [F32.infinity(); lane_count]
-    for group, bases in section.bases {
-      var mask = masks[group]
+// Builds the blocks of a patch in turn.
+inline fn Table.build(self, patch: Patch, edit space: Workspace, visit: fn(Block, Cells)) {
+  @find_candidates(patch, edit space)
+  (sharpness, reach_km) = (F32(1.0 / @terms.blur_km), @reach_km())
+  candidates = space.candidates[..space.count]
+  reached = space.reached[..space.count.ceil_div(lane_count)]
+  edit columns = space.columns[..]
+  edit tiles = space.tiles[..columns.size]
+  for number, block in patch.blocks {
+    var holder_costs = kernels.infinities
+    if @favors_holders() {
+      holder_costs = kernels.gather(@holder_prices, block.holders)
+      for lane in 0..lane_count { holder_costs[lane] += block.holder_km[lane] }
+    }
+
+    var lowest = holder_costs, likeliest = block.holders, count = 0
+    places = block.places
+    for group, bits in reached {
+      var mask = kernels.lanes_with(bits, u32(1) << number)
       while mask != 0 {
-        at = mask.trailing_zeros()
+        candidate = candidates[group * lane_count + mask.trailing_zeros()]
         mask &= mask - 1
-        taker = i32(group * lane_count + at)
-        price = prices[group][at]
-        base = Point { x: bases.x[at], y: bases.y[at], z: bases.z[at] }
-        var costs = kernels.distances(base, block.places)
+        var costs = kernels.distances(candidate.site.point, places)
         for lane in 0..lane_count {
-          costs[lane] += price + (if block.holders[lane] == taker { 0.0 } else { move_km })
+          costs[lane] += candidate.price
+          likeliest[lane] = if costs[lane] < lowest[lane] {
+            candidate.site.column
+          } else {
+            likeliest[lane]
+          }
         }
 
-        lowest = kernels.lane_minimums(lowest, costs)
-        candidates.push(u32(section.takers[taker]))
-        candidate_costs.push(costs)
+        lowest = kernels.lane_minimums(costs, lowest)
+        (columns[count], tiles[count]) = (candidate.site.column, costs)
+        count += 1
       }
     }
 
-    // Measuring from each row's lowest cost makes its largest weight 1, so no row can vanish.
-    first_tile = @people.size
-    for at, costs in candidate_costs {
-      var exponents = [F32(0); lane_count]
-      for lane in 0..lane_count { exponents[lane] = (costs[lane] - lowest[lane]) * sharpness }
-      if kernels.lanes_below(exponents, cutoff) == 0 { continue }
-      @people.push(candidates[at])
-      @weights.push(kernels.decays(exponents))
+    var limits = copy lowest, kept = 0
+    for lane in 0..lane_count { limits[lane] += reach_km }
+    for at in 0..count {
+      costs = tiles[at]
+      (columns[kept], tiles[kept]) = (columns[at], costs)
+      kept += Int(kernels.lanes_below(costs, limits) != 0)
     }
 
-    @tile_counts.push(u32(@people.size - first_tile))
-  }
-}
-
-// Fills the table afresh, reusing its memory. There's a price for each person, in kilometers.
-pub fn Table.build(edit self, layout: Layout, prices: [F64], move_km: F64, blur_km: F64) {
-  @tile_counts.clear()
-  @people.clear()
-  @weights.clear()
-  for section in layout.sections {
-    // Spare lanes have an infinite price, so they're never candidates.
-    var grouped = List.filled(section.bases.size, [F32.infinity(); lane_count])
-    for at, person in section.takers {
-      grouped[at / lane_count][at % lane_count] = F32(prices[person])
+    var held = kernels.decays(holder_costs, lowest, sharpness)
+    for lane in 0..lane_count {
+      held[lane] = if holder_costs[lane] < limits[lane] { held[lane] } else { 0.0 }
     }
 
-    @add_section(section, grouped, F32(move_km), F32(blur_km))
+    var totals = held
+    for edit tile in tiles[..kept] {
+      weights = kernels.decays(tile, lowest, sharpness)
+      for lane in 0..lane_count { totals[lane] += weights[lane] }
+      tile = weights
+    }
+
+    visit(block, Cells {
+      columns: columns[..kept],
+      weights: tiles[..kept],
+      held,
+      totals,
+      likeliest,
+    })
   }
 }
 
-inline fn row_totals(people: [u32], weights: [Lanes], scales: [F32]) -> Lanes {
-  var totals = [F32(0); lane_count]
-  for tile, person in people {
-    scale = scales[person]
-    cells = weights[tile]
-    for lane in 0..lane_count { totals[lane] += cells[lane] * scale }
-  }
-
-  totals
+// Visits the blocks of some of the layout's patches. Call it from a `simd fn`.
+pub inline fn Table.each_block(self, patches: [Patch], visit: fn(Block, Cells)) {
+  var space = Workspace(@sites)
+  for patch in patches { @build(patch, edit space, visit) }
 }
 
-// Single-precision sums drift as they grow, so they're emptied after this many blocks.
-const blocks_per_sum = 1024
-
-fn empty_sums(edit sums: [Lanes], scales: [F32], edit loads: [F64]) {
-  for person, edit lanes in sums {
-    loads[person] += lanes.sum(hours => F64(hours)) * F64(scales[person])
-    lanes = [0.0; lane_count]
+// Returns a scale for each column, given one for each person.
+pub fn Table.column_scales(self, scales: [F32]) -> List<F32> {
+  var all = copy scales
+  for office, people in @sites.offices {
+    var total = 0.0
+    for at, person in people { total += F64(@fractions[office][at] * scales[person]) }
+    all.push(F32(total))
   }
+
+  all
 }
 
-// Multiplies each person's column by their scale, scales each row to its account's hours, and
-// returns the columns' totals. It does both in one pass, while a block's tiles are in the cache.
-pub simd fn Table.sweep(self, layout: Layout, scales: [F32]) -> List<F64> {
-  var loads = List.filled(layout.team_size, 0.0)
-  var sums = List.filled(layout.team_size, [F32(0); lane_count])
-  var block_index = 0, start = 0
-  for section in layout.sections {
-    for block in section.blocks {
-      end = start + @tile_counts[block_index]
-      people = @people[start..end]
-      weights = @weights[start..end]
-      var row_scales = row_totals(people, weights, scales)
-      for lane in 0..lane_count { row_scales[lane] = block.hours[lane] / row_scales[lane] }
-
-      for tile, person in people {
-        var sum = sums[person]
-        cells = weights[tile]
-        for lane in 0..lane_count { sum[lane] += cells[lane] * row_scales[lane] }
-        sums[person] = sum
-      }
-
-      start = end
-      block_index += 1
-      if block_index % blocks_per_sum == 0 { empty_sums(edit sums, scales, edit loads) }
+// Returns each person's load, given each column's total before it's scaled.
+pub fn Table.loads(self, sums: [F64], scales: [F32]) -> List<F64> {
+  var loads = copy sums[..scales.size]
+  for office, people in @sites.offices {
+    for at, person in people {
+      loads[person] += sums[scales.size + office] * F64(@fractions[office][at])
     }
   }
 
-  empty_sums(edit sums, scales, edit loads)
+  for person, edit load in loads { load *= F64(scales[person]) }
   loads
 }
 
-// Visits each account in the table with its parts, whose shares add up to 1.
-pub fn Table.each_row(self, layout: Layout, scales: [F32], visit: fn(Size, [Part])) {
-  var parts = List<Part>(), block_index = 0, start = 0
-  for section in layout.sections {
-    for block in section.blocks {
-      end = start + @tile_counts[block_index]
-      totals = row_totals(@people[start..end], @weights[start..end], scales)
-      for lane, account in block.accounts {
-        parts.clear()
-        for tile in start..end {
-          person = @people[tile]
-          share = @weights[tile][lane] * scales[person] / totals[lane]
-          if share > 0.0 { parts.push(Part { person, share }) }
-        }
+// Lists what each person weighs in one row.
+pub fn Table.add_weights(self, block: Block, cells: Cells, lane: Size, edit parts: List<Part>) {
+  least = (-@terms.cutoff).exp()
+  (first, holder) = (parts.size, block.holders[lane])
+  for tile, column in cells.columns {
+    weight = cells.weights[tile][lane]
+    if weight < least { continue }
+    if column < @sites.team_size {
+      parts.push(Part { person: column, share: weight })
+      continue
+    }
 
-        visit(account, parts)
+    office = column - @sites.team_size
+    for at, fraction in @fractions[office] {
+      share = weight * fraction
+      if share >= least {
+        parts.push(Part { person: u32(@sites.offices[office][at]), share })
       }
-
-      start = end
-      block_index += 1
     }
   }
+
+  if cells.held[lane] == 0.0 { return }
+  if edit parts[first..].first_where(part => part.person == holder) is some(part) {
+    part.share += cells.held[lane]
+  } else {
+    parts.push(Part { person: holder, share: cells.held[lane] })
+  }
+}
+
+// Visits each account in the table with its parts, whose shares add up to 1.
+pub simd fn Table.each_row(self, scales: [F32], visit: fn(Size, [Part])) {
+  var parts = List<Part>()
+  @each_block(
+    @layout.patches,
+    (block, cells) => for lane in 0..block.count() {
+      parts.clear()
+      @add_weights(block, cells, lane, edit parts)
+      parts.sort_by(part => part.person)
+      total = parts.sum(part => part.share * scales[part.person])
+      for edit part in parts { part.share = part.share * scales[part.person] / total }
+      visit(block.accounts[lane], parts)
+    },
+  )
 }

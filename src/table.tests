@@ -2,6 +2,7 @@ import random
 import ./fairness { Shares }
 import ./plain
 import ./samples
+import ./sweep { Kept, blocks_per_sum }
 
 // Teams of up to 40 fill several vectors of bases, and end partway through one.
 type TeamSize = Int where 0 <= it <= 40
@@ -21,11 +22,10 @@ test "building and sweeping match the plain version" (
   prices = team.map(_ => 200.0 * (rng.float() - 0.5))
   scales = team.map(_ => F32(0.2 + 5.0 * rng.float()))
 
-  var fast = Table()
-  fast.build(arranged, team.map(_ => 0.0), 0.0, 50.0)  // Building again leaves nothing of this.
-  fast.build(arranged, prices, move_km, blur_km)
+  sites = Sites(arranged)
+  fast = Table(arranged, sites, prices, Terms { move_km, blur_km })
   var shares = List.filled(accounts.size, List.filled(team.size, 0.0))
-  fast.each_row(arranged, scales, (account, parts) => {
+  fast.each_row(scales, (account, parts) => {
     for part in parts { shares[account][part.person] += F64(part.share) }
   })
 
@@ -33,7 +33,7 @@ test "building and sweeping match the plain version" (
   expected = plain.costs(team, accounts, pools, move_km)
     .map(row => plain.row_shares(row, scaled_prices, blur_km))
   expect plain.largest_difference(shares, expected) < 0.001
-  for person, hours in fast.sweep(arranged, scales) {
+  for person, hours in Kept(fast).sweep(scales) {
     expect (hours - plain.column_hours(accounts, expected, person)).abs() < 0.001 * (hours + 20.0)
   }
 }
@@ -45,12 +45,12 @@ test "leaving out tiles loses no weight, and a long sweep loses no hours" {
   arranged = Layout(team, accounts, pools)
   prices = List.filled_by(team.size, person => F64(person * 5))
   scales = team.map(_ => F32(1))
-  var fast = Table()
-  fast.build(arranged, prices, 20.0, 2.0)
-  expect fast.tile_counts.size > blocks_per_sum
+  sites = Sites(arranged)
+  fast = Table(arranged, sites, prices, Terms { move_km: 20.0, blur_km: 2.0 })
+  expect arranged.patches.sum(patch => patch.blocks.size) > blocks_per_sum
 
   expected = plain.costs(team, accounts, pools, 20.0).map(row => plain.row_shares(row, prices, 2.0))
-  for person, hours in fast.sweep(arranged, scales) {
+  for person, hours in Kept(fast).sweep(scales) {
     expect (hours - plain.column_hours(accounts, expected, person)).abs() < 1e-4 * (hours + 20.0)
   }
 }

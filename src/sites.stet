@@ -1,0 +1,82 @@
+// People who share an address have columns that differ only by a factor, apart from the accounts
+// that they hold. So the table has one column for such an office, however many people it has.
+// Columns are numbered with the people first, and then the offices.
+import ./earth { Place }
+import ./kernels { Point, Points, lane_count }
+import ./layout { Layout }
+
+// An office, or the base of someone who's alone.
+pub data Site { point: Point, column: u32 }
+
+// The sites of one section's takers.
+pub data Roster {
+  sites: List<Site>,
+  points: List<Points>,  // the same places, 16 at a time
+}
+
+pub data Sites {
+  rosters: List<Roster>,      // for each section
+  offices: List<List<Size>>,  // the people in each
+  team_size: Size,
+}
+
+pub fn Sites.column_count(self) -> Int { @team_size + @offices.size }
+
+// Divides people into groups whose bases span no more than `width` along any axis.
+fn split(bases: [Place], people: [Size], width: F64) -> List<List<Size>> {
+  var groups = List<List<Size>>(), waiting: List<List<Size>> = [copy people]
+  while waiting.pop() is some(group) {
+    var lows = bases[group[0]].axes(), highs = copy lows
+    for person in group {
+      for axis, x in bases[person].axes() {
+        (lows[axis], highs[axis]) = (min(lows[axis], x), max(highs[axis], x))
+      }
+    }
+
+    axis = [0, 1, 2].max_by(one => highs[one] - lows[one]) else panic("there are three axes")
+    middle = (lows[axis] + highs[axis]) / 2.0
+    if highs[axis] - lows[axis] <= width or middle == highs[axis] {
+      groups.push(group)
+    } else {
+      waiting.push(group.filter(person => bases[person].axes()[axis] <= middle))
+      waiting.push(group.filter(person => bases[person].axes()[axis] > middle))
+    }
+  }
+
+  groups
+}
+
+fn center_of(bases: [Place], people: [Size]) -> Place {
+  first = bases[people[0]]
+  if people.all(person => bases[person] == first) { return first }
+
+  total = Place {
+    x: people.sum(person => bases[person].x),
+    y: people.sum(person => bases[person].y),
+    z: people.sum(person => bases[person].z),
+  }
+
+  total.on_surface() else first
+}
+
+// People whose bases are within about `width_km` count as sharing an office.
+pub fn Sites.new(layout: Layout, width_km: F64 = 0.0) -> Sites {
+  team_size = layout.bases.size
+  var rosters = List<Roster>(), offices = Map<List<Size>, Size>()
+  for takers in layout.sections {
+    var sites = List<Site>()
+    for people in split(layout.bases, takers, width_km / earth.radius_km) {
+      next = team_size + offices.size
+      column = if people.size == 1 { people[0] } else { offices.get_or_insert(people, next) }
+      sites.push(Site {
+        point: kernels.to_point(center_of(layout.bases, people)),
+        column: u32(column),
+      })
+    }
+
+    points = sites.chunks(lane_count).map(group => kernels.to_points(group.map(site => site.point)))
+    rosters.push(Roster { sites, points })
+  }
+
+  Sites { rosters, offices: offices.keys(), team_size }
+}
