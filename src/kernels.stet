@@ -21,6 +21,13 @@ pub fn to_point(place: Place) -> Point {
   Point { x: F32(place.x), y: F32(place.y), z: F32(place.z) }
 }
 
+pub fn Point.to_place(self) -> Place { Place { x: F64(@x), y: F64(@y), z: F64(@z) } }
+
+pub fn Point.squared_chord(self, other: Point) -> F32 {
+  (dx, dy, dz) = (@x - other.x, @y - other.y, @z - other.z)
+  dx * dx + dy * dy + dz * dz
+}
+
 pub fn Points.at(self, lane: Size) -> Point { Point { x: @x[lane], y: @y[lane], z: @z[lane] } }
 
 pub fn Points.set(edit self, lane: Size, point: Point) {
@@ -112,7 +119,7 @@ inline fn power_of_two(power: F32) -> F32 {
 }
 
 // A smaller weight is raised to this power of two, since the processor is slow on tiny numbers.
-const least_power: F32 = -60.0
+const least_power: F32 = -50.0
 
 // Returns exp((lowest - cost) * sharpness) in each lane. No cost may be below the lowest.
 pub inline fn decays(costs: Lanes, lowest: Lanes, sharpness: F32) -> Lanes {
@@ -124,6 +131,18 @@ pub inline fn decays(costs: Lanes, lowest: Lanes, sharpness: F32) -> Lanes {
   }
 
   weights
+}
+
+// Unlike `clamp`, this takes two instructions and has no guard.
+pub inline fn between(x: F32, low: F32, high: F32) -> F32 {
+  raised = if x > low { x } else { low }
+  if raised < high { raised } else { high }
+}
+
+pub inline fn products(a: Lanes, b: Lanes) -> Lanes {
+  var lanes = zeros
+  for lane in 0..lane_count { lanes[lane] = a[lane] * b[lane] }
+  lanes
 }
 
 pub inline fn lane_minimums(a: Lanes, b: Lanes) -> Lanes {
@@ -163,6 +182,15 @@ pub inline fn lanes_below(xs: Lanes, limits: Lanes) -> u32 {
   mask
 }
 
+pub inline fn lanes_equal(a: Indexes, b: Indexes) -> u32 {
+  var mask: u32 = 0
+  for lane in 0..lane_count {
+    mask |= if a[lane] == b[lane] { u32(1) << lane } else { 0 }
+  }
+
+  mask
+}
+
 // Returns a bit for each lane that has any of these bits set.
 pub inline fn lanes_with(xs: Indexes, bits: u32) -> u32 {
   var mask: u32 = 0
@@ -178,4 +206,35 @@ pub inline fn gather(items: [F32], indexes: Indexes) -> Lanes {
   var found = zeros
   for lane in 0..lane_count { found[lane] = items[Int(indexes[lane])] }
   found
+}
+
+pub inline fn load(items: [F32], group: Size) -> Lanes {
+  part = items.chunk(group, lane_count)
+  var lanes = zeros
+  for lane in 0..lane_count { lanes[lane] = part[lane] }
+  lanes
+}
+
+pub inline fn store(edit items: [F32], group: Size, lanes: Lanes) {
+  edit part = items.chunk(group, lane_count)
+  for lane in 0..lane_count { part[lane] = lanes[lane] }
+}
+
+// Returns e to a power from -87 to 88.
+pub inline fn exp(power: F32) -> F32 { power_of_two(power * log2_e) }
+
+// Returns a number between 0 and 1 for each key. Keys that are close get ones that are far apart.
+pub inline fn scatter(keys: Indexes, stride: u32) -> Lanes {
+  var spots = zeros
+  for lane in 0..lane_count {
+    spots[lane] = F32.from_bits(((keys[lane] *% stride) >> 9) | 0x3f80_0001) - 1.0
+  }
+
+  spots
+}
+
+pub fn counting_from(first: u32) -> Indexes {
+  var numbers = [first; lane_count]
+  for lane in 0..lane_count { numbers[lane] += u32(lane) }
+  numbers
 }

@@ -32,7 +32,7 @@ test "decays match exp, until they're too small to matter" {
   }
 
   expect decays([each(42.0, 1e9, F32.infinity()); lane_count], zeros, 1.0)
-    .all(x => 0.0 <= x < 1e-18)
+    .all(x => 0.0 <= x < 1e-15)
 }
 
 test "lanes are compared one by one, and combined" {

@@ -10,11 +10,12 @@ import ./sales { Account, Person }
 
 // Spare lanes repeat the last account, so that they bring no more people into the table.
 pub data Block {
-  places: Points,
-  hours: Lanes,  // 0 in spare lanes
-  accounts: Indexes,
-  holders: Indexes,  // each account's incumbent
-  holder_km: Lanes,  // infinite if the account has no incumbent among its takers
+  places: Points = Points {},
+  hours: Lanes = kernels.zeros,  // 0 in spare lanes
+  accounts: Indexes = [0; lane_count],
+  holders: Indexes = [0; lane_count],  // each account's incumbent
+  // infinite if the account has no incumbent among its takers
+  holder_km: Lanes = kernels.infinities,
 }
 
 pub data Patch {
@@ -93,27 +94,19 @@ inline fn enclose(points: Points, radii_km: Lanes) -> (Point, F32) {
   (center, kernels.most(reaches))
 }
 
-// What the patches of one section are made from.
-data Section { is_taker: List<Bool>, members: List<u32> }
+// One lane of a block.
+data Row { place: Point, hours: F32, account: u32, holder: u32? }
 
-inline fn Section.block(self, bases: [Place], accounts: [Account], members: [u32]) -> Block {
-  var block = Block {
-    places: Points {},
-    hours: kernels.zeros,
-    accounts: [0; lane_count],
-    holders: [0; lane_count],
-    holder_km: kernels.infinities,
-  }
-
-  var holder_bases = Points {}
+inline fn make_block(rows: [Row], bases: [Place]) -> Block {
+  var block = Block {}, holder_bases = Points {}
   for lane in 0..lane_count {
-    block.accounts[lane] = members[min(lane, members.size - 1)]
-    account = accounts[block.accounts[lane]]
-    block.places.set(lane, kernels.to_point(account.place))
-    holder_bases.set(lane, kernels.to_point(account.place))
-    if lane < members.size { block.hours[lane] = F32(fairness.to_hours(account.work)) }
-    if account.incumbent is :person(holder) and @is_taker[holder] {
-      (block.holders[lane], block.holder_km[lane]) = (u32(holder), 0.0)
+    row = rows[min(lane, rows.size - 1)]
+    block.accounts[lane] = row.account
+    block.places.set(lane, row.place)
+    if lane < rows.size { block.hours[lane] = row.hours }
+    holder_bases.set(lane, row.place)
+    if row.holder is some(holder) {
+      (block.holders[lane], block.holder_km[lane]) = (holder, 0.0)
       holder_bases.set(lane, kernels.to_point(bases[holder]))
     }
   }
@@ -123,13 +116,10 @@ inline fn Section.block(self, bases: [Place], accounts: [Account], members: [u32
   block
 }
 
-simd fn Section.patch(self, number: Size, bases: [Place], accounts: [Account], at: Size) -> Patch {
-  members = @members.chunk_up_to(at, patch_size)
-  for member in members { accounts.prefetch(member) }
-
+simd fn make_patch(section: Size, rows: [Row], bases: [Place]) -> Patch {
   var blocks = List<Block>(), centers = Points {}, radii_km = kernels.zeros
-  blocks.reserve_exact(members.size.ceil_div(lane_count))
-  for group in members.chunks(lane_count) { blocks.push(@block(bases, accounts, group)) }
+  blocks.reserve_exact(rows.size.ceil_div(lane_count))
+  for group in rows.chunks(lane_count) { blocks.push(make_block(group, bases)) }
   for lane in 0..lane_count {
     (center, radius_km) = enclose(blocks[min(lane, blocks.size - 1)].places, kernels.zeros)
     centers.set(lane, center)
@@ -137,7 +127,24 @@ simd fn Section.patch(self, number: Size, bases: [Place], accounts: [Account], a
   }
 
   (center, radius_km) = enclose(centers, radii_km)
-  Patch { section: number, blocks, centers, radii_km, center, radius_km }
+  Patch { section, blocks, centers, radii_km, center, radius_km }
+}
+
+fn make_rows(accounts: [Account], members: [u32], is_taker: [Bool]) -> List<Row> {
+  for index in members { accounts.prefetch(index) }
+  members.map(index => {
+    account = accounts[index]
+    Row {
+      place: kernels.to_point(account.place),
+      hours: F32(fairness.to_hours(account.work)),
+      account: index,
+      holder: if account.incumbent is :person(holder) and is_taker[holder] {
+        u32(holder)
+      } else {
+        none
+      },
+    }
+  })
 }
 
 fn in_curve_order(accounts: [Account], members: [u32]) -> List<u32> {
@@ -145,6 +152,12 @@ fn in_curve_order(accounts: [Account], members: [u32]) -> List<u32> {
     parallel.map(members, index => (u64(curve_position(accounts[index].place)) << 32) | u64(index))
   numbers.sort_u64s(edit keys)
   keys.map(key => u32(key & 0xffff_ffff))
+}
+
+fn joined(take by_section: List<List<Patch>>) -> List<Patch> {
+  var patches = List<Patch>()
+  for more in take by_section { patches.append(more) }
+  patches
 }
 
 pub fn Layout.new(team: [Person], accounts: [Account], pools: [Pool]) -> Layout {
@@ -158,12 +171,71 @@ pub fn Layout.new(team: [Person], accounts: [Account], pools: [Pool]) -> Layout 
   by_section = parallel.filled_by(groups.size, number => {
     var is_taker = List.filled(team.size, false)
     for person in groups[number].key { is_taker[person] = true }
-    section = Section { is_taker, members: in_curve_order(accounts, groups[number].value) }
-    count = section.members.size.ceil_div(patch_size)
-    parallel.filled_by(count, at => section.patch(number, bases, accounts, at))
+    members = in_curve_order(accounts, groups[number].value)
+    parallel.filled_by(members.size.ceil_div(patch_size), at => {
+      make_patch(number, make_rows(accounts, members.chunk_up_to(at, patch_size), is_taker), bases)
+    })
   })
 
-  var patches = List<Patch>()
-  for more in take by_section { patches.append(more) }
+  patches = joined(by_section)
   Layout { sections: by_takers.keys(), patches, bases, hours: pools.sum(pool => pool.hours) }
+}
+
+fn Block.row(self, lane: Size) -> Row {
+  holder: u32? = if @holder_km[lane].is_finite() { @holders[lane] } else { none }
+  Row { place: @places.at(lane), hours: @hours[lane], account: @accounts[lane], holder }
+}
+
+// Returns one row with the hours of all of these. It can have only one incumbent, so `owed` keeps
+// track of the hours that each has lost in that way. Its last item is for rows that have none.
+fn merge(rows: [Row], edit owed: [F32]) -> Row {
+  nobody = u32(owed.size - 1)
+  var hours = F32(0), sum = Place { x: 0.0, y: 0.0, z: 0.0 }
+  for row in rows {
+    hours += row.hours
+    owed[row.holder else nobody] += row.hours
+    sum.x += F64(row.hours) * F64(row.place.x)
+    sum.y += F64(row.hours) * F64(row.place.y)
+    sum.z += F64(row.hours) * F64(row.place.z)
+  }
+
+  chosen = rows.max_by(row => owed[row.holder else nobody]) else panic("there's a row to merge")
+  owed[chosen.holder else nobody] -= hours
+  Row {
+    ..chosen,
+    hours,
+    place: sum.on_surface().map(place => kernels.to_point(place)) else chosen.place,
+  }
+}
+
+// Returns a smaller layout, for rough work, in which a row stands for a run of accounts that are
+// within `reach_km` of the first, and have no more than `most_hours` together.
+pub fn Layout.merged(self, reach_km: F64, most_hours: F64) -> Layout {
+  reach = F32(reach_km / earth.radius_km)
+  by_section = parallel.map(@patches.chunks_by(patch => patch.section), patches => {
+    var rows = List<Row>(), run = List<Row>(), hours = F32(0)
+    var owed = List.filled(@bases.size + 1, F32(0))
+    for patch in patches {
+      for block in patch.blocks {
+        for lane in 0..block.count() {
+          row = block.row(lane)
+          if run.first() is some(first)
+              and (hours + row.hours > F32(most_hours)
+                or first.place.squared_chord(row.place) > reach * reach) {
+            rows.push(merge(run, edit owed))
+            run.clear()
+            hours = 0.0
+          }
+
+          run.push(row)
+          hours += row.hours
+        }
+      }
+    }
+
+    rows.push(merge(run, edit owed))
+    rows.chunks(patch_size).map(group => make_patch(patches[0].section, group, @bases))
+  })
+
+  Layout { sections: @sections, patches: joined(by_section), bases: @bases, hours: @hours }
 }

@@ -1,4 +1,5 @@
 // Makes a plan for a goal: scales the table, rounds it, repairs it and has the result checked.
+import ./atlas { Atlas }
 import ./fairness { Band, Shares }
 import ./layout { Layout }
 import ./plan { Plan }
@@ -6,8 +7,7 @@ import ./repair { Offer }
 import ./rounding
 import ./sales { Account, Person }
 import ./sinkhorn { Problem }
-import ./sites { Sites }
-import ./table { Table, Terms }
+import ./table { Terms }
 
 pub type Percent = F64 where 0.0 <= it <= 100.0, "must be from 0 to 100"
 
@@ -27,8 +27,7 @@ pub type Planner {
   pub readonly accounts: List<Account>,
   pub readonly shares: Shares,
   pub readonly typical_km: F64,  // the average distance to the nearest taker
-  layout: Layout,
-  sites: Sites,
+  atlas: Atlas,
 }
 
 // Costs that differ by much less than the typical trip are as good as equal.
@@ -43,9 +42,14 @@ const least_blur_per_move_km = 0.001
 const shortlist_size = 4
 const shortlist_blurs = 8.0
 
-fn find_typical_km(team: [Person], accounts: [Account], layout: Layout, sites: Sites) -> F64 {
+fn usual_blur_km(typical_km: F64) -> F64 { max(typical_km / blurs_per_typical_trip, least_blur_km) }
+
+// With no more accounts than this, no shortcut is worth taking.
+const few_accounts = 2000
+
+fn find_typical_km(team: [Person], accounts: [Account], atlas: Atlas) -> F64 {
   var total_km = 0.0, count = 0
-  nearest = Table(layout, sites, team.map(_ => 0.0), Terms { move_km: 0.0, blur_km: least_blur_km })
+  nearest = atlas.table(team.map(_ => 0.0), Terms { move_km: 0.0, blur_km: least_blur_km })
   nearest.each_row(team.map(_ => F32(1)), (index, parts) => {
     part = parts.max_by(each_part => each_part.share) else panic("every row has a part")
     total_km += accounts[index].place.km_to(team[part.person].base)
@@ -57,10 +61,10 @@ fn find_typical_km(team: [Person], accounts: [Account], layout: Layout, sites: S
 
 pub fn Planner.new(take team: List<Person>, take accounts: List<Account>) -> Planner {
   shares = Shares(team, accounts)
-  layout = Layout(team, accounts, shares.pools)
-  sites = Sites(layout)
-  typical_km = find_typical_km(team, accounts, layout, sites)
-  Planner { team, accounts, shares, typical_km, layout, sites }
+  var atlas = Atlas(Layout(team, accounts, shares.pools))
+  typical_km = find_typical_km(team, accounts, atlas)
+  if accounts.size > few_accounts { atlas.sketch(usual_blur_km(typical_km)) }
+  Planner { team, accounts, shares, typical_km, atlas }
 }
 
 // Rounding shifts each load by part of an account, so the scaling aims that far inside each band.
@@ -86,7 +90,7 @@ fn Planner.offer(self, account: Size, person: Size, move_km: F64) -> Offer {
 fn Planner.shortlist(self, problem: Problem, prices: [F64]) -> List<Offer> {
   var offers = List<Offer>(), likeliest = List<table.Part>()
   terms = Terms { move_km: problem.move_km, blur_km: problem.blur_km * shortlist_blurs }
-  Table(@layout, @sites, prices, terms).each_row(@team.map(_ => F32(1)), (index, parts) => {
+  @atlas.table(prices, terms).each_row(@team.map(_ => F32(1)), (index, parts) => {
     likeliest.clear()
     for part in parts {
       rank = likeliest.partition_point(other => other.share >= part.share)
@@ -112,19 +116,22 @@ fn Planner.shortlist(self, problem: Problem, prices: [F64]) -> List<Offer> {
   offers
 }
 
-pub fn Planner.attempt(self, goal: Goal) -> Attempt {
+fn Planner.problem(self, goal: Goal) -> Problem {
   bands = @shares.bands(@team, goal.within / 100.0)
-  least_km = max(least_blur_km, goal.move_km * least_blur_per_move_km)
-  problem = Problem {
+  Problem {
     bands: @aims(bands),
     move_km: goal.move_km,
-    blur_km: max(@typical_km / blurs_per_typical_trip, least_km),
+    blur_km: max(usual_blur_km(@typical_km), goal.move_km * least_blur_per_move_km),
   }
+}
 
-  solution = sinkhorn.solve(@layout, @sites, problem)
+pub fn Planner.attempt(self, goal: Goal) -> Attempt {
+  bands = @shares.bands(@team, goal.within / 100.0)
+  problem = @problem(goal)
+  solution = sinkhorn.solve(@atlas, problem)
   is_settled = solution.is_settled
 
-  scaled = Table(@layout, @sites, solution.built_at, solution.terms)
+  scaled = @atlas.table(solution.built_at, solution.terms)
   rounded = rounding.whole_owners(@accounts, scaled, solution.scales)
   chosen = List.filled_by(@accounts.size, index => {
     owner = rounded[index] else sales.locked_owner(@team, @accounts[index])

@@ -1,11 +1,12 @@
 // Sinkhorn scaling. Each sweep scales the rows so that every account is fully shared out, and then
 // the columns so that every load is in its band. A column's scale is kept as a price in kilometers:
 // a positive one turns work away from a busy person, and a negative one draws it to an idle one.
+import ./atlas { Atlas }
+import ./descent
 import ./fairness { Band }
 import ./layout { Layout }
-import ./sites { Sites }
 import ./sweep { Kept }
-import ./table { Table, Terms }
+import ./table { Terms }
 
 pub data Problem {
   bands: List<Band>,      // for each person's unlocked hours
@@ -31,7 +32,9 @@ const max_step = 1.5
 
 // Loads this close to their targets are on them, however small the targets. The table leaves out
 // tiny shares, so it can't resolve a load that's a tiny part of all the work.
-fn negligible_hours(layout: Layout, accuracy: F64) -> F64 { accuracy * (1.0 + 1e-4 * layout.hours) }
+pub fn Problem.negligible_hours(self, layout: Layout) -> F64 {
+  @accuracy * (1.0 + 1e-4 * layout.hours)
+}
 
 // A stage sweeps at one blur, which is the problem's own doubled some number of times.
 const first_doublings = 3
@@ -53,6 +56,15 @@ fn is_on_target(load: F64, price: F64, band: Band, accuracy: F64, negligible: F6
   }
 
   (load - target).abs() <= max(accuracy * target, negligible)
+}
+
+pub fn Problem.is_solved_by(self, layout: Layout, loads: [F64], prices: [F64]) -> Bool {
+  negligible = @negligible_hours(layout)
+  for at, band in @bands {
+    if not is_on_target(loads[at], prices[at], band, @accuracy, negligible) { return false }
+  }
+
+  true
 }
 
 // A column whose tiles were all left out adds up to 0, which has no logarithm. And someone whose
@@ -104,38 +116,25 @@ fn find_drifts(prices: [F64], built_at: [F64], blur_km: F64) -> List<F64> {
 }
 
 // Sweeps at one blur, starting from the present prices.
-fn Solution.settle(
-  edit self,
-  layout: Layout,
-  sites: Sites,
-  problem: Problem,
-  max_builds: Int,
-) -> Stop {
+fn Solution.settle(edit self, atlas: Atlas, problem: Problem, max_builds: Int) -> Stop {
   blur_km = problem.blur_km
-  negligible = negligible_hours(layout, problem.accuracy)
+  negligible = problem.negligible_hours(atlas.layout)
   var momentum = Momentum { previous: @prices }
   (@terms, @built_at) = (Terms { move_km: problem.move_km, blur_km }, @prices)
-  var kept = Kept(Table(layout, sites, @prices, @terms)), builds = 1
+  var kept = Kept(atlas.table(@prices, @terms)), builds = 1
   for _ in 0..max_sweeps_per_stage {
     var drifts = find_drifts(@prices, @built_at, blur_km)
     if drifts.any(drift => drift.abs() > max_drift) {
       if builds == max_builds { return :out_of_builds }
       @built_at = @prices
-      kept = Kept(Table(layout, sites, @prices, @terms))
+      kept = Kept(atlas.table(@prices, @terms))
       builds += 1
       drifts.fill(0.0)
     }
 
     @scales = drifts.map(drift => F32((-drift).exp()))
     var loads = kept.sweep(@scales)
-    var is_done = true
-    for at, band in problem.bands {
-      if not is_on_target(loads[at], @prices[at], band, problem.accuracy, negligible) {
-        is_done = false
-      }
-    }
-
-    if is_done { return :settled }
+    if problem.is_solved_by(atlas.layout, loads, @prices) { return :settled }
 
     for at, edit load in loads { load = effective_load(load, problem.bands[at], negligible) }
     momentum.step(edit @prices, loads, problem.bands, blur_km)
@@ -151,32 +150,42 @@ fn Problem.blurred(self, doublings: Int, looseness: F64) -> Problem {
 // Finds starting prices for the problem from blurrier ones. Prices move in steps of about a blur,
 // but a blurrier table has more tiles. So the blur only grows while the prices have far to go, and
 // then it's halved back down.
-fn Solution.anneal(edit self, layout: Layout, sites: Sites, problem: Problem, looseness: F64) {
+fn Solution.anneal(edit self, atlas: Atlas, problem: Problem, looseness: F64) {
   var doublings = first_doublings
   while doublings < max_doublings {
-    stop = @settle(layout, sites, problem.blurred(doublings, looseness), builds_before_doubling)
+    stop = @settle(atlas, problem.blurred(doublings, looseness), builds_before_doubling)
     if stop is not :out_of_builds { break }
     doublings += 1
   }
 
   for left in reverse 1..doublings {
-    _ = @settle(layout, sites, problem.blurred(left, looseness), max_builds_per_stage)
+    _ = @settle(atlas, problem.blurred(left, looseness), max_builds_per_stage)
   }
 }
 
 // The bands have to be reachable, and each `most` above 0.
-pub fn solve(layout: Layout, sites: Sites, problem: Problem) -> Solution {
-  require problem.bands.size == sites.team_size, problem.blur_km > 0.0
+pub fn solve(atlas: Atlas, problem: Problem) -> Solution {
+  require problem.bands.size == atlas.sites.team_size, problem.blur_km > 0.0
 
-  prices = List.filled(sites.team_size, 0.0)
+  // The quick way nearly always settles, or leaves little to do.
+  if atlas.is_sketched() {
+    var quick = descent.solve(atlas, problem)
+    if not quick.is_settled {
+      quick.is_settled = quick.settle(atlas, problem, max_builds_per_stage) is :settled
+    }
+
+    if quick.is_settled { return quick }
+  }
+
+  prices = List.filled(atlas.sites.team_size, 0.0)
   terms = Terms { move_km: problem.move_km, blur_km: problem.blur_km }
   var solution = Solution { terms, built_at: prices, scales: [], prices, is_settled: false }
 
   // Rough starting prices nearly always do. But an imbalance that they let through may take a price
   // thousands of kilometers to mend, which is too far for the last stage's tiny steps.
   for looseness in [10.0, 0.5, 0.05, 0.005] {
-    solution.anneal(layout, sites, problem, looseness)
-    solution.is_settled = solution.settle(layout, sites, problem, max_builds_per_stage) is :settled
+    solution.anneal(atlas, problem, looseness)
+    solution.is_settled = solution.settle(atlas, problem, max_builds_per_stage) is :settled
     if solution.is_settled { break }
   }
 

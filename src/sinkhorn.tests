@@ -12,15 +12,14 @@ fn in_hours(accounts: [Account], shares: [List<F64>]) -> List<List<F64>> {
 }
 
 fn solved_shares(accounts: [Account], arranged: Layout, problem: Problem) -> List<List<F64>> {
-  sites = Sites(arranged)
-  solution = solve(arranged, sites, problem)
+  atlas = Atlas(arranged)
+  solution = solve(atlas, problem)
   if not solution.is_settled { panic("the scaling didn't settle") }
 
-  var shares = List.filled(accounts.size, List.filled(sites.team_size, 0.0))
-  Table(arranged, sites, solution.built_at, solution.terms)
-    .each_row(solution.scales, (index, parts) => {
-      for part in parts { shares[index][part.person] += F64(part.share) }
-    })
+  var shares = List.filled(accounts.size, List.filled(problem.bands.size, 0.0))
+  atlas.table(solution.built_at, solution.terms).each_row(solution.scales, (index, parts) => {
+    for part in parts { shares[index][part.person] += F64(part.share) }
+  })
 
   shares
 }
@@ -72,5 +71,5 @@ test "bands that can't be reached are reported as unsettled" {
   accounts = [account(0.0, 30)]
   problem = Problem { bands: [Band { least: 0.0, most: 10.0 }], move_km: 0.0, blur_km: 0.05 }
   arranged = Layout(team, accounts, Shares(team, accounts).pools)
-  expect not solve(arranged, Sites(arranged), problem).is_settled
+  expect not solve(Atlas(arranged), problem).is_settled
 }

@@ -18,9 +18,26 @@ pub data Sites {
   rosters: List<Roster>,      // for each section
   offices: List<List<Size>>,  // the people in each
   team_size: Size,
+
+  // For each column, its position in an order that keeps neighbors together. The people come first,
+  // and the offices start at the next whole vector.
+  seats: List<u32>,
 }
 
 pub fn Sites.column_count(self) -> Int { @team_size + @offices.size }
+
+pub fn Sites.seat_count(self) -> Int {
+  @team_size.round_up(lane_count) + @offices.size.round_up(lane_count)
+}
+
+// Returns each place's position along the curve, counting from `first`.
+fn seat(places: [Place], first: Size) -> List<u32> {
+  var order = List.filled_by(places.size, at => (layout.curve_position(places[at]), at))
+  order.sort_by_int(pair => pair.0)
+  var seats = List.filled(places.size, u32(0))
+  for position, (_, at) in order { seats[at] = u32(first + position) }
+  seats
+}
 
 // Divides people into groups whose bases span no more than `width` along any axis.
 fn split(bases: [Place], people: [Size], width: F64) -> List<List<Size>> {
@@ -78,5 +95,7 @@ pub fn Sites.new(layout: Layout, width_km: F64 = 0.0) -> Sites {
     rosters.push(Roster { sites, points })
   }
 
-  Sites { rosters, offices: offices.keys(), team_size }
+  addresses = offices.map((people, _) => layout.bases[people[0]])
+  seats = seat(layout.bases, 0) + seat(addresses, team_size.round_up(lane_count))
+  Sites { rosters, offices: offices.keys(), team_size, seats }
 }

@@ -15,13 +15,14 @@ import ./sites { Site, Sites }
 pub data Terms {
   move_km: F64,
   blur_km: F64,
-  cutoff: F32 = 18.0,  // A cell that costs this many blurs more than its row's best is left out.
+  cutoff: F32 = 18.0,  // What's left out of a row adds up to no more than about exp(-cutoff) of it.
 }
 
 pub type Table {
   pub readonly layout: read Layout,
   pub readonly sites: read Sites,
   pub readonly terms: Terms,
+  least_weight: F32,                        // that a person is listed with
   site_prices: List<List<Lanes>>,           // for each roster
   holder_prices: List<F32>,                 // for each person's cells as an incumbent
   pub readonly fractions: List<List<F32>>,  // each person's part of each office's column
@@ -29,11 +30,10 @@ pub type Table {
 
 // One block of the table. In each row, the largest weight is 1, so no row can vanish.
 pub data Cells {
-  columns: [u32],      // for each tile
-  weights: [Lanes],    // for each tile
-  held: Lanes,         // the incumbents' extra weights
-  totals: Lanes,       // for each row
-  likeliest: Indexes,  // the column of each row's largest weight
+  columns: [u32],    // for each tile
+  weights: [Lanes],  // for each tile
+  open: Lanes,       // the tiles' total in each row
+  held: Lanes,       // the incumbents' extra weights
 }
 
 // The part of an account that goes to one person.
@@ -68,7 +68,8 @@ pub fn Table.new(layout: Layout, sites: Sites, prices: [F64], terms: Terms) -> T
   // The incumbent's cell and their part of a tile add up to a weight with no charge for moving.
   spared_km = terms.move_km + blur_km * (-(-terms.move_km / blur_km).expm1()).ln()
   holder_prices = prices.map(price => F32(price - spared_km))
-  Table { layout, sites, terms, site_prices, holder_prices, fractions }
+  least_weight = (-terms.cutoff).exp() / F32(prices.size)
+  Table { layout, sites, terms, least_weight, site_prices, holder_prices, fractions }
 }
 
 pub fn Table.favors_holders(self) -> Bool { @terms.move_km > 0.0 }
@@ -95,7 +96,10 @@ fn Workspace.new(sites: Sites) -> Workspace {
   }
 }
 
-fn Table.reach_km(self) -> F32 { @terms.cutoff * F32(@terms.blur_km) }
+// Returns how far above its row's best a cost has to be, for this many such cells to be left out.
+fn Table.reach_km(self, cells: Int) -> F32 {
+  (@terms.cutoff + F32(cells).ln()) * F32(@terms.blur_km)
+}
 
 // Finds the candidates from their distances to the patch's center alone, since an account's cost
 // differs from the center's by at most the radius. Then does the same for each block.
@@ -112,8 +116,7 @@ simd fn Table.find_candidates(self, patch: Patch, edit space: Workspace) {
     tiles[group] = costs
   }
 
-  slack_km = @reach_km() + rounding_km
-  limit = kernels.least(lowest) + 2.0 * patch.radius_km + slack_km
+  limit = kernels.least(lowest) + 2.0 * patch.radius_km + @reach_km(roster.sites.size) + rounding_km
   var count = 0
   for group in 0..roster.points.size {
     var mask = kernels.lanes_below(tiles[group], [limit; lane_count])
@@ -137,6 +140,7 @@ simd fn Table.find_candidates(self, patch: Patch, edit space: Workspace) {
     tiles[at] = costs
   }
 
+  slack_km = @reach_km(count) + rounding_km
   for lane in 0..lane_count { limits[lane] += 2.0 * patch.radii_km[lane] + slack_km }
   space.reached[(count - 1) / lane_count] = [0; lane_count]
   for at, costs in tiles[..count] {
@@ -149,7 +153,7 @@ simd fn Table.find_candidates(self, patch: Patch, edit space: Workspace) {
 // Builds the blocks of a patch in turn.
 inline fn Table.build(self, patch: Patch, edit space: Workspace, visit: fn(Block, Cells)) {
   @find_candidates(patch, edit space)
-  (sharpness, reach_km) = (F32(1.0 / @terms.blur_km), @reach_km())
+  (sharpness, reach_km) = (F32(1.0 / @terms.blur_km), @reach_km(space.count))
   candidates = space.candidates[..space.count]
   reached = space.reached[..space.count.ceil_div(lane_count)]
   edit columns = space.columns[..]
@@ -161,7 +165,7 @@ inline fn Table.build(self, patch: Patch, edit space: Workspace, visit: fn(Block
       for lane in 0..lane_count { holder_costs[lane] += block.holder_km[lane] }
     }
 
-    var lowest = holder_costs, likeliest = block.holders, count = 0
+    var lowest = holder_costs, count = 0
     places = block.places
     for group, bits in reached {
       var mask = kernels.lanes_with(bits, u32(1) << number)
@@ -169,15 +173,7 @@ inline fn Table.build(self, patch: Patch, edit space: Workspace, visit: fn(Block
         candidate = candidates[group * lane_count + mask.trailing_zeros()]
         mask &= mask - 1
         var costs = kernels.distances(candidate.site.point, places)
-        for lane in 0..lane_count {
-          costs[lane] += candidate.price
-          likeliest[lane] = if costs[lane] < lowest[lane] {
-            candidate.site.column
-          } else {
-            likeliest[lane]
-          }
-        }
-
+        for lane in 0..lane_count { costs[lane] += candidate.price }
         lowest = kernels.lane_minimums(costs, lowest)
         (columns[count], tiles[count]) = (candidate.site.column, costs)
         count += 1
@@ -197,20 +193,14 @@ inline fn Table.build(self, patch: Patch, edit space: Workspace, visit: fn(Block
       held[lane] = if holder_costs[lane] < limits[lane] { held[lane] } else { 0.0 }
     }
 
-    var totals = held
+    var open = kernels.zeros
     for edit tile in tiles[..kept] {
       weights = kernels.decays(tile, lowest, sharpness)
-      for lane in 0..lane_count { totals[lane] += weights[lane] }
+      for lane in 0..lane_count { open[lane] += weights[lane] }
       tile = weights
     }
 
-    visit(block, Cells {
-      columns: columns[..kept],
-      weights: tiles[..kept],
-      held,
-      totals,
-      likeliest,
-    })
+    visit(block, Cells { columns: columns[..kept], weights: tiles[..kept], open, held })
   }
 }
 
@@ -247,7 +237,7 @@ pub fn Table.loads(self, sums: [F64], scales: [F32]) -> List<F64> {
 
 // Lists what each person weighs in one row.
 pub fn Table.add_weights(self, block: Block, cells: Cells, lane: Size, edit parts: List<Part>) {
-  least = (-@terms.cutoff).exp()
+  least = @least_weight
   (first, holder) = (parts.size, block.holders[lane])
   for tile, column in cells.columns {
     weight = cells.weights[tile][lane]
