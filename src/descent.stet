@@ -91,15 +91,16 @@ fn starting_prices(atlas: Atlas, problem: Problem) -> List<F64> {
 pub fn solve(atlas: Atlas, problem: Problem) -> Solution {
   cutoff = F32(-problem.accuracy.ln())
   terms = Terms { move_km: problem.move_km, blur_km: problem.blur_km, cutoff }
-  var stage = Stage(starting_prices(atlas, problem)), is_settled = false
+  var stage = Stage(starting_prices(atlas, problem)), is_settled = false, loads = List<F64>()
   for number in 0..max_sweeps_per_stage {
     table = atlas.table(stage.prices, terms)
     digest = sweep(table, problem, number)
     is_settled = problem.is_solved_by(atlas.layout, digest.loads, stage.prices)
+    loads = digest.loads
     if is_settled { break }
     _ = stage.step(table, digest, problem, 0.6)
   }
 
   prices = take stage.prices
-  Solution { terms, built_at: prices, scales: prices.map(_ => F32(1)), prices, is_settled }
+  Solution { terms, built_at: prices, scales: prices.map(_ => F32(1)), prices, loads, is_settled }
 }

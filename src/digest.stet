@@ -24,12 +24,17 @@ const shared_part: F32 = 0.6
 // In a block with more tiles than this, each row draws one pair of them to stand for all its pairs.
 const most_paired_tiles = 5
 
+// A row is heavy if it shares more than this part of an average load.
+const heavy_part = 0.025
+
 // Adds up how much each two columns compete.
 type Rivalry {
   seats: [u32],
   pairs: Builder,
-  least_hours: F32,  // Less than this isn't worth adding.
-  keys: Indexes,     // for the next block's draws
+  least_hours: F32,            // Less than this isn't worth adding.
+  heavy_hours: F32,            // A row that shares more than this is too much to leave to a draw.
+  row: List<(u32, F32)> = [],  // scratch space for a heavy row's seats and weights
+  keys: Indexes,               // for the next block's draws
 }
 
 data Draw { columns: Indexes, weights: Lanes }
@@ -71,32 +76,66 @@ inline fn Rivalry.add_every_pair(edit self, cells: Cells, factors: Lanes) {
   }
 }
 
+// A share that's smaller than this part of the row's largest is left out of a heavy row's pairs.
+const least_paired_weight: F32 = 0.001
+
+// Adds every pair in one row.
+fn Rivalry.add_heavy_row(edit self, block: Block, cells: Cells, lane: Size, factor: F32) {
+  @row.clear()
+  if cells.held[lane] > 0.0 { @row.push((@seats[block.holders[lane]], cells.held[lane])) }
+  for tile, column in cells.columns {
+    weight = cells.weights[tile][lane]
+    if weight < least_paired_weight { continue }
+    for (seat, other) in @row {
+      hours = factor * weight * other
+      if seat != @seats[column] and hours > @least_hours { @pairs.add(@seats[column], seat, hours) }
+    }
+
+    @row.push((@seats[column], weight))
+  }
+}
+
 // A product of two weights times its row's factor is the hours that the digest shares for it.
-inline fn Rivalry.add_block(edit self, block: Block, cells: Cells, factors: Lanes) {
-  for lane in 0..lane_count { @keys[lane] = @keys[lane] +% lane_count }
+inline fn Rivalry.add_block(edit self, block: Block, cells: Cells, take factors: Lanes) {
+  // The products of each row's weights add up to these, among its tiles and with its incumbent.
+  var open_pairs = kernels.products(cells.open, cells.open)
+  for weights in cells.weights {
+    for lane in 0..lane_count {
+      open_pairs[lane] = (-weights[lane]).mul_add(weights[lane], open_pairs[lane])
+    }
+  }
+
+  held_pairs = kernels.products(cells.held, cells.open)
+  var contested = kernels.zeros
+  for lane in 0..lane_count {
+    open_pairs[lane] *= 0.5
+    contested[lane] = factors[lane] * (open_pairs[lane] + held_pairs[lane])
+  }
+
+  var heavy = kernels.lanes_below([@heavy_hours; lane_count], contested)
+  while heavy != 0 {
+    lane = heavy.trailing_zeros()
+    heavy &= heavy - 1
+    @add_heavy_row(block, cells, lane, factors[lane])
+  }
+
+  for lane in 0..lane_count {
+    factors[lane] = if contested[lane] > @heavy_hours { 0.0 } else { factors[lane] }
+    @keys[lane] = @keys[lane] +% lane_count
+  }
+
   first =
     draw(cells, kernels.scatter(@keys, 0xc13f_a9a9), cells.open, [u32.max_value(); lane_count])
-  contested = kernels.products(kernels.products(factors, cells.held), cells.open)
-  @add_lanes(block.holders, first.columns, contested)
+  @add_lanes(block.holders, first.columns, kernels.products(factors, held_pairs))
   if cells.columns.size <= most_paired_tiles {
     @add_every_pair(cells, factors)
     return
   }
 
-  var others = kernels.zeros, hours = kernels.products(cells.open, cells.open)
-  for weights in cells.weights {
-    for lane in 0..lane_count {
-      hours[lane] = (-weights[lane]).mul_add(weights[lane], hours[lane])
-    }
-  }
-
-  for lane in 0..lane_count {
-    others[lane] = cells.open[lane] - first.weights[lane]
-    hours[lane] *= 0.5 * factors[lane]
-  }
-
+  var others = kernels.zeros
+  for lane in 0..lane_count { others[lane] = cells.open[lane] - first.weights[lane] }
   second = draw(cells, kernels.scatter(@keys, 0x91e1_0da5), others, first.columns)
-  @add_lanes(first.columns, second.columns, hours)
+  @add_lanes(first.columns, second.columns, kernels.products(factors, open_pairs))
 }
 
 // A smaller fraction would lead to numbers that the processor is slow on.
@@ -126,6 +165,7 @@ pub simd fn Digest.new(table: Table, least_hours: F64, seed: u16) -> Digest {
     seats: sites.seats,
     pairs: Builder(sites.seat_count(), sites.seat_count()),
     least_hours: F32(least_hours),
+    heavy_hours: F32(heavy_part * table.layout.hours / F64(sites.team_size)),
     keys: kernels.counting_from(seed),
   }
 

@@ -4,12 +4,12 @@
 import ./sales { Account, Person, work_per_hour }
 
 // Unlocked accounts that need the same language, or none, and so can go to the same people.
-pub data Pool { accounts: List<u32>, hours: F64, takers: List<Size> }
+pub data Pool { language: Text?, accounts: List<u32>, hours: F64, takers: List<Size> }
 
 pub data Shares {
   pools: List<Pool>,
-  locked_hours: List<F64>,  // for each person
-  fair_hours: List<F64>,    // for each person, including the locked ones
+  locked_work: List<Int>,  // for each person
+  fair_hours: List<F64>,   // for each person, including the locked ones
 }
 
 // The least and the most hours that a plan aims to give someone.
@@ -34,19 +34,21 @@ fn find_pools(team: [Person], accounts: [Account]) -> List<Pool> {
     }
 
     hours = to_hours(members.sum(index => Int(accounts[index].work)))
-    if not takers.is_empty() { pools.push(Pool { accounts: members, hours, takers }) }
+    if not takers.is_empty() {
+      pools.push(Pool { language, accounts: members, hours, takers })
+    }
   }
 
   pools
 }
 
-fn find_locked_hours(team: [Person], accounts: [Account]) -> List<F64> {
+fn find_locked_work(team: [Person], accounts: [Account]) -> List<Int> {
   var locked = List.filled(team.size, 0)
   for account in accounts {
     if sales.locked_owner(team, account) is some(holder) { locked[holder] += account.work }
   }
 
-  locked.map(work => to_hours(work))
+  locked
 }
 
 // Pours hours over the takers like water, so that the least busy fill first and rise together.
@@ -76,7 +78,8 @@ const max_rounds = 5000
 pub fn Shares.new(team: [Person], accounts: [Account]) -> Shares {
   var pools = find_pools(team, accounts)
   capacities = team.map(person => to_hours(person.capacity))
-  locked_hours = find_locked_hours(team, accounts)
+  locked_work = find_locked_work(team, accounts)
+  locked_hours = locked_work.map(work => to_hours(work))
 
   // Each pool in turn is taken back and poured again, which can only make the loads more even.
   var loads = copy locked_hours
@@ -114,7 +117,7 @@ pub fn Shares.new(team: [Person], accounts: [Account]) -> Shares {
     pool.takers = takers
   }
 
-  Shares { pools, locked_hours, fair_hours: loads }
+  Shares { pools, locked_work, fair_hours: loads }
 }
 
 // Returns the loads within `tolerance` of a fair share, such as 0.1 for a tenth either way. The
@@ -132,8 +135,8 @@ const spare_hours = 0.005
 // Returns each person's band, less their locked hours.
 pub fn Shares.unlocked_bands(self, bands: [Band]) -> List<Band> {
   List.filled_by(bands.size, at => Band {
-    least: max(bands[at].least - @locked_hours[at] - spare_hours, 0.0),
-    most: max(bands[at].most - @locked_hours[at], 0.0) + spare_hours,
+    least: max(bands[at].least - to_hours(@locked_work[at]) - spare_hours, 0.0),
+    most: max(bands[at].most - to_hours(@locked_work[at]), 0.0) + spare_hours,
   })
 }
 

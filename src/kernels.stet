@@ -208,6 +208,13 @@ pub inline fn gather(items: [F32], indexes: Indexes) -> Lanes {
   found
 }
 
+pub inline fn gather_indexes(items: [u32], indexes: Indexes) -> Indexes {
+  simd.enable_gathers()
+  var found = [u32(0); lane_count]
+  for lane in 0..lane_count { found[lane] = items[Int(indexes[lane])] }
+  found
+}
+
 pub inline fn load(items: [F32], group: Size) -> Lanes {
   part = items.chunk(group, lane_count)
   var lanes = zeros
@@ -223,12 +230,13 @@ pub inline fn store(edit items: [F32], group: Size, lanes: Lanes) {
 // Returns e to a power from -87 to 88.
 pub inline fn exp(power: F32) -> F32 { power_of_two(power * log2_e) }
 
+// Maps the keys evenly onto the numbers between 1 and 2.
+pub inline fn one_to_two(key: u32) -> F32 { F32.from_bits((key >> 9) | 0x3f80_0001) }
+
 // Returns a number between 0 and 1 for each key. Keys that are close get ones that are far apart.
 pub inline fn scatter(keys: Indexes, stride: u32) -> Lanes {
   var spots = zeros
-  for lane in 0..lane_count {
-    spots[lane] = F32.from_bits(((keys[lane] *% stride) >> 9) | 0x3f80_0001) - 1.0
-  }
+  for lane in 0..lane_count { spots[lane] = one_to_two(keys[lane] *% stride) - 1.0 }
 
   spots
 }

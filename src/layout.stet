@@ -28,10 +28,20 @@ pub data Patch {
 }
 
 pub data Layout {
-  sections: List<List<Size>>,  // the different sets of takers
+  sections: List<List<Size>>,     // the different sets of takers
+  by_language: Map<Text?, Size>,  // the section of each pool
   patches: List<Patch>,
   bases: List<Place>,  // for each person
   hours: F64,
+}
+
+pub fn Layout.section_of(self, account: Account) -> Size {
+  @by_language.get(account.language) else panic("the account is in a pool")
+}
+
+pub fn Layout.is_taker(self, section: Size, person: Size) -> Bool {
+  takers = @sections[section][..]
+  takers.get(takers.partition_point(taker => taker < person)) == person
 }
 
 // The number of lanes that aren't spare.
@@ -177,8 +187,17 @@ pub fn Layout.new(team: [Person], accounts: [Account], pools: [Pool]) -> Layout 
     })
   })
 
-  patches = joined(by_section)
-  Layout { sections: by_takers.keys(), patches, bases, hours: pools.sum(pool => pool.hours) }
+  sections = by_takers.keys()
+  positions = Map.of_pairs(List.filled_by(sections.size, at => (sections[at], Size(at))))
+  by_language =
+    Map.of(pools, pool => (pool.language, positions.get(pool.takers) else panic("it was added")))
+  Layout {
+    sections,
+    by_language,
+    patches: joined(by_section),
+    bases,
+    hours: pools.sum(pool => pool.hours),
+  }
 }
 
 fn Block.row(self, lane: Size) -> Row {
@@ -237,5 +256,11 @@ pub fn Layout.merged(self, reach_km: F64, most_hours: F64) -> Layout {
     rows.chunks(patch_size).map(group => make_patch(patches[0].section, group, @bases))
   })
 
-  Layout { sections: @sections, patches: joined(by_section), bases: @bases, hours: @hours }
+  Layout {
+    sections: @sections,
+    by_language: @by_language,
+    patches: joined(by_section),
+    bases: @bases,
+    hours: @hours,
+  }
 }

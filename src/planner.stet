@@ -3,8 +3,8 @@ import ./atlas { Atlas }
 import ./fairness { Band, Shares }
 import ./layout { Layout }
 import ./plan { Plan }
-import ./repair { Offer }
-import ./rounding
+import ./finishing { Market }
+import ./rounding { Queue }
 import ./sales { Account, Person }
 import ./sinkhorn { Problem }
 import ./table { Terms }
@@ -28,6 +28,8 @@ pub type Planner {
   pub readonly shares: Shares,
   pub readonly typical_km: F64,  // the average distance to the nearest taker
   atlas: Atlas,
+  queue: Queue,
+  holders: List<u32>,
 }
 
 // Costs that differ by much less than the typical trip are as good as equal.
@@ -37,15 +39,18 @@ const blurs_per_typical_trip = 32.0
 const least_blur_km = 0.05
 const least_blur_per_move_km = 0.001
 
-// Repair may give an account to its incumbent, or to one of the few people with the largest shares
-// in a table that's this much blurrier.
-const shortlist_size = 4
-const shortlist_blurs = 8.0
-
 fn usual_blur_km(typical_km: F64) -> F64 { max(typical_km / blurs_per_typical_trip, least_blur_km) }
 
 // With no more accounts than this, no shortcut is worth taking.
 const few_accounts = 2000
+
+// Rounding takes shortcuts with small accounts. They only cost nothing if each person has many, and
+// each of those is a small part of a load.
+fn least_large_hours(account_count: Size, layout: Layout) -> F64 {
+  team_size = max(layout.bases.size, 1)
+  if account_count <= max(few_accounts, 50 * team_size) { return 0.0 }
+  0.05 * layout.hours / F64(team_size)
+}
 
 fn find_typical_km(team: [Person], accounts: [Account], atlas: Atlas) -> F64 {
   var total_km = 0.0, count = 0
@@ -59,12 +64,19 @@ fn find_typical_km(team: [Person], accounts: [Account], atlas: Atlas) -> F64 {
   if count == 0 { 0.0 } else { total_km / F64(count) }
 }
 
+fn eligible_holder(team: [Person], account: Account) -> u32 {
+  :person(holder) = account.incumbent else return sales.nobody
+  if sales.may_own(team, holder, account) { u32(holder) } else { sales.nobody }
+}
+
 pub fn Planner.new(take team: List<Person>, take accounts: List<Account>) -> Planner {
   shares = Shares(team, accounts)
   var atlas = Atlas(Layout(team, accounts, shares.pools))
   typical_km = find_typical_km(team, accounts, atlas)
   if accounts.size > few_accounts { atlas.sketch(usual_blur_km(typical_km)) }
-  Planner { team, accounts, shares, typical_km, atlas }
+  queue = Queue(accounts, atlas.layout, F32(least_large_hours(accounts.size, atlas.layout)))
+  holders = accounts.map(account => eligible_holder(team, account))
+  Planner { team, accounts, shares, typical_km, atlas, queue, holders }
 }
 
 // Rounding shifts each load by part of an account, so the scaling aims that far inside each band.
@@ -80,42 +92,6 @@ fn Planner.aims(self, bands: [Band]) -> List<Band> {
   }))
 }
 
-fn Planner.offer(self, account: Size, person: Size, move_km: F64) -> Offer {
-  charge = if @accounts[account].is_held_by(person) { 0.0 } else { move_km }
-  cost = @accounts[account].place.km_to(@team[person].base) + charge
-  Offer { account, person, cost, regret: 0.0 }
-}
-
-// Returns the owners that repair may choose among.
-fn Planner.shortlist(self, problem: Problem, prices: [F64]) -> List<Offer> {
-  var offers = List<Offer>(), likeliest = List<table.Part>()
-  terms = Terms { move_km: problem.move_km, blur_km: problem.blur_km * shortlist_blurs }
-  @atlas.table(prices, terms).each_row(@team.map(_ => F32(1)), (index, parts) => {
-    likeliest.clear()
-    for part in parts {
-      rank = likeliest.partition_point(other => other.share >= part.share)
-      if rank < shortlist_size {
-        likeliest.insert(rank, part)
-        likeliest.truncate(shortlist_size)
-      }
-    }
-
-    first = offers.size
-    for part in likeliest { offers.push(@offer(index, part.person, problem.move_km)) }
-
-    if @accounts[index].incumbent is :person(holder)
-        and not likeliest.any(part => part.person == holder)
-        and sales.may_own(@team, holder, @accounts[index]) {
-      offers.push(@offer(index, holder, problem.move_km))
-    }
-
-    best = offers[first].cost + prices[offers[first].person]
-    for edit offer in offers[first..] { offer.regret = offer.cost + prices[offer.person] - best }
-  })
-
-  offers
-}
-
 fn Planner.problem(self, goal: Goal) -> Problem {
   bands = @shares.bands(@team, goal.within / 100.0)
   Problem {
@@ -129,15 +105,25 @@ pub fn Planner.attempt(self, goal: Goal) -> Attempt {
   bands = @shares.bands(@team, goal.within / 100.0)
   problem = @problem(goal)
   solution = sinkhorn.solve(@atlas, problem)
-  is_settled = solution.is_settled
+  scaled =
+    @atlas.table(solution.built_at, Terms { move_km: goal.move_km, blur_km: problem.blur_km })
+  rounded = @queue.round(@accounts, scaled, solution.scales, solution.loads)
+  market = Market {
+    team: @team,
+    accounts: @accounts,
+    holders: @holders,
+    atlas: @atlas,
+    prices: solution.prices,
+    move_km: goal.move_km,
+    blur_km: problem.blur_km,
+  }
 
-  scaled = @atlas.table(solution.built_at, solution.terms)
-  rounded = rounding.whole_owners(@accounts, scaled, solution.scales)
-  chosen = List.filled_by(@accounts.size, index => {
-    owner = rounded[index] else sales.locked_owner(@team, @accounts[index])
-    owner.map(person => @offer(index, person, goal.move_km))
+  owners = finishing.finish(market, bands, @queue.is_large, @shares.locked_work, rounded)
+  proposed = List.filled_by(owners.size, at => if owners[at] == sales.nobody {
+    sales.locked_owner(@team, @accounts[at])
+  } else {
+    Size(owners[at])
   })
 
-  owners = repair.repaired(@team, @accounts, bands, chosen, @shortlist(problem, solution.prices))
-  Attempt { plan: Plan(@team, @accounts, owners), is_settled }
+  Attempt { plan: Plan(@team, @accounts, proposed), is_settled: solution.is_settled }
 }

@@ -1,25 +1,22 @@
 // Mends what rounding broke, by moving and swapping accounts between neighbors. A change is made
 // only if it lessens the overload, or else brings loads nearer their bands, or else costs less.
-import ./fairness { Band }
-import ./sales { Account, Person, work_per_hour }
+import sorted/numbers
+import ./ledger { Ledger, worthwhile }
+
+// An account's present owner.
+pub data Holding {
+  person: u32,
+  cost: F64,  // for each hour, in kilometers
+  work: Int,
+}
 
 // An owner that an account could have.
 pub data Offer {
-  account: Size,
-  person: Size,
+  account: u32,  // a position among the holdings
+  person: u32,
   cost: F64,    // for each hour, in kilometers
-  regret: F64,  // how far the cost plus the person's price is above the account's best
+  regret: F32,  // how far the cost plus the person's price is above the account's best
 }
-
-data Limits { least: Int, most: Int, capacity: Int }
-
-// What a change does, most important first. Less is better.
-data Effect { overload: Int, squared_misses: i128, cost: F64 }
-
-Effect is Ordered
-
-// A saving has to be more than a rounding error, or two changes could undo each other forever.
-const worthwhile = Effect { overload: 0, squared_misses: 0, cost: -1e-6 }
 
 // Swaps are tried among this many of the likeliest offers in each direction between two people.
 const offers_per_border = 16
@@ -28,134 +25,161 @@ const offers_per_border = 16
 const max_passes = 20
 
 type Draft {
-  limits: List<Limits>,  // for each person
-  loads: List<Int>,      // for each person
-  works: List<Int>,      // for each account
-  chosen: List<Offer?>,  // for each account
+  ledger: Ledger,
+  holdings: List<Holding>,
+
+  // What was refused is only worth another look once one of the two people's accounts has changed.
+  // So each search has a number, and each person has that of the last one to change their accounts.
+  search: Int = 0,
+  changed_in: List<Int>,
+  last_move_search: Int = 0,
+  last_swap_search: Int = 0,
 }
 
-fn Limits.overload(self, load: Int) -> Int { max(load - @capacity, 0) }
-
-// Squaring makes two small misses better than one large one.
-fn Limits.squared_miss(self, load: Int) -> i128 {
-  miss = i128(max(max(load - @most, @least - load), 0))
-  miss * miss
+fn Draft.has_changed(self, from: u32, to: u32, since: Int) -> Bool {
+  max(@changed_in[from], @changed_in[to]) >= since
 }
 
-fn Draft.current(self, account: Size) -> Offer {
-  @chosen[account] else panic("only an account with an owner has offers")
-}
-
-// An account with no hours counts for a little, so that it too goes to its cheapest owner.
-fn Draft.added_cost(self, offer: Offer) -> F64 {
-  (offer.cost - @current(offer.account).cost) * F64(max(@works[offer.account], 1))
-}
-
-fn Draft.effect(self, from: Size, to: Size, work: Int, cost: F64) -> Effect {
-  var overload = 0, squared_misses = i128(0)
-  for (person, change) in [(from, -work), (to, work)] {
-    (limits, load) = (@limits[person], @loads[person])
-    overload += limits.overload(load + change) - limits.overload(load)
-    squared_misses += limits.squared_miss(load + change) - limits.squared_miss(load)
-  }
-
-  Effect { overload, squared_misses, cost }
-}
+fn Holding.added_cost(self, offer: Offer) -> F64 { ledger.weighed(offer.cost - @cost, @work) }
 
 fn Draft.accept(edit self, offer: Offer) {
-  @loads[@current(offer.account).person] -= @works[offer.account]
-  @loads[offer.person] += @works[offer.account]
-  @chosen[offer.account] = offer
+  edit holding = @holdings[offer.account]
+  @ledger.move(holding.person, offer.person, holding.work)
+  @changed_in[holding.person] = @search
+  @changed_in[offer.person] = @search
+  (holding.person, holding.cost) = (offer.person, offer.cost)
 }
 
 // Returns whether anything moved.
 fn Draft.try_moves(edit self, offers: [Offer]) -> Bool {
-  var has_changed = false
+  @search += 1
+  since = replace(edit @last_move_search, @search)
+  var has_moved = false
   for offer in offers {
-    from = @current(offer.account).person
-    if from == offer.person { continue }
-    if @effect(from, offer.person, @works[offer.account], @added_cost(offer)) < worthwhile {
+    holding = @holdings[offer.account]
+    if (holding.person == offer.person) | (not @has_changed(holding.person, offer.person, since)) {
+      continue
+    }
+
+    if @ledger.effect(holding.person, offer.person, holding.work, holding.added_cost(offer))
+        < worthwhile {
       @accept(offer)
-      has_changed = true
+      has_moved = true
     }
   }
 
-  has_changed
+  has_moved
 }
 
-// Groups the likeliest offers by who would give the account and who would get it.
-fn Draft.borders(self, offers: [Offer]) -> Map<(Size, Size), List<Offer>> {
-  var borders = Map<(Size, Size), List<Offer>>()
-  for offer in offers {
-    from = @current(offer.account).person
-    if from == offer.person { continue }
-    edit border = borders.get_or_insert((from, offer.person), [])
-    if border.size < offers_per_border { border.push(offer) }
+// Two people who each have an offer from the other, with the likeliest offers each way. `from` is
+// the one who's listed first.
+data Border { from: u32, to: u32, outward: [Crossing], inward: [Crossing] }
+
+// An offer as it's filed under the first of its two people. From the top, its bits are the second
+// person, whether they're the giver, and the offer's position.
+type Crossing = u64
+
+const position_bits = 36
+
+fn crossing(other: u32, is_inward: Bool, position: Size) -> Crossing {
+  ((2 * u64(other) + u64(Int(is_inward))) << position_bits) | u64(position)
+}
+
+fn position_of(filed: Crossing) -> Int { Int(filed & ((1 << position_bits) - 1)) }
+
+fn side_of(filed: Crossing) -> u64 { filed >> position_bits }
+
+// Files the offers that would move an account.
+fn Draft.file(self, offers: [Offer], edit files: [List<Crossing>]) {
+  for edit file in files { file.clear() }
+  for at, offer in offers {
+    (giver, taker) = (@holdings[offer.account].person, offer.person)
+    if giver != taker {
+      files[min(giver, taker)].push(crossing(max(giver, taker), giver > taker, at))
+    }
   }
 
+  for edit file in files { numbers.sort_u64s(edit file) }
+}
+
+// Returns the borders in the order of their first outward offers.
+fn find_borders(files: [List<Crossing>]) -> List<Border> {
+  var borders = List<Border>()
+  for from, file in files {
+    for at in 1..file.size {
+      side = side_of(file[at])
+      if side_of(file[at - 1]) != side ^ 1 { continue }
+      (before, after) = (
+        file[..at].partition_point(filed => side_of(filed) < side - 1),
+        file[at..].first_items(offers_per_border),
+      )
+      borders.push(Border {
+        from: u32(from),
+        to: u32(side / 2),
+        outward: file[before..at].first_items(offers_per_border),
+        inward: after[..after.partition_point(filed => side_of(filed) == side)],
+      })
+    }
+  }
+
+  borders.sort_by_int(border => position_of(border.outward[0]))
   borders
 }
 
-// Makes the best swap between each two neighbors, if it's worthwhile. Returns whether any was.
-fn Draft.try_swaps(edit self, offers: [Offer]) -> Bool {
-  var has_changed = false
-  borders = @borders(offers)
-  for (from, to), outward in borders {
-    if from > to { continue }
-    inward = borders.get((to, from)) else continue
-    var best = worthwhile, best_swap: (Offer, Offer)? = none
-    for given in outward {
-      // An earlier swap may have moved either account.
-      if @current(given.account).person != from { continue }
-      for taken in inward {
-        if @current(taken.account).person != to { continue }
-        work = @works[given.account] - @works[taken.account]
-        effect = @effect(from, to, work, @added_cost(given) + @added_cost(taken))
-        if effect < best { (best, best_swap) = (effect, (given, taken)) }
-      }
-    }
+fn Draft.best_swap(self, offers: [Offer], border: Border) -> (Offer, Offer)? {
+  var best = worthwhile, best_swap: (Offer, Offer)? = none
+  for outward in border.outward {
+    give = offers[position_of(outward)]
+    given = @holdings[give.account]
 
-    (given, taken) = best_swap else continue
+    // An earlier swap may have moved either account.
+    if given.person != border.from { continue }
+    for inward in border.inward {
+      get = offers[position_of(inward)]
+      taken = @holdings[get.account]
+      if taken.person != border.to { continue }
+      cost = given.added_cost(give) + taken.added_cost(get)
+      effect = @ledger.effect(border.from, border.to, given.work - taken.work, cost)
+      if effect < best { (best, best_swap) = (effect, (give, get)) }
+    }
+  }
+
+  best_swap
+}
+
+// Makes the best swap between each two neighbors, if it's worthwhile. Returns whether any was.
+fn Draft.try_swaps(edit self, offers: [Offer], edit files: [List<Crossing>]) -> Bool {
+  @search += 1
+  since = replace(edit @last_swap_search, @search)
+  var has_swapped = false
+  @file(offers, edit files)
+  for border in find_borders(files) {
+    if not @has_changed(border.from, border.to, since) { continue }
+    (given, taken) = @best_swap(offers, border) else continue
     @accept(given)
     @accept(taken)
-    has_changed = true
+    has_swapped = true
   }
 
-  has_changed
+  has_swapped
 }
 
-fn to_work(hours: F64) -> Int {
-  (hours * F64(work_per_hour)).round().to_int() else panic("a band is at most twice all the work")
-}
-
-// `chosen` has the present owner of each account that counts toward a load. An account with no
-// `offers` stays where it is.
+// Returns the holdings after repair. An account with no `offers` stays where it is.
 pub fn repaired(
-  team: [Person],
-  accounts: [Account],
-  bands: [Band],
-  take chosen: List<Offer?>,
+  edit loads: Ledger,
+  take holdings: List<Holding>,
   take offers: List<Offer>,
-) -> List<Size?> {
-  var loads = List.filled(team.size, 0)
-  for choice in chosen {
-    if choice is some(offer) { loads[offer.person] += accounts[offer.account].work }
-  }
-
-  limits = List.filled_by(team.size, at => Limits {
-    least: to_work(bands[at].least),
-    most: to_work(bands[at].most),
-    capacity: team[at].capacity,
-  })
-
-  var draft = Draft { limits, loads, works: accounts.map(account => Int(account.work)), chosen }
+) -> List<Holding> {
+  var draft = Draft { ledger: loads, holdings, changed_in: List.filled(loads.team_size(), 0) }
 
   // The offers that the table liked best get the first chance to mend each load.
-  offers.sort_by_int(offer => Int(F32(offer.regret).ordered_bits()))
+  offers.sort_by_int(offer => Int(offer.regret.ordered_bits()))
+  var files = List.filled(draft.changed_in.size, List<Crossing>())
   for _ in 0..max_passes {
     has_moved = draft.try_moves(offers)
-    if not has_moved and not draft.try_swaps(offers) { break }
+    if not has_moved and not draft.try_swaps(offers, edit files) { break }
   }
 
-  draft.chosen.map(choice => choice?.person)
+  loads = take draft.ledger
+  take draft.holdings
 }

@@ -1,19 +1,25 @@
+import random
+import ./fairness { Band }
+import ./plain_repair
 import ./samples { account, person }
 
 // Repairs a plan for two people, at 0 and 100 km, who may each have any account. Each account is
 // its position, its hours and its owner.
-fn repair_pair(capacity: Int, band: Band, rows: [(F64, Int, Size)]) -> List<Size?> {
-  team = [person(0.0, capacity), person(100.0, capacity)]
-  var chosen = List<Offer?>(), offers = List<Offer>()
-  for index, (km, _, owner) in rows {
+fn repair_pair(capacity: Int, band: Band, rows: [(F64, Int, Size)]) -> List<u32> {
+  var holdings = List<Holding>(), offers = List<Offer>(), loads = [0, 0]
+  for index, (km, hours, owner) in rows {
+    loads[owner] += 100 * hours
     for taker, cost in [km, 100.0 - km] {
-      offer = Offer { account: index, person: taker, cost, regret: cost - min(km, 100.0 - km) }
-      offers.push(offer)
-      if taker == owner { chosen.push(offer) }
+      regret = F32(cost - min(km, 100.0 - km))
+      offers.push(Offer { account: u32(index), person: u32(taker), cost, regret })
+      if taker == owner {
+        holdings.push(Holding { person: u32(owner), cost, work: 100 * hours })
+      }
     }
   }
 
-  repaired(team, rows.map(row => account(row.0, row.1)), [band, band], chosen, offers)
+  var books = Ledger([person(0.0, capacity), person(100.0, capacity)], [band, band], loads)
+  repaired(edit books, holdings, offers).map(holding => holding.person)
 }
 
 const loose = Band { least: 0.0, most: 1000.0 }
@@ -38,9 +44,50 @@ test "repair never adds to the total overload" (rows: List<(u8, u8, Bool)>, capa
   var loads_before = [0, 0], loads_after = [0, 0]
   for index, (_, hours, owner) in before {
     loads_before[owner] += hours
-    loads_after[after[index] else panic("every account keeps an owner")] += hours
+    loads_after[after[index]] += hours
   }
 
   expect loads_after.sum(load => max(load - capacity, 0))
     <= loads_before.sum(load => max(load - capacity, 0))
+}
+
+test "it makes the same changes as the plain version" (seed: u16, count: u8) {
+  var rng = random.new(seed)
+  team_size = rng.between(1, 8)
+  usual_hours = 10 * Int(count) / team_size
+  team = List.filled_by(team_size, _ => person(0.0, usual_hours + rng.below(30)))
+  bands = team.map(_ => Band {
+    least: F64(usual_hours - rng.below(9)),
+    most: F64(usual_hours + rng.below(9)),
+  })
+
+  accounts = List.filled_by(count, _ => account(0.0, rng.below(21)))
+
+  var offers = List<plain_repair.Offer>(), chosen = List<plain_repair.Offer?>()
+  var holdings = List<Holding>(), loads = team.map(_ => 0)
+  for index, wanted in accounts {
+    owner = rng.below(team_size)
+    for taker in 0..team_size {
+      if taker != owner and rng.chance(0.5) { continue }
+      cost = F64(rng.below(50))
+      offer = plain_repair.Offer { account: index, person: taker, cost, regret: F64(rng.below(9)) }
+      offers.push(offer)
+      if taker != owner { continue }
+      chosen.push(offer)
+      holdings.push(Holding { person: u32(owner), cost, work: wanted.work })
+      loads[owner] += wanted.work
+    }
+  }
+
+  var books = Ledger(team, bands, loads)
+  same_offers = offers.map(one => Offer {
+    account: u32(one.account),
+    person: u32(one.person),
+    cost: one.cost,
+    regret: F32(one.regret),
+  })
+
+  owners: List<Size?> =
+    repaired(edit books, holdings, same_offers).map(holding => Size(holding.person))
+  expect owners == plain_repair.repaired(team, accounts, bands, chosen, offers)
 }

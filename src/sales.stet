@@ -11,6 +11,9 @@ pub data Person { id: Text, base: Place, capacity: Work, languages: List<Text> }
 // Who has an account today. A person is a position in the team.
 pub type Incumbent = nobody | person(Size) | departed(id: Text)
 
+// Stands for no owner, in a list of positions in the team.
+pub const nobody = u32.max_value()
+
 pub data Account {
   id: Text,
   place: Place,

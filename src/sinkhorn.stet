@@ -20,7 +20,8 @@ pub data Solution {
   built_at: List<F64>,  // the prices in the table
   scales: List<F32>,    // for the table's columns
   prices: List<F64>,
-  is_settled: Bool,  // false if it ran out of sweeps before reaching the accuracy
+  loads: List<F64> = [],  // in the scaled table
+  is_settled: Bool,       // false if it ran out of sweeps before reaching the accuracy
 }
 
 // The table is rebuilt once a price has drifted by this many blurs since it was built. Until
@@ -134,6 +135,7 @@ fn Solution.settle(edit self, atlas: Atlas, problem: Problem, max_builds: Int) -
 
     @scales = drifts.map(drift => F32((-drift).exp()))
     var loads = kept.sweep(@scales)
+    @loads = loads
     if problem.is_solved_by(atlas.layout, loads, @prices) { return :settled }
 
     for at, edit load in loads { load = effective_load(load, problem.bands[at], negligible) }

@@ -2,7 +2,7 @@
 // that they hold. So the table has one column for such an office, however many people it has.
 // Columns are numbered with the people first, and then the offices.
 import ./earth { Place }
-import ./kernels { Point, Points, lane_count }
+import ./kernels { Lanes, Point, Points, lane_count }
 import ./layout { Layout }
 
 // An office, or the base of someone who's alone.
@@ -28,6 +28,18 @@ pub fn Sites.column_count(self) -> Int { @team_size + @offices.size }
 
 pub fn Sites.seat_count(self) -> Int {
   @team_size.round_up(lane_count) + @offices.size.round_up(lane_count)
+}
+
+// Arranges the columns' prices like each roster's points. Spare lanes get an infinite price.
+pub fn Sites.by_roster(self, prices: [F32]) -> List<List<Lanes>> {
+  @rosters.map(roster => {
+    var grouped = List.filled(roster.points.size, kernels.infinities)
+    for at, site in roster.sites {
+      grouped[at / lane_count][at % lane_count] = prices[site.column]
+    }
+
+    grouped
+  })
 }
 
 // Returns each place's position along the curve, counting from `first`.

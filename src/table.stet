@@ -12,17 +12,24 @@ import ./kernels { Indexes, Lanes, lane_count }
 import ./layout { Block, Layout, Patch }
 import ./sites { Site, Sites }
 
+// A weight of exp(-18) is about 15 in a billion.
+const max_cutoff: F32 = 18.0
+
 pub data Terms {
   move_km: F64,
   blur_km: F64,
-  cutoff: F32 = 18.0,  // What's left out of a row adds up to no more than about exp(-cutoff) of it.
+  cutoff: F32 = max_cutoff,  // What's left out of a row is at most about exp(-cutoff) of it.
 }
+
+// Returns how many blurs above its row's best a cost has to be, for this many such to be left out.
+fn Terms.cell_cutoff(self, cells: Int) -> F32 { min(@cutoff + F32(cells).ln(), max_cutoff) }
 
 pub type Table {
   pub readonly layout: read Layout,
   pub readonly sites: read Sites,
   pub readonly terms: Terms,
-  least_weight: F32,                        // that a person is listed with
+  pub readonly least_weight: F32,  // that a person is listed with
+  pub readonly column_prices: List<F32>,
   site_prices: List<List<Lanes>>,           // for each roster
   holder_prices: List<F32>,                 // for each person's cells as an incumbent
   pub readonly fractions: List<List<F32>>,  // each person's part of each office's column
@@ -55,21 +62,13 @@ pub fn Table.new(layout: Layout, sites: Sites, prices: [F64], terms: Terms) -> T
     fractions.push(weights.map(weight => F32(weight / total)))
   }
 
-  // Spare lanes have an infinite price, so they're never candidates.
-  site_prices = sites.rosters.map(roster => {
-    var grouped = List.filled(roster.points.size, kernels.infinities)
-    for at, site in roster.sites {
-      grouped[at / lane_count][at % lane_count] = column_prices[site.column]
-    }
-
-    grouped
-  })
+  site_prices = sites.by_roster(column_prices)
 
   // The incumbent's cell and their part of a tile add up to a weight with no charge for moving.
   spared_km = terms.move_km + blur_km * (-(-terms.move_km / blur_km).expm1()).ln()
   holder_prices = prices.map(price => F32(price - spared_km))
-  least_weight = (-terms.cutoff).exp() / F32(prices.size)
-  Table { layout, sites, terms, least_weight, site_prices, holder_prices, fractions }
+  least_weight = (-terms.cell_cutoff(prices.size)).exp()
+  Table { layout, sites, terms, least_weight, column_prices, site_prices, holder_prices, fractions }
 }
 
 pub fn Table.favors_holders(self) -> Bool { @terms.move_km > 0.0 }
@@ -96,10 +95,7 @@ fn Workspace.new(sites: Sites) -> Workspace {
   }
 }
 
-// Returns how far above its row's best a cost has to be, for this many such cells to be left out.
-fn Table.reach_km(self, cells: Int) -> F32 {
-  (@terms.cutoff + F32(cells).ln()) * F32(@terms.blur_km)
-}
+fn Table.reach_km(self, cells: Int) -> F32 { @terms.cell_cutoff(cells) * F32(@terms.blur_km) }
 
 // Finds the candidates from their distances to the patch's center alone, since an account's cost
 // differs from the center's by at most the radius. Then does the same for each block.
@@ -236,9 +232,9 @@ pub fn Table.loads(self, sums: [F64], scales: [F32]) -> List<F64> {
 }
 
 // Lists what each person weighs in one row.
-pub fn Table.add_weights(self, block: Block, cells: Cells, lane: Size, edit parts: List<Part>) {
+fn Table.add_weights(self, block: Block, cells: Cells, lane: Size, edit parts: List<Part>) {
   least = @least_weight
-  (first, holder) = (parts.size, block.holders[lane])
+  holder = block.holders[lane]
   for tile, column in cells.columns {
     weight = cells.weights[tile][lane]
     if weight < least { continue }
@@ -257,25 +253,35 @@ pub fn Table.add_weights(self, block: Block, cells: Cells, lane: Size, edit part
   }
 
   if cells.held[lane] == 0.0 { return }
-  if edit parts[first..].first_where(part => part.person == holder) is some(part) {
+  if edit parts.first_where(part => part.person == holder) is some(part) {
     part.share += cells.held[lane]
   } else {
     parts.push(Part { person: holder, share: cells.held[lane] })
   }
 }
 
+// Fills `parts` with those of one row.
+pub fn Table.find_parts(
+  self,
+  block: Block,
+  cells: Cells,
+  lane: Size,
+  scales: [F32],
+  edit parts: List<Part>,
+) {
+  parts.clear()
+  @add_weights(block, cells, lane, edit parts)
+  total = parts.sum(part => part.share * scales[part.person])
+  for edit part in parts { part.share = part.share * scales[part.person] / total }
+}
+
 // Visits each account in the table with its parts, whose shares add up to 1.
 pub simd fn Table.each_row(self, scales: [F32], visit: fn(Size, [Part])) {
   var parts = List<Part>()
-  @each_block(
-    @layout.patches,
-    (block, cells) => for lane in 0..block.count() {
-      parts.clear()
-      @add_weights(block, cells, lane, edit parts)
-      parts.sort_by(part => part.person)
-      total = parts.sum(part => part.share * scales[part.person])
-      for edit part in parts { part.share = part.share * scales[part.person] / total }
+  @each_block(@layout.patches, (block, cells) => {
+    for lane in 0..block.count() {
+      @find_parts(block, cells, lane, scales, edit parts)
       visit(block.accounts[lane], parts)
-    },
-  )
+    }
+  })
 }

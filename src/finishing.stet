@@ -1,0 +1,164 @@
+// Decides which accounts are worth repairing. The large ones are, and so are those that could mend
+// a load that's out of its band. Any other account only moves to one of its picks who costs less.
+import ./atlas { Atlas }
+import ./fairness { Band }
+import ./ledger { Ledger }
+import ./lottery { Picks }
+import ./repair { Holding, Offer }
+import ./rounding { Rounded }
+import ./sales { Account, Person, nobody }
+import ./shortlist { Entry, Finder }
+
+// What an account would cost with each owner.
+pub data Market {
+  team: [Person],
+  accounts: [Account],
+  holders: [u32],  // each account's incumbent if they may own it, or else nobody
+  atlas: read Atlas,
+  prices: [F64],
+  move_km: F64,
+  blur_km: F64,
+}
+
+// Nobody is shortlisted who costs this many blurs more than the best.
+const shortlist_blurs = 144.0
+
+inline fn Market.cost(self, account: Account, person: u32) -> F64 {
+  charge = if account.is_held_by(person) { 0.0 } else { @move_km }
+  account.place.km_to(@atlas.layout.bases[person]) + charge
+}
+
+// The accounts that are up for repair.
+type Lot { accounts: List<u32> = [], holdings: List<Holding> = [], offers: List<Offer> = [] }
+
+// `people` starts with the account's best owner.
+fn Lot.add(edit self, market: Market, index: u32, owner: u32, best: u32, people: [u32]) {
+  account = market.accounts[index]
+  least = market.cost(account, best) + market.prices[best]
+  for person in people {
+    cost = market.cost(account, person)
+    regret = F32(cost + market.prices[person] - least)
+    @offers.push(Offer { account: u32(@accounts.size), person, cost, regret })
+  }
+
+  @accounts.push(index)
+  @holdings.push(Holding { person: owner, cost: market.cost(account, owner), work: account.work })
+}
+
+// Lists the people with the lowest priced costs, and then the incumbent.
+fn Market.shortlist(self, edit finder: Finder, index: u32, edit people: List<u32>) {
+  account = @accounts[index]
+  section = @atlas.layout.section_of(account)
+  holder: u32? = if @holders[index] == nobody { none } else { @holders[index] }
+  var favored: Entry? = none
+  if holder is some(person) and @atlas.layout.is_taker(section, person) {
+    favored = Entry { person, cost: F32(@cost(account, person) + @prices[person] - @move_km) }
+  }
+
+  finder.search(account, section, favored, F32(shortlist_blurs * @blur_km))
+  for entry in finder.found { people.push(entry.person) }
+  if holder is some(person) { people.push_unique(person) }
+}
+
+type Draft { owners: List<u32>, picks: List<Picks>, ledger: Ledger }
+
+// Offers the large accounts, and those of `watched` people, to their shortlists. Any other account
+// is only offered to its picks and its incumbent, if they're watched.
+fn Draft.lot(self, market: Market, edit finder: Finder, is_large: [Bool], watched: [Bool]) -> Lot {
+  var lot = Lot {}, people = List<u32>()
+  for index, owner in @owners {
+    if owner == nobody { continue }
+    Picks { likely, outsider } = @picks[index]
+    holder = if market.holders[index] == nobody { owner } else { market.holders[index] }
+    people.clear()
+    if is_large[index] | watched[owner] {
+      market.shortlist(edit finder, u32(index), edit people)
+      lot.add(market, u32(index), owner, people[0], people)
+    } else if watched[likely[0]]
+        | watched[likely[1]]
+        | watched[likely[2]]
+        | watched[outsider]
+        | watched[holder] {
+      for person in [likely[0], likely[1], likely[2], outsider, holder] {
+        if watched[person] { people.push_unique(person) }
+      }
+
+      lot.add(market, u32(index), owner, likely[0], people)
+    }
+  }
+
+  lot
+}
+
+// Repair spreads a miss over the neighbors, who may then have to pass some of it on.
+const max_rounds = 6
+
+fn Draft.repair(edit self, market: Market, is_large: [Bool]) {
+  var finder = Finder(market.atlas.sites, market.prices), watched = market.team.map(_ => false)
+  for round in 0..max_rounds {
+    var has_grown = false
+    for person, edit is_watched in watched {
+      if not is_watched and @ledger.is_out_of_band(person) {
+        (is_watched, has_grown) = (true, true)
+      }
+    }
+
+    if round > 0 and not has_grown { return }
+    Lot { accounts, holdings, offers } = take @lot(market, edit finder, is_large, watched)
+    for at, holding in repair.repaired(edit @ledger, holdings, offers) {
+      @owners[accounts[at]] = holding.person
+    }
+  }
+}
+
+// Gives each small account one chance to mend a load, or to use up room at a lower cost.
+fn Draft.polish(edit self, market: Market, is_large: [Bool]) {
+  for index, account in market.accounts {
+    var owner = @owners[index]
+    if (owner == nobody) | is_large[index] { continue }
+    Picks { likely, outsider } = @picks[index]
+    holder = if market.holders[index] == nobody { owner } else { market.holders[index] }
+    people = [likely[0], holder, likely[1], likely[2], outsider]
+    (is_over, can_spare) = (@ledger.room(owner) < 0, @ledger.spare(owner) >= account.work)
+    var mask: u32 = 0
+    for at, person in people {
+      fits = can_spare & (@ledger.room(person) >= account.work)
+      mask |= u32(Int((person != owner) & (fits | is_over | (@ledger.spare(person) < 0)))) << at
+    }
+
+    if mask == 0 { continue }
+    var cost = market.cost(account, owner)
+    while mask != 0 {
+      person = people[mask.trailing_zeros()]
+      mask &= mask - 1
+      offered = market.cost(account, person)
+      effect =
+        @ledger.effect(owner, person, account.work, ledger.weighed(offered - cost, account.work))
+      if person != owner and effect < ledger.worthwhile {
+        @ledger.move(owner, person, account.work)
+        (owner, cost) = (person, offered)
+      }
+    }
+
+    @owners[index] = owner
+  }
+}
+
+// Returns the final owner of each account in the table. `loads` has each person's locked work.
+pub fn finish(
+  market: Market,
+  bands: [Band],
+  is_large: [Bool],
+  take loads: List<Int>,
+  take rounded: Rounded,
+) -> List<u32> {
+  Rounded { owners, picks } = take rounded
+  for index, owner in owners {
+    if owner != nobody { loads[owner] += market.accounts[index].work }
+  }
+
+  var draft = Draft { owners, picks, ledger: Ledger(market.team, bands, loads) }
+  draft.polish(market, is_large)
+  draft.repair(market, is_large)
+  take draft.owners
+}

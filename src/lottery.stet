@@ -1,0 +1,134 @@
+// A small account's whole row of the table is more than rounding needs. This draws a few people
+// from it, for 16 accounts at a time.
+import ./kernels { Indexes, Lanes, lane_count }
+import ./layout { Block }
+import ./table { Cells, Table }
+
+pub data Picks {
+  likely: [u32; 3],  // someone from the row's largest cell, and two who were drawn by their shares
+  outsider: u32,     // someone with any share at all
+}
+
+// The picks of a block's rows.
+pub data Drawn { likeliest: Indexes, first: Indexes, second: Indexes, outsiders: Indexes }
+
+pub fn Drawn.at(self, lane: Size) -> Picks {
+  Picks { likely: [@likeliest[lane], @first[lane], @second[lane]], outsider: @outsiders[lane] }
+}
+
+// Each column has a run of tickets, which its people hold in proportion to their fractions.
+pub type Lottery {
+  tickets: List<u32>,
+  starts: List<u32>,  // for each column, and one more for the end
+  has_offices: Bool,
+  prices: [F32],  // for each column
+  blur_km: F32,
+  least_weight: F32,
+  keys: Indexes = kernels.counting_from(0),  // for the next block's draws
+}
+
+const tickets_per_person: F32 = 16.0
+
+pub fn Lottery.new(table: Table) -> Lottery {
+  var tickets = List.filled_by(table.sites.team_size, person => u32(person)), starts = copy tickets
+  for office, people in table.sites.offices {
+    starts.push(u32(tickets.size))
+    for at, fraction in table.fractions[office] {
+      if fraction < table.least_weight { continue }
+      count = (fraction * tickets_per_person * F32(people.size)).ceil().to_int()
+      tickets.grow_by(count else panic("a fraction is at most 1"), u32(people[at]))
+    }
+  }
+
+  starts.push(u32(tickets.size))
+  has_offices = not table.sites.offices.is_empty()
+  Lottery {
+    tickets,
+    starts,
+    has_offices,
+    prices: table.column_prices,
+    blur_km: F32(table.terms.blur_km),
+    least_weight: table.least_weight,
+  }
+}
+
+// Draws one of each column's people.
+inline fn Lottery.people(self, columns: Indexes, stride: u32) -> Indexes {
+  var positions = kernels.gather_indexes(@starts, columns)
+  ends = kernels.gather_indexes(@starts[1..], columns)
+  for lane in 0..lane_count {
+    spot = (u64(@keys[lane] *% stride) * u64(ends[lane] - positions[lane])) >> 32
+    positions[lane] += u32(spot)
+  }
+
+  kernels.gather_indexes(@tickets, positions)
+}
+
+// Returns the column of each row's largest cell, and its price.
+inline fn Lottery.likeliest(self, block: Block, cells: Cells) -> (Indexes, Lanes) {
+  var columns = copy block.holders, prices = kernels.gather(@prices, block.holders)
+  for tile, column in cells.columns {
+    (weights, price) = (cells.weights[tile], @prices[column])
+    for lane in 0..lane_count {
+      columns[lane] = if weights[lane] == 1.0 { column } else { columns[lane] }
+      prices[lane] = if weights[lane] == 1.0 { price } else { prices[lane] }
+    }
+  }
+
+  (columns, prices)
+}
+
+// Draws two columns for each row by their weights, half of the row apart.
+inline fn Lottery.by_share(self, block: Block, cells: Cells) -> (Indexes, Indexes) {
+  var left = kernels.scatter(@keys, 0x9e37_79b9), halves = kernels.zeros
+  for lane in 0..lane_count {
+    halves[lane] = 0.5 * (cells.open[lane] + cells.held[lane])
+    left[lane] = (1.0 + left[lane]) * halves[lane] - cells.held[lane]
+  }
+
+  var first = copy block.holders, second = copy block.holders
+  for tile, column in cells.columns {
+    weights = cells.weights[tile]
+    for lane in 0..lane_count {
+      rest = if weights[lane] > @least_weight { left[lane] } else { 0.0 }
+      first[lane] = if rest > halves[lane] { column } else { first[lane] }
+      second[lane] = if rest > 0.0 { column } else { second[lane] }
+      left[lane] -= weights[lane]
+    }
+  }
+
+  (first, second)
+}
+
+// A town's surplus can only leave by the few accounts on its border, and prices differ most between
+// towns. So this draw favors a price that's far from the likeliest one, whatever the weight.
+inline fn Lottery.outsiders(self, block: Block, cells: Cells, usual_prices: Lanes) -> Indexes {
+  var columns = copy block.holders, best = kernels.zeros, keys = copy @keys
+  for lane in 0..lane_count { keys[lane] = keys[lane] *% 0xc13f_a9a9 }
+  for tile, column in cells.columns {
+    (weights, price) = (cells.weights[tile], @prices[column])
+    for lane in 0..lane_count {
+      keys[lane] = keys[lane] +% 0x9e37_79b9
+      score = ((price - usual_prices[lane]).abs() + @blur_km) * kernels.one_to_two(keys[lane])
+      counted = if weights[lane] > @least_weight { score } else { 0.0 }
+      columns[lane] = if counted > best[lane] { column } else { columns[lane] }
+      best[lane] = if counted > best[lane] { counted } else { best[lane] }
+    }
+  }
+
+  columns
+}
+
+pub inline fn Lottery.draw(edit self, block: Block, cells: Cells) -> Drawn {
+  for lane in 0..lane_count { @keys[lane] = @keys[lane] +% lane_count }
+  (likeliest, usual_prices) = @likeliest(block, cells)
+  (first, second) = @by_share(block, cells)
+  outsiders = @outsiders(block, cells, usual_prices)
+  if not @has_offices { return Drawn { likeliest, first, second, outsiders } }
+  Drawn {
+    likeliest: @people(likeliest, 0xdb4f_0b91),
+    first: @people(first, 0xbbe0_5633),
+    second: @people(second, 0xa0f2_ec75),
+    outsiders: @people(outsiders, 0x89e1_8285),
+  }
+}
