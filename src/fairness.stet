@@ -1,10 +1,10 @@
 // Works out each person's fair share of the work: the loads that are as even, in proportion to
 // capacity, as languages and locks allow. Sinkhorn scaling only converges on loads that can be
 // reached, so it aims at these and not at the team's average.
-import ./sales { Account, Person, work_per_hour }
+import ./sales { Account, Language, Person, work_per_hour }
 
 // Unlocked accounts that need the same language, or none, and so can go to the same people.
-pub data Pool { language: Text?, accounts: List<u32>, hours: F64, takers: List<Size> }
+pub data Pool { language: Language, accounts: List<u32>, hours: F64, takers: List<Size> }
 
 pub data Shares {
   pools: List<Pool>,
@@ -19,7 +19,7 @@ pub fn to_hours(work: Int) -> F64 { F64(work) / F64(work_per_hour) }
 
 // Leaves out the accounts that nobody can serve.
 fn find_pools(team: [Person], accounts: [Account]) -> List<Pool> {
-  var by_language = Map<Text?, List<u32>>()
+  var by_language = Map<Language, List<u32>>()
   for index, account in accounts {
     if not account.is_locked {
       by_language.get_or_insert(account.language, []).push(u32(index))

@@ -5,7 +5,7 @@ import ./fairness { Band }
 import ./ledger { Ledger }
 import ./lottery { Picks }
 import ./repair { Holding, Offer }
-import ./rounding { Rounded }
+import ./rounding { Queue, Rounded }
 import ./sales { Account, Person, nobody }
 import ./shortlist { Entry, Finder }
 
@@ -64,14 +64,21 @@ type Draft { owners: List<u32>, picks: List<Picks>, ledger: Ledger }
 
 // Offers the large accounts, and those of `watched` people, to their shortlists. Any other account
 // is only offered to its picks and its incumbent, if they're watched.
-fn Draft.lot(self, market: Market, edit finder: Finder, is_large: [Bool], watched: [Bool]) -> Lot {
+fn Draft.lot(self, market: Market, edit finder: Finder, queue: Queue, watched: [Bool]) -> Lot {
   var lot = Lot {}, people = List<u32>()
+  for index in queue.large_by_place {
+    people.clear()
+    market.shortlist(edit finder, index, edit people)
+    lot.add(market, index, @owners[index], people[0], people)
+  }
+
+  if not watched.has(true) { return lot }
   for index, owner in @owners {
-    if owner == nobody { continue }
+    if not queue.is_small[index] { continue }
     Picks { likely, outsider } = @picks[index]
     holder = if market.holders[index] == nobody { owner } else { market.holders[index] }
     people.clear()
-    if is_large[index] | watched[owner] {
+    if watched[owner] {
       market.shortlist(edit finder, u32(index), edit people)
       lot.add(market, u32(index), owner, people[0], people)
     } else if watched[likely[0]]
@@ -93,7 +100,7 @@ fn Draft.lot(self, market: Market, edit finder: Finder, is_large: [Bool], watche
 // Repair spreads a miss over the neighbors, who may then have to pass some of it on.
 const max_rounds = 6
 
-fn Draft.repair(edit self, market: Market, is_large: [Bool]) {
+fn Draft.repair(edit self, market: Market, queue: Queue) {
   var finder = Finder(market.atlas.sites, market.prices), watched = market.team.map(_ => false)
   for round in 0..max_rounds {
     var has_grown = false
@@ -104,7 +111,7 @@ fn Draft.repair(edit self, market: Market, is_large: [Bool]) {
     }
 
     if round > 0 and not has_grown { return }
-    Lot { accounts, holdings, offers } = take @lot(market, edit finder, is_large, watched)
+    Lot { accounts, holdings, offers } = take @lot(market, edit finder, queue, watched)
     for at, holding in repair.repaired(edit @ledger, holdings, offers) {
       @owners[accounts[at]] = holding.person
     }
@@ -112,10 +119,10 @@ fn Draft.repair(edit self, market: Market, is_large: [Bool]) {
 }
 
 // Gives each small account one chance to mend a load, or to use up room at a lower cost.
-fn Draft.polish(edit self, market: Market, is_large: [Bool]) {
+fn Draft.polish(edit self, market: Market, queue: Queue) {
   for index, account in market.accounts {
     var owner = @owners[index]
-    if (owner == nobody) | is_large[index] { continue }
+    if not queue.is_small[index] { continue }
     Picks { likely, outsider } = @picks[index]
     holder = if market.holders[index] == nobody { owner } else { market.holders[index] }
     people = [likely[0], holder, likely[1], likely[2], outsider]
@@ -144,21 +151,11 @@ fn Draft.polish(edit self, market: Market, is_large: [Bool]) {
   }
 }
 
-// Returns the final owner of each account in the table. `loads` has each person's locked work.
-pub fn finish(
-  market: Market,
-  bands: [Band],
-  is_large: [Bool],
-  take loads: List<Int>,
-  take rounded: Rounded,
-) -> List<u32> {
-  Rounded { owners, picks } = take rounded
-  for index, owner in owners {
-    if owner != nobody { loads[owner] += market.accounts[index].work }
-  }
-
+// Returns each account's final owner.
+pub fn finish(market: Market, bands: [Band], queue: Queue, take rounded: Rounded) -> List<u32> {
+  Rounded { owners, picks, loads } = take rounded
   var draft = Draft { owners, picks, ledger: Ledger(market.team, bands, loads) }
-  draft.polish(market, is_large)
-  draft.repair(market, is_large)
+  draft.polish(market, queue)
+  draft.repair(market, queue)
   take draft.owners
 }

@@ -1,9 +1,9 @@
 // Reads the two CSV files. Every column is required, even if its cells may be empty, so that a
 // misspelled heading can't quietly drop the locks or the languages.
 import csv
-import unicode
 import ./earth { Latitude, Longitude }
-import ./sales { Account, Incumbent, Person, Work }
+import ./names { Names }
+import ./sales { Account, Incumbent, Languages, Person, Work }
 
 pub data InvalidInput { message: Text }
 
@@ -65,15 +65,7 @@ fn invalid_line(line: Int, message: Str) -> InvalidInput {
 
 fn to_work(hours: Hours) -> Work { hours.units }
 
-// Reads a list such as "English; French", in a form that ignores case.
-fn read_languages(cell: Str) -> List<Text> {
-  cell.replace(",", ";")
-    .split(';')
-    .map(name => unicode.name_key(name))
-    .filter(name => not name.is_empty())
-}
-
-pub fn read_team(text: Str) -> List<Person> {
+pub fn read_team(text: Str, edit names: Names) -> List<Person> {
   var team = List<Person>(), ids = Set<Text>()
   for (line, row) in numbered_rows<PersonRow>(text) {
     if not ids.add(row.id) { fail invalid_line(line, "{row.id} is listed twice") }
@@ -81,21 +73,25 @@ pub fn read_team(text: Str) -> List<Person> {
       id: row.id,
       base: earth.place(row.latitude, row.longitude),
       capacity: to_work(row.capacity),
-      languages: read_languages(row.languages),
+      languages: Languages(names.read_languages(row.languages)),
     })
   }
 
   team
 }
 
-fn find_incumbent(positions: Map<Text, Size>, owner: Str) -> Incumbent {
+fn find_incumbent(positions: Map<Text, u32>, owner: Str, edit names: Names) -> Incumbent {
   if owner.is_empty() { return :nobody }
-  if positions.get(owner) is some(position) { :person(position) } else { :departed(owner) }
+  if positions.get(owner) is some(position) {
+    :person(position)
+  } else {
+    :departed(names.departed.number(owner))
+  }
 }
 
-pub fn read_accounts(text: Str, team: [Person]) -> List<Account> {
-  var positions = Map<Text, Size>()
-  for position, person in team { positions[person.id] = position }
+pub fn read_accounts(text: Str, team: [Person], edit names: Names) -> List<Account> {
+  var positions = Map<Text, u32>()
+  for position, person in team { positions[person.id] = u32(position) }
 
   var accounts = List<Account>(), ids = Set<Text>()
   for (line, row) in numbered_rows<AccountRow>(text) {
@@ -106,17 +102,17 @@ pub fn read_accounts(text: Str, team: [Person]) -> List<Account> {
       fail invalid_line(line, "{row.id} is locked, but has no owner")
     }
 
-    var languages = read_languages(row.language)
+    languages = names.read_languages(row.language)
     if languages.size > 1 {
       fail invalid_line(line, "{row.id} has more than one language")
     }
 
+    names.accounts.push(row.id)
     accounts.push(Account {
-      id: row.id,
       place: earth.place(row.latitude, row.longitude),
       work: to_work(row.hours),
-      language: languages.pop(),
-      incumbent: find_incumbent(positions, row.owner),
+      language: languages.first() else sales.any_language,
+      incumbent: find_incumbent(positions, row.owner, edit names),
       is_locked,
     })
   }

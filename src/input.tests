@@ -1,8 +1,17 @@
 const team_header = "id,latitude,longitude,capacity,languages\n"
 const account_header = "id,latitude,longitude,hours,language,owner,locked\n"
 
-fn accounts_from(rows: Str) -> List<Account> {
-  read_accounts(account_header + rows, read_team(team_header + "ann,0,0,1,\nbo,0,0,1,"))
+fn team_from(text: Str) -> (List<Person>, Names) {
+  var names = Names()
+  team = read_team(text, edit names)
+  (team, names)
+}
+
+fn accounts_from(rows: Str, header: Str = account_header) -> (List<Account>, Names) {
+  var names = Names()
+  team = read_team(team_header + "ann,0,0,1,\nbo,0,0,1,", edit names)
+  accounts = read_accounts(header + rows, team, edit names)
+  (accounts, names)
 }
 
 fn complaint(rows: Str) -> Text {
@@ -14,33 +23,36 @@ test "a team is read as a spreadsheet saves it" {
   text = "\u{feff}Capacity, ID ,Note,Latitude,Longitude,Languages\r\n"
     + "1200.5, ann ,x,51.5,-0.1,\"EN, fr; De;\"\r\n,,,,,\r\n"
   base = earth.place(51.5, -0.1)
-  expect read_team(text)
-    == [Person { id: "ann", base, capacity: 120_050, languages: ["en", "fr", "de"] }]
+  (team, names) = team_from(text)
+  expect team == [Person { id: "ann", base, capacity: 120_050, languages: Languages([1, 2, 3]) }]
+  expect names.languages.texts == ["", "en", "fr", "de"]
 }
 
 test "an account has its work, language, owner and lock" {
-  accounts = accounts_from("a,1,2,0.25, FR ,bo,yes\nb,1,2,7,,zed,no\nc,1,2,0,,,")
+  (accounts, names) = accounts_from("a,1,2,0.25, FR ,bo,yes\nb,1,2,7,,zed,no\nc,1,2,0,,,")
   place = earth.place(1.0, 2.0)
   expect accounts == [
-    Account { id: "a", place, work: 25, language: "fr", incumbent: :person(1), is_locked: true },
-    Account { id: "b", place, work: 700, incumbent: :departed("zed") },
-    Account { id: "c", place, work: 0 },
+    Account { place, work: 25, language: 1, incumbent: :person(1), is_locked: true },
+    Account { place, work: 700, incumbent: :departed(0) },
+    Account { place, work: 0 },
   ]
+  expect [0, 1, 2].map(at => names.accounts.at(at)) == ["a", "b", "c"]
+  expect names.languages.texts == ["", "fr"] and names.departed.texts == ["zed"]
 }
 
 test "a missing column is refused, even with no rows" {
-  expect read_accounts("id,latitude,longitude,hours,language,owner,lock\n", []) fails InvalidInput {
+  expect accounts_from("", "id,latitude,longitude,hours,language,owner,lock\n") fails InvalidInput {
     message: "there's no locked column",
   }
 
-  expect read_team("") fails InvalidInput { message: "there's no id column" }
+  expect team_from("") fails InvalidInput { message: "there's no id column" }
 }
 
 test "rows that contradict themselves or each other are refused" {
   expect complaint("a,0,0,1,,,\na,0,0,1,,,") == "line 3: a is listed twice"
   expect complaint("a,0,0,1,,,yes") == "line 2: a is locked, but has no owner"
   expect complaint("a,0,0,1,en;fr,,") == "line 2: a has more than one language"
-  expect read_team(team_header + "ann,0,0,1,\nann,0,0,1,") fails InvalidInput {
+  expect team_from(team_header + "ann,0,0,1,\nann,0,0,1,") fails InvalidInput {
     message: "line 3: ann is listed twice",
   }
 }

@@ -6,7 +6,7 @@ import sorted/numbers
 import ./earth { Place }
 import ./fairness { Pool }
 import ./kernels { Indexes, Lanes, Point, Points, lane_count }
-import ./sales { Account, Person }
+import ./sales { Account, Language, Person }
 
 // Spare lanes repeat the last account, so that they bring no more people into the table.
 pub data Block {
@@ -28,8 +28,8 @@ pub data Patch {
 }
 
 pub data Layout {
-  sections: List<List<Size>>,     // the different sets of takers
-  by_language: Map<Text?, Size>,  // the section of each pool
+  sections: List<List<Size>>,        // the different sets of takers
+  by_language: Map<Language, Size>,  // the section of each pool
   patches: List<Patch>,
   bases: List<Place>,  // for each person
   hours: F64,
@@ -148,11 +148,7 @@ fn make_rows(accounts: [Account], members: [u32], is_taker: [Bool]) -> List<Row>
       place: kernels.to_point(account.place),
       hours: F32(fairness.to_hours(account.work)),
       account: index,
-      holder: if account.incumbent is :person(holder) and is_taker[holder] {
-        u32(holder)
-      } else {
-        none
-      },
+      holder: if account.incumbent is :person(holder) and is_taker[holder] { holder } else { none },
     }
   })
 }

@@ -5,6 +5,7 @@ import cli
 import io
 import system
 import ./input { InvalidInput }
+import ./names { Names }
 import ./planner { MoveCost, Percent, Planner }
 import ./report
 import ./study
@@ -71,8 +72,9 @@ fn run(options: Options) {
     refuse_to_overwrite(out, options.team)
   }
 
-  team = load(options.team, text => input.read_team(text))
-  accounts = load(options.accounts, text => input.read_accounts(text, team))
+  var names = Names()
+  team = load(options.team, text => input.read_team(text, edit names))
+  accounts = load(options.accounts, text => input.read_accounts(text, team, edit names))
   planner = Planner(team, accounts)
   goals = study.choose_goals(planner, options.bands, options.move_costs)
   if options.shown.any(number => number > goals.size) {
@@ -80,9 +82,11 @@ fn run(options: Options) {
   }
 
   entries = study.run(planner, goals)
-  if options.out is some(out) { write(out.path(), report.owners_csv(planner, entries)) }
+  if options.out is some(out) {
+    write(out.path(), report.owners_csv(planner, names, entries))
+  }
 
-  var text = report.overview(planner, entries)
+  var text = report.overview(planner, names, entries)
   for number in options.shown {
     text.add("\n{report.territories(planner, entries[number - 1])}")
   }

@@ -14,7 +14,7 @@ pub fn costs(
   for pool in pools {
     for index in pool.accounts {
       for person in pool.takers {
-        charge = if accounts[index].incumbent == :person(person) { 0.0 } else { move_km }
+        charge = if accounts[index].incumbent == :person(u32(person)) { 0.0 } else { move_km }
         rows[index][person] = accounts[index].place.km_to(team[person].base) + charge
       }
     }

@@ -9,18 +9,18 @@ test "an overload is rounded up to whole hours" {
 test "a plan adds up each person's work" {
   team = [person(0.0, 10), person(0.0, 10)]
   accounts = [account(0.0, 8), account(0.0, 5, "fr"), account(0.0, 4)]
-  plan = Plan(team, accounts, [1, none, 1])
-  expect plan.outcomes == [:owner(1), :unassignable(:no_speaker), :owner(1)]
+  plan = Plan(team, accounts, [1, nobody, 1])
+  expect plan.owners == [1, nobody, 1]
   expect plan.loads == [0, 1200] and plan.overloads == [0, 2]
 }
 
 test "a proposal that breaks a rule never becomes a plan" {
   team = [person(0.0, 10), person(0.0, 10, ["fr"])]
-  proposals: List<(Account, Size?)> = [
+  proposals: List<(Account, u32)> = [
     (account(0.0, 1, "fr"), 0),
     (locked(account(0.0, 1), 0), 1),
     (account(0.0, 1), 2),
-    (account(0.0, 1), none),
+    (account(0.0, 1), nobody),
   ]
   (wanted, proposed) = proposals[each(0..4)]
   sim.allow_panics(1)

@@ -27,6 +27,7 @@ pub type Planner {
   pub readonly accounts: List<Account>,
   pub readonly shares: Shares,
   pub readonly typical_km: F64,  // the average distance to the nearest taker
+  pub readonly hours: F64,       // of all the accounts
   atlas: Atlas,
   queue: Queue,
   holders: List<u32>,
@@ -66,7 +67,7 @@ fn find_typical_km(team: [Person], accounts: [Account], atlas: Atlas) -> F64 {
 
 fn eligible_holder(team: [Person], account: Account) -> u32 {
   :person(holder) = account.incumbent else return sales.nobody
-  if sales.may_own(team, holder, account) { u32(holder) } else { sales.nobody }
+  if sales.may_own(team, holder, account) { holder } else { sales.nobody }
 }
 
 pub fn Planner.new(take team: List<Person>, take accounts: List<Account>) -> Planner {
@@ -74,15 +75,15 @@ pub fn Planner.new(take team: List<Person>, take accounts: List<Account>) -> Pla
   var atlas = Atlas(Layout(team, accounts, shares.pools))
   typical_km = find_typical_km(team, accounts, atlas)
   if accounts.size > few_accounts { atlas.sketch(usual_blur_km(typical_km)) }
-  queue = Queue(accounts, atlas.layout, F32(least_large_hours(accounts.size, atlas.layout)))
+  queue = Queue(team, accounts, shares, F32(least_large_hours(accounts.size, atlas.layout)))
   holders = accounts.map(account => eligible_holder(team, account))
-  Planner { team, accounts, shares, typical_km, atlas, queue, holders }
+  hours = fairness.to_hours(accounts.sum(account => Int(account.work)))
+  Planner { team, accounts, shares, typical_km, hours, atlas, queue, holders }
 }
 
 // Rounding shifts each load by part of an account, so the scaling aims that far inside each band.
 fn Planner.aims(self, bands: [Band]) -> List<Band> {
-  work = @accounts.sum(account => Int(account.work))
-  margin = fairness.to_hours(work) / F64(max(@accounts.size, 1)) / 4.0
+  margin = @hours / F64(max(@accounts.size, 1)) / 4.0
   @shares.unlocked_bands(List.filled_by(bands.size, at => {
     fair = @shares.fair_hours[at]
     Band {
@@ -118,12 +119,6 @@ pub fn Planner.attempt(self, goal: Goal) -> Attempt {
     blur_km: problem.blur_km,
   }
 
-  owners = finishing.finish(market, bands, @queue.is_large, @shares.locked_work, rounded)
-  proposed = List.filled_by(owners.size, at => if owners[at] == sales.nobody {
-    sales.locked_owner(@team, @accounts[at])
-  } else {
-    Size(owners[at])
-  })
-
-  Attempt { plan: Plan(@team, @accounts, proposed), is_settled: solution.is_settled }
+  owners = finishing.finish(market, bands, @queue, rounded)
+  Attempt { plan: Plan(@team, @accounts, owners), is_settled: solution.is_settled }
 }

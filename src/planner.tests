@@ -1,27 +1,24 @@
 import random
 import ./earth
-import ./plan { Outcome }
 import ./samples { account, held, locked, person }
 
 fn plan_for(team: [Person], accounts: [Account], within: Percent, move_km: MoveCost) -> Plan {
   Planner(copy team, copy accounts).attempt(Goal { within, move_km }).plan
 }
 
-fn owned_by(owners: [Size]) -> List<Outcome> { owners.map(owner => Outcome.owner(owner)) }
-
 test "a tighter band moves the accounts that are cheapest to move" {
   team = [person(0.0, 100), person(100.0, 100)]
   accounts = [10.0, 40.0, 20.0, 30.0].map(km => account(km, 10))
-  expect plan_for(team, accounts, 100.0, 0.0).outcomes == owned_by([0, 0, 0, 0])
-  expect plan_for(team, accounts, 50.0, 0.0).outcomes == owned_by([0, 1, 0, 0])
-  expect plan_for(team, accounts, 0.0, 0.0).outcomes == owned_by([0, 1, 0, 1])
+  expect plan_for(team, accounts, 100.0, 0.0).owners == [0, 0, 0, 0]
+  expect plan_for(team, accounts, 50.0, 0.0).owners == [0, 1, 0, 0]
+  expect plan_for(team, accounts, 0.0, 0.0).owners == [0, 1, 0, 1]
 }
 
 test "an account only moves if that saves more than the move costs, and a locked one never does" {
   team = [person(0.0, 100), person(100.0, 100)]
   accounts = [held(account(30.0, 10), 1), locked(account(100.0, 10), 0)]
-  expect plan_for(team, accounts, 100.0, 39.0).outcomes == owned_by([0, 0])
-  expect plan_for(team, accounts, 100.0, 41.0).outcomes == owned_by([1, 0])
+  expect plan_for(team, accounts, 100.0, 39.0).owners == [0, 0]
+  expect plan_for(team, accounts, 100.0, 41.0).owners == [1, 0]
 }
 
 test "people who share an office share its work" {
@@ -40,7 +37,7 @@ test "one person's surplus is spread over a large office, even if moves are dear
 
 test "an account that fits nobody is still assigned, and its overload reported" {
   plan = plan_for([person(0.0, 10), person(9.0, 20)], [account(0.0, 25)], 10.0, 0.0)
-  expect plan.outcomes == owned_by([1]) and plan.overloads == [0, 5]
+  expect plan.owners == [1] and plan.overloads == [0, 5]
 }
 
 test "with many small accounts, every load ends in its band" {
@@ -58,7 +55,7 @@ test "any input settles and gives a plan" (seed: u16, within: Percent, move_km: 
   var rng = random.new(seed)
   (team, accounts) = samples.draw(seed, rng.below(20), rng.below(80))
   attempt = Planner(team, accounts).attempt(Goal { within, move_km })
-  expect attempt.is_settled and attempt.plan.outcomes.size == accounts.size
+  expect attempt.is_settled and attempt.plan.owners.size == accounts.size
 }
 
 // Each type has a few values, so that places coincide or are opposite, and sizes are far apart.
@@ -87,16 +84,15 @@ fn attempt_odd(people: [OddPerson], odd_accounts: [OddAccount], goal: Goal) -> A
     id: "",
     base: earth.place(odd.spot.latitude, odd.spot.longitude),
     capacity: odd.amount.work,
-    languages: if odd.speaks { ["fr"] } else { [] },
+    languages: samples.speaking(if odd.speaks { ["fr"] } else { [] }),
   })
 
   accounts = odd_accounts.map(odd => Account {
-    id: "",
     place: earth.place(odd.spot.latitude, odd.spot.longitude),
     work: odd.amount.work,
-    language: if odd.needs { "fr" } else { none },
+    language: samples.language(if odd.needs { "fr" } else { "" }),
     incumbent: if odd.holder is some(holder) and holder < team.size {
-      :person(holder)
+      :person(u32(holder))
     } else {
       :nobody
     },
@@ -113,7 +109,7 @@ test "extreme places and sizes settle and give a plan" (
 ) {
   set_time_limit(120s)
   attempt = attempt_odd(people, accounts, goal)
-  expect attempt.plan.outcomes.size == accounts.size
+  expect attempt.plan.owners.size == accounts.size
   expect attempt.is_settled
 }
 
@@ -232,7 +228,7 @@ test "a plan costs little more than the best one could" (seed: u16) {
     first_part = if km[index][0] < km[index][1] { min(work, room) } else { 0.0 }
     room -= first_part
     best += first_part * km[index][0] + (work - first_part) * km[index][1]
-    cost += work * km[index][if plan.outcomes[index] == :owner(0) { 0 } else { 1 }]
+    cost += work * km[index][if plan.owners[index] == 0 { 0 } else { 1 }]
   }
 
   expect best * 0.9999 <= cost <= best * 1.002

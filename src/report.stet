@@ -2,8 +2,9 @@
 import csv
 import unicode { Align }
 import ./fairness { to_hours }
+import ./names { Names }
 import ./planner { Planner }
-import ./sales { Account, Obstacle }
+import ./sales { Account }
 import ./score
 import ./study { Entry }
 
@@ -104,17 +105,18 @@ fn overloads(planner: Planner, entries: [Entry]) -> Text? {
 // Ids come from a file, and mustn't be able to forge a line or control the terminal.
 fn safe_line(text: Str) -> Text { unicode.format_table([[text]], []) }
 
-fn incumbent_id(planner: Planner, account: Account) -> Text {
+fn incumbent_id(planner: Planner, names: Names, account: Account) -> Text {
   match account.incumbent {
     :nobody => ""
     :person(holder) => planner.team[holder].id
-    :departed(id) => id
+    :departed(number) => names.departed.texts[number]
   }
 }
 
-fn explain(planner: Planner, account: Account, obstacle: Obstacle) -> Text {
-  holder = incumbent_id(planner, account)
-  language = account.language else ""
+fn explain(planner: Planner, names: Names, account: Account) -> Text {
+  holder = incumbent_id(planner, names, account)
+  language = names.languages.texts[account.language]
+  obstacle = sales.obstacle(planner.team, account) else panic("a plan gave it no owner")
   match obstacle {
     :no_capacity => "nobody has any capacity"
     :no_speaker => "nobody with capacity speaks {language}"
@@ -125,11 +127,15 @@ fn explain(planner: Planner, account: Account, obstacle: Obstacle) -> Text {
 }
 
 // These are the same in every plan.
-fn unassignable(planner: Planner, entry: Entry) -> Text? {
+fn unassignable(planner: Planner, names: Names, entry: Entry) -> Text? {
   var rows = List<List<Text>>()
   for index, account in planner.accounts {
-    :unassignable(obstacle) = entry.plan.outcomes[index] else continue
-    rows.push([account.id, hours_text(to_hours(account.work)), explain(planner, account, obstacle)])
+    if entry.plan.owners[index] != sales.nobody { continue }
+    rows.push([
+      names.accounts.at(index),
+      hours_text(to_hours(account.work)),
+      explain(planner, names, account),
+    ])
   }
 
   if rows.is_empty() { return none }
@@ -137,10 +143,10 @@ fn unassignable(planner: Planner, entry: Entry) -> Text? {
 }
 
 // An owner who isn't on the team may have left, or may be a typing mistake.
-fn departed_owners(planner: Planner) -> Text? {
+fn departed_owners(planner: Planner, names: Names) -> Text? {
   var counts = Map<Text, Int>()
   for account in planner.accounts {
-    if account.incumbent is :departed(id) { counts.increment(id) }
+    if account.incumbent is :departed(number) { counts.increment(names.departed.texts[number]) }
   }
 
   if counts.is_empty() { return none }
@@ -155,7 +161,7 @@ fn unsettled(entries: [Entry]) -> Text? {
     + "{numbers.join(", ")}\n"
 }
 
-pub fn overview(planner: Planner, entries: [Entry]) -> Text {
+pub fn overview(planner: Planner, names: Names, entries: [Entry]) -> Text {
   require not entries.is_empty()
 
   sections: List<Text?> = [
@@ -163,8 +169,8 @@ pub fn overview(planner: Planner, entries: [Entry]) -> Text {
     plan_table(entries),
     step_table(entries),
     overloads(planner, entries),
-    unassignable(planner, entries[0]),
-    departed_owners(planner),
+    unassignable(planner, names, entries[0]),
+    departed_owners(planner, names),
     unsettled(entries),
   ]
   sections.filter_map(section => section).join("\n")
@@ -198,7 +204,7 @@ pub fn territories(planner: Planner, entry: Entry) -> Text {
 }
 
 // Returns a spreadsheet with a row for each account, and its owner in each plan.
-pub fn owners_csv(planner: Planner, entries: [Entry]) -> Text {
+pub fn owners_csv(planner: Planner, names: Names, entries: [Entry]) -> Text {
   var sheet = csv.Writer.for_people(',')
   sheet.write_cell("id")
   sheet.write_cell("owner")
@@ -207,17 +213,13 @@ pub fn owners_csv(planner: Planner, entries: [Entry]) -> Text {
   sheet.end_row()
 
   for index, account in planner.accounts {
-    sheet.write_cell(account.id)
-    sheet.write_cell(incumbent_id(planner, account))
+    sheet.write_cell(names.accounts.at(index))
+    sheet.write_cell(incumbent_id(planner, names, account))
     var reason = ""
     for entry in entries {
-      match entry.plan.outcomes[index] {
-        :owner(person) => sheet.write_cell(planner.team[person].id)
-        :unassignable(obstacle) => {
-          sheet.write_cell("")
-          reason = explain(planner, account, obstacle)
-        }
-      }
+      owner = entry.plan.owners[index]
+      if owner == sales.nobody { reason = explain(planner, names, account) }
+      sheet.write_cell(if owner == sales.nobody { "" } else { planner.team[owner].id })
     }
 
     sheet.write_cell(reason)

@@ -2,63 +2,84 @@
 // to one of two people who share an office. So this tracks how far each person is behind their
 // fractional load, and goes from large accounts to small ones, which make up the difference.
 import sorted/numbers
-import ./fairness
+import ./earth { Place }
+import ./fairness { Shares }
 import ./kernels { lane_count }
-import ./layout { Layout }
 import ./lottery { Lottery, Picks }
-import ./sales { Account, nobody }
+import ./sales { Account, Person, nobody }
 import ./table { Part, Table }
 
-pub data Sized { account: u32, hours: F32 }
-
-// The table's accounts, from the largest to the smallest. A large one is rounded by its whole row,
-// and a small one by its picks.
+// The table's accounts, in the order in which they're rounded. A large one is rounded by its whole
+// row, and a small one by its picks.
 pub type Queue {
-  pub readonly is_large: List<Bool>,  // for each account
+  pub readonly is_small: List<Bool>,       // for each account
+  pub readonly large_by_place: List<u32>,  // Repair breaks ties in this order.
   large: List<u32>,
-  small: List<Sized>,
-  small_hours: F64,
+  small: List<u32>,
+  small_works: List<Int>,
   least_large_hours: F32,
+  locked_owners: List<(u32, u32)>,  // each account with its owner
+  locked_work: List<Int>,           // for each person
 }
 
-pub fn Queue.new(accounts: [Account], layout: Layout, least_large_hours: F32) -> Queue {
-  var large = List<u32>(), keys = List<u64>()
-  keys.reserve_exact(accounts.size)
-  for patch in layout.patches {
-    for block in patch.blocks {
-      for lane in 0..block.count() {
-        (account, hours) = (block.accounts[lane], block.hours[lane])
-        if hours >= least_large_hours {
-          large.push(account)
-        } else {
-          keys.push((u64(~hours.bits()) << 32) | u64(account))
-        }
+// Interleaves the bits of the coordinates, so that sorting by the result keeps neighbors together.
+fn morton_code(place: Place) -> Int {
+  var code = 0
+  for x in place.axes() {
+    cell = ((x + 1.0) * 524_288.0).to_int_clamped(0, 0xfffff)
+    code *= 2
+    for bit in 0..20 { code |= ((cell >> bit) & 1) << (3 * bit) }
+  }
+
+  code
+}
+
+pub fn Queue.new(
+  team: [Person],
+  accounts: [Account],
+  shares: Shares,
+  least_large_hours: F32,
+) -> Queue {
+  var is_small = List.filled(accounts.size, false), large_by_place = List<u32>(), keys = List<u64>()
+  for pool in shares.pools {
+    var coded = List<(Int, u32)>()
+    for index in pool.accounts {
+      hours = F32(fairness.to_hours(accounts[index].work))
+      is_small[index] = hours < least_large_hours
+      if is_small[index] {
+        keys.push((u64(~hours.bits()) << 32) | u64(index))
+      } else {
+        coded.push((morton_code(accounts[index].place), index))
       }
     }
+
+    coded.sort_by_int(pair => pair.0)
+    for (_, index) in coded { large_by_place.push(index) }
   }
 
-  large.sort_by(account => (-accounts[account].work, account))
-  numbers.sort_u64s(edit keys)
-  small = keys.map(key => Sized {
-    account: u32(key & 0xffff_ffff),
-    hours: F32.from_bits(~u32(key >> 32)),
-  })
+  var locked_owners = List<(u32, u32)>()
+  for index, account in accounts {
+    if sales.locked_owner(team, account) is some(owner) { locked_owners.push((u32(index), owner)) }
+  }
 
-  var is_large = List.filled(accounts.size, false)
-  for account in large { is_large[account] = true }
+  numbers.sort_u64s(edit keys)
+  small = keys.map(key => u32(key & 0xffff_ffff))
   Queue {
-    is_large,
-    large,
-    small_hours: small.sum(sized => F64(sized.hours)),
+    is_small,
+    large: large_by_place.sorted_by(index => (-accounts[index].work, index)),
+    large_by_place,
+    small_works: small.map(index => Int(accounts[index].work)),
     small,
     least_large_hours,
+    locked_owners,
+    locked_work: shares.locked_work,
   }
 }
 
-// Both lists have an item for each account.
 pub data Rounded {
-  owners: List<u32>,  // nobody, for an account that isn't in the table
-  picks: List<Picks>,
+  owners: List<u32>,   // for each account, or nobody if it's unassignable
+  picks: List<Picks>,  // for each account, if it's in the table
+  loads: List<Int>,    // for each person
 }
 
 // A share that's less than this part of the account's largest is a sliver.
@@ -93,30 +114,39 @@ fn round_large(parts: [Part], hours: F64, edit behind: [F64]) -> u32 {
 fn head_start(part_left: F64) -> F64 { (8.0 * (part_left - 0.3)).clamp(0.0, 2.0) }
 
 // Does the same as if the likely people had a third each, and the outsider a sliver.
-inline fn round_small(picks: Picks, hours: F64, lead: F64, edit behind: [F64]) -> u32 {
-  for person in picks.likely { behind[person] += hours * (1.0 / 3.0) }
+inline fn round_small(picks: Picks, work: F64, lead: F64, edit behind: [F64]) -> u32 {
+  for person in picks.likely { behind[person] += work * (1.0 / 3.0) }
 
   // Which of them is farthest behind is a toss-up, so this is written with no branches.
   people = [picks.likely[0], picks.likely[1], picks.likely[2], picks.outsider]
   (a, b, c, d) =
-    (behind[people[0]] + lead * hours, behind[people[1]], behind[people[2]], behind[people[3]])
+    (behind[people[0]] + lead * work, behind[people[1]], behind[people[2]], behind[people[3]])
   pair = if a > b { a } else { b }
   most = if pair > c { pair } else { c }
   owner = people[max(max(Int(b > a), 2 * Int(c > pair)), 3 * Int((most < 0.0) & (d > most)))]
-  behind[owner] -= hours
+  behind[owner] -= work
   owner
 }
 
 // What rounding needs from the table.
-data Rows { picks: List<Picks>, parts: Map<u32, List<Part>> }
+data Rows {
+  picks: List<Picks>,
+  parts: Map<u32, List<Part>>,  // for each large account
+  picked_hours: List<F64>,  // for each person, the small accounts in which they're a likely pick
+}
 
 simd fn Queue.read_rows(self, table: Table, scales: [F32]) -> Rows {
-  var picks = List.filled(@is_large.size, Picks { likely: [0, 0, 0], outsider: 0 })
+  var picks = List.filled(@is_small.size, Picks { likely: [0, 0, 0], outsider: 0 })
   var parts = Map<u32, List<Part>>(), lottery = Lottery(table), row = List<Part>()
+  var picked_hours = scales.map(_ => 0.0)
   table.each_block(table.layout.patches, (block, cells) => {
     for account in block.accounts { picks.prefetch(account) }
     drawn = lottery.draw(block, cells)
-    for lane in 0..lane_count { picks[block.accounts[lane]] = drawn.at(lane) }
+    for lane, account in block.accounts {
+      hours = if block.hours[lane] < @least_large_hours { F64(block.hours[lane]) } else { 0.0 }
+      picks[account] = drawn.at(lane)
+      for person in drawn.at(lane).likely { picked_hours[person] += hours }
+    }
 
     var mask = ~kernels.lanes_below(block.hours, [@least_large_hours; lane_count]) & 0xffff
     while mask != 0 {
@@ -127,16 +157,24 @@ simd fn Queue.read_rows(self, table: Table, scales: [F32]) -> Rows {
     }
   })
 
-  Rows { picks, parts }
+  Rows { picks, parts, picked_hours }
 }
 
 // How many accounts ahead their picks are fetched.
 const lookahead = 24
 
-inline fn Queue.each_small(self, picks: [Picks], visit: fn(Sized, Picks)) {
-  for at, sized in @small {
-    if @small.get(at + lookahead) is some(later) { picks.prefetch(later.account) }
-    visit(sized, picks[sized.account])
+// `owed` is the work that each person should get from the small accounts, less a third of each
+// account for each time that they're a likely pick.
+fn Queue.round_all_small(self, take owed: List<F64>, edit rounded: Rounded) {
+  var part_left = 1.0
+  part_per_work = 1.0 / F64(max(@small_works.sum(), 1))
+  for at, account in @small {
+    if @small.get(at + lookahead) is some(later) { rounded.picks.prefetch(later) }
+    work = @small_works[at]
+    part_left -= F64(work) * part_per_work
+    owner = round_small(rounded.picks[account], F64(work), head_start(part_left), edit owed)
+    rounded.owners[account] = owner
+    rounded.loads[owner] += work
   }
 }
 
@@ -148,27 +186,23 @@ pub fn Queue.round(
   scales: [F32],
   loads: [F64],
 ) -> Rounded {
-  Rows { picks, parts } = take @read_rows(table, scales)
-  var owners = List.filled(@is_large.size, nobody), behind = loads.map(_ => 0.0), left = copy loads
+  Rows { picks, parts, picked_hours } = take @read_rows(table, scales)
+  var rounded = Rounded { owners: List.filled(accounts.size, nobody), picks, loads: @locked_work }
+  for (account, owner) in @locked_owners { rounded.owners[account] = owner }
+
+  var behind = loads.map(_ => 0.0)
+  var owed = List.filled_by(
+    loads.size,
+    at => (loads[at] - picked_hours[at] / 3.0) * F64(sales.work_per_hour),
+  )
   for account in @large {
-    hours = fairness.to_hours(accounts[account].work)
-    owners[account] =
-      round_large(parts.get(account) else panic("it's in the table"), hours, edit behind)
-    left[owners[account]] -= hours
+    (row, work) = (parts.get(account) else panic("it's in the table"), accounts[account].work)
+    owner = round_large(row, fairness.to_hours(work), edit behind)
+    rounded.owners[account] = owner
+    rounded.loads[owner] += work
+    owed[owner] -= F64(work)
   }
 
-  // People start behind by whatever their thirds won't bring them.
-  @each_small(
-    picks,
-    (sized, drawn) => for person in drawn.likely { left[person] -= F64(sized.hours) * (1.0 / 3.0) },
-  )
-
-  var part_left = 1.0
-  part_per_hour = 1.0 / max(@small_hours, 1.0)
-  @each_small(picks, (sized, drawn) => {
-    part_left -= F64(sized.hours) * part_per_hour
-    owners[sized.account] = round_small(drawn, F64(sized.hours), head_start(part_left), edit left)
-  })
-
-  Rounded { owners, picks }
+  @round_all_small(owed, edit rounded)
+  rounded
 }

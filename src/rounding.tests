@@ -1,4 +1,5 @@
 import ./atlas { Atlas }
+import ./layout { Layout }
 import ./samples { account, locked, person }
 import ./table { Terms }
 
@@ -15,18 +16,19 @@ fn round_rows(accounts: [Account], rows: [List<Part>]) -> List<u32> {
 // Rounds the table of two people who are 100 km apart, with no prices.
 fn round_table(accounts: [Account], least_large_hours: F32, loads: [F64]) -> List<u32> {
   team = [person(0.0, 9999), person(100.0, 9999)]
-  atlas = Atlas(Layout(team, accounts, fairness.Shares(team, accounts).pools))
+  shares = Shares(team, accounts)
+  atlas = Atlas(Layout(team, accounts, shares.pools))
   scaled = atlas.table([0.0, 0.0], Terms { move_km: 0.0, blur_km: 10.0 })
-  Queue(accounts, atlas.layout, least_large_hours).round(accounts, scaled, [1.0, 1.0], loads).owners
+  Queue(team, accounts, shares, least_large_hours).round(accounts, scaled, [1.0, 1.0], loads).owners
 }
 
 fn split(first_share: F32) -> List<Part> {
   [Part { person: 0, share: first_share }, Part { person: 1, share: 1.0 - first_share }]
 }
 
-test "a clear winner gets the account, large or small, and one that isn't in the table gets nobody" {
-  accounts = [account(15.0, 5), locked(account(0.0, 5), 0), account(85.0, 5)]
-  expect round_table(accounts, each(0.0, 9.0), [5.0, 5.0]) == [0, nobody, 1]
+test "a clear winner gets the account, large or small, a lock is kept, and an account with no row gets nobody" {
+  accounts = [account(15.0, 5), locked(account(0.0, 5), 0), account(85.0, 5), account(0.0, 5, "eu")]
+  expect round_table(accounts, each(0.0, 9.0), [5.0, 5.0]) == [0, 0, 1, nobody]
 }
 
 test "small accounts bring each load to within one of them of its fractional one" {

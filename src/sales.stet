@@ -6,27 +6,50 @@ pub const work_per_hour = 100
 pub const max_hours = 1_000_000_000  // This keeps the sums of work far from overflowing.
 pub type Work = Int where 0 <= it <= max_hours * work_per_hour
 
-pub data Person { id: Text, base: Place, capacity: Work, languages: List<Text> }
+// Languages are numbered as they're read, and `Names` has their texts.
+pub type Language = u32
 
-// Who has an account today. A person is a position in the team.
-pub type Incumbent = nobody | person(Size) | departed(id: Text)
+// What an account needs if it names no language.
+pub const any_language: Language = 0
+
+// A set with a bit for each language.
+pub data Languages { words: List<u64> }
+
+pub fn Languages.new(members: [Language]) -> Languages {
+  var words = List<u64>()
+  for language in members {
+    words.grow_to(language / 64 + 1, 0)
+    words[language / 64] |= u64(1) << (language % 64)
+  }
+
+  Languages { words }
+}
+
+pub fn Languages.has(self, language: Language) -> Bool {
+  word = @words.get(language / 64) else return false
+  (word >> (language % 64)) & 1 == 1
+}
+
+pub data Person { id: Text, base: Place, capacity: Work, languages: Languages }
+
+// Who has an account today. A person is a position in the team, and someone who has departed is a
+// number in `Names`.
+pub type Incumbent = nobody | person(u32) | departed(u32)
 
 // Stands for no owner, in a list of positions in the team.
 pub const nobody = u32.max_value()
 
 pub data Account {
-  id: Text,
   place: Place,
   work: Work,
-  language: Text? = none,
   incumbent: Incumbent = :nobody,
+  language: Language = any_language,
   is_locked: Bool = false,
 }
 
-// Whether this person is eligible for accounts that need this language, or that need none.
-pub fn Person.can_serve(self, language: Text?) -> Bool {
-  if @capacity == 0 { return false }
-  if language is some(needed) { @languages.has(needed) } else { true }
+// Whether this person is eligible for accounts that need this language.
+pub fn Person.can_serve(self, language: Language) -> Bool {
+  (@capacity > 0) & ((language == any_language) | @languages.has(language))
 }
 
 pub fn Account.is_held_by(self, person: Int) -> Bool {
@@ -36,7 +59,10 @@ pub fn Account.is_held_by(self, person: Int) -> Bool {
 // Whether a plan may give the account to this member of the team.
 pub fn may_own(team: [Person], person: Int, account: Account) -> Bool {
   claim if result { 0 <= person < team.size and team[person].capacity > 0 }
-  claim if result and account.language is some(needed) { team[person].languages.has(needed) }
+  claim if result and account.language != any_language {
+    team[person].languages.has(account.language)
+  }
+
   claim if result and account.is_locked {
     account.incumbent is :person(holder) and holder == person
   }
@@ -44,7 +70,7 @@ pub fn may_own(team: [Person], person: Int, account: Account) -> Bool {
   // Nothing else rules a person out, so an account is never called unassignable needlessly.
   claim if not result and team.get(person) is some(member) {
     member.capacity == 0
-      or (account.language is some(needed) and not member.languages.has(needed))
+      or (account.language != any_language and not member.languages.has(account.language))
       or (account.is_locked and not (account.incumbent is :person(holder) and holder == person))
   }
 
@@ -54,9 +80,10 @@ pub fn may_own(team: [Person], person: Int, account: Account) -> Bool {
 }
 
 // Returns the holder of a lock that can be kept.
-pub fn locked_owner(team: [Person], account: Account) -> Size? {
+pub fn locked_owner(team: [Person], account: Account) -> u32? {
+  if not account.is_locked { return none }
   :person(holder) = account.incumbent else return none
-  if account.is_locked and may_own(team, holder, account) { holder } else { none }
+  if may_own(team, holder, account) { holder } else { none }
 }
 
 // Why nobody may own an account.
@@ -79,5 +106,5 @@ pub fn obstacle(team: [Person], account: Account) -> Obstacle? {
   }
 
   if team.any(person => person.can_serve(account.language)) { return none }
-  if account.language is none { :no_capacity } else { :no_speaker }
+  if account.language == any_language { :no_capacity } else { :no_speaker }
 }

@@ -14,7 +14,7 @@ test "an owner needs capacity and the language, and has to hold any lock" {
 
 test "each obstacle is named" {
   team = [person(0.0, 10, ["en"]), person(0.0, 10, ["fr"]), person(0.0, 0, ["de"])]
-  orphan = Account { ..account(0.0, 1), incumbent: :departed("zed") }
+  orphan = Account { ..account(0.0, 1), incumbent: :departed(0) }
   expect obstacle(team, account(0.0, 99, "fr")) is none
   expect obstacle(team, orphan) is none
   expect obstacle(team, account(0.0, 1, "de")) == :no_speaker
@@ -22,4 +22,10 @@ test "each obstacle is named" {
   expect obstacle(team, locked(account(0.0, 1, "fr"), 0)) == :owner_lacks_language
   expect obstacle(team, locked(account(0.0, 1), 2)) == :owner_has_no_capacity
   expect obstacle(team, Account { ..orphan, is_locked: true }) == :owner_gone
+}
+
+test "a set of languages has just its members" (members: List<u8>, asked: u16) {
+  languages = Languages(members.map(member => u32(member)))
+  expect members.all(member => languages.has(member))
+  expect languages.has(asked) == members.any(member => member == asked)
 }

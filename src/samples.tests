@@ -1,25 +1,33 @@
 // Small teams and accounts for tests.
 import random
 import ./earth { Place }
-import ./sales { Account, Person }
+import ./sales { Account, Language, Languages, Person }
 
 // A place on the equator, this far east of the prime meridian.
 pub fn at_km(km: F64) -> Place { earth.place(0.0, (km / earth.radius_km).to_degrees()) }
 
-pub fn person(km: F64, hours: Int, take languages: List<Text> = []) -> Person {
-  Person { id: "at {km}", base: at_km(km), capacity: hours * 100, languages }
+const language_names: List<Text> = ["", "en", "fr", "de", "eu", "a", "b"]
+
+pub fn language(name: Str) -> Language {
+  u32(language_names.find_where(known => known == name) else panic("it's a sample language"))
 }
 
-pub fn account(km: F64, hours: Int, take language: Text? = none) -> Account {
-  Account { id: "at {km}", place: at_km(km), work: hours * 100, language }
+pub fn speaking(names: [Text]) -> Languages { Languages(names.map(name => language(name))) }
+
+pub fn person(km: F64, hours: Int, take languages: List<Text> = []) -> Person {
+  Person { id: "at {km}", base: at_km(km), capacity: hours * 100, languages: speaking(languages) }
+}
+
+pub fn account(km: F64, hours: Int, needs: Str = "") -> Account {
+  Account { place: at_km(km), work: hours * 100, language: language(needs) }
 }
 
 pub fn held(take unowned: Account, holder: Size) -> Account {
-  Account { ..unowned, incumbent: :person(holder) }
+  Account { ..unowned, incumbent: :person(u32(holder)) }
 }
 
 pub fn locked(take unowned: Account, holder: Size) -> Account {
-  Account { ..unowned, incumbent: :person(holder), is_locked: true }
+  Account { ..held(unowned, holder), is_locked: true }
 }
 
 // Draws a team and its accounts, with all that makes them awkward: shared offices, people with no
@@ -31,22 +39,21 @@ pub fn draw(seed: Int, team_size: Size, account_count: Size) -> (List<Person>, L
     base = if index > 0 and rng.chance(0.2) { team[0].base } else { draw_place(edit rng) }
     capacity = if rng.chance(0.1) { 0 } else { rng.between(usual_hours * 50, usual_hours * 150) }
     var languages = List<Text>()
-    for language in ["en", "fr"] {
-      if rng.chance(0.6) { languages.push(language) }
+    for name in ["en", "fr"] {
+      if rng.chance(0.6) { languages.push(name) }
     }
 
-    team.push(Person { id: "p{index}", base, capacity, languages })
+    team.push(Person { id: "p{index}", base, capacity, languages: speaking(languages) })
   }
 
-  needs: List<Text?> = [none, none, none, "en", "en", "en", "fr", "eu"]
+  needs: List<Text> = ["", "", "", "en", "en", "en", "fr", "eu"]
   for index in 0..account_count {
     holder = rng.below(team_size + 1)
     accounts.push(Account {
-      id: "a{index}",
       place: draw_place(edit rng),
       work: if rng.chance(0.05) { 0 } else { rng.below(2000) },
-      language: needs[rng.below(needs.size)],
-      incumbent: if holder < team_size { :person(holder) } else { :departed("gone") },
+      language: language(needs[rng.below(needs.size)]),
+      incumbent: if holder < team_size { :person(u32(holder)) } else { :departed(0) },
       is_locked: rng.chance(0.15),
     })
   }

@@ -29,7 +29,8 @@ pub fn average_km(hour_km: F64, work: Int) -> F64 {
 fn find_territories(team: [Person], accounts: [Account], plan: Plan) -> List<Territory> {
   var territories = List.filled(team.size, Territory {})
   for index, account in accounts {
-    :owner(owner) = plan.outcomes[index] else continue
+    owner = plan.owners[index]
+    if owner == sales.nobody { continue }
     territories[owner].accounts += 1
     territories[owner].hour_km += to_hours(account.work) * account.place.km_to(team[owner].base)
     if account.incumbent is :person(holder) and holder != owner {

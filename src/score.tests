@@ -5,10 +5,10 @@ test "a plan is measured by its owners" {
   accounts = [
     held(account(10.0, 20), 0),
     held(account(40.0, 10), 1),
-    Account { ..account(70.0, 10), incumbent: :departed("zed") },
+    Account { ..account(70.0, 10), incumbent: :departed(0) },
     held(account(50.0, 99, "eu"), 1),
   ]
-  score = Score(team, accounts, [24.0, 16.0], Plan(team, accounts, [0, 0, 1, none]))
+  score = Score(team, accounts, [24.0, 16.0], Plan(team, accounts, [0, 0, 1, sales.nobody]))
   expect score.travel_km.is_near((20.0 * 10.0 + 10.0 * 40.0 + 10.0 * 30.0) / 40.0, 1e-6)
   expect score.uneven_hours == 6.0 and score.widest_gap == 6.0 / 16.0
   expect score.cost(7.0).is_near(900.0 + 7.0 * 10.0, 1e-6)

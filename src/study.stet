@@ -4,7 +4,7 @@ import ./plan { Plan }
 import ./planner { Goal, MoveCost, Percent, Planner }
 import ./score { Score }
 
-pub data Entry { number: Int, goal: Goal, plan: Plan, score: Score, is_settled: Bool }
+pub data Entry { number: Int, goal: Goal, plan: Frozen<Plan>, score: Score, is_settled: Bool }
 
 const default_bands: List<Percent> = [100.0, 20.0, 10.0, 2.0]
 
@@ -68,7 +68,7 @@ pub fn run(planner: Planner, goals: [Goal]) -> List<Entry> {
       goal: goals[index],
       score: Score(planner.team, planner.accounts, planner.shares.fair_hours, attempt.plan),
       is_settled: attempt.is_settled,
-      plan: attempt.plan,
+      plan: Frozen.of(attempt.plan),
     }
   })
 
