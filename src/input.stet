@@ -3,6 +3,7 @@
 import csv
 import ./earth { Latitude, Longitude }
 import ./names { Names }
+import ./quick_input
 import ./sales { Account, Incumbent, Languages, Person, Work }
 
 pub data InvalidInput { message: Text }
@@ -92,7 +93,11 @@ fn find_incumbent(positions: Map<Text, u32>, owner: Str, edit names: Names) -> I
 pub fn read_accounts(text: Str, team: [Person], edit names: Names) -> List<Account> {
   var positions = Map<Text, u32>()
   for position, person in team { positions[person.id] = u32(position) }
+  quick_input.read_accounts(text, positions, edit names)
+    else read_any_accounts(text, positions, edit names)
+}
 
+fn read_any_accounts(text: Str, positions: Map<Text, u32>, edit names: Names) -> List<Account> {
   var accounts = List<Account>(), ids = Set<Text>()
   for (line, row) in numbered_rows<AccountRow>(text) {
     if not ids.add(row.id) { fail invalid_line(line, "{row.id} is listed twice") }

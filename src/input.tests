@@ -1,3 +1,5 @@
+import sim
+
 const team_header = "id,latitude,longitude,capacity,languages\n"
 const account_header = "id,latitude,longitude,hours,language,owner,locked\n"
 
@@ -78,4 +80,82 @@ test "damaged input is read or refused, and never panics" (position: u16, new_by
   index = Int(position) % rows.size
   if new_byte is some(byte) { rows[index] = byte } else { rows.truncate(index) }
   _ = complaint(rows.utf8_lossy())
+  _ = is_read_quickly(account_header + rows.utf8_lossy(), 9)
+}
+
+// Returns whether the quick reader took the file. If it did, it has to agree with the plain one.
+fn is_read_quickly(text: Str, piece_bytes: Size) -> Bool {
+  people: Map<Text, u32> = Map.of_pairs([("ann", u32(0)), ("b\"o", u32(1)), ("b\"\"o", u32(2))])
+  var names = Names()
+  _ = names.read_languages("fr")
+  var plain_names = copy names
+  some(accounts) = quick_input.read_accounts(text, people, edit names, piece_bytes) else {
+    expect names == plain_names
+    return false
+  }
+
+  expect accounts == read_any_accounts(text, people, edit plain_names)
+  expect names == plain_names
+  true
+}
+
+test "the usual kinds of file are read quickly" {
+  text = "\u{feff}Note, ID ,latitude,longitude,hours,language,owner,locked\r\n"
+    + "\"two\nlines\",\"Acme, \"\"Inc\"\"\",51.5,-0.12345678901234567,3.5,EN,zed,\r\n\r\n,,,,,,,\n"
+    + ", Müller ,\"-90\",180,1000000000,fr,ann,TRUE\n,c,0,0,0,de,amy,no"
+  expect is_read_quickly(text, each(1, 40, 9999))
+}
+
+// Returns one of the usual cells, or now and then an odd one.
+fn any_cell(usual: [Str]) -> Text {
+  odd = [
+    "",
+    " ",
+    "\"",
+    "\"\"",
+    "\r",
+    "\n",
+    ",",
+    "-",
+    "-0",
+    "+1",
+    ".5",
+    "5.",
+    "1.2.3",
+    "1e1",
+    "1.500",
+    "0.001",
+    "91",
+    "007",
+    "1000000000.01",
+    "99999999999999999999",
+    "en;fr",
+    "\u{feff}a",
+    "\u{a0}",
+    "\u{c}1",
+    "null",
+    "maybe",
+    "b\"o",
+  ]
+  cell = sim.one_of(if Sim.below(25) == 0 { odd[..] } else { usual })
+  quoted = cell.replace("\"", "\"\"")
+  sim.one_of(["{cell}", "{cell}", " {cell}\t", "\"{quoted}\"", "\" {quoted} \""])
+}
+
+test "the quick reader agrees with the plain one, or leaves the file to it" (size: u8) {
+  var text: Text = account_header
+  for _ in 0..size % 5 {
+    cells = [
+      any_cell(["a", "b", "c", "d", "é", "a long id 1", "a long id 2"]),
+      any_cell(["0", "-12.5", "89.9999999999999", "47.123456789012345678"]),
+      any_cell(["180", "-0.00001", "{Sim.below(180)}.{Sim.below(999_999_999)}"]),
+      any_cell(["0", "7", "0.5", "12.25"]),
+      any_cell(["", "en", "FR", "de;"]),
+      any_cell(["", "ann", "ann", "zed", "amy"]),
+      any_cell(["", "", "yes", "No", "t", "F", "y", "n", "on", "OFF", "1", "0", "True", "false"]),
+    ]
+    text += cells.join(",") + sim.one_of(["\n", "\n", "\r\n", "\r\n", "\n\n", "\n,,,,,,\n", ""])
+  }
+
+  _ = is_read_quickly(text, Int(size) + 1)
 }
