@@ -8,6 +8,7 @@ import ./input { InvalidInput }
 import ./names { Names }
 import ./planner { MoveCost, Percent, Planner }
 import ./report
+import ./sheet { Sheet }
 import ./study
 
 type PlanNumber = Int where it >= 1, "must be at least 1"
@@ -60,8 +61,8 @@ fn refuse_to_overwrite(out: cli.File, source: cli.File) {
   }
 }
 
-fn write(out: Path?, text: Str) {
-  io.save_or_print(out, add => add(text)) catch e {
+fn write(out: Path?, fill: fn(fn([u8]) fails io.Error) fails io.Error) {
+  io.save_or_print(out, fill) catch e {
     fail Failure { trouble: :lost_output, message: "can't write the output: {e}" }
   }
 }
@@ -83,7 +84,7 @@ fn run(options: Options) {
 
   entries = study.run(planner, goals)
   if options.out is some(out) {
-    write(out.path(), report.owners_csv(planner, names, entries))
+    write(out.path(), add => Sheet(planner, names, entries).write(add))
   }
 
   var text = report.overview(planner, names, entries)
@@ -91,7 +92,7 @@ fn run(options: Options) {
     text.add("\n{report.territories(planner, entries[number - 1])}")
   }
 
-  write(none, text)
+  write(none, add => add(text))
 }
 
 fn main() -> u8 {

@@ -1,5 +1,4 @@
-// The text that the command prints and saves.
-import csv
+// The text that the command prints.
 import unicode { Align }
 import ./fairness { to_hours }
 import ./names { Names }
@@ -28,7 +27,7 @@ fn number_table(rows: [List<Text>]) -> Text {
 }
 
 fn summary(planner: Planner) -> Text {
-  work = to_hours(planner.accounts.sum(account => Int(account.work)))
+  work = planner.hours
   capacity = to_hours(planner.team.sum(person => Int(person.capacity)))
   accounts = planner.accounts.size.with_noun("account", "accounts")
   people = planner.team.size.with_noun("salesperson", "salespeople")
@@ -105,7 +104,7 @@ fn overloads(planner: Planner, entries: [Entry]) -> Text? {
 // Ids come from a file, and mustn't be able to forge a line or control the terminal.
 fn safe_line(text: Str) -> Text { unicode.format_table([[text]], []) }
 
-fn incumbent_id(planner: Planner, names: Names, account: Account) -> Text {
+pub fn incumbent_id(planner: Planner, names: Names, account: Account) -> Str {
   match account.incumbent {
     :nobody => ""
     :person(holder) => planner.team[holder].id
@@ -113,7 +112,7 @@ fn incumbent_id(planner: Planner, names: Names, account: Account) -> Text {
   }
 }
 
-fn explain(planner: Planner, names: Names, account: Account) -> Text {
+pub fn explain(planner: Planner, names: Names, account: Account) -> Text {
   holder = incumbent_id(planner, names, account)
   language = names.languages.texts[account.language]
   obstacle = sales.obstacle(planner.team, account) else panic("a plan gave it no owner")
@@ -144,13 +143,16 @@ fn unassignable(planner: Planner, names: Names, entry: Entry) -> Text? {
 
 // An owner who isn't on the team may have left, or may be a typing mistake.
 fn departed_owners(planner: Planner, names: Names) -> Text? {
-  var counts = Map<Text, Int>()
+  ids = names.departed.texts[..]
+  if ids.is_empty() { return none }
+
+  var counts = ids.map(_ => 0)
   for account in planner.accounts {
-    if account.incumbent is :departed(number) { counts.increment(names.departed.texts[number]) }
+    if account.incumbent is :departed(number) { counts[number] += 1 }
   }
 
-  if counts.is_empty() { return none }
-  rows: List<List<Text>> = counts.map((id, count) => [id, count.with_noun("account", "accounts")])
+  rows: List<List<Text>> =
+    List.filled_by(ids.size, at => [ids[at], counts[at].with_noun("account", "accounts")])
   "Owners who aren't on the team\n{unicode.format_table(rows, [])}"
 }
 
@@ -201,30 +203,4 @@ pub fn territories(planner: Planner, entry: Entry) -> Text {
   }
 
   "Plan {entry.number} by person\n{number_table(rows)}"
-}
-
-// Returns a spreadsheet with a row for each account, and its owner in each plan.
-pub fn owners_csv(planner: Planner, names: Names, entries: [Entry]) -> Text {
-  var sheet = csv.Writer.for_people(',')
-  sheet.write_cell("id")
-  sheet.write_cell("owner")
-  for entry in entries { sheet.write_cell("plan {entry.number}") }
-  sheet.write_cell("unassignable")
-  sheet.end_row()
-
-  for index, account in planner.accounts {
-    sheet.write_cell(names.accounts.at(index))
-    sheet.write_cell(incumbent_id(planner, names, account))
-    var reason = ""
-    for entry in entries {
-      owner = entry.plan.owners[index]
-      if owner == sales.nobody { reason = explain(planner, names, account) }
-      sheet.write_cell(if owner == sales.nobody { "" } else { planner.team[owner].id })
-    }
-
-    sheet.write_cell(reason)
-    sheet.end_row()
-  }
-
-  sheet.take_text()
 }
