@@ -22,11 +22,29 @@ pub fn Place.on_surface(self) -> Place? {
   if length < 1e-6 { none } else { Place { x: @x / length, y: @y / length, z: @z / length } }
 }
 
-// Returns the great-circle distance.
-pub fn Place.km_to(self, other: Place) -> F64 {
+// This puts places in the same order as their distances do, and is quicker to work out.
+pub inline fn Place.squared_chord(self, other: Place) -> F64 {
   (dx, dy, dz) = (@x - other.x, @y - other.y, @z - other.z)
-  half_chord = (dx * dx + dy * dy + dz * dz).sqrt() / 2.0
-  2.0 * radius_km * min(half_chord, 1.0).asin()  // Opposite points can round to just over 1.
+  dx * dx + dy * dy + dz * dz
+}
+
+// Returns the great-circle distance.
+pub inline fn Place.km_to(self, other: Place) -> F64 {
+  x = @squared_chord(other) / 4.0
+
+  // Opposite points can round to just over 1.
+  if x > 0.005 { return 2.0 * radius_km * min(x.sqrt(), 1.0).asin() }
+
+  // Up to there, which is 900 km, this much of the arcsine's series is good to 15 digits.
+  low = (1.0 + x * (1.0 / 6.0)) + (x * x) * (3.0 / 40.0 + x * (15.0 / 336.0))
+  high = (x * x) * (x * x) * (105.0 / 3456.0 + x * (945.0 / 42_240.0))
+  2.0 * radius_km * x.sqrt() * (low + high)
+}
+
+test "the series matches the arcsine" (step: u16) {
+  (here, there) = (place(40.0, 0.0), place(40.0, F64(step) / 5000.0))
+  plain = 2.0 * radius_km * (here.squared_chord(there).sqrt() / 2.0).asin()
+  expect here.km_to(there).is_near(plain, plain * 2e-15)
 }
 
 test "distances match known ones" {

@@ -118,36 +118,45 @@ fn Draft.repair(edit self, market: Market, queue: Queue) {
   }
 }
 
-// Gives each small account one chance to mend a load, or to use up room at a lower cost.
+// Moves a small account to each of these people in turn, if that's worthwhile.
+fn Draft.try_moves(edit self, market: Market, index: Size, people: [u32], take mask: u32) {
+  account = market.accounts[index]
+  var owner = @owners[index], cost = market.cost(account, owner)
+  while mask != 0 {
+    person = people[mask.trailing_zeros()]
+    mask &= mask - 1
+    offered = market.cost(account, person)
+    added = ledger.weighed(offered - cost, account.work)
+    if person != owner and @ledger.effect(owner, person, account.work, added) < ledger.worthwhile {
+      @ledger.move(owner, person, account.work)
+      (owner, cost) = (person, offered)
+    }
+  }
+
+  @owners[index] = owner
+}
+
+// Gives each small account one chance to mend a load, or to use up room at a lower cost. Most have
+// nothing to gain, which this finds out with few branches.
 fn Draft.polish(edit self, market: Market, queue: Queue) {
+  bases = market.atlas.layout.bases[..]
   for index, account in market.accounts {
-    var owner = @owners[index]
     if not queue.is_small[index] { continue }
+    owner = @owners[index]
     Picks { likely, outsider } = @picks[index]
     holder = if market.holders[index] == nobody { owner } else { market.holders[index] }
     people = [likely[0], holder, likely[1], likely[2], outsider]
     (is_over, can_spare) = (@ledger.room(owner) < 0, @ledger.spare(owner) >= account.work)
+    own_chord = account.place.squared_chord(bases[owner])
     var mask: u32 = 0
     for at, person in people {
+      may_cost_less = (person == holder) | (account.place.squared_chord(bases[person]) < own_chord)
       fits = can_spare & (@ledger.room(person) >= account.work)
-      mask |= u32(Int((person != owner) & (fits | is_over | (@ledger.spare(person) < 0)))) << at
+      may_mend = is_over | (@ledger.spare(person) < 0)
+      mask |= u32(Int((person != owner) & ((fits & may_cost_less) | may_mend))) << at
     }
 
-    if mask == 0 { continue }
-    var cost = market.cost(account, owner)
-    while mask != 0 {
-      person = people[mask.trailing_zeros()]
-      mask &= mask - 1
-      offered = market.cost(account, person)
-      effect =
-        @ledger.effect(owner, person, account.work, ledger.weighed(offered - cost, account.work))
-      if person != owner and effect < ledger.worthwhile {
-        @ledger.move(owner, person, account.work)
-        (owner, cost) = (person, offered)
-      }
-    }
-
-    @owners[index] = owner
+    if mask != 0 { @try_moves(market, index, people, mask) }
   }
 }
 

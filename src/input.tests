@@ -123,6 +123,12 @@ fn any_cell(usual: [Str]) -> Text {
     "5.",
     "1.2.3",
     "1e1",
+    "-1e-05",
+    "inf",
+    "NaN",
+    "1,5",
+    "1_0",
+    "0x1",
     "1.500",
     "0.001",
     "91",

@@ -44,6 +44,15 @@ pub fn Layout.is_taker(self, section: Size, person: Size) -> Bool {
   takers.get(takers.partition_point(taker => taker < person)) == person
 }
 
+pub inline fn Block.prefetch(self) {
+  @places.x.prefetch(0)
+  @places.y.prefetch(0)
+  @places.z.prefetch(0)
+  @hours.prefetch(0)
+  @holders.prefetch(0)
+  @holder_km.prefetch(0)
+}
+
 // The number of lanes that aren't spare.
 pub inline fn Block.count(self) -> Int {
   var count = 1

@@ -64,20 +64,6 @@ inline fn Lottery.people(self, columns: Indexes, stride: u32) -> Indexes {
   kernels.gather_indexes(@tickets, positions)
 }
 
-// Returns the column of each row's largest cell, and its price.
-inline fn Lottery.likeliest(self, block: Block, cells: Cells) -> (Indexes, Lanes) {
-  var columns = copy block.holders, prices = kernels.gather(@prices, block.holders)
-  for tile, column in cells.columns {
-    (weights, price) = (cells.weights[tile], @prices[column])
-    for lane in 0..lane_count {
-      columns[lane] = if weights[lane] == 1.0 { column } else { columns[lane] }
-      prices[lane] = if weights[lane] == 1.0 { price } else { prices[lane] }
-    }
-  }
-
-  (columns, prices)
-}
-
 // Draws two columns for each row by their weights, half of the row apart.
 inline fn Lottery.by_share(self, block: Block, cells: Cells) -> (Indexes, Indexes) {
   var left = kernels.scatter(@keys, 0x9e37_79b9), halves = kernels.zeros
@@ -121,9 +107,9 @@ inline fn Lottery.outsiders(self, block: Block, cells: Cells, usual_prices: Lane
 
 pub inline fn Lottery.draw(edit self, block: Block, cells: Cells) -> Drawn {
   for lane in 0..lane_count { @keys[lane] = @keys[lane] +% lane_count }
-  (likeliest, usual_prices) = @likeliest(block, cells)
+  likeliest = cells.likeliest(block)
   (first, second) = @by_share(block, cells)
-  outsiders = @outsiders(block, cells, usual_prices)
+  outsiders = @outsiders(block, cells, kernels.gather(@prices, likeliest))
   if not @has_offices { return Drawn { likeliest, first, second, outsiders } }
   Drawn {
     likeliest: @people(likeliest, 0xdb4f_0b91),

@@ -1,13 +1,14 @@
 // Makes a plan for a goal: scales the table, rounds it, repairs it and has the result checked.
+import parallel
 import ./atlas { Atlas }
 import ./fairness { Band, Shares }
-import ./layout { Layout }
+import ./layout { Layout, Patch }
 import ./plan { Plan }
 import ./finishing { Market }
 import ./rounding { Queue }
 import ./sales { Account, Person }
 import ./sinkhorn { Problem }
-import ./table { Terms }
+import ./table { Table, Terms }
 
 pub type Percent = F64 where 0.0 <= it <= 100.0, "must be from 0 to 100"
 
@@ -47,22 +48,43 @@ const few_accounts = 2000
 
 // Rounding takes shortcuts with small accounts. They only cost nothing if each person has many, and
 // each of those is a small part of a load.
-fn least_large_hours(account_count: Size, layout: Layout) -> F64 {
-  team_size = max(layout.bases.size, 1)
+fn least_large_hours(account_count: Size, shares: Shares) -> F64 {
+  team_size = max(shares.fair_hours.size, 1)
   if account_count <= max(few_accounts, 50 * team_size) { return 0.0 }
-  0.05 * layout.hours / F64(team_size)
+  0.05 * shares.pools.sum(pool => pool.hours) / F64(team_size)
 }
 
-fn find_typical_km(team: [Person], accounts: [Account], atlas: Atlas) -> F64 {
-  var total_km = 0.0, count = 0
-  nearest = atlas.table(team.map(_ => 0.0), Terms { move_km: 0.0, blur_km: least_blur_km })
-  nearest.each_row(team.map(_ => F32(1)), (index, parts) => {
-    part = parts.max_by(each_part => each_part.share) else panic("every row has a part")
-    total_km += accounts[index].place.km_to(team[part.person].base)
-    count += 1
+// Adds up the distance from each account in these patches to its cheapest column.
+simd fn total_km(accounts: [Account], nearest: Table, patches: [Patch]) -> F64 {
+  var total = 0.0
+  nearest.each_block(patches, (block, cells) => {
+    columns = cells.likeliest(block)
+    for lane in 0..block.count() {
+      base = nearest.layout.bases[nearest.sites.someone_at(columns[lane])]
+      total += accounts[block.accounts[lane]].place.km_to(base)
+    }
   })
 
-  if count == 0 { 0.0 } else { total_km / F64(count) }
+  total
+}
+
+fn find_typical_km(accounts: [Account], shares: Shares, atlas: Atlas) -> F64 {
+  no_prices = atlas.layout.bases.map(_ => 0.0)
+  nearest = atlas.table(no_prices, Terms { move_km: 0.0, blur_km: least_blur_km })
+  totals = parallel.map(
+    atlas.layout.patches.chunks(32).list(),
+    patches => total_km(accounts, nearest, patches),
+  )
+  count = shares.pools.sum(pool => pool.accounts.size)
+  if count == 0 { 0.0 } else { totals.sum() / F64(count) }
+}
+
+// Returns the atlas, and the average distance to the nearest taker.
+fn make_atlas(team: [Person], accounts: [Account], shares: Shares) -> (Atlas, F64) {
+  var atlas = Atlas(Layout(team, accounts, shares.pools))
+  typical_km = find_typical_km(accounts, shares, atlas)
+  if accounts.size > few_accounts { atlas.sketch(usual_blur_km(typical_km)) }
+  (atlas, typical_km)
 }
 
 fn eligible_holder(team: [Person], account: Account) -> u32 {
@@ -72,12 +94,14 @@ fn eligible_holder(team: [Person], account: Account) -> u32 {
 
 pub fn Planner.new(take team: List<Person>, take accounts: List<Account>) -> Planner {
   shares = Shares(team, accounts)
-  var atlas = Atlas(Layout(team, accounts, shares.pools))
-  typical_km = find_typical_km(team, accounts, atlas)
-  if accounts.size > few_accounts { atlas.sketch(usual_blur_km(typical_km)) }
-  queue = Queue(team, accounts, shares, F32(least_large_hours(accounts.size, atlas.layout)))
-  holders = accounts.map(account => eligible_holder(team, account))
-  hours = fairness.to_hours(accounts.sum(account => Int(account.work)))
+  ((atlas, typical_km), (queue, holders, hours)) = parallel.both_complete(
+    () => make_atlas(team, accounts, shares),
+    () => (
+      Queue(team, accounts, shares, F32(least_large_hours(accounts.size, shares))),
+      accounts.map(account => eligible_holder(team, account)),
+      fairness.to_hours(accounts.sum(account => Int(account.work))),
+    ),
+  )
   Planner { team, accounts, shares, typical_km, hours, atlas, queue, holders }
 }
 

@@ -74,39 +74,36 @@ fn scan_row(bytes: [u8], start: Size, edit cells: [Cell]) -> Size? {
 const max_exact_digits = 15
 const powers_of_ten: List<F64> = List.filled_by(max_exact_digits + 1, power => F64(10.pow(power)))
 
-// The digits of a number such as 12.50, of which `places` are after the point. `value` is what they
-// spell, unless there are too many.
-data Digits { value: Int?, places: Size }
+// The digits of a number such as 12.50, of which `places` are after the point.
+data Digits { value: Int, places: Size }
 
 inline fn read_digits(bytes: [u8]) -> Digits? {
-  var value = 0, point: Size? = none
+  if bytes.is_empty() or bytes.size > max_exact_digits { return none }
+  var value = 0, places = 0
   for at, byte in bytes {
     if byte.is_digit() {
-      if at < max_exact_digits { value = value * 10 + (byte - '0') }
-    } else if byte == '.' and point is none and 0 < at < bytes.size - 1 {
-      point = at
+      value = value * 10 + (byte - '0')
+    } else if byte == '.' and places == 0 and 0 < at < bytes.size - 1 {
+      places = bytes.size - 1 - at
     } else {
       return none
     }
   }
 
-  if bytes.is_empty() { return none }
-  places = point.map(at => bytes.size - 1 - at) else 0
-  Digits { value: if bytes.size <= max_exact_digits { value } else { none }, places }
+  Digits { value, places }
 }
 
 // Dividing two exact numbers rounds just as reading the decimal does.
 fn read_degrees(cell: Str) -> F64? {
   is_negative = cell.starts_with("-")
-  digits = try read_digits(cell.bytes[Int(is_negative)..])
-  value = digits.value else return cell.to_float()
-  degrees = F64(value) / powers_of_ten[digits.places]
+  digits = read_digits(cell.bytes[Int(is_negative)..]) else return cell.to_float()
+  degrees = F64(digits.value) / powers_of_ten[digits.places]
   if is_negative { -degrees } else { degrees }
 }
 
 fn read_work(cell: Str) -> Work? {
   digits = try read_digits(cell)
-  Work.of((try digits.value) * (try [100, 10, 1].get(digits.places)))
+  Work.of(digits.value * (try [100, 10, 1].get(digits.places)))
 }
 
 // Reads one piece of the file, and numbers its names by itself.

@@ -26,6 +26,10 @@ pub data Sites {
 
 pub fn Sites.column_count(self) -> Int { @team_size + @offices.size }
 
+pub fn Sites.someone_at(self, column: Size) -> Size {
+  if column < @team_size { column } else { @offices[column - @team_size][0] }
+}
+
 pub fn Sites.seat_count(self) -> Int {
   @team_size.round_up(lane_count) + @offices.size.round_up(lane_count)
 }

@@ -61,7 +61,9 @@ fn best_for(entry: Entry, entries: [Entry]) -> Entry {
 
 // Makes the plans on all cores. Each is made by itself, so the cores don't affect the result.
 pub fn run(planner: Planner, goals: [Goal]) -> List<Entry> {
-  entries = parallel.filled_by(goals.size, index => {
+  // The last goals take the longest, so they're started first.
+  var entries = parallel.filled_by(goals.size, turn => {
+    index = goals.size - 1 - turn
     attempt = planner.attempt(goals[index])
     Entry {
       number: index + 1,
@@ -72,5 +74,6 @@ pub fn run(planner: Planner, goals: [Goal]) -> List<Entry> {
     }
   })
 
+  entries.reverse()
   entries.map(entry => best_for(entry, entries))
 }

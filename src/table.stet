@@ -43,6 +43,19 @@ pub data Cells {
   held: Lanes,       // the incumbents' extra weights
 }
 
+// Returns the column of each row's largest cell.
+pub inline fn Cells.likeliest(self, block: Block) -> Indexes {
+  var found = copy block.holders
+  for tile, column in @columns {
+    weights = @weights[tile]
+    for lane in 0..lane_count {
+      found[lane] = if weights[lane] == 1.0 { column } else { found[lane] }
+    }
+  }
+
+  found
+}
+
 // The part of an account that goes to one person.
 pub data Part { person: u32, share: F32 }
 
@@ -148,6 +161,7 @@ simd fn Table.find_candidates(self, patch: Patch, edit space: Workspace) {
 
 // Builds the blocks of a patch in turn.
 inline fn Table.build(self, patch: Patch, edit space: Workspace, visit: fn(Block, Cells)) {
+  patch.blocks[0].prefetch()
   @find_candidates(patch, edit space)
   (sharpness, reach_km) = (F32(1.0 / @terms.blur_km), @reach_km(space.count))
   candidates = space.candidates[..space.count]
@@ -155,6 +169,7 @@ inline fn Table.build(self, patch: Patch, edit space: Workspace, visit: fn(Block
   edit columns = space.columns[..]
   edit tiles = space.tiles[..columns.size]
   for number, block in patch.blocks {
+    if patch.blocks.get(number + 1) is some(next) { next.prefetch() }
     var holder_costs = kernels.infinities
     if @favors_holders() {
       holder_costs = kernels.gather(@holder_prices, block.holders)
