@@ -81,11 +81,13 @@ fn roughest<T>(sketches: [Sketch<T>], exact: T, blur_km: F64) -> read T {
   sketches[at].rough
 }
 
+// Returns the quickest table that will do for this blur, but which has every account by itself.
+pub fn Atlas.unmerged_table(self, prices: [F64], terms: Terms) -> Table {
+  Table(@layout, roughest(@teams, @sites, terms.blur_km), prices, terms)
+}
+
+// Returns the quickest table that will do for this blur.
 pub fn Atlas.rough_table(self, prices: [F64], terms: Terms) -> Table {
-  Table(
-    roughest(@layouts, @layout, terms.blur_km),
-    roughest(@teams, @sites, terms.blur_km),
-    prices,
-    terms,
-  )
+  merged = roughest(@layouts, @layout, terms.blur_km)
+  Table(merged, roughest(@teams, @sites, terms.blur_km), prices, terms)
 }

@@ -15,7 +15,7 @@ const max_reach = 15.0
 fn next_reach(reach: F64, step: F64, last_step: F64) -> F64 {
   has_turned = step * last_step < 0.0 and last_step.abs() > 0.3
   if has_turned and step.abs() > last_step.abs() / 2.0 { return step.abs() / 2.0 }
-  min(min(1.5 * reach, 2.0 * step.abs() + 1.0), max_reach)
+  min(min(2.2 * reach, 2.5 * step.abs() + 1.0), max_reach)
 }
 
 // The scaling at one blur.
@@ -53,13 +53,24 @@ const max_sweeps_per_stage = 40
 
 // A rough stage ends once no price takes a step of this many blurs.
 const rough_step = 3.0
-const rough_cutoff: F32 = 2.5
+const rough_cutoff: F32 = 1.5
+
+// Where moves are dear, a few hours more or less can change someone's price by the whole move cost.
+// Merged rows get those hours wrong, and the last stage's steps are too short to make up for it.
+fn needs_every_account(problem: Problem, blur_km: F64) -> Bool {
+  problem.move_km > 64.0 * problem.blur_km and blur_km <= 8.0 * problem.blur_km
+}
 
 fn rough_prices(atlas: Atlas, problem: Problem, blur_km: F64, take start: List<F64>) -> List<F64> {
   var stage = Stage(start)
   terms = Terms { move_km: problem.move_km, blur_km, cutoff: rough_cutoff }
   for number in 0..max_sweeps_per_stage {
-    table = atlas.rough_table(stage.prices, terms)
+    table = if needs_every_account(problem, blur_km) {
+      atlas.unmerged_table(stage.prices, terms)
+    } else {
+      atlas.rough_table(stage.prices, terms)
+    }
+
     if stage.step(table, sweep(table, problem, number), problem, 2.0) < rough_step { break }
   }
 

@@ -25,7 +25,7 @@ const shared_part: F32 = 0.6
 const most_paired_tiles = 5
 
 // A row is heavy if it shares more than this part of an average load.
-const heavy_part = 0.025
+const heavy_part = 0.04
 
 // Adds up how much each two columns compete.
 type Rivalry {

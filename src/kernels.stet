@@ -104,6 +104,19 @@ pub inline fn distances(from: Point, to: Points) -> Lanes {
   paired_distances(repeated, to)
 }
 
+// Returns false only if every point is farther away than its limit. An arc is longer than its
+// chord.
+pub inline fn may_be_within(from: Point, to: Points, limits_km: Lanes) -> Bool {
+  var squares = zeros, limits = zeros
+  for lane in 0..lane_count {
+    (dx, dy, dz) = (to.x[lane] - from.x, to.y[lane] - from.y, to.z[lane] - from.z)
+    squares[lane] = dx.mul_add(dx, dy.mul_add(dy, dz * dz)) * F32(earth.radius_km * earth.radius_km)
+    limits[lane] = limits_km[lane] * limits_km[lane].abs()
+  }
+
+  lanes_below(squares, limits) != 0
+}
+
 const log2_e: F32 = 1.442695
 
 // Adding this rounds a number to a whole one, and leaves a float's exponent for it in the low bits.
@@ -137,6 +150,12 @@ pub inline fn decays(costs: Lanes, lowest: Lanes, sharpness: F32) -> Lanes {
 pub inline fn between(x: F32, low: F32, high: F32) -> F32 {
   raised = if x > low { x } else { low }
   if raised < high { raised } else { high }
+}
+
+pub inline fn sums(a: Lanes, b: Lanes) -> Lanes {
+  var lanes = zeros
+  for lane in 0..lane_count { lanes[lane] = a[lane] + b[lane] }
+  lanes
 }
 
 pub inline fn products(a: Lanes, b: Lanes) -> Lanes {

@@ -93,6 +93,7 @@ type Workspace {
   candidates: List<Candidate>,  // the sites that could have a weight in this patch
   count: Size = 0,              // of the candidates
   reached: List<Indexes>,       // for each candidate, a bit for each block that it could weigh in
+  cheapest_group: Size = 0,     // of the roster, for the last patch
   columns: List<u32>,
   tiles: List<Lanes>,
 }
@@ -116,16 +117,31 @@ simd fn Table.find_candidates(self, patch: Patch, edit space: Workspace) {
   roster = @sites.rosters[patch.section]
   prices = @site_prices[patch.section][..]
   edit tiles = space.tiles[..]
-  var lowest = kernels.infinities
-  for group, points in roster.points {
-    var costs = kernels.distances(patch.center, points)
-    group_prices = prices[group]
-    for lane in 0..lane_count { costs[lane] += group_prices[lane] }
-    lowest = kernels.lane_minimums(lowest, costs)
-    tiles[group] = costs
+  margin_km = 2.0 * patch.radius_km + @reach_km(roster.sites.size) + rounding_km
+
+  // The last patch's cheapest sites are usually cheap here too, and rule out most groups at a
+  // glance.
+  var best = F32.infinity()
+  if roster.points.get(space.cheapest_group) is some(points) {
+    best = kernels.least(
+      kernels.sums(kernels.distances(patch.center, points), prices[space.cheapest_group])
+    )
   }
 
-  limit = kernels.least(lowest) + 2.0 * patch.radius_km + @reach_km(roster.sites.size) + rounding_km
+  for group, points in roster.points {
+    var allowed_km = copy prices[group]
+    for lane in 0..lane_count { allowed_km[lane] = best + margin_km - allowed_km[lane] }
+    tiles[group] = kernels.infinities
+    if not kernels.may_be_within(patch.center, points, allowed_km) { continue }
+
+    costs = kernels.sums(kernels.distances(patch.center, points), prices[group])
+    tiles[group] = costs
+    if kernels.lanes_below(costs, [best; lane_count]) != 0 {
+      (best, space.cheapest_group) = (kernels.least(costs), group)
+    }
+  }
+
+  limit = best + margin_km
   var count = 0
   for group in 0..roster.points.size {
     var mask = kernels.lanes_below(tiles[group], [limit; lane_count])
