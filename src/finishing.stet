@@ -3,7 +3,7 @@
 import ./atlas { Atlas }
 import ./fairness { Band }
 import ./ledger { Ledger }
-import ./lottery { Picks }
+import ./lottery { PickList, Picks }
 import ./repair { Holding, Offer }
 import ./rounding { Queue, Rounded }
 import ./sales { Account, Person, nobody }
@@ -60,7 +60,7 @@ fn Market.shortlist(self, edit finder: Finder, index: u32, edit people: List<u32
   if holder is some(person) { people.push_unique(person) }
 }
 
-type Draft { owners: List<u32>, picks: List<Picks>, ledger: Ledger }
+type Draft { owners: List<u32>, picks: PickList, ledger: Ledger }
 
 // Offers the large accounts, and those of `watched` people, to their shortlists. Any other account
 // is only offered to its picks and its incumbent, if they're watched.
@@ -75,7 +75,7 @@ fn Draft.lot(self, market: Market, edit finder: Finder, queue: Queue, watched: [
   if not watched.has(true) { return lot }
   for index, owner in @owners {
     if not queue.is_small[index] { continue }
-    Picks { likely, outsider } = @picks[index]
+    Picks { likely, outsider } = @picks.at(index)
     holder = if market.holders[index] == nobody { owner } else { market.holders[index] }
     people.clear()
     if watched[owner] {
@@ -143,7 +143,7 @@ fn Draft.polish(edit self, market: Market, queue: Queue) {
   for index, account in market.accounts {
     if not queue.is_small[index] { continue }
     owner = @owners[index]
-    Picks { likely, outsider } = @picks[index]
+    Picks { likely, outsider } = @picks.at(index)
     holder = if market.holders[index] == nobody { owner } else { market.holders[index] }
     people = [likely[0], holder, likely[1], likely[2], outsider]
     (is_over, can_spare) = (@ledger.room(owner) < 0, @ledger.spare(owner) >= account.work)

@@ -1,5 +1,6 @@
 // A small account's whole row of the table is more than rounding needs. This draws a few people
 // from it, for 16 accounts at a time.
+import arrays
 import ./kernels { Indexes, Lanes, lane_count }
 import ./layout { Block }
 import ./table { Cells, Table }
@@ -8,6 +9,41 @@ pub data Picks {
   likely: [u32; 3],  // someone from the row's largest cell, and two who were drawn by their shares
   outsider: u32,     // someone with any share at all
 }
+
+// Each account's picks. They're read at random, so they're stored in halves, and the upper halves
+// are left out unless the team is large enough to need them.
+pub type PickList { lower: List<[u16; 4]>, upper: List<[u16; 4]> }
+
+pub fn PickList.new(account_count: Size, team_size: Size) -> PickList {
+  upper_count = if team_size > 1 << 16 { account_count } else { 0 }
+  PickList {
+    lower: List.filled(account_count, [u16(0); 4]),
+    upper: List.filled(upper_count, [u16(0); 4]),
+  }
+}
+
+inline fn Picks.halves(self, shift: Int) -> [u16; 4] {
+  arrays.map(
+    [@likely[0], @likely[1], @likely[2], @outsider],
+    person => u16((person >> shift) & 0xffff),
+  )
+}
+
+pub inline fn PickList.set(edit self, account: Size, picks: Picks) {
+  @lower[account] = picks.halves(0)
+  if not @upper.is_empty() { @upper[account] = picks.halves(16) }
+}
+
+pub inline fn PickList.at(self, account: Size) -> Picks {
+  var people = arrays.map(@lower[account], half => u32(half))
+  if not @upper.is_empty() {
+    for slot in 0..4 { people[slot] |= u32(@upper[account][slot]) << 16 }
+  }
+
+  Picks { likely: [people[0], people[1], people[2]], outsider: people[3] }
+}
+
+pub inline fn PickList.prefetch(self, account: Size) { @lower.prefetch(account) }
 
 // The picks of a block's rows.
 pub data Drawn { likeliest: Indexes, first: Indexes, second: Indexes, outsiders: Indexes }
@@ -65,14 +101,25 @@ inline fn Lottery.people(self, columns: Indexes, stride: u32) -> Indexes {
 }
 
 // Draws two columns for each row by their weights, half of the row apart.
-inline fn Lottery.by_share(self, block: Block, cells: Cells) -> (Indexes, Indexes) {
+inline fn Lottery.by_share(
+  self,
+  block: Block,
+  cells: Cells,
+  likeliest: Indexes,
+) -> (Indexes, Indexes) {
   var left = kernels.scatter(@keys, 0x9e37_79b9), halves = kernels.zeros
   for lane in 0..lane_count {
     halves[lane] = 0.5 * (cells.open[lane] + cells.held[lane])
     left[lane] = (1.0 + left[lane]) * halves[lane] - cells.held[lane]
   }
 
-  var first = copy block.holders, second = copy block.holders
+  // A draw that falls before the first tile is the incumbent's, if they have a cell.
+  var first = copy likeliest
+  for lane in 0..lane_count {
+    first[lane] = if cells.held[lane] > 0.0 { block.holders[lane] } else { first[lane] }
+  }
+
+  var second = copy first
   for tile, column in cells.columns {
     weights = cells.weights[tile]
     for lane in 0..lane_count {
@@ -108,7 +155,7 @@ inline fn Lottery.outsiders(self, block: Block, cells: Cells, usual_prices: Lane
 pub inline fn Lottery.draw(edit self, block: Block, cells: Cells) -> Drawn {
   for lane in 0..lane_count { @keys[lane] = @keys[lane] +% lane_count }
   likeliest = cells.likeliest(block)
-  (first, second) = @by_share(block, cells)
+  (first, second) = @by_share(block, cells, likeliest)
   outsiders = @outsiders(block, cells, kernels.gather(@prices, likeliest))
   if not @has_offices { return Drawn { likeliest, first, second, outsiders } }
   Drawn {

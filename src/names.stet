@@ -14,10 +14,14 @@ pub fn Labels.push(edit self, label: Str) {
   @ends.push(@text.size)
 }
 
-pub fn Labels.append(edit self, more: Labels) {
-  offset = @text.size
-  @text.add(more.text)
-  for end in more.ends { @ends.push(offset + end) }
+pub fn Labels.append(edit self, take parts: List<Labels>) {
+  @text.reserve(parts.sum(part => part.text.size))
+  @ends.reserve_exact(parts.sum(part => part.ends.size))
+  for part in take parts {
+    offset = @text.size
+    @text.add(part.text)
+    for end in part.ends { @ends.push(offset + end) }
+  }
 }
 
 pub fn Labels.at(self, index: Size) -> Str {

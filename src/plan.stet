@@ -36,25 +36,26 @@ pub fn overload_hours(load: Int, capacity: Int) -> Int {
   max(load - capacity, 0).ceil_div(work_per_hour)
 }
 
-fn checked_owner(team: [Person], account: Account, proposed: u32) -> u32 {
-  claim follows_rules(team, account, result)
+fn check_owner(team: [Person], account: Account, proposed: u32) {
+  claim follows_rules(team, account, proposed)
 
   if proposed == nobody {
     if sales.obstacle(team, account) is none { panic("an assignable account has no owner") }
   } else if not may_own(team, proposed, account) {
     panic("the proposed owner may not own the account")
   }
-
-  proposed
 }
 
-fn add_up_loads(team_size: Size, accounts: [Account], owners: [u32]) -> List<Int> {
+// Checks each owner on the way, since reading the accounts takes longer than either job.
+fn add_up_loads(team: [Person], accounts: [Account], owners: [u32]) -> List<Int> {
   require owners.size == accounts.size
-  claim result.size == team_size
+  claim every index, account in accounts { follows_rules(team, account, owners[index]) }
+  claim result.size == team.size
   claim every person, load in result { load == load_of(person, accounts, owners, accounts.size) }
 
-  var loads = List.filled(team_size, 0)
+  var loads = List.filled(team.size, 0)
   for index, owner in owners {
+    check_owner(team, accounts[index], owner)
     if owner != nobody { loads[owner] += accounts[index].work }
   }
 
@@ -62,8 +63,8 @@ fn add_up_loads(team_size: Size, accounts: [Account], owners: [u32]) -> List<Int
 }
 
 // Panics if a proposal breaks a rule, which only a bug in the optimizer can cause.
-pub fn Plan.new(team: [Person], accounts: [Account], proposed: [u32]) -> Plan {
-  require proposed.size == accounts.size
+pub fn Plan.new(team: [Person], accounts: [Account], take owners: List<u32>) -> Plan {
+  require owners.size == accounts.size
 
   // Every account has one eligible owner, or there's nobody who may have it.
   claim result.owners.size == accounts.size
@@ -83,8 +84,7 @@ pub fn Plan.new(team: [Person], accounts: [Account], proposed: [u32]) -> Plan {
       and result.overloads[index] == overload_hours(result.loads[index], person.capacity)
   }
 
-  owners = List.filled_by(accounts.size, at => checked_owner(team, accounts[at], proposed[at]))
-  loads = add_up_loads(team.size, accounts, owners)
+  loads = add_up_loads(team, accounts, owners)
   overloads = List.filled_by(team.size, at => overload_hours(loads[at], team[at].capacity))
   Plan { owners, loads, overloads }
 }

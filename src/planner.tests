@@ -113,6 +113,18 @@ test "extreme places and sizes settle and give a plan" (
   expect attempt.is_settled
 }
 
+type FewPeople = List<OddPerson> where it.size <= 12
+type FewAccounts = List<OddAccount> where 1 <= it.size <= 12
+
+test "so do they when there are enough accounts for the shortcuts" (
+  people: FewPeople,
+  accounts: FewAccounts,
+  goal: Goal,
+) {
+  set_time_limit(120s)
+  expect attempt_odd(people, accounts.repeat(few_accounts / accounts.size + 1), goal).is_settled
+}
+
 test "a full person's sliver of a vast account doesn't keep the scaling from settling" {
   people = [
     OddPerson { spot: :antipode, amount: :least, speaks: false },

@@ -5,7 +5,7 @@ import parallel
 import csv/split
 import sorted/numbers
 import ./earth { Latitude, Longitude, Place }
-import ./names { Names }
+import ./names { Labels, Names }
 import ./sales { Account, Incumbent, Language, Work }
 
 table Field | heading: Str {
@@ -225,23 +225,22 @@ fn may_repeat_an_id(pieces: [Piece]) -> Bool {
 }
 
 // Adds the pieces' names to the file's, and closes the gaps that are left by lines with no account.
-fn join(pieces: [Piece], bounds: [Int], edit accounts: List<Account>, edit names: Names) {
-  renumberings = pieces.map(piece => {
-    names.accounts.append(piece.names.accounts)
-    Renumbering {
-      languages: piece.names.languages.texts.map(text => names.languages.number(text)),
-      departed: piece.names.departed.texts.map(text => names.departed.number(text)),
-    }
+fn join(take pieces: List<Piece>, bounds: [Int], edit accounts: List<Account>, edit names: Names) {
+  renumberings = pieces.map(piece => Renumbering {
+    languages: piece.names.languages.texts.map(text => names.languages.number(text)),
+    departed: piece.names.departed.texts.map(text => names.departed.number(text)),
   })
 
   parallel.parts(edit accounts, bounds, (at, edit part) => renumberings[at].apply(edit part))
-  var count = 0
-  for at, piece in pieces {
+  var count = 0, ids = List<Labels>()
+  for at, piece in take pieces {
     if count < bounds[at] { accounts.copy_items(bounds[at], count, piece.id_hashes.size) }
     count += piece.id_hashes.size
+    ids.push(piece.names.accounts)
   }
 
   accounts.truncate(count)
+  names.accounts.append(ids)
 }
 
 fn cut_between_rows(text: Str, piece_bytes: Size) -> List<Str> {

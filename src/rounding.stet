@@ -5,7 +5,7 @@ import sorted/numbers
 import ./earth { Place }
 import ./fairness { Shares }
 import ./kernels { lane_count }
-import ./lottery { Lottery, Picks }
+import ./lottery { Lottery, PickList, Picks }
 import ./sales { Account, Person, nobody }
 import ./table { Part, Table }
 
@@ -77,9 +77,9 @@ pub fn Queue.new(
 }
 
 pub data Rounded {
-  owners: List<u32>,   // for each account, or nobody if it's unassignable
-  picks: List<Picks>,  // for each account, if it's in the table
-  loads: List<Int>,    // for each person
+  owners: List<u32>,  // for each account, or nobody if it's unassignable
+  picks: PickList,    // for each account, if it's in the table
+  loads: List<Int>,   // for each person
 }
 
 // A share that's less than this part of the account's largest is a sliver.
@@ -130,13 +130,13 @@ inline fn round_small(picks: Picks, work: F64, lead: F64, edit behind: [F64]) ->
 
 // What rounding needs from the table.
 data Rows {
-  picks: List<Picks>,
+  picks: PickList,
   parts: Map<u32, List<Part>>,  // for each large account
   picked_hours: List<F64>,  // for each person, the small accounts in which they're a likely pick
 }
 
 simd fn Queue.read_rows(self, table: Table, scales: [F32]) -> Rows {
-  var picks = List.filled(@is_small.size, Picks { likely: [0, 0, 0], outsider: 0 })
+  var picks = PickList(@is_small.size, scales.size)
   var parts = Map<u32, List<Part>>(), lottery = Lottery(table), row = List<Part>()
   var picked_hours = scales.map(_ => 0.0)
   table.each_block(table.layout.patches, (block, cells) => {
@@ -144,7 +144,7 @@ simd fn Queue.read_rows(self, table: Table, scales: [F32]) -> Rows {
     drawn = lottery.draw(block, cells)
     for lane, account in block.accounts {
       hours = if block.hours[lane] < @least_large_hours { F64(block.hours[lane]) } else { 0.0 }
-      picks[account] = drawn.at(lane)
+      picks.set(account, drawn.at(lane))
       for person in drawn.at(lane).likely { picked_hours[person] += hours }
     }
 
@@ -172,7 +172,7 @@ fn Queue.round_all_small(self, take owed: List<F64>, edit rounded: Rounded) {
     if @small.get(at + lookahead) is some(later) { rounded.picks.prefetch(later) }
     work = @small_works[at]
     part_left -= F64(work) * part_per_work
-    owner = round_small(rounded.picks[account], F64(work), head_start(part_left), edit owed)
+    owner = round_small(rounded.picks.at(account), F64(work), head_start(part_left), edit owed)
     rounded.owners[account] = owner
     rounded.loads[owner] += work
   }
