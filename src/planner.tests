@@ -1,6 +1,7 @@
 import random
 import ./earth
 import ./samples { account, held, locked, person }
+import ./score
 
 fn plan_for(team: [Person], accounts: [Account], within: Percent, move_km: MoveCost) -> Plan {
   Planner(copy team, copy accounts).attempt(Goal { within, move_km }).plan
@@ -244,4 +245,23 @@ test "a plan costs little more than the best one could" (seed: u16) {
   }
 
   expect best * 0.9999 <= cost <= best * 1.002
+}
+
+test "the shortcuts give a plan that's as good as the one without them" {
+  set_time_limit(120s)
+  (team, accounts) = samples.draw(each(1, 2), 16, 4000)
+  quick = Planner(team, accounts)
+  thorough = Planner {
+    ..quick,
+    atlas: Atlas(Layout(team, accounts, quick.shares.pools)),
+    queue: Queue(team, accounts, quick.shares, 0.0),
+  }
+
+  goal = each(Goal { within: 100.0, move_km: 0.0 }, Goal { within: 2.0, move_km: 300.0 })
+  scores = [quick, thorough].map(
+    planner => score.Score(team, accounts, quick.shares.fair_hours, planner.attempt(goal).plan)
+  )
+  expect scores[0].cost(goal.move_km) <= 1.002 * scores[1].cost(goal.move_km)
+  expect scores[0].overload_hours <= scores[1].overload_hours + team.size  // Each is rounded up.
+  expect scores[0].widest_gap <= goal.within / 100.0 + 1e-5
 }
