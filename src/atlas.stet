@@ -11,7 +11,6 @@ data Sketch<T> { blur_km: F64, rough: T }
 pub type Atlas {
   pub readonly layout: Layout,
   pub readonly sites: Sites,
-  pub readonly span_km: F64,  // about the farthest that an account or a base is from the first base
   layouts: List<Sketch<Layout>>,
   teams: List<Sketch<Sites>>,
 }
@@ -22,19 +21,11 @@ const office_blurs = 1.5
 // Prices seldom have to move by more than the span, which is few enough steps of this blur.
 const blurs_per_span = 64.0
 
-pub fn Atlas.widest_blur_km(self) -> F64 { @span_km / blurs_per_span }
-
-fn find_span_km(layout: Layout) -> F64 {
-  first = layout.bases.first() else return 0.0
-  var span_km = 0.0
-  for base in layout.bases { span_km = max(span_km, first.km_to(base)) }
-  for patch in layout.patches { span_km = max(span_km, first.km_to(patch.center.to_place())) }
-  span_km
-}
+pub fn Atlas.widest_blur_km(self) -> F64 { @layout.span_km / blurs_per_span }
 
 // It starts with no sketches.
 pub fn Atlas.new(take layout: Layout) -> Atlas {
-  Atlas { sites: Sites(layout), span_km: find_span_km(layout), layout, layouts: [], teams: [] }
+  Atlas { sites: Sites(layout), layout, layouts: [], teams: [] }
 }
 
 // Merged rows stay small beside a person's load, or the prices found for them would be far off.

@@ -33,6 +33,7 @@ pub data Layout {
   patches: List<Patch>,
   bases: List<Place>,  // for each person
   hours: F64,
+  span_km: F64,  // No account or base is farther than this from the first base.
 }
 
 pub fn Layout.section_of(self, account: Account) -> Size {
@@ -175,6 +176,17 @@ fn joined(take by_section: List<List<Patch>>) -> List<Patch> {
   patches
 }
 
+fn find_span_km(bases: [Place], patches: [Patch]) -> F64 {
+  first = bases.first() else return 0.0
+  var span_km = 0.0
+  for base in bases { span_km = max(span_km, first.km_to(base)) }
+  for patch in patches {
+    span_km = max(span_km, first.km_to(patch.center.to_place()) + F64(patch.radius_km))
+  }
+
+  span_km
+}
+
 pub fn Layout.new(team: [Person], accounts: [Account], pools: [Pool]) -> Layout {
   var by_takers = Map<List<Size>, List<u32>>()
   for pool in pools {
@@ -196,10 +208,12 @@ pub fn Layout.new(team: [Person], accounts: [Account], pools: [Pool]) -> Layout 
   positions = Map.of_pairs(List.filled_by(sections.size, at => (sections[at], Size(at))))
   by_language =
     Map.of(pools, pool => (pool.language, positions.get(pool.takers) else panic("it was added")))
+  patches = joined(by_section)
   Layout {
     sections,
     by_language,
-    patches: joined(by_section),
+    span_km: find_span_km(bases, patches),
+    patches,
     bases,
     hours: pools.sum(pool => pool.hours),
   }
@@ -267,5 +281,6 @@ pub fn Layout.merged(self, reach_km: F64, most_hours: F64) -> Layout {
     patches: joined(by_section),
     bases: @bases,
     hours: @hours,
+    span_km: @span_km,
   }
 }

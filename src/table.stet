@@ -59,8 +59,10 @@ pub inline fn Cells.likeliest(self, block: Block) -> Indexes {
 // The part of an account that goes to one person.
 pub data Part { person: u32, share: F32 }
 
-// More than the error in three vector distances, at the ranges that people travel.
-const rounding_km: F32 = 0.25
+// More than the error in three vector distances. That's far larger between nearly opposite places.
+fn Table.rounding_km(self) -> F32 {
+  if @layout.span_km < 9000.0 { 0.25 } else { 40.0 }
+}
 
 // There's a price for each person, in kilometers.
 pub fn Table.new(layout: Layout, sites: Sites, prices: [F64], terms: Terms) -> Table {
@@ -117,7 +119,7 @@ simd fn Table.find_candidates(self, patch: Patch, edit space: Workspace) {
   roster = @sites.rosters[patch.section]
   prices = @site_prices[patch.section][..]
   edit tiles = space.tiles[..]
-  margin_km = 2.0 * patch.radius_km + @reach_km(roster.sites.size) + rounding_km
+  margin_km = 2.0 * patch.radius_km + @reach_km(roster.sites.size) + @rounding_km()
 
   // The last patch's cheapest sites are usually cheap here too, and rule out most groups at a
   // glance.
@@ -165,7 +167,7 @@ simd fn Table.find_candidates(self, patch: Patch, edit space: Workspace) {
     tiles[at] = costs
   }
 
-  slack_km = @reach_km(count) + rounding_km
+  slack_km = @reach_km(count) + @rounding_km()
   for lane in 0..lane_count { limits[lane] += 2.0 * patch.radii_km[lane] + slack_km }
   space.reached[(count - 1) / lane_count] = [0; lane_count]
   for at, costs in tiles[..count] {

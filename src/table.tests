@@ -1,6 +1,8 @@
 import random
+import ./earth
 import ./fairness { Shares }
 import ./plain
+import ./sales
 import ./samples
 import ./sweep { Kept, blocks_per_sum }
 
@@ -53,4 +55,29 @@ test "leaving out tiles loses no weight, and a long sweep loses no hours" {
   for person, hours in Kept(fast).sweep(scales) {
     expect (hours - plain.column_hours(accounts, expected, person)).abs() < 1e-4 * (hours + 20.0)
   }
+}
+
+// Vector distances jump by kilometers there, which once ruled out an account's cheapest person.
+test "nobody is wrongly left out on the far side of the world" (seed: u16) {
+  var rng = random.new(seed)
+  team = List.filled_by(20, _ => sales.Person {
+    ..samples.person(0.0, 1),
+    base: earth.place(10.0 + 0.003 * rng.float(), 20.0 + 0.003 * rng.float()),
+  })
+
+  accounts = List.filled_by(30, _ => sales.Account {
+    place: earth.place(-10.0 - 0.003 * rng.float(), -160.0 + 0.003 * rng.float()),
+    work: 1,
+  })
+
+  arranged = Layout(team, accounts, Shares(team, accounts).pools)
+  sites = Sites(arranged)
+  prices = team.map(_ => 3.0 * rng.float())
+  fast = Table(arranged, sites, prices, Terms { move_km: 0.0, blur_km: 0.05 })
+  fast.each_row(team.map(_ => F32(1)), (account, parts) => {
+    place = kernels.to_points([kernels.to_point(accounts[account].place)])
+    km = team.map(person => F64(kernels.distances(kernels.to_point(person.base), place)[0]))
+    cheapest = List.filled_by(team.size, at => km[at] + prices[at]).find_min_by(cost => cost)
+    expect parts.any(part => Int(part.person) == cheapest)
+  })
 }
