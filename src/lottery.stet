@@ -1,6 +1,5 @@
 // A small account's whole row of the table is more than rounding needs. This draws a few people
 // from it, for 16 accounts at a time.
-import arrays
 import ./kernels { Indexes, Lanes, lane_count }
 import ./layout { Block }
 import ./table { Cells, Table }
@@ -22,11 +21,15 @@ pub fn PickList.new(account_count: Size, team_size: Size) -> PickList {
   }
 }
 
+inline fn half(person: u32, shift: Int) -> u16 { u16((person >> shift) & 0xffff) }
+
 inline fn Picks.halves(self, shift: Int) -> [u16; 4] {
-  arrays.map(
-    [@likely[0], @likely[1], @likely[2], @outsider],
-    person => u16((person >> shift) & 0xffff),
-  )
+  [
+    half(@likely[0], shift),
+    half(@likely[1], shift),
+    half(@likely[2], shift),
+    half(@outsider, shift),
+  ]
 }
 
 pub inline fn PickList.set(edit self, account: Size, picks: Picks) {
@@ -35,7 +38,8 @@ pub inline fn PickList.set(edit self, account: Size, picks: Picks) {
 }
 
 pub inline fn PickList.at(self, account: Size) -> Picks {
-  var people = arrays.map(@lower[account], half => u32(half))
+  lower = @lower[account]
+  var people = [u32(lower[0]), u32(lower[1]), u32(lower[2]), u32(lower[3])]
   if not @upper.is_empty() {
     for slot in 0..4 { people[slot] |= u32(@upper[account][slot]) << 16 }
   }

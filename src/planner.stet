@@ -31,7 +31,7 @@ pub type Planner {
   pub readonly hours: F64,       // of all the accounts
   atlas: Atlas,
   queue: Queue,
-  holders: List<u32>,
+  holders: List<u32>,  // each account's incumbent if they may own it, or else nobody
 }
 
 // Costs that differ by much less than the typical trip are as good as equal.
@@ -46,7 +46,7 @@ fn usual_blur_km(typical_km: F64) -> F64 { max(typical_km / blurs_per_typical_tr
 // With no more accounts than this, no shortcut is worth taking.
 const few_accounts = 2000
 
-// Rounding takes shortcuts with small accounts. They only cost nothing if each person has many, and
+// Rounding takes shortcuts with small accounts. They only cost little if each person has many, and
 // each of those is a small part of a load.
 fn least_large_hours(account_count: Size, shares: Shares) -> F64 {
   team_size = max(shares.fair_hours.size, 1)
@@ -83,7 +83,9 @@ fn find_typical_km(accounts: [Account], shares: Shares, atlas: Atlas) -> F64 {
 fn make_atlas(team: [Person], accounts: [Account], shares: Shares) -> (Atlas, F64) {
   var atlas = Atlas(Layout(team, accounts, shares.pools))
   typical_km = find_typical_km(accounts, shares, atlas)
-  if accounts.size > few_accounts { atlas.sketch(usual_blur_km(typical_km)) }
+
+  // A digest has a row for each person, so it only helps if there are far more accounts.
+  if accounts.size > max(few_accounts, 8 * team.size) { atlas.sketch(usual_blur_km(typical_km)) }
   (atlas, typical_km)
 }
 

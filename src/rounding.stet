@@ -113,7 +113,7 @@ fn round_large(parts: [Part], hours: F64, edit behind: [F64]) -> u32 {
 // would.
 fn head_start(part_left: F64) -> F64 { (8.0 * (part_left - 0.3)).clamp(0.0, 2.0) }
 
-// Does the same as if the likely people had a third each, and the outsider a sliver.
+// Rounds as `round_large` would if the likely people had a third each, and the outsider a sliver.
 inline fn round_small(picks: Picks, work: F64, lead: F64, edit behind: [F64]) -> u32 {
   for person in picks.likely { behind[person] += work * (1.0 / 3.0) }
 

@@ -26,7 +26,7 @@ fn split(first_share: F32) -> List<Part> {
   [Part { person: 0, share: first_share }, Part { person: 1, share: 1.0 - first_share }]
 }
 
-test "a clear winner gets the account, large or small, a lock is kept, and an account with no row gets nobody" {
+test "a clear winner gets an account of any size, a lock is kept, and the rest get nobody" {
   accounts = [account(15.0, 5), locked(account(0.0, 5), 0), account(85.0, 5), account(0.0, 5, "eu")]
   expect round_table(accounts, each(0.0, 9.0), [5.0, 5.0]) == [0, 0, 1, nobody]
 }

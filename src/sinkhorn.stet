@@ -128,7 +128,7 @@ fn Solution.settle(edit self, atlas: Atlas, problem: Problem, max_builds: Int) -
     if drifts.any(drift => drift.abs() > max_drift) {
       if builds == max_builds { return :out_of_builds }
       @built_at = @prices
-      kept = Kept(atlas.table(@prices, @terms))
+      kept = kept.refilled(atlas.table(@prices, @terms))
       builds += 1
       drifts.fill(0.0)
     }

@@ -61,11 +61,16 @@ pub type Kept {
   weights: List<Lanes> = [],    // for each tile
 }
 
-pub simd fn Kept.new(take table: Table) -> Kept {
-  var tile_counts = List<u32>()
-  var held = List<Lanes>()
-  var columns = List<u32>()
-  var weights = List<Lanes>()
+pub fn Kept.new(take table: Table) -> Kept { Kept { table }.refilled(table) }
+
+// Builds another table in the same memory.
+pub simd fn Kept.refilled(take self, take table: Table) -> Kept {
+  var tile_counts = take @tile_counts, held = take @held
+  var columns = take @columns, weights = take @weights
+  tile_counts.clear()
+  held.clear()
+  columns.clear()
+  weights.clear()
   table.each_block(table.layout.patches, (_, cells) => {
     tile_counts.push(u32(cells.columns.size))
     held.push(cells.held)

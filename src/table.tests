@@ -35,7 +35,10 @@ test "building and sweeping match the plain version" (
   expected = plain.costs(team, accounts, pools, move_km)
     .map(row => plain.row_shares(row, scaled_prices, blur_km))
   expect plain.largest_difference(shares, expected) < 0.001
-  for person, hours in Kept(fast).sweep(scales) {
+
+  // Building again leaves nothing of the first table.
+  first = Table(arranged, sites, team.map(_ => 0.0), Terms { move_km: 0.0, blur_km: 50.0 })
+  for person, hours in Kept(first).refilled(fast).sweep(scales) {
     expect (hours - plain.column_hours(accounts, expected, person)).abs() < 0.001 * (hours + 20.0)
   }
 }

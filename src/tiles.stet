@@ -1,5 +1,4 @@
 // A sparse matrix whose cells lie near each other, stored as tiles of 16 rows by one column.
-import hint
 import ./kernels { Lanes, lane_count }
 
 pub type Tiles {
@@ -50,7 +49,6 @@ pub fn Builder.new(row_count: Size, column_count: Size) -> Builder {
 }
 
 fn Builder.add_page(edit self, entry: Int) {
-  hint.no_inline()
   @directory[entry] = u32(@pages.size)
   @pages.push([kernels.zeros; lane_count])
 }

@@ -104,3 +104,10 @@ unassignable = [account.id for account in accounts if not is_assignable(account)
 assert re.findall(r"^a\d+", report, re.MULTILINE) == unassignable
 for number in range(1, 13):
     check_plan(number)
+
+# The number of cores makes no difference.
+one_core = {**os.environ, "STET_CORES": "1"}
+alone = subprocess.run(command, env=one_core, check=True, capture_output=True, text=True)
+assert alone.stdout == report
+with open("owners.csv", newline="") as file:
+    assert list(csv.DictReader(file)) == sheet
