@@ -7,6 +7,9 @@
   toward nobody's load.
 - **Does a full salesperson stop being eligible?** No. When there's more work than capacity, the
   accounts are still assigned and the overload is reported.
+- **Does a new version have to choose the very same owners?** No, since the spec only fixes the table
+  within a tolerance, and a tiny change in it sends near ties the other way. Since the tuning, a
+  large input's plans follow the same rules at nearly the same cost, but many owners differ.
 
 ## Rules that must always hold
 1. Every account has exactly one owner who can serve it, or is listed as unassignable.
@@ -29,6 +32,6 @@
   4,000 km. If no account can move, there's only 0.
 - Plans are numbered by rising move cost, and then from the widest band to the narrowest.
 - A goal takes another goal's plan if that's as fair and costs less, so two rows may be the same.
-- The same files and options always give the same plans.
+- The same files and options always give the same plans, on any number of cores.
 - If the scaling doesn't settle, the plan still follows the rules, and the report says so.
 - `--out` refuses to replace an input, and puts a ' before an id that a spreadsheet would run.
