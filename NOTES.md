@@ -18,6 +18,7 @@
 4. If a plan gives me more than my capacity, it says so, in whole hours, and never understates it.
 5. The fast fractional table is the one that plain Sinkhorn scaling gives, within tolerance.
 6. The travel, balance and moves that are printed for a plan are those of its actual owners.
+7. No plan has overtime that moving one account to an eligible colleague would lessen.
 
 ## Other rules
 - Ids are compared exactly, apart from spaces around them. Languages and headings ignore case.
@@ -25,8 +26,8 @@
   two languages is a mistake in the file.
 - An unlocked account whose owner isn't on the team is assigned like a new one. Neither counts as
   moved, and nor does an unassignable account.
-- Plans aim to give no overtime while an eligible colleague has room, whatever `--within` says.
-  Overtime that can't be avoided is shared within the band.
+- Plans aim to give no overtime while an eligible colleague has room, whatever `--within` says and
+  however far away that colleague is. Overtime that can't be avoided is shared within the band.
 - The default move costs are 0, one typical trip and five. A typical trip is the average distance
   from an account to the nearest base that could take it, rounded to one digit and kept from 1 to
   4,000 km. If no account can move, there's only 0.

@@ -23,7 +23,7 @@ pub data Market {
 // Nobody is shortlisted who costs this many blurs more than the best.
 const shortlist_blurs = 144.0
 
-inline fn Market.cost(self, account: Account, person: u32) -> F64 {
+pub inline fn Market.cost(self, account: Account, person: u32) -> F64 {
   charge = if account.is_held_by(person) { 0.0 } else { @move_km }
   account.place.km_to(@atlas.layout.bases[person]) + charge
 }

@@ -88,3 +88,14 @@ pub fn Plan.new(team: [Person], accounts: [Account], take owners: List<u32>) -> 
   overloads = List.filled_by(team.size, at => overload_hours(loads[at], team[at].capacity))
   Plan { owners, loads, overloads }
 }
+
+// Gives an account that has an owner to someone else who may own it.
+pub fn Plan.reassign(edit self, team: [Person], accounts: [Account], index: Size, taker: u32) {
+  require taker != nobody and may_own(team, taker, accounts[index])
+
+  giver = replace(edit @owners[index], taker)
+  @loads[giver] -= accounts[index].work
+  @loads[taker] += accounts[index].work
+  @overloads[giver] = overload_hours(@loads[giver], team[giver].capacity)
+  @overloads[taker] = overload_hours(@loads[taker], team[taker].capacity)
+}

@@ -1,8 +1,10 @@
-// Makes a plan for a goal: scales the table, rounds it, repairs it and has the result checked.
+// Makes a plan for a goal: scales the table, rounds it, repairs it, has the result checked, and
+// relieves any overtime that's left.
 import parallel
 import ./atlas { Atlas }
 import ./fairness { Band, Shares }
 import ./layout { Layout, Patch }
+import ./overtime
 import ./plan { Plan }
 import ./finishing { Market }
 import ./rounding { Queue }
@@ -146,5 +148,7 @@ pub fn Planner.attempt(self, goal: Goal) -> Attempt {
   }
 
   owners = finishing.finish(market, bands, @queue, rounded)
-  Attempt { plan: Plan(@team, @accounts, owners), is_settled: solution.is_settled }
+  var plan = Plan(@team, @accounts, owners)
+  overtime.relieve(@team, @accounts, edit plan, (account, owner) => market.cost(account, owner))
+  Attempt { plan, is_settled: solution.is_settled }
 }

@@ -265,3 +265,40 @@ test "the shortcuts give a plan that's as good as the one without them" {
   expect scores[0].overload_hours <= scores[1].overload_hours + team.size  // Each is rounded up.
   expect scores[0].widest_gap <= goal.within / 100.0 + 1e-5
 }
+
+// Tries every account with every other person, on loads that it adds up itself.
+fn count_helpful_moves(team: [Person], accounts: [Account], owners: [u32]) -> Int {
+  var excess = team.map(member => -member.capacity), count = 0
+  for index, owner in owners {
+    if owner != sales.nobody { excess[owner] += accounts[index].work }
+  }
+
+  for index, owner in owners {
+    for other in 0..team.size {
+      if other == owner or not sales.may_own(team, other, accounts[index]) { continue }
+      work = accounts[index].work
+      after = max(excess[owner] - work, 0) + max(excess[other] + work, 0)
+      if after < max(excess[owner], 0) + max(excess[other], 0) { count += 1 }
+    }
+  }
+
+  count
+}
+
+fn expect_no_needless_overtime(seed: Int, account_count: Size, busiest: F64) {
+  var rng = random.new(seed)
+  (drawn, accounts) = samples.draw(seed, account_count / rng.between(20, 80), account_count)
+  team = samples.tightened(drawn, accounts, busiest)
+  plan =
+    plan_for(team, accounts, [100.0, 10.0, 2.0][rng.below(3)], [0.0, 30.0, 150.0][rng.below(3)])
+  expect count_helpful_moves(team, accounts, plan.owners) == 0
+}
+
+test "a nearly full team has no overtime that moving one account would lessen" (seed: u16) {
+  set_time_limit(120s)
+  expect_no_needless_overtime(seed, [600, 2500][seed % 2], [0.98, 0.995, 1.0, 1.005, 1.1][seed % 5])
+}
+
+test "nor does one whose busy people have only full neighbors" {
+  expect_no_needless_overtime(2, 600, 1.0)
+}

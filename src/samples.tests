@@ -1,6 +1,7 @@
 // Small teams and accounts for tests.
 import random
 import ./earth { Place }
+import ./fairness { Shares }
 import ./sales { Account, Language, Languages, Person }
 
 // A place on the equator, this far east of the prime meridian.
@@ -63,4 +64,17 @@ pub fn draw(seed: Int, team_size: Size, account_count: Size) -> (List<Person>, L
 
 fn draw_place(edit rng: random.Rng) -> Place {
   earth.place(46.0 + 4.0 * rng.float(), 6.0 * rng.float())
+}
+
+// Scales the capacities, so that the busiest people's fair shares are this part of theirs.
+pub fn tightened(team: [Person], accounts: [Account], busiest: F64) -> List<Person> {
+  var level = 0.0
+  for at, fair in Shares(team, accounts).fair_hours {
+    if team[at].capacity > 0 { level = max(level, 100.0 * fair / F64(team[at].capacity)) }
+  }
+
+  team.map(member => Person {
+    ..member,
+    capacity: (F64(member.capacity) * level / busiest).ceil().to_int() else panic("it's finite"),
+  })
 }
