@@ -3,6 +3,36 @@
 import ./plan { Plan }
 import ./sales { Account, Language, Person, may_own, nobody }
 
+spec fn excess(load: Int, person: Person) -> Int { max(load - person.capacity, 0) }
+
+spec fn total_excess(team: [Person], loads: [Int]) -> Int {
+  range_list(0, min(team.size, loads.size)).sum(at => excess(loads[at], team[at]))
+}
+
+// Whether two people would have less overtime between them if this work moved.
+spec fn would_help(team: [Person], loads: [Int], work: Int, giver: Int, taker: Int) -> Bool {
+  loads.size == team.size
+    and 0 <= giver < team.size
+    and 0 <= taker < team.size
+    and giver != taker
+    and excess(loads[giver] - work, team[giver]) + excess(loads[taker] + work, team[taker])
+      < excess(loads[giver], team[giver]) + excess(loads[taker], team[taker])
+}
+
+// Whether giving the account to some eligible colleague would lessen the team's overtime.
+spec fn can_relieve(team: [Person], loads: [Int], account: Account, owner: u32) -> Bool {
+  owner != nobody and any taker in 0..team.size {
+    may_own(team, taker, account) and would_help(team, loads, account.work, owner, taker)
+  }
+}
+
+// Whether the plan has no overtime that moving one account would lessen.
+pub spec fn is_relieved(team: [Person], accounts: [Account], plan: Plan) -> Bool {
+  plan.owners.size == accounts.size and every index, account in accounts {
+    not can_relieve(team, plan.loads, account, plan.owners[index])
+  }
+}
+
 // The work that someone can still take on. It's negative if they have overtime.
 fn room(team: [Person], plan: Plan, person: Size) -> Int {
   team[person].capacity - plan.loads[person]
@@ -14,7 +44,17 @@ fn lessens_overtime(work: Int, giver_room: Int, taker_room: Int) -> Bool {
   giver_room < 0 < taker_room and 0 < work < taker_room - giver_room
 }
 
+// Whether nobody who can serve the language has more room than this.
+spec fn is_most_room(team: [Person], loads: [Int], language: Language, most: Int) -> Bool {
+  loads.size == team.size and every at, person in team {
+    if person.can_serve(language) { person.capacity - loads[at] <= most }
+  }
+}
+
 fn most_room(team: [Person], plan: Plan, language: Language) -> Int {
+  proved require plan.loads.size == team.size
+  claim is_most_room(team, plan.loads, language, result)
+
   var most = 0
   for person, member in team {
     if member.can_serve(language) { most = max(most, room(team, plan, person)) }
@@ -25,8 +65,16 @@ fn most_room(team: [Person], plan: Plan, language: Language) -> Int {
 
 // Lists the accounts that would lessen overtime by going to someone else.
 fn find_movable(team: [Person], accounts: [Account], plan: Plan) -> List<Size> {
+  proved require plan.is_valid(team, accounts)
+  claim every index in result { index < accounts.size }
+  claim every index, account in accounts {
+    if can_relieve(team, plan.loads, account, plan.owners[index]) { result.has(index) }
+  }
+
   var movable = List<Size>(), rooms = Map<Language, Int>()
   for index, owner in plan.owners {
+    invariant every language, most in rooms { is_most_room(team, plan.loads, language, most) }
+
     if owner == nobody or room(team, plan, owner) >= 0 or accounts[index].is_locked { continue }
     Account { work, language, .. } = accounts[index]
     most = rooms.get_or_insert_by(language, () => most_room(team, plan, language))
@@ -37,6 +85,12 @@ fn find_movable(team: [Person], accounts: [Account], plan: Plan) -> List<Size> {
 }
 
 fn people_with_room(team: [Person], plan: Plan) -> List<u32> {
+  proved require plan.loads.size == team.size
+  claim not result.has(nobody) and team.size <= nobody
+  claim every at, person in team {
+    if plan.loads[at] < person.capacity { result.has(u32(at)) }
+  }
+
   var people = List<u32>()
   for person in 0..u32(team.size) {
     if room(team, plan, person) > 0 { people.push(person) }
@@ -52,6 +106,38 @@ data Move {
   rank: (F64, Int),
 }
 
+spec fn Move.helps(self, team: [Person], accounts: [Account], plan: Plan) -> Bool {
+  @account < accounts.size
+    and plan.owners.size == accounts.size
+    and @taker != nobody
+    and plan.owners[@account] != nobody
+    and may_own(team, @taker, accounts[@account])
+    and would_help(team, plan.loads, accounts[@account].work, plan.owners[@account], @taker)
+}
+
+fn Move.make(self, team: [Person], accounts: [Account], edit plan: Plan) {
+  proved require plan.is_valid(team, accounts) and @helps(team, accounts, plan)
+  claim plan.is_valid(team, accounts)
+  claim total_excess(team, plan.loads) < total_excess(team, old plan.loads)
+
+  spec giver = plan.owners[@account]
+  spec loads = plan.loads
+  plan.reassign(team, accounts, @account, @taker)
+  proof excess_with_load(team, loads, giver, plan.loads[giver])
+  proof excess_with_load(
+    team,
+    loads.with_item_at(giver, plan.loads[giver]),
+    @taker,
+    plan.loads[@taker],
+  )
+}
+
+proof fn excess_with_load(team: [Person], loads: [Int], person: Int, load: Int) {
+  require loads.size == team.size, 0 <= person < team.size
+  claim total_excess(team, loads.with_item_at(person, load))
+    == total_excess(team, loads) - excess(loads[person], team[person]) + excess(load, team[person])
+}
+
 // Returns the account's best move to one of `takers`, of those that would lessen overtime.
 fn best_move(
   team: [Person],
@@ -61,6 +147,19 @@ fn best_move(
   takers: [u32],
   cost: fn(Account, u32) -> F64,
 ) -> Move? {
+  proved require plan.is_valid(team, accounts) and index < accounts.size
+  claim if result is some(move) {
+    move.account == index
+      and takers.has(move.taker)
+      and may_own(team, move.taker, accounts[index])
+      and would_help(team, plan.loads, accounts[index].work, plan.owners[index], move.taker)
+  } else {
+    every taker in takers {
+      not (may_own(team, taker, accounts[index])
+        and would_help(team, plan.loads, accounts[index].work, plan.owners[index], taker))
+    }
+  }
+
   (account, giver) = (accounts[index], plan.owners[index])
   giver_room = room(team, plan, giver)
   var best: Move? = none
@@ -86,6 +185,12 @@ fn make_moves(
   edit plan: Plan,
   cost: fn(Account, u32) -> F64,
 ) -> Bool {
+  proved require plan.is_valid(team, accounts)
+  claim plan.is_valid(team, accounts)
+  claim result or is_relieved(team, accounts, plan)
+  claim total_excess(team, plan.loads) <= total_excess(team, old plan.loads) - Int(result)
+  claim terminates
+
   takers = people_with_room(team, plan)
   var moves = List<Move>()
   for index in find_movable(team, accounts, plan) {
@@ -94,10 +199,18 @@ fn make_moves(
 
   if moves.is_empty() { return false }
   moves.sort_by(move => move.rank)
-  for wanted in moves {
+  prove every move in moves { takers.has(move.taker) and move.helps(team, accounts, plan) }
+  for at, wanted in moves {
+    invariant plan.is_valid(team, accounts)
+    invariant if at == 0 {
+      identical(plan, old plan)
+    } else {
+      total_excess(team, plan.loads) < total_excess(team, old plan.loads)
+    }
+
     // An earlier move may have used up the room, or the overtime.
     move = best_move(team, accounts, plan, wanted.account, takers, cost) else continue
-    plan.reassign(team, accounts, move.account, move.taker)
+    move.make(team, accounts, edit plan)
   }
 
   true
@@ -111,7 +224,15 @@ pub fn relieve(
   edit plan: Plan,
   cost: fn(Account, u32) -> F64,
 ) {
+  proved require plan.is_valid(team, accounts)
+  claim plan.is_valid(team, accounts) and is_relieved(team, accounts, plan)
+  claim total_excess(team, plan.loads) <= total_excess(team, old plan.loads)
+  claim terminates
+
   while plan.overloads.any(hours => hours > 0) {
+    invariant plan.is_valid(team, accounts)
+    decreases total_excess(team, plan.loads)
+
     if not make_moves(team, accounts, edit plan, cost) { return }
   }
 }

@@ -27,6 +27,21 @@ spec fn load_of(person: Int, accounts: [Account], owners: [u32], count: Int) -> 
   load_of(person, accounts, owners, last) + work_for(person, accounts[last], owners[last])
 }
 
+// Whether these are the fewest whole hours that cover what's over the capacity.
+spec fn covers_excess(hours: Int, load: Int, capacity: Int) -> Bool {
+  if load <= capacity { hours == 0 } else { (hours - 1) * 100 < load - capacity <= hours * 100 }
+}
+
+// Whether the owners follow the rules for this input, and the loads and overloads are theirs.
+pub spec fn Plan.is_valid(self, team: [Person], accounts: [Account]) -> Bool {
+  @owners.size == accounts.size
+    and @loads.size == team.size
+    and @overloads.size == team.size
+    and (every index, account in accounts { follows_rules(team, account, @owners[index]) })
+    and (every person, load in @loads { load == load_of(person, accounts, @owners, accounts.size) })
+    and every at, hours in @overloads { covers_excess(hours, @loads[at], team[at].capacity) }
+}
+
 // Rounds up, so that even a minute too much is reported.
 pub fn overload_hours(load: Int, capacity: Int) -> Int {
   claim if load <= capacity { result == 0 }
@@ -65,6 +80,7 @@ fn add_up_loads(team: [Person], accounts: [Account], owners: [u32]) -> List<Int>
 // Panics if a proposal breaks a rule, which only a bug in the optimizer can cause.
 pub fn Plan.new(team: [Person], accounts: [Account], take owners: List<u32>) -> Plan {
   require owners.size == accounts.size
+  claim result.is_valid(team, accounts) and result.owners == old owners
 
   // Every account has one eligible owner, or there's nobody who may have it.
   claim result.owners.size == accounts.size
@@ -89,9 +105,50 @@ pub fn Plan.new(team: [Person], accounts: [Account], take owners: List<u32>) -> 
   Plan { owners, loads, overloads }
 }
 
+proof fn load_after_move(
+  person: Int,
+  accounts: [Account],
+  owners: [u32],
+  index: Int,
+  taker: u32,
+  count: Int,
+) {
+  require owners.size == accounts.size, 0 <= index < accounts.size, 0 <= count <= accounts.size
+  decreases count
+  claim load_of(person, accounts, owners.with_item_at(index, taker), count)
+    == load_of(person, accounts, owners, count)
+      + if index < count {
+        work_for(person, accounts[index], taker) - work_for(person, accounts[index], owners[index])
+      } else {
+        0
+      }
+
+  if count > 0 {
+    load_after_move(person, accounts, owners, index, taker, count - 1)
+  }
+}
+
 // Gives an account that has an owner to someone else who may own it.
 pub fn Plan.reassign(edit self, team: [Person], accounts: [Account], index: Size, taker: u32) {
   require taker != nobody and may_own(team, taker, accounts[index])
+  proved require @is_valid(team, accounts) and index < accounts.size
+  claim @is_valid(team, accounts)
+  claim @owners == (old @owners).with_item_at(index, taker)
+  claim every person, load in old @loads {
+    @loads[person]
+      == load
+        - work_for(person, accounts[index], (old @owners)[index])
+        + work_for(person, accounts[index], taker)
+  }
+
+  prove every person in 0..team.size {
+    load_of(person, accounts, @owners.with_item_at(index, taker), accounts.size)
+      == @loads[person]
+        - work_for(person, accounts[index], @owners[index])
+        + work_for(person, accounts[index], taker)
+  } by {
+    load_after_move(person, accounts, @owners, index, taker, accounts.size)
+  }
 
   giver = replace(edit @owners[index], taker)
   @loads[giver] -= accounts[index].work

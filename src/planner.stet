@@ -131,6 +131,9 @@ fn Planner.problem(self, goal: Goal) -> Problem {
 }
 
 pub fn Planner.attempt(self, goal: Goal) -> Attempt {
+  claim result.plan.is_valid(@team, @accounts)
+  claim overtime.is_relieved(@team, @accounts, result.plan)
+
   bands = @shares.bands(@team, goal.within / 100.0)
   problem = @problem(goal)
   solution = sinkhorn.solve(@atlas, problem)
