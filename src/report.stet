@@ -165,6 +165,7 @@ fn unsettled(entries: [Entry]) -> Text? {
 
 pub fn overview(planner: Planner, names: Names, entries: [Entry]) -> Text {
   require not entries.is_empty()
+  proved require every entry in entries { entry.is_sound(planner) }
 
   sections: List<Text?> = [
     summary(planner),
@@ -180,6 +181,8 @@ pub fn overview(planner: Planner, names: Names, entries: [Entry]) -> Text {
 
 // Shows what one plan means for each person.
 pub fn territories(planner: Planner, entry: Entry) -> Text {
+  proved require entry.is_sound(planner)
+
   var rows: List<List<Text>> = [
     [
       "Person", "Accounts", "Load", "Fair share", "Capacity", "Overload", "Travel", "Gained",

@@ -1,4 +1,5 @@
 // Measures a finished plan from its whole accounts, and never from the fractional table.
+import ./earth { Place }
 import ./fairness { to_hours }
 import ./plan { Plan }
 import ./sales { Account, Person }
@@ -22,13 +23,103 @@ pub data Score {
   overload_hours: Int,
 }
 
+// Whether the account goes from one member of the team to another.
+spec fn is_moved(account: Account, owner: u32) -> Bool {
+  owner != sales.nobody and account.incumbent is :person(holder) and holder != owner
+}
+
+// What a Territory should hold.
+spec data Tally { accounts: Int, hour_km: F64, gained_hours: F64, gained: Int, lost: Int }
+
+// Adds up what the first `count` accounts mean for one person.
+spec fn tally(person: Int, base: Place, accounts: [Account], owners: [u32], count: Int) -> Tally {
+  if count <= 0 or count > accounts.size or count > owners.size {
+    return Tally { accounts: 0, hour_km: 0.0, gained_hours: 0.0, gained: 0, lost: 0 }
+  }
+
+  before = tally(person, base, accounts, owners, count - 1)
+  (account, owner) = (accounts[count - 1], owners[count - 1])
+  hours = F64(account.work) / 100.0
+  owns = owner != sales.nobody and owner == person
+  gains = owns and is_moved(account, owner)
+  Tally {
+    accounts: before.accounts + Int(owns),
+    hour_km: if owns { before.hour_km + hours * account.place.km_to(base) } else { before.hour_km },
+    gained_hours: if gains { before.gained_hours + hours } else { before.gained_hours },
+    gained: before.gained + Int(gains),
+    lost: before.lost + Int(is_moved(account, owner) and account.is_held_by(person)),
+  }
+}
+
+spec fn Territory.matches(self, expected: Tally) -> Bool {
+  @accounts == expected.accounts
+    and @gained == expected.gained
+    and @lost == expected.lost
+    and identical(@hour_km, expected.hour_km)
+    and identical(@gained_hours, expected.gained_hours)
+}
+
+spec fn count_moved(accounts: [Account], owners: [u32], count: Int) -> Int {
+  if count <= 0 or count > accounts.size or count > owners.size { return 0 }
+  count_moved(accounts, owners, count - 1) + Int(is_moved(accounts[count - 1], owners[count - 1]))
+}
+
+// The uneven hours and the widest gap of the first `count` people.
+spec fn balance(plan: Plan, fair_hours: [F64], count: Int) -> (F64, F64) {
+  if count <= 0 or count > plan.loads.size or count > fair_hours.size { return (0.0, 0.0) }
+  (uneven, widest) = balance(plan, fair_hours, count - 1)
+  fair = fair_hours[count - 1]
+  beyond = F64(plan.loads[count - 1]) / 100.0 - fair
+  (uneven + max(beyond, 0.0), if fair > 0.0 { max(widest, beyond.abs() / fair) } else { widest })
+}
+
+// Whether every figure is that of this plan's owners.
+pub spec fn Score.measures(
+  self,
+  team: [Person],
+  accounts: [Account],
+  fair_hours: [F64],
+  plan: Plan,
+) -> Bool {
+  work = plan.loads.sum()
+  @territories.size == team.size
+    and (every at, person in team {
+      @territories[at].matches(tally(at, person.base, accounts, plan.owners, accounts.size))
+    })
+    and identical(@hour_km, @territories.sum(territory => territory.hour_km))
+    and Int.min_value() <= work <= Int.max_value()
+    and identical(@travel_km, if work == 0 { 0.0 } else { @hour_km / (F64(work) / 100.0) })
+    and identical((@uneven_hours, @widest_gap), balance(plan, fair_hours, fair_hours.size))
+    and @moved == count_moved(accounts, plan.owners, accounts.size)
+    and identical(@moved_hours, @territories.sum(territory => territory.gained_hours))
+    and @overload_hours == plan.overloads.sum()
+}
+
 pub fn average_km(hour_km: F64, work: Int) -> F64 {
   if work == 0 { 0.0 } else { hour_km / to_hours(work) }
 }
 
 fn find_territories(team: [Person], accounts: [Account], plan: Plan) -> List<Territory> {
+  proved require plan.is_valid(team, accounts)
+  claim result.size == team.size
+  claim every at, person in team {
+    result[at].matches(tally(at, person.base, accounts, plan.owners, accounts.size))
+  }
+
+  claim result.sum(territory => territory.lost) == count_moved(accounts, plan.owners, accounts.size)
+  claim result.sum(territory => territory.gained) == result.sum(territory => territory.lost)
+
   var territories = List.filled(team.size, Territory {})
   for index, account in accounts {
+    invariant every at, person in team {
+      territories[at].matches(tally(at, person.base, accounts, plan.owners, index))
+    }
+
+    invariant territories.sum(territory => territory.lost)
+      == count_moved(accounts, plan.owners, index)
+    invariant territories.sum(territory => territory.gained)
+      == count_moved(accounts, plan.owners, index)
+
     owner = plan.owners[index]
     if owner == sales.nobody { continue }
     territories[owner].accounts += 1
@@ -44,8 +135,23 @@ fn find_territories(team: [Person], accounts: [Account], plan: Plan) -> List<Ter
 }
 
 pub fn Score.new(team: [Person], accounts: [Account], fair_hours: [F64], plan: Plan) -> Score {
+  require fair_hours.size == team.size
+  proved require plan.is_valid(team, accounts)
+  claim result.measures(team, accounts, fair_hours, plan)
+
+  // What one person loses, another gains.
+  claim result.territories.sum(territory => territory.gained) == result.moved
+  claim result.territories.sum(territory => territory.lost) == result.moved
+
+  // A plan that's shown with no overload gives nobody more than their capacity.
+  claim if result.overload_hours <= 0 {
+    every at, person in team { plan.loads[at] <= person.capacity }
+  }
+
   var uneven_hours = 0.0, widest_gap = 0.0
   for person, fair in fair_hours {
+    invariant identical((uneven_hours, widest_gap), balance(plan, fair_hours, person))
+
     excess = to_hours(plan.loads[person]) - fair
     uneven_hours += max(excess, 0.0)
     if fair > 0.0 { widest_gap = max(widest_gap, excess.abs() / fair) }

@@ -44,6 +44,8 @@ fn Stamp.new(id: Str) -> Stamp {
 }
 
 pub fn Sheet.new(planner: Planner, names: Names, entries: [Entry]) -> Sheet {
+  proved require every entry in entries { entry.is_sound(planner) }
+
   stamps = planner.team.map(person => Stamp(person.id))
   incumbent_stamps = [Stamp("")] + stamps + names.departed.texts.map(id => Stamp(id))
   Sheet { planner, names, entries, stamps, incumbent_stamps }

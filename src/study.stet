@@ -1,10 +1,18 @@
 // A study is a series of ever fairer plans for each move cost.
 import parallel
+import ./overtime
 import ./plan { Plan }
 import ./planner { Goal, MoveCost, Percent, Planner }
 import ./score { Score }
 
 pub data Entry { number: Int, goal: Goal, plan: Frozen<Plan>, score: Score, is_settled: Bool }
+
+// Whether the entry's plan keeps every rule for this input, and its score is that plan's own.
+pub spec fn Entry.is_sound(self, planner: Planner) -> Bool {
+  @plan.is_valid(planner.team, planner.accounts)
+    and overtime.is_relieved(planner.team, planner.accounts, @plan)
+    and @score.measures(planner.team, planner.accounts, planner.shares.fair_hours, @plan)
+}
 
 const default_bands: List<Percent> = [100.0, 20.0, 10.0, 2.0]
 
@@ -49,6 +57,16 @@ fn is_as_fair(rival: Score, own: Score, goal: Goal) -> Bool {
 // With a few large accounts, rounding can be luckier for one goal than for another. So an entry
 // takes another goal's plan if that's as fair and costs less.
 fn best_for(entry: Entry, entries: [Entry]) -> Entry {
+  proved require entries.get(entry.number - 1) is some(own) and identical(own, entry)
+  claim result.number == entry.number and identical(result.goal, entry.goal)
+  claim any source in entries {
+    identical(result.plan, source.plan) and identical(result.score, source.score)
+  }
+
+  // Saving on cost never adds to the overload or the uneven hours.
+  claim result.score.overload_hours <= entry.score.overload_hours
+  claim not (result.score.uneven_hours > entry.score.uneven_hours)
+
   move_km = entry.goal.move_km
   var best = entry.number - 1
   for index, rival in entries {
@@ -61,6 +79,10 @@ fn best_for(entry: Entry, entries: [Entry]) -> Entry {
 
 // Makes the plans on all cores. Each is made by itself, so the cores don't affect the result.
 pub fn run(planner: Planner, goals: [Goal]) -> List<Entry> {
+  claim every entry in result { entry.is_sound(planner) }
+  claim result.size == goals.size
+  claim every at, entry in result { entry.number == at + 1 and identical(entry.goal, goals[at]) }
+
   // The last goals take the longest, so they're started first.
   var entries = parallel.filled_by(goals.size, turn => {
     index = goals.size - 1 - turn
