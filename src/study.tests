@@ -38,3 +38,18 @@ test "no plan is beaten on every count by another that's shown" (seed: u16) {
     }
   }
 }
+
+test "a goal that takes another's plan takes its score too" {
+  var taken = 0
+  for seed in 0..10 {
+    (team, accounts) = samples.draw(seed, 4, 25)
+    planner = Planner(team, accounts)
+    for entry in run(planner, choose_goals(planner, [], [])) {
+      remade = Plan(team, accounts, entry.plan.owners)
+      expect entry.score == Score(team, accounts, planner.shares.fair_hours, remade)
+      taken += Int(entry.plan.owners != planner.attempt(entry.goal).plan.owners)
+    }
+  }
+
+  expect taken > 0
+}

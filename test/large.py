@@ -7,10 +7,13 @@ import os
 import random
 import re
 import subprocess
-from collections import namedtuple
+from collections import Counter, namedtuple
 
 Person = namedtuple("Person", "id latitude longitude capacity languages")
 Account = namedtuple("Account", "id latitude longitude hours language owner locked")
+Score = namedtuple("Score", "uneven travel moved cost")
+
+FINNS = ["p0", "p1"]
 
 rng = random.Random(2027)
 cities = [(rng.uniform(38, 56), rng.uniform(-8, 24)) for _ in range(150)]
@@ -59,9 +62,30 @@ def is_assignable(account):
     return account.language != "eu"
 
 
-def check_plan(number):
-    loads = dict.fromkeys(team, 0)
-    hour_km = moved = 0
+def find_fair_shares():
+    """The Finnish speakers have what only they can do, and everyone else is equally busy."""
+    groups = [FINNS, [id for id in team if id not in FINNS]]
+    hours = [0, 0]
+    for account in filter(is_assignable, accounts):
+        is_theirs = account.owner in FINNS if account.locked else account.language == "fi"
+        hours[0 if is_theirs else 1] += account.hours
+    levels = [work / sum(team[id].capacity for id in group) for work, group in zip(hours, groups)]
+    return {id: level * team[id].capacity for level, group in zip(levels, groups) for id in group}
+
+
+def check_row(text, label, expected):
+    """Each figure in the row has to be the expected one, rounded to the places that it shows."""
+    row = re.search(rf"^{label}  (.*)", text, re.MULTILINE)[1].replace(",", "")
+    figures = re.findall(r"-?[\d.]+", row)
+    assert len(figures) == len(expected), (label, row, expected)
+    for figure, exact in zip(figures, expected):
+        unit = 0.1 ** len(figure.partition(".")[2])
+        assert abs(float(figure) - exact) <= 0.501 * unit, (label, row, expected)
+
+
+def check_owners(number):
+    """Returns each person's totals."""
+    totals = {id: Counter() for id in team}
     for account, row in zip(accounts, sheet):
         owner = row[f"plan {number}"]
         assert bool(owner) == is_assignable(account) != bool(row["unassignable"]), row
@@ -69,23 +93,58 @@ def check_plan(number):
             continue
         assert speaks(team[owner], account), row
         assert not account.locked or owner == account.owner, row
-        loads[owner] += account.hours
-        hour_km += account.hours * km_between(account, team[owner])
-        moved += account.owner in team and owner != account.owner
+        own = totals[owner]
+        own["accounts"] += 1
+        own["load"] += account.hours
+        own["hour_km"] += account.hours * km_between(account, team[owner])
+        if account.owner in team and owner != account.owner:
+            own["gained"] += 1
+            own["gained_hours"] += account.hours
+            totals[account.owner]["lost"] += 1
+    return totals
 
+
+def check_overloads(number, loads):
     overloads = {id: math.ceil(load - team[id].capacity) for id, load in loads.items()}
     overloads = {id: hours for id, hours in overloads.items() if hours > 0}
     # Only the Finnish speakers have overtime, and only once they're both full.
-    assert overloads and set(overloads) <= {"p0", "p1"}, overloads
-    assert all(loads[id] >= team[id].capacity for id in ("p0", "p1")), loads
+    assert overloads and set(overloads) <= set(FINNS), overloads
+    assert all(loads[id] >= team[id].capacity for id in FINNS), loads
     listed = ", ".join(f"{id} {hours:,} h" for id, hours in overloads.items())
     assert f"\nPlan {number}: {listed}\n" in report, listed
+    return overloads
 
-    line = re.search(rf"^{number}  .*", report, re.MULTILINE)[0].replace(",", "")
-    _, _, within, gap, _, travel, moves, overload = map(float, re.findall(r"[\d.]+", line))
-    assert gap <= within, line
-    assert abs(travel - hour_km / sum(loads.values())) <= 0.051, line
-    assert moves == moved and overload == sum(overloads.values()), line
+
+def check_people(number, totals, overloads):
+    lines = report.split(f"Plan {number} by person\n")[1].split("\n\n")[0].splitlines()[1:]
+    assert len(lines) == len(team)
+    for line, (id, own) in zip(lines, totals.items()):
+        travel = own["hour_km"] / own["load"] if own["load"] else 0
+        hours = [own["load"], fair[id], team[id].capacity, overloads.get(id, 0)]
+        check_row(line, id, [own["accounts"], *hours, travel, own["gained"], own["lost"]])
+
+
+def check_plan(number):
+    totals = check_owners(number)
+    loads = {id: own["load"] for id, own in totals.items()}
+    overloads = check_overloads(number, loads)
+    check_people(number, totals, overloads)
+
+    goal = re.search(rf"^{number} +(\d+) km +(\d+)%", report, re.MULTILINE)
+    move_km, within = map(int, goal.groups())
+    whole = sum(totals.values(), Counter())
+    gap = max(100 * abs(load / fair[id] - 1) for id, load in loads.items())
+    uneven = sum(max(load - fair[id], 0) for id, load in loads.items())
+    figures = [uneven, whole["hour_km"] / whole["load"], whole["gained"]]
+    assert round(gap, 1) <= within, gap
+    check_row(report, number, [move_km, within, gap, *figures, sum(overloads.values())])
+    return Score(*figures, cost=whole["hour_km"] + move_km * whole["gained_hours"])
+
+
+def check_step(number, before, after):
+    change = Score(*(new - old for old, new in zip(before, after)))
+    price = [change.cost / -change.uneven] if change.uneven <= -0.05 else []
+    check_row(report, f"{number} to {number + 1}", [*change[:3], *price])
 
 
 team = {person.id: person for person in map(draw_person, range(500))}
@@ -94,16 +153,20 @@ save("team.csv", list(team.values()))
 save("accounts.csv", accounts)
 
 command = [os.environ["PROGRAM"], "accounts.csv", "team.csv", "--out", "owners.csv"]
+command += [f"--show={number}" for number in range(1, 13)]
 report = subprocess.run(command, check=True, capture_output=True, text=True).stdout
 assert "before it settled" not in report
 with open("owners.csv", newline="") as file:
     sheet = list(csv.DictReader(file))
 
-assert [row["id"] for row in sheet] == [account.id for account in accounts]
+assert [(row["id"], row["owner"]) for row in sheet] == [(one.id, one.owner) for one in accounts]
 unassignable = [account.id for account in accounts if not is_assignable(account)]
 assert re.findall(r"^a\d+", report, re.MULTILINE) == unassignable
-for number in range(1, 13):
-    check_plan(number)
+fair = find_fair_shares()
+scores = {number: check_plan(number) for number in range(1, 13)}
+for number in scores:
+    if number % 4 != 0:
+        check_step(number, scores[number], scores[number + 1])
 
 # The number of cores makes no difference.
 one_core = {**os.environ, "STET_CORES": "1"}
