@@ -232,15 +232,18 @@ fn join(take pieces: List<Piece>, bounds: [Int], edit accounts: List<Account>, e
   })
 
   parallel.parts(edit accounts, bounds, (at, edit part) => renumberings[at].apply(edit part))
-  var count = 0, ids = List<Labels>()
+  names.accounts.reserve(
+    pieces.sum(piece => piece.id_hashes.size),
+    pieces.sum(piece => piece.names.accounts.byte_count()),
+  )
+  var count = 0
   for at, piece in take pieces {
     if count < bounds[at] { accounts.copy_items(bounds[at], count, piece.id_hashes.size) }
     count += piece.id_hashes.size
-    ids.push(piece.names.accounts)
+    names.accounts.append(piece.names.accounts)
   }
 
   accounts.truncate(count)
-  names.accounts.append(ids)
 }
 
 fn cut_between_rows(text: Str, piece_bytes: Size) -> List<Str> {

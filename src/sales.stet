@@ -16,8 +16,12 @@ pub const any_language: Language = 0
 pub data Languages { words: List<u64> }
 
 pub fn Languages.new(members: [Language]) -> Languages {
+  claim every language: Language { result.has(language) == members.has(language) }
+
   var words = List<u64>()
-  for language in members {
+  for at, language in members {
+    invariant every other: Language { Languages { words }.has(other) == members[..at].has(other) }
+
     words.grow_to(language / 64 + 1, 0)
     words[language / 64] |= u64(1) << (language % 64)
   }
