@@ -9,7 +9,7 @@ pub type Labels { text: Text = "", ends: List<Size> = [] }
 
 spec fn start_of(ends: [Size], index: Int) -> Int { ends.get(index - 1) else 0 }
 
-pub spec fn Labels.count(self) -> Int { @ends.size }
+pub fn Labels.count(self) -> Size { @ends.size }
 
 pub spec fn Labels.label(self, index: Int) -> [u8] {
   if 0 <= index < @ends.size { @text.bytes[start_of(@ends, index)..@ends[index]] } else { [] }
@@ -87,8 +87,19 @@ pub fn Names.new() -> Names {
   Names { accounts: Labels(), languages, departed: Numbering() }
 }
 
+// Whether every number still stands for what it did.
+pub spec fn Names.extends(self, earlier: Names) -> Bool {
+  @accounts.has_at(0, earlier.accounts)
+    and earlier.languages.texts.is_prefix_of(@languages.texts)
+    and earlier.departed.texts.is_prefix_of(@departed.texts)
+}
+
 // Reads a list such as "English; French", ignoring case.
-pub fn Names.read_languages(edit self, cell: Str) -> List<Language> {
+pub fn language_keys(cell: Str) -> List<Text> {
   keys = cell.replace(",", ";").split(';').map(name => unicode.name_key(name))
-  keys.filter(key => not key.is_empty()).map(key => @languages.number(key))
+  keys.filter(key => not key.is_empty())
+}
+
+pub fn Names.read_languages(edit self, cell: Str) -> List<Language> {
+  language_keys(cell).map(key => @languages.number(key))
 }

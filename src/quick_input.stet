@@ -5,7 +5,7 @@ import parallel
 import csv/split
 import sorted/numbers
 import ./earth { Latitude, Longitude, Place }
-import ./names { Labels, Names }
+import ./names { Names, Numbering, language_keys }
 import ./sales { Account, Incumbent, Language, Work }
 
 table Field | heading: Str {
@@ -20,6 +20,8 @@ table Field | heading: Str {
 
 // Each field's position in a row, and the number of cells that a row has.
 data Header { positions: List<Size>, width: Size }
+
+inline fn Header.position(self, field: Field) -> Size { @positions[Int(field)] }
 
 fn read_header(line: Str) -> Header? {
   reader = csv.named_reader(line, ',') catch _ { return none }
@@ -106,41 +108,113 @@ fn read_work(cell: Str) -> Work? {
   Work.of(digits.value * (try [100, 10, 1].get(digits.places)))
 }
 
-// Reads one piece of the file, and numbers its names by itself.
-type Reader {
-  text: Str,
-  positions: [Size],
-  people: read Map<Text, u32>,
-  cells: List<Cell>,
-  languages: Map<Text, Language> = Map(),  // by how they're spelled in the file
-  names: Names = Names(),
-  id_hashes: List<u64> = [],
-}
-
-inline fn Reader.trimmed(self, field: Field) -> Cell {
-  var cell = copy @cells[@positions[Int(field)]]
-  while cell.start < cell.end and blanks.has(@text[cell.start]) { cell.start += 1 }
-  while cell.start < cell.end and blanks.has(@text[cell.end - 1]) { cell.end -= 1 }
-  cell
-}
-
-inline fn Cell.within(self, text: Str) -> Str {
-  text.slice(@start, @end) else panic("a cell is between ASCII characters")
+inline fn Cell.trimmed(self, text: Str) -> Str {
+  var start = @start, end = @end
+  while start < end and blanks.has(text[start]) { start += 1 }
+  while start < end and blanks.has(text[end - 1]) { end -= 1 }
+  text.slice(start, end) else panic("a cell is between ASCII characters")
 }
 
 fn unquoted(cell: Str) -> Text { cell.replace("\"\"", "\"") }
 
-fn Reader.language(edit self, cell: Str) -> Language? {
-  if @languages.get(cell) is some(known) { return known }
-  found = @names.read_languages(unquoted(cell))
-  if found.size > 1 { return none }
-  @languages.get_or_insert(cell, found.first() else sales.any_language)
+// The cells of one row, as they're spelled in the file.
+data Row {
+  id: Str,
+  latitude: Str,
+  longitude: Str,
+  hours: Str,
+  language: Str,
+  owner: Str,
+  locked: Str,
 }
 
-fn Reader.incumbent(edit self, cell: Str) -> Incumbent? {
+inline fn Row.new(text: Str, cells: [Cell], header: Header) -> Row {
+  Row {
+    id: cells[header.position(:id)].trimmed(text),
+    latitude: cells[header.position(:latitude)].trimmed(text),
+    longitude: cells[header.position(:longitude)].trimmed(text),
+    hours: cells[header.position(:hours)].trimmed(text),
+    language: cells[header.position(:language)].trimmed(text),
+    owner: cells[header.position(:owner)].trimmed(text),
+    locked: cells[header.position(:locked)].trimmed(text),
+  }
+}
+
+// Returns the cell's one language, or an empty text if it has none.
+fn language_key(cell: Str) -> Text? {
+  keys = language_keys(unquoted(cell))
+  if keys.size > 1 { none } else { keys.first() else "" }
+}
+
+spec fn Row.has_id(self, id: [u8]) -> Bool {
+  id == if @id.has('"') { @id.bytes.replace("\"\"", "\"") } else { @id.bytes }
+}
+
+spec fn is_language(cell: Str, language: Language, texts: [Text]) -> Bool {
+  language_key(cell) is some(key) and texts.get(language) == key
+}
+
+spec fn is_owner(
+  cell: Str,
+  incumbent: Incumbent,
+  people: Map<Text, u32>,
+  departed: [Text],
+) -> Bool {
+  match incumbent {
+    :nobody => cell.is_empty()
+    :person(position) => people.get(cell) == position
+    :departed(number) =>
+      not cell.is_empty() and not people.has(cell) and departed.get(number) == cell
+  }
+}
+
+// Whether the account has this row's hours, language, owner and lock, going by these names.
+spec fn Row.describes(self, account: Account, names: Names, people: Map<Text, u32>) -> Bool {
+  read_work(@hours) == account.work
+    and is_language(@language, account.language, names.languages.texts)
+    and is_owner(@owner, account.incumbent, people, names.departed.texts)
+    and account.is_locked == (not @locked.is_empty() and @locked.to_bool() == true)
+}
+
+// Whether there's an id for each row, and the accounts from `first` on are those rows', in order.
+spec fn are_read(
+  rows: [Row],
+  accounts: [Account],
+  first: Int,
+  names: Names,
+  people: Map<Text, u32>,
+) -> Bool {
+  names.accounts.count() == rows.size
+    and 0 <= first <= accounts.size - rows.size
+    and (every at, row in rows { row.has_id(names.accounts.label(at)) })
+    and every at, row in rows { row.describes(accounts[first + at], names, people) }
+}
+
+// Reads one piece of the file, and numbers its names by itself.
+type Reader {
+  languages: Map<Text, Language> = Map(),  // by how they're spelled in the file
+  names: Names = Names(),
+  id_hashes: List<u64> = [],
+}
+  claim every cell, language in @languages { is_language(cell, language, @names.languages.texts) }
+  claim @id_hashes.size == @names.accounts.count()
+
+fn Reader.language(edit self, cell: Str) -> Language? {
+  claim @names.extends(old @names) and @id_hashes == old @id_hashes
+  claim if result is some(language) { is_language(cell, language, @names.languages.texts) }
+
+  if @languages.get(cell) is some(known) { return known }
+  language = @names.languages.number(try language_key(cell))
+  @languages.get_or_insert(cell, language)
+}
+
+fn Reader.incumbent(edit self, cell: Str, people: Map<Text, u32>) -> Incumbent? {
+  claim @names.extends(old @names) and @id_hashes == old @id_hashes
+  claim if result is some(incumbent) { is_owner(cell, incumbent, people, @names.departed.texts) }
+
   if cell.is_empty() { return :nobody }
   if cell.has('"') { return none }
-  if @people.get(cell) is some(person) {
+  if people.get(cell) is some(person) {
     :person(person)
   } else {
     :departed(@names.departed.number(cell))
@@ -162,23 +236,32 @@ fn Reader.add_id(edit self, id: Str) {
   if id.has('"') { @names.accounts.push(unquoted(id)) } else { @names.accounts.push(id) }
 }
 
-fn Reader.account(edit self, text: Str) -> Account? {
-  id = @trimmed(:id).within(text)
-  latitude = try Latitude.of(try read_degrees(@trimmed(:latitude).within(text)))
-  longitude = try Longitude.of(try read_degrees(@trimmed(:longitude).within(text)))
-  work = try read_work(@trimmed(:hours).within(text))
-  language = try @language(@trimmed(:language).within(text))
-  incumbent = try @incumbent(@trimmed(:owner).within(text))
-  locked = @trimmed(:locked).within(text)
-  is_locked = not locked.is_empty() and try locked.to_bool()
-  if id.is_empty() or (is_locked and incumbent is :nobody) { return none }
+fn Reader.account(edit self, row: Row, people: Map<Text, u32>) -> Account? {
+  claim if result is some(account) {
+    @names.extends(old @names)
+      and @id_hashes.size == old @id_hashes.size + 1
+      and row.has_id(@names.accounts.label(old @id_hashes.size))
+      and row.describes(account, @names, people)
+  }
 
-  @add_id(id)
+  latitude = try Latitude.of(try read_degrees(row.latitude))
+  longitude = try Longitude.of(try read_degrees(row.longitude))
+  work = try read_work(row.hours)
+  language = try @language(row.language)
+  incumbent = try @incumbent(row.owner, people)
+  is_locked = not row.locked.is_empty() and try row.locked.to_bool()
+  if row.id.is_empty() or (is_locked and incumbent is :nobody) { return none }
+
+  @add_id(row.id)
   Account { place: earth.place(latitude, longitude), work, incumbent, language, is_locked }
 }
 
 // What a piece of the file has besides its accounts. There's a hash for each of those.
-data Piece { names: Names, id_hashes: List<u64> }
+data Piece { names: Names, id_hashes: List<u64>, rows: ProofOnly<List<Row>> }
+
+spec fn Piece.is_at(self, accounts: [Account], first: Int, people: Map<Text, u32>) -> Bool {
+  @id_hashes.size == @rows.size and are_read(@rows, accounts, first, @names, people)
+}
 
 // `accounts` has room for as many as the text could have.
 fn read_piece(
@@ -187,21 +270,28 @@ fn read_piece(
   people: Map<Text, u32>,
   edit accounts: [Account],
 ) -> Piece? {
-  cells = List.filled(header.width, Cell {})
-  var reader = Reader { text, positions: header.positions, people, cells }, at = 0
+  claim if result is some(piece) { piece.is_at(accounts, 0, people) }
+
+  var cells = List.filled(header.width, Cell {}), reader = Reader {}, at = 0
+  spec var rows: List<Row> = []
   while at < text.size {
+    invariant are_read(rows, accounts, 0, reader.names, people)
+
     if after_line_end(text, at) is some(next) {
       at = next
       continue
     }
 
-    at = try scan_row(text, at, edit reader.cells)
-    if reader.cells.all(cell => cell.start == cell.end) { continue }
-    account = try reader.account(text)
+    at = try scan_row(text, at, edit cells)
+    if cells.all(cell => cell.start == cell.end) { continue }
+    row = Row(text, cells, header)
+    account = try reader.account(row, people)
     accounts[reader.id_hashes.size - 1] = account
+    spec rows = rows + [row]
   }
 
-  Piece { names: take reader.names, id_hashes: take reader.id_hashes }
+  Reader { names, id_hashes, .. } = take reader
+  Piece { names, id_hashes, rows: proof_only(rows) }
 }
 
 // What a piece's numbers stand for among the whole file's names.
