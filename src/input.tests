@@ -165,3 +165,15 @@ test "the quick reader agrees with the plain one, or leaves the file to it" (siz
 
   _ = is_read_quickly(text, Int(size) + 1)
 }
+
+// Each piece meets the languages and the departed owners in its own order, and has gaps to close.
+test "many pieces are joined as the plain reader would read them" (piece_bytes: u8) {
+  var text: Text = account_header
+  for at in 0..300 {
+    owner = sim.one_of(["ann", "gone {Sim.below(40)}"])
+    text += "a{at},{at % 90},0,{at},tongue {Sim.below(150)},{owner},{sim.one_of(["yes", ""])}"
+    text += sim.one_of(["\n", "\n", "\r\n", "\n\n\n", "\n,,,,,,\n"])
+  }
+
+  expect is_read_quickly(text, 4 * Int(piece_bytes) + 1)
+}

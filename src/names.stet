@@ -75,6 +75,23 @@ pub fn Numbering.number(edit self, text: Str) -> u32 {
   u32(@texts.size - 1)
 }
 
+pub spec fn Numbering.spells(self, numbers: [u32], texts: [Text]) -> Bool {
+  numbers.size == texts.size and every at, text in texts { @texts.get(numbers[at]) == text }
+}
+
+pub fn Numbering.number_all(edit self, texts: [Text]) -> List<u32> {
+  claim @spells(result, texts) and (old @texts).is_prefix_of(@texts)
+
+  var numbers = List<u32>()
+  for at, text in texts {
+    invariant @spells(numbers, texts[..at]) and (old @texts).is_prefix_of(@texts)
+
+    numbers.push(@number(text))
+  }
+
+  numbers
+}
+
 pub data Names {
   accounts: Labels,
   languages: Numbering,  // The empty text is `sales.any_language`.

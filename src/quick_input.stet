@@ -294,13 +294,92 @@ fn read_piece(
   Piece { names, id_hashes, rows: proof_only(rows) }
 }
 
+// Whether each piece's accounts are at the start of its own part of the list.
+spec fn are_in_parts(
+  pieces: [Piece],
+  bounds: [Int],
+  accounts: [Account],
+  people: Map<Text, u32>,
+) -> Bool {
+  every at, piece in pieces {
+    at + 1 < bounds.size
+      and piece.is_at(accounts, bounds[at], people)
+      and bounds[at] + piece.rows.size <= bounds[at + 1]
+  }
+}
+
+fn read_pieces(
+  texts: [Str],
+  bounds: [Int],
+  header: Header,
+  people: Map<Text, u32>,
+  edit accounts: [Account],
+) -> List<Piece>? {
+  claim if result is some(found) { are_in_parts(found, bounds, accounts, people) }
+
+  attempts = parallel.map_parts(
+    edit accounts,
+    bounds,
+    (at, edit part) => read_piece(texts[at], header, people, edit part),
+  )
+  prove every at, attempt in attempts {
+    if attempt is some(piece) { piece.is_at(accounts[bounds[at]..bounds[at + 1]], 0, people) }
+  }
+
+  var pieces = List<Piece>()
+  for attempt in take attempts { pieces.push(try attempt) }
+  pieces
+}
+
 // What a piece's numbers stand for among the whole file's names.
 data Renumbering { languages: List<Language>, departed: List<u32> }
 
-fn Renumbering.apply(self, edit accounts: [Account]) {
-  for edit account in accounts {
-    account.language = @languages[account.language]
-    if account.incumbent is :departed(number) { account.incumbent = :departed(@departed[number]) }
+fn Renumbering.new(own: Names, edit names: Names) -> Renumbering {
+  claim names.extends(old names) and identical(names.accounts, old names.accounts)
+  claim result.translates(own, names)
+
+  Renumbering {
+    languages: names.languages.number_all(own.languages.texts),
+    departed: names.departed.number_all(own.departed.texts),
+  }
+}
+
+spec fn Renumbering.translates(self, own: Names, names: Names) -> Bool {
+  names.languages.spells(@languages, own.languages.texts)
+    and names.departed.spells(@departed, own.departed.texts)
+}
+
+inline fn Renumbering.renumbered(self, take account: Account) -> Account {
+  account.language = @languages[account.language]
+  if account.incumbent is :departed(number) { account.incumbent = :departed(@departed[number]) }
+  account
+}
+
+// Moves the piece's accounts down from `first`, to follow those whose ids are in `names`, and gives
+// them its numbers.
+fn Piece.move_accounts(
+  self,
+  first: Size,
+  edit accounts: [Account],
+  edit names: Names,
+  people: ProofOnly<Map<Text, u32>>,
+) {
+  proved require @is_at(accounts, first, people) and names.accounts.count() <= first
+  spec start = (old names).accounts.count()
+  claim names.extends(old names) and identical(names.accounts, old names.accounts)
+  claim every at, row in @rows { row.describes(accounts[start + at], names, people) }
+  claim every at in 0..accounts.size {
+    start <= at < start + @rows.size or identical(accounts[at], (old accounts)[at])
+  }
+
+  renumbering = Renumbering(@names, edit names)
+  for at in 0..@id_hashes.size {
+    invariant every done in 0..at { @rows[done].describes(accounts[start + done], names, people) }
+    invariant every other in 0..accounts.size {
+      start <= other < start + at or identical(accounts[other], (old accounts)[other])
+    }
+
+    accounts[names.accounts.count() + at] = renumbering.renumbered(accounts[first + at])
   }
 }
 
@@ -314,26 +393,37 @@ fn may_repeat_an_id(pieces: [Piece]) -> Bool {
   hashes.size < count
 }
 
-// Adds the pieces' names to the file's, and closes the gaps that are left by lines with no account.
-fn join(take pieces: List<Piece>, bounds: [Int], edit accounts: List<Account>, edit names: Names) {
-  renumberings = pieces.map(piece => Renumbering {
-    languages: piece.names.languages.texts.map(text => names.languages.number(text)),
-    departed: piece.names.departed.texts.map(text => names.departed.number(text)),
-  })
+spec fn all_rows(pieces: [Piece]) -> [Row] { pieces.flat_map(piece => piece.rows) }
 
-  parallel.parts(edit accounts, bounds, (at, edit part) => renumberings[at].apply(edit part))
+// Adds the pieces' names to the file's, and closes the gaps that are left by lines with no account.
+fn join(
+  pieces: [Piece],
+  bounds: [Int],
+  edit accounts: List<Account>,
+  edit names: Names,
+  people: ProofOnly<Map<Text, u32>>,
+) {
+  require names.accounts.count() == 0
+  proved require are_in_parts(pieces, bounds, accounts, people)
+  claim accounts.size == all_rows(pieces).size
+  claim are_read(all_rows(pieces), accounts, 0, names, people)
+
   names.accounts.reserve(
     pieces.sum(piece => piece.id_hashes.size),
     pieces.sum(piece => piece.names.accounts.byte_count()),
   )
-  var count = 0
-  for at, piece in take pieces {
-    if count < bounds[at] { accounts.copy_items(bounds[at], count, piece.id_hashes.size) }
-    count += piece.id_hashes.size
+  for at, piece in pieces {
+    invariant are_read(all_rows(pieces[..at]), accounts, 0, names, people)
+    invariant every later in at..pieces.size {
+      names.accounts.count() <= bounds[later]
+        and pieces[later].is_at(accounts, bounds[later], people)
+    }
+
+    piece.move_accounts(bounds[at], edit accounts, edit names, people)
     names.accounts.append(piece.names.accounts)
   }
 
-  accounts.truncate(count)
+  accounts.truncate(names.accounts.count())
 }
 
 fn cut_between_rows(text: Str, piece_bytes: Size) -> List<Str> {
@@ -360,6 +450,15 @@ pub fn read_accounts(
   edit names: Names,
   piece_bytes: Size = 128 * 1024,
 ) -> List<Account>? {
+  // Each account has the id, hours, language, owner and lock of one row that a piece found.
+  claim if result is some(found) {
+    any join(joined, _, _, _, _) returned _ {
+      found.size == all_rows(joined).size and are_read(all_rows(joined), found, 0, names, people)
+    }
+  } else {
+    identical(names, old names)
+  }
+
   first_line = text.first_bytes((try text.find('\n')) + 1)
   header = try read_header(first_line)
   texts = cut_between_rows(text.trim_prefix(first_line), piece_bytes)
@@ -370,15 +469,9 @@ pub fn read_accounts(
   }
 
   var accounts = List.filled(room, Account { place: Place { x: 0.0, y: 0.0, z: 0.0 }, work: 0 })
-  attempts = parallel.map_parts(
-    edit accounts,
-    bounds,
-    (at, edit part) => read_piece(texts[at], header, people, edit part),
-  )
-  var pieces = List<Piece>()
-  for attempt in take attempts { pieces.push(try attempt) }
+  pieces = try read_pieces(texts, bounds, header, people, edit accounts)
   if may_repeat_an_id(pieces) { return none }
 
-  join(pieces, bounds, edit accounts, edit names)
+  join(pieces, bounds, edit accounts, edit names, proof_only(people))
   accounts
 }
