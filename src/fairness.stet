@@ -17,22 +17,78 @@ pub data Band { least: F64, most: F64 }
 
 pub fn to_hours(work: Int) -> F64 { F64(work) / F64(work_per_hour) }
 
-// Leaves out the accounts that nobody can serve.
-fn find_pools(team: [Person], accounts: [Account]) -> List<Pool> {
-  var by_language = Map<Language, List<u32>>()
-  for index, account in accounts {
-    if not account.is_locked {
-      by_language.get_or_insert(account.language, []).push(u32(index))
+// Whether each of the takers may own each of the accounts.
+pub spec fn Pool.fits(self, team: [Person], accounts: [Account]) -> Bool {
+  sales.all_serve(team, @takers, @language) and are_open(accounts, @accounts, @language)
+}
+
+spec fn are_open(accounts: [Account], members: [u32], language: Language) -> Bool {
+  every index in members {
+    index < accounts.size and not accounts[index].is_locked and accounts[index].language == language
+  }
+}
+
+pub spec fn is_pooled(pools: [Pool], index: Int) -> Bool {
+  any pool in pools {
+    any member in pool.accounts { member == index }
+  }
+}
+
+// Whether the pools fit, and have every unlocked account that somebody can serve.
+pub spec fn are_pools_of(pools: [Pool], team: [Person], accounts: [Account]) -> Bool {
+  (every pool in pools { pool.fits(team, accounts) }) and every index, account in accounts {
+    if not account.is_locked and (any person in team { person.can_serve(account.language) }) {
+      is_pooled(pools, index)
     }
   }
+}
 
+// Lists the unlocked accounts that need each language.
+fn group_by_language(accounts: [Account]) -> Map<Language, List<u32>> {
+  claim every language, members in result { are_open(accounts, members, language) }
+  claim every index, account in accounts {
+    account.is_locked
+      or (result.get(account.language) is some(members)
+        and any member in members { member == index })
+  }
+
+  var groups = Map<Language, List<u32>>()
+  for index, account in accounts {
+    if not account.is_locked { groups.get_or_insert(account.language, []).push(u32(index)) }
+  }
+
+  groups
+}
+
+fn find_takers(team: [Person], language: Language) -> List<Size> {
+  claim sales.all_serve(team, result, language)
+  claim if result.is_empty() {
+    every person in team { not person.can_serve(language) }
+  }
+
+  var takers = List<Size>()
+  for index, person in team {
+    if person.can_serve(language) { takers.push(index) }
+  }
+
+  takers
+}
+
+// Leaves out the accounts that nobody can serve.
+fn find_pools(team: [Person], accounts: [Account]) -> List<Pool> {
+  claim are_pools_of(result, team, accounts)
+
+  groups = group_by_language(accounts)
   var pools = List<Pool>()
-  for language, members in by_language {
-    var takers = List<Size>()
-    for index, person in team {
-      if person.can_serve(language) { takers.push(index) }
+  for language, members in groups {
+    invariant every pool in pools { pool.fits(team, accounts) }
+    invariant every done, listed in groups {
+      if not _rest.has(done) and (any person in team { person.can_serve(done) }) {
+        any pool in pools { pool.accounts == listed }
+      }
     }
 
+    takers = find_takers(team, language)
     hours = to_hours(members.sum(index => Int(accounts[index].work)))
     if not takers.is_empty() {
       pools.push(Pool { language, accounts: members, hours, takers })
@@ -76,6 +132,8 @@ const settled_part = 1e-10
 const max_rounds = 5000
 
 pub fn Shares.new(team: [Person], accounts: [Account]) -> Shares {
+  claim are_pools_of(result.pools, team, accounts)
+
   var pools = find_pools(team, accounts)
   capacities = team.map(person => to_hours(person.capacity))
   locked_work = find_locked_work(team, accounts)
@@ -106,6 +164,8 @@ pub fn Shares.new(team: [Person], accounts: [Account]) -> Shares {
 
   // Someone who's overbooked anyway takes no work that a colleague has room for.
   for index, edit pool in pools {
+    invariant are_pools_of(pools, team, accounts)
+
     is_full = pool.takers.map(person => is_overbooked(loads[person], capacities[person]))
     if is_full.all(full => full) { continue }
 

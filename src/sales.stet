@@ -83,6 +83,15 @@ pub fn may_own(team: [Person], person: Int, account: Account) -> Bool {
     and (not account.is_locked or account.is_held_by(person))
 }
 
+// The same for the account at a position in the list.
+pub spec fn may_take(team: [Person], accounts: [Account], person: Int, index: Int) -> Bool {
+  0 <= index < accounts.size and 0 <= person < team.size and may_own(team, person, accounts[index])
+}
+
+pub spec fn all_serve(team: [Person], people: [Size], language: Language) -> Bool {
+  every person in people { person < team.size and team[person].can_serve(language) }
+}
+
 // Returns the holder of a lock that can be kept.
 pub fn locked_owner(team: [Person], account: Account) -> u32? {
   if not account.is_locked { return none }
