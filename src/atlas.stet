@@ -14,6 +14,7 @@ pub type Atlas {
   layouts: List<Sketch<Layout>>,
   teams: List<Sketch<Sites>>,
 }
+  claim @sites.fit(@layout)
 
 // Bases that are within this many blurs may count as one office.
 const office_blurs = 1.5

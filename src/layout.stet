@@ -13,7 +13,7 @@ pub data Block {
   places: Points = Points {},
   hours: Lanes = kernels.zeros,  // 0 in spare lanes
   accounts: Indexes = [0; lane_count],
-  holders: Indexes = [0; lane_count],  // each account's incumbent
+  holders: Indexes = [0; lane_count],  // each account's incumbent, or else some taker
   // infinite if the account has no incumbent among its takers
   holder_km: Lanes = kernels.infinities,
 }
@@ -34,6 +34,46 @@ pub data Layout {
   bases: List<Place>,  // for each person
   hours: F64,
   span_km: F64,  // No account or base is farther than this from the first base.
+}
+
+pub spec fn Block.has(self, account: u32) -> Bool {
+  any lane in 0..lane_count { @accounts[lane] == account }
+}
+
+pub spec fn Patch.has(self, account: u32) -> Bool {
+  any block in @blocks { block.has(account) }
+}
+
+pub spec fn has_lane(patches: [Patch], account: u32) -> Bool {
+  any patch in patches { patch.has(account) }
+}
+
+// Whether the takers may own every lane's account, and include its holder.
+pub spec fn Block.fits(self, team: [Person], accounts: [Account], takers: [Size]) -> Bool {
+  every lane in 0..lane_count {
+    takers.has(@holders[lane]) and sales.all_may_take(team, accounts, takers, @accounts[lane])
+  }
+}
+
+// Whether each section only has accounts and languages that all its takers can serve.
+pub spec fn Layout.fits(self, team: [Person], accounts: [Account]) -> Bool {
+  @bases.size == team.size
+    and (every takers in @sections {
+      every person in takers { person < team.size }
+    })
+    and (every language, section in @by_language {
+      section < @sections.size and sales.all_serve(team, @sections[section], language)
+    })
+    and every patch in @patches {
+      patch.section < @sections.size
+        and every block in patch.blocks { block.fits(team, accounts, @sections[patch.section]) }
+    }
+}
+
+pub spec fn Layout.covers(self, pools: [Pool]) -> Bool {
+  every pool in pools {
+    every index in pool.accounts { has_lane(@patches, index) }
+  }
 }
 
 pub fn Layout.section_of(self, account: Account) -> Size {
@@ -117,8 +157,22 @@ inline fn enclose(points: Points, radii_km: Lanes) -> (Point, F32) {
 // One lane of a block.
 data Row { place: Point, hours: F32, account: u32, holder: u32? }
 
-inline fn make_block(rows: [Row], bases: [Place]) -> Block {
-  var block = Block {}, holder_bases = Points {}
+spec fn Block.is_made_of(self, rows: [Row], takers: [Size]) -> Bool {
+  every lane in 0..lane_count {
+    any row in rows {
+      row.account == @accounts[lane]
+        and (row.holder == @holders[lane] or takers.has(@holders[lane]))
+    }
+  }
+}
+
+inline fn make_block(rows: [Row], bases: [Place], takers: [Size]) -> Block {
+  claim result.is_made_of(rows, takers)
+  claim if rows.size <= lane_count {
+    every row in rows { result.has(row.account) }
+  }
+
+  var block = Block { holders: [u32(takers[0]); lane_count] }, holder_bases = Points {}
   for lane in 0..lane_count {
     row = rows[min(lane, rows.size - 1)]
     block.accounts[lane] = row.account
@@ -136,10 +190,20 @@ inline fn make_block(rows: [Row], bases: [Place]) -> Block {
   block
 }
 
-simd fn make_patch(section: Size, rows: [Row], bases: [Place]) -> Patch {
-  var blocks = List<Block>(), centers = Points {}, radii_km = kernels.zeros
-  blocks.reserve_exact(rows.size.ceil_div(lane_count))
-  for group in rows.chunks(lane_count) { blocks.push(make_block(group, bases)) }
+simd fn make_patch(section: Size, rows: [Row], bases: [Place], takers: [Size]) -> Patch {
+  claim result.section == section
+  claim every block in result.blocks { block.is_made_of(rows, takers) }
+  claim every row in rows { result.has(row.account) }
+
+  blocks = List.filled_by(
+    rows.size.ceil_div(lane_count),
+    at => make_block(rows.chunk_up_to(at, lane_count), bases, takers),
+  )
+  prove every at, row in rows { blocks[at / lane_count].has(row.account) } by {
+    prove rows.chunk_up_to(at / lane_count, lane_count)[at % lane_count].account == row.account
+  }
+
+  var centers = Points {}, radii_km = kernels.zeros
   for lane in 0..lane_count {
     (center, radius_km) = enclose(blocks[min(lane, blocks.size - 1)].places, kernels.zeros)
     centers.set(lane, center)
@@ -151,6 +215,11 @@ simd fn make_patch(section: Size, rows: [Row], bases: [Place]) -> Patch {
 }
 
 fn make_rows(accounts: [Account], members: [u32], is_taker: [Bool]) -> List<Row> {
+  claim result.size == members.size
+  claim every at, row in result {
+    row.account == members[at] and if row.holder is some(holder) { is_taker.get(holder) == true }
+  }
+
   for index in members { accounts.prefetch(index) }
   members.map(index => {
     account = accounts[index]
@@ -164,13 +233,83 @@ fn make_rows(accounts: [Account], members: [u32], is_taker: [Bool]) -> List<Row>
 }
 
 fn in_curve_order(accounts: [Account], members: [u32]) -> List<u32> {
+  claim every index in result { members.has(index) }
+  claim every index in members { result.has(index) }
+
   var keys =
     parallel.map(members, index => (u64(curve_position(accounts[index].place)) << 32) | u64(index))
+  prove every at, key in keys { key & 0xffff_ffff == members[at] }
   numbers.sort_u64s(edit keys)
   keys.map(key => u32(key & 0xffff_ffff))
 }
 
+fn make_section(
+  section: Size,
+  takers: [Size],
+  members: [u32],
+  accounts: [Account],
+  bases: [Place],
+) -> List<Patch> {
+  claim every patch in result {
+    patch.section == section and every block in patch.blocks {
+      every lane in 0..lane_count {
+        members.has(block.accounts[lane]) and takers.has(block.holders[lane])
+      }
+    }
+  }
+
+  claim every index in members { has_lane(result, index) }
+
+  var is_taker = List.filled(bases.size, false)
+  for person in takers {
+    invariant every other, is_marked in is_taker {
+      if is_marked { takers.has(other) }
+    }
+
+    is_taker[person] = true
+  }
+
+  ordered = in_curve_order(accounts, members)
+  patches = parallel.filled_by(ordered.size.ceil_div(patch_size), at => {
+    rows = make_rows(accounts, ordered.chunk_up_to(at, patch_size), is_taker)
+    make_patch(section, rows, bases, takers)
+  })
+
+  prove every at, patch in patches {
+    every index in ordered.chunk_up_to(at, patch_size) { patch.has(index) }
+  }
+
+  prove every at, index in ordered { patches[at / patch_size].has(index) } by {
+    prove ordered.chunk_up_to(at / patch_size, patch_size)[at % patch_size] == index
+  }
+
+  patches
+}
+
+fn group_by_takers(pools: [Pool]) -> Map<List<Size>, List<u32>> {
+  claim every takers, members in result {
+    (any pool in pools { pool.takers == takers }) and every index in members {
+      any pool in pools { pool.takers == takers and pool.accounts.has(index) }
+    }
+  }
+
+  claim every pool in pools {
+    result.get(pool.takers) is some(members) and every index in pool.accounts { members.has(index) }
+  }
+
+  var groups = Map<List<Size>, List<u32>>()
+  for pool in pools { groups.get_or_insert(pool.takers, []).extend(pool.accounts) }
+  groups
+}
+
 fn joined(take by_section: List<List<Patch>>) -> List<Patch> {
+  claim identical(result, (old by_section).flat_map(made => made))
+  claim every made in old by_section {
+    every index: u32 {
+      if has_lane(made, index) { has_lane(result, index) }
+    }
+  }
+
   var patches = List<Patch>()
   for more in take by_section { patches.append(more) }
   patches
@@ -188,27 +327,47 @@ fn find_span_km(bases: [Place], patches: [Patch]) -> F64 {
 }
 
 pub fn Layout.new(team: [Person], accounts: [Account], pools: [Pool]) -> Layout {
-  var by_takers = Map<List<Size>, List<u32>>()
-  for pool in pools {
-    by_takers.get_or_insert(pool.takers, []).extend(pool.accounts)
-  }
+  proved require every pool in pools { pool.fits(team, accounts) }
+  claim result.fits(team, accounts)
+  claim result.covers(pools)
 
+  by_takers = group_by_takers(pools)
   bases = team.map(person => person.base)
   groups = by_takers.entry_list()
   by_section = parallel.filled_by(groups.size, number => {
-    var is_taker = List.filled(team.size, false)
-    for person in groups[number].key { is_taker[person] = true }
-    members = in_curve_order(accounts, groups[number].value)
-    parallel.filled_by(members.size.ceil_div(patch_size), at => {
-      make_patch(number, make_rows(accounts, members.chunk_up_to(at, patch_size), is_taker), bases)
-    })
+    make_section(number, groups[number].key, groups[number].value, accounts, bases)
   })
+
+  prove every group in groups {
+    every index in group.value { sales.all_may_take(team, accounts, group.key, index) }
+  }
+
+  prove every number, made in by_section {
+    every patch in made {
+      patch.section == number
+        and every block in patch.blocks { block.fits(team, accounts, groups[number].key) }
+    }
+  }
+
+  prove every number, group in groups {
+    every index in group.value { has_lane(by_section[number], index) }
+  }
 
   sections = by_takers.keys()
   positions = Map.of_pairs(List.filled_by(sections.size, at => (sections[at], Size(at))))
   by_language =
     Map.of(pools, pool => (pool.language, positions.get(pool.takers) else panic("it was added")))
   patches = joined(by_section)
+  prove every group in groups {
+    every index in group.value { has_lane(patches, index) }
+  }
+
+  prove every pool in pools {
+    any group in groups {
+      every index in pool.accounts { group.value.has(index) }
+    }
+  }
+
   Layout {
     sections,
     by_language,
@@ -272,7 +431,8 @@ pub fn Layout.merged(self, reach_km: F64, most_hours: F64) -> Layout {
     }
 
     rows.push(merge(run, edit owed))
-    rows.chunks(patch_size).map(group => make_patch(patches[0].section, group, @bases))
+    section = patches[0].section
+    rows.chunks(patch_size).map(group => make_patch(section, group, @bases, @sections[section]))
   })
 
   Layout {

@@ -83,6 +83,9 @@ fn find_typical_km(accounts: [Account], shares: Shares, atlas: Atlas) -> F64 {
 
 // Returns the atlas, and the average distance to the nearest taker.
 fn make_atlas(team: [Person], accounts: [Account], shares: Shares) -> (Atlas, F64) {
+  proved require fairness.are_pools_of(shares.pools, team, accounts)
+  claim result.0.layout.fits(team, accounts) and result.0.layout.covers(shares.pools)
+
   var atlas = Atlas(Layout(team, accounts, shares.pools))
   typical_km = find_typical_km(accounts, shares, atlas)
 

@@ -88,6 +88,10 @@ pub spec fn may_take(team: [Person], accounts: [Account], person: Int, index: In
   0 <= index < accounts.size and 0 <= person < team.size and may_own(team, person, accounts[index])
 }
 
+pub spec fn all_may_take(team: [Person], accounts: [Account], people: [Size], index: Int) -> Bool {
+  every person in people { may_take(team, accounts, person, index) }
+}
+
 pub spec fn all_serve(team: [Person], people: [Size], language: Language) -> Bool {
   every person in people { person < team.size and team[person].can_serve(language) }
 }

@@ -24,6 +24,33 @@ pub data Sites {
   seats: List<u32>,
 }
 
+// Whether everyone in the column is one of these people.
+pub spec fn Sites.is_among(self, column: Int, people: [Size]) -> Bool {
+  is_column_among(column, @team_size, @offices, people)
+}
+
+spec fn is_column_among(
+  column: Int,
+  team_size: Int,
+  offices: [List<Size>],
+  people: [Size],
+) -> Bool {
+  if column < team_size {
+    return any person in people { person == column }
+  }
+
+  offices.get(column - team_size) is some(office) and every person in office { people.has(person) }
+}
+
+// Whether each section's roster has nobody but its takers.
+pub spec fn Sites.fit(self, layout: Layout) -> Bool {
+  @team_size == layout.bases.size
+    and @rosters.size == layout.sections.size
+    and every section, roster in @rosters {
+      roster.is_among(@team_size, @offices, layout.sections[section])
+    }
+}
+
 pub fn Sites.column_count(self) -> Int { @team_size + @offices.size }
 
 pub fn Sites.someone_at(self, column: Size) -> Size {
@@ -57,8 +84,16 @@ fn seat(places: [Place], first: Size) -> List<u32> {
 
 // Divides people into groups whose bases span no more than `width` along any axis.
 fn split(bases: [Place], people: [Size], width: F64) -> List<List<Size>> {
+  claim every group in result {
+    every person in group { people.has(person) and person < bases.size }
+  }
+
   var groups = List<List<Size>>(), waiting: List<List<Size>> = [copy people]
   while waiting.pop() is some(group) {
+    invariant every later in waiting {
+      every person in later { people.has(person) }
+    }
+
     var lows = bases[group[0]].axes(), highs = copy lows
     for person in group {
       for axis, x in bases[person].axes() {
@@ -92,23 +127,55 @@ fn center_of(bases: [Place], people: [Size]) -> Place {
   total.on_surface() else first
 }
 
-// People whose bases are within about `width_km` count as sharing an office.
-pub fn Sites.new(layout: Layout, width_km: F64 = 0.0) -> Sites {
-  team_size = layout.bases.size
-  var rosters = List<Roster>(), offices = Map<List<Size>, Size>()
-  for takers in layout.sections {
-    var sites = List<Site>()
-    for people in split(layout.bases, takers, width_km / earth.radius_km) {
-      next = team_size + offices.size
-      column = if people.size == 1 { people[0] } else { offices.get_or_insert(people, next) }
-      sites.push(Site {
-        point: kernels.to_point(center_of(layout.bases, people)),
-        column: u32(column),
-      })
+spec fn Roster.is_among(self, team_size: Int, offices: [List<Size>], people: [Size]) -> Bool {
+  every site in @sites { is_column_among(site.column, team_size, offices, people) }
+}
+
+spec fn are_numbered(offices: Map<List<Size>, Size>, team_size: Int) -> Bool {
+  every at, office in offices.entry_list() { office.value == team_size + at }
+}
+
+// `offices` has the column of each office so far.
+fn Roster.new(
+  bases: [Place],
+  takers: [Size],
+  width_km: F64,
+  edit offices: Map<List<Size>, Size>,
+) -> Roster {
+  proved require are_numbered(offices, bases.size)
+  claim are_numbered(offices, bases.size) and (old offices).keys().is_prefix_of(offices.keys())
+  claim result.is_among(bases.size, offices.keys(), takers)
+
+  var sites = List<Site>()
+  for people in split(bases, takers, width_km / earth.radius_km) {
+    invariant are_numbered(offices, bases.size)
+      and (old offices).keys().is_prefix_of(offices.keys())
+    invariant every site in sites {
+      is_column_among(site.column, bases.size, offices.keys(), takers)
     }
 
-    points = sites.chunks(lane_count).map(group => kernels.to_points(group.map(site => site.point)))
-    rosters.push(Roster { sites, points })
+    next = bases.size + offices.size
+    column = if people.size == 1 { people[0] } else { offices.get_or_insert(people, next) }
+    sites.push(Site { point: kernels.to_point(center_of(bases, people)), column: u32(column) })
+  }
+
+  points = sites.chunks(lane_count).map(group => kernels.to_points(group.map(site => site.point)))
+  Roster { sites, points }
+}
+
+// People whose bases are within about `width_km` count as sharing an office.
+pub fn Sites.new(layout: Layout, width_km: F64 = 0.0) -> Sites {
+  claim result.fit(layout)
+
+  team_size = layout.bases.size
+  var rosters = List<Roster>(), offices = Map<List<Size>, Size>()
+  for section, takers in layout.sections {
+    invariant are_numbered(offices, team_size) and rosters.size == section
+    invariant every done, roster in rosters {
+      roster.is_among(team_size, offices.keys(), layout.sections[done])
+    }
+
+    rosters.push(Roster(layout.bases, takers, width_km, edit offices))
   }
 
   addresses = offices.map((people, _) => layout.bases[people[0]])
