@@ -27,15 +27,85 @@ simd fn Sums.empty(edit self) {
   }
 }
 
-pub inline fn Sums.add_tiles(edit self, columns: [u32], weights: [Lanes], row_scales: Lanes) {
-  edit sums = @tiles[..]
+// One row's total over the first `count` tiles, worked out a cell at a time.
+spec fn row_total(
+  start: F32,
+  columns: [u32],
+  weights: [Lanes],
+  scales: [F32],
+  lane: Int,
+  count: Int,
+) -> F32 {
+  if not (0 < count <= min(columns.size, weights.size) and 0 <= lane < lane_count) { return start }
+  scale = scales.get(columns[count - 1]) else 0.0
+  weights[count - 1][lane].mul_add(
+    scale,
+    row_total(start, columns, weights, scales, lane, count - 1),
+  )
+}
+
+// The same for what one row adds to one column.
+spec fn column_total(
+  start: F32,
+  columns: [u32],
+  weights: [Lanes],
+  row_scales: Lanes,
+  column: Int,
+  lane: Int,
+  count: Int,
+) -> F32 {
+  if not (0 < count <= min(columns.size, weights.size) and 0 <= lane < lane_count) { return start }
+  before = column_total(start, columns, weights, row_scales, column, lane, count - 1)
+  if columns[count - 1] == column {
+    weights[count - 1][lane].mul_add(row_scales[lane], before)
+  } else {
+    before
+  }
+}
+
+inline fn add_to_rows(edit totals: Lanes, columns: [u32], weights: [Lanes], scales: [F32]) {
+  claim every lane in 0..lane_count {
+    identical(
+      totals[lane],
+      row_total((old totals)[lane], columns, weights, scales, lane, columns.size),
+    )
+  }
+
   for tile, column in columns {
+    (scale, cells) = (scales[column], weights[tile])
+    for lane in 0..lane_count { totals[lane] = cells[lane].mul_add(scale, totals[lane]) }
+  }
+}
+
+inline fn add_to_columns(edit sums: [Lanes], columns: [u32], weights: [Lanes], row_scales: Lanes) {
+  claim every at, before in old sums {
+    every lane in 0..lane_count {
+      identical(
+        sums[at][lane],
+        column_total(before[lane], columns, weights, row_scales, at, lane, columns.size),
+      )
+    }
+  }
+
+  for tile, column in columns {
+    invariant every at, before in old sums {
+      every lane in 0..lane_count {
+        identical(
+          sums[at][lane],
+          column_total(before[lane], columns, weights, row_scales, at, lane, tile),
+        )
+      }
+    }
+
     var sum = sums[column]
     cells = weights[tile]
     for lane in 0..lane_count { sum[lane] = cells[lane].mul_add(row_scales[lane], sum[lane]) }
     sums[column] = sum
   }
+}
 
+pub inline fn Sums.add_tiles(edit self, columns: [u32], weights: [Lanes], row_scales: Lanes) {
+  add_to_columns(edit @tiles, columns, weights, row_scales)
   @blocks += 1
   if @blocks % blocks_per_sum == 0 { @empty() }
 }
@@ -91,10 +161,7 @@ pub simd fn Kept.sweep(self, scales: [F32]) -> List<F64> {
       (columns, weights, held) = (@columns[start..end], @weights[start..end], @held[number])
       var totals = kernels.gather(scales, block.holders)
       for lane in 0..lane_count { totals[lane] *= held[lane] }
-      for tile, column in columns {
-        (scale, cells) = (column_scales[column], weights[tile])
-        for lane in 0..lane_count { totals[lane] = cells[lane].mul_add(scale, totals[lane]) }
-      }
+      add_to_rows(edit totals, columns, weights, column_scales)
 
       var row_scales = kernels.zeros
       for lane in 0..lane_count { row_scales[lane] = block.hours[lane] / totals[lane] }

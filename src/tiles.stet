@@ -6,6 +6,8 @@ pub type Tiles {
   columns: List<u32> = [],  // for each tile
   cells: List<Lanes> = [],  // for each tile
 }
+  // `add_product` takes the tiles four at a time, and would skip any that were left over.
+  claim every end in @ends { end % 4 == 0 }
 
 // Adds the product of the matrix and `xs` to `sums`.
 pub simd fn Tiles.add_product(self, xs: [F32], edit sums: [F32]) {
@@ -98,7 +100,6 @@ pub simd fn Builder.finish(self) -> Tiles {
       }
     }
 
-    // `add_product` takes the tiles four at a time.
     end = tiles.cells.size.round_up(4)
     tiles.columns.grow_to(end, 0)
     tiles.cells.grow_to(end, kernels.zeros)
