@@ -2,6 +2,7 @@
 // from it, for 16 accounts at a time.
 import ./kernels { Indexes, Lanes, lane_count }
 import ./layout { Block }
+import ./sites { Sites }
 import ./table { Cells, Table }
 
 pub data Picks {
@@ -9,11 +10,30 @@ pub data Picks {
   outsider: u32,     // someone with any share at all
 }
 
+pub inline fn Picks.people(self) -> [u32; 4] { [@likely[0], @likely[1], @likely[2], @outsider] }
+
 // Each account's picks. They're read at random, so they're stored in halves, and the upper halves
 // are left out unless the team is large enough to need them.
 pub type PickList { lower: List<[u16; 4]>, upper: List<[u16; 4]> }
 
+pub spec fn PickList.can_hold(self, person: Int) -> Bool {
+  person < 1 << 16 or @upper.size == @lower.size
+}
+
+// What was last set for the account.
+pub spec fn PickList.stored(self, account: Int) -> Picks {
+  (lower, upper) = (@lower.get(account) else [u16(0); 4], @upper.get(account) else [u16(0); 4])
+  Picks {
+    likely: [whole(lower[0], upper[0]), whole(lower[1], upper[1]), whole(lower[2], upper[2])],
+    outsider: whole(lower[3], upper[3]),
+  }
+}
+
+spec fn whole(lower: u16, upper: u16) -> u32 { u32(lower + 65_536 * upper) }
+
 pub fn PickList.new(account_count: Size, team_size: Size) -> PickList {
+  claim result.can_hold(team_size - 1)
+
   upper_count = if team_size > 1 << 16 { account_count } else { 0 }
   PickList {
     lower: List.filled(account_count, [u16(0); 4]),
@@ -33,11 +53,20 @@ inline fn Picks.halves(self, shift: Int) -> [u16; 4] {
 }
 
 pub inline fn PickList.set(edit self, account: Size, picks: Picks) {
+  claim if every person in picks.people() { @can_hold(person) } { @stored(account) == picks }
+  claim every other: Int {
+    other == account or @stored(other) == (old self).stored(other)
+  }
+
+  claim every person: Int { @can_hold(person) == (old self).can_hold(person) }
+
   @lower[account] = picks.halves(0)
   if not @upper.is_empty() { @upper[account] = picks.halves(16) }
 }
 
 pub inline fn PickList.at(self, account: Size) -> Picks {
+  claim result == @stored(account)
+
   lower = @lower[account]
   var people = [u32(lower[0]), u32(lower[1]), u32(lower[2]), u32(lower[3])]
   if not @upper.is_empty() {
@@ -60,32 +89,57 @@ pub fn Drawn.at(self, lane: Size) -> Picks {
 pub type Lottery {
   tickets: List<u32>,
   starts: List<u32>,  // for each column, and one more for the end
-  has_offices: Bool,
+  pub readonly sites: read Sites,
   prices: [F32],  // for each column
   blur_km: F32,
   least_weight: F32,
   keys: Indexes = kernels.counting_from(0),  // for the next block's draws
 }
+  claim are_runs(@tickets, @starts, @sites)
+
+spec fn are_runs(tickets: [u32], starts: [u32], sites: Sites) -> Bool {
+  every column in 0..starts.size - 1 {
+    starts[column] < starts[column + 1] <= tickets.size
+      and every at in Int(starts[column])..Int(starts[column + 1]) {
+        sites.is_at(tickets[at], column)
+      }
+  }
+}
 
 const tickets_per_person: F32 = 16.0
 
-pub fn Lottery.new(table: Table) -> Lottery {
-  var tickets = List.filled_by(table.sites.team_size, person => u32(person)), starts = copy tickets
-  for office, people in table.sites.offices {
-    starts.push(u32(tickets.size))
-    for at, fraction in table.fractions[office] {
-      if fraction < table.least_weight { continue }
-      count = (fraction * tickets_per_person * F32(people.size)).ceil().to_int()
-      tickets.grow_by(count else panic("a fraction is at most 1"), u32(people[at]))
-    }
+fn office_tickets(people: [Size], fractions: [F32], least_weight: F32) -> List<u32> {
+  claim not result.is_empty() and every person in result { people.has(person) }
+
+  var tickets = List<u32>()
+  for at, fraction in fractions {
+    if fraction < least_weight { continue }
+    count = (fraction * tickets_per_person * F32(people.size)).ceil().to_int()
+    tickets.grow_by(count else panic("a fraction is at most 1"), u32(people[at]))
   }
 
-  starts.push(u32(tickets.size))
-  has_offices = not table.sites.offices.is_empty()
+  if tickets.is_empty() { panic("an office's fractions add up to 1") }
+  tickets
+}
+
+pub fn Lottery.new(table: Table) -> Lottery {
+  claim identical(result.sites, table.sites)
+
+  var tickets = List.filled_by(table.sites.team_size, person => u32(person))
+  var starts = tickets + [u32(tickets.size)]
+  for office, people in table.sites.offices {
+    invariant starts.size == table.sites.team_size + office + 1
+      and starts[starts.size - 1] == tickets.size
+    invariant are_runs(tickets, starts, table.sites)
+
+    tickets.extend(office_tickets(people, table.fractions[office], table.least_weight))
+    starts.push(u32(tickets.size))
+  }
+
   Lottery {
     tickets,
     starts,
-    has_offices,
+    sites: table.sites,
     prices: table.column_prices,
     blur_km: F32(table.terms.blur_km),
     least_weight: table.least_weight,
@@ -94,6 +148,8 @@ pub fn Lottery.new(table: Table) -> Lottery {
 
 // Draws one of each column's people.
 inline fn Lottery.people(self, columns: Indexes, stride: u32) -> Indexes {
+  claim every lane in 0..lane_count { @sites.is_at(result[lane], columns[lane]) }
+
   var positions = kernels.gather_indexes(@starts, columns)
   ends = kernels.gather_indexes(@starts[1..], columns)
   for lane in 0..lane_count {
@@ -111,6 +167,9 @@ inline fn Lottery.by_share(
   cells: Cells,
   likeliest: Indexes,
 ) -> (Indexes, Indexes) {
+  proved require cells.include(block, likeliest)
+  claim cells.include(block, result.0) and cells.include(block, result.1)
+
   var left = kernels.scatter(@keys, 0x9e37_79b9), halves = kernels.zeros
   for lane in 0..lane_count {
     halves[lane] = 0.5 * (cells.open[lane] + cells.held[lane])
@@ -140,6 +199,8 @@ inline fn Lottery.by_share(
 // A town's surplus can only leave by the few accounts on its border, and prices differ most between
 // towns. So this draw favors a price that's far from the likeliest one, whatever the weight.
 inline fn Lottery.outsiders(self, block: Block, cells: Cells, usual_prices: Lanes) -> Indexes {
+  claim cells.include(block, result)
+
   var columns = copy block.holders, best = kernels.zeros, keys = copy @keys
   for lane in 0..lane_count { keys[lane] = keys[lane] *% 0xc13f_a9a9 }
   for tile, column in cells.columns {
@@ -157,11 +218,16 @@ inline fn Lottery.outsiders(self, block: Block, cells: Cells, usual_prices: Lane
 }
 
 pub inline fn Lottery.draw(edit self, block: Block, cells: Cells) -> Drawn {
+  claim identical(@sites, old @sites)
+  claim every lane in 0..lane_count {
+    every person in result.at(lane).people() { cells.have(@sites, block, person) }
+  }
+
   for lane in 0..lane_count { @keys[lane] = @keys[lane] +% lane_count }
   likeliest = cells.likeliest(block)
   (first, second) = @by_share(block, cells, likeliest)
   outsiders = @outsiders(block, cells, kernels.gather(@prices, likeliest))
-  if not @has_offices { return Drawn { likeliest, first, second, outsiders } }
+  if @sites.offices.is_empty() { return Drawn { likeliest, first, second, outsiders } }
   Drawn {
     likeliest: @people(likeliest, 0xdb4f_0b91),
     first: @people(first, 0xbbe0_5633),

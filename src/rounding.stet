@@ -118,7 +118,7 @@ inline fn round_small(picks: Picks, work: F64, lead: F64, edit behind: [F64]) ->
   for person in picks.likely { behind[person] += work * (1.0 / 3.0) }
 
   // Which of them is farthest behind is a toss-up, so this is written with no branches.
-  people = [picks.likely[0], picks.likely[1], picks.likely[2], picks.outsider]
+  people = picks.people()
   (a, b, c, d) =
     (behind[people[0]] + lead * work, behind[people[1]], behind[people[2]], behind[people[3]])
   pair = if a > b { a } else { b }

@@ -24,6 +24,18 @@ pub data Sites {
   seats: List<u32>,
 }
 
+pub spec fn Sites.is_at(self, person: Size, column: Int) -> Bool {
+  if @offices.get(column - @team_size) is some(office) {
+    office.has(person)
+  } else {
+    person == column
+  }
+}
+
+pub spec fn Roster.has(self, column: u32) -> Bool {
+  any site in @sites { site.column == column }
+}
+
 // Whether everyone in the column is one of these people.
 pub spec fn Sites.is_among(self, column: Int, people: [Size]) -> Bool {
   is_column_among(column, @team_size, @offices, people)

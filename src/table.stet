@@ -43,8 +43,24 @@ pub data Cells {
   held: Lanes,       // the incumbents' extra weights
 }
 
+// Whether each lane's choice is one of the tiles' columns, or else that lane's holder.
+pub spec fn Cells.include(self, block: Block, chosen: Indexes) -> Bool {
+  every lane in 0..lane_count {
+    chosen[lane] == block.holders[lane] or @columns.has(chosen[lane])
+  }
+}
+
+// Whether the person is in one of the tiles' columns, or is one of the block's holders.
+pub spec fn Cells.have(self, sites: Sites, block: Block, person: u32) -> Bool {
+  (any column in @columns { sites.is_at(person, column) }) or any lane in 0..lane_count {
+    person == block.holders[lane] or sites.is_at(person, block.holders[lane])
+  }
+}
+
 // Returns the column of each row's largest cell.
 pub inline fn Cells.likeliest(self, block: Block) -> Indexes {
+  claim @include(block, result)
+
   var found = copy block.holders
   for tile, column in @columns {
     weights = @weights[tile]
@@ -116,6 +132,11 @@ fn Table.reach_km(self, cells: Int) -> F32 { @terms.cell_cutoff(cells) * F32(@te
 // Finds the candidates from their distances to the patch's center alone, since an account's cost
 // differs from the center's by at most the radius. Then does the same for each block.
 simd fn Table.find_candidates(self, patch: Patch, edit space: Workspace) {
+  claim space.count <= space.candidates.size and patch.section < @sites.rosters.size
+  claim every at in 0..space.count {
+    @sites.rosters[patch.section].has(space.candidates[at].site.column)
+  }
+
   roster = @sites.rosters[patch.section]
   prices = @site_prices[patch.section][..]
   edit tiles = space.tiles[..]
@@ -266,6 +287,9 @@ pub fn Table.loads(self, sums: [F64], scales: [F32]) -> List<F64> {
 
 // Lists what each person weighs in one row.
 fn Table.add_weights(self, block: Block, cells: Cells, lane: Size, edit parts: List<Part>) {
+  proved require parts.is_empty()
+  claim every part in parts { cells.have(@sites, block, part.person) }
+
   least = @least_weight
   holder = block.holders[lane]
   for tile, column in cells.columns {
@@ -302,6 +326,8 @@ pub fn Table.find_parts(
   scales: [F32],
   edit parts: List<Part>,
 ) {
+  claim every part in parts { cells.have(@sites, block, part.person) }
+
   parts.clear()
   @add_weights(block, cells, lane, edit parts)
   total = parts.sum(part => part.share * scales[part.person])
