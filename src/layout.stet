@@ -48,6 +48,10 @@ pub spec fn has_lane(patches: [Patch], account: u32) -> Bool {
   any patch in patches { patch.has(account) }
 }
 
+pub spec fn Block.is_open_to(self, team: [Person], accounts: [Account], person: Int) -> Bool {
+  every account in @accounts { sales.may_take(team, accounts, person, account) }
+}
+
 // Whether the takers may own every lane's account, and include its holder.
 pub spec fn Block.fits(self, team: [Person], accounts: [Account], takers: [Size]) -> Bool {
   every lane in 0..lane_count {

@@ -2,6 +2,7 @@
 // from it, for 16 accounts at a time.
 import ./kernels { Indexes, Lanes, lane_count }
 import ./layout { Block }
+import ./sales { Account, Person }
 import ./sites { Sites }
 import ./table { Cells, Table }
 
@@ -27,6 +28,10 @@ pub spec fn PickList.stored(self, account: Int) -> Picks {
     likely: [whole(lower[0], upper[0]), whole(lower[1], upper[1]), whole(lower[2], upper[2])],
     outsider: whole(lower[3], upper[3]),
   }
+}
+
+pub spec fn PickList.fits(self, team: [Person], accounts: [Account], index: Int) -> Bool {
+  every person in @stored(index).people() { sales.may_take(team, accounts, person, index) }
 }
 
 spec fn whole(lower: u16, upper: u16) -> u32 { u32(lower + 65_536 * upper) }

@@ -35,6 +35,8 @@ pub type Planner {
   queue: Queue,
   holders: List<u32>,  // each account's incumbent if they may own it, or else nobody
 }
+  claim @atlas.layout.fits(@team, @accounts)
+  claim @queue.fits(@team, @accounts) and @queue.is_within(@atlas.layout)
 
 // Costs that differ by much less than the typical trip are as good as equal.
 const blurs_per_typical_trip = 32.0
@@ -142,7 +144,7 @@ pub fn Planner.attempt(self, goal: Goal) -> Attempt {
   solution = sinkhorn.solve(@atlas, problem)
   scaled =
     @atlas.table(solution.built_at, Terms { move_km: goal.move_km, blur_km: problem.blur_km })
-  rounded = @queue.round(@accounts, scaled, solution.scales, solution.loads)
+  rounded = @queue.round(proof_only(@team), @accounts, scaled, solution.scales, solution.loads)
   market = Market {
     team: @team,
     accounts: @accounts,

@@ -19,7 +19,8 @@ fn round_table(accounts: [Account], least_large_hours: F32, loads: [F64]) -> Lis
   shares = Shares(team, accounts)
   atlas = Atlas(Layout(team, accounts, shares.pools))
   scaled = atlas.table([0.0, 0.0], Terms { move_km: 0.0, blur_km: 10.0 })
-  Queue(team, accounts, shares, least_large_hours).round(accounts, scaled, [1.0, 1.0], loads).owners
+  Queue(team, accounts, shares, least_large_hours)
+    .round(proof_only(team), accounts, scaled, [1.0, 1.0], loads).owners
 }
 
 fn split(first_share: F32) -> List<Part> {

@@ -83,9 +83,27 @@ pub fn may_own(team: [Person], person: Int, account: Account) -> Bool {
     and (not account.is_locked or account.is_held_by(person))
 }
 
-// The same for the account at a position in the list.
+// The rule that `may_own` applies, for the optimizer's proofs.
+spec fn is_eligible(team: [Person], person: Int, account: Account) -> Bool {
+  team.get(person) is some(member)
+    and member.can_serve(account.language)
+    and (not account.is_locked or (account.incumbent is :person(holder) and holder == person))
+}
+
 pub spec fn may_take(team: [Person], accounts: [Account], person: Int, index: Int) -> Bool {
-  0 <= index < accounts.size and 0 <= person < team.size and may_own(team, person, accounts[index])
+  0 <= index < accounts.size and is_eligible(team, person, accounts[index])
+}
+
+// Whether each account has an owner who may own it, or nobody if there's no such person.
+pub spec fn are_allowed(team: [Person], accounts: [Account], owners: [u32]) -> Bool {
+  owners.size == accounts.size and every index, owner in owners {
+    may_take(team, accounts, owner, index)
+      or (owner == nobody and not is_assignable(team, accounts[index]))
+  }
+}
+
+pub spec fn is_assignable(team: [Person], account: Account) -> Bool {
+  any person in 0..team.size { is_eligible(team, person, account) }
 }
 
 pub spec fn all_may_take(team: [Person], accounts: [Account], people: [Size], index: Int) -> Bool {

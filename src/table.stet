@@ -10,7 +10,8 @@
 // it's needed.
 import ./kernels { Indexes, Lanes, lane_count }
 import ./layout { Block, Layout, Patch }
-import ./sites { Site, Sites }
+import ./sales { Account, Person }
+import ./sites { Roster, Site, Sites }
 
 // A weight of exp(-18) is about 15 in a billion.
 const max_cutoff: F32 = 18.0
@@ -54,6 +55,37 @@ pub spec fn Cells.include(self, block: Block, chosen: Indexes) -> Bool {
 pub spec fn Cells.have(self, sites: Sites, block: Block, person: u32) -> Bool {
   (any column in @columns { sites.is_at(person, column) }) or any lane in 0..lane_count {
     person == block.holders[lane] or sites.is_at(person, block.holders[lane])
+  }
+}
+
+pub spec fn Cells.are_eligible(
+  self,
+  team: [Person],
+  accounts: [Account],
+  sites: Sites,
+  block: Block,
+) -> Bool {
+  every person: u32 {
+    if @have(sites, block, person) { block.is_open_to(team, accounts, person) }
+  }
+}
+
+pub proof fn cells_are_eligible(
+  team: [Person],
+  accounts: [Account],
+  table: Table,
+  section: Size,
+  block: Block,
+  cells: Cells,
+) {
+  require table.sites.fit(table.layout), table.layout.fits(team, accounts)
+  require section < table.layout.sections.size,
+    block.fits(team, accounts, table.layout.sections[section])
+  require every column in cells.columns { table.sites.rosters[section].has(column) }
+  claim cells.are_eligible(team, accounts, table.sites, block)
+
+  prove every person: u32 {
+    if cells.have(table.sites, block, person) { table.layout.sections[section].has(person) }
   }
 }
 
@@ -107,16 +139,21 @@ pub fn Table.favors_holders(self) -> Bool { @terms.move_km > 0.0 }
 data Candidate { site: Site, price: F32 }
 
 // Scratch space, with room for every site in each list.
-type Workspace {
+pub type Workspace {
   candidates: List<Candidate>,  // the sites that could have a weight in this patch
-  count: Size = 0,              // of the candidates
-  reached: List<Indexes>,       // for each candidate, a bit for each block that it could weigh in
-  cheapest_group: Size = 0,     // of the roster, for the last patch
-  columns: List<u32>,
+  count: Size = 0,  // of the candidates
+  reach_km: F32 = 0.0,  // A tile is left out if it costs this much more than each row's best.
+  reached: List<Indexes>,  // for each candidate, a bit for each block that it could weigh in
+  cheapest_group: Size = 0,  // of the roster, for the last patch
+  pub readonly columns: List<u32>,
   tiles: List<Lanes>,
 }
 
-fn Workspace.new(sites: Sites) -> Workspace {
+pub spec fn Workspace.is_within(self, roster: Roster) -> Bool {
+  @count <= @candidates.size and every at in 0..@count { roster.has(@candidates[at].site.column) }
+}
+
+pub fn Workspace.new(sites: Sites) -> Workspace {
   groups = sites.rosters.map(roster => roster.points.size).max() else 0
   blank = Candidate { site: Site { point: kernels.Points {}.at(0), column: 0 }, price: 0.0 }
   Workspace {
@@ -132,10 +169,7 @@ fn Table.reach_km(self, cells: Int) -> F32 { @terms.cell_cutoff(cells) * F32(@te
 // Finds the candidates from their distances to the patch's center alone, since an account's cost
 // differs from the center's by at most the radius. Then does the same for each block.
 simd fn Table.find_candidates(self, patch: Patch, edit space: Workspace) {
-  claim space.count <= space.candidates.size and patch.section < @sites.rosters.size
-  claim every at in 0..space.count {
-    @sites.rosters[patch.section].has(space.candidates[at].site.column)
-  }
+  claim patch.section < @sites.rosters.size and space.is_within(@sites.rosters[patch.section])
 
   roster = @sites.rosters[patch.section]
   prices = @site_prices[patch.section][..]
@@ -198,66 +232,105 @@ simd fn Table.find_candidates(self, patch: Patch, edit space: Workspace) {
   space.count = count
 }
 
-// Builds the blocks of a patch in turn.
-inline fn Table.build(self, patch: Patch, edit space: Workspace, visit: fn(Block, Cells)) {
+// Gets ready to build the patch's blocks.
+pub inline fn Table.enter(self, patch: Patch, edit space: Workspace) {
+  claim patch.section < @sites.rosters.size and space.is_within(@sites.rosters[patch.section])
+
   patch.blocks[0].prefetch()
   @find_candidates(patch, edit space)
-  (sharpness, reach_km) = (F32(1.0 / @terms.blur_km), @reach_km(space.count))
+  space.reach_km = @reach_km(space.count)
+}
+
+// A block whose tiles are the first `count` in a Workspace.
+pub data Built { count: Size, open: Lanes, held: Lanes }
+
+pub inline fn Built.cells(self, space: Workspace) -> Cells {
+  Cells {
+    columns: space.columns[..@count],
+    weights: space.tiles[..@count],
+    open: @open,
+    held: @held,
+  }
+}
+
+// Builds a block of the patch that was entered last.
+pub inline fn Table.build(self, patch: Patch, number: Size, edit space: Workspace) -> Built {
+  proved require patch.section < @sites.rosters.size
+    and space.is_within(@sites.rosters[patch.section])
+  claim space.is_within(@sites.rosters[patch.section])
+  claim result.count <= space.columns.size
+  claim every at in 0..result.count { @sites.rosters[patch.section].has(space.columns[at]) }
+
+  block = patch.blocks[number]
+  (sharpness, reach_km) = (F32(1.0 / @terms.blur_km), space.reach_km)
   candidates = space.candidates[..space.count]
   reached = space.reached[..space.count.ceil_div(lane_count)]
   edit columns = space.columns[..]
   edit tiles = space.tiles[..columns.size]
-  for number, block in patch.blocks {
-    if patch.blocks.get(number + 1) is some(next) { next.prefetch() }
-    var holder_costs = kernels.infinities
-    if @favors_holders() {
-      holder_costs = kernels.gather(@holder_prices, block.holders)
-      for lane in 0..lane_count { holder_costs[lane] += block.holder_km[lane] }
-    }
-
-    var lowest = holder_costs, count = 0
-    places = block.places
-    for group, bits in reached {
-      var mask = kernels.lanes_with(bits, u32(1) << number)
-      while mask != 0 {
-        candidate = candidates[group * lane_count + mask.trailing_zeros()]
-        mask &= mask - 1
-        var costs = kernels.distances(candidate.site.point, places)
-        for lane in 0..lane_count { costs[lane] += candidate.price }
-        lowest = kernels.lane_minimums(costs, lowest)
-        (columns[count], tiles[count]) = (candidate.site.column, costs)
-        count += 1
-      }
-    }
-
-    var limits = copy lowest, kept = 0
-    for lane in 0..lane_count { limits[lane] += reach_km }
-    for at in 0..count {
-      costs = tiles[at]
-      (columns[kept], tiles[kept]) = (columns[at], costs)
-      kept += Int(kernels.lanes_below(costs, limits) != 0)
-    }
-
-    var held = kernels.decays(holder_costs, lowest, sharpness)
-    for lane in 0..lane_count {
-      held[lane] = if holder_costs[lane] < limits[lane] { held[lane] } else { 0.0 }
-    }
-
-    var open = kernels.zeros
-    for edit tile in tiles[..kept] {
-      weights = kernels.decays(tile, lowest, sharpness)
-      for lane in 0..lane_count { open[lane] += weights[lane] }
-      tile = weights
-    }
-
-    visit(block, Cells { columns: columns[..kept], weights: tiles[..kept], open, held })
+  if patch.blocks.get(number + 1) is some(next) { next.prefetch() }
+  var holder_costs = kernels.infinities
+  if @favors_holders() {
+    holder_costs = kernels.gather(@holder_prices, block.holders)
+    for lane in 0..lane_count { holder_costs[lane] += block.holder_km[lane] }
   }
+
+  var lowest = holder_costs, count = 0
+  places = block.places
+  for group, bits in reached {
+    invariant count <= columns.size
+    invariant every done in 0..count { @sites.rosters[patch.section].has(columns[done]) }
+
+    var mask = kernels.lanes_with(bits, u32(1) << number)
+    while mask != 0 {
+      invariant count <= columns.size
+      invariant every done in 0..count { @sites.rosters[patch.section].has(columns[done]) }
+
+      candidate = candidates[group * lane_count + mask.trailing_zeros()]
+      mask &= mask - 1
+      var costs = kernels.distances(candidate.site.point, places)
+      for lane in 0..lane_count { costs[lane] += candidate.price }
+      lowest = kernels.lane_minimums(costs, lowest)
+      (columns[count], tiles[count]) = (candidate.site.column, costs)
+      count += 1
+    }
+  }
+
+  var limits = copy lowest, kept = 0
+  for lane in 0..lane_count { limits[lane] += reach_km }
+  for at in 0..count {
+    invariant kept <= at
+    invariant every done in 0..count { @sites.rosters[patch.section].has(columns[done]) }
+
+    costs = tiles[at]
+    (columns[kept], tiles[kept]) = (columns[at], costs)
+    kept += Int(kernels.lanes_below(costs, limits) != 0)
+  }
+
+  var held = kernels.decays(holder_costs, lowest, sharpness)
+  for lane in 0..lane_count {
+    held[lane] = if holder_costs[lane] < limits[lane] { held[lane] } else { 0.0 }
+  }
+
+  var open = kernels.zeros
+  for edit tile in tiles[..kept] {
+    weights = kernels.decays(tile, lowest, sharpness)
+    for lane in 0..lane_count { open[lane] += weights[lane] }
+    tile = weights
+  }
+
+  Built { count: kept, open, held }
 }
 
 // Visits the blocks of some of the layout's patches. Call it from a `simd fn`.
 pub inline fn Table.each_block(self, patches: [Patch], visit: fn(Block, Cells)) {
   var space = Workspace(@sites)
-  for patch in patches { @build(patch, edit space, visit) }
+  for patch in patches {
+    @enter(patch, edit space)
+    for number, block in patch.blocks {
+      built = @build(patch, number, edit space)
+      visit(block, built.cells(space))
+    }
+  }
 }
 
 // Returns a scale for each column, given one for each person.
