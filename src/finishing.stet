@@ -20,6 +20,20 @@ pub data Market {
   blur_km: F64,
 }
 
+spec fn Market.allows(self, person: Int, index: Int) -> Bool {
+  sales.may_take(@team, @accounts, person, index)
+}
+
+pub spec fn are_holders(team: [Person], accounts: [Account], holders: [u32]) -> Bool {
+  every index, holder in holders {
+    holder == nobody or sales.may_take(team, accounts, holder, index)
+  }
+}
+
+pub spec fn Market.is_sound(self) -> Bool {
+  @atlas.layout.fits(@team, @accounts) and are_holders(@team, @accounts, @holders)
+}
+
 // Nobody is shortlisted who costs this many blurs more than the best.
 const shortlist_blurs = 144.0
 
@@ -31,8 +45,22 @@ pub inline fn Market.cost(self, account: Account, person: u32) -> F64 {
 // The accounts that are up for repair.
 type Lot { accounts: List<u32> = [], holdings: List<Holding> = [], offers: List<Offer> = [] }
 
+spec fn Lot.is_allowed(self, market: Market) -> Bool {
+  @holdings.size == @accounts.size
+    and (every at, holding in @holdings {
+      sales.is_allowed(market.team, market.accounts, holding.person, @accounts[at])
+    })
+    and every offer in @offers {
+      @accounts.get(offer.account) is some(index) and market.allows(offer.person, index)
+    }
+}
+
 // `people` starts with the account's best owner.
 fn Lot.add(edit self, market: Market, index: u32, owner: u32, best: u32, people: [u32]) {
+  proved require @is_allowed(market) and every person in people { market.allows(person, index) }
+  proved require sales.is_allowed(market.team, market.accounts, owner, index)
+  claim @is_allowed(market)
+
   account = market.accounts[index]
   least = market.cost(account, best) + market.prices[best]
   for person in people {
@@ -47,6 +75,10 @@ fn Lot.add(edit self, market: Market, index: u32, owner: u32, best: u32, people:
 
 // Lists the people with the lowest priced costs, and then the incumbent.
 fn Market.shortlist(self, edit finder: Finder, index: u32, edit people: List<u32>) {
+  proved require @is_sound() and identical(finder.sites, @atlas.sites)
+  proved require people.is_empty() and index < @accounts.size and not @accounts[index].is_locked
+  claim identical(finder.sites, @atlas.sites) and every person in people { @allows(person, index) }
+
   account = @accounts[index]
   section = @atlas.layout.section_of(account)
   holder: u32? = if @holders[index] == nobody { none } else { @holders[index] }
@@ -62,9 +94,20 @@ fn Market.shortlist(self, edit finder: Finder, index: u32, edit people: List<u32
 
 type Draft { owners: List<u32>, picks: PickList, ledger: Ledger }
 
+// Whether the owners are eligible, and so is everyone whom an account could be offered to.
+spec fn Draft.is_sound(self, market: Market, queue: Queue) -> Bool {
+  market.is_sound()
+    and queue.fits(market.team, market.accounts)
+    and queue.fits_picks(market.team, market.accounts, @picks)
+    and sales.are_allowed(market.team, market.accounts, @owners)
+}
+
 // Offers the large accounts, and those of `watched` people, to their shortlists. Any other account
 // is only offered to its picks and its incumbent, if they're watched.
 fn Draft.lot(self, market: Market, edit finder: Finder, queue: Queue, watched: [Bool]) -> Lot {
+  proved require @is_sound(market, queue) and identical(finder.sites, market.atlas.sites)
+  claim result.is_allowed(market) and identical(finder.sites, market.atlas.sites)
+
   var lot = Lot {}, people = List<u32>()
   for index in queue.large_by_place {
     people.clear()
@@ -101,6 +144,9 @@ fn Draft.lot(self, market: Market, edit finder: Finder, queue: Queue, watched: [
 const max_rounds = 6
 
 fn Draft.repair(edit self, market: Market, queue: Queue) {
+  proved require @is_sound(market, queue)
+  claim @is_sound(market, queue)
+
   var finder = Finder(market.atlas.sites, market.prices), watched = market.team.map(_ => false)
   for round in 0..max_rounds {
     var has_grown = false
@@ -120,6 +166,10 @@ fn Draft.repair(edit self, market: Market, queue: Queue) {
 
 // Moves a small account to each of these people in turn, if that's worthwhile.
 fn Draft.try_moves(edit self, market: Market, index: Size, people: [u32], take mask: u32) {
+  claim @owners == old @owners
+    or any person in people { @owners == (old @owners).with_item_at(index, person) }
+  claim identical(@picks, old @picks)
+
   account = market.accounts[index]
   var owner = @owners[index], cost = market.cost(account, owner)
   while mask != 0 {
@@ -139,6 +189,9 @@ fn Draft.try_moves(edit self, market: Market, index: Size, people: [u32], take m
 // Gives each small account one chance to mend a load, or to use up room at a lower cost. Most have
 // nothing to gain, which this finds out with few branches.
 fn Draft.polish(edit self, market: Market, queue: Queue) {
+  proved require @is_sound(market, queue)
+  claim @is_sound(market, queue)
+
   bases = market.atlas.layout.bases[..]
   for index, account in market.accounts {
     if not queue.is_small[index] { continue }
@@ -162,6 +215,11 @@ fn Draft.polish(edit self, market: Market, queue: Queue) {
 
 // Returns each account's final owner.
 pub fn finish(market: Market, bands: [Band], queue: Queue, take rounded: Rounded) -> List<u32> {
+  proved require market.is_sound() and queue.fits(market.team, market.accounts)
+  proved require queue.fits_picks(market.team, market.accounts, rounded.picks)
+  proved require sales.are_allowed(market.team, market.accounts, rounded.owners)
+  claim sales.are_allowed(market.team, market.accounts, result)
+
   Rounded { owners, picks, loads } = take rounded
   var draft = Draft { owners, picks, ledger: Ledger(market.team, bands, loads) }
   draft.polish(market, queue)

@@ -8,7 +8,7 @@ pub type Plan {
   pub readonly overloads: List<Int>,  // each person's whole hours over capacity
 }
 
-spec fn follows_rules(team: [Person], account: Account, owner: u32) -> Bool {
+pub spec fn follows_rules(team: [Person], account: Account, owner: u32) -> Bool {
   if owner == nobody {
     every person in 0..team.size { not may_own(team, person, account) }
   } else {
@@ -77,9 +77,11 @@ fn add_up_loads(team: [Person], accounts: [Account], owners: [u32]) -> List<Int>
   loads
 }
 
-// Panics if a proposal breaks a rule, which only a bug in the optimizer can cause.
+// Callers have to prove that their owners follow the rules. It checks them all the same, and panics
+// if one doesn't, since a plain build isn't proved.
 pub fn Plan.new(team: [Person], accounts: [Account], take owners: List<u32>) -> Plan {
   require owners.size == accounts.size
+  proved require every index, account in accounts { follows_rules(team, account, owners[index]) }
   claim result.is_valid(team, accounts) and result.owners == old owners
 
   // Every account has one eligible owner, or there's nobody who may have it.

@@ -37,6 +37,7 @@ pub type Planner {
 }
   claim @atlas.layout.fits(@team, @accounts)
   claim @queue.fits(@team, @accounts) and @queue.is_within(@atlas.layout)
+  claim finishing.are_holders(@team, @accounts, @holders) and @team.size <= sales.nobody
 
 // Costs that differ by much less than the typical trip are as good as equal.
 const blurs_per_typical_trip = 32.0
@@ -102,6 +103,8 @@ fn eligible_holder(team: [Person], account: Account) -> u32 {
 }
 
 pub fn Planner.new(take team: List<Person>, take accounts: List<Account>) -> Planner {
+  require team.size <= sales.nobody
+
   shares = Shares(team, accounts)
   ((atlas, typical_km), (queue, holders, hours)) = parallel.both_complete(
     () => make_atlas(team, accounts, shares),

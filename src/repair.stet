@@ -18,6 +18,14 @@ pub data Offer {
   regret: F32,  // how far the cost plus the person's price is above the account's best
 }
 
+// Whether each account has the owner that it had, or one that it was offered.
+pub spec fn follows_offers(after: [Holding], before: [Holding], offers: [Offer]) -> Bool {
+  after.size == before.size and every at, holding in after {
+    holding.person == before[at].person
+      or any offer in offers { offer.account == at and offer.person == holding.person }
+  }
+}
+
 // Swaps are tried among this many of the likeliest offers in each direction between two people.
 const offers_per_border = 16
 
@@ -52,6 +60,8 @@ fn Draft.accept(edit self, offer: Offer) {
 
 // Returns whether anything moved.
 fn Draft.try_moves(edit self, offers: [Offer]) -> Bool {
+  claim follows_offers(@holdings, old @holdings, offers)
+
   @search += 1
   since = replace(edit @last_move_search, @search)
   var has_moved = false
@@ -127,6 +137,11 @@ fn find_borders(files: [List<Crossing>]) -> List<Border> {
 }
 
 fn Draft.best_swap(self, offers: [Offer], border: Border) -> (Offer, Offer)? {
+  claim if result is some(pair) {
+    (any offer in offers { identical(offer, pair.0) })
+      and any offer in offers { identical(offer, pair.1) }
+  }
+
   var best = worthwhile, best_swap: (Offer, Offer)? = none
   for outward in border.outward {
     give = offers[position_of(outward)]
@@ -149,6 +164,8 @@ fn Draft.best_swap(self, offers: [Offer], border: Border) -> (Offer, Offer)? {
 
 // Makes the best swap between each two neighbors, if it's worthwhile. Returns whether any was.
 fn Draft.try_swaps(edit self, offers: [Offer], edit files: [List<Crossing>]) -> Bool {
+  claim follows_offers(@holdings, old @holdings, offers)
+
   @search += 1
   since = replace(edit @last_swap_search, @search)
   var has_swapped = false
@@ -170,6 +187,8 @@ pub fn repaired(
   take holdings: List<Holding>,
   take offers: List<Offer>,
 ) -> List<Holding> {
+  claim follows_offers(result, old holdings, old offers)
+
   var draft = Draft { ledger: loads, holdings, changed_in: List.filled(loads.team_size(), 0) }
 
   // The offers that the table liked best get the first chance to mend each load.

@@ -94,12 +94,17 @@ pub spec fn may_take(team: [Person], accounts: [Account], person: Int, index: In
   0 <= index < accounts.size and is_eligible(team, person, accounts[index])
 }
 
-// Whether each account has an owner who may own it, or nobody if there's no such person.
+// Whether this owner may own the account, or is nobody and there's no such person.
+pub spec fn is_allowed(team: [Person], accounts: [Account], owner: u32, index: Int) -> Bool {
+  may_take(team, accounts, owner, index)
+    or (owner == nobody
+      and accounts.get(index) is some(account)
+      and not is_assignable(team, account))
+}
+
 pub spec fn are_allowed(team: [Person], accounts: [Account], owners: [u32]) -> Bool {
-  owners.size == accounts.size and every index, owner in owners {
-    may_take(team, accounts, owner, index)
-      or (owner == nobody and not is_assignable(team, accounts[index]))
-  }
+  owners.size == accounts.size
+    and every index, owner in owners { is_allowed(team, accounts, owner, index) }
 }
 
 pub spec fn is_assignable(team: [Person], account: Account) -> Bool {

@@ -9,15 +9,23 @@ pub const size = 4
 pub data Entry { person: u32, cost: F32 }
 
 pub type Finder {
-  sites: read Sites,
+  pub readonly sites: read Sites,
   cheapest: List<List<Entry>>,     // for each office, its people with the lowest prices
   site_prices: List<List<Lanes>>,  // for each roster, the lowest price at each site
   prices: [F64],
   costs: List<Lanes> = [],
   pub readonly found: List<Entry> = [],  // from the cheapest
 }
+  claim @cheapest.size == @sites.offices.size
+  claim every office, entries in @cheapest {
+    every entry in entries { @sites.offices[office].has(entry.person) }
+  }
 
 fn keep_if_cheap(edit found: List<Entry>, entry: Entry) {
+  claim every kept in found {
+    kept.person == entry.person or any other in old found { other.person == kept.person }
+  }
+
   rank = found.partition_point(other => (other.cost, other.person) < (entry.cost, entry.person))
   if rank < size {
     found.truncate(size - 1)
@@ -26,6 +34,8 @@ fn keep_if_cheap(edit found: List<Entry>, entry: Entry) {
 }
 
 pub fn Finder.new(sites: Sites, prices: [F64]) -> Finder {
+  claim identical(result.sites, sites)
+
   cheapest = sites.offices.map(people => {
     var found = List<Entry>()
     for person in people {
@@ -48,6 +58,12 @@ pub simd fn Finder.search(
   holder: Entry?,
   reach_km: F32,
 ) {
+  claim identical(@sites, old @sites) and section < @sites.rosters.size
+  claim every entry in @found {
+    holder?.person == entry.person
+      or any site in @sites.rosters[section].sites { @sites.is_at(entry.person, site.column) }
+  }
+
   @found.clear()
   roster = @sites.rosters[section]
   prices = @site_prices[section][..]
@@ -87,6 +103,11 @@ pub simd fn Finder.search(
 }
 
 fn Finder.add_site(edit self, column: u32, cost: F32, holder: u32?) {
+  claim identical(@sites, old @sites)
+  claim every entry in @found {
+    @sites.is_at(entry.person, column) or any other in old @found { other.person == entry.person }
+  }
+
   if column < @sites.team_size {
     if holder != column { keep_if_cheap(edit @found, Entry { person: column, cost }) }
     return
