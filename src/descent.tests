@@ -22,10 +22,7 @@ test "the prices balance the plain table, which matches the fast one" (seed: u16
     .map(row => plain.row_shares(row, solution.prices, problem.blur_km))
   for person, band in bands {
     load = plain.column_hours(accounts, expected, person)
-    (price, slack) = (solution.prices[person], 0.002 * band.most + 0.01)
-    expect band.least - slack <= load <= band.most + slack
-    expect price <= 0.0 or load >= band.most - slack
-    expect price >= 0.0 or load <= band.least + slack
+    plain.expect_balanced(load, solution.prices[person], band, 0.01)
   }
 
   var found = List.filled(accounts.size, List.filled(team.size, 0.0))

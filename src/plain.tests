@@ -89,3 +89,11 @@ pub fn scale(
 
   shares
 }
+
+// A load has to be in its band, and at the edge of it if there's a price to hold it there.
+pub fn expect_balanced(load: F64, price: F64, band: fairness.Band, least_slack: F64) {
+  slack = 0.002 * band.most + least_slack
+  expect band.least - slack <= load <= band.most + slack
+  expect price <= 0.0 or load >= band.most - slack
+  expect price >= 0.0 or load <= band.least + slack
+}

@@ -9,7 +9,7 @@ import ./plan { Plan }
 import ./finishing { Market }
 import ./rounding { Queue }
 import ./sales { Account, Person }
-import ./sinkhorn { Problem }
+import ./sinkhorn { Problem, Solution }
 import ./table { Table, Terms }
 
 pub type Percent = F64 where 0.0 <= it <= 100.0, "must be from 0 to 100"
@@ -138,6 +138,10 @@ fn Planner.problem(self, goal: Goal) -> Problem {
   }
 }
 
+fn Planner.solved_table(self, problem: Problem, solution: Solution) -> Table {
+  @atlas.table(solution.built_at, Terms { move_km: problem.move_km, blur_km: problem.blur_km })
+}
+
 pub fn Planner.attempt(self, goal: Goal) -> Attempt {
   claim result.plan.is_valid(@team, @accounts)
   claim overtime.is_relieved(@team, @accounts, result.plan)
@@ -145,8 +149,7 @@ pub fn Planner.attempt(self, goal: Goal) -> Attempt {
   bands = @shares.bands(@team, goal.within / 100.0)
   problem = @problem(goal)
   solution = sinkhorn.solve(@atlas, problem)
-  scaled =
-    @atlas.table(solution.built_at, Terms { move_km: goal.move_km, blur_km: problem.blur_km })
+  scaled = @solved_table(problem, solution)
   rounded = @queue.round(proof_only(@team), @accounts, scaled, solution.scales, solution.loads)
   market = Market {
     team: @team,

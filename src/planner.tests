@@ -1,5 +1,7 @@
 import random
+import ./descent
 import ./earth
+import ./plain
 import ./samples { account, held, locked, person }
 import ./score
 
@@ -301,4 +303,89 @@ test "a nearly full team has no overtime that moving one account would lessen" (
 
 test "nor does one whose busy people have only full neighbors" {
   expect_no_needless_overtime(2, 600, 1.0)
+}
+
+// The shares of the very table that `attempt` rounds.
+fn rounded_shares(planner: Planner, problem: Problem, solution: Solution) -> List<List<F64>> {
+  expect solution.is_settled
+  var shares = List.filled(planner.accounts.size, List.filled(planner.team.size, 0.0))
+  planner.solved_table(problem, solution).each_row(solution.scales, (index, parts) => {
+    for part in parts { shares[index][part.person] += F64(part.share) }
+  })
+
+  shares
+}
+
+fn plain_costs(planner: Planner, problem: Problem) -> List<List<F64>> {
+  plain.costs(planner.team, planner.accounts, planner.shares.pools, problem.move_km)
+}
+
+// One of twelve problems like the command's default ones, with its own blur and bands.
+fn usual_problem(planner: Planner, number: Size) -> Problem {
+  move_km = min(planner.typical_km, 4000.0) * [0.0, 1.0, 5.0][number / 4 % 3]
+  planner.problem(Goal { within: [100.0, 20.0, 10.0, 2.0][number % 4], move_km })
+}
+
+// Plain scaling is too slow for every input. But it only stops at prices that balance the plain
+// table, so this checks that the command's prices do, and that the two tables agree at them.
+fn expect_plain_fixed_point(planner: Planner, problem: Problem, solution: Solution) {
+  expected = plain_costs(planner, problem)
+    .map(row => plain.row_shares(row, solution.prices, problem.blur_km))
+  expect plain.largest_difference(rounded_shares(planner, problem, solution), expected) < 0.0005
+  least_slack = 0.01 + 2e-7 * planner.hours
+  for at, band in problem.bands {
+    load = plain.column_hours(planner.accounts, expected, at)
+    plain.expect_balanced(load, solution.prices[at], band, least_slack)
+    expect solution.loads[at].is_near(load, 0.001 * load + least_slack)
+  }
+}
+
+test "the command's table is the plain one for its prices, and they balance it" (seed: u16) {
+  set_time_limit(120s)
+  var rng = random.new(seed)
+  (team_size, count) = (rng.between(1, 40), [40, 600, 2000, 2001, 4000][rng.below(5)])
+  (team, accounts) = if rng.chance(0.5) {
+    samples.draw(seed, team_size, count)
+  } else {
+    samples.draw_towns(seed, team_size, count)
+  }
+
+  planner = Planner(team, accounts)
+  problem = usual_problem(planner, rng.below(12))
+  expect planner.atlas.is_sketched() == (count > 2000)
+  expect_plain_fixed_point(planner, problem, sinkhorn.solve(planner.atlas, problem))
+}
+
+test "so is a large one that digests alone have scaled" {
+  set_time_limit(120s)
+  (team, accounts) = samples.draw_towns(1, 150, 30_000)
+  planner = Planner(team, accounts)
+  problem = usual_problem(planner, each(0, 6, 11))
+  expect_plain_fixed_point(planner, problem, descent.solve(planner.atlas, problem))
+}
+
+test "the command's table matches plain scaling that starts from scratch" {
+  set_time_limit(120s)
+  number = each(0, 1, 3, 5, 7, 8, 10)
+  (count, limit) = each((300, 0.005), (2500, 0.002))
+  (team, accounts) = samples.draw(number, [5, 12, 20][number % 3], count)
+  planner = Planner(team, accounts)
+  problem = usual_problem(planner, number)
+  expected = plain.scale(accounts, plain_costs(planner, problem), problem.bands, problem.blur_km)
+
+  // The command stops when the loads are right to 0.1%. What's left is passed from neighbor to
+  // neighbor, and one account on a border may take up all of it. So these limits are on sums.
+  usual = rounded_shares(planner, problem, sinkhorn.solve(planner.atlas, problem))
+  errors = List.filled_by(accounts.size, index => {
+    List.filled_by(team.size, at => (usual[index][at] - expected[index][at]).abs())
+  })
+
+  misplaced = List.filled_by(team.size, at => plain.column_hours(accounts, errors, at))
+  expect misplaced.sum() <= limit * planner.shares.fair_hours.sum()
+  for at, hours in misplaced { expect hours <= 5.0 * limit * planner.shares.fair_hours[at] }
+
+  // With a hundredth of that tolerance, every cell is right to 0.5% of its own account.
+  strict = Problem { ..problem, accuracy: problem.accuracy / 100.0 }
+  precise = rounded_shares(planner, strict, sinkhorn.solve(planner.atlas, strict))
+  expect plain.largest_difference(precise, expected) < 0.005
 }

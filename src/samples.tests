@@ -78,3 +78,29 @@ pub fn tightened(team: [Person], accounts: [Account], busiest: F64) -> List<Pers
     capacity: (F64(member.capacity) * level / busiest).ceil().to_int() else panic("it's finite"),
   })
 }
+
+// Draws the same, but around towns that are far apart. Half of the towns have an office.
+pub fn draw_towns(
+  seed: Int,
+  team_size: Size,
+  account_count: Size,
+) -> (List<Person>, List<Account>) {
+  var rng = random.new(seed)
+  towns = List.filled_by(2 + team_size / 8, _ => (38.0 + 18.0 * rng.float(), 30.0 * rng.float()))
+  (scattered_team, scattered) = draw(seed, team_size, account_count)
+  team = scattered_team.map(member => {
+    at = rng.below(towns.size)
+    Person { ..member, base: draw_near(towns[at], 0.4 * F64(at % 2), edit rng) }
+  })
+
+  accounts = scattered.map(one => {
+    town = towns[rng.below(towns.size)]
+    Account { ..one, place: draw_near(town, 1.5, edit rng) }
+  })
+
+  (team, accounts)
+}
+
+fn draw_near(town: (F64, F64), degrees: F64, edit rng: random.Rng) -> Place {
+  earth.place(town.0 + degrees * (rng.float() - 0.5), town.1 + degrees * (rng.float() - 0.5))
+}
