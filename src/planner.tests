@@ -225,6 +225,41 @@ test "nor do many shares of a few minutes each, spread over the world" {
   expect attempt_odd(people, [only], Goal { within: 0.0, move_km: 0.0 }).is_settled
 }
 
+test "nor does a price that has far to go, but only creeps" {
+  rows: List<(Spot, Amount, Bool)> = [
+    (:next_door, :large, true),
+    (:next_door, :large, false),
+    (:next_town, :least, true),
+    (:home, :large, true),
+    (:antipode, :large, false),
+    (:home, :large, false),
+    (:home, :most, false),
+    (:home, :large, false),
+    (:next_door, :large, false),
+    (:next_door, :large, false),
+    (:next_door, :large, false),
+    (:north_pole, :large, false),
+    (:home, :large, false),
+    (:date_line, :large, true),
+    (:home, :large, false),
+  ]
+  people = rows.map(((spot, amount, speaks)) => OddPerson { spot, amount, speaks })
+  places: List<(Spot, Amount, Bool)> = [
+    (:antipode, :usual, false),
+    (:date_line, :large, true),
+    (:next_town, :large, true),
+  ]
+  accounts = places.map(((spot, amount, needs)) => OddAccount {
+    spot,
+    amount,
+    needs,
+    holder: none,
+    is_locked: false,
+  })
+
+  expect attempt_odd(people, accounts, Goal { within: 0.0, move_km: 0.0 }).is_settled
+}
+
 // With two people, the best split gives the first the accounts that they're relatively nearest to.
 test "a plan costs little more than the best one could" (seed: u16) {
   var rng = random.new(seed)

@@ -69,9 +69,11 @@ pub fn Problem.is_solved_by(self, layout: Layout, loads: [F64], prices: [F64]) -
 }
 
 // A column whose tiles were all left out adds up to 0, which has no logarithm. And someone whose
-// room is negligible counts as full, so that their price doesn't chase a load that can't matter.
-fn effective_load(load: F64, band: Band, negligible: F64) -> F64 {
-  max(load, if band.most <= negligible { band.most } else { 1e-30 })
+// room is negligible counts as having the load that their price holds them to, so that it doesn't
+// chase one that can't matter.
+fn effective_load(load: F64, price: F64, band: Band, negligible: F64) -> F64 {
+  if band.most > negligible { return max(load, 1e-30) }
+  max(load, if price < 0.0 and band.least > 0.0 { band.least } else { band.most })
 }
 
 // The column step: returns the price nearest to 0 that would put this load in its band.
@@ -138,7 +140,10 @@ fn Solution.settle(edit self, atlas: Atlas, problem: Problem, max_builds: Int) -
     @loads = loads
     if problem.is_solved_by(atlas.layout, loads, @prices) { return :settled }
 
-    for at, edit load in loads { load = effective_load(load, problem.bands[at], negligible) }
+    for at, edit load in loads {
+      load = effective_load(load, @prices[at], problem.bands[at], negligible)
+    }
+
     momentum.step(edit @prices, loads, problem.bands, blur_km)
   }
 
