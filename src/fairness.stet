@@ -81,7 +81,6 @@ fn find_pools(team: [Person], accounts: [Account]) -> List<Pool> {
   groups = group_by_language(accounts)
   var pools = List<Pool>()
   for language, members in groups {
-    invariant every pool in pools { pool.fits(team, accounts) }
     invariant every done, listed in groups {
       if not _rest.has(done) and (any person in team { person.can_serve(done) }) {
         any pool in pools { pool.accounts == listed }

@@ -203,9 +203,7 @@ simd fn make_patch(section: Size, rows: [Row], bases: [Place], takers: [Size]) -
     rows.size.ceil_div(lane_count),
     at => make_block(rows.chunk_up_to(at, lane_count), bases, takers),
   )
-  prove every at, row in rows { blocks[at / lane_count].has(row.account) } by {
-    prove rows.chunk_up_to(at / lane_count, lane_count)[at % lane_count].account == row.account
-  }
+  prove every at, row in rows { blocks[at / lane_count].has(row.account) }
 
   var centers = Points {}, radii_km = kernels.zeros
   for lane in 0..lane_count {
@@ -279,13 +277,7 @@ fn make_section(
     make_patch(section, rows, bases, takers)
   })
 
-  prove every at, patch in patches {
-    every index in ordered.chunk_up_to(at, patch_size) { patch.has(index) }
-  }
-
-  prove every at, index in ordered { patches[at / patch_size].has(index) } by {
-    prove ordered.chunk_up_to(at / patch_size, patch_size)[at % patch_size] == index
-  }
+  prove every at, index in ordered { patches[at / patch_size].has(index) }
 
   patches
 }
@@ -351,10 +343,6 @@ pub fn Layout.new(team: [Person], accounts: [Account], pools: [Pool]) -> Layout 
       patch.section == number
         and every block in patch.blocks { block.fits(team, accounts, groups[number].key) }
     }
-  }
-
-  prove every number, group in groups {
-    every index in group.value { has_lane(by_section[number], index) }
   }
 
   sections = by_takers.keys()

@@ -135,7 +135,6 @@ pub fn Lottery.new(table: Table) -> Lottery {
   for office, people in table.sites.offices {
     invariant starts.size == table.sites.team_size + office + 1
       and starts[starts.size - 1] == tickets.size
-    invariant are_runs(tickets, starts, table.sites)
 
     tickets.extend(office_tickets(people, table.fractions[office], table.least_weight))
     starts.push(u32(tickets.size))

@@ -83,11 +83,7 @@ pub fn Numbering.number_all(edit self, texts: [Text]) -> List<u32> {
   claim @spells(result, texts) and (old @texts).is_prefix_of(@texts)
 
   var numbers = List<u32>()
-  for at, text in texts {
-    invariant @spells(numbers, texts[..at]) and (old @texts).is_prefix_of(@texts)
-
-    numbers.push(@number(text))
-  }
+  for text in texts { numbers.push(@number(text)) }
 
   numbers
 }

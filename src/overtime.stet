@@ -123,13 +123,11 @@ fn Move.make(self, team: [Person], accounts: [Account], edit plan: Plan) {
   spec giver = plan.owners[@account]
   spec loads = plan.loads
   plan.reassign(team, accounts, @account, @taker)
+
+  // The total changes by the giver's part, and then by the taker's.
   proof excess_with_load(team, loads, giver, plan.loads[giver])
-  proof excess_with_load(
-    team,
-    loads.with_item_at(giver, plan.loads[giver]),
-    @taker,
-    plan.loads[@taker],
-  )
+  spec halfway = loads.with_item_at(giver, plan.loads[giver])
+  proof excess_with_load(team, halfway, @taker, plan.loads[@taker])  // This is the taker's.
 }
 
 proof fn excess_with_load(team: [Person], loads: [Int], person: Int, load: Int) {
@@ -201,7 +199,7 @@ fn make_moves(
   moves.sort_by(move => move.rank)
   prove every move in moves { takers.has(move.taker) and move.helps(team, accounts, plan) }
   for at, wanted in moves {
-    invariant plan.is_valid(team, accounts)
+    // Nothing can get in the way of the first move.
     invariant if at == 0 {
       identical(plan, old plan)
     } else {
@@ -230,7 +228,6 @@ pub fn relieve(
   claim terminates
 
   while plan.overloads.any(hours => hours > 0) {
-    invariant plan.is_valid(team, accounts)
     decreases total_excess(team, plan.loads)
 
     if not make_moves(team, accounts, edit plan, cost) { return }

@@ -107,29 +107,6 @@ pub fn Plan.new(team: [Person], accounts: [Account], take owners: List<u32>) -> 
   Plan { owners, loads, overloads }
 }
 
-proof fn load_after_move(
-  person: Int,
-  accounts: [Account],
-  owners: [u32],
-  index: Int,
-  taker: u32,
-  count: Int,
-) {
-  require owners.size == accounts.size, 0 <= index < accounts.size, 0 <= count <= accounts.size
-  decreases count
-  claim load_of(person, accounts, owners.with_item_at(index, taker), count)
-    == load_of(person, accounts, owners, count)
-      + if index < count {
-        work_for(person, accounts[index], taker) - work_for(person, accounts[index], owners[index])
-      } else {
-        0
-      }
-
-  if count > 0 {
-    load_after_move(person, accounts, owners, index, taker, count - 1)
-  }
-}
-
 // Gives an account that has an owner to someone else who may own it.
 pub fn Plan.reassign(edit self, team: [Person], accounts: [Account], index: Size, taker: u32) {
   require taker != nobody and may_own(team, taker, accounts[index])
@@ -141,15 +118,6 @@ pub fn Plan.reassign(edit self, team: [Person], accounts: [Account], index: Size
       == load
         - work_for(person, accounts[index], (old @owners)[index])
         + work_for(person, accounts[index], taker)
-  }
-
-  prove every person in 0..team.size {
-    load_of(person, accounts, @owners.with_item_at(index, taker), accounts.size)
-      == @loads[person]
-        - work_for(person, accounts[index], @owners[index])
-        + work_for(person, accounts[index], taker)
-  } by {
-    load_after_move(person, accounts, @owners, index, taker, accounts.size)
   }
 
   giver = replace(edit @owners[index], taker)

@@ -5,7 +5,7 @@ import parallel
 import csv/split
 import sorted/numbers
 import ./earth { Latitude, Longitude, Place }
-import ./names { Names, Numbering, language_keys }
+import ./names { Names, language_keys }
 import ./sales { Account, Incumbent, Language, Work }
 
 table Field | heading: Str {
@@ -374,11 +374,6 @@ fn Piece.move_accounts(
 
   renumbering = Renumbering(@names, edit names)
   for at in 0..@id_hashes.size {
-    invariant every done in 0..at { @rows[done].describes(accounts[start + done], names, people) }
-    invariant every other in 0..accounts.size {
-      start <= other < start + at or identical(accounts[other], (old accounts)[other])
-    }
-
     accounts[names.accounts.count() + at] = renumbering.renumbered(accounts[first + at])
   }
 }

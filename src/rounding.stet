@@ -87,10 +87,6 @@ fn divide(accounts: [Account], pools: [Pool], least_large_hours: F32) -> (List<u
 
   var small = List<u32>(), large = List<u32>()
   for at, pool in pools {
-    invariant every index: u32 {
-      (small.has(index) or large.has(index)) == fairness.is_pooled(pools[..at], index)
-    }
-
     var coded = List<(Int, u32)>()
     for position, index in pool.accounts {
       invariant every other: u32 {
@@ -136,12 +132,41 @@ pub fn Queue.new(
 
   (unsorted, large_by_place) = divide(accounts, shares.pools, least_large_hours)
   var is_small = List.filled(accounts.size, false)
-  for index in unsorted { is_small[index] = true }
+  for at, account in unsorted {
+    // The flags mark just the small accounts.
+    invariant every index, is_set in is_small {
+      is_set == any done in unsorted[..at] { done == index }
+    }
+
+    is_small[account] = true
+  }
+
   small = largest_first(accounts, unsorted)
   locked_owners = find_locked_owners(team, accounts)
+  large = large_by_place.sorted_by(index => (-accounts[index].work, index))
+
+  // The queue has what the pools have, which is every assignable account that has no lock.
+  prove every index, is_set in is_small {
+    is_set == any account in small { account == index }
+  }
+
+  prove every index: u32 {
+    if fairness.is_pooled(shares.pools, index) {
+      index < accounts.size
+        and not accounts[index].is_locked
+        and (small.has(index) or large.has(index))
+    }
+  }
+
+  prove every index, account in accounts {
+    if not account.is_locked and sales.is_assignable(team, account) {
+      fairness.is_pooled(shares.pools, index)
+    }
+  }
+
   Queue {
     is_small,
-    large: large_by_place.sorted_by(index => (-accounts[index].work, index)),
+    large,
     large_by_place,
     small_works: small.map(index => Int(accounts[index].work)),
     small,
@@ -309,12 +334,11 @@ simd fn Queue.read_rows(
   }
 
   for at, patch in table.layout.patches {
-    invariant identical(lottery.sites, table.sites) and rows.fit(team, accounts)
+    // Picks start as person 0, so they're only eligible once their block has been read.
     invariant every done in table.layout.patches[..at] { rows.cover(team, accounts, done.blocks) }
 
     table.enter(patch, edit space)
     for number, block in patch.blocks {
-      invariant identical(lottery.sites, table.sites) and rows.fit(team, accounts)
       invariant every done in table.layout.patches[..at] { rows.cover(team, accounts, done.blocks) }
       invariant rows.cover(team, accounts, patch.blocks[..number])
 

@@ -19,9 +19,7 @@ pub fn Languages.new(members: [Language]) -> Languages {
   claim every language: Language { result.has(language) == members.has(language) }
 
   var words = List<u64>()
-  for at, language in members {
-    invariant every other: Language { Languages { words }.has(other) == members[..at].has(other) }
-
+  for language in members {
     words.grow_to(language / 64 + 1, 0)
     words[language / 64] |= u64(1) << (language % 64)
   }

@@ -117,8 +117,6 @@ fn find_territories(team: [Person], accounts: [Account], plan: Plan) -> List<Ter
 
     invariant territories.sum(territory => territory.lost)
       == count_moved(accounts, plan.owners, index)
-    invariant territories.sum(territory => territory.gained)
-      == count_moved(accounts, plan.owners, index)
 
     owner = plan.owners[index]
     if owner == sales.nobody { continue }

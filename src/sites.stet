@@ -160,12 +160,6 @@ fn Roster.new(
 
   var sites = List<Site>()
   for people in split(bases, takers, width_km / earth.radius_km) {
-    invariant are_numbered(offices, bases.size)
-      and (old offices).keys().is_prefix_of(offices.keys())
-    invariant every site in sites {
-      is_column_among(site.column, bases.size, offices.keys(), takers)
-    }
-
     next = bases.size + offices.size
     column = if people.size == 1 { people[0] } else { offices.get_or_insert(people, next) }
     sites.push(Site { point: kernels.to_point(center_of(bases, people)), column: u32(column) })
@@ -183,9 +177,6 @@ pub fn Sites.new(layout: Layout, width_km: F64 = 0.0) -> Sites {
   var rosters = List<Roster>(), offices = Map<List<Size>, Size>()
   for section, takers in layout.sections {
     invariant are_numbered(offices, team_size) and rosters.size == section
-    invariant every done, roster in rosters {
-      roster.is_among(team_size, offices.keys(), layout.sections[done])
-    }
 
     rosters.push(Roster(layout.bases, takers, width_km, edit offices))
   }

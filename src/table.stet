@@ -83,10 +83,6 @@ pub proof fn cells_are_eligible(
     block.fits(team, accounts, table.layout.sections[section])
   require every column in cells.columns { table.sites.rosters[section].has(column) }
   claim cells.are_eligible(team, accounts, table.sites, block)
-
-  prove every person: u32 {
-    if cells.have(table.sites, block, person) { table.layout.sections[section].has(person) }
-  }
 }
 
 // Returns the column of each row's largest cell.
@@ -277,13 +273,9 @@ pub inline fn Table.build(self, patch: Patch, number: Size, edit space: Workspac
   var lowest = holder_costs, count = 0
   places = block.places
   for group, bits in reached {
-    invariant count <= columns.size
-    invariant every done in 0..count { @sites.rosters[patch.section].has(columns[done]) }
-
     var mask = kernels.lanes_with(bits, u32(1) << number)
     while mask != 0 {
       invariant count <= columns.size
-      invariant every done in 0..count { @sites.rosters[patch.section].has(columns[done]) }
 
       candidate = candidates[group * lane_count + mask.trailing_zeros()]
       mask &= mask - 1
@@ -298,7 +290,6 @@ pub inline fn Table.build(self, patch: Patch, number: Size, edit space: Workspac
   var limits = copy lowest, kept = 0
   for lane in 0..lane_count { limits[lane] += reach_km }
   for at in 0..count {
-    invariant kept <= at
     invariant every done in 0..count { @sites.rosters[patch.section].has(columns[done]) }
 
     costs = tiles[at]
