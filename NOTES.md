@@ -10,6 +10,11 @@
 - **Does a new version have to choose the very same owners?** No, since the spec only fixes the table
   within a tolerance, and a tiny change in it sends near ties the other way. Since the tuning, a
   large input's plans follow the same rules at nearly the same cost, but many owners differ.
+- **What is the table's tolerance?** The spec gives none. The scaling stops when the loads are right
+  to 0.1%, which can leave a border account's shares well off their final ones. README.md has figures.
+- **Is any overtime worth any trip?** Yes. An account goes to a distant colleague, or takes a load out
+  of its band, to save even a few minutes. Overtime is compared exactly, so splitting it between two
+  people can raise the printed total, in which each person's is rounded up.
 
 ## Rules that must always hold
 1. Every account has exactly one owner who can serve it, or is listed as unassignable.
