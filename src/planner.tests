@@ -53,6 +53,17 @@ test "with many small accounts, every load ends in its band" {
   }
 }
 
+test "a vast account that nobody can serve adds nothing to the others' travel" {
+  (team, accounts) = samples.draw_towns(1, 20, 600)
+  travel_km = [0, 1_000_000].map(hours => {
+    planner = Planner(team, accounts + [account(0.0, hours, "eu")])
+    plan = planner.attempt(Goal { within: 20.0, move_km: 0.0 }).plan
+    score.Score(team, planner.accounts, planner.shares.fair_hours, plan).travel_km
+  })
+
+  expect travel_km[1] == travel_km[0]
+}
+
 // Any breach of the rules would panic in Plan.new.
 test "any input settles and gives a plan" (seed: u16, within: Percent, move_km: MoveCost) {
   var rng = random.new(seed)
