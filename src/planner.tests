@@ -64,6 +64,23 @@ test "a vast account that nobody can serve adds nothing to the others' travel" {
   expect travel_km[1] == travel_km[0]
 }
 
+// The last person is overbooked by a lock, so they take no other work either way.
+test "hours that nobody else could be given don't change anyone's owner" (seed: u16) {
+  var rng = random.new(seed)
+  (drawn, accounts) = samples.draw_towns(seed, rng.between(2, 20), rng.between(1, 300))
+  team = drawn + [person(0.0, 9000, ["en", "fr"]), person(0.0, 1)]
+  idle = [
+    account(0.0, 2, "eu"),
+    locked(account(0.0, 2, "fr"), team.size - 1),
+    locked(account(0.0, 2), team.size - 1),
+  ][rng.below(3)]
+  goal = Goal { within: [100.0, 20.0, 10.0][rng.below(3)], move_km: [0.0, 50.0][rng.below(2)] }
+  owners = [idle, Account { ..idle, work: 100_000_000 }].map(
+    extra => Planner(team, accounts + [extra]).attempt(goal).plan.owners
+  )
+  expect owners[0] == owners[1]
+}
+
 // Any breach of the rules would panic in Plan.new.
 test "any input settles and gives a plan" (seed: u16, within: Percent, move_km: MoveCost) {
   var rng = random.new(seed)
