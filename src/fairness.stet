@@ -179,6 +179,11 @@ pub fn Shares.new(team: [Person], accounts: [Account]) -> Shares {
   Shares { pools, locked_work, fair_hours: loads }
 }
 
+// The number of accounts that a plan has to place. It leaves out locked and unassignable ones.
+pub fn Shares.open_count(self) -> Int { @pools.sum(pool => pool.accounts.size) }
+
+pub fn Shares.open_hours(self) -> F64 { @pools.sum(pool => pool.hours) }
+
 // Returns the loads within `tolerance` of a fair share, such as 0.1 for a tenth either way. The
 // band stops at the capacity, so that nobody is given overtime while a colleague could do the work.
 pub fn band(fair_hours: F64, capacity: F64, tolerance: F64) -> Band {

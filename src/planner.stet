@@ -56,7 +56,7 @@ const few_accounts = 2000
 fn least_large_hours(account_count: Size, shares: Shares) -> F64 {
   team_size = max(shares.fair_hours.size, 1)
   if account_count <= max(few_accounts, 50 * team_size) { return 0.0 }
-  0.05 * shares.pools.sum(pool => pool.hours) / F64(team_size)
+  0.05 * shares.open_hours() / F64(team_size)
 }
 
 // Adds up the distance from each account in these patches to its cheapest column.
@@ -80,7 +80,7 @@ fn find_typical_km(accounts: [Account], shares: Shares, atlas: Atlas) -> F64 {
     atlas.layout.patches.chunks(32).list(),
     patches => total_km(accounts, nearest, patches),
   )
-  count = shares.pools.sum(pool => pool.accounts.size)
+  count = shares.open_count()
   if count == 0 { 0.0 } else { totals.sum() / F64(count) }
 }
 
@@ -119,7 +119,7 @@ pub fn Planner.new(take team: List<Person>, take accounts: List<Account>) -> Pla
 
 // Rounding shifts each load by part of an account, so the scaling aims that far inside each band.
 fn Planner.aims(self, bands: [Band]) -> List<Band> {
-  margin = @hours / F64(max(@accounts.size, 1)) / 4.0
+  margin = @shares.open_hours() / F64(max(@shares.open_count(), 1)) / 4.0
   @shares.unlocked_bands(List.filled_by(bands.size, at => {
     fair = @shares.fair_hours[at]
     Band {
