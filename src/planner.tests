@@ -1,4 +1,5 @@
 import random
+import tasks
 import ./descent
 import ./earth
 import ./plain
@@ -79,6 +80,19 @@ test "hours that nobody else could be given don't change anyone's owner" (seed: 
     extra => Planner(team, accounts + [extra]).attempt(goal).plan.owners
   )
   expect owners[0] == owners[1]
+}
+
+// Allows a megabyte, and a kilobyte for each line of the input.
+fn expect_modest_memory(team: [Person], accounts: [Account], goal: Goal) {
+  planner = Planner(copy team, copy accounts)
+  limits = tasks.Limits { memory: 1024 * (1024 + team.size + accounts.size) }
+  expect tasks.isolated(limits: limits, () => planner.attempt(goal).is_settled)
+}
+
+test "one large office doesn't take memory for each of its people in each account" {
+  set_time_limit(120s)
+  (team, accounts) = (List.filled(400, person(0.0, 20)), List.filled(4000, account(10.0, 1)))
+  expect_modest_memory(team, accounts, Goal { within: 10.0, move_km: 0.0 })
 }
 
 // Any breach of the rules would panic in Plan.new.
