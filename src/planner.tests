@@ -95,6 +95,15 @@ test "one large office doesn't take memory for each of its people in each accoun
   expect_modest_memory(team, accounts, Goal { within: 10.0, move_km: 0.0 })
 }
 
+// Without digests, the scaling keeps its table, which has a column for each address.
+test "memory follows the size of the input, if there are digests or few addresses" {
+  set_time_limit(120s)
+  (office_count, account_count) = each((1, 2000), (3, 2000), (1, 5000), (3, 5000), (600, 5000))
+  team = List.filled_by(600, at => person(10.0 * F64(at % office_count), 20))
+  accounts = List.filled_by(account_count, at => account(F64(at * 7 % (10 * office_count)), 1))
+  expect_modest_memory(team, accounts, Goal { within: 10.0, move_km: each(0.0, 50.0) })
+}
+
 // Any breach of the rules would panic in Plan.new.
 test "any input settles and gives a plan" (seed: u16, within: Percent, move_km: MoveCost) {
   var rng = random.new(seed)
