@@ -240,18 +240,51 @@ inline fn round_small(picks: Picks, work: F64, lead: F64, edit behind: [F64]) ->
   owner
 }
 
+// Where an account's row is in the layout.
+data Spot { patch: Size, block: Size, lane: Size }
+
+spec fn Spot.has(self, layout: Layout, account: u32) -> Bool {
+  @patch < layout.patches.size
+    and @block < layout.patches[@patch].blocks.size
+    and @lane < lane_count
+    and layout.patches[@patch].blocks[@block].accounts[@lane] == account
+}
+
+// Builds the row again. It may have a part for everyone, so the rows are too large to keep.
+simd fn Spot.find_parts(
+  self,
+  table: Table,
+  scales: [F32],
+  edit space: Workspace,
+  edit parts: List<Part>,
+  team: ProofOnly<[Person]>,
+  accounts: ProofOnly<[Account]>,
+) {
+  proved require table.sites.fit(table.layout) and table.layout.fits(team, accounts)
+  claim every account: u32 {
+    if @has(table.layout, account) {
+      every part in parts { sales.may_take(team, accounts, part.person, account) }
+    }
+  }
+
+  patch = table.layout.patches[@patch]
+  block = patch.blocks[@block]
+  table.enter(patch, edit space)
+  built = table.build(patch, @block, edit space)
+  cells = built.cells(space)
+  proof cells_are_eligible(team, accounts, table, patch.section, block, cells)
+  table.find_parts(block, cells, @lane, scales, edit parts)
+}
+
 // What rounding needs from the table.
 data Rows {
   picks: PickList,
-  parts: Map<u32, List<Part>>,  // for each large account
+  spots: Map<u32, Spot>,    // for each large account
   picked_hours: List<F64>,  // for each person, the small accounts in which they're a likely pick
-  row: List<Part> = [],  // scratch space
 }
 
-spec fn Rows.fit(self, team: [Person], accounts: [Account]) -> Bool {
-  @picks.can_hold(team.size - 1) and every account, row in @parts {
-    every part in row { sales.may_take(team, accounts, part.person, account) }
-  }
+spec fn Rows.are_within(self, layout: Layout) -> Bool {
+  every account, spot in @spots { spot.has(layout, account) }
 }
 
 // Whether the blocks' accounts all have eligible picks.
@@ -269,12 +302,12 @@ inline fn Rows.add_picks(
   team: ProofOnly<[Person]>,
   accounts: ProofOnly<[Account]>,
 ) {
-  proved require @fit(team, accounts)
+  proved require @picks.can_hold(team.size - 1)
   proved require every lane in 0..lane_count {
     every person in drawn.at(lane).people() { block.is_open_to(team, accounts, person) }
   }
 
-  claim @fit(team, accounts)
+  claim @picks.can_hold(team.size - 1) and identical(@spots, old @spots)
   claim every account in block.accounts { @picks.fits(team, accounts, account) }
   claim every account: u32 {
     if (old @picks).fits(team, accounts, account) { @picks.fits(team, accounts, account) }
@@ -293,44 +326,40 @@ inline fn Rows.add_picks(
   }
 }
 
-inline fn Rows.add_parts(
+inline fn Rows.add_spots(
   edit self,
-  table: Table,
-  block: Block,
-  cells: Cells,
-  scales: [F32],
+  layout: Layout,
+  patch: Size,
+  number: Size,
   least_large_hours: F32,
-  team: ProofOnly<[Person]>,
-  accounts: ProofOnly<[Account]>,
 ) {
-  proved require @fit(team, accounts) and cells.are_eligible(team, accounts, table.sites, block)
-  claim @fit(team, accounts) and identical(@picks, old @picks)
+  proved require @are_within(layout)
+  claim @are_within(layout) and identical(@picks, old @picks)
 
+  block = layout.patches[patch].blocks[number]
   var mask = ~kernels.lanes_below(block.hours, [least_large_hours; lane_count]) & 0xffff
   while mask != 0 {
     lane = mask.trailing_zeros()
     mask &= mask - 1
-    table.find_parts(block, cells, lane, scales, edit @row)
-    @parts[block.accounts[lane]] = @row
+    @spots[block.accounts[lane]] = Spot { patch, block: number, lane }
   }
 }
 
 simd fn Queue.read_rows(
   self,
   table: Table,
-  scales: [F32],
   team: ProofOnly<[Person]>,
   accounts: ProofOnly<[Account]>,
 ) -> Rows {
   proved require table.sites.fit(table.layout) and table.layout.fits(team, accounts)
-  claim result.fit(team, accounts)
+  claim result.are_within(table.layout)
   claim every patch in table.layout.patches { result.cover(team, accounts, patch.blocks) }
 
   var lottery = Lottery(table), space = Workspace(table.sites)
   var rows = Rows {
     picks: PickList(@is_small.size, table.sites.team_size),
-    parts: Map(),
-    picked_hours: scales.map(_ => 0.0),
+    spots: Map(),
+    picked_hours: List.filled(table.sites.team_size, 0.0),
   }
 
   for at, patch in table.layout.patches {
@@ -347,7 +376,7 @@ simd fn Queue.read_rows(
       for account in block.accounts { rows.picks.prefetch(account) }
       proof cells_are_eligible(team, accounts, table, patch.section, block, cells)
       rows.add_picks(block, lottery.draw(block, cells), @least_large_hours, team, accounts)
-      rows.add_parts(table, block, cells, scales, @least_large_hours, team, accounts)
+      rows.add_spots(table.layout, at, number, @least_large_hours)
     }
   }
 
@@ -404,8 +433,7 @@ pub fn Queue.round(
   claim sales.are_allowed(team, accounts, result.owners)
   claim @fits_picks(team, accounts, result.picks)
 
-  Rows { picks, parts, picked_hours, .. } =
-    take @read_rows(table, scales, team, proof_only(accounts))
+  Rows { picks, spots, picked_hours, .. } = take @read_rows(table, team, proof_only(accounts))
   var rounded = Rounded { owners: List.filled(accounts.size, nobody), picks, loads: @locked_work }
   for at, (account, owner) in @locked_owners {
     invariant are_allowed_so_far(team, accounts, rounded.owners)
@@ -416,7 +444,7 @@ pub fn Queue.round(
     rounded.owners[account] = owner
   }
 
-  var behind = loads.map(_ => 0.0)
+  var behind = loads.map(_ => 0.0), space = Workspace(table.sites), row = List<Part>()
   var owed = List.filled_by(
     loads.size,
     at => (loads[at] - picked_hours[at] / 3.0) * F64(sales.work_per_hour),
@@ -426,7 +454,8 @@ pub fn Queue.round(
     invariant every lock in @locked_owners { is_placed(team, accounts, rounded.owners, lock.0) }
     invariant every done in @large[..at] { is_placed(team, accounts, rounded.owners, done) }
 
-    (row, work) = (parts.get(account) else panic("it's in the table"), accounts[account].work)
+    (spot, work) = (spots.get(account) else panic("it's in the table"), accounts[account].work)
+    spot.find_parts(table, scales, edit space, edit row, team, proof_only(accounts))
     owner = round_large(row, fairness.to_hours(work), edit behind)
     rounded.owners[account] = owner
     rounded.loads[owner] += work
