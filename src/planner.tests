@@ -391,6 +391,13 @@ test "nor does one whose busy people have only full neighbors" {
   expect_no_needless_overtime(2, 600, 1.0)
 }
 
+test "a part-timer doesn't keep an account that only a colleague has the capacity for" {
+  team = [person(0.0, 800), person(100.0, 1600)]
+  small = List.filled_by(25, at => held(account(60.0 + F64(at), 40), 1))
+  plan = plan_for(team, small + [held(account(0.0, 1200), 0)], 100.0, each(0.0, 500.0))
+  expect plan.overloads == [0, 0]
+}
+
 // The shares of the very table that `attempt` rounds.
 fn rounded_shares(planner: Planner, problem: Problem, solution: Solution) -> List<List<F64>> {
   expect solution.is_settled
