@@ -398,6 +398,42 @@ test "a part-timer doesn't keep an account that only a colleague has the capacit
   expect plan.overloads == [0, 0]
 }
 
+// Tries each account whose owner is over 2% past capacity with every colleague, in return for any
+// one of theirs, or for any number of their smallest.
+fn count_helpful_trades(team: [Person], accounts: [Account], plan: Plan) -> Int {
+  excess = List.filled_by(team.size, at => plan.loads[at] - team[at].capacity)
+  var count = 0
+  for index, owner in plan.owners {
+    work = accounts[index].work
+    if owner == sales.nobody or 50 * excess[owner] <= team[owner].capacity { continue }
+    for other in 0..team.size {
+      if other == owner or not sales.may_own(team, other, accounts[index]) { continue }
+      var theirs = List<Int>()
+      for at, one in accounts {
+        if plan.owners[at] == other and sales.may_own(team, owner, one) { theirs.push(one.work) }
+      }
+
+      theirs.sort()
+      for back in theirs + List.filled_by(theirs.size, at => theirs[..at + 1].sum()) {
+        after = max(excess[owner] - work + back, 0) + max(excess[other] + work - back, 0)
+        count += Int(after < excess[owner] + max(excess[other], 0))
+      }
+    }
+  }
+
+  count
+}
+
+test "a small team has no serious overtime that a trade would lessen" (seed: u16) {
+  var rng = random.new(seed)
+  (drawn, even) = samples.draw(seed, rng.between(2, 16), rng.between(2, 150))
+  accounts =
+    even.map(one => Account { ..one, work: one.work * (if rng.chance(0.05) { 20 } else { 1 }) })
+  team = samples.tightened(drawn, accounts, [0.8, 0.95, 1.0, 1.05][rng.below(4)])
+  plan = plan_for(team, accounts, [100.0, 10.0, 2.0][rng.below(3)], [0.0, 150.0][rng.below(2)])
+  expect count_helpful_trades(team, accounts, plan) == 0
+}
+
 // The shares of the very table that `attempt` rounds.
 fn rounded_shares(planner: Planner, problem: Problem, solution: Solution) -> List<List<F64>> {
   expect solution.is_settled
