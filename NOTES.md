@@ -33,6 +33,8 @@
   moved, and nor does an unassignable account.
 - Plans aim to give no overtime while an eligible colleague has room, whatever `--within` says and
   however far away that colleague is. Overtime that can't be avoided is shared within the band.
+- Someone who's more than 2% over capacity may trade an account for some of a colleague's, if that
+  lessens the overtime. The 16 nearest colleagues who have room and could take one are asked.
 - The default move costs are 0, one typical trip and five. A typical trip is the average distance
   from an account to the nearest base that could take it, rounded to one digit and kept from 1 to
   4,000 km. If no account can move, there's only 0.

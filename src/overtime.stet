@@ -33,11 +33,6 @@ pub spec fn is_relieved(team: [Person], accounts: [Account], plan: Plan) -> Bool
   }
 }
 
-// The work that someone can still take on. It's negative if they have overtime.
-fn room(team: [Person], plan: Plan, person: Size) -> Int {
-  team[person].capacity - plan.loads[person]
-}
-
 // Whether two people have less overtime between them once this work has moved. The taker may end up
 // with some, if it's less than the giver sheds.
 fn lessens_overtime(work: Int, giver_room: Int, taker_room: Int) -> Bool {
@@ -57,7 +52,7 @@ fn most_room(team: [Person], plan: Plan, language: Language) -> Int {
 
   var most = 0
   for person, member in team {
-    if member.can_serve(language) { most = max(most, room(team, plan, person)) }
+    if member.can_serve(language) { most = max(most, plan.room(team, person)) }
   }
 
   most
@@ -75,10 +70,10 @@ fn find_movable(team: [Person], accounts: [Account], plan: Plan) -> List<Size> {
   for index, owner in plan.owners {
     invariant every language, most in rooms { is_most_room(team, plan.loads, language, most) }
 
-    if owner == nobody or room(team, plan, owner) >= 0 or accounts[index].is_locked { continue }
+    if owner == nobody or plan.room(team, owner) >= 0 or accounts[index].is_locked { continue }
     Account { work, language, .. } = accounts[index]
     most = rooms.get_or_insert_by(language, () => most_room(team, plan, language))
-    if lessens_overtime(work, room(team, plan, owner), most) { movable.push(index) }
+    if lessens_overtime(work, plan.room(team, owner), most) { movable.push(index) }
   }
 
   movable
@@ -93,7 +88,7 @@ fn people_with_room(team: [Person], plan: Plan) -> List<u32> {
 
   var people = List<u32>()
   for person in 0..u32(team.size) {
-    if room(team, plan, person) > 0 { people.push(person) }
+    if plan.room(team, person) > 0 { people.push(person) }
   }
 
   people
@@ -159,10 +154,10 @@ fn best_move(
   }
 
   (account, giver) = (accounts[index], plan.owners[index])
-  giver_room = room(team, plan, giver)
+  giver_room = plan.room(team, giver)
   var best: Move? = none
   for taker in takers {
-    taker_room = room(team, plan, taker)
+    taker_room = plan.room(team, taker)
     if not lessens_overtime(account.work, giver_room, taker_room) { continue }
     if not may_own(team, taker, account) { continue }
 

@@ -107,6 +107,11 @@ pub fn Plan.new(team: [Person], accounts: [Account], take owners: List<u32>) -> 
   Plan { owners, loads, overloads }
 }
 
+// The work that someone can still take on. It's negative if they have overtime.
+pub fn Plan.room(self, team: [Person], person: Size) -> Int {
+  team[person].capacity - @loads[person]
+}
+
 // Gives an account that has an owner to someone else who may own it.
 pub fn Plan.reassign(edit self, team: [Person], accounts: [Account], index: Size, taker: u32) {
   require taker != nobody and may_own(team, taker, accounts[index])

@@ -11,6 +11,7 @@ import ./rounding { Queue }
 import ./sales { Account, Person }
 import ./sinkhorn { Problem, Solution }
 import ./table { Table, Terms }
+import ./trading
 
 pub type Percent = F64 where 0.0 <= it <= 100.0, "must be from 0 to 100"
 
@@ -142,6 +143,21 @@ fn Planner.solved_table(self, problem: Problem, solution: Solution) -> Table {
   @atlas.table(solution.built_at, Terms { move_km: problem.move_km, blur_km: problem.blur_km })
 }
 
+// Each move and each trade lessens the overtime, and may make way for more of the other.
+fn relieve(market: Market, edit plan: Plan) {
+  proved require plan.is_valid(market.team, market.accounts)
+  claim plan.is_valid(market.team, market.accounts)
+  claim overtime.is_relieved(market.team, market.accounts, plan)
+
+  Market { team, accounts, .. } = market
+  loop {
+    overtime.relieve(team, accounts, edit plan, (one, owner) => market.cost(one, owner))
+    if not trading.make_trades(team, accounts, edit plan, (one, owner) => market.cost(one, owner)) {
+      return
+    }
+  }
+}
+
 pub fn Planner.attempt(self, goal: Goal) -> Attempt {
   claim result.plan.is_valid(@team, @accounts)
   claim overtime.is_relieved(@team, @accounts, result.plan)
@@ -163,6 +179,6 @@ pub fn Planner.attempt(self, goal: Goal) -> Attempt {
 
   owners = finishing.finish(market, bands, @queue, rounded)
   var plan = Plan(@team, @accounts, owners)
-  overtime.relieve(@team, @accounts, edit plan, (account, owner) => market.cost(account, owner))
+  relieve(market, edit plan)
   Attempt { plan, is_settled: solution.is_settled }
 }

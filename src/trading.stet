@@ -1,0 +1,189 @@
+// An account can be too large to move by itself, since nobody has that much room. It can still be
+// traded for some of a colleague's smaller ones.
+import ./plan { Plan }
+import ./sales { Account, Person, may_own, nobody }
+
+// Less overtime than this part of a capacity isn't traded away. In a team that's exactly full,
+// chasing the last minutes would multiply the travel.
+const least_overtime_percent = 2
+
+// An account is offered to this many of the nearest colleagues who have room.
+const most_partners = 16
+
+// Someone with overtime, and a colleague with room.
+data Pair { giver: u32, taker: u32, overtime: Int, room: Int }
+
+// The overtime that the two are spared if the taker ends up with this much more work.
+fn Pair.saved(self, work: Int) -> Int { min(work, @overtime) - max(work - @room, 0) }
+
+data Trade {
+  taker: u32,
+  given: Size,
+  returned: List<Size>,
+  price: F64,  // the added cost for each hour of overtime that it saves
+}
+
+spec fn are_open_to(team: [Person], accounts: [Account], person: u32, indexes: [Size]) -> Bool {
+  every index in indexes {
+    index < accounts.size and may_own(team, person, accounts[index])
+  }
+}
+
+spec fn Trade.is_allowed(self, team: [Person], accounts: [Account], giver: u32) -> Bool {
+  @given < accounts.size
+    and may_own(team, @taker, accounts[@given])
+    and are_open_to(team, accounts, giver, @returned)
+}
+
+fn open_to(team: [Person], accounts: [Account], person: u32, indexes: [Size]) -> List<Size> {
+  claim are_open_to(team, accounts, person, result)
+
+  indexes.filter(index => may_own(team, person, accounts[index]))
+}
+
+// Goes through the taker's accounts in order, and picks those that help in return for this work.
+fn Pair.pick_returns(self, accounts: [Account], work: Int, theirs: [Size]) -> List<Size> {
+  claim every index in result { theirs.has(index) }
+
+  var returned = List<Size>(), net = work
+  for index in theirs {
+    left = net - accounts[index].work
+    if left > 0 and @saved(left) > @saved(net) {
+      returned.push(index)
+      net = left
+    }
+  }
+
+  returned
+}
+
+// Returns the cheapest trade of one of the giver's `offered` accounts for some that the taker
+// holds.
+fn Pair.best_trade(
+  self,
+  team: [Person],
+  accounts: [Account],
+  offered: [Size],
+  held: [Size],
+  cost: fn(Account, u32) -> F64,
+) -> Trade? {
+  claim if result is some(trade) { trade.is_allowed(team, accounts, @giver) }
+
+  // The largest accounts sometimes fit where the cheapest don't.
+  theirs = open_to(team, accounts, @giver, held)
+  cheapest = theirs.sorted_by(at => cost(accounts[at], @giver) - cost(accounts[at], @taker))
+  largest = cheapest.sorted_by(at => -accounts[at].work)
+
+  var best: Trade? = none
+  for given in open_to(team, accounts, @taker, offered) {
+    for order in [cheapest[..], largest[..]] {
+      returned = @pick_returns(accounts, accounts[given].work, order)
+      saved = @saved(accounts[given].work - returned.sum(at => Int(accounts[at].work)))
+      if saved <= 0 { continue }
+
+      added =
+        @added_cost(accounts[given], cost) - returned.sum(at => @added_cost(accounts[at], cost))
+      price = added / F64(saved)
+      if best is some(rival) and rival.price <= price { continue }
+      best = Trade { taker: @taker, given, returned, price }
+    }
+  }
+
+  best
+}
+
+// How much more all of an account's work costs with the taker than with the giver.
+fn Pair.added_cost(self, account: Account, cost: fn(Account, u32) -> F64) -> F64 {
+  (cost(account, @taker) - cost(account, @giver)) * F64(account.work)
+}
+
+// Returns the nearest people who have room and may own one of these accounts. In an office, those
+// with the most room come first.
+fn find_partners(
+  team: [Person],
+  accounts: [Account],
+  plan: Plan,
+  giver: u32,
+  offered: [Size],
+) -> List<u32> {
+  var nearest = List<(F64, Int, u32)>()
+  for person, member in team {
+    room = plan.room(team, person)
+    if room <= 0 { continue }
+    entry = (member.base.squared_chord(team[giver].base), -room, u32(person))
+    if nearest.get(most_partners - 1) is some(last) and last < entry { continue }
+    if not offered.any(index => may_own(team, person, accounts[index])) { continue }
+    nearest.insert(nearest.partition_point(other => other < entry), entry)
+    nearest.truncate(most_partners)
+  }
+
+  nearest.map(entry => entry.2)
+}
+
+// Returns the best trade with the nearest colleague who has one. `books` has each person's
+// accounts.
+fn find_trade(
+  team: [Person],
+  accounts: [Account],
+  plan: Plan,
+  books: [List<Size>],
+  giver: u32,
+  cost: fn(Account, u32) -> F64,
+) -> Trade? {
+  claim if result is some(trade) { trade.is_allowed(team, accounts, giver) }
+
+  overtime = -plan.room(team, giver)
+  if 100 * overtime <= least_overtime_percent * team[giver].capacity { return none }
+
+  // A smaller account needs no trade, since anyone with room could just take it.
+  offered = books[giver].filter(at => accounts[at].work > overtime)
+  if offered.is_empty() { return none }
+
+  for taker in find_partners(team, accounts, plan, giver, offered) {
+    pair = Pair { giver, taker, overtime, room: plan.room(team, taker) }
+    if pair.best_trade(team, accounts, offered, books[taker], cost) is some(trade) { return trade }
+  }
+
+  none
+}
+
+fn Trade.make(self, team: [Person], accounts: [Account], giver: u32, edit plan: Plan) {
+  proved require plan.is_valid(team, accounts) and @is_allowed(team, accounts, giver)
+  claim plan.is_valid(team, accounts)
+
+  plan.reassign(team, accounts, @given, @taker)
+  for index in @returned { plan.reassign(team, accounts, index, giver) }
+}
+
+// Gives everyone with overtime a chance of one trade that lessens the team's. Returns whether there
+// were any. `cost` is that of an hour of an account with some owner.
+pub fn make_trades(
+  team: [Person],
+  accounts: [Account],
+  edit plan: Plan,
+  cost: fn(Account, u32) -> F64,
+) -> Bool {
+  proved require plan.is_valid(team, accounts)
+  claim plan.is_valid(team, accounts)
+  claim result or identical(plan, old plan)
+
+  if plan.overloads.all(hours => hours == 0) { return false }
+
+  var books = team.map(_ => List<Size>()), has_traded = false
+  for index, owner in plan.owners {
+    if owner != nobody { books[owner].push(index) }
+  }
+
+  for giver in 0..u32(team.size) {
+    trade = find_trade(team, accounts, plan, books, giver, cost) else continue
+    trade.make(team, accounts, giver, edit plan)
+    both = books[giver] + books[trade.taker]
+    for person in [giver, trade.taker] {
+      books[person] = both.filter(index => plan.owners[index] == person)
+    }
+
+    has_traded = true
+  }
+
+  has_traded
+}
