@@ -1,5 +1,7 @@
 // These tests run the real main on a simulated machine.
-import server/scenarios { CommandResult, check_all_or_nothing, read_file, run_command, write_file }
+import server/scenarios {
+  CommandResult, check_all_or_nothing, read_file, read_file_bytes, run_command, write_file,
+}
 
 // On the equator, a degree is 111.2 km.
 const team_csv = """
@@ -111,7 +113,8 @@ test "a plan can be shown person by person" with scenarios {
   })
 }
 
-test "the saved sheet has every account's owner in every plan" with scenarios {
+test "the saved sheet is marked as UTF-8, and has every account's owner in every plan"
+    with scenarios {
   expected = """
     id,owner,plan 1,plan 2,unassignable
     a,ann,ann,ann,
@@ -124,7 +127,7 @@ test "the saved sheet has every account's owner in every plan" with scenarios {
     """
   with_tool(() => {
     expect run_command("accounts team --within 0 --within 100 --move-cost 0 --out o").exit_code == 0
-    expect read_file("o") == expected.replace("\n", "\r\n")
+    expect read_file_bytes("o") == concat(["\u{feff}", expected.replace("\n", "\r\n")])
   })
 }
 
