@@ -136,6 +136,7 @@ const pages_at_once = 16
 
 // Passes the sheet to `add` a page at a time. The pages are filled on all cores.
 pub fn Sheet.write<E>(self, add: fn([u8]) fails E, rows_per_page: Size = 1024) {
+  add("\u{feff}")  // Without this mark, Excel garbles letters that aren't ASCII.
   var pages = List.filled(pages_at_once, Page {})
   for batch in 0..=@planner.accounts.size / (pages_at_once * rows_per_page) {
     pages.parallel_each((at, edit page) => {

@@ -23,7 +23,7 @@ test "the pages are what one writer would make of all the rows" (seed: u16) {
   sheet.write_header(edit writer)
   for index in 0..accounts.size { sheet.write_row(index, edit writer) }
   sheet.write(bytes => written.extend(bytes), rows_per_page: 1 + Sim.below(5))
-  expect written.utf8() == writer.take_text()
+  expect written.utf8() == "\u{feff}{writer.take_text()}"
 }
 
 test "a writer leaves every short plain id as it is" {

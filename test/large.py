@@ -156,7 +156,7 @@ command = [os.environ["PROGRAM"], "accounts.csv", "team.csv", "--out", "owners.c
 command += [f"--show={number}" for number in range(1, 13)]
 report = subprocess.run(command, check=True, capture_output=True, text=True).stdout
 assert "before it settled" not in report
-with open("owners.csv", newline="") as file:
+with open("owners.csv", newline="", encoding="utf-8-sig") as file:
     sheet = list(csv.DictReader(file))
 
 assert [(row["id"], row["owner"]) for row in sheet] == [(one.id, one.owner) for one in accounts]
@@ -172,5 +172,5 @@ for number in scores:
 one_core = {**os.environ, "STET_CORES": "1"}
 alone = subprocess.run(command, env=one_core, check=True, capture_output=True, text=True)
 assert alone.stdout == report
-with open("owners.csv", newline="") as file:
+with open("owners.csv", newline="", encoding="utf-8-sig") as file:
     assert list(csv.DictReader(file)) == sheet
