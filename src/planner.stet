@@ -106,6 +106,9 @@ fn eligible_holder(team: [Person], account: Account) -> u32 {
 pub fn Planner.new(take team: List<Person>, take accounts: List<Account>) -> Planner {
   require team.size <= sales.nobody
 
+  // Every rule about a plan is stated of the planner's own lists.
+  claim identical(result.team, old team) and identical(result.accounts, old accounts)
+
   shares = Shares(team, accounts)
   ((atlas, typical_km), (queue, holders, hours)) = parallel.both_complete(
     () => make_atlas(team, accounts, shares),
