@@ -25,6 +25,12 @@ test "a lock or a language on either side stops a trade" {
   expect traded(team, [large, small], [0, 1]).owners == [0, 1]
 }
 
+test "two small accounts are handed back if a larger, nearer one won't do" {
+  team = [person(0.0, 8), person(100.0, 15)]
+  accounts = [account(0.0, 9), account(60.0, 6), account(90.0, 4), account(90.0, 4)]
+  expect traded(team, accounts, [0, 1, 1, 1]).owners == [1, 1, 0, 0]
+}
+
 test "up to 2% of overtime is left alone" {
   (hours, owner) = each((102, u32(0)), (103, u32(1)))
   team = [person(0.0, 100), person(100.0, 110)]
