@@ -69,14 +69,15 @@ fn Pair.best_trade(
 ) -> Trade? {
   claim if result is some(trade) { trade.is_allowed(team, accounts, @giver) }
 
-  // The largest accounts sometimes fit where the cheapest don't.
+  // The largest or the smallest accounts sometimes fit where the cheapest don't.
   theirs = open_to(team, accounts, @giver, held)
   cheapest = theirs.sorted_by(at => cost(accounts[at], @giver) - cost(accounts[at], @taker))
   largest = cheapest.sorted_by(at => -accounts[at].work)
+  smallest = cheapest.sorted_by(at => accounts[at].work)
 
   var best: Trade? = none
   for given in open_to(team, accounts, @taker, offered) {
-    for order in [cheapest[..], largest[..]] {
+    for order in [cheapest[..], largest[..], smallest[..]] {
       returned = @pick_returns(accounts, accounts[given].work, order)
       saved = @saved(accounts[given].work - returned.sum(at => Int(accounts[at].work)))
       if saved <= 0 { continue }
