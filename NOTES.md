@@ -50,6 +50,8 @@
     has the smallest widest gap, and of equals the cheapest.
   - Any tie that's left goes to the lowest plan number.
   - A plan meets a band if its widest gap, before it's rounded for printing, is at most the band.
+- Gaps that differ by less than a billionth of a fair share count as equal there, and so do costs that
+  differ by less than a billionth. Otherwise a perfectly even plan could miss `--within 0`.
 - The same files and options always give the same plans, on any number of cores.
 - If the scaling doesn't settle, the plan still follows the rules, and the report says so.
 - `--out` refuses to replace an input, and puts a ' before an id that a spreadsheet would run. The

@@ -14,6 +14,10 @@ pub spec fn Entry.is_sound(self, planner: Planner) -> Bool {
     and @score.measures(planner.team, planner.accounts, planner.shares.fair_hours, @plan)
 }
 
+fn Entry.with_plan_of(self, source: Entry) -> Entry {
+  Entry { ..source, number: @number, goal: @goal, is_settled: @is_settled }
+}
+
 const default_bands: List<Percent> = [100.0, 20.0, 10.0, 2.0]
 
 // Returns a number such as 8, 30 or 200.
@@ -74,7 +78,49 @@ fn best_for(entry: Entry, entries: [Entry]) -> Entry {
     if is_cheaper and is_as_fair(rival.score, entry.score, entry.goal) { best = index }
   }
 
-  Entry { ..entries[best], number: entry.number, goal: entry.goal, is_settled: entry.is_settled }
+  entry.with_plan_of(entries[best])
+}
+
+// Gaps and costs are floats, so two that are really equal can differ in their last digits. They
+// count as equal if they're within this part of a fair share, or of the cost.
+const noise = 1e-9
+
+// A row may miss its band by one percentage point, and still keep its plan.
+const small_miss = 0.01
+
+// The widest gap that meets the goal's band.
+fn gap_limit(goal: Goal) -> F64 { goal.within / 100.0 + noise }
+
+fn meets_band(score: Score, goal: Goal) -> Bool { score.widest_gap <= gap_limit(goal) }
+
+// The band comes first, then the gap if both plans miss the band, and then the cost.
+fn serves_better(rival: Score, best: Score, goal: Goal) -> Bool {
+  is_met = meets_band(rival, goal)
+  if is_met != meets_band(best, goal) { return is_met }
+  if not is_met and (rival.widest_gap - best.widest_gap).abs() > noise {
+    return rival.widest_gap < best.widest_gap
+  }
+
+  rival.cost(goal.move_km) < best.cost(goal.move_km) * (1.0 - noise)
+}
+
+// An entry takes another's plan, whatever it costs, if its own has overload that the other avoids
+// altogether, or is well outside a band that the other meets.
+fn mend_shortfall(entry: Entry, entries: [Entry]) -> Entry {
+  (own, goal) = (entry.score, entry.goal)
+  can_avoid_overload = entries.any(other => other.score.overload_hours == 0)
+  most_overload = if can_avoid_overload { 0 } else { own.overload_hours }
+  var best = entries.find_where(other => other.score.overload_hours <= most_overload)
+    else panic("the limit is one of the entries' overloads")
+  for index, rival in entries {
+    is_allowed = rival.score.overload_hours <= most_overload
+    if is_allowed and serves_better(rival.score, entries[best].score, goal) { best = index }
+  }
+
+  is_far_off = own.widest_gap > gap_limit(goal) + small_miss
+  has_to_change =
+    own.overload_hours > most_overload or (is_far_off and meets_band(entries[best].score, goal))
+  if has_to_change { entry.with_plan_of(entries[best]) } else { entry }
 }
 
 // Makes the plans on all cores. Each is made by itself, so the cores don't affect the result.
@@ -97,5 +143,6 @@ pub fn run(planner: Planner, goals: [Goal]) -> List<Entry> {
   })
 
   entries.reverse()
-  entries.map(entry => best_for(entry, entries))
+  cheapened = entries.map(entry => best_for(entry, entries))
+  cheapened.map(entry => mend_shortfall(entry, cheapened))
 }

@@ -1,3 +1,4 @@
+import sim
 import ./samples { account, held, person }
 
 fn goal_pairs(goals: [Goal]) -> List<(F64, F64)> { goals.map(goal => (goal.move_km, goal.within)) }
@@ -52,4 +53,81 @@ test "a goal that takes another's plan takes its score too" {
   }
 
   expect taken > 0
+}
+
+// A row in whole numbers, whose ties are exact. Its band and its gap are in halves of a point.
+data ModelRow { band: Int, move_km: Int, overload: Int, gap: Int, hour_km: Int, moved_hours: Int }
+
+// Returns the position of the plan that the row should have, by the words of the rule.
+fn model_choice(own: Size, rows: [ModelRow]) -> Int {
+  row = rows[own]
+  costs = rows.map(other => other.hour_km + row.move_km * other.moved_hours)
+  all: List<Int> = List.filled_by(rows.size, at => at)
+  without_overload = all.filter(at => rows[at].overload == 0)
+  in_band = all.filter(at => rows[at].gap <= row.band and rows[at].overload <= row.overload)
+  if row.overload > 0 and not without_overload.is_empty() {
+    return in_band.filter(at => rows[at].overload == 0).min_by(at => (costs[at], at))
+      else without_overload.min_by(at => (rows[at].gap, costs[at], at))
+      else panic("there's one")
+  }
+
+  if row.gap <= row.band + 2 { own } else { in_band.min_by(at => (costs[at], at)) else own }
+}
+
+// Changes the last digits, as adding up in another order would.
+fn blurred(exact: F64) -> F64 {
+  (exact + sim.one_of([0.0, 1e-16])) * sim.one_of([1.0, 1.0 + 1e-15])
+}
+
+// The entry's count of moves is its position, which shows whose score a row has.
+fn entry_for(at: Size, row: ModelRow) -> Entry {
+  Entry {
+    number: at + 1,
+    goal: Goal { within: F64(row.band) / 2.0, move_km: F64(row.move_km) },
+    plan: Frozen.of(Plan([], [], [])),
+    score: Score {
+      territories: [],
+      travel_km: 0.0,
+      uneven_hours: 0.0,
+      widest_gap: F64(row.gap) / 200.0,
+      moved: at,
+      moved_hours: F64(row.moved_hours),
+      hour_km: F64(row.hour_km),
+      overload_hours: row.overload,
+    },
+    is_settled: true,
+  }
+}
+
+test "rows that fall short change as a plain model says, ties and all" (size: u8) {
+  for _ in 0..20 {
+    rows = List.filled_by(1 + size % 7, _ => ModelRow {
+      band: Sim.below(6),
+      move_km: Sim.below(3),
+      overload: Sim.below(3),
+      gap: Sim.below(8),
+      hour_km: 1 + Sim.below(3),
+      moved_hours: Sim.below(2),
+    })
+
+    var entries = List.filled_by(rows.size, at => entry_for(at, rows[at]))
+    for edit entry in entries {
+      entry.score.widest_gap = blurred(entry.score.widest_gap)
+      entry.score.hour_km = blurred(entry.score.hour_km)
+    }
+
+    for at, entry in entries {
+      mended = mend_shortfall(entry, entries)
+      expect mended.score.moved == model_choice(at, rows)
+      expect mended.number == entry.number and mended.goal == entry.goal
+    }
+  }
+}
+
+test "gaps are compared before they're rounded for printing" {
+  row = ModelRow { band: 4, move_km: 0, overload: 0, gap: 0, hour_km: 1, moved_hours: 0 }
+  (own_gap, other_gap, chosen) = each((0.030001, 0.02, 1), (0.03, 0.02, 0), (0.05, 0.020001, 0))
+  var entries = List.filled_by(2, at => entry_for(at, row))
+  (entries[0].score.widest_gap, entries[1].score.widest_gap) = (own_gap, other_gap)
+  expect mend_shortfall(entries[0], entries).score.moved == chosen
 }

@@ -22,6 +22,8 @@ cp "$(dirname "$0")"/../examples/*.csv .
 
 expect_exit 0 "$PROGRAM" accounts.csv team.csv
 expect_text out 'What each step in fairness costs'
+expect_text out '12       500 km      2%        2.0%'
+expect_text out '11 to 12   -59.0 h   -6.4 km     +8'
 expect_text out 'Bilbao Wind  90.0 h  nobody with capacity speaks es'
 
 expect_exit 1 "$PROGRAM" team.csv accounts.csv
