@@ -25,19 +25,28 @@ test "fairness costs travel, and a dearer move means fewer moves" {
   expect loyal_fair.moved < fair.moved and loyal_fair.travel_km > fair.travel_km
 }
 
-test "no plan is beaten on every count by another that's shown" (seed: u16) {
+fn expect_unbeaten(seed: u16) {
   (team, accounts) = samples.draw(seed, 4, 25)
   planner = Planner(team, accounts)
   entries = run(planner, choose_goals(planner, [], []))
   for entry in entries {
     own = entry.score
     for rival in entries.map(other => other.score) {
-      expect rival.cost(entry.goal.move_km) >= own.cost(entry.goal.move_km)
+      // A tie goes to the lowest plan number, though its sum may end in a higher digit.
+      expect rival.cost(entry.goal.move_km) >= own.cost(entry.goal.move_km) * (1.0 - 1e-15)
         or rival.overload_hours > own.overload_hours
         or rival.uneven_hours > own.uneven_hours
         or rival.widest_gap > own.widest_gap
     }
   }
+}
+
+test "no plan is beaten on every count by another that's shown" (seed: u16) {
+  expect_unbeaten(seed)
+}
+
+test "nor is one whose cost ties with another's, because people share an office" {
+  expect_unbeaten(each(12485, 25849, 37028, 49924, 58339, 63273, 63573, 63689))
 }
 
 test "a goal that takes another's plan takes its score too" {
