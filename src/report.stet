@@ -166,6 +166,7 @@ fn unsettled(entries: [Entry]) -> Text? {
 pub fn overview(planner: Planner, names: Names, entries: [Entry]) -> Text {
   require not entries.is_empty()
   proved require every entry in entries { entry.is_sound(planner) }
+  proved require study.has_no_shortfall(entries)
 
   sections: List<Text?> = [
     summary(planner),

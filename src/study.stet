@@ -14,6 +14,22 @@ pub spec fn Entry.is_sound(self, planner: Planner) -> Bool {
     and @score.measures(planner.team, planner.accounts, planner.shares.fair_hours, @plan)
 }
 
+// Whether `other` shows that this row needn't have overload, or be over a point outside its band.
+// The billionth allows for the last digits of a float.
+spec fn Entry.falls_short_of(self, other: Score) -> Bool {
+  band = @goal.within / 100.0 + 1e-9
+  (@score.overload_hours > 0 and other.overload_hours == 0)
+    or (@score.widest_gap > band + 0.01
+      and other.widest_gap <= band
+      and other.overload_hours <= @score.overload_hours)
+}
+
+pub spec fn has_no_shortfall(entries: [Entry]) -> Bool {
+  every entry in entries {
+    every other in entries { not entry.falls_short_of(other.score) }
+  }
+}
+
 fn Entry.with_plan_of(self, source: Entry) -> Entry {
   Entry { ..source, number: @number, goal: @goal, is_settled: @is_settled }
 }
@@ -107,19 +123,36 @@ fn serves_better(rival: Score, best: Score, goal: Goal) -> Bool {
 // An entry takes another's plan, whatever it costs, if its own has overload that the other avoids
 // altogether, or is well outside a band that the other meets.
 fn mend_shortfall(entry: Entry, entries: [Entry]) -> Entry {
+  proved require entries.get(entry.number - 1) is some(listed) and identical(listed, entry)
+  claim result.number == entry.number and identical(result.goal, entry.goal)
+  claim any source in entries {
+    identical(result.plan, source.plan) and identical(result.score, source.score)
+  }
+
+  claim every other in entries { not result.falls_short_of(other.score) }
+
+  // A row only changes if it has to, and never to one with more overload.
+  claim identical(result, entry) or any other in entries { entry.falls_short_of(other.score) }
+  claim result.score.overload_hours <= entry.score.overload_hours
+
   (own, goal) = (entry.score, entry.goal)
-  can_avoid_overload = entries.any(other => other.score.overload_hours == 0)
-  most_overload = if can_avoid_overload { 0 } else { own.overload_hours }
+  is_needlessly_over =
+    own.overload_hours > 0 and entries.any(other => other.score.overload_hours == 0)
+  most_overload = if is_needlessly_over { 0 } else { own.overload_hours }
   var best = entries.find_where(other => other.score.overload_hours <= most_overload)
     else panic("the limit is one of the entries' overloads")
   for index, rival in entries {
+    invariant 0 <= best < entries.size and entries[best].score.overload_hours <= most_overload
+    invariant meets_band(entries[best].score, goal) or every other in entries[..index] {
+      other.score.overload_hours > most_overload or not meets_band(other.score, goal)
+    }
+
     is_allowed = rival.score.overload_hours <= most_overload
     if is_allowed and serves_better(rival.score, entries[best].score, goal) { best = index }
   }
 
   is_far_off = own.widest_gap > gap_limit(goal) + small_miss
-  has_to_change =
-    own.overload_hours > most_overload or (is_far_off and meets_band(entries[best].score, goal))
+  has_to_change = is_needlessly_over or (is_far_off and meets_band(entries[best].score, goal))
   if has_to_change { entry.with_plan_of(entries[best]) } else { entry }
 }
 
@@ -128,6 +161,7 @@ pub fn run(planner: Planner, goals: [Goal]) -> List<Entry> {
   claim every entry in result { entry.is_sound(planner) }
   claim result.size == goals.size
   claim every at, entry in result { entry.number == at + 1 and identical(entry.goal, goals[at]) }
+  claim has_no_shortfall(result)
 
   // The last goals take the longest, so they're started first.
   var entries = parallel.filled_by(goals.size, turn => {
