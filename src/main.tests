@@ -286,3 +286,66 @@ test "a gap that equals the band meets it, and --show and --out follow the plan 
     ]
   })
 }
+
+const two_people = "ann,48.5,2.0,200,fr\nbob,51.0,4.0,200,en\n"
+
+const two_accounts_report = """
+  2 accounts with 200.0 h of work, for 2 salespeople with 400.0 h of capacity
+
+  Plan  Move cost  Within  Widest gap  Uneven   Travel  Moved  Overload
+  1          0 km     10%        0.0%   0.0 h  83.4 km      1       0 h
+
+  """
+
+fn run_one_goal(accounts: Str, team: Str) -> CommandResult {
+  write_file("accounts", accounts)
+  write_file("team", team)
+  run_command("accounts team --within 10 --move-cost 0")
+}
+
+test "unused columns may share a heading" with scenarios {
+  accounts = """
+    id,latitude,longitude,hours,language,owner,locked,notes,Notes
+    a1,50.0,4.0,100,en,ann,,x,y
+    a2,48.0,2.0,100,,ann,,x,y
+
+    """
+  team = """
+    id,latitude,longitude,capacity,languages,region,region
+    ann,48.5,2.0,200,fr,north,west
+    bob,51.0,4.0,200,en,north,west
+
+    """
+  with_tool(() => {
+    expect run_one_goal(accounts, team) == CommandResult { stdout: two_accounts_report }
+  })
+}
+
+test "a used heading that appears twice is refused by name" with scenarios {
+  accounts = """
+    id,latitude,longitude,hours,language,owner,locked,hours
+    a1,50.0,4.0,100,en,ann,,5
+    a2,48.0,2.0,100,,ann,,5
+
+    """
+  with_tool(() => {
+    expect run_one_goal(accounts, team_header + two_people) == CommandResult {
+      exit_code: 1,
+      stderr: "territories: accounts: there's more than one hours column\n",
+    }
+  })
+}
+
+test "a row with nothing but a note in an unused column is blank" with scenarios {
+  accounts = """
+    id,latitude,longitude,hours,language,owner,locked,notes
+    a1,50.0,4.0,100,en,ann,,
+    ,,,,,,,the south
+    a2,48.0,2.0,100,,ann,,
+
+    """
+  with_tool(() => {
+    expect run_one_goal(accounts, team_header + two_people)
+      == CommandResult { stdout: two_accounts_report }
+  })
+}
