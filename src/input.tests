@@ -177,3 +177,74 @@ test "many pieces are joined as the plain reader would read them" (piece_bytes: 
 
   expect is_read_quickly(text, 4 * Int(piece_bytes) + 1)
 }
+
+// All that reading a file gives.
+type Reading = team(List<Person>, Names) | accounts(List<Account>, Names) | refused(Text)
+
+fn read_file_of(is_team: Bool, text: Str) -> Reading {
+  {
+    if is_team {
+      (team, names) = team_from(text)
+      Reading.team(team, names)
+    } else {
+      (accounts, names) = accounts_from(text, header: "")
+      Reading.accounts(accounts, names)
+    }
+  } catch e {
+    Reading.refused(e.message)
+  }
+}
+
+// Draws a header and its rows, some of which are blank or have a mistake.
+fn draw_rows(is_team: Bool) -> List<List<Text>> {
+  header = if is_team { team_header } else { account_header }
+  var rows: List<List<Text>> = [header.trim().split(',').map(heading => "{heading}")]
+  for at in 0..Sim.below(5) {
+    var cells: List<Text> = ["r{at}", "1", "-2.5", "7", sim.one_of(["", "en", "FR"])]
+    if not is_team {
+      cells += [sim.one_of(["ann", "zed"]), sim.one_of(["", "yes"])]
+    }
+
+    match Sim.below(8) {
+      0 => cells = cells.map(_ => "")
+      1 => cells = cells.map(_ => " ")
+      2 => cells[Sim.below(5)] = "r0"
+      else => {}
+    }
+
+    rows.push(cells)
+  }
+
+  rows
+}
+
+test "adding columns that aren't used never changes what's read" (is_team: Bool) {
+  of_other_file = if is_team { "hours" } else { "capacity" }
+  extras = ["notes", "Notes", " notes", "", " ", of_other_file, "id 2", "\"a,\"\"b\"", "\"id\nx\""]
+  width = 1 + Sim.below(4)
+  places = List.filled_by(width, _ => Sim.below(6 + 2 * Int(not is_team)))
+  var narrow = "", wide = ""
+  for row in draw_rows(is_team) {
+    var cells = copy row
+    for place in places { cells.insert(place, sim.one_of(extras)) }
+    line = cells.join(",")
+    wide += "{line}\n"
+
+    // Blank lines make up for the cells' line breaks, so a message has to name the same line.
+    narrow += row.join(",") + "\n".repeat(1 + line.count("\n"))
+  }
+
+  expect read_file_of(is_team, wide) == read_file_of(is_team, narrow)
+}
+
+test "every used heading is refused by name if it appears twice, however it's typed" {
+  is_team = each(true, false)
+  header = if is_team { team_header.trim() } else { account_header.trim() }
+  for heading in header.split(',') {
+    for again in ["{heading}", " {heading.upper_ascii()}\t", "\"{heading}\""] {
+      for text in ["{again},{header}\n", "x,x,{header},{again}\n"] {
+        expect read_file_of(is_team, text) == :refused("there's more than one {heading} column")
+      }
+    }
+  }
+}
