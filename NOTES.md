@@ -4,6 +4,9 @@
 - **Which are "the run's plans" that a row may take?** The ones in the rows before any has to change,
   since only those have plan numbers. A goal's own plan isn't among them if the goal had already
   dropped it for one that's as fair and costs less.
+- **Does an unused column have to be valid CSV?** Yes. A stray quote, a missing cell or bytes that
+  aren't UTF-8 get the file refused wherever they are, since its cells can't be told apart or read
+  for sure. Rule 9 is taken to be about files that are still valid.
 
 ## Rules that must always hold
 1. Every account has exactly one owner who can serve it, or is listed as unassignable.
@@ -15,6 +18,7 @@
 7. No plan has overtime that moving one account to an eligible colleague would lessen.
 8. I'm never shown a row with overload when another row has none, or a row more than a point outside
    its band when another row, with no more overload, is inside that band.
+9. Adding columns that the program doesn't use never changes an answer.
 
 ## Other rules
 - An account that's locked to someone who has left, has no capacity or lacks its language is
@@ -24,6 +28,8 @@
 - A new version needn't choose the same owners. The table's tolerances are those in README.md.
 - Ids are compared exactly, apart from plain spaces and tabs around them. Languages and headings
   ignore case.
+- A row is skipped if all its used cells are blank, whatever the other columns hold.
+- A used heading that appears twice is a mistake in the file, and the message names it.
 - Hours and capacities go up to a billion. A repeated id, a lock with no owner, or an account with
   two languages is a mistake in the file.
 - An unlocked account whose owner isn't on the team is assigned like a new one. Neither counts as

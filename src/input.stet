@@ -33,20 +33,37 @@ data AccountRow {
 PersonRow is csv.Csv
 AccountRow is csv.Csv
 
-// Returns each row with the number of its line.
+// Checks that each used column is there once, and returns the text with the others' headings left
+// empty, since `csv.named_reader` lets no other name be repeated. Each row stays on its line.
+fn with_used_headings(text: Str, used: [Text]) -> Text {
+  var reader = csv.reader(text, ',')
+  _ = reader.next()
+  headings = reader.row.map(cell => cell.trim().lower_ascii())
+  if used.first_where(column => headings.count(heading => heading == column) > 1) is some(column) {
+    fail InvalidInput { message: "there's more than one {column} column" }
+  }
+
+  if used.first_where(column => not headings.has(column)) is some(column) {
+    fail InvalidInput { message: "there's no {column} column" }
+  }
+
+  // Blank lines may come before the header, and a quoted heading may have line breaks.
+  header_lines = reader.line + reader.row.sum(cell => cell.count("\n"))
+  var body = text
+  for _ in 0..header_lines { body = body.cut('\n').1 else "" }
+  header = headings.map(heading => if used.has(heading) { heading[..] } else { "" }).join(",")
+  header + "\n".repeat(header_lines) + body
+}
+
+// Returns each row with the number of its line. It skips a row whose used cells are all blank.
 fn numbered_rows<Row: csv.Csv + Owned>(text: Str) -> List<(Int, Row)> {
   var rows = List<(Int, Row)>()
+  used = csv.column_names<Row>()
   {
-    var reader = csv.named_reader(text, ',')
-    reader.rename_columns(name => name.trim().lower_ascii())
-    for column in csv.column_names<Row>() {
-      if not reader.names.has(column) {
-        fail InvalidInput { message: "there's no {column} column" }
-      }
-    }
-
+    renamed = with_used_headings(text, used)
+    var reader = csv.named_reader(renamed, ',')
     while reader.next() {
-      if reader.row.all(cell => cell.is_blank()) { continue }
+      if used.all(column => reader.get(column) is some(cell) and cell.is_blank()) { continue }
       rows.push((reader.line, reader.decode<Row>(csv.RecordOptions { trim_cells: true })))
     }
   } catch e {

@@ -106,6 +106,18 @@ test "the usual kinds of file are read quickly" {
   expect is_read_quickly(text, each(1, 40, 9999))
 }
 
+test "unused columns don't keep a file from being read quickly" {
+  text = "note,Note,,," + account_header + "x,y,,,a,0,0,1,,,\nthe south,,,,,,,,,,\n"
+  expect is_read_quickly(text, 9999)
+}
+
+test "a message counts the blank lines before the header, and the line breaks in it" {
+  header = "\u{feff}\r\n\n\"a\r\nnote\"," + account_header
+  expect accounts_from("x,a,0,0,1,,,yes", header) fails InvalidInput {
+    message: "line 5: a is locked, but has no owner",
+  }
+}
+
 // Returns one of the usual cells, or now and then an odd one.
 fn any_cell(usual: [Str]) -> Text {
   odd = [

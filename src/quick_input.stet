@@ -24,11 +24,14 @@ data Header { positions: List<Size>, width: Size }
 inline fn Header.position(self, field: Field) -> Size { @positions[Int(field)] }
 
 fn read_header(line: Str) -> Header? {
-  reader = csv.named_reader(line, ',') catch _ { return none }
-  headings = reader.names.map(name => name.trim().lower_ascii())
-  positions: List<Size> =
-    Field.all.filter_map(field => headings.find_where(name => name == field.heading))
-  if Set.of(headings).size < headings.size or positions.size < Field.all.size { return none }
+  rows = csv.rows(line, ',') catch _ { return none }
+  headings = (try rows.first()).map(name => name.trim().lower_ascii())
+  var positions = List<Size>()
+  for field in Field.all {
+    if headings.count(name => name == field.heading) > 1 { return none }
+    positions.push(try headings.find_where(name => name == field.heading))
+  }
+
   Header { positions, width: headings.size }
 }
 
@@ -283,7 +286,7 @@ fn read_piece(
     }
 
     at = try scan_row(text, at, edit cells)
-    if cells.all(cell => cell.start == cell.end) { continue }
+    if header.positions.all(used => cells[used].start == cells[used].end) { continue }
     row = Row(text, cells, header)
     account = try reader.account(row, people)
     accounts[reader.id_hashes.size - 1] = account
