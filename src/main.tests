@@ -349,3 +349,11 @@ test "a row with nothing but a note in an unused column is blank" with scenarios
       == CommandResult { stdout: two_accounts_report }
   })
 }
+
+test "an account's language may be written twice" with scenarios {
+  accounts = account_header + "a1,50.0,4.0,100,en;EN,ann,\na2,48.0,2.0,100,,ann,\n"
+  with_tool(() => {
+    expect run_one_goal(accounts, team_header + two_people)
+      == CommandResult { stdout: two_accounts_report }
+  })
+}
