@@ -260,3 +260,23 @@ test "every used heading is refused by name if it appears twice, however it's ty
     }
   }
 }
+
+// Each list spells one language in several ways.
+const spellings: List<List<Text>> = [["en", "EN", " En "], ["võro", "VÕRO", "vo\u{303}ro"], ["fr"]]
+
+type Mentions = List<Int> where it.size <= 5
+
+test "an account is read by which languages it names, however often and however spelled" (
+  mentions: Mentions,
+) {
+  named = mentions.map(mention => mention.floor_mod(spellings.size))
+  cell = named.map(at => sim.one_of(spellings[at]) + sim.one_of([";", ",", "; ;"])).join("")
+  text = account_header + "a,0,0,1,\"{cell}\",,"
+  if named.any(at => at != named[0]) {
+    expect read_file_of(false, text) == :refused("line 2: a has more than one language")
+  } else {
+    plain = if named.first() is some(at) { spellings[at][0] } else { "" }
+    expect read_file_of(false, text) == read_file_of(false, account_header + "a,0,0,1,{plain},,")
+    expect is_read_quickly(text, 9999)
+  }
+}
