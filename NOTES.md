@@ -31,7 +31,7 @@
 - A row is skipped if all its used cells are blank, whatever the other columns hold.
 - A used heading that appears twice is a mistake in the file, and the message names it.
 - Hours and capacities go up to a billion. A repeated id, a lock with no owner, or an account with
-  two languages is a mistake in the file.
+  two different languages is a mistake in the file. `en;EN` is one language.
 - An unlocked account whose owner isn't on the team is assigned like a new one. Neither counts as
   moved, and nor does an unassignable account.
 - Capacity outranks travel and the band, and overtime has no price in kilometers. Plans aim to give

@@ -107,10 +107,10 @@ pub spec fn Names.extends(self, earlier: Names) -> Bool {
     and earlier.departed.texts.is_prefix_of(@departed.texts)
 }
 
-// Reads a list such as "English; French", ignoring case.
+// Reads a list such as "English; French", ignoring case. Each language is returned once.
 pub fn language_keys(cell: Str) -> List<Text> {
   keys = cell.replace(",", ";").split(';').map(name => unicode.name_key(name))
-  keys.filter(key => not key.is_empty())
+  Set.of(keys.filter(key => not key.is_empty())).keys()
 }
 
 pub fn Names.read_languages(edit self, cell: Str) -> List<Language> {
