@@ -1,12 +1,7 @@
 # Notes
 
 ## Open questions about the spec
-- **Which are "the run's plans" that a row may take?** The ones in the rows before any has to change,
-  since only those have plan numbers. A goal's own plan isn't among them if the goal had already
-  dropped it for one that's as fair and costs less.
-- **Does an unused column have to be valid CSV?** Yes. A stray quote, a missing cell or bytes that
-  aren't UTF-8 get the file refused wherever they are, since its cells can't be told apart or read
-  for sure. Rule 9 is taken to be about files that are still valid.
+None.
 
 ## Rules that must always hold
 1. Every account has exactly one owner who can serve it, or is listed as unassignable.
@@ -15,10 +10,14 @@
 4. If a plan gives me more than my capacity, it says so, in whole hours, and never understates it.
 5. The fast fractional table is the one that plain Sinkhorn scaling gives, within tolerance.
 6. The travel, balance and moves that are printed for a plan are those of its actual owners.
-7. No plan has overtime that moving one account to an eligible colleague would lessen.
+7. No plan has overtime that moving one account to an eligible colleague would lessen, unless that
+   would take the plan past my limit.
 8. I'm never shown a row with overload when another row has none, or a row more than a point outside
    its band when another row, with no more overload, is inside that band.
 9. Adding columns that the program doesn't use never changes an answer.
+10. No plan that I'm shown or that's saved moves more accounts than my limit.
+11. A plan's list has each of its moved accounts exactly once, with its true old and new owner, and no
+    others.
 
 ## Other rules
 - An account that's locked to someone who has left, has no capacity or lacks its language is
@@ -29,6 +28,8 @@
 - Ids are compared exactly, apart from plain spaces and tabs around them. Languages and headings
   ignore case.
 - A row is skipped if all its used cells are blank, whatever the other columns hold.
+- An unused column still has to be valid CSV. A stray quote, a missing cell or bytes that aren't UTF-8
+  get the file refused wherever they are, so rule 9 is about files that are still valid.
 - A used heading that appears twice is a mistake in the file, and the message names it.
 - Hours and capacities go up to a billion. A repeated id, a lock with no owner, or an account with
   two different languages is a mistake in the file. `en;EN` is one language.
@@ -50,6 +51,8 @@
 - After that, a row that would break rule 8 takes another's plan, whatever it costs, and keeps its
   number and goal. No other row changes, so a miss of up to a point stands, and so does a larger
   overload when every plan has some.
+  - It chooses among the plans that are in the rows before any has to change. That leaves out one that
+    its own goal had already dropped for a plan that's as fair and costs less.
   - It takes the cheapest, at its own move cost, of the plans that meet its band with no more printed
     overload, or with none if any row has none.
   - If it has to give up overload and there's no such plan, it takes the one without overload that
@@ -58,6 +61,15 @@
   - A plan meets a band if its widest gap, before it's rounded for printing, is at most the band.
 - Gaps that differ by less than a billionth of a fair share count as equal there, and so do costs that
   differ by less than a billionth. Otherwise a perfectly even plan could miss `--within 0`.
+- A move is forced if the account's owner is on the team but may not keep it, and someone else may
+  have it. Forced moves count toward `--max-moves`. If there are too many, the run exits with 2, saves
+  nothing, and says the least limit that works.
+- The limit outranks capacity, the band and cost. It changes no eligibility, lock, fair share or goal,
+  and makes no account unassignable.
+- Limited moves go first to lessening overtime, then to bringing loads into the band, widest gaps
+  first, and then to lowering the cost.
+- If no row would exceed the limit anyway, the plans are the same as without it.
+- `--moves` lists come last, in the order asked, with their accounts in the file's order.
 - The same files and options always give the same plans, on any number of cores.
 - If the scaling doesn't settle, the plan still follows the rules, and the report says so.
 - `--out` refuses to replace an input, and puts a ' before an id that a spreadsheet would run. The
