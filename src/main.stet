@@ -20,6 +20,7 @@ data Options {
   bands: List<Percent>,        // keep loads this near their fair shares (default 100, 20, 10 and 2)
   move_costs: List<MoveCost>,  // count moving an account as this much extra distance
   shown: List<PlanNumber>,     // also print this plan person by person
+  listed: List<PlanNumber>,    // also list this plan's moves, with a reason for each
   out: cli.File?,              // save each account's owner in every plan, as CSV
 }
 
@@ -29,6 +30,7 @@ Options is cli.Cli {
   bands as "--within PERCENT",
   move_costs as "--move-cost KM",
   shown as "--show PLAN",
+  listed as "--moves PLAN",
   out as "--out FILE"
 }
 
@@ -61,6 +63,12 @@ fn refuse_to_overwrite(out: cli.File, source: cli.File) {
   }
 }
 
+fn check_plan_numbers(option: Str, numbers: [PlanNumber], plan_count: Size) {
+  if numbers.any(number => number > plan_count) {
+    fail Failure { trouble: :cannot_start, message: "{option} must be from 1 to {plan_count}" }
+  }
+}
+
 fn write(out: Path?, fill: fn(fn([u8]) fails io.Error) fails io.Error) {
   io.save_or_print(out, fill) catch e {
     fail Failure { trouble: :lost_output, message: "can't write the output: {e}" }
@@ -78,9 +86,8 @@ fn run(options: Options) {
   accounts = load(options.accounts, text => input.read_accounts(text, team, edit names))
   planner = Planner(team, accounts)
   goals = study.choose_goals(planner, options.bands, options.move_costs)
-  if options.shown.any(number => number > goals.size) {
-    fail Failure { trouble: :cannot_start, message: "--show must be from 1 to {goals.size}" }
-  }
+  check_plan_numbers("--show", options.shown, goals.size)
+  check_plan_numbers("--moves", options.listed, goals.size)
 
   entries = study.run(planner, goals)
   if options.out is some(out) {
@@ -90,6 +97,10 @@ fn run(options: Options) {
   var text = report.overview(planner, names, entries)
   for number in options.shown {
     text.add("\n{report.territories(planner, entries[number - 1])}")
+  }
+
+  for number in options.listed {
+    text.add("\n{report.move_list(planner, names, entries[number - 1])}")
   }
 
   write(none, add => add(text))

@@ -149,9 +149,7 @@ test "whatever fails, the sheet is the old one or the new one" with scenarios {
 
 // Prints the plans for one band, with free moves and with dear ones.
 fn run_two_goals(accounts: Str, team: Str, options: Str) -> CommandResult {
-  write_file("accounts", account_header + accounts)
-  write_file("team", team_header + team)
-  run_command("accounts team --move-cost 0 --move-cost 500 {options}")
+  run_on(accounts, team, "--move-cost 0 --move-cost 500 {options}")
 }
 
 // The goal with dear moves has a plan with a gap of 7.3%.
@@ -355,5 +353,55 @@ test "an account's language may be written twice" with scenarios {
   with_tool(() => {
     expect run_one_goal(accounts, team_header + two_people)
       == CommandResult { stdout: two_accounts_report }
+  })
+}
+
+fn run_on(accounts: Str, team: Str, options: Str) -> CommandResult {
+  write_file("accounts", account_header + accounts)
+  write_file("team", team_header + team)
+  run_command("accounts team {options}")
+}
+
+const busy_accounts = """
+  a1,50.6,4.0,120,fr,ann,yes
+  a2,49.3,2.8,110,fr,ann,
+  a3,48.8,2.2,220,fr,ann,
+  a4,51.0,4.5,140,fr,bob,
+  a5,50.2,8.5,90,de,bob,
+  a6,50.0,8.6,240,de,cy,
+  """
+
+const busy_team = """
+  ann,48.9,2.3,400,fr
+  bob,50.9,4.4,400,fr;de
+  cy,50.1,8.7,400,de
+  """
+
+test "a plan's moves can be listed, with a reason for each" with scenarios {
+  expected = """
+    6 accounts with 920.0 h of work, for 3 salespeople with 1,200.0 h of capacity
+
+    Plan  Move cost  Within  Widest gap  Uneven   Travel  Moved  Overload
+    1          0 km     20%       18.5%  56.7 h  65.0 km      2       0 h
+
+    Plan 1 moves 2 accounts
+    Account  From  To     Hours   Distance  Reason
+    a2       ann   bob  110.0 h  +153.9 km  overtime
+    a5       bob   cy    90.0 h  -281.8 km  nearer
+
+    """
+  with_tool(() => {
+    expect run_on(busy_accounts, busy_team, "--within 20 --move-cost 0 --moves 1")
+      == CommandResult { stdout: expected }
+    expect run_command("accounts team --moves 13")
+      == CommandResult { exit_code: 2, stderr: "territories: --moves must be from 1 to 12\n" }
+    expect run_command("accounts team --moves 0").exit_code == 2
+  })
+}
+
+test "a listed distance is never -0.0, and a listed id can't forge a line" with scenarios {
+  with_tool(() => {
+    output = run_on("\"a\nb\",0,0.5001,5,fr,ann,", "ann,0,0,9,\nbo,0,1,9,fr", "--moves 1").stdout
+    expect output.ends_with("\na\u{fffd}b      ann   bo  5.0 h   +0.0 km  forced\n")
   })
 }

@@ -1,6 +1,7 @@
 // The text that the command prints.
 import unicode { Align }
 import ./fairness { to_hours }
+import ./moves { Move }
 import ./names { Names }
 import ./planner { Planner }
 import ./sales { Account }
@@ -207,4 +208,32 @@ pub fn territories(planner: Planner, entry: Entry) -> Text {
   }
 
   "Plan {entry.number} by person\n{number_table(rows)}"
+}
+
+fn move_table(planner: Planner, names: Names, entry: Entry, listed: [Move]) -> Text {
+  proved require moves.are_moves_of(listed, planner.accounts, entry.plan.owners)
+
+  (team, accounts) = (planner.team[..], planner.accounts[..])
+  var rows: List<List<Text>> = [["Account", "From", "To", "Hours", "Distance", "Reason"]]
+  for move in listed {
+    rows.push([
+      names.accounts.at(move.account),
+      team[move.from].id,
+      team[move.to].id,
+      hours_text(to_hours(accounts[move.account].work)),
+      "{signed(move.added_km(team, accounts), 1)} km",
+      move.reason(team, accounts, planner.shares.fair_hours, entry.plan).name,
+    ])
+  }
+
+  unicode.format_table(rows, [:left, :left, :left, :right, :right])
+}
+
+// Lists the accounts that one plan moves.
+pub fn move_list(planner: Planner, names: Names, entry: Entry) -> Text {
+  proved require entry.is_sound(planner)
+
+  listed = moves.list(planner.accounts, entry.plan.owners)
+  title = "Plan {entry.number} moves {listed.size.with_noun("account", "accounts")}\n"
+  if listed.is_empty() { title } else { title + move_table(planner, names, entry, listed) }
 }

@@ -24,7 +24,7 @@ pub data Score {
 }
 
 // Whether the account goes from one member of the team to another.
-spec fn is_moved(account: Account, owner: u32) -> Bool {
+pub spec fn is_moved(account: Account, owner: u32) -> Bool {
   owner != sales.nobody and account.incumbent is :person(holder) and holder != owner
 }
 
@@ -59,7 +59,7 @@ spec fn Territory.matches(self, expected: Tally) -> Bool {
     and identical(@gained_hours, expected.gained_hours)
 }
 
-spec fn count_moved(accounts: [Account], owners: [u32], count: Int) -> Int {
+pub spec fn count_moved(accounts: [Account], owners: [u32], count: Int) -> Int {
   if count <= 0 or count > accounts.size or count > owners.size { return 0 }
   count_moved(accounts, owners, count - 1) + Int(is_moved(accounts[count - 1], owners[count - 1]))
 }

@@ -1,0 +1,83 @@
+// Which accounts a plan moves, and why.
+import ./fairness { to_hours }
+import ./plan { Plan }
+import ./sales { Account, Person, may_own, nobody }
+import ./score
+
+// An account that goes from one member of the team to another.
+pub data Move { account: Size, from: u32, to: u32 }
+
+// Whether these are all the moved accounts and no others, with their true old and new owners.
+// They're in the file's order, so none is there twice.
+pub spec fn are_moves_of(moves: [Move], accounts: [Account], owners: [u32]) -> Bool {
+  owners.size == accounts.size
+    and (every move in moves {
+      move.account < accounts.size
+        and accounts[move.account].incumbent == :person(move.from)
+        and owners[move.account] == move.to
+        and move.to != move.from
+        and move.to != nobody
+    })
+    and (every index, account in accounts {
+      if score.is_moved(account, owners[index]) {
+        any move in moves { move.account == index }
+      }
+    })
+    and every at in 1..moves.size { moves[at - 1].account < moves[at].account }
+}
+
+pub fn list(accounts: [Account], owners: [u32]) -> List<Move> {
+  require owners.size == accounts.size
+  claim are_moves_of(result, accounts, owners)
+  claim result.size == score.count_moved(accounts, owners, accounts.size)
+
+  var moves = List<Move>()
+  for index, owner in owners {
+    if owner != nobody and accounts[index].incumbent is :person(holder) and holder != owner {
+      moves.push(Move { account: index, from: holder, to: owner })
+    }
+  }
+
+  moves
+}
+
+// How much farther the account is from its new owner than from its old one.
+pub fn Move.added_km(self, team: [Person], accounts: [Account]) -> F64 {
+  place = accounts[@account].place
+  place.km_to(team[@to].base) - place.km_to(team[@from].base)
+}
+
+pub type Reason = forced | overtime | nearer | balance | other
+
+// The two people's overtime, if this much work went back to the old owner.
+fn Move.overtime(self, team: [Person], plan: Plan, returned: Int) -> Int {
+  max(returned - plan.room(team, @from), 0) + max(-returned - plan.room(team, @to), 0)
+}
+
+fn gap(load: Int, fair_hours: F64) -> F64 {
+  if fair_hours > 0.0 { (to_hours(load) - fair_hours).abs() / fair_hours } else { 0.0 }
+}
+
+// The larger of the two people's gaps, if this much work went back to the old owner.
+fn Move.larger_gap(self, fair_hours: [F64], plan: Plan, returned: Int) -> F64 {
+  max(
+    gap(plan.loads[@from] + returned, fair_hours[@from]),
+    gap(plan.loads[@to] - returned, fair_hours[@to]),
+  )
+}
+
+// Returns the first reason that fits. It goes by the finished plan, and not by how that was made.
+pub fn Move.reason(
+  self,
+  team: [Person],
+  accounts: [Account],
+  fair_hours: [F64],
+  plan: Plan,
+) -> Reason {
+  work = accounts[@account].work
+  if not may_own(team, @from, accounts[@account]) { return :forced }
+  if @overtime(team, plan, work) > @overtime(team, plan, 0) { return :overtime }
+  if @added_km(team, accounts).round_to(1) < 0.0 { return :nearer }
+  widening = @larger_gap(fair_hours, plan, work) - @larger_gap(fair_hours, plan, 0)
+  if widening > 1e-9 { :balance } else { :other }
+}
