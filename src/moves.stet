@@ -41,6 +41,33 @@ pub fn list(accounts: [Account], owners: [u32]) -> List<Move> {
   moves
 }
 
+// The most accounts that a plan may move, if there's a limit.
+pub type Limit = Int?
+
+pub spec fn is_within(limit: Limit, accounts: [Account], owners: [u32]) -> Bool {
+  if limit is some(most) {
+    score.count_moved(accounts, owners, accounts.size) <= most
+  } else {
+    true
+  }
+}
+
+// What an account adds to a plan's count of moves, if it has this owner.
+pub fn charge(account: Account, owner: u32) -> Int {
+  claim result == Int(score.is_moved(account, owner))
+
+  Int(owner != nobody and account.incumbent is :person(holder) and holder != owner)
+}
+
+pub fn count(accounts: [Account], owners: [u32]) -> Int {
+  require owners.size == accounts.size
+  claim result == score.count_moved(accounts, owners, accounts.size)
+
+  var moved = 0
+  for index, owner in owners { moved += charge(accounts[index], owner) }
+  moved
+}
+
 // How much farther the account is from its new owner than from its old one.
 pub fn Move.added_km(self, team: [Person], accounts: [Account]) -> F64 {
   place = accounts[@account].place

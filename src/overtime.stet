@@ -1,7 +1,9 @@
 // Repair only offers an account to a few neighbors, and in a nearly full team they may have no
 // room. So whatever overtime it leaves is offered to the whole team.
+import ./moves { Limit }
 import ./plan { Plan }
 import ./sales { Account, Language, Person, may_own, nobody }
+import ./score
 
 spec fn excess(load: Int, person: Person) -> Int { max(load - person.capacity, 0) }
 
@@ -26,10 +28,16 @@ spec fn can_relieve(team: [Person], loads: [Int], account: Account, owner: u32) 
   }
 }
 
-// Whether the plan has no overtime that moving one account would lessen.
-pub spec fn is_relieved(team: [Person], accounts: [Account], plan: Plan) -> Bool {
+spec fn is_used_up(limit: Limit, accounts: [Account], owners: [u32]) -> Bool {
+  limit is some(most) and score.count_moved(accounts, owners, accounts.size) >= most
+}
+
+// Whether the plan has no overtime that moving one account would lessen, unless that's one move
+// more than the limit allows. An account that's new or has moved already can always move.
+pub spec fn is_relieved(team: [Person], accounts: [Account], plan: Plan, limit: Limit) -> Bool {
   plan.owners.size == accounts.size and every index, account in accounts {
     not can_relieve(team, plan.loads, account, plan.owners[index])
+      or (is_used_up(limit, accounts, plan.owners) and account.is_held_by(plan.owners[index]))
   }
 }
 
@@ -176,24 +184,28 @@ fn make_moves(
   team: [Person],
   accounts: [Account],
   edit plan: Plan,
+  limit: Limit,
   cost: fn(Account, u32) -> F64,
 ) -> Bool {
-  proved require plan.is_valid(team, accounts)
+  proved require plan.is_valid(team, accounts) and moves.is_within(limit, accounts, plan.owners)
+  claim moves.is_within(limit, accounts, plan.owners)
   claim plan.is_valid(team, accounts)
-  claim result or is_relieved(team, accounts, plan)
+  claim result or is_relieved(team, accounts, plan, limit)
   claim total_excess(team, plan.loads) <= total_excess(team, old plan.loads) - Int(result)
   claim terminates
 
   takers = people_with_room(team, plan)
-  var moves = List<Move>()
+  var helpful = List<Move>()
+  var spare = limit.map(most => most - moves.count(accounts, plan.owners))
   for index in find_movable(team, accounts, plan) {
-    if best_move(team, accounts, plan, index, takers, cost) is some(move) { moves.push(move) }
+    if spare == 0 and accounts[index].is_held_by(plan.owners[index]) { continue }
+    if best_move(team, accounts, plan, index, takers, cost) is some(move) { helpful.push(move) }
   }
 
-  if moves.is_empty() { return false }
-  moves.sort_by(move => move.rank)
-  prove every move in moves { takers.has(move.taker) and move.helps(team, accounts, plan) }
-  for at, wanted in moves {
+  if helpful.is_empty() { return false }
+  helpful.sort_by(move => move.rank)
+  prove every move in helpful { takers.has(move.taker) and move.helps(team, accounts, plan) }
+  for at, wanted in helpful {
     // Nothing can get in the way of the first move.
     invariant if at == 0 {
       identical(plan, old plan)
@@ -201,30 +213,36 @@ fn make_moves(
       total_excess(team, plan.loads) < total_excess(team, old plan.loads)
     }
 
-    // An earlier move may have used up the room, or the overtime.
+    // An earlier move may have used up the limit, the room or the overtime.
+    (account, giver) = (accounts[wanted.account], plan.owners[wanted.account])
+    if spare == 0 and account.is_held_by(giver) { continue }
     move = best_move(team, accounts, plan, wanted.account, takers, cost) else continue
     move.make(team, accounts, edit plan)
+    spare =
+      spare.map(left => left + moves.charge(account, giver) - moves.charge(account, move.taker))
   }
 
   true
 }
 
-// Moves accounts until no single move would lessen the team's overtime. `cost` is that of an hour
-// of an account with some owner.
+// Moves accounts until no single move within the limit would lessen the team's overtime. `cost` is
+// that of an hour of an account with some owner.
 pub fn relieve(
   team: [Person],
   accounts: [Account],
   edit plan: Plan,
+  limit: Limit,
   cost: fn(Account, u32) -> F64,
 ) {
-  proved require plan.is_valid(team, accounts)
-  claim plan.is_valid(team, accounts) and is_relieved(team, accounts, plan)
+  proved require plan.is_valid(team, accounts) and moves.is_within(limit, accounts, plan.owners)
+  claim moves.is_within(limit, accounts, plan.owners)
+  claim plan.is_valid(team, accounts) and is_relieved(team, accounts, plan, limit)
   claim total_excess(team, plan.loads) <= total_excess(team, old plan.loads)
   claim terminates
 
   while plan.overloads.any(hours => hours > 0) {
     decreases total_excess(team, plan.loads)
 
-    if not make_moves(team, accounts, edit plan, cost) { return }
+    if not make_moves(team, accounts, edit plan, limit, cost) { return }
   }
 }

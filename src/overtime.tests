@@ -1,8 +1,13 @@
-import ./samples { account, locked, person }
+import ./samples { account, held, locked, person }
 
-fn relieved(team: [Person], accounts: [Account], take owners: List<u32>) -> List<u32> {
+fn relieved(
+  team: [Person],
+  accounts: [Account],
+  take owners: List<u32>,
+  limit: Limit = none,
+) -> List<u32> {
   var plan = Plan(team, accounts, owners)
-  relieve(team, accounts, edit plan, (wanted, owner) => wanted.place.km_to(team[owner].base))
+  relieve(team, accounts, edit plan, limit, (wanted, owner) => wanted.place.km_to(team[owner].base))
   expect plan == Plan(team, accounts, plan.owners)
   plan.owners
 }
@@ -22,4 +27,22 @@ test "overtime stays if a lock or a language holds it, or if it would only chang
   team = [person(0.0, 10, ["fr"]), person(50.0, 10)]
   expect relieved(team, [locked(account(0.0, 8), 0), account(0.0, 8, "fr")], [0, 0]) == [0, 0]
   expect relieved(team, [account(50.0, 12), account(50.0, 0)], [0, 0]) == [0, 0]
+}
+
+test "overtime stays once the limit is used up" {
+  team = [person(0.0, 10), person(50.0, 90)]
+  accounts = [10.0, 20.0, 15.0].map(km => held(account(km, 10), 0))
+  expect relieved(team, accounts, [0, 0, 0], 0) == [0, 0, 0]
+  expect relieved(team, accounts, [0, 0, 0], 1) == [0, 1, 0]
+  expect relieved(team, accounts, [0, 0, 0], 2) == [0, 1, 1]
+}
+
+test "a new or moved account can still move then, and one that goes back frees a move" {
+  team = [person(0.0, 10), person(50.0, 10), person(90.0, 20)]
+  fixed = locked(account(0.0, 10), 0)
+  expect relieved(team, [fixed, account(0.0, 5)], [0, 0], 0) == [0, 1]
+  expect relieved(team, [fixed, held(account(0.0, 5), 2)], [0, 0], 1) == [0, 1]
+
+  accounts = [fixed, held(account(90.0, 5), 2), held(account(50.0, 15), 1)]
+  expect relieved(team, accounts, [0, 0, 1], 1) == [0, 2, 2]
 }

@@ -150,11 +150,11 @@ fn Planner.solved_table(self, problem: Problem, solution: Solution) -> Table {
 fn relieve(market: Market, edit plan: Plan) {
   proved require plan.is_valid(market.team, market.accounts)
   claim plan.is_valid(market.team, market.accounts)
-  claim overtime.is_relieved(market.team, market.accounts, plan)
+  claim overtime.is_relieved(market.team, market.accounts, plan, none)
 
   Market { team, accounts, .. } = market
   loop {
-    overtime.relieve(team, accounts, edit plan, (one, owner) => market.cost(one, owner))
+    overtime.relieve(team, accounts, edit plan, none, (one, owner) => market.cost(one, owner))
     if not trading.make_trades(team, accounts, edit plan, (one, owner) => market.cost(one, owner)) {
       return
     }
@@ -163,7 +163,7 @@ fn relieve(market: Market, edit plan: Plan) {
 
 pub fn Planner.attempt(self, goal: Goal) -> Attempt {
   claim result.plan.is_valid(@team, @accounts)
-  claim overtime.is_relieved(@team, @accounts, result.plan)
+  claim overtime.is_relieved(@team, @accounts, result.plan, none)
 
   bands = @shares.bands(@team, goal.within / 100.0)
   problem = @problem(goal)

@@ -10,7 +10,7 @@ pub data Entry { number: Int, goal: Goal, plan: Frozen<Plan>, score: Score, is_s
 // Whether the entry's plan keeps every rule for this input, and its score is that plan's own.
 pub spec fn Entry.is_sound(self, planner: Planner) -> Bool {
   @plan.is_valid(planner.team, planner.accounts)
-    and overtime.is_relieved(planner.team, planner.accounts, @plan)
+    and overtime.is_relieved(planner.team, planner.accounts, @plan, none)
     and @score.measures(planner.team, planner.accounts, planner.shares.fair_hours, @plan)
 }
 
