@@ -5,6 +5,7 @@ import cli
 import io
 import system
 import ./input { InvalidInput }
+import ./moves
 import ./names { Names }
 import ./planner { MoveCost, Percent, Planner }
 import ./report
@@ -12,6 +13,7 @@ import ./sheet { Sheet }
 import ./study
 
 type PlanNumber = Int where it >= 1, "must be at least 1"
+type MoveCount = Int where it >= 0, "must be 0 or more"
 
 // Divides accounts among salespeople, and shows what each extra bit of fairness costs.
 data Options {
@@ -19,6 +21,7 @@ data Options {
   team: cli.File,              // CSV: id, latitude, longitude, capacity, languages
   bands: List<Percent>,        // keep loads this near their fair shares (default 100, 20, 10 and 2)
   move_costs: List<MoveCost>,  // count moving an account as this much extra distance
+  max_moves: MoveCount?,       // move no more accounts than this in any plan
   shown: List<PlanNumber>,     // also print this plan person by person
   listed: List<PlanNumber>,    // also list this plan's moves, with a reason for each
   out: cli.File?,              // save each account's owner in every plan, as CSV
@@ -29,6 +32,7 @@ Options is cli.Cli {
   team as "TEAM",
   bands as "--within PERCENT",
   move_costs as "--move-cost KM",
+  max_moves as "--max-moves N",
   shown as "--show PLAN",
   listed as "--moves PLAN",
   out as "--out FILE"
@@ -69,6 +73,17 @@ fn check_plan_numbers(option: Str, numbers: [PlanNumber], plan_count: Size) {
   }
 }
 
+fn check_limit(planner: Planner) {
+  limit = planner.limit else return
+  forced = moves.count_forced(planner.team, planner.accounts)
+  if forced > limit {
+    fail Failure {
+      trouble: :cannot_start,
+      message: "--max-moves must be at least {forced}, since that many moves are forced",
+    }
+  }
+}
+
 fn write(out: Path?, fill: fn(fn([u8]) fails io.Error) fails io.Error) {
   io.save_or_print(out, fill) catch e {
     fail Failure { trouble: :lost_output, message: "can't write the output: {e}" }
@@ -84,10 +99,11 @@ fn run(options: Options) {
   var names = Names()
   team = load(options.team, text => input.read_team(text, edit names))
   accounts = load(options.accounts, text => input.read_accounts(text, team, edit names))
-  planner = Planner(team, accounts)
+  planner = Planner(team, accounts, options.max_moves)
   goals = study.choose_goals(planner, options.bands, options.move_costs)
   check_plan_numbers("--show", options.shown, goals.size)
   check_plan_numbers("--moves", options.listed, goals.size)
+  check_limit(planner)
 
   entries = study.run(planner, goals)
   if options.out is some(out) {

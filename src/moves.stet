@@ -68,6 +68,18 @@ pub fn count(accounts: [Account], owners: [u32]) -> Int {
   moved
 }
 
+// Whether the account's owner is on the team but may not keep it, and someone else may have it.
+fn is_forced(team: [Person], account: Account) -> Bool {
+  account.incumbent is :person(holder)
+    and not may_own(team, holder, account)
+    and sales.obstacle(team, account) is none
+}
+
+// The number of accounts that every plan has to move.
+pub fn count_forced(team: [Person], accounts: [Account]) -> Int {
+  accounts.count(account => is_forced(team, account))
+}
+
 // How much farther the account is from its new owner than from its old one.
 pub fn Move.added_km(self, team: [Person], accounts: [Account]) -> F64 {
   place = accounts[@account].place
@@ -102,7 +114,7 @@ pub fn Move.reason(
   plan: Plan,
 ) -> Reason {
   work = accounts[@account].work
-  if not may_own(team, @from, accounts[@account]) { return :forced }
+  if is_forced(team, accounts[@account]) { return :forced }
   if @overtime(team, plan, work) > @overtime(team, plan, 0) { return :overtime }
   if @added_km(team, accounts).round_to(1) < 0.0 { return :nearer }
   widening = @larger_gap(fair_hours, plan, work) - @larger_gap(fair_hours, plan, 0)

@@ -107,6 +107,15 @@ pub fn Plan.new(team: [Person], accounts: [Account], take owners: List<u32>) -> 
   Plan { owners, loads, overloads }
 }
 
+// Makes a plan of owners that aren't proved to follow the rules, and panics if one doesn't.
+pub fn Plan.checked(team: [Person], accounts: [Account], take owners: List<u32>) -> Plan {
+  require owners.size == accounts.size
+  claim result.is_valid(team, accounts) and result.owners == old owners
+
+  for index, account in accounts { check_owner(team, account, owners[index]) }
+  Plan(team, accounts, owners)
+}
+
 // The work that someone can still take on. It's negative if they have overtime.
 pub fn Plan.room(self, team: [Person], person: Size) -> Int {
   team[person].capacity - @loads[person]

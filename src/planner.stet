@@ -4,9 +4,11 @@ import parallel
 import ./atlas { Atlas }
 import ./fairness { Band, Shares }
 import ./layout { Layout, Patch }
+import ./moves { Limit }
 import ./overtime
 import ./plan { Plan }
 import ./finishing { Market }
+import ./rationing
 import ./rounding { Queue }
 import ./sales { Account, Person }
 import ./sinkhorn { Problem, Solution }
@@ -23,12 +25,13 @@ pub data Goal {
   move_km: MoveCost,  // An account stays with its owner unless moving it is worth this distance.
 }
 
-pub data Attempt { plan: Plan, is_settled: Bool }
+pub data Attempt { plan: Plan, prices: List<F64>, is_settled: Bool }
 
 // What all the plans for one input have in common.
 pub type Planner {
   pub readonly team: List<Person>,
   pub readonly accounts: List<Account>,
+  pub readonly limit: Limit,
   pub readonly shares: Shares,
   pub readonly typical_km: F64,  // the average distance to the nearest taker
   pub readonly hours: F64,       // of all the accounts
@@ -103,11 +106,16 @@ fn eligible_holder(team: [Person], account: Account) -> u32 {
   if sales.may_own(team, holder, account) { holder } else { sales.nobody }
 }
 
-pub fn Planner.new(take team: List<Person>, take accounts: List<Account>) -> Planner {
+pub fn Planner.new(
+  take team: List<Person>,
+  take accounts: List<Account>,
+  limit: Limit = none,
+) -> Planner {
   require team.size <= sales.nobody
 
   // Every rule about a plan is stated of the planner's own lists.
   claim identical(result.team, old team) and identical(result.accounts, old accounts)
+  claim result.limit == limit
 
   shares = Shares(team, accounts)
   ((atlas, typical_km), (queue, holders, hours)) = parallel.both_complete(
@@ -118,7 +126,7 @@ pub fn Planner.new(take team: List<Person>, take accounts: List<Account>) -> Pla
       fairness.to_hours(accounts.sum(account => Int(account.work))),
     ),
   )
-  Planner { team, accounts, shares, typical_km, hours, atlas, queue, holders }
+  Planner { team, accounts, limit, shares, typical_km, hours, atlas, queue, holders }
 }
 
 // Rounding shifts each load by part of an account, so the scaling aims that far inside each band.
@@ -146,6 +154,18 @@ fn Planner.solved_table(self, problem: Problem, solution: Solution) -> Table {
   @atlas.table(solution.built_at, Terms { move_km: problem.move_km, blur_km: problem.blur_km })
 }
 
+fn Planner.market(self, problem: Problem, prices: [F64]) -> Market {
+  Market {
+    team: @team,
+    accounts: @accounts,
+    holders: @holders,
+    atlas: @atlas,
+    prices,
+    move_km: problem.move_km,
+    blur_km: problem.blur_km,
+  }
+}
+
 // Each move and each trade lessens the overtime, and may make way for more of the other.
 fn relieve(market: Market, edit plan: Plan) {
   proved require plan.is_valid(market.team, market.accounts)
@@ -161,6 +181,7 @@ fn relieve(market: Market, edit plan: Plan) {
   }
 }
 
+// Makes the plan that the goal would have with no limit.
 pub fn Planner.attempt(self, goal: Goal) -> Attempt {
   claim result.plan.is_valid(@team, @accounts)
   claim overtime.is_relieved(@team, @accounts, result.plan, none)
@@ -170,18 +191,23 @@ pub fn Planner.attempt(self, goal: Goal) -> Attempt {
   solution = sinkhorn.solve(@atlas, problem)
   scaled = @solved_table(problem, solution)
   rounded = @queue.round(proof_only(@team), @accounts, scaled, solution.scales, solution.loads)
-  market = Market {
-    team: @team,
-    accounts: @accounts,
-    holders: @holders,
-    atlas: @atlas,
-    prices: solution.prices,
-    move_km: goal.move_km,
-    blur_km: problem.blur_km,
-  }
-
+  market = @market(problem, solution.prices)
   owners = finishing.finish(market, bands, @queue, rounded)
   var plan = Plan(@team, @accounts, owners)
   relieve(market, edit plan)
-  Attempt { plan, is_settled: solution.is_settled }
+  Attempt { plan, prices: solution.prices, is_settled: solution.is_settled }
+}
+
+// Makes a plan that keeps to the limit, given the owners and the prices of the goal's `attempt`.
+pub fn Planner.ration(self, goal: Goal, ideal: [u32], prices: [F64]) -> Plan {
+  claim result.is_valid(@team, @accounts) and moves.is_within(@limit, @accounts, result.owners)
+  claim overtime.is_relieved(@team, @accounts, result, @limit)
+
+  most = @limit else panic("there's nothing to ration without a limit")
+  market = @market(@problem(goal), prices)
+  owners = rationing.propose(market, ideal, most)
+  if moves.count(@accounts, owners) > most { panic("the proposal moves too many accounts") }
+  var plan = Plan.checked(@team, @accounts, owners)
+  overtime.relieve(@team, @accounts, edit plan, @limit, (one, owner) => market.cost(one, owner))
+  plan
 }

@@ -35,6 +35,12 @@ fn summary(planner: Planner) -> Text {
   "{accounts} with {hours_text(work)} of work, for {people} with {hours_text(capacity)} of capacity\n"
 }
 
+fn limit_line(planner: Planner) -> Text {
+  limit = planner.limit else return ""
+  forced = moves.count_forced(planner.team, planner.accounts)
+  "Move limit: {limit.with_commas()}, of which {forced.with_commas()} forced\n"
+}
+
 fn plan_table(entries: [Entry]) -> Text {
   var rows: List<List<Text>> = [
     ["Plan", "Move cost", "Within", "Widest gap", "Uneven", "Travel", "Moved", "Overload"],
@@ -170,7 +176,7 @@ pub fn overview(planner: Planner, names: Names, entries: [Entry]) -> Text {
   proved require study.has_no_shortfall(entries)
 
   sections: List<Text?> = [
-    summary(planner),
+    summary(planner) + limit_line(planner),
     plan_table(entries),
     step_table(entries),
     overloads(planner, entries),

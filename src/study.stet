@@ -1,17 +1,31 @@
 // A study is a series of ever fairer plans for each move cost.
 import parallel
+import ./moves
 import ./overtime
 import ./plan { Plan }
 import ./planner { Goal, MoveCost, Percent, Planner }
 import ./score { Score }
 
-pub data Entry { number: Int, goal: Goal, plan: Frozen<Plan>, score: Score, is_settled: Bool }
+pub data Entry {
+  number: Int,
+  goal: Goal,
+  plan: Frozen<Plan>,
+  score: Score,
+  prices: List<F64>,  // from the goal's own scaling
+  is_settled: Bool,
+}
 
-// Whether the entry's plan keeps every rule for this input, and its score is that plan's own.
-pub spec fn Entry.is_sound(self, planner: Planner) -> Bool {
+// Whether the entry's plan keeps every rule for this input, though it may move too many accounts,
+// and its score is that plan's own.
+spec fn Entry.is_candidate(self, planner: Planner) -> Bool {
   @plan.is_valid(planner.team, planner.accounts)
-    and overtime.is_relieved(planner.team, planner.accounts, @plan, none)
+    and overtime.is_relieved(planner.team, planner.accounts, @plan, planner.limit)
     and @score.measures(planner.team, planner.accounts, planner.shares.fair_hours, @plan)
+}
+
+// Whether it also keeps to the limit, and so may be shown or saved.
+pub spec fn Entry.is_sound(self, planner: Planner) -> Bool {
+  @is_candidate(planner) and moves.is_within(planner.limit, planner.accounts, @plan.owners)
 }
 
 // Whether `other` shows that this row needn't have overload, or be over a point outside its band.
@@ -31,7 +45,7 @@ pub spec fn has_no_shortfall(entries: [Entry]) -> Bool {
 }
 
 fn Entry.with_plan_of(self, source: Entry) -> Entry {
-  Entry { ..source, number: @number, goal: @goal, is_settled: @is_settled }
+  Entry { ..source, number: @number, goal: @goal, prices: @prices, is_settled: @is_settled }
 }
 
 const default_bands: List<Percent> = [100.0, 20.0, 10.0, 2.0]
@@ -156,12 +170,33 @@ fn mend_shortfall(entry: Entry, entries: [Entry]) -> Entry {
   if has_to_change { entry.with_plan_of(entries[best]) } else { entry }
 }
 
+spec fn are_rows_for(entries: [Entry], goals: [Goal]) -> Bool {
+  entries.size == goals.size
+    and every at, entry in entries { entry.number == at + 1 and identical(entry.goal, goals[at]) }
+}
+
+// Lets rows take each other's plans.
+fn share_plans(entries: [Entry]) -> List<Entry> {
+  proved require every at, entry in entries { entry.number == at + 1 }
+  claim result.size == entries.size and has_no_shortfall(result)
+  claim every at, entry in result {
+    entry.number == at + 1 and identical(entry.goal, entries[at].goal)
+  }
+
+  claim every entry in result {
+    any source in entries {
+      identical(entry.plan, source.plan) and identical(entry.score, source.score)
+    }
+  }
+
+  cheapened = entries.map(entry => best_for(entry, entries))
+  cheapened.map(entry => mend_shortfall(entry, cheapened))
+}
+
 // Makes the plans on all cores. Each is made by itself, so the cores don't affect the result.
-pub fn run(planner: Planner, goals: [Goal]) -> List<Entry> {
-  claim every entry in result { entry.is_sound(planner) }
-  claim result.size == goals.size
-  claim every at, entry in result { entry.number == at + 1 and identical(entry.goal, goals[at]) }
-  claim has_no_shortfall(result)
+fn unlimited_rows(planner: Planner, goals: [Goal]) -> List<Entry> {
+  claim every entry in result { entry.is_candidate(planner) }
+  claim are_rows_for(result, goals) and has_no_shortfall(result)
 
   // The last goals take the longest, so they're started first.
   var entries = parallel.filled_by(goals.size, turn => {
@@ -171,12 +206,41 @@ pub fn run(planner: Planner, goals: [Goal]) -> List<Entry> {
       number: index + 1,
       goal: goals[index],
       score: Score(planner.team, planner.accounts, planner.shares.fair_hours, attempt.plan),
+      prices: attempt.prices,
       is_settled: attempt.is_settled,
       plan: Frozen.of(attempt.plan),
     }
   })
 
   entries.reverse()
-  cheapened = entries.map(entry => best_for(entry, entries))
-  cheapened.map(entry => mend_shortfall(entry, cheapened))
+  share_plans(entries)
+}
+
+fn rationed(planner: Planner, entry: Entry) -> Entry {
+  claim result.is_sound(planner)
+  claim result.number == entry.number and identical(result.goal, entry.goal)
+
+  plan = planner.ration(entry.goal, entry.plan.owners, entry.prices)
+  score = Score(planner.team, planner.accounts, planner.shares.fair_hours, plan)
+  Entry { ..entry, plan: Frozen.of(plan), score }
+}
+
+// Any limit has to allow for the forced moves.
+pub fn run(planner: Planner, goals: [Goal]) -> List<Entry> {
+  claim every entry in result { entry.is_sound(planner) }
+  claim result.size == goals.size
+  claim every at, entry in result { entry.number == at + 1 and identical(entry.goal, goals[at]) }
+  claim has_no_shortfall(result)
+  claim if planner.limit is some(limit) {
+    every entry in result { entry.score.moved <= limit }
+  }
+
+  rows = unlimited_rows(planner, goals)
+  most = planner.limit else return rows
+  if rows.all(row => row.score.moved <= most) { return rows }
+  share_plans(parallel.map(rows, row => if row.score.moved <= most {
+    row
+  } else {
+    rationed(planner, row)
+  }))
 }

@@ -1,4 +1,6 @@
+import random
 import sim
+import ./sales { Account, Person }
 import ./samples { account, held, person }
 
 fn goal_pairs(goals: [Goal]) -> List<(F64, F64)> { goals.map(goal => (goal.move_km, goal.within)) }
@@ -104,6 +106,7 @@ fn entry_for(at: Size, row: ModelRow) -> Entry {
       hour_km: F64(row.hour_km),
       overload_hours: row.overload,
     },
+    prices: [],
     is_settled: true,
   }
 }
@@ -139,4 +142,51 @@ test "gaps are compared before they're rounded for printing" {
   var entries = List.filled_by(2, at => entry_for(at, row))
   (entries[0].score.widest_gap, entries[1].score.widest_gap) = (own_gap, other_gap)
   expect mend_shortfall(entries[0], entries).score.moved == chosen
+}
+
+fn overtime_of(team: [Person], accounts: [Account], owners: [u32]) -> Int {
+  var excess = team.map(member => -member.capacity)
+  for index, owner in owners {
+    if owner != sales.nobody { excess[owner] += accounts[index].work }
+  }
+
+  excess.sum(work => max(work, 0))
+}
+
+// Tries every account with every other person, and counts for itself.
+fn expect_rules_of_limit(team: [Person], accounts: [Account], owners: [u32], limit: Int) {
+  expect moves.list(accounts, owners).size <= limit
+  before = overtime_of(team, accounts, owners)
+  var changed = copy owners
+  for index, one in accounts {
+    for other in 0..u32(team.size) {
+      if not sales.may_own(team, other, one) { continue }
+      changed[index] = other
+      expect overtime_of(team, accounts, changed) >= before
+        or moves.list(accounts, changed).size > limit
+    }
+
+    changed[index] = owners[index]
+  }
+}
+
+test "no row passes the limit, or has overtime that a move within it would lessen" (seed: u16) {
+  set_time_limit(120s)
+  var rng = random.new(seed)
+  (drawn, accounts) = samples.draw(seed, rng.below(8), rng.below(40))
+  team = samples.tightened(drawn, accounts, [0.7, 0.95, 1.0, 1.2][rng.below(4)])
+  limit = moves.count_forced(team, accounts) + rng.below(8)
+  planner = Planner(team, accounts, limit)
+  for entry in run(planner, choose_goals(planner, [100.0, 5.0], [0.0, 300.0])) {
+    expect_rules_of_limit(team, accounts, entry.plan.owners, limit)
+  }
+}
+
+test "a limit that no row would pass changes no plan" (seed: u16) {
+  (team, accounts) = samples.draw(seed, 4, 25)
+  free = Planner(team, accounts)
+  goals = choose_goals(free, [], [])
+  rows = run(free, goals)
+  limited = run(Planner(team, accounts, rows.map(row => row.score.moved).max()), goals)
+  expect limited.map(row => row.plan.owners) == rows.map(row => row.plan.owners)
 }
