@@ -548,3 +548,31 @@ test "a limit that isn't reached only adds its line, and the lists come last" wi
       == CommandResult { exit_code: 2, stderr: "territories: --moves must be from 1 to 1\n" }
   })
 }
+
+test "one large account may do the work of several small ones" with scenarios {
+  expected = """
+    6 accounts with 840.0 h of work, for 2 salespeople with 1,200.0 h of capacity
+    Move limit: 1, of which 0 forced
+
+    Plan  Move cost  Within  Widest gap  Uneven   Travel  Moved  Overload
+    1          0 km    100%       17.9%  75.0 h  40.5 km      1       0 h
+    2          0 km      2%        0.0%   0.0 h  67.9 km      1       0 h
+
+    What each step in fairness costs
+    Plans    Uneven    Travel  Moved  Cost per hour evened
+    1 to 2  -75.0 h  +27.4 km     +0               +307 km
+
+    Plan 2 moves 1 account
+    Account  From  To     Hours   Distance  Reason
+    a2       ann   bob  120.0 h  +100.9 km  balance
+
+    Plan 1 moves 1 account
+    Account  From  To    Hours   Distance  Reason
+    a3       ann   bob  45.0 h  -242.2 km  nearer
+
+    """
+  options = "--within 100 --within 2 --move-cost 0 --max-moves 1 --moves 2 --moves 1"
+  with_tool(() => {
+    expect run_on(lopsided_accounts, lopsided_team, options) == CommandResult { stdout: expected }
+  })
+}

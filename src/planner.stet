@@ -8,7 +8,7 @@ import ./moves { Limit }
 import ./overtime
 import ./plan { Plan }
 import ./finishing { Market }
-import ./rationing
+import ./rationing { Brief }
 import ./rounding { Queue }
 import ./sales { Account, Person }
 import ./sinkhorn { Problem, Solution }
@@ -205,7 +205,14 @@ pub fn Planner.ration(self, goal: Goal, ideal: [u32], prices: [F64]) -> Plan {
 
   most = @limit else panic("there's nothing to ration without a limit")
   market = @market(@problem(goal), prices)
-  owners = rationing.propose(market, ideal, most)
+  owners = Brief {
+    market,
+    fair_hours: @shares.fair_hours,
+    tolerance: goal.within / 100.0,
+    ideal,
+    limit: most,
+  }.propose()
+
   if moves.count(@accounts, owners) > most { panic("the proposal moves too many accounts") }
   var plan = Plan.checked(@team, @accounts, owners)
   overtime.relieve(@team, @accounts, edit plan, @limit, (one, owner) => market.cost(one, owner))

@@ -1,0 +1,75 @@
+// Lessens overtime, and then brings loads into the band from the widest gap, in few moves.
+import ./chains
+import ./choosing { Aim, Need }
+import ./roster { Circles, Roster, Transfer }
+
+// The people who are waiting for help, from the most urgent. Only a person's latest entry counts.
+type Line { entries: Heap<(F64, u32)>, urgencies: List<F64?> }
+
+fn Line.join(edit self, person: u32, urgency: F64) {
+  @urgencies[person] = urgency
+  @entries.push((urgency, person), (a, b) => a > b)
+}
+
+fn Line.next(edit self) -> (F64, u32)? {
+  loop {
+    (urgency, person) = try @entries.pop((a, b) => a > b)
+    if @urgencies[person] != urgency { continue }
+    @urgencies[person] = none
+    return (urgency, person)
+  }
+}
+
+// Helps the most urgent person until nobody can be helped. Returns whether anyone was.
+fn pursue(edit roster: Roster, edit circles: Circles, aim: Aim, edit effort: Int) -> Bool {
+  everyone = circles.everyone()
+  var line = Line { entries: Heap(), urgencies: List.filled(everyone.size, none) }
+  var has_helped = false
+  for person in everyone { line.join(person, Need { aim, person }.size(roster)) }
+  while line.next() is some((urgency, person)) {
+    need = Need { aim, person }
+    if need.size(roster) == 0.0 { continue }
+    choice = choosing.best_choice(roster, need, circles.around(person))
+      else choosing.best_choice(roster, need, everyone)
+    saved = choice?.saved else 0
+    is_free = choice is some(chosen) and roster.charge(chosen.transfer) <= 0
+
+    // A move goes to whoever it saves the most overtime, and not to whoever has the most.
+    if aim is :overtime and not is_free and F64(saved) < urgency {
+      line.join(person, F64(saved))
+      continue
+    }
+
+    var made = List<Transfer>()
+    if choice is none or (aim is :overtime and not is_free and F64(2 * saved) < need.size(roster)) {
+      made = chains.make_chain(edit roster, edit circles, need, saved, edit effort)
+    }
+
+    if made.is_empty() and choice is some(chosen) {
+      roster.make(chosen.transfer)
+      made.push(chosen.transfer)
+    }
+
+    for transfer in made {
+      has_helped = true
+      for changed in [transfer.giver, transfer.taker] {
+        line.join(changed, Need { aim, person: changed }.size(roster))
+      }
+    }
+  }
+
+  has_helped
+}
+
+// Helping one person may make way for another who'd been given up on. Later rounds gain very
+// little.
+const max_rounds = 4
+
+pub fn mend(edit roster: Roster, edit circles: Circles) {
+  for aim in Aim.all {
+    var effort = 3000 + 10 * roster.desks.size
+    for _ in 0..max_rounds {
+      if not pursue(edit roster, edit circles, aim, edit effort) { break }
+    }
+  }
+}
