@@ -26,7 +26,7 @@ fn find_offers(roster: Roster, need: Need, partners: [u32], least_work: Int) -> 
   for partner in partners {
     if partner == need.person { continue }
     (giver, taker) = if surplus > 0.0 { (need.person, partner) } else { (partner, need.person) }
-    choosing.each_offer(roster, giver, taker, surplus.abs(), (item, _) => {
+    choosing.each_offer(roster, giver, taker, surplus.abs(), true, (item, _) => {
       if item.work > least_work {
         offers.push(Transfer { account: item.account, giver, taker })
       }

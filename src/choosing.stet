@@ -1,5 +1,5 @@
 // Chooses the one transfer that best helps someone who has overtime, or is outside their band.
-import ./roster { Item, Roster, Transfer, miss_per_point }
+import ./roster { Item, Roster, Transfer, miss_per_point, small_team }
 
 // What's being mended, in the order that moves are spent.
 pub type Aim = overtime | band
@@ -23,11 +23,19 @@ pub fn Need.surplus(self, roster: Roster) -> F64 {
 }
 
 // Visits the giver's accounts that are nearest to this size, of each kind that the taker could get.
-pub inline fn each_offer(roster: Roster, giver: u32, taker: u32, work: F64, visit: fn(Item, Bool)) {
+pub inline fn each_offer(
+  roster: Roster,
+  giver: u32,
+  taker: u32,
+  work: F64,
+  may_spend: Bool,
+  visit: fn(Item, Bool),
+) {
+  reach = if roster.desks.size <= small_team { 2 } else { 1 }
   for shelf in roster.desks[giver].shelves {
-    if not shelf.is_loose and roster.spare == 0 { continue }
+    if not (shelf.is_loose or (may_spend and roster.spare > 0)) { continue }
     if not roster.market.team[taker].can_serve(shelf.language) { continue }
-    for item in shelf.near(work, 2) { visit(item, shelf.is_loose) }
+    for item in shelf.near(work, reach) { visit(item, shelf.is_loose) }
   }
 }
 
@@ -60,7 +68,13 @@ pub data Choice {
 
 // Each choice lessens the team's overtime, or else leaves that alone and narrows a miss without
 // making another as wide. So a series of them always ends.
-pub fn best_choice(roster: Roster, need: Need, partners: [u32], barred: Size? = none) -> Choice? {
+pub fn best_choice(
+  roster: Roster,
+  need: Need,
+  partners: [u32],
+  barred: Size? = none,
+  may_spend: Bool = true,
+) -> Choice? {
   own = roster.desks[need.person]
   (miss, is_giving) = (own.miss(), need.surplus(roster) > 0.0)
   var best: Choice? = none
@@ -69,7 +83,7 @@ pub fn best_choice(roster: Roster, need: Need, partners: [u32], barred: Size? = 
     wanted = wanted_work(roster, giver, taker)
     if giver == taker or wanted <= 0.0 { continue }
     other = roster.desks[partner]
-    each_offer(roster, giver, taker, wanted, (item, is_loose) => {
+    each_offer(roster, giver, taker, wanted, may_spend, (item, is_loose) => {
       taken = if is_giving { -item.work } else { item.work }
       passed_on = if other.miss(-taken) > other.miss() { other.miss(-taken) } else { 0.0 }
       is_fairer = own.miss(taken) < miss and passed_on <= max(miss - least_margin, miss / 2.0)

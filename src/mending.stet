@@ -1,7 +1,7 @@
 // Lessens overtime, and then brings loads into the band from the widest gap, in few moves.
 import ./chains
-import ./choosing { Aim, Need }
-import ./roster { Circles, Roster, Transfer }
+import ./choosing { Aim, Choice, Need }
+import ./roster { Circles, Roster, Transfer, small_team }
 
 // The people who are waiting for help, from the most urgent. Only a person's latest entry counts.
 type Line { entries: Heap<(F64, u32)>, urgencies: List<F64?> }
@@ -20,6 +20,18 @@ fn Line.next(edit self) -> (F64, u32)? {
   }
 }
 
+// In a large team, it asks more people only if fewer won't do.
+fn ask_around(roster: Roster, edit circles: Circles, need: Need, edit effort: Int) -> Choice? {
+  if roster.desks.size > small_team {
+    quick = choosing.best_choice(roster, need, circles.around(need.person, 8), may_spend: false)
+      else choosing.best_choice(roster, need, circles.around(need.person))
+    if quick is not none or (effort <= 0 and roster.spare == 0) { return quick }
+    effort -= roster.desks.size / small_team
+  }
+
+  choosing.best_choice(roster, need, circles.everyone())
+}
+
 // Helps the most urgent person until nobody can be helped. Returns whether anyone was.
 fn pursue(edit roster: Roster, edit circles: Circles, aim: Aim, edit effort: Int) -> Bool {
   everyone = circles.everyone()
@@ -29,8 +41,7 @@ fn pursue(edit roster: Roster, edit circles: Circles, aim: Aim, edit effort: Int
   while line.next() is some((urgency, person)) {
     need = Need { aim, person }
     if need.size(roster) == 0.0 { continue }
-    choice = choosing.best_choice(roster, need, circles.around(person))
-      else choosing.best_choice(roster, need, everyone)
+    choice = ask_around(roster, edit circles, need, edit effort)
     saved = choice?.saved else 0
     is_free = choice is some(chosen) and roster.charge(chosen.transfer) <= 0
 

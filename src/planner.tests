@@ -133,7 +133,7 @@ table Amount | work: sales.Work {
 data OddPerson { spot: Spot, amount: Amount, speaks: Bool }
 data OddAccount { spot: Spot, amount: Amount, needs: Bool, holder: u8?, is_locked: Bool }
 
-fn attempt_odd(people: [OddPerson], odd_accounts: [OddAccount], goal: Goal) -> Attempt {
+fn odd_input(people: [OddPerson], odd_accounts: [OddAccount]) -> (List<Person>, List<Account>) {
   team = people.map(odd => Person {
     id: "",
     base: earth.place(odd.spot.latitude, odd.spot.longitude),
@@ -153,6 +153,11 @@ fn attempt_odd(people: [OddPerson], odd_accounts: [OddAccount], goal: Goal) -> A
     is_locked: odd.is_locked,
   })
 
+  (team, accounts)
+}
+
+fn attempt_odd(people: [OddPerson], odd_accounts: [OddAccount], goal: Goal) -> Attempt {
+  (team, accounts) = odd_input(people, odd_accounts)
   Planner(team, accounts).attempt(goal)
 }
 
@@ -517,4 +522,18 @@ test "the command's table matches plain scaling that starts from scratch" {
   strict = Problem { ..problem, accuracy: problem.accuracy / 100.0 }
   precise = rounded_shares(planner, strict, sinkhorn.solve(planner.atlas, strict))
   expect plain.largest_difference(precise, expected) < 0.005
+}
+
+// A proposal that broke a rule or the limit would panic in `ration`.
+test "extreme places and sizes give a plan within a limit" (
+  people: FewPeople,
+  odd_accounts: FewAccounts,
+  goal: Goal,
+  extra: u8,
+) {
+  set_time_limit(120s)
+  (team, accounts) = odd_input(people, odd_accounts.repeat(3))
+  planner = Planner(team, accounts, moves.count_forced(team, accounts) + extra % 5)
+  attempt = planner.attempt(goal)
+  expect planner.ration(goal, attempt.plan.owners, attempt.prices).owners.size == accounts.size
 }

@@ -6,20 +6,23 @@ import ./mending
 import ./moves
 import ./roster { Circles, Roster, miss_per_point }
 import ./sales { nobody }
+import ./saving { Search }
 
-// Lists the accounts that `ideal` moves but needn't, from the one that it gains the most by. The
-// scaling's prices say what a move is worth for balance.
+// What's gained by moving the account from its old owner. The scaling's prices say what that's
+// worth for balance.
+fn worth(market: Market, index: Size, owner: u32) -> F64 {
+  (account, holder) = (market.accounts[index], market.holders[index])
+  before = market.cost(account, holder) + market.prices[holder]
+  after = market.cost(account, owner) + market.prices[owner]
+  ledger.weighed(before - after, account.work)
+}
+
+// Lists the accounts that `ideal` moves but needn't, from the one that it gains the most by.
 fn rank_moves(market: Market, ideal: [u32]) -> List<Size> {
-  var ranked = List<(F64, Size)>()
-  for move in moves.list(market.accounts, ideal) {
-    if market.holders[move.account] == nobody { continue }
-    account = market.accounts[move.account]
-    before = market.cost(account, move.from) + market.prices[move.from]
-    after = market.cost(account, move.to) + market.prices[move.to]
-    ranked.push((ledger.weighed(after - before, account.work), move.account))
-  }
-
-  ranked.sorted().map(((_, index)) => index)
+  optional =
+    moves.list(market.accounts, ideal).filter(move => market.holders[move.account] != nobody)
+  ranked = optional.map(move => (-worth(market, move.account, move.to), move.account)).sorted()
+  ranked.map(((_, index)) => index)
 }
 
 // Less is better: the overtime, and then the widest and the average miss, in tenths of a point.
@@ -57,21 +60,42 @@ fn Brief.mended(self, returned: [Size], edit circles: Circles) -> Roster {
   roster
 }
 
-const most_halvings = 5
+// Returns the best of several mended rosters. The first keeps none of the `optional` moves, and
+// each later one keeps more of them for as long as that's no less fair.
+fn Brief.best_mended(self, optional: [Size], tries: Size, edit circles: Circles) -> Roster {
+  forced = moves.count(@market.accounts, @ideal) - optional.size
+  var best = @mended(optional, edit circles)
+  var low = 0, high = min(@limit - forced, optional.size), guess = min(best.spare, high)
+  for _ in 1..tries {
+    if low >= high { break }
+    kept = max((low + high + 1) / 2, if guess <= high { guess } else { 0 })
+    rival = @mended(optional[kept..], edit circles)
+    if unfairness(rival) <= unfairness(best) {
+      (low, guess) = (kept, kept + rival.spare)
+    } else {
+      high = kept - 1
+    }
+
+    if (unfairness(rival), rival.cost()) < (unfairness(best), best.cost()) { best = rival }
+  }
+
+  best
+}
+
+// With more accounts than this, the searches are cut short, so that they still take only seconds.
+const many_accounts = 10_000
 
 // The limit has to allow for the forced moves.
 pub fn Brief.propose(self) -> List<u32> {
   optional = rank_moves(@market, @ideal)
-  forced = moves.count(@market.accounts, @ideal) - optional.size
-  var circles = Circles(@market.team), best = @mended(optional, edit circles)
-  var low = 0, high = min(@limit - forced, optional.size)
-  for _ in 0..most_halvings {
-    if low >= high { break }
-    kept = (low + high + 1) / 2
-    rival = @mended(optional[kept..], edit circles)
-    if unfairness(rival) <= unfairness(best) { low = kept } else { high = kept - 1 }
-    if (unfairness(rival), rival.cost()) < (unfairness(best), best.cost()) { best = rival }
+  (tries, search) = if @ideal.size <= many_accounts {
+    (8, Search { passes: 8, takers: roster.small_team, swaps: 8, toll: 0.0 })
+  } else {
+    first_dropped = optional.get(@limit).map(index => worth(@market, index, @ideal[index])) else 0.0
+    (3, Search { passes: 3, takers: 6, swaps: 2, toll: max(first_dropped / 2.0, 0.0) })
   }
 
+  var circles = Circles(@market.team), best = @best_mended(optional, tries, edit circles)
+  saving.save(edit best, edit circles, @ideal, search)
   best.owners
 }

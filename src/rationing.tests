@@ -1,5 +1,10 @@
+import random
+import ./atlas { Atlas }
+import ./fairness { Shares }
+import ./layout { Layout }
+import ./plan { Plan }
 import ./planner { Goal, MoveCost, Percent, Planner }
-import ./sales { Account, Person }
+import ./sales { Account, Person, may_own }
 import ./samples { account, held, locked, person }
 
 fn owners_for(
@@ -68,4 +73,60 @@ test "two accounts are swapped if neither can move by itself" {
   accounts = book(0, [60, 50]) + book(1, [50]) + fixed(1, 40)
   expect owners_for(equals(2, 200), accounts, 2, 2.0) == [1, 0, 0, 1]
   expect owners_for(equals(2, 200), accounts, 1, 2.0) == [0, 0, 1, 1]
+}
+
+test "moves that are left go to the greatest savings that keep everyone in their band" {
+  strays = [(100.0, 30), (100.0, 4), (90.0, 6), (60.0, 9)].map(
+    ((km, hours)) => held(account(km, hours), 0)
+  )
+  accounts = strays + book(1, [30]) + fixed(0, 51) + fixed(1, 70)
+  expect owners_for(equals(2, 200), accounts, 1, 10.0)[..5] == [0, 0, 1, 0, 1]
+  expect owners_for(equals(2, 200), accounts, 2, 10.0)[..5] == [0, 1, 1, 0, 1]
+  expect owners_for(equals(2, 200), accounts, 2, 10.0, 90.0)[..5] == [0, 1, 0, 0, 1]
+}
+
+// The people's misses, from the widest.
+fn misses(roster: Roster) -> List<F64> { roster.desks.map(desk => desk.miss()).sorted().reversed() }
+
+test "mending is never less fair, and saving never dearer or out of the band" (seed: u16) {
+  set_time_limit(120s)
+  var rng = random.new(seed)
+  (drawn, accounts) = samples.draw(seed, [1, 3, 6, 9, 60][rng.below(5)], rng.below(120))
+  team = samples.tightened(drawn, accounts, [0.6, 0.97, 1.2][rng.below(3)])
+  shares = Shares(team, accounts)
+  atlas = Atlas(Layout(team, accounts, shares.pools))
+  holders = accounts.map(one => if one.incumbent is :person(holder) and may_own(team, holder, one) {
+    holder
+  } else {
+    nobody
+  })
+
+  market = Market { team, accounts, holders, atlas, prices: [], move_km: 20.0, blur_km: 1.0 }
+  owners = accounts.map(one => {
+    takers = List.filled_by(team.size, at => u32(at)).filter(at => may_own(team, at, one))
+    rng.choice(takers) else nobody
+  })
+
+  start = Roster(market, shares.fair_hours, [0.0, 0.05, 0.3][rng.below(3)], owners)
+  var mended = copy start, circles = Circles(team)
+  granted = rng.below(10)
+  mended.grant(granted)
+  mending.mend(edit mended, edit circles)
+  expect (unfairness(mended).0, misses(mended)) <= (unfairness(start).0, misses(start))
+
+  var saved = copy mended
+  saving.save(edit saved, edit circles, owners, Search {
+    passes: 2,
+    takers: 6,
+    swaps: 4,
+    toll: 0.0,
+  })
+
+  expect saved.cost() <= mended.cost() and misses(saved)[0] <= misses(mended)[0]
+  expect unfairness(saved).0 <= unfairness(mended).0
+  for at, desk in mended.desks { expect desk.miss() > 0.0 or saved.desks[at].miss() == 0.0 }
+
+  expect saved.desks.map(desk => desk.load) == Plan.checked(team, accounts, saved.owners).loads
+  spent = moves.count(accounts, saved.owners) - moves.count(accounts, owners)
+  expect saved.spare == granted - spent and saved.spare >= 0
 }

@@ -147,7 +147,7 @@ pub inline fn Roster.harm(self, giver: u32, taker: u32, work: Int) -> (Int, F64)
 }
 
 // In a team of up to this many, everyone is asked about each change.
-const small_team = 48
+pub const small_team = 48
 const neighbor_count = 16
 
 // Chooses whom to ask about a change.
@@ -174,10 +174,20 @@ pub fn Circles.new(team: [Person]) -> Circles {
 
 pub fn Circles.everyone(self) -> List<u32> { List.filled_by(@nearest.size, person => u32(person)) }
 
-// Returns this person, their neighbors and a fresh sample of the team, or else all of a small team.
-pub fn Circles.around(edit self, person: u32) -> List<u32> {
-  if @nearest.size <= small_team { return @everyone() }
-  var people = copy @nearest[person]
-  while people.size < small_team { people.push(u32(@rng.below(@nearest.size))) }
+// Returns this person, and a fresh sample of their neighbors and the team, or else all of a small
+// team.
+pub fn Circles.around(edit self, person: u32, width: Size = small_team) -> List<u32> {
+  if @nearest.size <= width { return @everyone() }
+  neighbors = @nearest[person][..]
+  start = @rng.below(neighbors.size)
+  var people = List.filled(width, person)
+  for at in 1..width {
+    people[at] = if 2 * at <= width and at <= neighbors.size {
+      neighbors[(start + at) % neighbors.size]
+    } else {
+      u32(@rng.below(@nearest.size))
+    }
+  }
+
   people
 }
