@@ -1,7 +1,7 @@
 // Where no one transfer helps, a few together may: a swap, a large account for several small ones,
 // work that's passed on through a colleague, or a move that's given back to pay for a better one.
 // A chain opens with a transfer that does harm, and goes on with whatever best mends that.
-import ./choosing { Need }
+import ./choosing { Choice, Need }
 import ./roster { Circles, Roster, Transfer, miss_per_point }
 import ./sales { nobody }
 
@@ -71,7 +71,7 @@ data Target {
   need: Need,
   size: F64,        // of the need, before the chain
   least_gain: F64,  // how much of that it has to mend
-  rate: Int,        // the overtime that it has to save for each move that it spends
+  rate: F64,        // and how much more for each move that it spends
 }
 
 // Returns what the chain has to mend next, or none if it's worth keeping as it is.
@@ -79,14 +79,14 @@ fn Target.next_need(self, roster: Roster, made: [Transfer]) -> Need? {
   (desks, gains) = (roster.desks[..], find_gains(roster, made))
   saved = gains.sum(((person, work)) => desks[person].overtime(-work) - desks[person].overtime())
   spent = max(made.sum(transfer => roster.charge(transfer)), 0)
-  due = if @need.aim is :overtime { @least_gain + F64(@rate * spent) } else { 0.0 }
-  if F64(saved) < due {
+  due = @least_gain + @rate * F64(spent)
+  if saved < 0 or (@need.aim is :overtime and F64(saved) < due) {
     burdened = gains.last_where(((person, work)) => work > 0 and desks[person].overtime() > 0)
     return Need { aim: :overtime, person: burdened.map(gain => gain.0) else @need.person }
   }
 
   if @need.aim is :overtime { return none }
-  widest = @size - @least_gain
+  widest = @size - due
   for (person, work) in reverse gains {
     if desks[person].miss() > max(desks[person].miss(-work), widest) {
       return Need { aim: :band, person }
@@ -96,13 +96,13 @@ fn Target.next_need(self, roster: Roster, made: [Transfer]) -> Need? {
   if @need.size(roster) > widest { @need } else { none }
 }
 
-// Makes the first chain that helps, and returns its transfers. `rate` is the overtime that one move
-// could save without a chain. Each step of the search uses up some of the `effort`.
+// Makes the first chain that helps, and returns its transfers. It has to do more for each move than
+// the `rival` would. Each step of the search uses up some of the `effort`.
 pub fn make_chain(
   edit roster: Roster,
   edit circles: Circles,
   need: Need,
-  rate: Int,
+  rival: Choice?,
   edit effort: Int,
 ) -> List<Transfer> {
   if effort <= 0 { return [] }
@@ -115,14 +115,16 @@ pub fn make_chain(
     :band => miss_per_point / 10.0
   }
 
-  target = Target { need, size, least_gain: min(size, thousandth), rate }
+  target = Target { need, size, least_gain: min(size, thousandth), rate: rival?.gain else 0.0 }
+  least_work = 3 * (rival?.work else 0) / 2
   partners = circles.around(need.person)
   refunds: List<Transfer> = if roster.spare == 0 { find_refunds(roster, partners) } else { [] }
-  for opening in refunds + find_offers(roster, need, partners, 2 * rate) {
+  for opening in refunds + find_offers(roster, need, partners, least_work) {
     var made: List<Transfer> = [opening]
     roster.make(opening)
     while made.size <= longest_chain {
       next = target.next_need(roster, made) else return made
+      if next.size(roster) == 0.0 { break }
       effort -= 1
       choice =
         choosing.best_choice(roster, next, circles.around(next.person), opening.account) else break

@@ -60,7 +60,8 @@ const most_passed_on = 0.9
 
 pub data Choice {
   transfer: Transfer,
-  saved: Int,  // overtime
+  work: Int,
+  gain: F64,  // the overtime that it saves the team, or how much it narrows the miss
   // Less is better. Loose accounts go by their cost for each hour, and others by what they mend.
   rank: (Bool, Int, F64),
   cost: F64,
@@ -101,7 +102,8 @@ pub fn best_choice(
       if best is some(rival) and rival.rank < rank { return }
       cost = roster.added_cost(transfer)
       if best is some(rival) and rival.rank == rank and rival.cost <= cost { return }
-      best = Choice { transfer, saved: -overtime, rank, cost }
+      gain = if need.aim is :overtime { F64(-overtime) } else { miss - own.miss(taken) }
+      best = Choice { transfer, work: item.work, gain, rank, cost }
     })
   }
 

@@ -42,18 +42,19 @@ fn pursue(edit roster: Roster, edit circles: Circles, aim: Aim, edit effort: Int
     need = Need { aim, person }
     if need.size(roster) == 0.0 { continue }
     choice = ask_around(roster, edit circles, need, edit effort)
-    saved = choice?.saved else 0
+    gain = choice?.gain else 0.0
     is_free = choice is some(chosen) and roster.charge(chosen.transfer) <= 0
 
     // A move goes to whoever it saves the most overtime, and not to whoever has the most.
-    if aim is :overtime and not is_free and F64(saved) < urgency {
-      line.join(person, F64(saved))
+    if aim is :overtime and not is_free and gain < urgency {
+      line.join(person, gain)
       continue
     }
 
+    // If one move would do little, a larger account may fit once others have made room for it.
     var made = List<Transfer>()
-    if choice is none or (aim is :overtime and not is_free and F64(2 * saved) < need.size(roster)) {
-      made = chains.make_chain(edit roster, edit circles, need, saved, edit effort)
+    if choice is none or (not is_free and 0.0 < 2.0 * gain < need.size(roster)) {
+      made = chains.make_chain(edit roster, edit circles, need, choice, edit effort)
     }
 
     if made.is_empty() and choice is some(chosen) {

@@ -6,6 +6,7 @@ import ./plan { Plan }
 import ./planner { Goal, MoveCost, Percent, Planner }
 import ./sales { Account, Person, may_own }
 import ./samples { account, held, locked, person }
+import ./score { Score }
 
 fn owners_for(
   team: [Person],
@@ -129,4 +130,59 @@ test "mending is never less fair, and saving never dearer or out of the band" (s
   expect saved.desks.map(desk => desk.load) == Plan.checked(team, accounts, saved.owners).loads
   spent = moves.count(accounts, saved.owners) - moves.count(accounts, owners)
   expect saved.spare == granted - spent and saved.spare >= 0
+}
+
+// The plain way: from today's owners, or else the nearest ones, it makes the one move that best
+// evens the loads until they're all in the band. Returns none if it gets stuck.
+fn plain_owners(planner: Planner, tolerance: F64) -> List<u32>? {
+  (team, accounts) = (planner.team[..], planner.accounts[..])
+  fair = planner.shares.fair_hours.map(hours => 100.0 * hours)
+  people = List.filled_by(team.size, at => u32(at)).filter(at => fair[at] > 0.0)
+  takers = accounts.map(one => people.filter(at => may_own(team, at, one)))
+  var plan = Plan.checked(team, accounts, List.filled_by(accounts.size, index => {
+    one = accounts[index]
+    takers[index].min_by(at => (not one.is_held_by(at), one.place.km_to(team[at].base))) else nobody
+  }))
+
+  loop {
+    gaps = List.filled_by(team.size, at => F64(plan.loads[at]) / fair[at] - 1.0)
+    if people.all(at => gaps[at].abs() <= tolerance) { return plan.owners }
+    var best = (0.0, 0, nobody)
+    for index, giver in plan.owners {
+      work = F64(accounts[index].work)
+      for taker in takers[index] {
+        added = work * (2.0 * (gaps[taker] - gaps[giver]) + work / fair[taker] + work / fair[giver])
+        if added < best.0 - 1e-9 { best = (added, index, taker) }
+      }
+    }
+
+    if best.2 == nobody { return none }
+    plan.reassign(team, accounts, best.1, best.2)
+  }
+}
+
+test "with a tenth more moves than the plain way, a plan meets the band at no more cost" {
+  set_time_limit(120s)
+  (seed, team_size, within) =
+    each((1, 8, 10.0), (2, 8, 2.0), (3, 16, 10.0), (4, 16, 2.0), (5, 60, 10.0))
+  (drawn_team, drawn) = samples.draw_towns(seed, team_size, 25 * team_size)
+  team = drawn_team.map(member => Person { ..member, capacity: max(2 * member.capacity, 50_000) })
+
+  // Forced moves would only pad the allowance.
+  accounts = drawn.map(
+    one => if one.incumbent is :person(holder) and not may_own(team, holder, one) {
+      Account { ..one, language: sales.any_language }
+    } else {
+      one
+    }
+  )
+
+  plain = plain_owners(Planner(team, accounts), within / 100.0) else panic("these can be evened")
+  limit = moves.count(accounts, plain) * 11 / 10
+  move_km = each(0.0, 1000.0)
+  [own, rival] = [owners_for(team, accounts, limit, within, move_km), plain].map(owners => {
+    Score(team, accounts, Shares(team, accounts).fair_hours, Plan.checked(team, accounts, owners))
+  }) else panic("there are two")
+
+  expect own.widest_gap <= within / 100.0 + 1e-9 and own.cost(move_km) <= rival.cost(move_km)
 }

@@ -147,17 +147,57 @@ def check_step(number, before, after):
     check_row(report, f"{number} to {number + 1}", [*change[:3], *price])
 
 
+def find_reason(account, old, new, loads):
+    def loads_after(back):
+        return [(old, loads[old] + back), (new, loads[new] - back)]
+
+    def overtime(back):
+        return sum(max(load - team[id].capacity, 0) for id, load in loads_after(back))
+
+    def larger_gap(back):
+        return max(abs(load / fair[id] - 1) for id, load in loads_after(back))
+
+    if not speaks(team[old], account):
+        return "forced"
+    if overtime(account.hours) > overtime(0):
+        return "overtime"
+    if round(km_between(account, team[new]) - km_between(account, team[old]), 1) < 0:
+        return "nearer"
+    return "balance" if larger_gap(account.hours) > larger_gap(0) + 1e-9 else "other"
+
+
+def check_moves(number):
+    loads = {id: own["load"] for id, own in check_owners(number).items()}
+    expected = []
+    for account, row in zip(accounts, sheet):
+        old, new = account.owner, row[f"plan {number}"]
+        if old in team and new and new != old:
+            km = km_between(account, team[new]) - km_between(account, team[old])
+            distance = f"{round(km, 1) + 0.0:+,.1f}"  # Adding 0.0 turns -0.0 into 0.0.
+            hours = f"{account.hours + 0.001:.1f}"  # A quarter is rounded up.
+            reason = find_reason(account, old, new, loads)
+            expected.append([account.id, old, new, hours, "h", distance, "km", reason])
+    listed = report.split(f"\n\nPlan {number} moves {len(expected):,} accounts\n")[1]
+    assert [line.split() for line in listed.split("\n\n")[0].splitlines()[1:]] == expected
+
+
+def run(options, **variables):
+    """Returns the report and the saved sheet."""
+    command = [os.environ["PROGRAM"], "accounts.csv", "team.csv", "--out", "owners.csv", *options]
+    env = {**os.environ, **variables}
+    printed = subprocess.run(command, env=env, check=True, capture_output=True, text=True).stdout
+    with open("owners.csv", newline="", encoding="utf-8-sig") as file:
+        return printed, list(csv.DictReader(file))
+
+
 team = {person.id: person for person in map(draw_person, range(500))}
 accounts = [draw_account(number) for number in range(100_000)]
 save("team.csv", list(team.values()))
 save("accounts.csv", accounts)
 
-command = [os.environ["PROGRAM"], "accounts.csv", "team.csv", "--out", "owners.csv"]
-command += [f"--show={number}" for number in range(1, 13)]
-report = subprocess.run(command, check=True, capture_output=True, text=True).stdout
+options = [f"--show={number}" for number in range(1, 13)]
+report, sheet = run(options)
 assert "before it settled" not in report
-with open("owners.csv", newline="", encoding="utf-8-sig") as file:
-    sheet = list(csv.DictReader(file))
 
 assert [(row["id"], row["owner"]) for row in sheet] == [(one.id, one.owner) for one in accounts]
 unassignable = [account.id for account in accounts if not is_assignable(account)]
@@ -169,8 +209,17 @@ for number in scores:
         check_step(number, scores[number], scores[number + 1])
 
 # The number of cores makes no difference.
-one_core = {**os.environ, "STET_CORES": "1"}
-alone = subprocess.run(command, env=one_core, check=True, capture_output=True, text=True)
-assert alone.stdout == report
-with open("owners.csv", newline="", encoding="utf-8-sig") as file:
-    assert list(csv.DictReader(file)) == sheet
+assert run(options, STET_CORES="1") == (report, sheet)
+
+# Nearly every account would move, but this many are enough to meet the bands.
+LIMIT = 25_000
+options = ["--within=10", "--within=2", "--move-cost=50", f"--max-moves={LIMIT}"]
+options += ["--show=1", "--show=2", "--moves=2", "--moves=1"]
+report, sheet = run(options)
+held = [account for account in accounts if account.owner in team and is_assignable(account)]
+forced = sum(not speaks(team[account.owner], account) for account in held)
+assert report.splitlines()[1] == f"Move limit: {LIMIT:,}, of which {forced:,} forced"
+for number in (1, 2):
+    assert check_plan(number).moved <= LIMIT
+    check_moves(number)
+assert run(options, STET_CORES="1") == (report, sheet)
