@@ -68,6 +68,27 @@ pub fn count(accounts: [Account], owners: [u32]) -> Int {
   moved
 }
 
+// Giving one account to someone else changes the count by just that account's part.
+pub proof fn count_with_owner(
+  accounts: [Account],
+  owners: [u32],
+  index: Int,
+  taker: u32,
+  size: Int,
+) {
+  require owners.size == accounts.size, 0 <= index < accounts.size, size <= accounts.size
+  claim score.count_moved(accounts, owners.with_item_at(index, taker), size)
+    == score.count_moved(accounts, owners, size)
+      + if index < size {
+        Int(score.is_moved(accounts[index], taker))
+          - Int(score.is_moved(accounts[index], owners[index]))
+      } else {
+        0
+      }
+
+  if size > 0 { count_with_owner(accounts, owners, index, taker, size - 1) }
+}
+
 // Whether the account's owner is on the team but may not keep it, and someone else may have it.
 fn is_forced(team: [Person], account: Account) -> Bool {
   account.incumbent is :person(holder)

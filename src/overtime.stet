@@ -41,6 +41,23 @@ pub spec fn is_relieved(team: [Person], accounts: [Account], plan: Plan, limit: 
   }
 }
 
+// The same rule from the user's side: any move that would help takes the plan past the limit.
+pub proof fn only_the_limit_keeps_overtime(
+  team: [Person],
+  accounts: [Account],
+  plan: Plan,
+  limit: Limit,
+  index: Size,
+  taker: u32,
+) {
+  require is_relieved(team, accounts, plan, limit), index < accounts.size
+  require plan.owners[index] != nobody, taker != nobody, may_own(team, taker, accounts[index])
+  require would_help(team, plan.loads, accounts[index].work, plan.owners[index], taker)
+  claim not moves.is_within(limit, accounts, plan.owners.with_item_at(index, taker))
+
+  moves.count_with_owner(accounts, plan.owners, index, taker, accounts.size)
+}
+
 // Whether two people have less overtime between them once this work has moved. The taker may end up
 // with some, if it's less than the giver sheds.
 fn lessens_overtime(work: Int, giver_room: Int, taker_room: Int) -> Bool {
@@ -87,12 +104,18 @@ fn find_movable(team: [Person], accounts: [Account], plan: Plan) -> List<Size> {
   movable
 }
 
+spec fn has_all_with_room(team: [Person], loads: [Int], people: [u32]) -> Bool {
+  loads.size == team.size
+    and team.size <= nobody
+    and not people.has(nobody)
+    and every at, person in team {
+      if loads[at] < person.capacity { people.has(u32(at)) }
+    }
+}
+
 fn people_with_room(team: [Person], plan: Plan) -> List<u32> {
   proved require plan.loads.size == team.size
-  claim not result.has(nobody) and team.size <= nobody
-  claim every at, person in team {
-    if plan.loads[at] < person.capacity { result.has(u32(at)) }
-  }
+  claim has_all_with_room(team, plan.loads, result)
 
   var people = List<u32>()
   for person in 0..u32(team.size) {
@@ -122,7 +145,12 @@ fn Move.make(self, team: [Person], accounts: [Account], edit plan: Plan) {
   proved require plan.is_valid(team, accounts) and @helps(team, accounts, plan)
   claim plan.is_valid(team, accounts)
   claim total_excess(team, plan.loads) < total_excess(team, old plan.loads)
+  claim score.count_moved(accounts, plan.owners, accounts.size)
+    == score.count_moved(accounts, old plan.owners, accounts.size)
+      - moves.charge(accounts[@account], (old plan.owners)[@account])
+      + moves.charge(accounts[@account], @taker)
 
+  proof moves.count_with_owner(accounts, plan.owners, @account, @taker, accounts.size)
   spec giver = plan.owners[@account]
   spec loads = plan.loads
   plan.reassign(team, accounts, @account, @taker)
@@ -179,6 +207,48 @@ fn best_move(
   best
 }
 
+// Lists the moves that help, from the best. Unless it `may_spend`, it leaves out those that would
+// add to the plan's count.
+fn find_moves(
+  team: [Person],
+  accounts: [Account],
+  plan: Plan,
+  takers: [u32],
+  may_spend: Bool,
+  cost: fn(Account, u32) -> F64,
+) -> List<Move> {
+  proved require plan.is_valid(team, accounts) and has_all_with_room(team, plan.loads, takers)
+  claim every move in result {
+    takers.has(move.taker)
+      and move.helps(team, accounts, plan)
+      and (may_spend or not accounts[move.account].is_held_by(plan.owners[move.account]))
+  }
+
+  claim if result.is_empty() {
+    every index, account in accounts {
+      not can_relieve(team, plan.loads, account, plan.owners[index])
+        or (not may_spend and account.is_held_by(plan.owners[index]))
+    }
+  }
+
+  claim terminates
+
+  var helpful = List<Move>()
+  movable = find_movable(team, accounts, plan)
+  for at, index in movable {
+    invariant not helpful.is_empty() or every done in movable[..at] {
+      not can_relieve(team, plan.loads, accounts[done], plan.owners[done])
+        or (not may_spend and accounts[done].is_held_by(plan.owners[done]))
+    }
+
+    if not may_spend and accounts[index].is_held_by(plan.owners[index]) { continue }
+    if best_move(team, accounts, plan, index, takers, cost) is some(move) { helpful.push(move) }
+  }
+
+  helpful.sort_by(move => move.rank)
+  helpful
+}
+
 // Makes the moves that help, from the best. Returns whether there were any.
 fn make_moves(
   team: [Person],
@@ -195,17 +265,16 @@ fn make_moves(
   claim terminates
 
   takers = people_with_room(team, plan)
-  var helpful = List<Move>()
   var spare = limit.map(most => most - moves.count(accounts, plan.owners))
-  for index in find_movable(team, accounts, plan) {
-    if spare == 0 and accounts[index].is_held_by(plan.owners[index]) { continue }
-    if best_move(team, accounts, plan, index, takers, cost) is some(move) { helpful.push(move) }
-  }
-
+  helpful = find_moves(team, accounts, plan, takers, spare != 0, cost)
   if helpful.is_empty() { return false }
-  helpful.sort_by(move => move.rank)
-  prove every move in helpful { takers.has(move.taker) and move.helps(team, accounts, plan) }
   for at, wanted in helpful {
+    invariant match (limit, spare) {
+      (some(most), some(left)) =>
+        0 <= left and left == most - score.count_moved(accounts, plan.owners, accounts.size)
+      else => limit is none and spare is none
+    }
+
     // Nothing can get in the way of the first move.
     invariant if at == 0 {
       identical(plan, old plan)
