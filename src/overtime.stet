@@ -55,6 +55,7 @@ pub proof fn only_the_limit_keeps_overtime(
   require would_help(team, plan.loads, accounts[index].work, plan.owners[index], taker)
   claim not moves.is_within(limit, accounts, plan.owners.with_item_at(index, taker))
 
+  // The limit is used up and the account is with its old owner, so the move would be one too many.
   moves.count_with_owner(accounts, plan.owners, index, taker, accounts.size)
 }
 
