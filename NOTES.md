@@ -1,7 +1,11 @@
 # Notes
 
 ## Open questions about the spec
-None.
+- **If only some rows would exceed the limit, are the others planned again?** No. They keep their
+  plans, though they may then take another row's, as usual.
+- **Which move "best evens the loads" in the plain way?** For README.md's measurements, it's the one
+  that most lessens the sum of the squared gaps, each weighed by the fair share. Accounts without an
+  eligible owner start with the nearest one.
 
 ## Rules that must always hold
 1. Every account has exactly one owner who can serve it, or is listed as unassignable.
@@ -41,7 +45,8 @@ None.
 - Within a plan, overtime is compared exactly, so splitting it between two people can raise the
   printed total, in which each person's is rounded up.
 - Someone who's more than 2% over capacity may trade an account for some of a colleague's, if that
-  lessens the overtime. The 16 nearest colleagues who have room and could take one are asked.
+  lessens the overtime. The 16 nearest colleagues who have room and could take one are asked. A
+  plan that had to be cut down to the limit looks for trades and chains of moves within it instead.
 - The default move costs are 0, one typical trip and five. A typical trip is the average distance
   from an account to the nearest base that could take it, rounded to one digit and kept from 1 to
   4,000 km. If no account can move, there's only 0.
@@ -68,6 +73,12 @@ None.
   and makes no account unassignable.
 - Limited moves go first to lessening overtime, then to bringing loads into the band, widest gaps
   first, and then to lowering the cost.
+  - While there's overtime, a move goes where it saves the most hours, and not to whoever has the
+    most. So a low limit can leave one person far over capacity.
+  - Two ways of spending the moves count as equally fair if they leave the same overtime, and their
+    widest and average misses of the band round up to the same tenth of a point.
+  - To lower the cost, a gap that's outside the band may grow by a twentieth of a point, but never
+    past the plan's widest.
 - If no row would exceed the limit anyway, the plans are the same as without it.
 - `--moves` lists come last, in the order asked, with their accounts in the file's order.
 - The same files and options always give the same plans, on any number of cores.
