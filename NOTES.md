@@ -1,11 +1,14 @@
 # Notes
 
 ## Open questions about the spec
-- **If only some rows would exceed the limit, are the others planned again?** No. They keep their
-  plans, though they may then take another row's, as usual.
-- **Which move "best evens the loads" in the plain way?** For README.md's measurements, it's the one
-  that most lessens the sum of the squared gaps, each weighed by the fair share. Accounts without an
-  eligible owner start with the nearest one.
+- **Should a key account stay even if that leaves overtime which moving it would lessen?** The ticket
+  says that it stays, but doesn't lift rule 7, so it moves, as a last resort. To keep it whatever the
+  overtime, lock it, or give rule 7 an exception.
+- **What if its owner is on the team, but has no capacity or lacks its language?** Rules 1 and 2 rule
+  out keeping it and calling it unassignable, so it's a forced move.
+- **Should a limit save a move for a key account that would lessen overtime?** It doesn't. The other
+  accounts get the moves first, even for balance or travel, and rule 7 only applies to any that are
+  left. So a low limit can keep a key account, and its overtime, where a higher one wouldn't.
 
 ## Rules that must always hold
 1. Every account has exactly one owner who can serve it, or is listed as unassignable.
@@ -22,6 +25,7 @@
 10. No plan that I'm shown or that's saved moves more accounts than my limit.
 11. A plan's list has each of its moved accounts exactly once, with its true old and new owner, and no
     others.
+12. No plan takes a key account from its owner to save travel or to even the loads.
 
 ## Other rules
 - An account that's locked to someone who has left, has no capacity or lacks its language is
@@ -79,7 +83,19 @@
     widest and average misses of the band round up to the same tenth of a point.
   - To lower the cost, a gap that's outside the band may grow by a twentieth of a point, but never
     past the plan's widest.
-- If no row would exceed the limit anyway, the plans are the same as without it.
+- If no row would exceed the limit anyway, the plans are the same as without it. If only some would,
+  the others aren't planned again, though they may then take another row's plan, as usual.
+- A key account has at least `--key-hours` hours. If its owner may keep it, plans, fair shares and the
+  default move costs treat it as locked. Otherwise it's placed as usual. A real lock always holds.
+- A key account leaves an owner who may keep it only for rule 7, once no move or trade of other
+  accounts lessens the overtime.
+  - Those that save the most overtime go first, so that few have to, and of equals the cheapest.
+  - It goes back if that wouldn't raise the team's exact overtime. So a listed key account's reason is
+    always `forced` or `overtime`.
+  - The fair shares stay as they were, and the loads aren't evened again, so the plan may miss its band.
+- Before rows take each other's plans for cost or for rule 8, each takes one that moves the fewest key
+  accounts with no more printed overload, unless its own does. After that, only rule 8 can give it a
+  plan that moves more of them. There, fewer key accounts come after the band, and before gap and cost.
 - `--moves` lists come last, in the order asked, with their accounts in the file's order.
 - The same files and options always give the same plans, on any number of cores.
 - If the scaling doesn't settle, the plan still follows the rules, and the report says so.
