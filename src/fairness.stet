@@ -1,7 +1,8 @@
 // Works out each person's fair share of the work: the loads that are as even, in proportion to
 // capacity, as languages and locks allow. Sinkhorn scaling only converges on loads that can be
-// reached, so it aims at these and not at the team's average.
-import ./sales { Account, Language, Person, work_per_hour }
+// reached, so it aims at these and not at the team's average. Here and in rounding, a key account
+// that can stay with its owner counts as locked.
+import ./sales { Account, Language, Person, counts_as_locked, work_per_hour }
 
 // Unlocked accounts that need the same language, or none, and so can go to the same people.
 pub data Pool { language: Language, accounts: List<u32>, hours: F64, takers: List<Size> }
@@ -37,24 +38,26 @@ pub spec fn is_pooled(pools: [Pool], index: Int) -> Bool {
 // Whether the pools fit, and have every unlocked account that somebody can serve.
 pub spec fn are_pools_of(pools: [Pool], team: [Person], accounts: [Account]) -> Bool {
   (every pool in pools { pool.fits(team, accounts) }) and every index, account in accounts {
-    if not account.is_locked and (any person in team { person.can_serve(account.language) }) {
+    if not counts_as_locked(team, account)
+        and (any person in team { person.can_serve(account.language) }) {
       is_pooled(pools, index)
     }
   }
 }
 
 // Lists the unlocked accounts that need each language.
-fn group_by_language(accounts: [Account]) -> Map<Language, List<u32>> {
+fn group_by_language(team: [Person], accounts: [Account]) -> Map<Language, List<u32>> {
   claim every language, members in result { are_open(accounts, members, language) }
   claim every index, account in accounts {
-    account.is_locked
+    counts_as_locked(team, account)
       or (result.get(account.language) is some(members)
         and any member in members { member == index })
   }
 
   var groups = Map<Language, List<u32>>()
   for index, account in accounts {
-    if not account.is_locked { groups.get_or_insert(account.language, []).push(u32(index)) }
+    if counts_as_locked(team, account) { continue }
+    groups.get_or_insert(account.language, []).push(u32(index))
   }
 
   groups
@@ -78,7 +81,7 @@ fn find_takers(team: [Person], language: Language) -> List<Size> {
 fn find_pools(team: [Person], accounts: [Account]) -> List<Pool> {
   claim are_pools_of(result, team, accounts)
 
-  groups = group_by_language(accounts)
+  groups = group_by_language(team, accounts)
   var pools = List<Pool>()
   for language, members in groups {
     invariant every done, listed in groups {

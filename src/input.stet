@@ -83,6 +83,30 @@ fn invalid_line(line: Int, message: Str) -> InvalidInput {
 
 fn to_work(hours: Hours) -> Work { hours.units }
 
+// Hours that are given outside the files.
+pub type GivenHours { hours: Hours }
+
+data HoursRow { hours: Hours }
+
+HoursRow is csv.Csv
+
+pub fn GivenHours.work(self) -> Work { to_work(@hours) }
+
+pub GivenHours is Shown {
+  fn text(self) -> Text { @hours.text() }
+}
+
+pub GivenHours is FromText {
+  misfit = "must be from 0 to 1,000,000,000, with up to two decimals"
+
+  // It's read as a cell, since `Hours.read` takes spellings that the files refuse, such as 1e3.
+  fn read(text: Str) -> GivenHours? {
+    cell = text.replace("\"", "\"\"")
+    rows = csv.decode<HoursRow>("hours\n\"{cell}\"", ',') catch _ { return none }
+    rows.first().map(row => GivenHours { hours: row.hours })
+  }
+}
+
 pub fn read_team(text: Str, edit names: Names) -> List<Person> {
   var team = List<Person>(), ids = Set<Text>()
   for (line, row) in numbered_rows<PersonRow>(text) {

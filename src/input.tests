@@ -280,3 +280,9 @@ test "an account is read by which languages it names, however often and however 
     expect is_read_quickly(text, 9999)
   }
 }
+
+test "given hours are read just as an account's are" {
+  text = each("7", "120.01", "120.500", "120.005", ".5", "-1", "1e3", "1e-2", "1\n2", "1,5", "")
+  in_file: Work? = accounts_from("a,0,0,\"{text}\",,,").0[0].work catch _ { none }
+  expect GivenHours.read(text).map(given => given.work()) == in_file
+}

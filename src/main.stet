@@ -4,7 +4,8 @@
 import cli
 import io
 import system
-import ./input { InvalidInput }
+import ./input { GivenHours, InvalidInput }
+import ./key_accounts
 import ./moves
 import ./names { Names }
 import ./planner { MoveCost, Percent, Planner }
@@ -22,6 +23,7 @@ data Options {
   bands: List<Percent>,        // keep loads this near their fair shares (default 100, 20, 10 and 2)
   move_costs: List<MoveCost>,  // count moving an account as this much extra distance
   max_moves: MoveCount?,       // move no more accounts than this in any plan
+  key_hours: GivenHours?,      // leave accounts with at least this many hours with their owners
   shown: List<PlanNumber>,     // also print this plan person by person
   listed: List<PlanNumber>,    // also list this plan's moves, with a reason for each
   out: cli.File?,              // save each account's owner in every plan, as CSV
@@ -33,6 +35,7 @@ Options is cli.Cli {
   bands as "--within PERCENT",
   move_costs as "--move-cost KM",
   max_moves as "--max-moves N",
+  key_hours as "--key-hours HOURS",
   shown as "--show PLAN",
   listed as "--moves PLAN",
   out as "--out FILE"
@@ -98,7 +101,8 @@ fn run(options: Options) {
 
   var names = Names()
   team = load(options.team, text => input.read_team(text, edit names))
-  accounts = load(options.accounts, text => input.read_accounts(text, team, edit names))
+  var accounts = load(options.accounts, text => input.read_accounts(text, team, edit names))
+  if options.key_hours is some(hours) { key_accounts.mark(edit accounts, hours.work()) }
   planner = Planner(team, accounts, options.max_moves)
   goals = study.choose_goals(planner, options.bands, options.move_costs)
   check_plan_numbers("--show", options.shown, goals.size)
@@ -110,7 +114,7 @@ fn run(options: Options) {
     write(out.path(), add => Sheet(planner, names, entries).write(add))
   }
 
-  var text = report.overview(planner, names, entries)
+  var text = report.overview(planner, names, entries, has_key_line: options.key_hours is not none)
   for number in options.shown {
     text.add("\n{report.territories(planner, entries[number - 1])}")
   }

@@ -3,6 +3,7 @@
 import parallel
 import ./atlas { Atlas }
 import ./fairness { Band, Shares }
+import ./key_accounts
 import ./layout { Layout, Patch }
 import ./moves { Limit }
 import ./overtime
@@ -31,6 +32,7 @@ pub data Attempt { plan: Plan, prices: List<F64>, is_settled: Bool }
 pub type Planner {
   pub readonly team: List<Person>,
   pub readonly accounts: List<Account>,
+  pub readonly keys: List<Size>,  // the positions of the key accounts
   pub readonly limit: Limit,
   pub readonly shares: Shares,
   pub readonly typical_km: F64,  // the average distance to the nearest taker
@@ -118,15 +120,16 @@ pub fn Planner.new(
   claim result.limit == limit
 
   shares = Shares(team, accounts)
-  ((atlas, typical_km), (queue, holders, hours)) = parallel.both_complete(
+  ((atlas, typical_km), (queue, holders, hours, keys)) = parallel.both_complete(
     () => make_atlas(team, accounts, shares),
     () => (
       Queue(team, accounts, shares, F32(least_large_hours(accounts.size, shares))),
       accounts.map(account => eligible_holder(team, account)),
       fairness.to_hours(accounts.sum(account => Int(account.work))),
+      key_accounts.find(accounts),
     ),
   )
-  Planner { team, accounts, limit, shares, typical_km, hours, atlas, queue, holders }
+  Planner { team, accounts, keys, limit, shares, typical_km, hours, atlas, queue, holders }
 }
 
 // Rounding shifts each load by part of an account, so the scaling aims that far inside each band.
@@ -205,11 +208,14 @@ pub fn Planner.ration(self, goal: Goal, ideal: [u32], prices: [F64]) -> Plan {
 
   most = @limit else panic("there's nothing to ration without a limit")
   market = @market(@problem(goal), prices)
+
+  // The search starts with any key account that the attempt moved back with its owner.
+  start = List.filled_by(ideal.size, at => sales.locked_owner(@team, @accounts[at]) else ideal[at])
   owners = Brief {
     market,
     fair_hours: @shares.fair_hours,
     tolerance: goal.within / 100.0,
-    ideal,
+    ideal: start,
     limit: most,
   }.propose()
 

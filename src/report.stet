@@ -41,6 +41,11 @@ fn limit_line(planner: Planner) -> Text {
   "Move limit: {limit.with_commas()}, of which {forced.with_commas()} forced\n"
 }
 
+fn key_line(planner: Planner) -> Text {
+  hours = to_hours(planner.keys.sum(index => Int(planner.accounts[index].work)))
+  "Key accounts: {planner.keys.size.with_commas()}, with {hours_text(hours)} of work\n"
+}
+
 fn plan_table(entries: [Entry]) -> Text {
   var rows: List<List<Text>> = [
     ["Plan", "Move cost", "Within", "Widest gap", "Uneven", "Travel", "Moved", "Overload"],
@@ -170,13 +175,13 @@ fn unsettled(entries: [Entry]) -> Text? {
     + "{numbers.join(", ")}\n"
 }
 
-pub fn overview(planner: Planner, names: Names, entries: [Entry]) -> Text {
+pub fn overview(planner: Planner, names: Names, entries: [Entry], has_key_line: Bool) -> Text {
   require not entries.is_empty()
   proved require every entry in entries { entry.is_sound(planner) }
   proved require study.has_no_shortfall(entries)
 
   sections: List<Text?> = [
-    summary(planner) + limit_line(planner),
+    summary(planner) + limit_line(planner) + if has_key_line { key_line(planner) } else { "" },
     plan_table(entries),
     step_table(entries),
     overloads(planner, entries),

@@ -4,7 +4,7 @@ import random
 import ./finishing { Market }
 import ./ledger
 import ./moves
-import ./sales { Language, Person, nobody, work_per_hour }
+import ./sales { Language, Person, counts_as_locked, nobody, work_per_hour }
 
 pub data Item { work: Int, account: Size }
 
@@ -74,7 +74,7 @@ pub fn Roster.new(
     if owners[index] == nobody { continue }
     edit desk = desks[owners[index]]
     desk.load += account.work
-    if account.is_locked { continue }
+    if counts_as_locked(market.team, account) { continue }
     at = desk.find_shelf(account.language, not account.is_held_by(owners[index]))
     desk.shelves[at].items.push(Item { work: account.work, account: index })
   }

@@ -64,7 +64,7 @@ fn morton_code(place: Place) -> Int {
 fn find_locked_owners(team: [Person], accounts: [Account]) -> List<(u32, u32)> {
   claim every lock in result { sales.may_take(team, accounts, lock.1, lock.0) }
   claim every index, account in accounts {
-    if account.is_locked and sales.is_assignable(team, account) {
+    if sales.counts_as_locked(team, account) and sales.is_assignable(team, account) {
       any lock in result { lock.0 == index }
     }
   }
@@ -159,7 +159,7 @@ pub fn Queue.new(
   }
 
   prove every index, account in accounts {
-    if not account.is_locked and sales.is_assignable(team, account) {
+    if not sales.counts_as_locked(team, account) and sales.is_assignable(team, account) {
       fairness.is_pooled(shares.pools, index)
     }
   }

@@ -47,6 +47,7 @@ pub data Account {
   incumbent: Incumbent = :nobody,
   language: Language = any_language,
   is_locked: Bool = false,
+  is_key: Bool = false,  // whether it has at least --key-hours, whoever has it
 }
 
 // Whether this person is eligible for accounts that need this language.
@@ -117,9 +118,16 @@ pub spec fn all_serve(team: [Person], people: [Size], language: Language) -> Boo
   every person in people { person < team.size and team[person].can_serve(language) }
 }
 
-// Returns the holder of a lock that can be kept.
+// Whether plans are made around the account. A key account whose owner may not keep it is placed as
+// usual, since a lock would make it unassignable.
+pub fn counts_as_locked(team: [Person], account: Account) -> Bool {
+  account.is_locked
+    or (account.is_key and account.incumbent is :person(holder) and may_own(team, holder, account))
+}
+
+// Returns the holder of an account that counts as locked, if they may keep it.
 pub fn locked_owner(team: [Person], account: Account) -> u32? {
-  if not account.is_locked { return none }
+  if not counts_as_locked(team, account) { return none }
   :person(holder) = account.incumbent else return none
   if may_own(team, holder, account) { holder } else { none }
 }

@@ -31,6 +31,10 @@ pub fn locked(take unowned: Account, holder: Size) -> Account {
   Account { ..held(unowned, holder), is_locked: true }
 }
 
+pub fn key(take unowned: Account, holder: Size) -> Account {
+  Account { ..held(unowned, holder), is_key: true }
+}
+
 // Draws a team and its accounts, with all that makes them awkward: shared offices, people with no
 // capacity, accounts with no hours, locks that can't be kept and a language that nobody speaks.
 pub fn draw(seed: Int, team_size: Size, account_count: Size) -> (List<Person>, List<Account>) {

@@ -4,6 +4,7 @@ import ./moves
 import ./overtime
 import ./plan { Plan }
 import ./planner { Goal, MoveCost, Percent, Planner }
+import ./sales
 import ./score { Score }
 
 pub data Entry {
@@ -60,8 +61,10 @@ fn round_km(km: F64) -> F64 {
 // A move is free, or costs one typical trip, or five. If there's nothing to move, one series will
 // do.
 fn default_move_costs(planner: Planner) -> List<MoveCost> {
-  has_movable =
-    planner.accounts.any(account => account.incumbent is :person(_) and not account.is_locked)
+  has_movable = planner.accounts.any(account => {
+    account.incumbent is :person(_) and not sales.counts_as_locked(planner.team, account)
+  })
+
   if not has_movable { return [0.0] }
   trip = min(round_km(planner.typical_km), 4000.0)
   [0.0, trip, 5.0 * trip]

@@ -1,7 +1,8 @@
 import random
 import sim
+import ./key_accounts
 import ./sales { Account, Person }
-import ./samples { account, held, person }
+import ./samples { account, held, key, person }
 
 fn goal_pairs(goals: [Goal]) -> List<(F64, F64)> { goals.map(goal => (goal.move_km, goal.within)) }
 
@@ -10,6 +11,12 @@ test "the default move costs follow the map, and are left out if nothing can mov
   expect default_move_costs(Planner(team, [held(account(34.0, 1), 0)])) == [0.0, 30.0, 150.0]
   expect default_move_costs(Planner(team, [held(account(0.0, 1), 0)])) == [0.0, 1.0, 5.0]
   expect default_move_costs(Planner(team, [account(34.0, 1)])) == [0.0]
+}
+
+test "the default move costs leave out a key account that stays" {
+  (team, far) = ([person(0.0, 10)], key(account(900.0, 5), 0))
+  expect default_move_costs(Planner(team, [far])) == [0.0]
+  expect default_move_costs(Planner(team, [far, held(account(34.0, 1), 0)])) == [0.0, 30.0, 150.0]
 }
 
 test "chosen goals are put in order, once each" {
@@ -189,4 +196,26 @@ test "a limit that no row would pass changes no plan" (seed: u16) {
   rows = run(free, goals)
   limited = run(Planner(team, accounts, rows.map(row => row.score.moved).max()), goals)
   expect limited.map(row => row.plan.owners) == rows.map(row => row.plan.owners)
+}
+
+fn owners_by_row(planner: Planner) -> List<List<u32>> {
+  run(planner, choose_goals(planner, [100.0, 5.0], [])).map(row => row.plan.owners)
+}
+
+test "with room to spare, key accounts give the plans that locking them would" (seed: u16) {
+  set_time_limit(120s)
+  var rng = random.new(seed)
+  (drawn_team, drawn) = samples.draw(seed, rng.below(6), rng.below(40))
+  team = drawn_team.map(member => Person { ..member, capacity: 1000 * member.capacity })
+  least = rng.below(2000)
+  limit: Int? = if rng.chance(0.5) { moves.count_forced(team, drawn) + rng.below(8) } else { none }
+
+  var marked = copy drawn
+  key_accounts.mark(edit marked, least)
+  edited = drawn.map(one => {
+    may_stay = one.incumbent is :person(holder) and sales.may_own(team, holder, one)
+    Account { ..one, is_locked: one.is_locked or (one.work >= least and may_stay) }
+  })
+
+  expect owners_by_row(Planner(team, marked, limit)) == owners_by_row(Planner(team, edited, limit))
 }
