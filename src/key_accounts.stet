@@ -1,6 +1,8 @@
 // A key account is so large that it should stay with its owner. Plans are made as if it were
 // locked, but it isn't: whoever could own it before still can.
-import ./sales { Account, Work }
+import ./moves { Move }
+import ./plan { Plan }
+import ./sales { Account, Person, Work, may_own }
 
 pub fn mark(edit accounts: [Account], least: Work) {
   claim accounts.size == old accounts.size
@@ -18,4 +20,20 @@ pub fn find(accounts: [Account]) -> List<Size> {
   }
 
   keys
+}
+
+// Gives key accounts back to their owners wherever that adds no overtime. Returns whether it did.
+pub fn give_back(team: [Person], accounts: [Account], keys: [Size], edit plan: Plan) -> Bool {
+  var has_given = false
+  for index in keys {
+    (account, owner) = (accounts[index], plan.owners[index])
+    :person(holder) = account.incumbent else continue
+    if holder == owner or not may_own(team, holder, account) { continue }
+    move = Move { account: index, from: holder, to: owner }
+    if move.saves_overtime(team, accounts, plan) { continue }
+    plan.reassign(team, accounts, index, holder)
+    has_given = true
+  }
+
+  has_given
 }

@@ -796,3 +796,13 @@ test "a key account that its owner may not keep is a forced move, and a lock sti
     expect run_on(accounts, team, "{options} --max-moves 1").exit_code == 2
   })
 }
+
+test "a key account that has to move for overtime is listed with that reason" with scenarios {
+  accounts = "a1,0,0,60,,ann,\na2,0,0.9,60,,ann,"
+  listed =
+    "Account  From  To   Hours  Distance  Reason\na2       ann   bo  60.0 h  -89.0 km  overtime\n"
+  with_tool(() => {
+    options = "--key-hours 60 --within 10 --moves 1"
+    expect run_on(accounts, "ann,0,0,100,\nbo,0,1,100,", options).stdout.ends_with(listed)
+  })
+}

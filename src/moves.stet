@@ -114,6 +114,11 @@ fn Move.overtime(self, team: [Person], plan: Plan, returned: Int) -> Int {
   max(returned - plan.room(team, @from), 0) + max(-returned - plan.room(team, @to), 0)
 }
 
+// Whether giving just this account back would raise the team's overtime.
+pub fn Move.saves_overtime(self, team: [Person], accounts: [Account], plan: Plan) -> Bool {
+  @overtime(team, plan, accounts[@account].work) > @overtime(team, plan, 0)
+}
+
 fn gap(load: Int, fair_hours: F64) -> F64 {
   if fair_hours > 0.0 { (to_hours(load) - fair_hours).abs() / fair_hours } else { 0.0 }
 }
@@ -136,7 +141,7 @@ pub fn Move.reason(
 ) -> Reason {
   work = accounts[@account].work
   if is_forced(team, accounts[@account]) { return :forced }
-  if @overtime(team, plan, work) > @overtime(team, plan, 0) { return :overtime }
+  if @saves_overtime(team, accounts, plan) { return :overtime }
   if @added_km(team, accounts).round_to(1) < 0.0 { return :nearer }
   widening = @larger_gap(fair_hours, plan, work) - @larger_gap(fair_hours, plan, 0)
   if widening > 1e-9 { :balance } else { :other }

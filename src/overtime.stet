@@ -59,6 +59,20 @@ pub proof fn only_the_limit_keeps_overtime(
   moves.count_with_owner(accounts, plan.owners, index, taker, accounts.size)
 }
 
+// Whether any overtime that breaks that rule would need a key account to leave its owner.
+pub spec fn is_relieved_but_for_keys(
+  team: [Person],
+  accounts: [Account],
+  plan: Plan,
+  limit: Limit,
+) -> Bool {
+  plan.owners.size == accounts.size and every index, account in accounts {
+    not can_relieve(team, plan.loads, account, plan.owners[index])
+      or (is_used_up(limit, accounts, plan.owners) and account.is_held_by(plan.owners[index]))
+      or account.is_key_of(plan.owners[index])
+  }
+}
+
 // Whether two people have less overtime between them once this work has moved. The taker may end up
 // with some, if it's less than the giver sheds.
 fn lessens_overtime(work: Int, giver_room: Int, taker_room: Int) -> Bool {
@@ -129,8 +143,9 @@ fn people_with_room(team: [Person], plan: Plan) -> List<u32> {
 data Move {
   account: Size,
   taker: u32,
-  // Less is better: the cost for each hour of overtime saved, and then the hours.
-  rank: (F64, Int),
+  // Less is better: the cost for each hour of overtime saved, and then the hours. A key account
+  // goes by the hours first, so that few have to move.
+  rank: (F64, F64),
 }
 
 spec fn Move.helps(self, team: [Person], accounts: [Account], plan: Plan) -> Bool {
@@ -199,8 +214,13 @@ fn best_move(
     if not may_own(team, taker, account) { continue }
 
     saved = min(account.work, -giver_room) - max(account.work - taker_room, 0)
-    added_km = max(cost(account, taker) - cost(account, giver), 0.0)
-    rank = (added_km * F64(account.work) / F64(saved), -saved)
+    added = (cost(account, taker) - cost(account, giver)) * F64(account.work)
+    rank = if account.is_key_of(giver) {
+      (F64(-saved), added)
+    } else {
+      (max(added, 0.0) / F64(saved), F64(-saved))
+    }
+
     if best is some(rival) and rival.rank <= rank { continue }
     best = Move { account: index, taker, rank }
   }
@@ -216,6 +236,7 @@ fn find_moves(
   plan: Plan,
   takers: [u32],
   may_spend: Bool,
+  spares_keys: Bool,
   cost: fn(Account, u32) -> F64,
 ) -> List<Move> {
   proved require plan.is_valid(team, accounts) and has_all_with_room(team, plan.loads, takers)
@@ -229,6 +250,7 @@ fn find_moves(
     every index, account in accounts {
       not can_relieve(team, plan.loads, account, plan.owners[index])
         or (not may_spend and account.is_held_by(plan.owners[index]))
+        or (spares_keys and account.is_key_of(plan.owners[index]))
     }
   }
 
@@ -240,9 +262,11 @@ fn find_moves(
     invariant not helpful.is_empty() or every done in movable[..at] {
       not can_relieve(team, plan.loads, accounts[done], plan.owners[done])
         or (not may_spend and accounts[done].is_held_by(plan.owners[done]))
+        or (spares_keys and accounts[done].is_key_of(plan.owners[done]))
     }
 
     if not may_spend and accounts[index].is_held_by(plan.owners[index]) { continue }
+    if spares_keys and accounts[index].is_key_of(plan.owners[index]) { continue }
     if best_move(team, accounts, plan, index, takers, cost) is some(move) { helpful.push(move) }
   }
 
@@ -250,24 +274,28 @@ fn find_moves(
   helpful
 }
 
-// Makes the moves that help, from the best. Returns whether there were any.
-fn make_moves(
+// Makes the moves that help, from the best. Returns whether there were any. If it `spares_keys`, it
+// leaves out those that would take a key account from its owner.
+pub fn make_moves(
   team: [Person],
   accounts: [Account],
   edit plan: Plan,
   limit: Limit,
+  spares_keys: Bool,
   cost: fn(Account, u32) -> F64,
 ) -> Bool {
   proved require plan.is_valid(team, accounts) and moves.is_within(limit, accounts, plan.owners)
   claim moves.is_within(limit, accounts, plan.owners)
   claim plan.is_valid(team, accounts)
-  claim result or is_relieved(team, accounts, plan, limit)
+  claim result
+    or (identical(plan, old plan) and is_relieved_but_for_keys(team, accounts, plan, limit))
+  claim result or spares_keys or is_relieved(team, accounts, plan, limit)
   claim total_excess(team, plan.loads) <= total_excess(team, old plan.loads) - Int(result)
   claim terminates
 
   takers = people_with_room(team, plan)
   var spare = limit.map(most => most - moves.count(accounts, plan.owners))
-  helpful = find_moves(team, accounts, plan, takers, spare != 0, cost)
+  helpful = find_moves(team, accounts, plan, takers, spare != 0, spares_keys, cost)
   if helpful.is_empty() { return false }
   for at, wanted in helpful {
     invariant match (limit, spare) {
@@ -295,8 +323,8 @@ fn make_moves(
   true
 }
 
-// Moves accounts until no single move within the limit would lessen the team's overtime. `cost` is
-// that of an hour of an account with some owner.
+// Moves accounts until no single move within the limit would lessen the team's overtime, but takes
+// no key account from its owner. `cost` is that of an hour of an account with some owner.
 pub fn relieve(
   team: [Person],
   accounts: [Account],
@@ -306,13 +334,13 @@ pub fn relieve(
 ) {
   proved require plan.is_valid(team, accounts) and moves.is_within(limit, accounts, plan.owners)
   claim moves.is_within(limit, accounts, plan.owners)
-  claim plan.is_valid(team, accounts) and is_relieved(team, accounts, plan, limit)
+  claim plan.is_valid(team, accounts) and is_relieved_but_for_keys(team, accounts, plan, limit)
   claim total_excess(team, plan.loads) <= total_excess(team, old plan.loads)
   claim terminates
 
   while plan.overloads.any(hours => hours > 0) {
     decreases total_excess(team, plan.loads)
 
-    if not make_moves(team, accounts, edit plan, limit, cost) { return }
+    if not make_moves(team, accounts, edit plan, limit, spares_keys: true, cost) { return }
   }
 }

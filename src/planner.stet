@@ -169,18 +169,30 @@ fn Planner.market(self, problem: Problem, prices: [F64]) -> Market {
   }
 }
 
-// Each move and each trade lessens the overtime, and may make way for more of the other.
-fn relieve(market: Market, edit plan: Plan) {
+// Each move and each trade lessens the overtime, and may make way for more of the other. Key
+// accounts are the last resort, and go back if later changes make room. Trades don't count their
+// moves, so they're left out under a limit.
+fn relieve(market: Market, keys: [Size], edit plan: Plan, limit: Limit) {
   proved require plan.is_valid(market.team, market.accounts)
+  proved require moves.is_within(limit, market.accounts, plan.owners)
   claim plan.is_valid(market.team, market.accounts)
-  claim overtime.is_relieved(market.team, market.accounts, plan, none)
+  claim moves.is_within(limit, market.accounts, plan.owners)
+  claim overtime.is_relieved(market.team, market.accounts, plan, limit)
 
   Market { team, accounts, .. } = market
   loop {
-    overtime.relieve(team, accounts, edit plan, none, (one, owner) => market.cost(one, owner))
-    if not trading.make_trades(team, accounts, edit plan, (one, owner) => market.cost(one, owner)) {
-      return
-    }
+    overtime.relieve(team, accounts, edit plan, limit, (one, owner) => market.cost(one, owner))
+    has_traded = limit is none
+      and trading.make_trades(team, accounts, edit plan, (one, owner) => market.cost(one, owner))
+    if has_traded { continue }
+    if keys.is_empty() { return }
+
+    has_changed = key_accounts.give_back(team, accounts, keys, edit plan)
+      or overtime.make_moves(team, accounts, edit plan, limit, spares_keys: false, (one, owner) => {
+        market.cost(one, owner)
+      })
+
+    if not has_changed { return }
   }
 }
 
@@ -197,7 +209,7 @@ pub fn Planner.attempt(self, goal: Goal) -> Attempt {
   market = @market(problem, solution.prices)
   owners = finishing.finish(market, bands, @queue, rounded)
   var plan = Plan(@team, @accounts, owners)
-  relieve(market, edit plan)
+  relieve(market, @keys, edit plan, none)
   Attempt { plan, prices: solution.prices, is_settled: solution.is_settled }
 }
 
@@ -221,6 +233,6 @@ pub fn Planner.ration(self, goal: Goal, ideal: [u32], prices: [F64]) -> Plan {
 
   if moves.count(@accounts, owners) > most { panic("the proposal moves too many accounts") }
   var plan = Plan.checked(@team, @accounts, owners)
-  overtime.relieve(@team, @accounts, edit plan, @limit, (one, owner) => market.cost(one, owner))
+  relieve(market, @keys, edit plan, @limit)
   plan
 }

@@ -59,6 +59,8 @@ pub fn Account.is_held_by(self, person: Int) -> Bool {
   @incumbent is :person(holder) and holder == person
 }
 
+pub fn Account.is_key_of(self, person: Int) -> Bool { @is_key and @is_held_by(person) }
+
 // Whether a plan may give the account to this member of the team.
 pub fn may_own(team: [Person], person: Int, account: Account) -> Bool {
   claim if result { 0 <= person < team.size and team[person].capacity > 0 }

@@ -1,7 +1,7 @@
 // An account can be too large to move by itself, since nobody has that much room. It can still be
 // traded for some of a colleague's smaller ones.
 import ./plan { Plan }
-import ./sales { Account, Person, may_own, nobody }
+import ./sales { Account, Person, counts_as_locked, may_own, nobody }
 
 // Less overtime than this part of a capacity isn't traded away. In a team that's exactly full,
 // chasing the last minutes would multiply the travel.
@@ -69,8 +69,10 @@ fn Pair.best_trade(
 ) -> Trade? {
   claim if result is some(trade) { trade.is_allowed(team, accounts, @giver) }
 
+  tradable = held.filter(at => not counts_as_locked(team, accounts[at]))
+  theirs = open_to(team, accounts, @giver, tradable)
+
   // The largest or the smallest accounts sometimes fit where the cheapest don't.
-  theirs = open_to(team, accounts, @giver, held)
   cheapest = theirs.sorted_by(at => cost(accounts[at], @giver) - cost(accounts[at], @taker))
   largest = cheapest.sorted_by(at => -accounts[at].work)
   smallest = cheapest.sorted_by(at => accounts[at].work)
@@ -137,7 +139,9 @@ fn find_trade(
   if 100 * overtime <= least_overtime_percent * team[giver].capacity { return none }
 
   // A smaller account needs no trade, since anyone with room could just take it.
-  offered = books[giver].filter(at => accounts[at].work > overtime)
+  offered = books[giver].filter(
+    at => accounts[at].work > overtime and not counts_as_locked(team, accounts[at])
+  )
   if offered.is_empty() { return none }
 
   for taker in find_partners(team, accounts, plan, giver, offered) {

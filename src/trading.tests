@@ -1,5 +1,5 @@
 import random
-import ./samples { account, locked, person }
+import ./samples { account, key, locked, person }
 
 fn traded(team: [Person], accounts: [Account], take owners: List<u32>) -> Plan {
   var plan = Plan(team, accounts, owners)
@@ -14,11 +14,13 @@ test "the nearest colleague hands back as little as is needed, from the border" 
   expect traded(team, accounts, [0, 1, 2, 2, 2]).owners == [2, 1, 2, 0, 0]
 }
 
-test "a lock or a language on either side stops a trade" {
+test "a lock, a key account or a language on either side stops a trade" {
   team = [person(0.0, 8, ["fr"]), person(100.0, 16, ["de"])]
   (large, small) = each(
     (locked(account(0.0, 12), 0), account(90.0, 8)),
     (account(0.0, 12), locked(account(90.0, 8), 1)),
+    (key(account(0.0, 12), 0), account(90.0, 8)),
+    (account(0.0, 12), key(account(90.0, 8), 1)),
     (account(0.0, 12, "fr"), account(90.0, 8)),
     (account(0.0, 12), account(90.0, 8, "de")),
   )
