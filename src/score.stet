@@ -8,8 +8,9 @@ pub data Territory {
   accounts: Int = 0,
   hour_km: F64 = 0.0,  // each account's hours times its distance from the base
   gained_hours: F64 = 0.0,
-  gained: Int = 0,  // accounts that came from a colleague
-  lost: Int = 0,    // accounts that went to a colleague
+  gained: Int = 0,     // accounts that came from a colleague
+  lost: Int = 0,       // accounts that went to a colleague
+  lost_keys: Int = 0,  // those of them that are key accounts
 }
 
 pub data Score {
@@ -18,6 +19,7 @@ pub data Score {
   uneven_hours: F64,  // the hours that people have beyond their fair shares
   widest_gap: F64,    // the farthest that a load is from its fair share, as a part of that share
   moved: Int,
+  moved_keys: Int,
   moved_hours: F64,
   hour_km: F64,  // the territories' total
   overload_hours: Int,
@@ -126,6 +128,7 @@ fn find_territories(team: [Person], accounts: [Account], plan: Plan) -> List<Ter
       territories[owner].gained += 1
       territories[owner].gained_hours += to_hours(account.work)
       territories[holder].lost += 1
+      territories[holder].lost_keys += Int(account.is_key)
     }
   }
 
@@ -163,6 +166,7 @@ pub fn Score.new(team: [Person], accounts: [Account], fair_hours: [F64], plan: P
     uneven_hours,
     widest_gap,
     moved: territories.sum(territory => territory.lost),
+    moved_keys: territories.sum(territory => territory.lost_keys),
     moved_hours: territories.sum(territory => territory.gained_hours),
     overload_hours: plan.overloads.sum(),
     territories,

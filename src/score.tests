@@ -1,4 +1,4 @@
-import ./samples { account, held, person }
+import ./samples { account, held, key, person }
 
 test "a plan is measured by its owners" {
   team = [person(0.0, 20), person(100.0, 50)]
@@ -21,4 +21,11 @@ test "a plan with no work scores 0" {
   team = [person(0.0, 20)]
   score = Score(team, [], [0.0], Plan(team, [], []))
   expect score.travel_km == 0.0 and score.uneven_hours == 0.0 and score.widest_gap == 0.0
+}
+
+test "a key account only counts as moved if it leaves a member of the team" {
+  team = [person(0.0, 20), person(100.0, 20)]
+  one = account(0.0, 1)
+  accounts = [key(one, 0), key(one, 1), held(one, 0), Account { ..one, is_key: true }]
+  expect Score(team, accounts, [2.0, 2.0], Plan(team, accounts, [1, 1, 1, 1])).moved_keys == 1
 }

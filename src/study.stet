@@ -84,9 +84,10 @@ pub fn choose_goals(planner: Planner, bands: [Percent], move_costs: [MoveCost]) 
   goals.sorted_by(goal => (goal.move_km, -goal.within))
 }
 
-// Whether `rival` would serve the goal as well as `own`, cost aside.
+// Whether `rival` would serve the goal and the key accounts as well as `own`, cost aside.
 fn is_as_fair(rival: Score, own: Score, goal: Goal) -> Bool {
   rival.overload_hours <= own.overload_hours
+    and rival.moved_keys <= own.moved_keys
     and rival.uneven_hours <= own.uneven_hours
     and rival.widest_gap <= max(own.widest_gap, goal.within / 100.0)
 }
@@ -126,15 +127,42 @@ fn gap_limit(goal: Goal) -> F64 { goal.within / 100.0 + noise }
 
 fn meets_band(score: Score, goal: Goal) -> Bool { score.widest_gap <= gap_limit(goal) }
 
-// The band comes first, then the gap if both plans miss the band, and then the cost.
+// The band comes first, then the key accounts, then the gap if both plans miss the band, and then
+// the cost.
 fn serves_better(rival: Score, best: Score, goal: Goal) -> Bool {
   is_met = meets_band(rival, goal)
   if is_met != meets_band(best, goal) { return is_met }
+  if rival.moved_keys != best.moved_keys { return rival.moved_keys < best.moved_keys }
   if not is_met and (rival.widest_gap - best.widest_gap).abs() > noise {
     return rival.widest_gap < best.widest_gap
   }
 
   rival.cost(goal.move_km) < best.cost(goal.move_km) * (1.0 - noise)
+}
+
+// An entry takes another's plan, whatever its cost and its gaps, if that moves fewer key accounts
+// with no more overload.
+fn spare_keys(entry: Entry, entries: [Entry]) -> Entry {
+  proved require entries.get(entry.number - 1) is some(own) and identical(own, entry)
+  claim result.number == entry.number and identical(result.goal, entry.goal)
+  claim any source in entries {
+    identical(result.plan, source.plan) and identical(result.score, source.score)
+  }
+
+  var best = entry.number - 1
+  for index, other in entries {
+    (rival, leader) = (other.score, entries[best].score)
+    if rival.overload_hours > entry.score.overload_hours { continue }
+    if rival.moved_keys >= entry.score.moved_keys or rival.moved_keys > leader.moved_keys {
+      continue
+    }
+
+    if rival.moved_keys < leader.moved_keys or serves_better(rival, leader, entry.goal) {
+      best = index
+    }
+  }
+
+  entry.with_plan_of(entries[best])
 }
 
 // An entry takes another's plan, whatever it costs, if its own has overload that the other avoids
@@ -192,7 +220,8 @@ fn share_plans(entries: [Entry]) -> List<Entry> {
     }
   }
 
-  cheapened = entries.map(entry => best_for(entry, entries))
+  spared = entries.map(entry => spare_keys(entry, entries))
+  cheapened = spared.map(entry => best_for(entry, spared))
   cheapened.map(entry => mend_shortfall(entry, cheapened))
 }
 

@@ -74,7 +74,15 @@ test "a goal that takes another's plan takes its score too" {
 }
 
 // A row in whole numbers, whose ties are exact. Its band and its gap are in halves of a point.
-data ModelRow { band: Int, move_km: Int, overload: Int, gap: Int, hour_km: Int, moved_hours: Int }
+data ModelRow {
+  band: Int,
+  move_km: Int,
+  overload: Int,
+  gap: Int,
+  hour_km: Int,
+  moved_hours: Int,
+  keys: Int = 0,
+}
 
 // Returns the position of the plan that the row should have, by the words of the rule.
 fn model_choice(own: Size, rows: [ModelRow]) -> Int {
@@ -84,12 +92,16 @@ fn model_choice(own: Size, rows: [ModelRow]) -> Int {
   without_overload = all.filter(at => rows[at].overload == 0)
   in_band = all.filter(at => rows[at].gap <= row.band and rows[at].overload <= row.overload)
   if row.overload > 0 and not without_overload.is_empty() {
-    return in_band.filter(at => rows[at].overload == 0).min_by(at => (costs[at], at))
-      else without_overload.min_by(at => (rows[at].gap, costs[at], at))
+    return in_band.filter(at => rows[at].overload == 0).min_by(at => (rows[at].keys, costs[at], at))
+      else without_overload.min_by(at => (rows[at].keys, rows[at].gap, costs[at], at))
       else panic("there's one")
   }
 
-  if row.gap <= row.band + 2 { own } else { in_band.min_by(at => (costs[at], at)) else own }
+  if row.gap <= row.band + 2 {
+    own
+  } else {
+    in_band.min_by(at => (rows[at].keys, costs[at], at)) else own
+  }
 }
 
 // Changes the last digits, as adding up in another order would.
@@ -109,6 +121,7 @@ fn entry_for(at: Size, row: ModelRow) -> Entry {
       uneven_hours: 0.0,
       widest_gap: F64(row.gap) / 200.0,
       moved: at,
+      moved_keys: row.keys,
       moved_hours: F64(row.moved_hours),
       hour_km: F64(row.hour_km),
       overload_hours: row.overload,
@@ -119,6 +132,7 @@ fn entry_for(at: Size, row: ModelRow) -> Entry {
 }
 
 test "rows that fall short change as a plain model says, ties and all" (size: u8) {
+  has_keys = each(false, true)
   for _ in 0..20 {
     rows = List.filled_by(1 + size % 7, _ => ModelRow {
       band: Sim.below(6),
@@ -127,6 +141,7 @@ test "rows that fall short change as a plain model says, ties and all" (size: u8
       gap: Sim.below(8),
       hour_km: 1 + Sim.below(3),
       moved_hours: Sim.below(2),
+      keys: if has_keys { Sim.below(3) } else { 0 },
     })
 
     var entries = List.filled_by(rows.size, at => entry_for(at, rows[at]))
@@ -149,6 +164,27 @@ test "gaps are compared before they're rounded for printing" {
   var entries = List.filled_by(2, at => entry_for(at, row))
   (entries[0].score.widest_gap, entries[1].score.widest_gap) = (own_gap, other_gap)
   expect mend_shortfall(entries[0], entries).score.moved == chosen
+}
+
+// Each row has a band of 2%, and is given as its overload, gap, cost and moved key accounts.
+fn shared_from(rows: [(Int, Int, Int, Int)]) -> List<Int> {
+  entries = List.filled_by(rows.size, at => {
+    (overload, gap, hour_km, keys) = rows[at]
+    entry_for(at, ModelRow { band: 4, move_km: 0, overload, gap, hour_km, moved_hours: 0, keys })
+  })
+
+  share_plans(entries).map(entry => entry.score.moved)
+}
+
+test "a row keeps a key account if another shows that it can, whatever the cost and the gap" {
+  expect shared_from([(0, 0, 1, 2), (0, 0, 1, 1), (0, 50, 9, 0)]) == [2, 2, 2]
+  expect shared_from([(0, 0, 1, 1), (0, 50, 1, 0), (0, 4, 9, 0)]) == [2, 2, 2]
+}
+
+test "a row only gives up a key account for a plan that rule 8 calls for" {
+  expect shared_from([(9, 0, 9, 0), (5, 0, 1, 1)]) == [0, 1]
+  expect shared_from([(9, 0, 9, 0), (0, 0, 1, 1)]) == [1, 1]
+  expect shared_from([(9, 50, 9, 0), (5, 0, 9, 1), (3, 0, 1, 2)]) == [1, 1, 2]
 }
 
 fn overtime_of(team: [Person], accounts: [Account], owners: [u32]) -> Int {
