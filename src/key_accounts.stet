@@ -1,8 +1,10 @@
 // A key account is so large that it should stay with its owner. Plans are made as if it were
 // locked, but it isn't: whoever could own it before still can.
 import ./moves { Move }
+import ./overtime { excess }
 import ./plan { Plan }
 import ./sales { Account, Person, Work, may_own }
+import ./score
 
 pub fn mark(edit accounts: [Account], least: Work) {
   claim accounts.size == old accounts.size
@@ -13,7 +15,16 @@ pub fn mark(edit accounts: [Account], least: Work) {
   for edit account in accounts { account.is_key = account.work >= least }
 }
 
+pub spec fn are_keys_of(keys: [Size], accounts: [Account]) -> Bool {
+  (every index in keys { index < accounts.size and accounts[index].is_key })
+    and every index, account in accounts {
+      if account.is_key { keys.has(index) }
+    }
+}
+
 pub fn find(accounts: [Account]) -> List<Size> {
+  claim are_keys_of(result, accounts)
+
   var keys = List<Size>()
   for index, account in accounts {
     if account.is_key { keys.push(index) }
@@ -22,8 +33,52 @@ pub fn find(accounts: [Account]) -> List<Size> {
   keys
 }
 
+// Whether the account is with its old owner, unless they may not keep it, or giving it back would
+// add to the team's overtime.
+spec fn is_kept(team: [Person], loads: [Int], account: Account, owner: u32) -> Bool {
+  if account.incumbent is :person(holder) and holder != owner and may_own(team, holder, account) {
+    loads.size == team.size
+      and owner < team.size
+      and excess(loads[holder] + account.work, team[holder])
+          + excess(loads[owner] - account.work, team[owner])
+        > excess(loads[holder], team[holder]) + excess(loads[owner], team[owner])
+  } else {
+    true
+  }
+}
+
+pub spec fn are_kept(team: [Person], accounts: [Account], plan: Plan) -> Bool {
+  plan.owners.size == accounts.size and every index, account in accounts {
+    if account.is_key { is_kept(team, plan.loads, account, plan.owners[index]) }
+  }
+}
+
+// The same rule from the owner's side: I never lose a key account that I can serve and have room
+// for.
+pub proof fn room_keeps_a_key_account(
+  team: [Person],
+  accounts: [Account],
+  plan: Plan,
+  index: Size,
+  holder: u32,
+) {
+  require plan.is_valid(team, accounts), are_kept(team, accounts, plan)
+  require index < accounts.size,
+    accounts[index].is_key,
+    accounts[index].incumbent == :person(holder)
+  require may_own(team, holder, accounts[index])
+  require plan.loads[holder] + accounts[index].work <= team[holder].capacity
+  claim plan.owners[index] == holder
+}
+
 // Gives key accounts back to their owners wherever that adds no overtime. Returns whether it did.
 pub fn give_back(team: [Person], accounts: [Account], keys: [Size], edit plan: Plan) -> Bool {
+  proved require plan.is_valid(team, accounts) and are_keys_of(keys, accounts)
+  claim plan.is_valid(team, accounts)
+  claim result or (identical(plan, old plan) and are_kept(team, accounts, plan))
+  claim score.count_moved(accounts, plan.owners, accounts.size)
+    <= score.count_moved(accounts, old plan.owners, accounts.size)
+
   var has_given = false
   for index in keys {
     (account, owner) = (accounts[index], plan.owners[index])
@@ -31,6 +86,7 @@ pub fn give_back(team: [Person], accounts: [Account], keys: [Size], edit plan: P
     if holder == owner or not may_own(team, holder, account) { continue }
     move = Move { account: index, from: holder, to: owner }
     if move.saves_overtime(team, accounts, plan) { continue }
+    proof moves.count_with_owner(accounts, plan.owners, index, holder, accounts.size)
     plan.reassign(team, accounts, index, holder)
     has_given = true
   }

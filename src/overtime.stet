@@ -5,7 +5,7 @@ import ./plan { Plan }
 import ./sales { Account, Language, Person, may_own, nobody }
 import ./score
 
-spec fn excess(load: Int, person: Person) -> Int { max(load - person.capacity, 0) }
+pub spec fn excess(load: Int, person: Person) -> Int { max(load - person.capacity, 0) }
 
 spec fn total_excess(team: [Person], loads: [Int]) -> Int {
   range_list(0, min(team.size, loads.size)).sum(at => excess(loads[at], team[at]))

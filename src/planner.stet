@@ -44,6 +44,7 @@ pub type Planner {
   claim @atlas.layout.fits(@team, @accounts)
   claim @queue.fits(@team, @accounts) and @queue.is_within(@atlas.layout)
   claim finishing.are_holders(@team, @accounts, @holders) and @team.size <= sales.nobody
+  claim key_accounts.are_keys_of(@keys, @accounts)
 
 // Costs that differ by much less than the typical trip are as good as equal.
 const blurs_per_typical_trip = 32.0
@@ -175,9 +176,11 @@ fn Planner.market(self, problem: Problem, prices: [F64]) -> Market {
 fn relieve(market: Market, keys: [Size], edit plan: Plan, limit: Limit) {
   proved require plan.is_valid(market.team, market.accounts)
   proved require moves.is_within(limit, market.accounts, plan.owners)
+  proved require key_accounts.are_keys_of(keys, market.accounts)
   claim plan.is_valid(market.team, market.accounts)
   claim moves.is_within(limit, market.accounts, plan.owners)
   claim overtime.is_relieved(market.team, market.accounts, plan, limit)
+  claim key_accounts.are_kept(market.team, market.accounts, plan)
 
   Market { team, accounts, .. } = market
   loop {
@@ -200,6 +203,7 @@ fn relieve(market: Market, keys: [Size], edit plan: Plan, limit: Limit) {
 pub fn Planner.attempt(self, goal: Goal) -> Attempt {
   claim result.plan.is_valid(@team, @accounts)
   claim overtime.is_relieved(@team, @accounts, result.plan, none)
+  claim key_accounts.are_kept(@team, @accounts, result.plan)
 
   bands = @shares.bands(@team, goal.within / 100.0)
   problem = @problem(goal)
@@ -217,6 +221,7 @@ pub fn Planner.attempt(self, goal: Goal) -> Attempt {
 pub fn Planner.ration(self, goal: Goal, ideal: [u32], prices: [F64]) -> Plan {
   claim result.is_valid(@team, @accounts) and moves.is_within(@limit, @accounts, result.owners)
   claim overtime.is_relieved(@team, @accounts, result, @limit)
+  claim key_accounts.are_kept(@team, @accounts, result)
 
   most = @limit else panic("there's nothing to ration without a limit")
   market = @market(@problem(goal), prices)

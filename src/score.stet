@@ -31,12 +31,19 @@ pub spec fn is_moved(account: Account, owner: u32) -> Bool {
 }
 
 // What a Territory should hold.
-spec data Tally { accounts: Int, hour_km: F64, gained_hours: F64, gained: Int, lost: Int }
+spec data Tally {
+  accounts: Int,
+  hour_km: F64,
+  gained_hours: F64,
+  gained: Int,
+  lost: Int,
+  lost_keys: Int,
+}
 
 // Adds up what the first `count` accounts mean for one person.
 spec fn tally(person: Int, base: Place, accounts: [Account], owners: [u32], count: Int) -> Tally {
   if count <= 0 or count > accounts.size or count > owners.size {
-    return Tally { accounts: 0, hour_km: 0.0, gained_hours: 0.0, gained: 0, lost: 0 }
+    return Tally { accounts: 0, hour_km: 0.0, gained_hours: 0.0, gained: 0, lost: 0, lost_keys: 0 }
   }
 
   before = tally(person, base, accounts, owners, count - 1)
@@ -44,12 +51,14 @@ spec fn tally(person: Int, base: Place, accounts: [Account], owners: [u32], coun
   hours = F64(account.work) / 100.0
   owns = owner != sales.nobody and owner == person
   gains = owns and is_moved(account, owner)
+  loses = is_moved(account, owner) and account.is_held_by(person)
   Tally {
     accounts: before.accounts + Int(owns),
     hour_km: if owns { before.hour_km + hours * account.place.km_to(base) } else { before.hour_km },
     gained_hours: if gains { before.gained_hours + hours } else { before.gained_hours },
     gained: before.gained + Int(gains),
-    lost: before.lost + Int(is_moved(account, owner) and account.is_held_by(person)),
+    lost: before.lost + Int(loses),
+    lost_keys: before.lost_keys + Int(loses and account.is_key),
   }
 }
 
@@ -57,6 +66,7 @@ spec fn Territory.matches(self, expected: Tally) -> Bool {
   @accounts == expected.accounts
     and @gained == expected.gained
     and @lost == expected.lost
+    and @lost_keys == expected.lost_keys
     and identical(@hour_km, expected.hour_km)
     and identical(@gained_hours, expected.gained_hours)
 }
@@ -93,6 +103,7 @@ pub spec fn Score.measures(
     and identical(@travel_km, if work == 0 { 0.0 } else { @hour_km / (F64(work) / 100.0) })
     and identical((@uneven_hours, @widest_gap), balance(plan, fair_hours, fair_hours.size))
     and @moved == count_moved(accounts, plan.owners, accounts.size)
+    and @moved_keys == @territories.sum(territory => territory.lost_keys)
     and identical(@moved_hours, @territories.sum(territory => territory.gained_hours))
     and @overload_hours == plan.overloads.sum()
 }

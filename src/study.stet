@@ -1,5 +1,6 @@
 // A study is a series of ever fairer plans for each move cost.
 import parallel
+import ./key_accounts
 import ./moves
 import ./overtime
 import ./plan { Plan }
@@ -21,6 +22,7 @@ pub data Entry {
 spec fn Entry.is_candidate(self, planner: Planner) -> Bool {
   @plan.is_valid(planner.team, planner.accounts)
     and overtime.is_relieved(planner.team, planner.accounts, @plan, planner.limit)
+    and key_accounts.are_kept(planner.team, planner.accounts, @plan)
     and @score.measures(planner.team, planner.accounts, planner.shares.fair_hours, @plan)
 }
 
@@ -42,6 +44,19 @@ spec fn Entry.falls_short_of(self, other: Score) -> Bool {
 pub spec fn has_no_shortfall(entries: [Entry]) -> Bool {
   every entry in entries {
     every other in entries { not entry.falls_short_of(other.score) }
+  }
+}
+
+// Whether a row only moves more key accounts than another if it has less overload.
+pub spec fn spares_keys(entries: [Entry]) -> Bool {
+  every entry in entries { moves_fewest_keys(entry.score, entries) }
+}
+
+spec fn moves_fewest_keys(score: Score, entries: [Entry]) -> Bool {
+  every other in entries {
+    if other.score.overload_hours <= score.overload_hours {
+      score.moved_keys <= other.score.moved_keys
+    }
   }
 }
 
@@ -101,8 +116,9 @@ fn best_for(entry: Entry, entries: [Entry]) -> Entry {
     identical(result.plan, source.plan) and identical(result.score, source.score)
   }
 
-  // Saving on cost never adds to the overload or the uneven hours.
+  // Saving on cost never adds to the overload, the key accounts that move or the uneven hours.
   claim result.score.overload_hours <= entry.score.overload_hours
+  claim result.score.moved_keys <= entry.score.moved_keys
   claim not (result.score.uneven_hours > entry.score.uneven_hours)
 
   move_km = entry.goal.move_km
@@ -148,6 +164,9 @@ fn spare_keys(entry: Entry, entries: [Entry]) -> Entry {
   claim any source in entries {
     identical(result.plan, source.plan) and identical(result.score, source.score)
   }
+
+  claim moves_fewest_keys(result.score, entries)
+  claim result.score.overload_hours <= entry.score.overload_hours
 
   var best = entry.number - 1
   for index, other in entries {
@@ -209,7 +228,7 @@ spec fn are_rows_for(entries: [Entry], goals: [Goal]) -> Bool {
 // Lets rows take each other's plans.
 fn share_plans(entries: [Entry]) -> List<Entry> {
   proved require every at, entry in entries { entry.number == at + 1 }
-  claim result.size == entries.size and has_no_shortfall(result)
+  claim result.size == entries.size and has_no_shortfall(result) and spares_keys(result)
   claim every at, entry in result {
     entry.number == at + 1 and identical(entry.goal, entries[at].goal)
   }
@@ -228,7 +247,7 @@ fn share_plans(entries: [Entry]) -> List<Entry> {
 // Makes the plans on all cores. Each is made by itself, so the cores don't affect the result.
 fn unlimited_rows(planner: Planner, goals: [Goal]) -> List<Entry> {
   claim every entry in result { entry.is_candidate(planner) }
-  claim are_rows_for(result, goals) and has_no_shortfall(result)
+  claim are_rows_for(result, goals) and has_no_shortfall(result) and spares_keys(result)
 
   // The last goals take the longest, so they're started first.
   var entries = parallel.filled_by(goals.size, turn => {
@@ -262,7 +281,7 @@ pub fn run(planner: Planner, goals: [Goal]) -> List<Entry> {
   claim every entry in result { entry.is_sound(planner) }
   claim result.size == goals.size
   claim every at, entry in result { entry.number == at + 1 and identical(entry.goal, goals[at]) }
-  claim has_no_shortfall(result)
+  claim has_no_shortfall(result) and spares_keys(result)
   claim if planner.limit is some(limit) {
     every entry in result { entry.score.moved <= limit }
   }
