@@ -86,7 +86,6 @@ pub fn give_back(team: [Person], accounts: [Account], keys: [Size], edit plan: P
     if holder == owner or not may_own(team, holder, account) { continue }
     move = Move { account: index, from: holder, to: owner }
     if move.saves_overtime(team, accounts, plan) { continue }
-    proof moves.count_with_owner(accounts, plan.owners, index, holder, accounts.size)
     plan.reassign(team, accounts, index, holder)
     has_given = true
   }
