@@ -62,12 +62,18 @@ def is_assignable(account):
     return account.language != "eu"
 
 
-def find_fair_shares():
+def is_protected(account, key_hours):
+    has_owner = account.owner in team and speaks(team[account.owner], account)
+    return has_owner and account.hours >= key_hours
+
+
+def find_fair_shares(key_hours=math.inf):
     """The Finnish speakers have what only they can do, and everyone else is equally busy."""
     groups = [FINNS, [id for id in team if id not in FINNS]]
     hours = [0, 0]
     for account in filter(is_assignable, accounts):
-        is_theirs = account.owner in FINNS if account.locked else account.language == "fi"
+        stays = account.locked or is_protected(account, key_hours)
+        is_theirs = account.owner in FINNS if stays else account.language == "fi"
         hours[0 if is_theirs else 1] += account.hours
     levels = [work / sum(team[id].capacity for id in group) for work, group in zip(hours, groups)]
     return {id: level * team[id].capacity for level, group in zip(levels, groups) for id in group}
@@ -124,7 +130,18 @@ def check_people(number, totals, overloads):
         check_row(line, id, [own["accounts"], *hours, travel, own["gained"], own["lost"]])
 
 
-def check_plan(number):
+def check_band(number, within, loads, key_hours):
+    """A key account that moves for overtime may take loads out of the band, but nothing else may."""
+    planned = dict(loads)
+    for account, row in zip(accounts, sheet):
+        if is_protected(account, key_hours):
+            planned[row[f"plan {number}"]] -= account.hours
+            planned[account.owner] += account.hours
+    gap = max(100 * abs(load / fair[id] - 1) for id, load in planned.items())
+    assert round(gap, 1) <= within, gap
+
+
+def check_plan(number, key_hours=math.inf):
     totals = check_owners(number)
     loads = {id: own["load"] for id, own in totals.items()}
     overloads = check_overloads(number, loads)
@@ -136,7 +153,7 @@ def check_plan(number):
     gap = max(100 * abs(load / fair[id] - 1) for id, load in loads.items())
     uneven = sum(max(load - fair[id], 0) for id, load in loads.items())
     figures = [uneven, whole["hour_km"] / whole["load"], whole["gained"]]
-    assert round(gap, 1) <= within, gap
+    check_band(number, within, loads, key_hours)
     check_row(report, number, [move_km, within, gap, *figures, sum(overloads.values())])
     return Score(*figures, cost=whole["hour_km"] + move_km * whole["gained_hours"])
 
@@ -223,3 +240,19 @@ for number in (1, 2):
     assert check_plan(number).moved <= LIMIT
     check_moves(number)
 assert run(options, STET_CORES="1") == (report, sheet)
+
+# A twentieth of the accounts are key accounts. Only the Finnish speakers have overtime to shed.
+KEY_HOURS = 19
+keys = [account.hours for account in accounts if account.hours >= KEY_HOURS]
+fair = find_fair_shares(KEY_HOURS)
+options = ["--within=10", "--move-cost=50", f"--key-hours={KEY_HOURS}", "--show=1", "--moves=1"]
+for limit in ([], [f"--max-moves={LIMIT}"]):
+    report, sheet = run(options + limit)
+    key_line = report.splitlines()[1 + len(limit)]
+    check_row(key_line.replace(":", " "), "Key accounts", [len(keys), sum(keys)])
+    assert check_plan(1, KEY_HOURS).moved <= LIMIT or not limit
+    check_moves(1)
+    for account, row in zip(accounts, sheet):
+        if is_protected(account, KEY_HOURS):
+            sheds = account.owner in FINNS and account.language != "fi" and not account.locked
+            assert (row["plan 1"] != account.owner) == (sheds and not limit), row
