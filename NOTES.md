@@ -3,7 +3,8 @@
 ## Open questions about the spec
 - **Should a key account stay even if that leaves overtime which moving it would lessen?** The ticket
   says that it stays, but doesn't lift rule 7, so it moves, as a last resort. To keep it whatever the
-  overtime, lock it, or give rule 7 an exception.
+  overtime, lock it, or give rule 7 an exception. Likewise, rule 8 can make a row take a plan that
+  moves more key accounts, but only one with less overload.
 - **What if its owner is on the team, but has no capacity or lacks its language?** Rules 1 and 2 rule
   out keeping it and calling it unassignable, so it's a forced move.
 - **Should a limit save a move for a key account that would lessen overtime?** It doesn't. The other
@@ -51,12 +52,15 @@
 - Someone who's more than 2% over capacity may trade an account for some of a colleague's, if that
   lessens the overtime. The 16 nearest colleagues who have room and could take one are asked. A
   plan that had to be cut down to the limit looks for trades and chains of moves within it instead.
+  A key account whose owner may keep it is never traded.
 - The default move costs are 0, one typical trip and five. A typical trip is the average distance
   from an account to the nearest base that could take it, rounded to one digit and kept from 1 to
   4,000 km. If no account can move, there's only 0.
 - Plans are numbered by rising move cost, and then from the widest band to the narrowest.
-- A goal takes another goal's plan if that's as fair and costs less, so two rows may be the same. That
-  goes by the printed overload, and not by the exact overtime.
+- If other rows move fewer key accounts with no more printed overload, a row first takes one of their
+  plans that moves the fewest, whatever its cost and its gaps.
+- A goal takes another goal's plan if that's as fair, moves no more key accounts and costs less, so two
+  rows may be the same. That goes by the printed overload, and not by the exact overtime.
 - After that, a row that would break rule 8 takes another's plan, whatever it costs, and keeps its
   number and goal. No other row changes, so a miss of up to a point stands, and so does a larger
   overload when every plan has some.
@@ -66,6 +70,7 @@
     overload, or with none if any row has none.
   - If it has to give up overload and there's no such plan, it takes the one without overload that
     has the smallest widest gap, and of equals the cheapest.
+  - In both cases, a plan that moves fewer key accounts comes before a smaller gap or a lower cost.
   - Any tie that's left goes to the lowest plan number.
   - A plan meets a band if its widest gap, before it's rounded for printing, is at most the band.
 - Gaps that differ by less than a billionth of a fair share count as equal there, and so do costs that
@@ -76,7 +81,7 @@
 - The limit outranks capacity, the band and cost. It changes no eligibility, lock, fair share or goal,
   and makes no account unassignable.
 - Limited moves go first to lessening overtime, then to bringing loads into the band, widest gaps
-  first, and then to lowering the cost.
+  first, and then to lowering the cost. A key account that could stay only gets one that's left over.
   - While there's overtime, a move goes where it saves the most hours, and not to whoever has the
     most. So a low limit can leave one person far over capacity.
   - Two ways of spending the moves count as equally fair if they leave the same overtime, and their
@@ -93,9 +98,6 @@
   - It goes back if that wouldn't raise the team's exact overtime. So a listed key account's reason is
     always `forced` or `overtime`.
   - The fair shares stay as they were, and the loads aren't evened again, so the plan may miss its band.
-- Before rows take each other's plans for cost or for rule 8, each takes one that moves the fewest key
-  accounts with no more printed overload, unless its own does. After that, only rule 8 can give it a
-  plan that moves more of them. There, fewer key accounts come after the band, and before gap and cost.
 - `--moves` lists come last, in the order asked, with their accounts in the file's order.
 - The same files and options always give the same plans, on any number of cores.
 - If the scaling doesn't settle, the plan still follows the rules, and the report says so.
