@@ -255,3 +255,80 @@ test "with room to spare, key accounts give the plans that locking them would" (
 
   expect owners_by_row(Planner(team, marked, limit)) == owners_by_row(Planner(team, edited, limit))
 }
+
+// Draws one goal for a team that may be roomy or overfull, with a few accounts that are far larger
+// than the rest, and perhaps key accounts. Returns its row, when it's run by itself.
+fn draw_row(seed: u16, team_size: Size, account_count: Size, is_limited: Bool) -> (Planner, Entry) {
+  var rng = random.new(seed)
+  (drawn_team, drawn) = if rng.chance(0.5) {
+    samples.draw(seed, team_size, account_count)
+  } else {
+    samples.draw_towns(seed, team_size, account_count)
+  }
+
+  var accounts = drawn.map(one => {
+    is_large = rng.below(account_count) < team_size
+    Account { ..one, work: one.work * (if is_large { 1 + account_count / team_size } else { 1 }) }
+  })
+
+  team = samples.tightened(drawn_team, accounts, [0.6, 0.9, 0.99, 1.0, 1.1][rng.below(5)])
+  if rng.chance(0.5) { key_accounts.mark(edit accounts, rng.below(3000)) }
+  most = moves.count_forced(team, accounts) + rng.below(account_count / 2 + 1)
+  planner = Planner(team, accounts, if is_limited { most } else { none })
+  within = [100.0, 20.0, 10.0, 2.0, 0.0][rng.below(5)]
+  row = run(planner, [Goal { within, move_km: [0.0, 100.0, 5000.0][rng.below(3)] }])[0]
+  (planner, row)
+}
+
+// Whether it's locked, or is a key account whose present owner may keep it.
+fn is_pinned(team: [Person], one: Account) -> Bool {
+  one.is_locked
+    or (one.is_key and one.incumbent is :person(holder) and sales.may_own(team, holder, one))
+}
+
+// The overtime that two people would gain between them, if the taker got this much more work.
+fn added_overtime(team: [Person], plan: Plan, giver: u32, taker: u32, work: Int) -> Int {
+  (from, to) = (plan.loads[giver] - team[giver].capacity, plan.loads[taker] - team[taker].capacity)
+  max(from - work, 0) + max(to + work, 0) - max(from, 0) - max(to, 0)
+}
+
+// The hours by which someone would be farther outside the row's band, with this much more work.
+fn added_miss(planner: Planner, row: Entry, member: u32, work: Int) -> F64 {
+  (fair, load) = (planner.shares.fair_hours[member], row.plan.loads[member])
+  misses = [load, load + work].map(
+    total => max((F64(total) / 100.0 - fair).abs() - fair * row.goal.within / 100.0, 0.0)
+  )
+  misses[1] - misses[0]
+}
+
+// Tries every account with every other person, by the words of the rule.
+fn expect_no_harmless_move(planner: Planner, row: Entry) {
+  (team, accounts) = (planner.team[..], planner.accounts[..])
+  has_spare = row.score.moved != planner.limit
+  for index, giver in row.plan.owners {
+    one = accounts[index]
+    if is_pinned(team, one) or (one.is_held_by(giver) and not has_spare) { continue }
+    for taker in 0..u32(team.size) {
+      if taker == giver or not sales.may_own(team, taker, one) { continue }
+      (from, to) =
+        (added_miss(planner, row, giver, -one.work), added_miss(planner, row, taker, one.work))
+      is_nearer = min(from, to) < -1e-4 and max(from, to) < 1e-9
+      expect not is_nearer or added_overtime(team, row.plan, giver, taker, one.work) > 0
+    }
+  }
+}
+
+test "a goal by itself leaves no harmless move that brings someone nearer its band" (
+  seed: u16,
+  is_limited: Bool,
+) {
+  set_time_limit(120s)
+  (planner, row) = draw_row(seed, 2 + seed % 11, [8, 30, 150][seed % 3], is_limited)
+  expect_no_harmless_move(planner, row)
+}
+
+test "nor does one for a large team, with enough accounts for the shortcuts" {
+  set_time_limit(120s)
+  (planner, row) = draw_row(u16(each(0..6)), 50, 2600, each(false, true))
+  expect_no_harmless_move(planner, row)
+}
