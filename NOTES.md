@@ -27,6 +27,8 @@
 11. A plan's list has each of its moved accounts exactly once, with its true old and new owner, and no
     others.
 12. No plan takes a key account from its owner to save travel or to even the loads.
+13. A goal that's run by itself leaves nobody more than a point outside its band while a harmless move
+    would bring them nearer.
 
 ## Other rules
 - An account that's locked to someone who has left, has no capacity or lacks its language is
@@ -53,6 +55,13 @@
   lessens the overtime. The 16 nearest colleagues who have room and could take one are asked. A
   plan that had to be cut down to the limit looks for trades and chains of moves within it instead.
   A key account whose owner may keep it is never traded.
+- A harmless move is a move of one account that brings someone nearer the band, leaves the other person
+  inside it or no farther out, and doesn't raise the team's exact overtime.
+  - They're made for whoever is more than a point out, and go on into the band. A miss of up to a
+    point doesn't start any.
+  - The cheapest go first, by the added cost for each hour of those misses that they mend.
+  - They take no locked account, and no key account whose owner may keep it. Under a limit, they need a
+    spare move, unless the account is new, its owner has left or it has moved already.
 - The default move costs are 0, one typical trip and five. A typical trip is the average distance
   from an account to the nearest base that could take it, rounded to one digit and kept from 1 to
   4,000 km. If no account can move, there's only 0.
@@ -97,7 +106,8 @@
   - Those that save the most overtime go first, so that few have to, and of equals the cheapest.
   - It goes back if that wouldn't raise the team's exact overtime. So a listed key account's reason is
     always `forced` or `overtime`.
-  - The fair shares stay as they were, and the loads aren't evened again, so the plan may miss its band.
+  - The fair shares stay as they were, and only harmless moves even the loads again, so the plan may
+    miss its band.
 - `--moves` lists come last, in the order asked, with their accounts in the file's order.
 - The same files and options always give the same plans, on any number of cores.
 - If the scaling doesn't settle, the plan still follows the rules, and the report says so.

@@ -26,9 +26,14 @@ test "a key account moves if nothing else lessens the overtime, and the limit al
 }
 
 test "the other accounts get a limit's moves first" {
-  accounts = [key(account(0.0, 60), 0), key(account(10.0, 60), 0), held(account(0.0, 5), 0)]
+  accounts = [key(account(0.0, 98), 0), key(account(10.0, 22), 0), held(account(0.0, 5), 0)]
   expect owners_for(pair(100, 200), accounts, 1) == [0, 0, 1]
   expect owners_for(pair(100, 200), accounts, 2) == [0, 1, 1]
+}
+
+test "the loads are evened again after a key account has moved" {
+  accounts = [key(account(0.0, 60), 0), key(account(10.0, 60), 0), held(account(0.0, 5), 0)]
+  expect owners_for(pair(100, 200), accounts, each(none, 1, 2)) == [0, 1, 0]
 }
 
 test "one key account moves instead of two that are cheaper" {

@@ -1,7 +1,8 @@
 // Makes a plan for a goal: scales the table, rounds it, repairs it, has the result checked, and
-// relieves any overtime that's left.
+// mends any overtime and misses of the band that are left.
 import parallel
 import ./atlas { Atlas }
+import ./evening { Edges }
 import ./fairness { Band, Shares }
 import ./key_accounts
 import ./layout { Layout, Patch }
@@ -170,10 +171,14 @@ fn Planner.market(self, problem: Problem, prices: [F64]) -> Market {
   }
 }
 
-// Each move and each trade lessens the overtime, and may make way for more of the other. Key
-// accounts are the last resort, and go back if later changes make room. Trades don't count their
-// moves, so they're left out under a limit.
-fn relieve(market: Market, keys: [Size], edit plan: Plan, limit: Limit) {
+fn Planner.edges(self, goal: Goal) -> List<Edges> {
+  @shares.fair_hours.map(fair => Edges(fair, goal.within / 100.0))
+}
+
+// Each change lessens the overtime, or else evens the loads without adding to it, and may make way
+// for any of the others. Key accounts are the last resort, and go back if later changes make room.
+// Trades don't count their moves, so they're left out under a limit.
+fn relieve(market: Market, keys: [Size], bands: [Edges], edit plan: Plan, limit: Limit) {
   proved require plan.is_valid(market.team, market.accounts)
   proved require moves.is_within(limit, market.accounts, plan.owners)
   proved require key_accounts.are_keys_of(keys, market.accounts)
@@ -188,6 +193,16 @@ fn relieve(market: Market, keys: [Size], edit plan: Plan, limit: Limit) {
     has_traded = limit is none
       and trading.make_trades(team, accounts, edit plan, (one, owner) => market.cost(one, owner))
     if has_traded { continue }
+
+    has_evened = evening.make_moves(
+      team,
+      accounts,
+      bands,
+      edit plan,
+      limit,
+      (one, owner) => market.cost(one, owner),
+    )
+    if has_evened { continue }
     if keys.is_empty() { return }
 
     has_changed = key_accounts.give_back(team, accounts, keys, edit plan)
@@ -213,7 +228,7 @@ pub fn Planner.attempt(self, goal: Goal) -> Attempt {
   market = @market(problem, solution.prices)
   owners = finishing.finish(market, bands, @queue, rounded)
   var plan = Plan(@team, @accounts, owners)
-  relieve(market, @keys, edit plan, none)
+  relieve(market, @keys, @edges(goal), edit plan, none)
   Attempt { plan, prices: solution.prices, is_settled: solution.is_settled }
 }
 
@@ -238,6 +253,6 @@ pub fn Planner.ration(self, goal: Goal, ideal: [u32], prices: [F64]) -> Plan {
 
   if moves.count(@accounts, owners) > most { panic("the proposal moves too many accounts") }
   var plan = Plan.checked(@team, @accounts, owners)
-  relieve(market, @keys, edit plan, @limit)
+  relieve(market, @keys, @edges(goal), edit plan, @limit)
   plan
 }

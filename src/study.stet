@@ -1,5 +1,6 @@
 // A study is a series of ever fairer plans for each move cost.
 import parallel
+import ./evening { small_miss }
 import ./key_accounts
 import ./moves
 import ./overtime
@@ -134,9 +135,6 @@ fn best_for(entry: Entry, entries: [Entry]) -> Entry {
 // Gaps and costs are floats, so two that are really equal can differ in their last digits. They
 // count as equal if they're within this part of a fair share, or of the cost.
 const noise = 1e-9
-
-// A row may miss its band by one percentage point, and still keep its plan.
-const small_miss = 0.01
 
 // The widest gap that meets the goal's band.
 fn gap_limit(goal: Goal) -> F64 { goal.within / 100.0 + noise }

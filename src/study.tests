@@ -301,6 +301,11 @@ fn added_miss(planner: Planner, row: Entry, member: u32, work: Int) -> F64 {
   misses[1] - misses[0]
 }
 
+fn is_far_off(planner: Planner, row: Entry, member: u32) -> Bool {
+  (fair, load) = (planner.shares.fair_hours[member], F64(row.plan.loads[member]) / 100.0)
+  (load - fair).abs() > fair * (row.goal.within + 1.0) / 100.0 + 1e-4
+}
+
 // Tries every account with every other person, by the words of the rule.
 fn expect_no_harmless_move(planner: Planner, row: Entry) {
   (team, accounts) = (planner.team[..], planner.accounts[..])
@@ -312,13 +317,16 @@ fn expect_no_harmless_move(planner: Planner, row: Entry) {
       if taker == giver or not sales.may_own(team, taker, one) { continue }
       (from, to) =
         (added_miss(planner, row, giver, -one.work), added_miss(planner, row, taker, one.work))
-      is_nearer = min(from, to) < -1e-4 and max(from, to) < 1e-9
-      expect not is_nearer or added_overtime(team, row.plan, giver, taker, one.work) > 0
+      helps = (from < -1e-4 and is_far_off(planner, row, giver))
+        or (to < -1e-4 and is_far_off(planner, row, taker))
+      expect not helps
+        or max(from, to) > 1e-9
+        or added_overtime(team, row.plan, giver, taker, one.work) > 0
     }
   }
 }
 
-test "a goal by itself leaves no harmless move that brings someone nearer its band" (
+test "a goal by itself leaves nobody over a point out while a harmless move would help" (
   seed: u16,
   is_limited: Bool,
 ) {

@@ -1,0 +1,164 @@
+// Repair only offers an account to the people whom the table liked for it. They may be no help, as
+// when the table met a band by splitting one large account. So a load that's still far outside its
+// band is mended by harmless moves, among the whole team. Such a move brings someone nearer their
+// band, takes nobody farther from theirs, and adds no overtime.
+import ./moves { Limit }
+import ./plan { Plan }
+import ./sales { Account, Person, counts_as_locked, may_own, nobody, work_per_hour }
+import ./score
+
+// A load may miss its band by one percentage point, and still be left as it is.
+pub const small_miss = 0.01
+
+// The ends of one person's band, and a small miss of it, as work.
+pub data Edges { least: F64, most: F64, slack: F64 }
+
+// They're rounded to a 1,024th, so that a float's last digits don't make a move look useful, or put
+// a load that's right on an edge outside it.
+pub fn Edges.new(fair_hours: F64, tolerance: F64) -> Edges {
+  fair = 1024.0 * fair_hours * F64(work_per_hour)
+  Edges {
+    least: (fair * (1.0 - tolerance)).round() / 1024.0,
+    most: (fair * (1.0 + tolerance)).round() / 1024.0,
+    slack: (fair * small_miss).round() / 1024.0,
+  }
+}
+
+fn Edges.miss(self, load: Int) -> F64 { max(max(F64(load) - @most, @least - F64(load)), 0.0) }
+
+// How much nearer the band this load gets by the added work. It's negative if it ends farther out.
+fn Edges.gain(self, load: Int, added: Int) -> F64 { @miss(load) - @miss(load + added) }
+
+// `room` is the most work that leaves them no farther out, and gives them no overtime.
+data Taker { person: u32, room: F64 }
+
+// Who needs help, and who could take work, before any of a round's moves.
+data Round {
+  is_far_off: List<Bool>,  // for each person, whether their miss is more than a small one
+  everyone: List<Taker>,   // from those with the most room
+  short: List<Taker>,      // those of them who are far below their band
+}
+
+// Returns none if nobody is far off.
+fn start_round(team: [Person], plan: Plan, bands: [Edges]) -> Round? {
+  is_far_off = List.filled_by(team.size, at => bands[at].miss(plan.loads[at]) > bands[at].slack)
+  if not is_far_off.has(true) { return none }
+
+  var everyone = List.filled_by(team.size, at => {
+    (band, load) = (bands[at], plan.loads[at])
+    room = min(band.most + band.miss(load) - F64(load), F64(max(plan.room(team, at), 0)))
+    Taker { person: u32(at), room }
+  })
+
+  everyone.sort_by(taker => -taker.room)
+  short = everyone.filter(
+    taker => is_far_off[taker.person] and F64(plan.loads[taker.person]) < bands[taker.person].least
+  )
+  Round { is_far_off, everyone, short }
+}
+
+data Move {
+  account: Size,
+  taker: u32,
+  // Less is better: the cost for each hour by which it narrows the misses, and then the hours.
+  rank: (F64, F64),
+}
+
+fn Move.is_before(self, other: Move) -> Bool { (@rank, @account) < (other.rank, other.account) }
+
+// Returns the account's best harmless move. Unless it `may_spend`, there's none that would add to
+// the plan's count.
+fn Round.best_move(
+  self,
+  team: [Person],
+  accounts: [Account],
+  plan: Plan,
+  bands: [Edges],
+  index: Size,
+  may_spend: Bool,
+  cost: fn(Account, u32) -> F64,
+) -> Move? {
+  claim if result is some(move) {
+    move.account == index
+      and index < accounts.size
+      and (may_spend or not accounts[index].is_held_by(plan.owners[index]))
+  }
+
+  (account, giver) = (accounts[index], plan.owners[index])
+  if giver == nobody or (not may_spend and account.is_held_by(giver)) { return none }
+  work = account.work
+  given = bands[giver].gain(plan.loads[giver], -work)
+  if work == 0 or given < 0.0 or counts_as_locked(team, account) { return none }
+
+  // The taker may get as much overtime as the giver sheds.
+  least_room = work - min(work, max(-plan.room(team, giver), 0))
+  relief = if @is_far_off[giver] { given } else { 0.0 }
+  own_cost = cost(account, giver)
+  var best: Move? = none
+  for Taker { person, room } in if relief > 0.0 { @everyone[..] } else { @short[..] } {
+    if room < F64(least_room) { break }
+
+    // Earlier moves may have used up that room.
+    if max(plan.room(team, person), 0) < least_room { continue }
+    if person == giver or not may_own(team, person, account) { continue }
+    taken = bands[person].gain(plan.loads[person], work)
+    gain = relief + if @is_far_off[person] { taken } else { 0.0 }
+    if taken < 0.0 or gain <= 0.0 { continue }
+
+    rank = (max(cost(account, person) - own_cost, 0.0) * (F64(work) / gain), -gain)
+    if best is some(rival) and rival.rank <= rank { continue }
+    best = Move { account: index, taker: person, rank }
+  }
+
+  best
+}
+
+// Takes whoever is far off as near to their band as it can, by harmless moves within the limit,
+// from the cheapest. Returns whether there were any. `cost` is that of an hour of an account with
+// some owner.
+pub fn make_moves(
+  team: [Person],
+  accounts: [Account],
+  bands: [Edges],
+  edit plan: Plan,
+  limit: Limit,
+  cost: fn(Account, u32) -> F64,
+) -> Bool {
+  proved require plan.is_valid(team, accounts) and moves.is_within(limit, accounts, plan.owners)
+  claim plan.is_valid(team, accounts) and moves.is_within(limit, accounts, plan.owners)
+  claim result or identical(plan, old plan)
+
+  round = start_round(team, plan, bands) else return false
+  var spare = limit.map(most => most - moves.count(accounts, plan.owners))
+  var waiting = Heap<Move>()
+  for index in 0..accounts.size {
+    move = round.best_move(team, accounts, plan, bands, index, spare != 0, cost) else continue
+    waiting.push(move, (a, b) => a.is_before(b))
+  }
+
+  if waiting.is_empty() { return false }
+  while waiting.pop((a, b) => a.is_before(b)) is some(wanted) {
+    invariant plan.is_valid(team, accounts)
+    invariant match (limit, spare) {
+      (some(most), some(left)) =>
+        0 <= left and left == most - score.count_moved(accounts, plan.owners, accounts.size)
+      else => limit is none and spare is none
+    }
+
+    // After the earlier moves, it may do less good, or have to go farther. Then it waits its turn.
+    index = wanted.account
+    move = round.best_move(team, accounts, plan, bands, index, spare != 0, cost) else continue
+    if wanted.is_before(move) {
+      waiting.push(move, (a, b) => a.is_before(b))
+      continue
+    }
+
+    (account, giver) = (accounts[index], plan.owners[index])
+    proof moves.count_with_owner(accounts, plan.owners, index, move.taker, accounts.size)
+    plan.reassign(team, accounts, index, move.taker)
+    spare =
+      spare.map(left => left + moves.charge(account, giver) - moves.charge(account, move.taker))
+  }
+
+  true
+}
