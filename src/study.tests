@@ -340,3 +340,48 @@ test "nor does one for a large team, with enough accounts for the shortcuts" {
   (planner, row) = draw_row(u16(each(0..6)), 50, 2600, each(false, true))
   expect_no_harmless_move(planner, row)
 }
+
+// Tries every two accounts that are free to move.
+fn expect_no_helpful_swap(team: [Person], accounts: [Account], plan: Plan) {
+  free = List
+    .filled_by(accounts.size, at => at)
+    .filter(at => plan.owners[at] != sales.nobody and not is_pinned(team, accounts[at]))
+  for first in free {
+    for second in free {
+      (giver, taker) = (plan.owners[first], plan.owners[second])
+      if giver == taker or not sales.may_own(team, taker, accounts[first]) { continue }
+      if not sales.may_own(team, giver, accounts[second]) { continue }
+      work = accounts[first].work - accounts[second].work
+      expect added_overtime(team, plan, giver, taker, work) >= 0
+    }
+  }
+}
+
+// Today's owners would all be within 2% of their capacities, but most accounts are placed afresh.
+test "with no limit and up to 17 people, no swap would lessen a plan's overtime" (seed: u16) {
+  set_time_limit(120s)
+  var rng = random.new(seed)
+  team_size = rng.between(2, 17)
+  var (team, accounts) = samples.draw_towns(seed, team_size, team_size * rng.between(2, 8))
+  for at, edit member in team {
+    load = accounts.sum(one => if one.is_held_by(at) { Int(one.work) } else { 0 })
+    member.capacity = load * rng.between(98, 102) / 100
+  }
+
+  for edit one in accounts {
+    if not one.is_locked and rng.chance(0.6) { one.incumbent = :nobody }
+    if rng.chance(0.8) { one.language = sales.any_language }
+  }
+
+  if rng.chance(0.5) { key_accounts.mark(edit accounts, rng.below(2000)) }
+  planner = Planner(team, accounts)
+  for row in run(planner, choose_goals(planner, [100.0, 2.0], [[0.0, 300.0][rng.below(2)]])) {
+    expect_no_helpful_swap(team, accounts, row.plan)
+  }
+}
+
+test "nor would one where a few accounts are far larger than the rest" (seed: u16) {
+  set_time_limit(120s)
+  (planner, row) = draw_row(seed, 17 - seed % 16, [8, 30, 150][seed % 3], is_limited: false)
+  expect_no_helpful_swap(planner.team, planner.accounts, row.plan)
+}
