@@ -29,6 +29,8 @@
 12. No plan takes a key account from its owner to save travel or to even the loads.
 13. A goal that's run by itself leaves nobody more than a point outside its band while a harmless move
     would bring them nearer.
+14. With no limit and up to 17 people, no plan keeps overtime that swapping two accounts would lessen,
+    unless one is locked, or is a key account whose present owner may keep it.
 
 ## Other rules
 - An account that's locked to someone who has left, has no capacity or lacks its language is
@@ -51,7 +53,7 @@
   can't be avoided is shared within the band.
 - Within a plan, overtime is compared exactly, so splitting it between two people can raise the
   printed total, in which each person's is rounded up.
-- Someone who's more than 2% over capacity may trade an account for some of a colleague's, if that
+- Someone with overtime, however little, may trade an account for some of a colleague's, if that
   lessens the overtime. The 16 nearest colleagues who have room and could take one are asked. A
   plan that had to be cut down to the limit looks for trades and chains of moves within it instead.
   A key account whose owner may keep it is never traded.

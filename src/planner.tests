@@ -403,14 +403,14 @@ test "a part-timer doesn't keep an account that only a colleague has the capacit
   expect plan.overloads == [0, 0]
 }
 
-// Tries each account whose owner is over 2% past capacity with every colleague, in return for any
+// Tries each account whose owner has overtime with every colleague, in return for any
 // one of theirs, or for any number of their smallest.
 fn count_helpful_trades(team: [Person], accounts: [Account], plan: Plan) -> Int {
   excess = List.filled_by(team.size, at => plan.loads[at] - team[at].capacity)
   var count = 0
   for index, owner in plan.owners {
     work = accounts[index].work
-    if owner == sales.nobody or 50 * excess[owner] <= team[owner].capacity { continue }
+    if owner == sales.nobody or excess[owner] <= 0 { continue }
     for other in 0..team.size {
       if other == owner or not sales.may_own(team, other, accounts[index]) { continue }
       var theirs = List<Int>()
@@ -429,7 +429,7 @@ fn count_helpful_trades(team: [Person], accounts: [Account], plan: Plan) -> Int 
   count
 }
 
-test "a small team has no serious overtime that a trade would lessen" (seed: u16) {
+test "a small team has no overtime that a trade would lessen" (seed: u16) {
   var rng = random.new(seed)
   (drawn, even) = samples.draw(seed, rng.between(2, 16), rng.between(2, 150))
   accounts =

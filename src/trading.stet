@@ -3,10 +3,6 @@
 import ./plan { Plan }
 import ./sales { Account, Person, counts_as_locked, may_own, nobody }
 
-// Less overtime than this part of a capacity isn't traded away. In a team that's exactly full,
-// chasing the last minutes would multiply the travel.
-const least_overtime_percent = 2
-
 // An account is offered to this many of the nearest colleagues who have room.
 const most_partners = 16
 
@@ -41,12 +37,34 @@ fn open_to(team: [Person], accounts: [Account], person: u32, indexes: [Size]) ->
   indexes.filter(index => may_own(team, person, accounts[index]))
 }
 
+// Sorts accounts from the one that's cheapest to hand over. Once those of one size add up to
+// `enough` work, it leaves out the rest of that size, which could only make a dearer trade.
+fn cheapest_first(
+  accounts: [Account],
+  indexes: [Size],
+  enough: Int,
+  added_cost: fn(Account) -> F64,
+) -> List<Size> {
+  claim every index in result { indexes.has(index) }
+
+  var kept = List<Size>(), totals = Map<Int, Int>()
+  for (_, index) in indexes.map(at => (added_cost(accounts[at]), at)).sorted() {
+    edit total = totals.get_or_insert(accounts[index].work, 0)
+    if total >= enough { continue }
+    total += accounts[index].work
+    kept.push(index)
+  }
+
+  kept
+}
+
 // Goes through the taker's accounts in order, and picks those that help in return for this work.
 fn Pair.pick_returns(self, accounts: [Account], work: Int, theirs: [Size]) -> List<Size> {
   claim every index in result { theirs.has(index) }
 
   var returned = List<Size>(), net = work
   for index in theirs {
+    if net <= max(@overtime, @room) { break }  // The trade saves all that it can.
     left = net - accounts[index].work
     if left > 0 and @saved(left) > @saved(net) {
       returned.push(index)
@@ -69,16 +87,25 @@ fn Pair.best_trade(
 ) -> Trade? {
   claim if result is some(trade) { trade.is_allowed(team, accounts, @giver) }
 
-  tradable = held.filter(at => not counts_as_locked(team, accounts[at]))
+  // Only one account is given, so one of each size is enough.
+  ours = cheapest_first(
+    accounts,
+    open_to(team, accounts, @taker, offered),
+    1,
+    one => @added_cost(one, cost),
+  )
+  most = ours.map(at => Int(accounts[at].work)).max() else return none
+  tradable =
+    held.filter(at => 0 < accounts[at].work < most and not counts_as_locked(team, accounts[at]))
   theirs = open_to(team, accounts, @giver, tradable)
 
   // The largest or the smallest accounts sometimes fit where the cheapest don't.
-  cheapest = theirs.sorted_by(at => cost(accounts[at], @giver) - cost(accounts[at], @taker))
+  cheapest = cheapest_first(accounts, theirs, most, one => cost(one, @giver) - cost(one, @taker))
   largest = cheapest.sorted_by(at => -accounts[at].work)
   smallest = cheapest.sorted_by(at => accounts[at].work)
 
   var best: Trade? = none
-  for given in open_to(team, accounts, @taker, offered) {
+  for given in ours {
     for order in [cheapest[..], largest[..], smallest[..]] {
       returned = @pick_returns(accounts, accounts[given].work, order)
       saved = @saved(accounts[given].work - returned.sum(at => Int(accounts[at].work)))
@@ -136,7 +163,7 @@ fn find_trade(
   claim if result is some(trade) { trade.is_allowed(team, accounts, giver) }
 
   overtime = -plan.room(team, giver)
-  if 100 * overtime <= least_overtime_percent * team[giver].capacity { return none }
+  if overtime <= 0 { return none }
 
   // A smaller account needs no trade, since anyone with room could just take it.
   offered = books[giver].filter(

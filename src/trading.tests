@@ -33,10 +33,19 @@ test "two small accounts are handed back if a larger, nearer one won't do" {
   expect traded(team, accounts, [0, 1, 1, 1]).owners == [1, 1, 0, 0]
 }
 
-test "up to 2% of overtime is left alone" {
-  (hours, owner) = each((102, u32(0)), (103, u32(1)))
+test "overtime of any size is traded away" {
+  (work, owner) = each((10_000, u32(0)), (10_001, u32(1)), (10_200, u32(1)), (10_300, u32(1)))
   team = [person(0.0, 100), person(100.0, 110)]
-  expect traded(team, [account(0.0, hours), account(100.0, 90)], [0, 1]).owners[0] == owner
+  accounts = [Account { ..account(0.0, 0), work }, account(100.0, 90)]
+  expect traded(team, accounts, [0, 1]).owners[0] == owner
+}
+
+test "of many accounts of one size, the cheapest are traded" {
+  team = [person(0.0, 29), person(100.0, 22)]
+  ours = [10.0, 30.0, 20.0].map(km => account(km, 10))
+  theirs = [90.0, 60.0, 80.0, 70.0, 95.0, 65.0, 85.0].map(km => account(km, 3))
+  expect traded(team, ours + theirs, [0, 0, 0, 1, 1, 1, 1, 1, 1, 1]).owners
+    == [0, 1, 0, 1, 0, 1, 0, 1, 0, 1]
 }
 
 // The planner trades until nothing changes, so this is why it ends.
