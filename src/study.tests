@@ -181,6 +181,11 @@ test "a row keeps a key account if another shows that it can, whatever the cost 
   expect shared_from([(0, 0, 1, 1), (0, 50, 1, 0), (0, 4, 9, 0)]) == [2, 2, 2]
 }
 
+test "a row doesn't take a dearer plan that only moves fewer key accounts" {
+  expect shared_from([(0, 0, 1, 47), (0, 44, 900, 46)]) == [0, 0]
+  expect shared_from([(0, 0, 1, 47), (0, 0, 900, 46)]) == [0, 1]
+}
+
 test "a row only gives up a key account for a plan that rule 8 calls for" {
   expect shared_from([(9, 0, 9, 0), (5, 0, 1, 1)]) == [0, 1]
   expect shared_from([(9, 0, 9, 0), (0, 0, 1, 1)]) == [1, 1]
