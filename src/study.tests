@@ -131,19 +131,22 @@ fn entry_for(at: Size, row: ModelRow) -> Entry {
   }
 }
 
+fn draw_model_row(has_keys: Bool) -> ModelRow {
+  ModelRow {
+    band: Sim.below(6),
+    move_km: Sim.below(3),
+    overload: Sim.below(3),
+    gap: Sim.below(8),
+    hour_km: 1 + Sim.below(3),
+    moved_hours: Sim.below(2),
+    keys: if has_keys { Sim.below(3) } else { 0 },
+  }
+}
+
 test "rows that fall short change as a plain model says, ties and all" (size: u8) {
   has_keys = each(false, true)
   for _ in 0..20 {
-    rows = List.filled_by(1 + size % 7, _ => ModelRow {
-      band: Sim.below(6),
-      move_km: Sim.below(3),
-      overload: Sim.below(3),
-      gap: Sim.below(8),
-      hour_km: 1 + Sim.below(3),
-      moved_hours: Sim.below(2),
-      keys: if has_keys { Sim.below(3) } else { 0 },
-    })
-
+    rows = List.filled_by(1 + size % 7, _ => draw_model_row(has_keys))
     var entries = List.filled_by(rows.size, at => entry_for(at, rows[at]))
     for edit entry in entries {
       entry.score.widest_gap = blurred(entry.score.widest_gap)
@@ -154,6 +157,20 @@ test "rows that fall short change as a plain model says, ties and all" (size: u8
       mended = mend_shortfall(entry, entries)
       expect mended.score.moved == model_choice(at, rows)
       expect mended.number == entry.number and mended.goal == entry.goal
+    }
+  }
+}
+
+test "a row only gets dearer or less fair to move no key account at all, or for rule 8" (size: u8) {
+  for _ in 0..20 {
+    rows = List.filled_by(1 + size % 7, _ => draw_model_row(has_keys: true))
+    for at, entry in share_plans(List.filled_by(rows.size, at => entry_for(at, rows[at]))) {
+      (own, taken) = (rows[at], rows[entry.score.moved])
+      costs = [own, taken].map(row => row.hour_km + own.move_km * row.moved_hours)
+      is_no_worse = costs[1] <= costs[0] and taken.gap <= max(own.gap, own.band)
+      could_spare = own.keys > 0 and rows.any(row => row.keys == 0 and row.overload <= own.overload)
+      expect is_no_worse or could_spare or model_choice(at, rows) != at
+      expect taken.overload <= own.overload
     }
   }
 }
