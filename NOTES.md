@@ -1,10 +1,14 @@
 # Notes
 
 ## Open questions about the spec
+- **When rule 8 makes a row take another's plan, should one key account still outweigh any cost?** It
+  does, since the other reasons for taking a plan were to stay as they are. So a row with a move cost of
+  100 km and 4 h of overload can take a plan that moves 148,721 accounts, 46 of them key, over one that
+  moves 34,544 with 47. Preferring only a plan that moves no key account would end that.
 - **Should a key account stay even if that leaves overtime which moving it would lessen?** The ticket
   says that it stays, but doesn't lift rule 7, so it moves, as a last resort. To keep it whatever the
   overtime, lock it, or give rule 7 an exception. Likewise, rule 8 can make a row take a plan that
-  moves more key accounts, but only one with less overload.
+  moves more key accounts. If the row moves none, that's only one with less overload.
 - **What if its owner is on the team, but has no capacity or lacks its language?** Rules 1 and 2 rule
   out keeping it and calling it unassignable, so it's a forced move.
 - **Should a limit save a move for a key account that would lessen overtime?** It doesn't. The other
@@ -68,8 +72,9 @@
   from an account to the nearest base that could take it, rounded to one digit and kept from 1 to
   4,000 km. If no account can move, there's only 0.
 - Plans are numbered by rising move cost, and then from the widest band to the narrowest.
-- If other rows move fewer key accounts with no more printed overload, a row first takes one of their
-  plans that moves the fewest, whatever its cost and its gaps.
+- If other rows move no key account, forced moves aside, and have no more printed overload, a row that
+  moves some first takes one of their plans, whatever its cost and its gaps. It takes none just for
+  moving fewer.
 - A goal takes another goal's plan if that's as fair, moves no more key accounts and costs less, so two
   rows may be the same. That goes by the printed overload, and not by the exact overtime.
 - After that, a row that would break rule 8 takes another's plan, whatever it costs, and keeps its

@@ -1,5 +1,4 @@
 // Measures a finished plan from its whole accounts, and never from the fractional table.
-import ./earth { Place }
 import ./fairness { to_hours }
 import ./plan { Plan }
 import ./sales { Account, Person }
@@ -10,7 +9,7 @@ pub data Territory {
   gained_hours: F64 = 0.0,
   gained: Int = 0,     // accounts that came from a colleague
   lost: Int = 0,       // accounts that went to a colleague
-  lost_keys: Int = 0,  // those of them that are key accounts
+  lost_keys: Int = 0,  // those of them that are key accounts, and weren't forced to go
 }
 
 pub data Score {
@@ -41,12 +40,18 @@ spec data Tally {
 }
 
 // Adds up what the first `count` accounts mean for one person.
-spec fn tally(person: Int, base: Place, accounts: [Account], owners: [u32], count: Int) -> Tally {
+spec fn tally(
+  person: Int,
+  member: Person,
+  accounts: [Account],
+  owners: [u32],
+  count: Int,
+) -> Tally {
   if count <= 0 or count > accounts.size or count > owners.size {
     return Tally { accounts: 0, hour_km: 0.0, gained_hours: 0.0, gained: 0, lost: 0, lost_keys: 0 }
   }
 
-  before = tally(person, base, accounts, owners, count - 1)
+  before = tally(person, member, accounts, owners, count - 1)
   (account, owner) = (accounts[count - 1], owners[count - 1])
   hours = F64(account.work) / 100.0
   owns = owner != sales.nobody and owner == person
@@ -54,11 +59,16 @@ spec fn tally(person: Int, base: Place, accounts: [Account], owners: [u32], coun
   loses = is_moved(account, owner) and account.is_held_by(person)
   Tally {
     accounts: before.accounts + Int(owns),
-    hour_km: if owns { before.hour_km + hours * account.place.km_to(base) } else { before.hour_km },
+    hour_km: if owns {
+      before.hour_km + hours * account.place.km_to(member.base)
+    } else {
+      before.hour_km
+    },
     gained_hours: if gains { before.gained_hours + hours } else { before.gained_hours },
     gained: before.gained + Int(gains),
     lost: before.lost + Int(loses),
-    lost_keys: before.lost_keys + Int(loses and account.is_key),
+    lost_keys: before.lost_keys
+      + Int(loses and account.is_key and member.can_serve(account.language)),
   }
 }
 
@@ -96,7 +106,7 @@ pub spec fn Score.measures(
   work = plan.loads.sum()
   @territories.size == team.size
     and (every at, person in team {
-      @territories[at].matches(tally(at, person.base, accounts, plan.owners, accounts.size))
+      @territories[at].matches(tally(at, person, accounts, plan.owners, accounts.size))
     })
     and identical(@hour_km, @territories.sum(territory => territory.hour_km))
     and Int.min_value() <= work <= Int.max_value()
@@ -116,7 +126,7 @@ fn find_territories(team: [Person], accounts: [Account], plan: Plan) -> List<Ter
   proved require plan.is_valid(team, accounts)
   claim result.size == team.size
   claim every at, person in team {
-    result[at].matches(tally(at, person.base, accounts, plan.owners, accounts.size))
+    result[at].matches(tally(at, person, accounts, plan.owners, accounts.size))
   }
 
   claim result.sum(territory => territory.lost) == count_moved(accounts, plan.owners, accounts.size)
@@ -125,7 +135,7 @@ fn find_territories(team: [Person], accounts: [Account], plan: Plan) -> List<Ter
   var territories = List.filled(team.size, Territory {})
   for index, account in accounts {
     invariant every at, person in team {
-      territories[at].matches(tally(at, person.base, accounts, plan.owners, index))
+      territories[at].matches(tally(at, person, accounts, plan.owners, index))
     }
 
     invariant territories.sum(territory => territory.lost)
@@ -139,7 +149,9 @@ fn find_territories(team: [Person], accounts: [Account], plan: Plan) -> List<Ter
       territories[owner].gained += 1
       territories[owner].gained_hours += to_hours(account.work)
       territories[holder].lost += 1
-      territories[holder].lost_keys += Int(account.is_key)
+      territories[holder].lost_keys += Int(
+        account.is_key and team[holder].can_serve(account.language)
+      )
     }
   }
 

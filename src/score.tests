@@ -29,3 +29,10 @@ test "a key account only counts as moved if it leaves a member of the team" {
   accounts = [key(one, 0), key(one, 1), held(one, 0), Account { ..one, is_key: true }]
   expect Score(team, accounts, [2.0, 2.0], Plan(team, accounts, [1, 1, 1, 1])).moved_keys == 1
 }
+
+test "a key account's forced move isn't counted with those that a plan could spare" {
+  team = [person(0.0, 20), person(100.0, 20, ["fr"]), person(200.0, 0)]
+  accounts = [key(account(0.0, 1, "fr"), 0), key(account(0.0, 1), 2), key(account(0.0, 1), 0)]
+  score = Score(team, accounts, [1.5, 1.5, 0.0], Plan(team, accounts, [1, 1, 1]))
+  expect score.moved == 3 and score.moved_keys == 1
+}

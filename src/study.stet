@@ -48,15 +48,15 @@ pub spec fn has_no_shortfall(entries: [Entry]) -> Bool {
   }
 }
 
-// Whether a row only moves more key accounts than another if it has less overload.
+// Whether a row only moves key accounts if it has less overload than every row that moves none.
 pub spec fn spares_keys(entries: [Entry]) -> Bool {
-  every entry in entries { moves_fewest_keys(entry.score, entries) }
+  every entry in entries { needs_its_key_moves(entry.score, entries) }
 }
 
-spec fn moves_fewest_keys(score: Score, entries: [Entry]) -> Bool {
+spec fn needs_its_key_moves(score: Score, entries: [Entry]) -> Bool {
   every other in entries {
-    if other.score.overload_hours <= score.overload_hours {
-      score.moved_keys <= other.score.moved_keys
+    if other.score.moved_keys == 0 and other.score.overload_hours <= score.overload_hours {
+      score.moved_keys == 0
     }
   }
 }
@@ -154,8 +154,8 @@ fn serves_better(rival: Score, best: Score, goal: Goal) -> Bool {
   rival.cost(goal.move_km) < best.cost(goal.move_km) * (1.0 - noise)
 }
 
-// An entry takes another's plan, whatever its cost and its gaps, if that moves fewer key accounts
-// with no more overload.
+// An entry takes another's plan, whatever its cost and its gaps, if that moves no key account and
+// has no more overload. Moving only a few less isn't worth giving up the entry's goal.
 fn spare_keys(entry: Entry, entries: [Entry]) -> Entry {
   proved require entries.get(entry.number - 1) is some(own) and identical(own, entry)
   claim result.number == entry.number and identical(result.goal, entry.goal)
@@ -163,20 +163,16 @@ fn spare_keys(entry: Entry, entries: [Entry]) -> Entry {
     identical(result.plan, source.plan) and identical(result.score, source.score)
   }
 
-  claim moves_fewest_keys(result.score, entries)
+  claim needs_its_key_moves(result.score, entries)
   claim result.score.overload_hours <= entry.score.overload_hours
+  claim identical(result, entry) or (entry.score.moved_keys != 0 and result.score.moved_keys == 0)
 
+  if entry.score.moved_keys == 0 { return entry }
   var best = entry.number - 1
   for index, other in entries {
     (rival, leader) = (other.score, entries[best].score)
-    if rival.overload_hours > entry.score.overload_hours { continue }
-    if rival.moved_keys >= entry.score.moved_keys or rival.moved_keys > leader.moved_keys {
-      continue
-    }
-
-    if rival.moved_keys < leader.moved_keys or serves_better(rival, leader, entry.goal) {
-      best = index
-    }
+    if rival.moved_keys != 0 or rival.overload_hours > entry.score.overload_hours { continue }
+    if leader.moved_keys != 0 or serves_better(rival, leader, entry.goal) { best = index }
   }
 
   entry.with_plan_of(entries[best])

@@ -19,5 +19,7 @@ report = subprocess.run(command, check=True, capture_output=True, text=True).std
 rows = re.findall(r"^\d+ +\d+ km .* ([\d.]+) km +([\d,]+) +0 h$", report, re.MULTILINE)
 assert len(rows) == 12, report
 travel, moved = zip(*((float(km), int(count.replace(",", ""))) for km, count in rows))
-assert max(moved[8:]) < 40_000 and min(moved[:4]) > 140_000, moved
-assert max(travel[:4]) < min(travel[8:]), travel
+
+# The last goal's own plan has overload, so rule 8 chooses that row's plan.
+assert max(moved[8:11]) < 40_000 and min(moved[:4]) > 140_000, moved
+assert max(travel[:4]) < min(travel[8:11]), travel
