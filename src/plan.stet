@@ -16,6 +16,15 @@ pub spec fn follows_rules(team: [Person], account: Account, owner: u32) -> Bool 
   }
 }
 
+// Whether the account is with its present owner, if it has 0 hours and they may keep it.
+pub spec fn leaves_idle_alone(team: [Person], account: Account, owner: u32) -> Bool {
+  if account.work == 0 and account.incumbent is :person(holder) and may_own(team, holder, account) {
+    owner == holder
+  } else {
+    true
+  }
+}
+
 spec fn work_for(person: Int, account: Account, owner: u32) -> Int {
   if owner != nobody and owner == person { account.work } else { 0 }
 }
@@ -38,6 +47,7 @@ pub spec fn Plan.is_valid(self, team: [Person], accounts: [Account]) -> Bool {
     and @loads.size == team.size
     and @overloads.size == team.size
     and (every index, account in accounts { follows_rules(team, account, @owners[index]) })
+    and (every index, account in accounts { leaves_idle_alone(team, account, @owners[index]) })
     and (every person, load in @loads { load == load_of(person, accounts, @owners, accounts.size) })
     and every at, hours in @overloads { covers_excess(hours, @loads[at], team[at].capacity) }
 }
@@ -82,6 +92,10 @@ fn add_up_loads(team: [Person], accounts: [Account], owners: [u32]) -> List<Int>
 pub fn Plan.new(team: [Person], accounts: [Account], take owners: List<u32>) -> Plan {
   require owners.size == accounts.size
   proved require every index, account in accounts { follows_rules(team, account, owners[index]) }
+  proved require every index, account in accounts {
+    leaves_idle_alone(team, account, owners[index])
+  }
+
   claim result.is_valid(team, accounts) and result.owners == old owners
 
   // Every account has one eligible owner, or there's nobody who may have it.
@@ -112,7 +126,13 @@ pub fn Plan.checked(team: [Person], accounts: [Account], take owners: List<u32>)
   require owners.size == accounts.size
   claim result.is_valid(team, accounts) and result.owners == old owners
 
-  for index, account in accounts { check_owner(team, account, owners[index]) }
+  for index, account in accounts {
+    check_owner(team, account, owners[index])
+    if account.work == 0 and account.incumbent is :person(holder) and holder != owners[index] {
+      if may_own(team, holder, account) { panic("an account of 0 hours has left its owner") }
+    }
+  }
+
   Plan(team, accounts, owners)
 }
 
@@ -121,9 +141,9 @@ pub fn Plan.room(self, team: [Person], person: Size) -> Int {
   team[person].capacity - @loads[person]
 }
 
-// Gives an account that has an owner to someone else who may own it.
+// Gives an account that has hours and an owner to someone else who may own it.
 pub fn Plan.reassign(edit self, team: [Person], accounts: [Account], index: Size, taker: u32) {
-  require taker != nobody and may_own(team, taker, accounts[index])
+  require taker != nobody and may_own(team, taker, accounts[index]) and accounts[index].work > 0
   proved require @is_valid(team, accounts) and index < accounts.size
   claim @is_valid(team, accounts)
   claim @owners == (old @owners).with_item_at(index, taker)

@@ -407,3 +407,22 @@ test "nor would one where a few accounts are far larger than the rest" (seed: u1
   (planner, row) = draw_row(seed, 17 - seed % 16, [8, 30, 150][seed % 3], is_limited: false)
   expect_no_helpful_swap(planner.team, planner.accounts, row.plan)
 }
+
+test "an account of 0 hours stays if it may, or else goes to the nearest who may have it" (
+  seed: u16,
+  is_limited: Bool,
+) {
+  set_time_limit(120s)
+  (planner, row) = draw_row(seed, 2 + seed % 11, [40, 200, 200, 2100][seed % 4], is_limited)
+  team = planner.team[..]
+  for index, one in planner.accounts {
+    if one.work > 0 { continue }
+    takers = List.filled_by(team.size, at => u32(at)).filter(at => sales.may_own(team, at, one))
+    owner = row.plan.owners[index]
+    if takers.first_where(at => one.is_held_by(at)) is some(holder) {
+      expect owner == holder
+    } else {
+      expect takers.all(at => one.place.km_to(team[at].base) >= one.place.km_to(team[owner].base))
+    }
+  }
+}
