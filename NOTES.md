@@ -35,6 +35,7 @@
     would bring them nearer.
 14. With no limit and up to 17 people, no plan keeps overtime that swapping two accounts would lessen,
     unless one is locked, or is a key account whose present owner may keep it.
+15. No account of 0 hours leaves an owner who may keep it.
 
 ## Other rules
 - An account that's locked to someone who has left, has no capacity or lacks its language is
@@ -52,6 +53,8 @@
   two different languages is a mistake in the file. `en;EN` is one language.
 - An unlocked account whose owner isn't on the team is assigned like a new one. Neither counts as
   moved, and nor does an unassignable account.
+- An account of 0 hours that has no owner who may keep it goes to the nearest person who may have it,
+  however busy they are, and of equals the first in the team's file. A lock holds as usual.
 - Capacity outranks travel and the band, and overtime has no price in kilometers. Plans aim to give
   none while an eligible colleague has room, though a chain of moves may be missed. Overtime that
   can't be avoided is shared within the band.
@@ -70,7 +73,8 @@
     spare move, unless the account is new, its owner has left or it has moved already.
 - The default move costs are 0, one typical trip and five. A typical trip is the average distance
   from an account to the nearest base that could take it, rounded to one digit and kept from 1 to
-  4,000 km. If no account can move, there's only 0.
+  4,000 km. If no account can move, there's only 0. For both, an account of 0 hours counts like any
+  other.
 - Plans are numbered by rising move cost, and then from the widest band to the narrowest.
 - If other rows move no key account, forced moves aside, and have no more printed overload, a row that
   moves some first takes one of their plans, whatever its cost and its gaps. It takes none just for

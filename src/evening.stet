@@ -4,7 +4,7 @@
 // band, takes nobody farther from theirs, and adds no overtime.
 import ./moves { Limit }
 import ./plan { Plan }
-import ./sales { Account, Person, counts_as_locked, may_own, nobody, work_per_hour }
+import ./sales { Account, Person, is_movable, may_own, nobody, work_per_hour }
 import ./score
 
 // A load may miss its band by one percentage point, and still be left as it is.
@@ -88,7 +88,7 @@ fn Round.best_move(
   if giver == nobody or (not may_spend and account.is_held_by(giver)) { return none }
   work = account.work
   given = bands[giver].gain(plan.loads[giver], -work)
-  if work == 0 or given < 0.0 or counts_as_locked(team, account) { return none }
+  if given < 0.0 or not is_movable(team, account) { return none }
 
   // The taker may get as much overtime as the giver sheds.
   least_room = work - min(work, max(-plan.room(team, giver), 0))

@@ -176,7 +176,7 @@ fn Draft.try_moves(edit self, market: Market, index: Size, people: [u32], take m
     person = people[mask.trailing_zeros()]
     mask &= mask - 1
     offered = market.cost(account, person)
-    added = ledger.weighed(offered - cost, account.work)
+    added = (offered - cost) * F64(account.work)
     if person != owner and @ledger.effect(owner, person, account.work, added) < ledger.worthwhile {
       @ledger.move(owner, person, account.work)
       (owner, cost) = (person, offered)

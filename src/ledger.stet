@@ -70,6 +70,3 @@ pub fn Ledger.move(edit self, from: Size, to: Size, work: Int) {
   @people[from].load -= work
   @people[to].load += work
 }
-
-// An account with no hours counts for a little, so that it too goes to its cheapest owner.
-pub fn weighed(km: F64, work: Int) -> F64 { km * F64(max(work, 1)) }

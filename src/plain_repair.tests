@@ -47,7 +47,7 @@ fn Draft.current(self, account: Size) -> Offer {
 
 // An account with no hours counts for a little, so that it too goes to its cheapest owner.
 fn Draft.added_cost(self, offer: Offer) -> F64 {
-  (offer.cost - @current(offer.account).cost) * F64(max(@works[offer.account], 1))
+  (offer.cost - @current(offer.account).cost) * F64(@works[offer.account])
 }
 
 fn Draft.effect(self, from: Size, to: Size, work: Int, cost: F64) -> Effect {

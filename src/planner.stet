@@ -4,6 +4,7 @@ import parallel
 import ./atlas { Atlas }
 import ./evening { Edges }
 import ./fairness { Band, Shares }
+import ./idle { Home }
 import ./key_accounts
 import ./layout { Layout, Patch }
 import ./moves { Limit }
@@ -41,11 +42,12 @@ pub type Planner {
   atlas: Atlas,
   queue: Queue,
   holders: List<u32>,  // each account's incumbent if they may own it, or else nobody
+  homes: List<Home>,
 }
   claim @atlas.layout.fits(@team, @accounts)
   claim @queue.fits(@team, @accounts) and @queue.is_within(@atlas.layout)
   claim finishing.are_holders(@team, @accounts, @holders) and @team.size <= sales.nobody
-  claim key_accounts.are_keys_of(@keys, @accounts)
+  claim key_accounts.are_keys_of(@keys, @accounts) and idle.are_homes(@homes, @team, @accounts)
 
 // Costs that differ by much less than the typical trip are as good as equal.
 const blurs_per_typical_trip = 32.0
@@ -122,16 +124,17 @@ pub fn Planner.new(
   claim result.limit == limit
 
   shares = Shares(team, accounts)
-  ((atlas, typical_km), (queue, holders, hours, keys)) = parallel.both_complete(
+  ((atlas, typical_km), (queue, holders, hours, keys, homes)) = parallel.both_complete(
     () => make_atlas(team, accounts, shares),
     () => (
       Queue(team, accounts, shares, F32(least_large_hours(accounts.size, shares))),
       accounts.map(account => eligible_holder(team, account)),
       fairness.to_hours(accounts.sum(account => Int(account.work))),
       key_accounts.find(accounts),
+      idle.find_homes(team, accounts),
     ),
   )
-  Planner { team, accounts, keys, limit, shares, typical_km, hours, atlas, queue, holders }
+  Planner { team, accounts, keys, limit, shares, typical_km, hours, atlas, queue, holders, homes }
 }
 
 // Rounding shifts each load by part of an account, so the scaling aims that far inside each band.
@@ -227,7 +230,7 @@ pub fn Planner.attempt(self, goal: Goal) -> Attempt {
   rounded = @queue.round(proof_only(@team), @accounts, scaled, solution.scales, solution.loads)
   market = @market(problem, solution.prices)
   owners = finishing.finish(market, bands, @queue, rounded)
-  var plan = Plan(@team, @accounts, owners)
+  var plan = idle.plan_with(@homes, @team, @accounts, owners)
   relieve(market, @keys, @edges(goal), edit plan, none)
   Attempt { plan, prices: solution.prices, is_settled: solution.is_settled }
 }

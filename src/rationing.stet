@@ -1,7 +1,6 @@
 // Proposes owners for a goal whose own plan moves too many accounts. It keeps as many of that
 // plan's best moves as it can, and mends the loads with the moves that are left.
 import ./finishing { Market }
-import ./ledger
 import ./mending
 import ./moves
 import ./roster { Circles, Roster, miss_per_point }
@@ -14,7 +13,7 @@ fn worth(market: Market, index: Size, owner: u32) -> F64 {
   (account, holder) = (market.accounts[index], market.holders[index])
   before = market.cost(account, holder) + market.prices[holder]
   after = market.cost(account, owner) + market.prices[owner]
-  ledger.weighed(before - after, account.work)
+  (before - after) * F64(account.work)
 }
 
 // Lists the accounts that `ideal` moves but needn't, from the one that it gains the most by.

@@ -1,6 +1,7 @@
 import random
 import ./atlas { Atlas }
 import ./fairness { Shares }
+import ./idle
 import ./layout { Layout }
 import ./plan { Plan }
 import ./planner { Goal, MoveCost, Percent, Planner }
@@ -103,10 +104,12 @@ test "mending is never less fair, and saving never dearer or out of the band" (s
   })
 
   market = Market { team, accounts, holders, atlas, prices: [], move_km: 20.0, blur_km: 1.0 }
-  owners = accounts.map(one => {
+  var owners = accounts.map(one => {
     takers = List.filled_by(team.size, at => u32(at)).filter(at => may_own(team, at, one))
     rng.choice(takers) else nobody
   })
+
+  for home in idle.find_homes(team, accounts) { owners[home.account] = home.owner }
 
   start = Roster(market, shares.fair_hours, [0.0, 0.05, 0.3][rng.below(3)], owners)
   var mended = copy start, circles = Circles(team)

@@ -48,7 +48,7 @@ fn Draft.has_changed(self, from: u32, to: u32, since: Int) -> Bool {
   max(@changed_in[from], @changed_in[to]) >= since
 }
 
-fn Holding.added_cost(self, offer: Offer) -> F64 { ledger.weighed(offer.cost - @cost, @work) }
+fn Holding.added_cost(self, offer: Offer) -> F64 { (offer.cost - @cost) * F64(@work) }
 
 fn Draft.accept(edit self, offer: Offer) {
   edit holding = @holdings[offer.account]

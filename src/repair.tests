@@ -33,8 +33,8 @@ test "a swap reaches a band that no single move does" {
   expect repair_pair(99, Band { least: 20.0, most: 20.0 }, rows) == [0, 1, 0, 1]
 }
 
-test "an account goes to its cheapest owner if the loads allow, even with no hours" {
-  expect repair_pair(99, loose, [(10.0, 5, 1), (90.0, 0, 0)]) == [0, 1]
+test "an account goes to its cheapest owner if the loads allow" {
+  expect repair_pair(99, loose, [(10.0, 5, 1), (90.0, 1, 0)]) == [0, 1]
   expect repair_pair(99, Band { least: 5.0, most: 9.0 }, [(5.0, 5, 0), (10.0, 5, 1)]) == [0, 1]
 }
 

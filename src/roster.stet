@@ -2,15 +2,14 @@
 // accounts by size, so that one of about the right size is quick to find.
 import random
 import ./finishing { Market }
-import ./ledger
 import ./moves
-import ./sales { Language, Person, counts_as_locked, nobody, work_per_hour }
+import ./sales { Language, Person, is_movable, nobody, work_per_hour }
 
 pub data Item { work: Int, account: Size }
 
 pub Item is Ordered
 
-// One person's unlocked accounts in one language, from the smallest. An account is loose if it can
+// One person's movable accounts in one language, from the smallest. An account is loose if it can
 // move without using up a move, because it's new, its owner has left or it has moved already.
 pub data Shelf { language: Language, is_loose: Bool, items: List<Item> }
 
@@ -74,7 +73,7 @@ pub fn Roster.new(
     if owners[index] == nobody { continue }
     edit desk = desks[owners[index]]
     desk.load += account.work
-    if counts_as_locked(market.team, account) { continue }
+    if not is_movable(market.team, account) { continue }
     at = desk.find_shelf(account.language, not account.is_held_by(owners[index]))
     desk.shelves[at].items.push(Item { work: account.work, account: index })
   }
@@ -98,7 +97,7 @@ pub fn Roster.cost(self) -> F64 {
   var total = 0.0
   for index, account in @market.accounts {
     if @owners[index] != nobody {
-      total += ledger.weighed(@market.cost(account, @owners[index]), account.work)
+      total += @market.cost(account, @owners[index]) * F64(account.work)
     }
   }
 
@@ -107,10 +106,8 @@ pub fn Roster.cost(self) -> F64 {
 
 pub fn Roster.added_cost(self, transfer: Transfer) -> F64 {
   account = @market.accounts[transfer.account]
-  ledger.weighed(
-    @market.cost(account, transfer.taker) - @market.cost(account, transfer.giver),
-    account.work,
-  )
+  added = @market.cost(account, transfer.taker) - @market.cost(account, transfer.giver)
+  added * F64(account.work)
 }
 
 pub fn Roster.make(edit self, transfer: Transfer) {

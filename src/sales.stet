@@ -127,6 +127,11 @@ pub fn counts_as_locked(team: [Person], account: Account) -> Bool {
     or (account.is_key and account.incumbent is :person(holder) and may_own(team, holder, account))
 }
 
+// Whether a plan that has placed the account may still move it, to even the loads or to save cost.
+pub fn is_movable(team: [Person], account: Account) -> Bool {
+  account.work > 0 and not counts_as_locked(team, account)
+}
+
 // Returns the holder of an account that counts as locked, if they may keep it.
 pub fn locked_owner(team: [Person], account: Account) -> u32? {
   if not counts_as_locked(team, account) { return none }

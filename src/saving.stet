@@ -3,7 +3,7 @@
 // widest gap of a plan that misses the band.
 import ./finishing { Market }
 import ./roster { Circles, Desk, Roster, Transfer, miss_per_point }
-import ./sales { counts_as_locked, may_own, nobody }
+import ./sales { is_movable, may_own, nobody }
 
 data Window { least: F64, most: F64 }
 
@@ -117,7 +117,7 @@ fn Search.survey(
   var deals = List<Deal>()
   for index, account in accounts {
     giver = roster.owners[index]
-    if giver == nobody or counts_as_locked(team, account) { continue }
+    if giver == nobody or not is_movable(team, account) { continue }
 
     var takers = circles.around(ideal[index], @takers)
     if holders[index] != nobody { takers.push_unique(holders[index]) }

@@ -1,7 +1,7 @@
 // An account can be too large to move by itself, since nobody has that much room. It can still be
 // traded for some of a colleague's smaller ones.
 import ./plan { Plan }
-import ./sales { Account, Person, counts_as_locked, may_own, nobody }
+import ./sales { Account, Person, is_movable, may_own, nobody }
 
 // An account is offered to this many of the nearest colleagues who have room.
 const most_partners = 16
@@ -95,8 +95,7 @@ fn Pair.best_trade(
     one => @added_cost(one, cost),
   )
   most = ours.map(at => Int(accounts[at].work)).max() else return none
-  tradable =
-    held.filter(at => 0 < accounts[at].work < most and not counts_as_locked(team, accounts[at]))
+  tradable = held.filter(at => accounts[at].work < most and is_movable(team, accounts[at]))
   theirs = open_to(team, accounts, @giver, tradable)
 
   // The largest or the smallest accounts sometimes fit where the cheapest don't.
@@ -166,9 +165,8 @@ fn find_trade(
   if overtime <= 0 { return none }
 
   // A smaller account needs no trade, since anyone with room could just take it.
-  offered = books[giver].filter(
-    at => accounts[at].work > overtime and not counts_as_locked(team, accounts[at])
-  )
+  offered =
+    books[giver].filter(at => accounts[at].work > overtime and is_movable(team, accounts[at]))
   if offered.is_empty() { return none }
 
   for taker in find_partners(team, accounts, plan, giver, offered) {
