@@ -490,6 +490,17 @@ test "the command's table is the plain one for its prices, and they balance it" 
   expect_plain_fixed_point(planner, problem, sinkhorn.solve(planner.atlas, problem))
 }
 
+test "so is one for two people who are a few streets apart" {
+  team = [(40.75, -73.99), (40.76, -73.98)].map(((latitude, longitude)) => Person {
+    ..person(0.0, 1600),
+    base: earth.place(latitude, longitude),
+  })
+
+  planner = Planner(team, [Account { place: earth.place(40.755, -73.985), work: 10_000 }])
+  problem = planner.problem(Goal { within: 100.0, move_km: 0.0 })
+  expect_plain_fixed_point(planner, problem, sinkhorn.solve(planner.atlas, problem))
+}
+
 test "so is a large one that digests alone have scaled" {
   set_time_limit(120s)
   (team, accounts) = samples.draw_towns(1, 150, 30_000)
