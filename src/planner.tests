@@ -501,6 +501,16 @@ test "so is one for two people who are a few streets apart" {
   expect_plain_fixed_point(planner, problem, sinkhorn.solve(planner.atlas, problem))
 }
 
+test "so is any within one city" (seed: u16) {
+  set_time_limit(120s)
+  var rng = random.new(seed)
+  (team_size, count) = (rng.between(2, 20), [1, 40, 600, 2001][rng.below(4)])
+  (team, accounts) = samples.draw_cities(seed, team_size, count, degrees_apart: 0.0)
+  planner = Planner(team, accounts)
+  problem = usual_problem(planner, rng.below(12))
+  expect_plain_fixed_point(planner, problem, sinkhorn.solve(planner.atlas, problem))
+}
+
 test "so is a large one that digests alone have scaled" {
   set_time_limit(120s)
   (team, accounts) = samples.draw_towns(1, 150, 30_000)

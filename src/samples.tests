@@ -105,6 +105,24 @@ pub fn draw_towns(
   (team, accounts)
 }
 
+// Draws the same in two cities of 2 to 50 km, at up to 60 degrees north or south. The second
+// is this many degrees east of the first, and has half of the people but a fifth of the accounts.
+pub fn draw_cities(
+  seed: Int,
+  team_size: Size,
+  account_count: Size,
+  degrees_apart: F64,
+) -> (List<Person>, List<Account>) {
+  var rng = random.new(seed)
+  (north, east) = (120.0 * rng.float() - 60.0, (358.0 - degrees_apart) * rng.float() - 179.0)
+  cities = [(north, east), (north, east + degrees_apart)]
+  width = [0.02, 0.1, 0.45][rng.below(3)]
+  var (team, accounts) = draw(seed, team_size, account_count)
+  for at, edit member in team { member.base = draw_near(cities[at % 2], width, edit rng) }
+  for edit one in accounts { one.place = draw_near(cities[Int(rng.chance(0.2))], width, edit rng) }
+  (team, accounts)
+}
+
 fn draw_near(town: (F64, F64), degrees: F64, edit rng: random.Rng) -> Place {
   earth.place(town.0 + degrees * (rng.float() - 0.5), town.1 + degrees * (rng.float() - 0.5))
 }
