@@ -1,10 +1,10 @@
 # Notes
 
 ## Open questions about the spec
-- **When rule 8 makes a row take another's plan, should one key account still outweigh any cost?** It
-  does, since the other reasons for taking a plan were to stay as they are. So a row with a move cost of
-  100 km and 4 h of overload can take a plan that moves 148,721 accounts, 46 of them key, over one that
-  moves 34,544 with 47. Preferring only a plan that moves no key account would end that.
+- **When rule 8 makes a row take another's plan, should one key account, or a slightly smaller gap,
+  outweigh any cost?** Each does, since only the step that spares key accounts was to change. So in a full
+  team, a row with a move cost of 100 km and 2 h of overload takes a plan that moves 148,637 accounts, with
+  a gap of 18.4%, over one that moves 34,467, with 18.5%.
 - **Should a key account stay even if that leaves overtime which moving it would lessen?** The ticket
   says that it stays, but doesn't lift rule 7, so it moves, as a last resort. To keep it whatever the
   overtime, lock it, or give rule 7 an exception. Likewise, rule 8 can make a row take a plan that

@@ -12,16 +12,19 @@ pub type Indexes = [u32; lane_count]
 pub const zeros: Lanes = [0.0; lane_count]
 pub const infinities: Lanes = [F32.infinity(); lane_count]
 
-// A Place in single precision, which is good to about a meter.
+// A Place in single precision, measured from an origin that all the points share. It's good to
+// about a meter anywhere, and to a few millimeters within a city around the origin.
 pub data Point { x: F32, y: F32, z: F32 }
 
 pub data Points { x: Lanes = zeros, y: Lanes = zeros, z: Lanes = zeros }
 
-pub fn to_point(place: Place) -> Point {
-  Point { x: F32(place.x), y: F32(place.y), z: F32(place.z) }
+pub fn to_point(place: Place, origin: Place) -> Point {
+  Point { x: F32(place.x - origin.x), y: F32(place.y - origin.y), z: F32(place.z - origin.z) }
 }
 
-pub fn Point.to_place(self) -> Place { Place { x: F64(@x), y: F64(@y), z: F64(@z) } }
+pub fn Point.to_place(self, origin: Place) -> Place {
+  Place { x: origin.x + F64(@x), y: origin.y + F64(@y), z: origin.z + F64(@z) }
+}
 
 pub fn Point.squared_chord(self, other: Point) -> F32 {
   (dx, dy, dz) = (@x - other.x, @y - other.y, @z - other.z)

@@ -1,5 +1,7 @@
 import random
 
+const core = Place { x: 0.0, y: 0.0, z: 0.0 }
+
 fn draw_place(edit rng: random.Rng, degrees: F64) -> Place {
   earth.place(degrees * (rng.float() - 0.5), 2.0 * degrees * (rng.float() - 0.5))
 }
@@ -9,7 +11,9 @@ test "vector distances match plain ones, across a town or the world" (seed: u16)
   for degrees in [0.1, 10.0, 180.0] {
     from = draw_place(edit rng, degrees)
     places = List.filled_by(lane_count, _ => draw_place(edit rng, degrees))
-    for lane, km in distances(to_point(from), to_points(places.map(place => to_point(place)))) {
+    origin = each(core, draw_place(edit rng, degrees))
+    points = to_points(places.map(place => to_point(place, origin)))
+    for lane, km in distances(to_point(from, origin), points) {
       exact = from.km_to(places[lane])
 
       // Near the far side of the world, a chord says little about its arc.
@@ -20,8 +24,8 @@ test "vector distances match plain ones, across a town or the world" (seed: u16)
 }
 
 test "the nearest and farthest places have distances" {
-  here = earth.place(37.0, 21.0)
-  km = distances(to_point(here), to_points([to_point(here), to_point(earth.place(-37.0, -159.0))]))
+  points = [earth.place(37.0, 21.0), earth.place(-37.0, -159.0)].map(place => to_point(place, core))
+  km = distances(points[0], to_points(points))
   expect km[0] == 0.0 and (km[15] - 20_015.0).abs() < 10.0
 }
 

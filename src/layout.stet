@@ -32,6 +32,7 @@ pub data Layout {
   by_language: Map<Language, Size>,  // the section of each pool
   patches: List<Patch>,
   bases: List<Place>,  // for each person
+  origin: Place,       // of the points
   hours: F64,
   span_km: F64,  // No account or base is farther than this from the first base.
 }
@@ -145,14 +146,15 @@ pub fn curve_position(place: Place) -> u32 {
 }
 
 // Returns a circle, as its center and radius, that has all the points in it.
-inline fn enclose(points: Points, radii_km: Lanes) -> (Point, F32) {
-  middle = Place {
-    x: F64(kernels.least(points.x) + kernels.most(points.x)),
-    y: F64(kernels.least(points.y) + kernels.most(points.y)),
-    z: F64(kernels.least(points.z) + kernels.most(points.z)),
+inline fn enclose(points: Points, radii_km: Lanes, origin: Place) -> (Point, F32) {
+  middle = Point {
+    x: (kernels.least(points.x) + kernels.most(points.x)) / 2.0,
+    y: (kernels.least(points.y) + kernels.most(points.y)) / 2.0,
+    z: (kernels.least(points.z) + kernels.most(points.z)) / 2.0,
   }
 
-  center = middle.on_surface().map(place => kernels.to_point(place)) else points.at(0)
+  center = middle.to_place(origin).on_surface().map(place => kernels.to_point(place, origin))
+    else points.at(0)
   var reaches = kernels.distances(center, points)
   for lane in 0..lane_count { reaches[lane] += radii_km[lane] }
   (center, kernels.most(reaches))
@@ -170,7 +172,7 @@ spec fn Block.is_made_of(self, rows: [Row], takers: [Size]) -> Bool {
   }
 }
 
-inline fn make_block(rows: [Row], bases: [Place], takers: [Size]) -> Block {
+inline fn make_block(rows: [Row], bases: [Place], origin: Place, takers: [Size]) -> Block {
   claim result.is_made_of(rows, takers)
   claim if rows.size <= lane_count {
     every row in rows { result.has(row.account) }
@@ -185,7 +187,7 @@ inline fn make_block(rows: [Row], bases: [Place], takers: [Size]) -> Block {
     holder_bases.set(lane, row.place)
     if row.holder is some(holder) {
       (block.holders[lane], block.holder_km[lane]) = (holder, 0.0)
-      holder_bases.set(lane, kernels.to_point(bases[holder]))
+      holder_bases.set(lane, kernels.to_point(bases[holder], origin))
     }
   }
 
@@ -194,29 +196,35 @@ inline fn make_block(rows: [Row], bases: [Place], takers: [Size]) -> Block {
   block
 }
 
-simd fn make_patch(section: Size, rows: [Row], bases: [Place], takers: [Size]) -> Patch {
+simd fn make_patch(
+  section: Size,
+  rows: [Row],
+  bases: [Place],
+  origin: Place,
+  takers: [Size],
+) -> Patch {
   claim result.section == section
   claim every block in result.blocks { block.is_made_of(rows, takers) }
   claim every row in rows { result.has(row.account) }
 
   blocks = List.filled_by(
     rows.size.ceil_div(lane_count),
-    at => make_block(rows.chunk_up_to(at, lane_count), bases, takers),
+    at => make_block(rows.chunk_up_to(at, lane_count), bases, origin, takers),
   )
   prove every at, row in rows { blocks[at / lane_count].has(row.account) }
 
   var centers = Points {}, radii_km = kernels.zeros
   for lane in 0..lane_count {
-    (center, radius_km) = enclose(blocks[min(lane, blocks.size - 1)].places, kernels.zeros)
+    (center, radius_km) = enclose(blocks[min(lane, blocks.size - 1)].places, kernels.zeros, origin)
     centers.set(lane, center)
     radii_km[lane] = radius_km
   }
 
-  (center, radius_km) = enclose(centers, radii_km)
+  (center, radius_km) = enclose(centers, radii_km, origin)
   Patch { section, blocks, centers, radii_km, center, radius_km }
 }
 
-fn make_rows(accounts: [Account], members: [u32], is_taker: [Bool]) -> List<Row> {
+fn make_rows(accounts: [Account], members: [u32], is_taker: [Bool], origin: Place) -> List<Row> {
   claim result.size == members.size
   claim every at, row in result {
     row.account == members[at] and if row.holder is some(holder) { is_taker.get(holder) == true }
@@ -226,7 +234,7 @@ fn make_rows(accounts: [Account], members: [u32], is_taker: [Bool]) -> List<Row>
   members.map(index => {
     account = accounts[index]
     Row {
-      place: kernels.to_point(account.place),
+      place: kernels.to_point(account.place, origin),
       hours: F32(fairness.to_hours(account.work)),
       account: index,
       holder: if account.incumbent is :person(holder) and is_taker[holder] { holder } else { none },
@@ -251,6 +259,7 @@ fn make_section(
   members: [u32],
   accounts: [Account],
   bases: [Place],
+  origin: Place,
 ) -> List<Patch> {
   claim every patch in result {
     patch.section == section and every block in patch.blocks {
@@ -273,8 +282,8 @@ fn make_section(
 
   ordered = in_curve_order(accounts, members)
   patches = parallel.filled_by(ordered.size.ceil_div(patch_size), at => {
-    rows = make_rows(accounts, ordered.chunk_up_to(at, patch_size), is_taker)
-    make_patch(section, rows, bases, takers)
+    rows = make_rows(accounts, ordered.chunk_up_to(at, patch_size), is_taker, origin)
+    make_patch(section, rows, bases, origin, takers)
   })
 
   prove every at, index in ordered { patches[at / patch_size].has(index) }
@@ -311,12 +320,23 @@ fn joined(take by_section: List<List<Patch>>) -> List<Patch> {
   patches
 }
 
-fn find_span_km(bases: [Place], patches: [Patch]) -> F64 {
+// The average of the bases that can have accounts. It's below the surface if they're far apart.
+fn find_origin(team: [Person]) -> Place {
+  bases = team.filter(person => person.capacity > 0).map(person => person.base)
+  count = F64(max(bases.size, 1))
+  Place {
+    x: bases.sum(base => base.x) / count,
+    y: bases.sum(base => base.y) / count,
+    z: bases.sum(base => base.z) / count,
+  }
+}
+
+fn find_span_km(bases: [Place], origin: Place, patches: [Patch]) -> F64 {
   first = bases.first() else return 0.0
   var span_km = 0.0
   for base in bases { span_km = max(span_km, first.km_to(base)) }
   for patch in patches {
-    span_km = max(span_km, first.km_to(patch.center.to_place()) + F64(patch.radius_km))
+    span_km = max(span_km, first.km_to(patch.center.to_place(origin)) + F64(patch.radius_km))
   }
 
   span_km
@@ -329,9 +349,10 @@ pub fn Layout.new(team: [Person], accounts: [Account], pools: [Pool]) -> Layout 
 
   by_takers = group_by_takers(pools)
   bases = team.map(person => person.base)
+  origin = find_origin(team)
   groups = by_takers.entry_list()
   by_section = parallel.filled_by(groups.size, number => {
-    make_section(number, groups[number].key, groups[number].value, accounts, bases)
+    make_section(number, groups[number].key, groups[number].value, accounts, bases, origin)
   })
 
   prove every group in groups {
@@ -363,9 +384,10 @@ pub fn Layout.new(team: [Person], accounts: [Account], pools: [Pool]) -> Layout 
   Layout {
     sections,
     by_language,
-    span_km: find_span_km(bases, patches),
+    span_km: find_span_km(bases, origin, patches),
     patches,
     bases,
+    origin,
     hours: pools.sum(pool => pool.hours),
   }
 }
@@ -377,15 +399,16 @@ fn Block.row(self, lane: Size) -> Row {
 
 // Returns one row with the hours of all of these. It can have only one incumbent, so `owed` keeps
 // track of the hours that each has lost in that way. Its last item is for rows that have none.
-fn merge(rows: [Row], edit owed: [F32]) -> Row {
+fn merge(rows: [Row], origin: Place, edit owed: [F32]) -> Row {
   nobody = u32(owed.size - 1)
   var hours = F32(0), sum = Place { x: 0.0, y: 0.0, z: 0.0 }
   for row in rows {
     hours += row.hours
     owed[row.holder else nobody] += row.hours
-    sum.x += F64(row.hours) * F64(row.place.x)
-    sum.y += F64(row.hours) * F64(row.place.y)
-    sum.z += F64(row.hours) * F64(row.place.z)
+    place = row.place.to_place(origin)
+    sum.x += F64(row.hours) * place.x
+    sum.y += F64(row.hours) * place.y
+    sum.z += F64(row.hours) * place.z
   }
 
   chosen = rows.max_by(row => owed[row.holder else nobody]) else panic("there's a row to merge")
@@ -393,7 +416,7 @@ fn merge(rows: [Row], edit owed: [F32]) -> Row {
   Row {
     ..chosen,
     hours,
-    place: sum.on_surface().map(place => kernels.to_point(place)) else chosen.place,
+    place: sum.on_surface().map(place => kernels.to_point(place, origin)) else chosen.place,
   }
 }
 
@@ -411,7 +434,7 @@ pub fn Layout.merged(self, reach_km: F64, most_hours: F64) -> Layout {
           if run.first() is some(first)
               and (hours + row.hours > F32(most_hours)
                 or first.place.squared_chord(row.place) > reach * reach) {
-            rows.push(merge(run, edit owed))
+            rows.push(merge(run, @origin, edit owed))
             run.clear()
             hours = 0.0
           }
@@ -422,9 +445,10 @@ pub fn Layout.merged(self, reach_km: F64, most_hours: F64) -> Layout {
       }
     }
 
-    rows.push(merge(run, edit owed))
+    rows.push(merge(run, @origin, edit owed))
     section = patches[0].section
-    rows.chunks(patch_size).map(group => make_patch(section, group, @bases, @sections[section]))
+    rows.chunks(patch_size)
+      .map(group => make_patch(section, group, @bases, @origin, @sections[section]))
   })
 
   Layout {
@@ -432,6 +456,7 @@ pub fn Layout.merged(self, reach_km: F64, most_hours: F64) -> Layout {
     by_language: @by_language,
     patches: joined(by_section),
     bases: @bases,
+    origin: @origin,
     hours: @hours,
     span_km: @span_km,
   }

@@ -119,7 +119,10 @@ pub fn draw_cities(
   width = [0.02, 0.1, 0.45][rng.below(3)]
   var (team, accounts) = draw(seed, team_size, account_count)
   for at, edit member in team { member.base = draw_near(cities[at % 2], width, edit rng) }
-  for edit one in accounts { one.place = draw_near(cities[Int(rng.chance(0.2))], width, edit rng) }
+  for edit one in accounts {
+    one.place = draw_near(cities[Int(rng.chance(0.2))], width, edit rng)
+  }
+
   (team, accounts)
 }
 

@@ -68,9 +68,10 @@ pub simd fn Finder.search(
   roster = @sites.rosters[section]
   prices = @site_prices[section][..]
   @costs.grow_to(prices.size, kernels.zeros)
+  point = kernels.to_point(account.place, @sites.origin)
   var lowest = kernels.infinities
   for group, points in roster.points {
-    var costs = kernels.distances(kernels.to_point(account.place), points)
+    var costs = kernels.distances(point, points)
     group_prices = prices[group]
     for lane in 0..lane_count { costs[lane] += group_prices[lane] }
     lowest = kernels.lane_minimums(costs, lowest)

@@ -18,6 +18,7 @@ pub data Sites {
   rosters: List<Roster>,      // for each section
   offices: List<List<Size>>,  // the people in each
   team_size: Size,
+  origin: Place,  // of the points, as in the layout
 
   // For each column, its position in an order that keeps neighbors together. The people come first,
   // and the offices start at the next whole vector.
@@ -150,6 +151,7 @@ spec fn are_numbered(offices: Map<List<Size>, Size>, team_size: Int) -> Bool {
 // `offices` has the column of each office so far.
 fn Roster.new(
   bases: [Place],
+  origin: Place,
   takers: [Size],
   width_km: F64,
   edit offices: Map<List<Size>, Size>,
@@ -162,7 +164,10 @@ fn Roster.new(
   for people in split(bases, takers, width_km / earth.radius_km) {
     next = bases.size + offices.size
     column = if people.size == 1 { people[0] } else { offices.get_or_insert(people, next) }
-    sites.push(Site { point: kernels.to_point(center_of(bases, people)), column: u32(column) })
+    sites.push(Site {
+      point: kernels.to_point(center_of(bases, people), origin),
+      column: u32(column),
+    })
   }
 
   points = sites.chunks(lane_count).map(group => kernels.to_points(group.map(site => site.point)))
@@ -178,10 +183,10 @@ pub fn Sites.new(layout: Layout, width_km: F64 = 0.0) -> Sites {
   for section, takers in layout.sections {
     invariant are_numbered(offices, team_size) and rosters.size == section
 
-    rosters.push(Roster(layout.bases, takers, width_km, edit offices))
+    rosters.push(Roster(layout.bases, layout.origin, takers, width_km, edit offices))
   }
 
   addresses = offices.map((people, _) => layout.bases[people[0]])
   seats = seat(layout.bases, 0) + seat(addresses, team_size.round_up(lane_count))
-  Sites { rosters, offices: offices.keys(), team_size, seats }
+  Sites { rosters, offices: offices.keys(), team_size, origin: layout.origin, seats }
 }

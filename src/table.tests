@@ -78,8 +78,10 @@ test "nobody is wrongly left out on the far side of the world" (seed: u16) {
   prices = team.map(_ => 3.0 * rng.float())
   fast = Table(arranged, sites, prices, Terms { move_km: 0.0, blur_km: 0.05 })
   fast.each_row(team.map(_ => F32(1)), (account, parts) => {
-    place = kernels.to_points([kernels.to_point(accounts[account].place)])
-    km = team.map(person => F64(kernels.distances(kernels.to_point(person.base), place)[0]))
+    place = kernels.to_points([kernels.to_point(accounts[account].place, arranged.origin)])
+    km = team.map(
+      person => F64(kernels.distances(kernels.to_point(person.base, arranged.origin), place)[0])
+    )
     cheapest = List.filled_by(team.size, at => km[at] + prices[at]).find_min_by(cost => cost)
     expect parts.any(part => Int(part.person) == cheapest)
   })
