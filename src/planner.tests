@@ -462,11 +462,18 @@ fn usual_problem(planner: Planner, number: Size) -> Problem {
 
 // Plain scaling is too slow for every input. But it only stops at prices that balance the plain
 // table, so this checks that the command's prices do, and that the two tables agree at them.
-fn expect_plain_fixed_point(planner: Planner, problem: Problem, solution: Solution) {
+// `drift` is how much more than usual each cell may be off.
+fn expect_plain_fixed_point(
+  planner: Planner,
+  problem: Problem,
+  solution: Solution,
+  drift: F64 = 0.0,
+) {
   expected = plain_costs(planner, problem)
     .map(row => plain.row_shares(row, solution.prices, problem.blur_km))
-  expect plain.largest_difference(rounded_shares(planner, problem, solution), expected) < 0.0005
-  least_slack = 0.01 + 2e-7 * planner.hours
+  expect plain.largest_difference(rounded_shares(planner, problem, solution), expected)
+    < 0.0005 + drift
+  least_slack = 0.01 + (2e-7 + drift) * planner.hours
   for at, band in problem.bands {
     load = plain.column_hours(planner.accounts, expected, at)
     plain.expect_balanced(load, solution.prices[at], band, least_slack)
@@ -517,6 +524,22 @@ test "so is a large one that digests alone have scaled" {
   planner = Planner(team, accounts)
   problem = usual_problem(planner, each(0, 6, 11))
   expect_plain_fixed_point(planner, problem, descent.solve(planner.atlas, problem))
+}
+
+// Single precision holds a cost to a part of the longest trip, which matters beside a small blur.
+test "between distant cities, it's as near as README.md says" (seed: u16) {
+  set_time_limit(120s)
+  var rng = random.new(seed)
+  (team_size, count) = (rng.between(2, 20), [1, 40, 600, 2001][rng.below(4)])
+  degrees_apart = [1.0, 6.0, 30.0, 75.0, 130.0][rng.below(5)]
+  (team, accounts) = samples.draw_cities(seed, team_size, count, degrees_apart)
+  planner = Planner(team, accounts)
+  problem = usual_problem(planner, rng.below(12))
+
+  trips = team.flat_map(member => accounts.map(one => one.place.km_to(member.base)))
+  longest_km = trips.max() else panic("there's a person and an account")
+  drift = max(0.0005 * longest_km / (125.0 * max(planner.typical_km, 1.6)) - 0.0005, 0.0)
+  expect_plain_fixed_point(planner, problem, sinkhorn.solve(planner.atlas, problem), drift)
 }
 
 test "the command's table matches plain scaling that starts from scratch" {
