@@ -2,6 +2,7 @@
 // when the table met a band by splitting one large account. So a load that's still far outside its
 // band is mended by harmless moves, among the whole team. Such a move brings someone nearer their
 // band, takes nobody farther from theirs, and adds no overtime.
+import ./earth { Place }
 import ./moves { Limit }
 import ./plan { Plan }
 import ./sales { Account, Person, is_movable, may_own, nobody, work_per_hour }
@@ -30,13 +31,13 @@ fn Edges.miss(self, load: Int) -> F64 { max(max(F64(load) - @most, @least - F64(
 fn Edges.gain(self, load: Int, added: Int) -> F64 { @miss(load) - @miss(load + added) }
 
 // `room` is the most work that leaves them no farther out, and gives them no overtime.
-data Taker { person: u32, room: F64 }
+data Taker { person: u32, base: Place, room: F64 }
 
-// Who needs help, and who could take work, before any of a round's moves.
+// Who needs help, and who could take work, as a round of moves begins.
 data Round {
   is_far_off: List<Bool>,  // for each person, whether their miss is more than a small one
   everyone: List<Taker>,   // from those with the most room
-  short: List<Taker>,      // those of them who are far below their band
+  short: List<Taker>,      // those of them who are far below their band, until they reach it
 }
 
 // Returns none if nobody is far off.
@@ -47,7 +48,7 @@ fn start_round(team: [Person], plan: Plan, bands: [Edges]) -> Round? {
   var everyone = List.filled_by(team.size, at => {
     (band, load) = (bands[at], plan.loads[at])
     room = min(band.most + band.miss(load) - F64(load), F64(max(plan.room(team, at), 0)))
-    Taker { person: u32(at), room }
+    Taker { person: u32(at), base: team[at].base, room }
   })
 
   everyone.sort_by(taker => -taker.room)
@@ -94,9 +95,10 @@ fn Round.best_move(
   least_room = work - min(work, max(-plan.room(team, giver), 0))
   relief = if @is_far_off[giver] { given } else { 0.0 }
   own_cost = cost(account, giver)
-  var best: Move? = none
-  for Taker { person, room } in if relief > 0.0 { @everyone[..] } else { @short[..] } {
+  var best: Move? = none, reach = F64.infinity()
+  for Taker { person, base, room } in if relief > 0.0 { @everyone[..] } else { @short[..] } {
     if room < F64(least_room) { break }
+    if account.place.squared_chord(base) > reach { continue }
 
     // Earlier moves may have used up that room.
     if max(plan.room(team, person), 0) < least_room { continue }
@@ -108,6 +110,9 @@ fn Round.best_move(
     rank = (max(cost(account, person) - own_cost, 0.0) * (F64(work) / gain), -gain)
     if best is some(rival) and rival.rank <= rank { continue }
     best = Move { account: index, taker: person, rank }
+
+    // Nobody gains more than the work, so anyone who's farther than this would be dearer.
+    reach = ((own_cost + rank.0 * (relief / F64(work) + 1.0)) / earth.radius_km).powi(2)
   }
 
   best
@@ -115,7 +120,7 @@ fn Round.best_move(
 
 // Takes whoever is far off as near to their band as it can, by harmless moves within the limit,
 // from the cheapest. Returns whether there were any. `cost` is that of an hour of an account with
-// some owner.
+// some owner, and is at least its distance.
 pub fn make_moves(
   team: [Person],
   accounts: [Account],
@@ -128,7 +133,7 @@ pub fn make_moves(
   claim plan.is_valid(team, accounts) and moves.is_within(limit, accounts, plan.owners)
   claim result or identical(plan, old plan)
 
-  round = start_round(team, plan, bands) else return false
+  var round = start_round(team, plan, bands) else return false
   var spare = limit.map(most => most - moves.count(accounts, plan.owners))
   var waiting = Heap<Move>()
   for index in 0..accounts.size {
@@ -156,6 +161,10 @@ pub fn make_moves(
     (account, giver) = (accounts[index], plan.owners[index])
     proof moves.count_with_owner(accounts, plan.owners, index, move.taker, accounts.size)
     plan.reassign(team, accounts, index, move.taker)
+    if F64(plan.loads[move.taker]) >= bands[move.taker].least {
+      round.short.retain(taker => taker.person != move.taker)
+    }
+
     spare =
       spare.map(left => left + moves.charge(account, giver) - moves.charge(account, move.taker))
   }

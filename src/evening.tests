@@ -1,3 +1,4 @@
+import random
 import ./samples { account, held, key, locked, person }
 
 // Everyone's fair share is 100 h, and the band is 10%.
@@ -58,4 +59,47 @@ test "a lock, a key account, a language or overtime stops a move" {
   )
   team = [person(0.0, 200, ["fr"]), person(100.0, capacity)]
   expect evened(team, [offered] + fixed([110, 80]), [0, 0, 1])[0] == owner
+}
+
+// The whole hours by which a load misses the band, if it's one of those that are far off.
+fn far_miss(before: Int, after: Int) -> Int {
+  if 89 <= before <= 111 { 0 } else { max((after - 100).abs() - 10, 0) }
+}
+
+test "an account's best move is the cheapest for what it mends, of all that are harmless" (
+  seed: u16,
+) {
+  var rng = random.new(seed)
+  team = List.filled_by(rng.between(2, 20), _ => person(500.0 * rng.float(), 1000))
+  owners = List.filled_by(8 * team.size, _ => u32(rng.below(team.size)))
+  accounts = owners.map(owner => held(account(500.0 * rng.float(), rng.between(1, 24)), owner))
+  loads = Plan(team, accounts, owners).loads.map(load => load / 100)
+
+  var prices = Map<(Int, u32), F64>()
+  for index, one in accounts {
+    for taker in 0..u32(team.size) {
+      (giver, hours) = (owners[index], one.work / 100)
+      changes = [(loads[giver], loads[giver] - hours), (loads[taker], loads[taker] + hours)]
+      does_harm = changes.any(((from, to)) => (to - 100).abs() > max((from - 100).abs(), 10))
+      mended = changes.sum(((from, to)) => far_miss(from, from) - far_miss(from, to))
+      if taker == giver or does_harm or mended == 0 { continue }
+      added = one.place.km_to(team[taker].base) - one.place.km_to(team[giver].base)
+      prices[(index, taker)] = max(added, 0.0) * F64(hours) / F64(mended)
+    }
+  }
+
+  plan = Plan(team, accounts, owners)
+  bands = team.map(_ => Edges(100.0, 0.1))
+  round = start_round(team, plan, bands) else return
+  for index in 0..accounts.size {
+    least = prices.filter_map((pair, price) => if pair.0 == index { price } else { none }).min()
+    move = round.best_move(team, accounts, plan, bands, index, true, (one, owner) => {
+      one.place.km_to(team[owner].base)
+    })
+
+    expect (move is none) == (least is none)
+    if move is some(best) and least is some(price) {
+      expect prices[(index, best.taker)].is_near(price, 1e-6) and best.rank.0.is_near(price, 1e-6)
+    }
+  }
 }
