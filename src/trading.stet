@@ -59,12 +59,20 @@ fn cheapest_first(
 }
 
 // Goes through the taker's accounts in order, and picks those that help in return for this work.
-fn Pair.pick_returns(self, accounts: [Account], work: Int, theirs: [Size]) -> List<Size> {
+// None of them is smaller than `least`.
+fn Pair.pick_returns(
+  self,
+  accounts: [Account],
+  work: Int,
+  theirs: [Size],
+  least: Int,
+) -> List<Size> {
   claim every index in result { theirs.has(index) }
 
   var returned = List<Size>(), net = work
   for index in theirs {
-    if net <= max(@overtime, @room) { break }  // The trade saves all that it can.
+    // Either the trade saves all that it can, or no more would fit.
+    if net <= max(max(@overtime, @room), least) { break }
     left = net - accounts[index].work
     if left > 0 and @saved(left) > @saved(net) {
       returned.push(index)
@@ -102,12 +110,15 @@ fn Pair.best_trade(
   cheapest = cheapest_first(accounts, theirs, most, one => cost(one, @giver) - cost(one, @taker))
   largest = cheapest.sorted_by(at => -accounts[at].work)
   smallest = cheapest.sorted_by(at => accounts[at].work)
+  least = smallest.first().map(at => Int(accounts[at].work)) else 0
 
   var best: Trade? = none
   for given in ours {
-    for order in [cheapest[..], largest[..], smallest[..]] {
-      returned = @pick_returns(accounts, accounts[given].work, order)
-      saved = @saved(accounts[given].work - returned.sum(at => Int(accounts[at].work)))
+    work = accounts[given].work
+    too_large = largest.partition_point(at => accounts[at].work >= work)
+    for order in [cheapest[..], largest[too_large..], smallest[..]] {
+      returned = @pick_returns(accounts, work, order, least)
+      saved = @saved(work - returned.sum(at => Int(accounts[at].work)))
       if saved <= 0 { continue }
 
       added =
