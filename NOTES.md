@@ -68,7 +68,7 @@
   inside it or no farther out, and doesn't raise the team's exact overtime.
   - They're made for whoever is more than a point out, and go on into the band. A miss of up to a
     point doesn't start any.
-  - The cheapest go first, by the added cost for each hour of those misses that they mend.
+  - They come after all that lessens overtime. The cheapest go first, by the added cost for each hour of those misses that they mend.
   - They take no locked account, and no key account whose owner may keep it. Under a limit, they need a
     spare move, unless the account is new, its owner has left or it has moved already.
 - The default move costs are 0, one typical trip and five. A typical trip is the average distance

@@ -179,8 +179,8 @@ fn Planner.edges(self, goal: Goal) -> List<Edges> {
 }
 
 // Each change lessens the overtime, or else evens the loads without adding to it, and may make way
-// for any of the others. Key accounts are the last resort, and go back if later changes make room.
-// Trades don't count their moves, so they're left out under a limit.
+// for any of the others. Key accounts are the last resort against overtime, and go back if later
+// changes make room. Trades don't count their moves, so they're left out under a limit.
 fn relieve(market: Market, keys: [Size], bands: [Edges], edit plan: Plan, limit: Limit) {
   proved require plan.is_valid(market.team, market.accounts)
   proved require moves.is_within(limit, market.accounts, plan.owners)
@@ -197,23 +197,25 @@ fn relieve(market: Market, keys: [Size], bands: [Edges], edit plan: Plan, limit:
       and trading.make_trades(team, accounts, edit plan, (one, owner) => market.cost(one, owner))
     if has_traded { continue }
 
-    has_evened = evening.make_moves(
-      team,
-      accounts,
-      bands,
-      edit plan,
-      limit,
-      (one, owner) => market.cost(one, owner),
-    )
-    if has_evened { continue }
-    if keys.is_empty() { return }
+    if key_accounts.give_back(team, accounts, keys, edit plan) { continue }
 
-    has_changed = key_accounts.give_back(team, accounts, keys, edit plan)
-      or overtime.make_moves(team, accounts, edit plan, limit, spares_keys: false, (one, owner) => {
-        market.cost(one, owner)
-      })
+    has_moved = not keys.is_empty()
+      and overtime.make_moves(
+        team,
+        accounts,
+        edit plan,
+        limit,
+        spares_keys: false,
+        (one, owner) => { market.cost(one, owner) },
+      )
 
-    if not has_changed { return }
+    if has_moved { continue }
+
+    has_evened = evening.make_moves(team, accounts, bands, edit plan, limit, (one, owner) => {
+      market.cost(one, owner)
+    })
+
+    if not has_evened { return }
   }
 }
 
