@@ -3,8 +3,8 @@
 ## Open questions about the spec
 - **When rule 8 makes a row take another's plan, should one key account, or a slightly smaller gap,
   outweigh any cost?** Each does, since only the step that spares key accounts was to change. So in a full
-  team, a row with a move cost of 100 km and 2 h of overload takes a plan that moves 148,637 accounts, with
-  a gap of 18.4%, over one that moves 34,467, with 18.5%.
+  team, a row with a move cost of 100 km and 2 h of overload takes a plan that moves 148,637 accounts,
+  with a gap of 18.4%, over one that moves 34,467, with 18.5%.
 - **Should a key account stay even if that leaves overtime which moving it would lessen?** The ticket
   says that it stays, but doesn't lift rule 7, so it moves, as a last resort. To keep it whatever the
   overtime, lock it, or give rule 7 an exception. Likewise, rule 8 can make a row take a plan that
@@ -68,7 +68,8 @@
   inside it or no farther out, and doesn't raise the team's exact overtime.
   - They're made for whoever is more than a point out, and go on into the band. A miss of up to a
     point doesn't start any.
-  - They come after all that lessens overtime. The cheapest go first, by the added cost for each hour of those misses that they mend.
+  - They come after all that lessens overtime. The cheapest go first, by the added cost for each hour of
+    those misses that they mend.
   - They take no locked account, and no key account whose owner may keep it. Under a limit, they need a
     spare move, unless the account is new, its owner has left or it has moved already.
 - The default move costs are 0, one typical trip and five. A typical trip is the average distance
