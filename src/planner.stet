@@ -206,7 +206,7 @@ fn relieve(market: Market, keys: [Size], bands: [Edges], edit plan: Plan, limit:
         edit plan,
         limit,
         spares_keys: false,
-        (one, owner) => { market.cost(one, owner) },
+        (one, owner) => market.cost(one, owner),
       )
 
     if has_moved { continue }
