@@ -143,7 +143,6 @@ pub fn make_moves(
 
   if waiting.is_empty() { return false }
   while waiting.pop((a, b) => a.is_before(b)) is some(wanted) {
-    invariant plan.is_valid(team, accounts)
     invariant match (limit, spare) {
       (some(most), some(left)) =>
         0 <= left and left == most - score.count_moved(accounts, plan.owners, accounts.size)

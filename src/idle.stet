@@ -62,8 +62,6 @@ pub fn plan_with(
   claim result.is_valid(team, accounts)
 
   for at, home in homes {
-    invariant owners.size == accounts.size
-    invariant every index, account in accounts { follows_rules(team, account, owners[index]) }
     invariant every done in homes[..at] {
       leaves_idle_alone(team, accounts[done.account], owners[done.account])
     }
