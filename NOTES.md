@@ -1,20 +1,5 @@
 # Notes
 
-## Open questions about the spec
-- **When rule 8 makes a row take another's plan, should one key account, or a slightly smaller gap,
-  outweigh any cost?** Each does, since only the step that spares key accounts was to change. So in a full
-  team, a row with a move cost of 100 km and 2 h of overload takes a plan that moves 148,637 accounts,
-  with a gap of 18.4%, over one that moves 34,467, with 18.5%.
-- **Should a key account stay even if that leaves overtime which moving it would lessen?** The ticket
-  says that it stays, but doesn't lift rule 7, so it moves, as a last resort. To keep it whatever the
-  overtime, lock it, or give rule 7 an exception. Likewise, rule 8 can make a row take a plan that
-  moves more key accounts. If the row moves none, that's only one with less overload.
-- **What if its owner is on the team, but has no capacity or lacks its language?** Rules 1 and 2 rule
-  out keeping it and calling it unassignable, so it's a forced move.
-- **Should a limit save a move for a key account that would lessen overtime?** It doesn't. The other
-  accounts get the moves first, even for balance or travel, and rule 7 only applies to any that are
-  left. So a low limit can keep a key account, and its overtime, where a higher one wouldn't.
-
 ## Rules that must always hold
 1. Every account has exactly one owner who can serve it, or is listed as unassignable.
 2. An account is only called unassignable if there's really nobody who may have it.
@@ -38,91 +23,95 @@
 15. No account of 0 hours leaves an owner who may keep it.
 
 ## Other rules
-- An account that's locked to someone who has left, has no capacity or lacks its language is
-  unassignable. Its hours count toward nobody's load.
-- A full salesperson stays eligible. When there's more work than capacity, the accounts are still
-  assigned and the overload is reported.
-- A new version needn't choose the same owners. The table's tolerances are those in README.md.
+These are the ones that neither SPEC.md nor README.md gives.
+
+### The files
 - Ids are compared exactly, apart from plain spaces and tabs around them. Languages and headings
-  ignore case.
+  ignore case, so `en;EN` is one language.
 - A row is skipped if all its used cells are blank, whatever the other columns hold.
+- It's a mistake in a file to repeat an id, to lock an account that has no owner, to give an account two
+  different languages, or to go above a billion hours. So is a used heading that appears twice, and the
+  message names it.
 - An unused column still has to be valid CSV. A stray quote, a missing cell or bytes that aren't UTF-8
   get the file refused wherever they are, so rule 9 is about files that are still valid.
-- A used heading that appears twice is a mistake in the file, and the message names it.
-- Hours and capacities go up to a billion. A repeated id, a lock with no owner, or an account with
-  two different languages is a mistake in the file. `en;EN` is one language.
+
+### Owners
+- An account that's locked to someone who has left, has no capacity or lacks its language is
+  unassignable. Its hours count toward nobody's load.
 - An unlocked account whose owner isn't on the team is assigned like a new one. Neither counts as
   moved, and nor does an unassignable account.
-- An account of 0 hours that has no owner who may keep it goes to the nearest person who may have it,
-  however busy they are, and of equals the first in the team's file. A lock holds as usual.
+- An account of 0 hours that needs a new owner goes to the nearest who may have it however busy they
+  are, and of equals to the first in the team's file.
+
+### Goals
+- The default move costs are 0, one typical trip and five, with the trip rounded to one digit and kept
+  from 1 to 4,000 km. If no account can move, there's only 0. For both, an account of 0 hours counts like
+  any other, and a key account whose owner may keep it counts as locked.
+- Plans are numbered by rising move cost, and then from the widest band to the narrowest.
+
+### Overtime and the band
 - Capacity outranks travel and the band, and overtime has no price in kilometers. Plans aim to give
-  none while an eligible colleague has room, though a chain of moves may be missed. Overtime that
-  can't be avoided is shared within the band.
+  none while an eligible colleague has room. A full salesperson stays eligible, so work that doesn't fit
+  is still assigned, and its overtime is shared within the band.
 - Within a plan, overtime is compared exactly, so splitting it between two people can raise the
   printed total, in which each person's is rounded up.
 - Someone with overtime, however little, may trade an account for some of a colleague's, if that
   lessens the overtime. The 16 nearest colleagues who have room and could take one are asked. A
   plan that had to be cut down to the limit looks for trades and chains of moves within it instead.
-  A key account whose owner may keep it is never traded.
 - A harmless move is a move of one account that brings someone nearer the band, leaves the other person
   inside it or no farther out, and doesn't raise the team's exact overtime.
   - They're made for whoever is more than a point out, and go on into the band. A miss of up to a
     point doesn't start any.
   - They come after all that lessens overtime. The cheapest go first, by the added cost for each hour of
     those misses that they mend.
-  - They take no locked account, and no key account whose owner may keep it. Under a limit, they need a
-    spare move, unless the account is new, its owner has left or it has moved already.
-- The default move costs are 0, one typical trip and five. A typical trip is the average distance
-  from an account to the nearest base that could take it, rounded to one digit and kept from 1 to
-  4,000 km. If no account can move, there's only 0. For both, an account of 0 hours counts like any
-  other.
-- Plans are numbered by rising move cost, and then from the widest band to the narrowest.
-- If other rows move no key account, forced moves aside, and have no more printed overload, a row that
-  moves some first takes one of their plans, whatever its cost and its gaps. It takes none just for
-  moving fewer.
-- A goal takes another goal's plan if that's as fair, moves no more key accounts and costs less, so two
-  rows may be the same. That goes by the printed overload, and not by the exact overtime.
-- After that, a row that would break rule 8 takes another's plan, whatever it costs, and keeps its
-  number and goal. No other row changes, so a miss of up to a point stands, and so does a larger
-  overload when every plan has some.
-  - It chooses among the plans that are in the rows before any has to change. That leaves out one that
-    its own goal had already dropped for a plan that's as fair and costs less.
-  - It takes the cheapest, at its own move cost, of the plans that meet its band with no more printed
-    overload, or with none if any row has none.
-  - If it has to give up overload and there's no such plan, it takes the one without overload that
-    has the smallest widest gap, and of equals the cheapest.
-  - In both cases, a plan that moves fewer key accounts comes before a smaller gap or a lower cost.
-  - Any tie that's left goes to the lowest plan number.
-  - A plan meets a band if its widest gap, before it's rounded for printing, is at most the band.
-- Gaps that differ by less than a billionth of a fair share count as equal there, and so do costs that
-  differ by less than a billionth. Otherwise a perfectly even plan could miss `--within 0`.
-- A move is forced if the account's owner is on the team but may not keep it, and someone else may
-  have it. Forced moves count toward `--max-moves`. If there are too many, the run exits with 2, saves
-  nothing, and says the least limit that works.
+  - Under a limit, they need a spare move, unless the account is new, its owner has left or it has
+    moved already.
+
+### The limit on moves
 - The limit outranks capacity, the band and cost. It changes no eligibility, lock, fair share or goal,
-  and makes no account unassignable.
-- Limited moves go first to lessening overtime, then to bringing loads into the band, widest gaps
-  first, and then to lowering the cost. A key account that could stay only gets one that's left over.
-  - While there's overtime, a move goes where it saves the most hours, and not to whoever has the
-    most. So a low limit can leave one person far over capacity.
-  - Two ways of spending the moves count as equally fair if they leave the same overtime, and their
-    widest and average misses of the band round up to the same tenth of a point.
-  - To lower the cost, a gap that's outside the band may grow by a twentieth of a point, but never
-    past the plan's widest.
-- If no row would exceed the limit anyway, the plans are the same as without it. If only some would,
-  the others aren't planned again, though they may then take another row's plan, as usual.
-- A key account has at least `--key-hours` hours. If its owner may keep it, plans, fair shares and the
-  default move costs treat it as locked. Otherwise it's placed as usual. A real lock always holds.
-- A key account leaves an owner who may keep it only for rule 7, once no move or trade of other
-  accounts lessens the overtime.
+  and makes no account unassignable. If it's too low for the forced moves, the run exits with 2, saves
+  nothing, and says the least limit that works.
+- While there's overtime, a limited move goes where it saves the most hours, and not to whoever has the
+  most. So a low limit can leave one person far over capacity.
+- Two ways of spending the moves count as equally fair if they leave the same overtime, and their
+  widest and average misses of the band round up to the same tenth of a point. To lower the cost, a gap
+  that's outside the band may grow by a twentieth of a point, but never past the plan's widest.
+- Only a row that would exceed the limit is planned again, and the rows may then take each other's plans
+  once more. So a limit that no row would exceed changes no plan.
+
+### Key accounts
+- A key account whose owner may keep it is never traded, and makes no harmless move. Unless it's locked,
+  rule 7 moves it as a last resort, once no move or trade of other accounts lessens the overtime.
+  - A limit saves no move for that. The other accounts get the moves first, even for balance or travel,
+    so a low limit can keep a key account, and its overtime, where a higher one wouldn't.
   - Those that save the most overtime go first, so that few have to, and of equals the cheapest.
-  - It goes back if that wouldn't raise the team's exact overtime. So a listed key account's reason is
-    always `forced` or `overtime`.
-  - The fair shares stay as they were, and only harmless moves even the loads again, so the plan may
-    miss its band.
-- `--moves` lists come last, in the order asked, with their accounts in the file's order.
-- The same files and options always give the same plans, on any number of cores.
+  - It goes back if that wouldn't raise the team's exact overtime.
+  - The fair shares still count it with its owner, and only harmless moves even the loads again.
+
+### Taking another row's plan
+- A row keeps its number and its goal, but may take another row's plan in each of three passes. A pass
+  chooses among the plans that are in the rows as it begins. It goes by the printed overload, and
+  doesn't count a key account's forced move.
+  1. A row that moves key accounts takes a plan that moves none and has no more overload, whatever its
+     cost and its gaps. It takes none just for moving fewer.
+  2. A row takes a plan that's as fair, moves no more key accounts and costs less.
+  3. A row that would break rule 8 takes a plan that meets its band with no more overload, or with none
+     if any row has none. If it has to give up overload and no such plan meets its band, it takes one
+     that doesn't. No other row changes, so a miss of up to a point stands, and so does a larger
+     overload when every plan has some. The new plan may move more key accounts, but if the row moved
+     none, that's only for less overload.
+- In the first and third passes, the best plan is one that meets the row's band. Then comes the one that
+  moves the fewest key accounts, then the smallest widest gap if none meets the band, then the lowest
+  cost at the row's own move cost, and then the lowest plan number. So one key account, or a slightly
+  smaller gap, outweighs any cost.
+- A plan meets a band if its widest gap, before it's rounded for printing, is at most the band. In those
+  two passes, gaps that differ by less than a billionth of a fair share count as equal, and so do costs
+  that differ by less than a billionth. Otherwise a perfectly even plan could miss `--within 0`.
+
+### The output
+- The same files and options always give the same plans, on any number of cores. A new version needn't
+  choose the same owners.
 - If the scaling doesn't settle, the plan still follows the rules, and the report says so.
+- `--moves` lists come last, in the order asked.
 - `--out` refuses to replace an input, and puts a ' before an id that a spreadsheet would run. The
-  sheet starts with a UTF-8 byte-order mark. It's for an import first, so ids such as 007 are saved
-  as they are.
+  sheet starts with a UTF-8 byte-order mark.
