@@ -1,46 +1,16 @@
 // Decides which accounts are worth repairing. The large ones are, and so are those that could mend
 // a load that's out of its band. Any other account only moves to one of its picks who costs less.
-import ./atlas { Atlas }
 import ./fairness { Band }
 import ./ledger { Ledger }
 import ./lottery { PickList, Picks }
+import ./market { Market }
 import ./repair { Holding, Offer }
 import ./rounding { Queue, Rounded }
-import ./sales { Account, Person, nobody }
+import ./sales { nobody }
 import ./shortlist { Entry, Finder }
-
-// What an account would cost with each owner.
-pub data Market {
-  team: [Person],
-  accounts: [Account],
-  holders: [u32],  // each account's incumbent if they may own it, or else nobody
-  atlas: read Atlas,
-  prices: [F64],
-  move_km: F64,
-  blur_km: F64,
-}
-
-spec fn Market.allows(self, person: Int, index: Int) -> Bool {
-  sales.may_take(@team, @accounts, person, index)
-}
-
-pub spec fn are_holders(team: [Person], accounts: [Account], holders: [u32]) -> Bool {
-  every index, holder in holders {
-    holder == nobody or sales.may_take(team, accounts, holder, index)
-  }
-}
-
-pub spec fn Market.is_sound(self) -> Bool {
-  @atlas.layout.fits(@team, @accounts) and are_holders(@team, @accounts, @holders)
-}
 
 // Nobody is shortlisted who costs this many blurs more than the best.
 const shortlist_blurs = 144.0
-
-pub inline fn Market.cost(self, account: Account, person: u32) -> F64 {
-  charge = if account.is_held_by(person) { 0.0 } else { @move_km }
-  account.place.km_to(@atlas.layout.bases[person]) + charge
-}
 
 // The accounts that are up for repair.
 type Lot { accounts: List<u32> = [], holdings: List<Holding> = [], offers: List<Offer> = [] }
@@ -74,20 +44,26 @@ fn Lot.add(edit self, market: Market, index: u32, owner: u32, best: u32, people:
 }
 
 // Lists the people with the lowest priced costs, and then the incumbent.
-fn Market.shortlist(self, edit finder: Finder, index: u32, edit people: List<u32>) {
-  proved require @is_sound() and identical(finder.sites, @atlas.sites)
-  proved require people.is_empty() and index < @accounts.size and not @accounts[index].is_locked
-  claim identical(finder.sites, @atlas.sites) and every person in people { @allows(person, index) }
+fn fill_shortlist(market: Market, edit finder: Finder, index: u32, edit people: List<u32>) {
+  proved require market.is_sound() and identical(finder.sites, market.atlas.sites)
+  proved require people.is_empty()
+    and index < market.accounts.size
+    and not market.accounts[index].is_locked
+  claim identical(finder.sites, market.atlas.sites)
+    and every person in people { market.allows(person, index) }
 
-  account = @accounts[index]
-  section = @atlas.layout.section_of(account)
-  holder: u32? = if @holders[index] == nobody { none } else { @holders[index] }
+  account = market.accounts[index]
+  section = market.atlas.layout.section_of(account)
+  holder: u32? = if market.holders[index] == nobody { none } else { market.holders[index] }
   var favored: Entry? = none
-  if holder is some(person) and @atlas.layout.is_taker(section, person) {
-    favored = Entry { person, cost: F32(@cost(account, person) + @prices[person] - @move_km) }
+  if holder is some(person) and market.atlas.layout.is_taker(section, person) {
+    favored = Entry {
+      person,
+      cost: F32(market.cost(account, person) + market.prices[person] - market.move_km),
+    }
   }
 
-  finder.search(account, section, favored, F32(shortlist_blurs * @blur_km))
+  finder.search(account, section, favored, F32(shortlist_blurs * market.blur_km))
   for entry in finder.found { people.push(entry.person) }
   if holder is some(person) { people.push_unique(person) }
 }
@@ -111,7 +87,7 @@ fn Draft.lot(self, market: Market, edit finder: Finder, queue: Queue, watched: [
   var lot = Lot {}, people = List<u32>()
   for index in queue.large_by_place {
     people.clear()
-    market.shortlist(edit finder, index, edit people)
+    fill_shortlist(market, edit finder, index, edit people)
     lot.add(market, index, @owners[index], people[0], people)
   }
 
@@ -122,7 +98,7 @@ fn Draft.lot(self, market: Market, edit finder: Finder, queue: Queue, watched: [
     holder = if market.holders[index] == nobody { owner } else { market.holders[index] }
     people.clear()
     if watched[owner] {
-      market.shortlist(edit finder, u32(index), edit people)
+      fill_shortlist(market, edit finder, u32(index), edit people)
       lot.add(market, u32(index), owner, people[0], people)
     } else if watched[likely[0]]
         | watched[likely[1]]

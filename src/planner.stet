@@ -4,13 +4,14 @@ import parallel
 import ./atlas { Atlas }
 import ./evening { Edges }
 import ./fairness { Band, Shares }
+import ./finishing
 import ./idle { Home }
 import ./key_accounts
 import ./layout { Layout, Patch }
+import ./market { Market, are_holders }
 import ./moves { Limit }
 import ./overtime
 import ./plan { Plan }
-import ./finishing { Market }
 import ./rationing { Brief }
 import ./rounding { Queue }
 import ./sales { Account, Person }
@@ -46,7 +47,7 @@ pub type Planner {
 }
   claim @atlas.layout.fits(@team, @accounts)
   claim @queue.fits(@team, @accounts) and @queue.is_within(@atlas.layout)
-  claim finishing.are_holders(@team, @accounts, @holders) and @team.size <= sales.nobody
+  claim are_holders(@team, @accounts, @holders) and @team.size <= sales.nobody
   claim key_accounts.are_keys_of(@keys, @accounts) and idle.are_homes(@homes, @team, @accounts)
 
 // Costs that differ by much less than the typical trip are as good as equal.

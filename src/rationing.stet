@@ -1,6 +1,6 @@
 // Proposes owners for a goal whose own plan moves too many accounts. It keeps as many of that
 // plan's best moves as it can, and mends the loads with the moves that are left.
-import ./finishing { Market }
+import ./market { Market }
 import ./mending
 import ./moves
 import ./roster { Circles, Roster, miss_per_point }

@@ -1,7 +1,7 @@
 // A plan that's being changed one account at a time, under a limit on moves. It keeps each person's
 // accounts by size, so that one of about the right size is quick to find.
 import random
-import ./finishing { Market }
+import ./market { Market }
 import ./moves
 import ./sales { Language, Person, is_movable, nobody, work_per_hour }
 

@@ -1,7 +1,7 @@
 // Lowers a mended plan's cost by transfers and swaps, and spends the moves that are left on those
 // that save the most. It adds no overtime, takes nobody out of their band, and never widens the
 // widest gap of a plan that misses the band.
-import ./finishing { Market }
+import ./market { Market }
 import ./roster { Circles, Desk, Roster, Transfer, miss_per_point }
 import ./sales { is_movable, may_own, nobody }
 
