@@ -2,7 +2,8 @@
 // work that's passed on through a colleague, or a move that's given back to pay for a better one.
 // A chain opens with a transfer that does harm, and goes on with whatever best mends that.
 import ./choosing { Choice, Need }
-import ./roster { Circles, Roster, Transfer, miss_per_point }
+import ./moves { Transfer }
+import ./roster { Circles, Roster, miss_per_point }
 import ./sales { nobody }
 
 const most_offers = 24

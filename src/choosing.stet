@@ -1,5 +1,6 @@
 // Chooses the one transfer that best helps someone who has overtime, or is outside their band.
-import ./roster { Item, Roster, Transfer, miss_per_point, small_team }
+import ./moves { Transfer }
+import ./roster { Item, Roster, miss_per_point, small_team }
 
 // What's being mended, in the order that moves are spent.
 pub type Aim = overtime | band

@@ -1,6 +1,6 @@
 // A key account is so large that it should stay with its owner. Plans are made as if it were
 // locked, but it isn't: whoever could own it before still can.
-import ./moves { Move }
+import ./moves { Transfer }
 import ./overtime { excess }
 import ./plan { Plan }
 import ./sales { Account, Person, Work, may_own }
@@ -84,7 +84,7 @@ pub fn give_back(team: [Person], accounts: [Account], keys: [Size], edit plan: P
     (account, owner) = (accounts[index], plan.owners[index])
     :person(holder) = account.incumbent else continue
     if holder == owner or not may_own(team, holder, account) { continue }
-    move = Move { account: index, from: holder, to: owner }
+    move = Transfer { account: index, giver: holder, taker: owner }
     if move.saves_overtime(team, accounts, plan) { continue }
     plan.reassign(team, accounts, index, holder)
     has_given = true

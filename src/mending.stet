@@ -1,7 +1,8 @@
 // Lessens overtime, and then brings loads into the band from the widest gap, in few moves.
 import ./chains
 import ./choosing { Aim, Choice, Need }
-import ./roster { Circles, Roster, Transfer, small_team }
+import ./moves { Transfer }
+import ./roster { Circles, Roster, small_team }
 
 // The people who are waiting for help, from the most urgent. Only a person's latest entry counts.
 type Line { entries: Heap<(F64, u32)>, urgencies: List<F64?> }

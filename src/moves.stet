@@ -4,19 +4,20 @@ import ./plan { Plan }
 import ./sales { Account, Person, may_own, nobody }
 import ./score
 
-// An account that goes from one member of the team to another.
-pub data Move { account: Size, from: u32, to: u32 }
+// An account that goes from one member of the team to another. It's only a move if the giver is its
+// present owner, so a plan may be made by many more transfers than it has moves.
+pub data Transfer { account: Size, giver: u32, taker: u32 }
 
 // Whether these are all the moved accounts and no others, with their true old and new owners.
 // They're in the file's order, so none is there twice.
-pub spec fn are_moves_of(moves: [Move], accounts: [Account], owners: [u32]) -> Bool {
+pub spec fn are_moves_of(moves: [Transfer], accounts: [Account], owners: [u32]) -> Bool {
   owners.size == accounts.size
     and (every move in moves {
       move.account < accounts.size
-        and accounts[move.account].incumbent == :person(move.from)
-        and owners[move.account] == move.to
-        and move.to != move.from
-        and move.to != nobody
+        and accounts[move.account].incumbent == :person(move.giver)
+        and owners[move.account] == move.taker
+        and move.taker != move.giver
+        and move.taker != nobody
     })
     and (every index, account in accounts {
       if score.is_moved(account, owners[index]) {
@@ -26,15 +27,15 @@ pub spec fn are_moves_of(moves: [Move], accounts: [Account], owners: [u32]) -> B
     and every at in 1..moves.size { moves[at - 1].account < moves[at].account }
 }
 
-pub fn list(accounts: [Account], owners: [u32]) -> List<Move> {
+pub fn list(accounts: [Account], owners: [u32]) -> List<Transfer> {
   require owners.size == accounts.size
   claim are_moves_of(result, accounts, owners)
   claim result.size == score.count_moved(accounts, owners, accounts.size)
 
-  var moves = List<Move>()
+  var moves = List<Transfer>()
   for index, owner in owners {
     if owner != nobody and accounts[index].incumbent is :person(holder) and holder != owner {
-      moves.push(Move { account: index, from: holder, to: owner })
+      moves.push(Transfer { account: index, giver: holder, taker: owner })
     }
   }
 
@@ -57,6 +58,11 @@ pub fn charge(account: Account, owner: u32) -> Int {
   claim result == Int(score.is_moved(account, owner))
 
   Int(owner != nobody and account.incumbent is :person(holder) and holder != owner)
+}
+
+// The moves that a transfer uses up. It's -1 if the account goes back to its old owner.
+pub fn Transfer.charge(self, accounts: [Account]) -> Int {
+  charge(accounts[@account], @taker) - charge(accounts[@account], @giver)
 }
 
 pub fn count(accounts: [Account], owners: [u32]) -> Int {
@@ -102,20 +108,20 @@ pub fn count_forced(team: [Person], accounts: [Account]) -> Int {
 }
 
 // How much farther the account is from its new owner than from its old one.
-pub fn Move.added_km(self, team: [Person], accounts: [Account]) -> F64 {
+pub fn Transfer.added_km(self, team: [Person], accounts: [Account]) -> F64 {
   place = accounts[@account].place
-  place.km_to(team[@to].base) - place.km_to(team[@from].base)
+  place.km_to(team[@taker].base) - place.km_to(team[@giver].base)
 }
 
 pub type Reason = forced | overtime | nearer | balance | other
 
 // The two people's overtime, if this much work went back to the old owner.
-fn Move.overtime(self, team: [Person], plan: Plan, returned: Int) -> Int {
-  max(returned - plan.room(team, @from), 0) + max(-returned - plan.room(team, @to), 0)
+fn Transfer.overtime(self, team: [Person], plan: Plan, returned: Int) -> Int {
+  max(returned - plan.room(team, @giver), 0) + max(-returned - plan.room(team, @taker), 0)
 }
 
 // Whether giving just this account back would raise the team's overtime.
-pub fn Move.saves_overtime(self, team: [Person], accounts: [Account], plan: Plan) -> Bool {
+pub fn Transfer.saves_overtime(self, team: [Person], accounts: [Account], plan: Plan) -> Bool {
   @overtime(team, plan, accounts[@account].work) > @overtime(team, plan, 0)
 }
 
@@ -124,15 +130,15 @@ fn gap(load: Int, fair_hours: F64) -> F64 {
 }
 
 // The larger of the two people's gaps, if this much work went back to the old owner.
-fn Move.larger_gap(self, fair_hours: [F64], plan: Plan, returned: Int) -> F64 {
+fn Transfer.larger_gap(self, fair_hours: [F64], plan: Plan, returned: Int) -> F64 {
   max(
-    gap(plan.loads[@from] + returned, fair_hours[@from]),
-    gap(plan.loads[@to] - returned, fair_hours[@to]),
+    gap(plan.loads[@giver] + returned, fair_hours[@giver]),
+    gap(plan.loads[@taker] - returned, fair_hours[@taker]),
   )
 }
 
 // Returns the first reason that fits. It goes by the finished plan, and not by how that was made.
-pub fn Move.reason(
+pub fn Transfer.reason(
   self,
   team: [Person],
   accounts: [Account],

@@ -10,7 +10,7 @@ test "new, unassignable and departed owners' accounts aren't moves" {
     held(account(0.0, 0), 0),
   ]
   expect list(accounts, [0, 0, 0, nobody, 0, 2])
-    == [Move { account: 0, from: 1, to: 0 }, Move { account: 5, from: 0, to: 2 }]
+    == [Transfer { account: 0, giver: 1, taker: 0 }, Transfer { account: 5, giver: 0, taker: 2 }]
 }
 
 // Two people with 100 hours each are 100 km apart. They keep these hours, and the first gives the
@@ -19,7 +19,7 @@ fn reason_for(moved: Account, kept: [Int; 2], fair_hours: [F64; 2] = [50.0, 50.0
   team = [person(0.0, 100), person(100.0, 100, ["fr"])]
   accounts = [held(moved, 0), locked(account(0.0, kept[0]), 0), locked(account(0.0, kept[1]), 1)]
   plan = Plan(team, accounts, [1, 0, 1])
-  Move { account: 0, from: 0, to: 1 }.reason(team, accounts, fair_hours, plan)
+  Transfer { account: 0, giver: 0, taker: 1 }.reason(team, accounts, fair_hours, plan)
 }
 
 test "the reason is the first that fits" {

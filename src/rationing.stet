@@ -20,7 +20,7 @@ fn worth(market: Market, index: Size, owner: u32) -> F64 {
 fn rank_moves(market: Market, ideal: [u32]) -> List<Size> {
   optional =
     moves.list(market.accounts, ideal).filter(move => market.holders[move.account] != nobody)
-  ranked = optional.map(move => (-worth(market, move.account, move.to), move.account)).sorted()
+  ranked = optional.map(move => (-worth(market, move.account, move.taker), move.account)).sorted()
   ranked.map(((_, index)) => index)
 }
 

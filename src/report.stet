@@ -1,7 +1,7 @@
 // The text that the command prints.
 import unicode { Align }
 import ./fairness { to_hours }
-import ./moves { Move }
+import ./moves { Transfer }
 import ./names { Names }
 import ./planner { Planner }
 import ./sales { Account }
@@ -221,7 +221,7 @@ pub fn territories(planner: Planner, entry: Entry) -> Text {
   "Plan {entry.number} by person\n{number_table(rows)}"
 }
 
-fn move_table(planner: Planner, names: Names, entry: Entry, listed: [Move]) -> Text {
+fn move_table(planner: Planner, names: Names, entry: Entry, listed: [Transfer]) -> Text {
   proved require moves.are_moves_of(listed, planner.accounts, entry.plan.owners)
 
   (team, accounts) = (planner.team[..], planner.accounts[..])
@@ -229,8 +229,8 @@ fn move_table(planner: Planner, names: Names, entry: Entry, listed: [Move]) -> T
   for move in listed {
     rows.push([
       names.accounts.at(move.account),
-      team[move.from].id,
-      team[move.to].id,
+      team[move.giver].id,
+      team[move.taker].id,
       hours_text(to_hours(accounts[move.account].work)),
       "{signed(move.added_km(team, accounts), 1)} km",
       move.reason(team, accounts, planner.shares.fair_hours, entry.plan).name,

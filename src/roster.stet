@@ -2,7 +2,7 @@
 // accounts by size, so that one of about the right size is quick to find.
 import random
 import ./market { Market }
-import ./moves
+import ./moves { Transfer }
 import ./sales { Language, Person, is_movable, nobody, work_per_hour }
 
 pub data Item { work: Int, account: Size }
@@ -39,8 +39,6 @@ inline fn Desk.added_squares(self, added: Int) -> F64 {
   (before, after) = (@miss(), @miss(added))
   (after * after - before * before) * @fair
 }
-
-pub data Transfer { account: Size, giver: u32, taker: u32 }
 
 pub type Roster {
   pub readonly market: Market,
@@ -87,11 +85,7 @@ pub fn Roster.new(
 
 pub fn Roster.grant(edit self, more: Size) { @spare += more }
 
-// The moves that a transfer uses up. It's -1 if the account goes back to its old owner.
-pub fn Roster.charge(self, transfer: Transfer) -> Int {
-  account = @market.accounts[transfer.account]
-  moves.charge(account, transfer.taker) - moves.charge(account, transfer.giver)
-}
+pub fn Roster.charge(self, transfer: Transfer) -> Int { transfer.charge(@market.accounts) }
 
 pub fn Roster.cost(self) -> F64 {
   var total = 0.0

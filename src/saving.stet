@@ -2,7 +2,8 @@
 // that save the most. It adds no overtime, takes nobody out of their band, and never widens the
 // widest gap of a plan that misses the band.
 import ./market { Market }
-import ./roster { Circles, Desk, Roster, Transfer, miss_per_point }
+import ./moves { Transfer }
+import ./roster { Circles, Desk, Roster, miss_per_point }
 import ./sales { is_movable, may_own, nobody }
 
 data Window { least: F64, most: F64 }
