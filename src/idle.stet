@@ -4,17 +4,22 @@ import parallel
 import ./plan { Plan, follows_rules, leaves_idle_alone }
 import ./sales { Account, Person, may_own, nobody }
 
-pub data Home { account: Size, owner: u32 }
+// The owner that an idle account has in every plan, or nobody if it's unassignable.
+pub data Assignment { account: Size, owner: u32 }
 
-pub spec fn are_homes(homes: [Home], team: [Person], accounts: [Account]) -> Bool {
-  (every home in homes {
-    home.account < accounts.size
-      and follows_rules(team, accounts[home.account], home.owner)
-      and leaves_idle_alone(team, accounts[home.account], home.owner)
+pub spec fn are_assignments(
+  assignments: [Assignment],
+  team: [Person],
+  accounts: [Account],
+) -> Bool {
+  (every assignment in assignments {
+    assignment.account < accounts.size
+      and follows_rules(team, accounts[assignment.account], assignment.owner)
+      and leaves_idle_alone(team, accounts[assignment.account], assignment.owner)
   })
     and every index, account in accounts {
       if account.work == 0 {
-        any home in homes { home.account == index }
+        any assignment in assignments { assignment.account == index }
       }
     }
 }
@@ -35,38 +40,39 @@ fn choose_owner(team: [Person], account: Account) -> u32 {
   nearest
 }
 
-pub fn find_homes(team: [Person], accounts: [Account]) -> List<Home> {
+pub fn assign(team: [Person], accounts: [Account]) -> List<Assignment> {
   require team.size <= nobody
-  claim are_homes(result, team, accounts)
+  claim are_assignments(result, team, accounts)
 
   var indexes = List<Size>()
   for index, account in accounts {
     if account.work == 0 { indexes.push(index) }
   }
 
-  parallel.map(indexes, index => Home {
+  parallel.map(indexes, index => Assignment {
     account: index,
     owner: choose_owner(team, accounts[index]),
   })
 }
 
-// Makes a plan of the optimizer's owners, except that the idle accounts go to their homes.
+// Makes a plan of the optimizer's owners, except that the idle accounts get their assigned ones.
 pub fn plan_with(
-  homes: [Home],
+  assignments: [Assignment],
   team: [Person],
   accounts: [Account],
   take owners: List<u32>,
 ) -> Plan {
   require team.size <= nobody
-  proved require are_homes(homes, team, accounts) and sales.are_allowed(team, accounts, owners)
+  proved require are_assignments(assignments, team, accounts)
+    and sales.are_allowed(team, accounts, owners)
   claim result.is_valid(team, accounts)
 
-  for at, home in homes {
-    invariant every done in homes[..at] {
+  for at, assignment in assignments {
+    invariant every done in assignments[..at] {
       leaves_idle_alone(team, accounts[done.account], owners[done.account])
     }
 
-    owners[home.account] = home.owner
+    owners[assignment.account] = assignment.owner
   }
 
   Plan(team, accounts, owners)

@@ -5,7 +5,7 @@ import ./atlas { Atlas }
 import ./evening { Edges }
 import ./fairness { Band, Shares }
 import ./finishing
-import ./idle { Home }
+import ./idle { Assignment }
 import ./key_accounts
 import ./layout { Layout, Patch }
 import ./market { Market, are_holders }
@@ -42,13 +42,14 @@ pub type Planner {
   pub readonly hours: F64,       // of all the accounts
   atlas: Atlas,
   queue: Queue,
-  holders: List<u32>,  // each account's incumbent if they may own it, or else nobody
-  homes: List<Home>,
+  holders: List<u32>,             // each account's incumbent if they may own it, or else nobody
+  idle_owners: List<Assignment>,  // the same in every plan
 }
   claim @atlas.layout.fits(@team, @accounts)
   claim @queue.fits(@team, @accounts) and @queue.is_within(@atlas.layout)
   claim are_holders(@team, @accounts, @holders) and @team.size <= sales.nobody
-  claim key_accounts.are_keys_of(@keys, @accounts) and idle.are_homes(@homes, @team, @accounts)
+  claim key_accounts.are_keys_of(@keys, @accounts)
+    and idle.are_assignments(@idle_owners, @team, @accounts)
 
 // Costs that differ by much less than the typical trip are as good as equal.
 const blurs_per_typical_trip = 32.0
@@ -125,17 +126,29 @@ pub fn Planner.new(
   claim result.limit == limit
 
   shares = Shares(team, accounts)
-  ((atlas, typical_km), (queue, holders, hours, keys, homes)) = parallel.both_complete(
+  ((atlas, typical_km), (queue, holders, hours, keys, idle_owners)) = parallel.both_complete(
     () => make_atlas(team, accounts, shares),
     () => (
       Queue(team, accounts, shares, F32(least_large_hours(accounts.size, shares))),
       accounts.map(account => eligible_holder(team, account)),
       fairness.to_hours(accounts.sum(account => Int(account.work))),
       key_accounts.find(accounts),
-      idle.find_homes(team, accounts),
+      idle.assign(team, accounts),
     ),
   )
-  Planner { team, accounts, keys, limit, shares, typical_km, hours, atlas, queue, holders, homes }
+  Planner {
+    team,
+    accounts,
+    keys,
+    limit,
+    shares,
+    typical_km,
+    hours,
+    atlas,
+    queue,
+    holders,
+    idle_owners,
+  }
 }
 
 // Rounding shifts each load by part of an account, so the scaling aims that far inside each band.
@@ -233,7 +246,7 @@ pub fn Planner.attempt(self, goal: Goal) -> Attempt {
   rounded = @queue.round(proof_only(@team), @accounts, scaled, solution.scales, solution.loads)
   market = @market(problem, solution.prices)
   owners = finishing.finish(market, bands, @queue, rounded)
-  var plan = idle.plan_with(@homes, @team, @accounts, owners)
+  var plan = idle.plan_with(@idle_owners, @team, @accounts, owners)
   relieve(market, @keys, @edges(goal), edit plan, none)
   Attempt { plan, prices: solution.prices, is_settled: solution.is_settled }
 }

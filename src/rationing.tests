@@ -109,7 +109,7 @@ test "mending is never less fair, and saving never dearer or out of the band" (s
     rng.choice(takers) else nobody
   })
 
-  for home in idle.find_homes(team, accounts) { owners[home.account] = home.owner }
+  for assignment in idle.assign(team, accounts) { owners[assignment.account] = assignment.owner }
 
   start = Roster(market, shares.fair_hours, [0.0, 0.05, 0.3][rng.below(3)], owners)
   var mended = copy start, circles = Circles(team)

@@ -11,7 +11,7 @@ pub data Entry { person: u32, cost: F32 }
 pub type Finder {
   pub readonly sites: read Sites,
   cheapest: List<List<Entry>>,     // for each office, its people with the lowest prices
-  site_prices: List<List<Lanes>>,  // for each roster, the lowest price at each site
+  site_prices: List<List<Lanes>>,  // for each section, the lowest price at each site
   prices: [F64],
   costs: List<Lanes> = [],
   pub readonly found: List<Entry> = [],  // from the cheapest
@@ -46,7 +46,7 @@ pub fn Finder.new(sites: Sites, prices: [F64]) -> Finder {
   })
 
   column_prices = prices.map(price => F32(price)) + cheapest.map(found => found[0].cost)
-  Finder { sites, cheapest, site_prices: sites.by_roster(column_prices), prices }
+  Finder { sites, cheapest, site_prices: sites.by_section(column_prices), prices }
 }
 
 // Fills `found` from one section's takers, leaving out those who cost `reach_km` more than the
@@ -58,19 +58,19 @@ pub simd fn Finder.search(
   holder: Entry?,
   reach_km: F32,
 ) {
-  claim identical(@sites, old @sites) and section < @sites.rosters.size
+  claim identical(@sites, old @sites) and section < @sites.lists.size
   claim every entry in @found {
     holder?.person == entry.person
-      or any site in @sites.rosters[section].sites { @sites.is_at(entry.person, site.column) }
+      or any site in @sites.lists[section].sites { @sites.is_at(entry.person, site.column) }
   }
 
   @found.clear()
-  roster = @sites.rosters[section]
+  list = @sites.lists[section]
   prices = @site_prices[section][..]
   @costs.grow_to(prices.size, kernels.zeros)
   point = kernels.to_point(account.place, @sites.origin)
   var lowest = kernels.infinities
-  for group, points in roster.points {
+  for group, points in list.points {
     var costs = kernels.distances(point, points)
     group_prices = prices[group]
     for lane in 0..lane_count { costs[lane] += group_prices[lane] }
@@ -95,7 +95,7 @@ pub simd fn Finder.search(
     while mask != 0 {
       lane = mask.trailing_zeros()
       mask &= mask - 1
-      @add_site(roster.sites[group * lane_count + lane].column, @costs[group][lane], holder?.person)
+      @add_site(list.sites[group * lane_count + lane].column, @costs[group][lane], holder?.person)
     }
   }
 

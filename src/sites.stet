@@ -9,13 +9,13 @@ import ./layout { Layout }
 pub data Site { point: Point, column: u32 }
 
 // The sites of one section's takers.
-pub data Roster {
+pub data SiteList {
   sites: List<Site>,
   points: List<Points>,  // the same places, 16 at a time
 }
 
 pub data Sites {
-  rosters: List<Roster>,      // for each section
+  lists: List<SiteList>,      // for each section
   offices: List<List<Size>>,  // the people in each
   team_size: Size,
   origin: Place,  // of the points, as in the layout
@@ -33,7 +33,7 @@ pub spec fn Sites.is_at(self, person: Size, column: Int) -> Bool {
   }
 }
 
-pub spec fn Roster.has(self, column: u32) -> Bool {
+pub spec fn SiteList.has(self, column: u32) -> Bool {
   any site in @sites { site.column == column }
 }
 
@@ -55,12 +55,12 @@ spec fn is_column_among(
   offices.get(column - team_size) is some(office) and every person in office { people.has(person) }
 }
 
-// Whether each section's roster has nobody but its takers.
+// Whether each section's list has nobody but its takers.
 pub spec fn Sites.fit(self, layout: Layout) -> Bool {
   @team_size == layout.bases.size
-    and @rosters.size == layout.sections.size
-    and every section, roster in @rosters {
-      roster.is_among(@team_size, @offices, layout.sections[section])
+    and @lists.size == layout.sections.size
+    and every section, list in @lists {
+      list.is_among(@team_size, @offices, layout.sections[section])
     }
 }
 
@@ -74,11 +74,11 @@ pub fn Sites.seat_count(self) -> Int {
   @team_size.round_up(lane_count) + @offices.size.round_up(lane_count)
 }
 
-// Arranges the columns' prices like each roster's points. Spare lanes get an infinite price.
-pub fn Sites.by_roster(self, prices: [F32]) -> List<List<Lanes>> {
-  @rosters.map(roster => {
-    var grouped = List.filled(roster.points.size, kernels.infinities)
-    for at, site in roster.sites {
+// Arranges the columns' prices like each section's points. Spare lanes get an infinite price.
+pub fn Sites.by_section(self, prices: [F32]) -> List<List<Lanes>> {
+  @lists.map(list => {
+    var grouped = List.filled(list.points.size, kernels.infinities)
+    for at, site in list.sites {
       grouped[at / lane_count][at % lane_count] = prices[site.column]
     }
 
@@ -140,7 +140,7 @@ fn center_of(bases: [Place], people: [Size]) -> Place {
   total.on_surface() else first
 }
 
-spec fn Roster.is_among(self, team_size: Int, offices: [List<Size>], people: [Size]) -> Bool {
+spec fn SiteList.is_among(self, team_size: Int, offices: [List<Size>], people: [Size]) -> Bool {
   every site in @sites { is_column_among(site.column, team_size, offices, people) }
 }
 
@@ -149,13 +149,13 @@ spec fn are_numbered(offices: Map<List<Size>, Size>, team_size: Int) -> Bool {
 }
 
 // `offices` has the column of each office so far.
-fn Roster.new(
+fn SiteList.new(
   bases: [Place],
   origin: Place,
   takers: [Size],
   width_km: F64,
   edit offices: Map<List<Size>, Size>,
-) -> Roster {
+) -> SiteList {
   proved require are_numbered(offices, bases.size)
   claim are_numbered(offices, bases.size) and (old offices).keys().is_prefix_of(offices.keys())
   claim result.is_among(bases.size, offices.keys(), takers)
@@ -171,7 +171,7 @@ fn Roster.new(
   }
 
   points = sites.chunks(lane_count).map(group => kernels.to_points(group.map(site => site.point)))
-  Roster { sites, points }
+  SiteList { sites, points }
 }
 
 // People whose bases are within about `width_km` count as sharing an office.
@@ -179,14 +179,14 @@ pub fn Sites.new(layout: Layout, width_km: F64 = 0.0) -> Sites {
   claim result.fit(layout)
 
   team_size = layout.bases.size
-  var rosters = List<Roster>(), offices = Map<List<Size>, Size>()
+  var lists = List<SiteList>(), offices = Map<List<Size>, Size>()
   for section, takers in layout.sections {
-    invariant are_numbered(offices, team_size) and rosters.size == section
+    invariant are_numbered(offices, team_size) and lists.size == section
 
-    rosters.push(Roster(layout.bases, layout.origin, takers, width_km, edit offices))
+    lists.push(SiteList(layout.bases, layout.origin, takers, width_km, edit offices))
   }
 
   addresses = offices.map((people, _) => layout.bases[people[0]])
   seats = seat(layout.bases, 0) + seat(addresses, team_size.round_up(lane_count))
-  Sites { rosters, offices: offices.keys(), team_size, origin: layout.origin, seats }
+  Sites { lists, offices: offices.keys(), team_size, origin: layout.origin, seats }
 }

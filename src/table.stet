@@ -11,7 +11,7 @@
 import ./kernels { Indexes, Lanes, lane_count }
 import ./layout { Block, Layout, Patch }
 import ./sales { Account, Person }
-import ./sites { Roster, Site, Sites }
+import ./sites { SiteList, Site, Sites }
 
 // A weight of exp(-18) is about 15 in a billion.
 const max_cutoff: F32 = 18.0
@@ -31,7 +31,7 @@ pub type Table {
   pub readonly terms: Terms,
   pub readonly least_weight: F32,  // that a person is listed with
   pub readonly column_prices: List<F32>,
-  site_prices: List<List<Lanes>>,           // for each roster
+  site_prices: List<List<Lanes>>,           // for each section
   holder_prices: List<F32>,                 // for each person's cells as an incumbent
   pub readonly fractions: List<List<F32>>,  // each person's part of each office's column
 }
@@ -81,7 +81,7 @@ pub proof fn cells_are_eligible(
   require table.sites.fit(table.layout), table.layout.fits(team, accounts)
   require section < table.layout.sections.size,
     block.fits(team, accounts, table.layout.sections[section])
-  require every column in cells.columns { table.sites.rosters[section].has(column) }
+  require every column in cells.columns { table.sites.lists[section].has(column) }
   claim cells.are_eligible(team, accounts, table.sites, block)
 }
 
@@ -121,7 +121,7 @@ pub fn Table.new(layout: Layout, sites: Sites, prices: [F64], terms: Terms) -> T
     fractions.push(weights.map(weight => F32(weight / total)))
   }
 
-  site_prices = sites.by_roster(column_prices)
+  site_prices = sites.by_section(column_prices)
 
   // The incumbent's cell and their part of a tile add up to a weight with no charge for moving.
   spared_km = terms.move_km + blur_km * (-(-terms.move_km / blur_km).expm1()).ln()
@@ -140,17 +140,17 @@ pub type Workspace {
   count: Size = 0,  // of the candidates
   reach_km: F32 = 0.0,  // A tile is left out if it costs this much more than each row's best.
   reached: List<Indexes>,  // for each candidate, a bit for each block that it could weigh in
-  cheapest_group: Size = 0,  // of the roster, for the last patch
+  cheapest_group: Size = 0,  // in its section's list, for the last patch
   pub readonly columns: List<u32>,
   tiles: List<Lanes>,
 }
 
-pub spec fn Workspace.is_within(self, roster: Roster) -> Bool {
-  @count <= @candidates.size and every at in 0..@count { roster.has(@candidates[at].site.column) }
+pub spec fn Workspace.is_within(self, list: SiteList) -> Bool {
+  @count <= @candidates.size and every at in 0..@count { list.has(@candidates[at].site.column) }
 }
 
 pub fn Workspace.new(sites: Sites) -> Workspace {
-  groups = sites.rosters.map(roster => roster.points.size).max() else 0
+  groups = sites.lists.map(list => list.points.size).max() else 0
   blank = Candidate { site: Site { point: kernels.Points {}.at(0), column: 0 }, price: 0.0 }
   Workspace {
     candidates: List.filled(groups * lane_count, blank),
@@ -165,23 +165,23 @@ fn Table.reach_km(self, cells: Int) -> F32 { @terms.cell_cutoff(cells) * F32(@te
 // Finds the candidates from their distances to the patch's center alone, since an account's cost
 // differs from the center's by at most the radius. Then does the same for each block.
 simd fn Table.find_candidates(self, patch: Patch, edit space: Workspace) {
-  claim patch.section < @sites.rosters.size and space.is_within(@sites.rosters[patch.section])
+  claim patch.section < @sites.lists.size and space.is_within(@sites.lists[patch.section])
 
-  roster = @sites.rosters[patch.section]
+  list = @sites.lists[patch.section]
   prices = @site_prices[patch.section][..]
   edit tiles = space.tiles[..]
-  margin_km = 2.0 * patch.radius_km + @reach_km(roster.sites.size) + @rounding_km()
+  margin_km = 2.0 * patch.radius_km + @reach_km(list.sites.size) + @rounding_km()
 
   // The last patch's cheapest sites are usually cheap here too, and rule out most groups at a
   // glance.
   var best = F32.infinity()
-  if roster.points.get(space.cheapest_group) is some(points) {
+  if list.points.get(space.cheapest_group) is some(points) {
     best = kernels.least(
       kernels.sums(kernels.distances(patch.center, points), prices[space.cheapest_group])
     )
   }
 
-  for group, points in roster.points {
+  for group, points in list.points {
     var allowed_km = copy prices[group]
     for lane in 0..lane_count { allowed_km[lane] = best + margin_km - allowed_km[lane] }
     tiles[group] = kernels.infinities
@@ -196,13 +196,13 @@ simd fn Table.find_candidates(self, patch: Patch, edit space: Workspace) {
 
   limit = best + margin_km
   var count = 0
-  for group in 0..roster.points.size {
+  for group in 0..list.points.size {
     var mask = kernels.lanes_below(tiles[group], [limit; lane_count])
     while mask != 0 {
       at = mask.trailing_zeros()
       mask &= mask - 1
       space.candidates[count] = Candidate {
-        site: roster.sites[group * lane_count + at],
+        site: list.sites[group * lane_count + at],
         price: prices[group][at],
       }
 
@@ -230,7 +230,7 @@ simd fn Table.find_candidates(self, patch: Patch, edit space: Workspace) {
 
 // Gets ready to build the patch's blocks.
 pub inline fn Table.enter(self, patch: Patch, edit space: Workspace) {
-  claim patch.section < @sites.rosters.size and space.is_within(@sites.rosters[patch.section])
+  claim patch.section < @sites.lists.size and space.is_within(@sites.lists[patch.section])
 
   patch.blocks[0].prefetch()
   @find_candidates(patch, edit space)
@@ -251,11 +251,10 @@ pub inline fn Built.cells(self, space: Workspace) -> Cells {
 
 // Builds a block of the patch that was entered last.
 pub inline fn Table.build(self, patch: Patch, number: Size, edit space: Workspace) -> Built {
-  proved require patch.section < @sites.rosters.size
-    and space.is_within(@sites.rosters[patch.section])
-  claim space.is_within(@sites.rosters[patch.section])
+  proved require patch.section < @sites.lists.size and space.is_within(@sites.lists[patch.section])
+  claim space.is_within(@sites.lists[patch.section])
   claim result.count <= space.columns.size
-  claim every at in 0..result.count { @sites.rosters[patch.section].has(space.columns[at]) }
+  claim every at in 0..result.count { @sites.lists[patch.section].has(space.columns[at]) }
 
   block = patch.blocks[number]
   (sharpness, reach_km) = (F32(1.0 / @terms.blur_km), space.reach_km)
@@ -290,7 +289,7 @@ pub inline fn Table.build(self, patch: Patch, number: Size, edit space: Workspac
   var limits = copy lowest, kept = 0
   for lane in 0..lane_count { limits[lane] += reach_km }
   for at in 0..count {
-    invariant every done in 0..count { @sites.rosters[patch.section].has(columns[done]) }
+    invariant every done in 0..count { @sites.lists[patch.section].has(columns[done]) }
 
     costs = tiles[at]
     (columns[kept], tiles[kept]) = (columns[at], costs)
