@@ -28,7 +28,7 @@ fn choose_owner(team: [Person], account: Account) -> u32 {
   require team.size <= nobody
   claim follows_rules(team, account, result) and leaves_idle_alone(team, account, result)
 
-  if account.incumbent is :person(holder) and may_own(team, holder, account) { return holder }
+  if sales.eligible_holder(team, account) is some(holder) { return holder }
   var nearest = nobody, least = 0.0
   for person, member in team {
     chord = account.place.squared_chord(member.base)

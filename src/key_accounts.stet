@@ -82,8 +82,8 @@ pub fn give_back(team: [Person], accounts: [Account], keys: [Size], edit plan: P
   var has_given = false
   for index in keys {
     (account, owner) = (accounts[index], plan.owners[index])
-    :person(holder) = account.incumbent else continue
-    if holder == owner or not may_own(team, holder, account) { continue }
+    if account.is_held_by(owner) { continue }
+    holder = sales.eligible_holder(team, account) else continue
     move = Transfer { account: index, giver: holder, taker: owner }
     if move.saves_overtime(team, accounts, plan) { continue }
     plan.reassign(team, accounts, index, holder)

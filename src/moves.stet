@@ -1,7 +1,7 @@
 // Which accounts a plan moves, and why.
 import ./fairness { to_hours }
 import ./plan { Plan }
-import ./sales { Account, Person, may_own, nobody }
+import ./sales { Account, Person, nobody }
 import ./score
 
 // An account that goes from one member of the team to another. It's only a move if the giver is its
@@ -97,8 +97,8 @@ pub proof fn count_with_owner(
 
 // Whether the account's owner is on the team but may not keep it, and someone else may have it.
 fn is_forced(team: [Person], account: Account) -> Bool {
-  account.incumbent is :person(holder)
-    and not may_own(team, holder, account)
+  account.incumbent is :person(_)
+    and sales.eligible_holder(team, account) is none
     and sales.obstacle(team, account) is none
 }
 

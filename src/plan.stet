@@ -128,8 +128,8 @@ pub fn Plan.checked(team: [Person], accounts: [Account], take owners: List<u32>)
 
   for index, account in accounts {
     check_owner(team, account, owners[index])
-    if account.work == 0 and account.incumbent is :person(holder) and holder != owners[index] {
-      if may_own(team, holder, account) { panic("an account of 0 hours has left its owner") }
+    if account.work == 0 and sales.eligible_holder(team, account) is some(holder) {
+      if holder != owners[index] { panic("an account of 0 hours has left its owner") }
     }
   }
 

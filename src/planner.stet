@@ -109,11 +109,6 @@ fn make_atlas(team: [Person], accounts: [Account], shares: Shares) -> (Atlas, F6
   (atlas, typical_km)
 }
 
-fn eligible_holder(team: [Person], account: Account) -> u32 {
-  :person(holder) = account.incumbent else return sales.nobody
-  if sales.may_own(team, holder, account) { holder } else { sales.nobody }
-}
-
 pub fn Planner.new(
   take team: List<Person>,
   take accounts: List<Account>,
@@ -130,7 +125,7 @@ pub fn Planner.new(
     () => make_atlas(team, accounts, shares),
     () => (
       Queue(team, accounts, shares, F32(least_large_hours(accounts.size, shares))),
-      accounts.map(account => eligible_holder(team, account)),
+      accounts.map(account => sales.eligible_holder(team, account) else sales.nobody),
       fairness.to_hours(accounts.sum(account => Int(account.work))),
       key_accounts.find(accounts),
       idle.assign(team, accounts),

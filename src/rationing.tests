@@ -97,11 +97,7 @@ test "mending is never less fair, and saving never dearer or out of the band" (s
   team = samples.tightened(drawn, accounts, [0.6, 0.97, 1.2][rng.below(3)])
   shares = Shares(team, accounts)
   atlas = Atlas(Layout(team, accounts, shares.pools))
-  holders = accounts.map(one => if one.incumbent is :person(holder) and may_own(team, holder, one) {
-    holder
-  } else {
-    nobody
-  })
+  holders = accounts.map(one => sales.eligible_holder(team, one) else nobody)
 
   market = Market { team, accounts, holders, atlas, prices: [], move_km: 20.0, blur_km: 1.0 }
   var owners = accounts.map(one => {

@@ -120,11 +120,19 @@ pub spec fn all_serve(team: [Person], people: [Size], language: Language) -> Boo
   every person in people { person < team.size and team[person].can_serve(language) }
 }
 
+// Returns the account's present owner, if they may keep it.
+pub inline fn eligible_holder(team: [Person], account: Account) -> u32? {
+  if account.incumbent is :person(holder) and may_own(team, holder, account) {
+    holder
+  } else {
+    none
+  }
+}
+
 // Whether plans are made around the account. A key account whose owner may not keep it is placed as
 // usual, since a lock would make it unassignable.
 pub fn counts_as_locked(team: [Person], account: Account) -> Bool {
-  account.is_locked
-    or (account.is_key and account.incumbent is :person(holder) and may_own(team, holder, account))
+  account.is_locked or (account.is_key and eligible_holder(team, account) is not none)
 }
 
 // Whether a plan that has placed the account may still move it, to even the loads or to save cost.
@@ -134,9 +142,7 @@ pub fn is_movable(team: [Person], account: Account) -> Bool {
 
 // Returns the holder of an account that counts as locked, if they may keep it.
 pub fn locked_owner(team: [Person], account: Account) -> u32? {
-  if not counts_as_locked(team, account) { return none }
-  :person(holder) = account.incumbent else return none
-  if may_own(team, holder, account) { holder } else { none }
+  if counts_as_locked(team, account) { eligible_holder(team, account) } else { none }
 }
 
 // Why nobody may own an account.

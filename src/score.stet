@@ -150,7 +150,7 @@ fn find_territories(team: [Person], accounts: [Account], plan: Plan) -> List<Ter
       territories[owner].gained_hours += to_hours(account.work)
       territories[holder].lost += 1
       territories[holder].lost_keys += Int(
-        account.is_key and team[holder].can_serve(account.language)
+        account.is_key and sales.eligible_holder(team, account) is not none
       )
     }
   }
