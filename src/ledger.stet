@@ -1,6 +1,6 @@
 // Each person's load, and what moving work between two people would do.
 import ./fairness { Band }
-import ./sales { Person, work_per_hour }
+import ./sales { Person, overtime_saved, work_per_hour }
 
 data Column { load: Int, least: Int, most: Int, capacity: Int }
 
@@ -31,8 +31,6 @@ pub fn Ledger.new(team: [Person], bands: [Band], loads: [Int]) -> Ledger {
 
 pub fn Ledger.team_size(self) -> Size { @people.size }
 
-fn Column.overload(self, load: Int) -> Int { max(load - @capacity, 0) }
-
 // Squaring makes two small misses better than one large one.
 fn Column.squared_miss(self, load: Int) -> i128 {
   miss = i128(max(max(load - @most, @least - load), 0))
@@ -54,10 +52,7 @@ pub inline fn Ledger.effect(self, from: Size, to: Size, work: Int, cost: F64) ->
   (giver, taker) = (@people[from], @people[to])
   (less, more) = (giver.load - work, taker.load + work)
   Effect {
-    overload: giver.overload(less)
-      - giver.overload(giver.load)
-      + taker.overload(more)
-      - taker.overload(taker.load),
+    overload: -overtime_saved(work, giver.capacity - giver.load, taker.capacity - taker.load),
     squared_misses: giver.squared_miss(less)
       - giver.squared_miss(giver.load)
       + taker.squared_miss(more)

@@ -115,14 +115,10 @@ pub fn Transfer.added_km(self, team: [Person], accounts: [Account]) -> F64 {
 
 pub type Reason = forced | overtime | nearer | balance | other
 
-// The two people's overtime, if this much work went back to the old owner.
-fn Transfer.overtime(self, team: [Person], plan: Plan, returned: Int) -> Int {
-  max(returned - plan.room(team, @giver), 0) + max(-returned - plan.room(team, @taker), 0)
-}
-
 // Whether giving just this account back would raise the team's overtime.
 pub fn Transfer.saves_overtime(self, team: [Person], accounts: [Account], plan: Plan) -> Bool {
-  @overtime(team, plan, accounts[@account].work) > @overtime(team, plan, 0)
+  sales.overtime_saved(accounts[@account].work, plan.room(team, @taker), plan.room(team, @giver))
+    < 0
 }
 
 fn gap(load: Int, fair_hours: F64) -> F64 {

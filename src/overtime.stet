@@ -2,7 +2,7 @@
 // room. So whatever overtime it leaves is offered to the whole team.
 import ./moves { Limit }
 import ./plan { Plan }
-import ./sales { Account, Language, Person, may_own, nobody }
+import ./sales { Account, Language, Person, may_own, nobody, overtime_saved }
 import ./score
 
 pub spec fn excess(load: Int, person: Person) -> Int { max(load - person.capacity, 0) }
@@ -73,12 +73,6 @@ pub spec fn is_relieved_but_for_keys(
   }
 }
 
-// Whether two people have less overtime between them once this work has moved. The taker may end up
-// with some, if it's less than the giver sheds.
-fn lessens_overtime(work: Int, giver_room: Int, taker_room: Int) -> Bool {
-  giver_room < 0 < taker_room and 0 < work < taker_room - giver_room
-}
-
 // Whether nobody who can serve the language has more room than this.
 spec fn is_most_room(team: [Person], loads: [Int], language: Language, most: Int) -> Bool {
   loads.size == team.size and every at, person in team {
@@ -113,7 +107,7 @@ fn find_movable(team: [Person], accounts: [Account], plan: Plan) -> List<Size> {
     if owner == nobody or plan.room(team, owner) >= 0 or accounts[index].is_locked { continue }
     Account { work, language, .. } = accounts[index]
     most = rooms.get_or_insert_by(language, () => most_room(team, plan, language))
-    if lessens_overtime(work, plan.room(team, owner), most) { movable.push(index) }
+    if overtime_saved(work, plan.room(team, owner), most) > 0 { movable.push(index) }
   }
 
   movable
@@ -209,11 +203,9 @@ fn best_move(
   giver_room = plan.room(team, giver)
   var best: Move? = none
   for taker in takers {
-    taker_room = plan.room(team, taker)
-    if not lessens_overtime(account.work, giver_room, taker_room) { continue }
-    if not may_own(team, taker, account) { continue }
+    saved = overtime_saved(account.work, giver_room, plan.room(team, taker))
+    if saved <= 0 or not may_own(team, taker, account) { continue }
 
-    saved = min(account.work, -giver_room) - max(account.work - taker_room, 0)
     added = (cost(account, taker) - cost(account, giver)) * F64(account.work)
     rank = if account.is_key_of(giver) {
       (F64(-saved), added)

@@ -132,7 +132,7 @@ pub fn Roster.undo(edit self, made: [Transfer]) {
 pub inline fn Roster.harm(self, giver: u32, taker: u32, work: Int) -> (Int, F64) {
   (from, to) = (@desks[giver], @desks[taker])
   (
-    from.overtime(-work) - from.overtime() + to.overtime(work) - to.overtime(),
+    -sales.overtime_saved(work, from.capacity - from.load, to.capacity - to.load),
     from.added_squares(-work) + to.added_squares(work),
   )
 }

@@ -6,6 +6,14 @@ pub const work_per_hour = 100
 pub const max_hours = 1_000_000_000  // This keeps the sums of work far from overflowing.
 pub type Work = Int where 0 <= it <= max_hours * work_per_hour
 
+// The overtime that two people are spared between them if this work goes from the giver to the
+// taker. It's negative if they end with more. Room is capacity less load, so overtime is below 0.
+pub inline fn overtime_saved(work: Int, giver_room: Int, taker_room: Int) -> Int {
+  shed = min(giver_room + work, 0) - min(giver_room, 0)
+  gained = min(taker_room, 0) - min(taker_room - work, 0)
+  shed - gained
+}
+
 // Languages are numbered as they're read, and `Names` has their texts.
 pub type Language = u32
 

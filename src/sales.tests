@@ -29,3 +29,12 @@ test "a set of languages has just its members" (members: List<u8>, asked: u16) {
   expect members.all(member => languages.has(member))
   expect languages.has(asked) == members.any(member => member == asked)
 }
+
+test "the overtime that's saved is what the giver sheds, less what the taker gains" {
+  expect overtime_saved(10, -4, 20) == 4 and overtime_saved(10, -15, 20) == 10
+  expect overtime_saved(10, -4, 7) == 1 and overtime_saved(10, -4, 6) == 0
+  expect overtime_saved(10, 5, 7) == -3 and overtime_saved(10, -15, -1) == 0
+
+  // In a swap, the giver may get more work back than they gave.
+  expect overtime_saved(-10, 7, -4) == 1
+}

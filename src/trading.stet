@@ -10,7 +10,7 @@ const most_partners = 16
 data Pair { giver: u32, taker: u32, overtime: Int, room: Int }
 
 // The overtime that the two are spared if the taker ends up with this much more work.
-fn Pair.saved(self, work: Int) -> Int { min(work, @overtime) - max(work - @room, 0) }
+fn Pair.saved(self, work: Int) -> Int { sales.overtime_saved(work, -@overtime, @room) }
 
 data Trade {
   taker: u32,
