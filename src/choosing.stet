@@ -19,7 +19,7 @@ pub fn Need.surplus(self, roster: Roster) -> F64 {
   desk = roster.desks[@person]
   match @aim {
     :overtime => F64(desk.overtime())
-    :band => F64(desk.load) - F64(desk.load).clamp(desk.least, desk.most)
+    :band => F64(desk.load) - F64(desk.load).clamp(desk.band.least, desk.band.most)
   }
 }
 
@@ -46,7 +46,7 @@ fn wanted_work(roster: Roster, giver: u32, taker: u32) -> F64 {
   (from, to) = (roster.desks[giver], roster.desks[taker])
   if from.fair + to.fair == 0.0 { return 0.0 }
   evening = (F64(from.load) * to.fair - F64(to.load) * from.fair) / (from.fair + to.fair)
-  needed = max(F64(from.load) - from.most, to.least - F64(to.load))
+  needed = max(F64(from.load) - from.band.most, to.band.least - F64(to.load))
   (excess, room) = (F64(from.load - from.capacity), F64(to.capacity - to.load))
   min(evening, needed).clamp(min(excess, room), max(excess, room))
 }

@@ -2,30 +2,30 @@
 // when the table met a band by splitting one large account. So a load that's still far outside its
 // band is mended by harmless moves, among the whole team. Such a move brings someone nearer their
 // band, takes nobody farther from theirs, and adds no overtime.
+import ./band { Band, small_miss }
 import ./earth { Place }
 import ./moves { Limit }
 import ./plan { Plan }
 import ./sales { Account, Person, is_movable, may_own, nobody, work_per_hour }
 import ./score
 
-// A load may miss its band by one percentage point, and still be left as it is.
-pub const small_miss = 0.01
+// One person's band, and a small miss of it, as work.
+pub data Edges { band: Band, slack: F64 }
 
-// The ends of one person's band, and a small miss of it, as work.
-pub data Edges { least: F64, most: F64, slack: F64 }
+// This keeps a float's last digits from making a move look useful, or from putting a load that's
+// right on an edge outside it.
+fn rounded(work: F64) -> F64 { (1024.0 * work).round() / 1024.0 }
 
-// They're rounded to a 1,024th, so that a float's last digits don't make a move look useful, or put
-// a load that's right on an edge outside it.
 pub fn Edges.new(fair_hours: F64, tolerance: F64) -> Edges {
-  fair = 1024.0 * fair_hours * F64(work_per_hour)
+  fair = fair_hours * F64(work_per_hour)
+  Band { least, most } = Band.around(fair, tolerance)
   Edges {
-    least: (fair * (1.0 - tolerance)).round() / 1024.0,
-    most: (fair * (1.0 + tolerance)).round() / 1024.0,
-    slack: (fair * small_miss).round() / 1024.0,
+    band: Band { least: rounded(least), most: rounded(most) },
+    slack: rounded(fair * small_miss),
   }
 }
 
-fn Edges.miss(self, load: Int) -> F64 { max(max(F64(load) - @most, @least - F64(load)), 0.0) }
+fn Edges.miss(self, load: Int) -> F64 { max(@band.beyond(F64(load)), 0.0) }
 
 // How much nearer the band this load gets by the added work. It's negative if it ends farther out.
 fn Edges.gain(self, load: Int, added: Int) -> F64 { @miss(load) - @miss(load + added) }
@@ -41,19 +41,20 @@ data Round {
 }
 
 // Returns none if nobody is far off.
-fn start_round(team: [Person], plan: Plan, bands: [Edges]) -> Round? {
-  is_far_off = List.filled_by(team.size, at => bands[at].miss(plan.loads[at]) > bands[at].slack)
+fn start_round(team: [Person], plan: Plan, edges: [Edges]) -> Round? {
+  is_far_off = List.filled_by(team.size, at => edges[at].miss(plan.loads[at]) > edges[at].slack)
   if not is_far_off.has(true) { return none }
 
   var everyone = List.filled_by(team.size, at => {
-    (band, load) = (bands[at], plan.loads[at])
-    room = min(band.most + band.miss(load) - F64(load), F64(max(plan.room(team, at), 0)))
+    (own, load) = (edges[at], plan.loads[at])
+    room = min(own.band.most + own.miss(load) - F64(load), F64(max(plan.room(team, at), 0)))
     Taker { person: u32(at), base: team[at].base, room }
   })
 
   everyone.sort_by(taker => -taker.room)
   short = everyone.filter(
-    taker => is_far_off[taker.person] and F64(plan.loads[taker.person]) < bands[taker.person].least
+    taker => is_far_off[taker.person]
+      and F64(plan.loads[taker.person]) < edges[taker.person].band.least
   )
   Round { is_far_off, everyone, short }
 }
@@ -74,7 +75,7 @@ fn Round.best_move(
   team: [Person],
   accounts: [Account],
   plan: Plan,
-  bands: [Edges],
+  edges: [Edges],
   index: Size,
   may_spend: Bool,
   cost: fn(Account, u32) -> F64,
@@ -88,7 +89,7 @@ fn Round.best_move(
   (account, giver) = (accounts[index], plan.owners[index])
   if giver == nobody or (not may_spend and account.is_held_by(giver)) { return none }
   work = account.work
-  given = bands[giver].gain(plan.loads[giver], -work)
+  given = edges[giver].gain(plan.loads[giver], -work)
   if given < 0.0 or not is_movable(team, account) { return none }
 
   // The taker may get as much overtime as the giver sheds.
@@ -103,7 +104,7 @@ fn Round.best_move(
     // Earlier moves may have used up that room.
     if max(plan.room(team, person), 0) < least_room { continue }
     if person == giver or not may_own(team, person, account) { continue }
-    taken = bands[person].gain(plan.loads[person], work)
+    taken = edges[person].gain(plan.loads[person], work)
     gain = relief + if @is_far_off[person] { taken } else { 0.0 }
     if taken < 0.0 or gain <= 0.0 { continue }
 
@@ -124,7 +125,7 @@ fn Round.best_move(
 pub fn make_moves(
   team: [Person],
   accounts: [Account],
-  bands: [Edges],
+  edges: [Edges],
   edit plan: Plan,
   limit: Limit,
   cost: fn(Account, u32) -> F64,
@@ -133,11 +134,11 @@ pub fn make_moves(
   claim plan.is_valid(team, accounts) and moves.is_within(limit, accounts, plan.owners)
   claim result or identical(plan, old plan)
 
-  var round = start_round(team, plan, bands) else return false
+  var round = start_round(team, plan, edges) else return false
   var spare = limit.map(most => most - moves.count(accounts, plan.owners))
   var waiting = Heap<Move>()
   for index in 0..accounts.size {
-    move = round.best_move(team, accounts, plan, bands, index, spare != 0, cost) else continue
+    move = round.best_move(team, accounts, plan, edges, index, spare != 0, cost) else continue
     waiting.push(move, (a, b) => a.is_before(b))
   }
 
@@ -151,7 +152,7 @@ pub fn make_moves(
 
     // After the earlier moves, it may do less good, or have to go farther. Then it waits its turn.
     index = wanted.account
-    move = round.best_move(team, accounts, plan, bands, index, spare != 0, cost) else continue
+    move = round.best_move(team, accounts, plan, edges, index, spare != 0, cost) else continue
     if wanted.is_before(move) {
       waiting.push(move, (a, b) => a.is_before(b))
       continue
@@ -160,7 +161,7 @@ pub fn make_moves(
     (account, giver) = (accounts[index], plan.owners[index])
     proof moves.count_with_owner(accounts, plan.owners, index, move.taker, accounts.size)
     plan.reassign(team, accounts, index, move.taker)
-    if F64(plan.loads[move.taker]) >= bands[move.taker].least {
+    if F64(plan.loads[move.taker]) >= edges[move.taker].band.least {
       round.short.retain(taker => taker.person != move.taker)
     }
 

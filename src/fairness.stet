@@ -2,6 +2,7 @@
 // capacity, as languages and locks allow. Sinkhorn scaling only converges on loads that can be
 // reached, so it aims at these and not at the team's average. Here and in rounding, a key account
 // that can stay with its owner counts as locked.
+import ./band { Band }
 import ./sales { Account, Language, Person, counts_as_locked, work_per_hour }
 
 // Unlocked accounts that need the same language, or none, and so can go to the same people.
@@ -12,9 +13,6 @@ pub data Shares {
   locked_work: List<Int>,  // for each person
   fair_hours: List<F64>,   // for each person, including the locked ones
 }
-
-// The least and the most hours that a plan aims to give someone.
-pub data Band { least: F64, most: F64 }
 
 pub fn to_hours(work: Int) -> F64 { F64(work) / F64(work_per_hour) }
 
@@ -187,11 +185,10 @@ pub fn Shares.open_count(self) -> Int { @pools.sum(pool => pool.accounts.size) }
 
 pub fn Shares.open_hours(self) -> F64 { @pools.sum(pool => pool.hours) }
 
-// Returns the loads within `tolerance` of a fair share, such as 0.1 for a tenth either way. The
-// band stops at the capacity, so that nobody is given overtime while a colleague could do the work.
-pub fn band(fair_hours: F64, capacity: F64, tolerance: F64) -> Band {
-  least = fair_hours * (1.0 - tolerance)
-  most = fair_hours * (1.0 + tolerance)
+// Returns the hours that a plan aims to give someone. They stop at the capacity, so that nobody is
+// given overtime while a colleague could do the work.
+pub fn target_band(fair_hours: F64, capacity: F64, tolerance: F64) -> Band {
+  Band { least, most } = Band.around(fair_hours, tolerance)
   if is_overbooked(fair_hours, capacity) { return Band { least: max(least, capacity), most } }
   Band { least, most: min(most, max(capacity, fair_hours)) }
 }
@@ -208,5 +205,8 @@ pub fn Shares.unlocked_bands(self, bands: [Band]) -> List<Band> {
 }
 
 pub fn Shares.bands(self, team: [Person], tolerance: F64) -> List<Band> {
-  List.filled_by(team.size, at => band(@fair_hours[at], to_hours(team[at].capacity), tolerance))
+  List.filled_by(
+    team.size,
+    at => target_band(@fair_hours[at], to_hours(team[at].capacity), tolerance),
+  )
 }

@@ -27,9 +27,9 @@ test "an overbooked specialist takes no general work" {
 }
 
 test "a band never crosses the capacity" {
-  expect band(80.0, 200.0, 0.25) == Band { least: 60.0, most: 100.0 }
-  expect band(80.0, 90.0, 0.25) == Band { least: 60.0, most: 90.0 }
-  expect band(80.0, 70.0, 0.25) == Band { least: 70.0, most: 100.0 }
+  expect target_band(80.0, 200.0, 0.25) == Band { least: 60.0, most: 100.0 }
+  expect target_band(80.0, 90.0, 0.25) == Band { least: 60.0, most: 90.0 }
+  expect target_band(80.0, 70.0, 0.25) == Band { least: 70.0, most: 100.0 }
 }
 
 // By Hall's theorem, loads can be reached if every group has the work that only it can do. They're

@@ -1,6 +1,6 @@
 // Decides which accounts are worth repairing. The large ones are, and so are those that could mend
 // a load that's out of its band. Any other account only moves to one of its picks who costs less.
-import ./fairness { Band }
+import ./band { Band }
 import ./ledger { Ledger }
 import ./lottery { PickList, Picks }
 import ./market { Market }

@@ -1,7 +1,7 @@
 // Sinkhorn scaling of a digest, 16 columns at a time. It forecasts the prices that would balance
 // the whole table.
+import ./band { Band }
 import ./digest { Digest }
-import ./fairness { Band }
 import ./kernels { Lanes, between, lane_count }
 import ./table { Table }
 

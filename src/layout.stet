@@ -130,7 +130,8 @@ fn grid_line(slope: F64) -> Int {
   ((slope + 1.0) * F64(1 << (grid_bits - 1))).to_int_clamped(0, (1 << grid_bits) - 1)
 }
 
-// Sorting by the result keeps neighbors together.
+// Sorting by the result keeps neighbors together. The curve only jumps between the cube's faces, so
+// it makes tighter blocks than `rounding.morton_code` would.
 pub fn curve_position(place: Place) -> u32 {
   Place { x, y, z } = place
   (face, depth, across, up) = if z.abs() >= max(x.abs(), y.abs()) {

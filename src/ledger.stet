@@ -1,7 +1,8 @@
 // Each person's load, and what moving work between two people would do.
-import ./fairness { Band }
+import ./band { Band }
 import ./sales { Person, overtime_saved, work_per_hour }
 
+// One person's load, band and capacity, in whole work.
 data Column { load: Int, least: Int, most: Int, capacity: Int }
 
 pub type Ledger { people: List<Column> }

@@ -1,4 +1,5 @@
 // The plain version of the fractional table: dense, in double precision, and a cell at a time.
+import ./band { Band }
 import ./fairness
 import ./sales { Account, Person }
 
@@ -54,7 +55,7 @@ pub fn largest_difference(a: [List<F64>], b: [List<F64>]) -> F64 {
 pub fn scale(
   accounts: [Account],
   rows: [List<F64>],
-  bands: [fairness.Band],
+  bands: [Band],
   blur_km: F64,
 ) -> List<List<F64>> {
   weights = rows.map(row => row_shares(row, bands.map(_ => 0.0), blur_km))
@@ -91,7 +92,7 @@ pub fn scale(
 }
 
 // A load has to be in its band, and at the edge of it if there's a price to hold it there.
-pub fn expect_balanced(load: F64, price: F64, band: fairness.Band, least_slack: F64) {
+pub fn expect_balanced(load: F64, price: F64, band: Band, least_slack: F64) {
   slack = 0.002 * band.most + least_slack
   expect band.least - slack <= load <= band.most + slack
   expect price <= 0.0 or load >= band.most - slack

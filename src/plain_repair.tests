@@ -1,5 +1,5 @@
 // The plain version of repair, which looks at every offer and every border in every pass.
-import ./fairness { Band }
+import ./band { Band }
 import ./sales { Account, Person, work_per_hour }
 
 // An owner that an account could have.

@@ -2,8 +2,9 @@
 // mends any overtime and misses of the band that are left.
 import parallel
 import ./atlas { Atlas }
+import ./band { Band }
 import ./evening { Edges }
-import ./fairness { Band, Shares }
+import ./fairness { Shares }
 import ./finishing
 import ./idle { Assignment }
 import ./key_accounts

@@ -1,5 +1,5 @@
 import random
-import ./fairness { Band }
+import ./band { Band }
 import ./plain_repair
 import ./samples { account, person }
 

@@ -1,6 +1,7 @@
 // A plan that's being changed one account at a time, under a limit on moves. It keeps each person's
 // accounts by size, so that one of about the right size is quick to find.
 import random
+import ./band { Band }
 import ./market { Market }
 import ./moves { Transfer }
 import ./sales { Language, Person, is_movable, nobody, work_per_hour }
@@ -19,8 +20,8 @@ pub inline fn Shelf.near(self, work: F64, count: Size) -> [Item] {
   @items[max(at - count, 0)..min(at + count, @items.size)]
 }
 
-// One person's work. Their band is from `least` to `most`.
-pub data Desk { load: Int, capacity: Int, fair: F64, least: F64, most: F64, shelves: List<Shelf> }
+// One person's load, capacity, fair share and band, all as work.
+pub data Desk { load: Int, capacity: Int, fair: F64, band: Band, shelves: List<Shelf> }
 
 // The overtime that they'd have with this much more work.
 pub inline fn Desk.overtime(self, added: Int = 0) -> Int { max(@load + added - @capacity, 0) }
@@ -30,7 +31,7 @@ pub const miss_per_point = 1e7
 // How far outside their band they'd be with this much more work. It's in whole billionths of their
 // fair share, so that a float's last digits don't make a move look useful.
 pub inline fn Desk.miss(self, added: Int = 0) -> F64 {
-  beyond = max(F64(@load + added) - @most, @least - F64(@load + added))
+  beyond = @band.beyond(F64(@load + added))
   if beyond <= 0.0 or @fair == 0.0 { return 0.0 }
   (100.0 * miss_per_point * beyond / @fair).floor()
 }
@@ -63,8 +64,8 @@ pub fn Roster.new(
 ) -> Roster {
   var desks = List.filled_by(market.team.size, at => {
     fair = fair_hours[at] * F64(work_per_hour)
-    (least, most) = (fair * (1.0 - tolerance), fair * (1.0 + tolerance))
-    Desk { load: 0, capacity: market.team[at].capacity, fair, least, most, shelves: [] }
+    band = Band.around(fair, tolerance)
+    Desk { load: 0, capacity: market.team[at].capacity, fair, band, shelves: [] }
   })
 
   for index, account in market.accounts {

@@ -50,6 +50,8 @@ pub spec fn Queue.is_within(self, layout: Layout) -> Bool {
 }
 
 // Interleaves the bits of the coordinates, so that sorting by the result keeps neighbors together.
+// `layout.curve_position` does that too, but in another order. Repair breaks its ties in this one,
+// so using that here would change the plans.
 fn morton_code(place: Place) -> Int {
   var code = 0
   for x in place.axes() {

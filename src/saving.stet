@@ -17,7 +17,7 @@ fn find_windows(desks: [Desk]) -> List<Window> {
   desks.map(desk => {
     miss = if desk.miss() == 0.0 { 0.0 } else { min(desk.miss() + leeway, widest) }
     (load, extra) = (F64(desk.load), desk.fair * miss / (100.0 * miss_per_point))
-    Window { least: min(desk.least - extra, load), most: max(desk.most + extra, load) }
+    Window { least: min(desk.band.least - extra, load), most: max(desk.band.most + extra, load) }
   })
 }
 

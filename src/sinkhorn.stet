@@ -2,8 +2,8 @@
 // the columns so that every load is in its band. A column's scale is kept as a price in kilometers:
 // a positive one turns work away from a busy person, and a negative one draws it to an idle one.
 import ./atlas { Atlas }
+import ./band { Band }
 import ./descent
-import ./fairness { Band }
 import ./layout { Layout }
 import ./sweep { Kept }
 import ./table { Terms }

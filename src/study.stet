@@ -1,6 +1,6 @@
 // A study is a series of ever fairer plans for each move cost.
 import parallel
-import ./evening { small_miss }
+import ./band { small_miss }
 import ./key_accounts
 import ./moves
 import ./overtime
