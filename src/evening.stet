@@ -4,6 +4,7 @@
 // band, takes nobody farther from theirs, and adds no overtime.
 import ./band { Band, small_miss }
 import ./earth { Place }
+import ./market { Market }
 import ./moves { Limit }
 import ./plan { Plan }
 import ./sales { Account, Person, is_movable, may_own, nobody, work_per_hour }
@@ -72,20 +73,19 @@ fn Move.is_before(self, other: Move) -> Bool { (@rank, @account) < (other.rank, 
 // the plan's count.
 fn Round.best_move(
   self,
-  team: [Person],
-  accounts: [Account],
+  market: Market,
   plan: Plan,
   edges: [Edges],
   index: Size,
   may_spend: Bool,
-  cost: fn(Account, u32) -> F64,
 ) -> Move? {
   claim if result is some(move) {
     move.account == index
-      and index < accounts.size
-      and (may_spend or not accounts[index].is_held_by(plan.owners[index]))
+      and index < market.accounts.size
+      and (may_spend or not market.accounts[index].is_held_by(plan.owners[index]))
   }
 
+  Market { team, accounts, .. } = market
   (account, giver) = (accounts[index], plan.owners[index])
   if giver == nobody or (not may_spend and account.is_held_by(giver)) { return none }
   work = account.work
@@ -95,7 +95,7 @@ fn Round.best_move(
   // The taker may get as much overtime as the giver sheds.
   least_room = work - min(work, max(-plan.room(team, giver), 0))
   relief = if @is_far_off[giver] { given } else { 0.0 }
-  own_cost = cost(account, giver)
+  own_cost = market.cost(account, giver)
   var best: Move? = none, reach = F64.infinity()
   for Taker { person, base, room } in if relief > 0.0 { @everyone[..] } else { @short[..] } {
     if room < F64(least_room) { break }
@@ -108,11 +108,12 @@ fn Round.best_move(
     gain = relief + if @is_far_off[person] { taken } else { 0.0 }
     if taken < 0.0 or gain <= 0.0 { continue }
 
-    rank = (max(cost(account, person) - own_cost, 0.0) * (F64(work) / gain), -gain)
+    rank = (max(market.cost(account, person) - own_cost, 0.0) * (F64(work) / gain), -gain)
     if best is some(rival) and rival.rank <= rank { continue }
     best = Move { account: index, taker: person, rank }
 
-    // Nobody gains more than the work, so anyone who's farther than this would be dearer.
+    // Nobody gains more than the work, and a cost is at least the distance. So anyone who's farther
+    // than this would be dearer.
     reach = ((own_cost + rank.0 * (relief / F64(work) + 1.0)) / earth.radius_km).powi(2)
   }
 
@@ -120,25 +121,20 @@ fn Round.best_move(
 }
 
 // Takes whoever is far off as near to their band as it can, by harmless moves within the limit,
-// from the cheapest. Returns whether there were any. `cost` is that of an hour of an account with
-// some owner, and is at least its distance.
-pub fn make_moves(
-  team: [Person],
-  accounts: [Account],
-  edges: [Edges],
-  edit plan: Plan,
-  limit: Limit,
-  cost: fn(Account, u32) -> F64,
-) -> Bool {
-  proved require plan.is_valid(team, accounts) and moves.is_within(limit, accounts, plan.owners)
-  claim plan.is_valid(team, accounts) and moves.is_within(limit, accounts, plan.owners)
+// from the cheapest. Returns whether there were any.
+pub fn make_moves(market: Market, edges: [Edges], edit plan: Plan, limit: Limit) -> Bool {
+  proved require plan.is_valid(market.team, market.accounts)
+    and moves.is_within(limit, market.accounts, plan.owners)
+  claim plan.is_valid(market.team, market.accounts)
+    and moves.is_within(limit, market.accounts, plan.owners)
   claim result or identical(plan, old plan)
 
+  Market { team, accounts, .. } = market
   var round = start_round(team, plan, edges) else return false
   var spare = limit.map(most => most - moves.count(accounts, plan.owners))
   var waiting = Heap<Move>()
   for index in 0..accounts.size {
-    move = round.best_move(team, accounts, plan, edges, index, spare != 0, cost) else continue
+    move = round.best_move(market, plan, edges, index, spare != 0) else continue
     waiting.push(move, (a, b) => a.is_before(b))
   }
 
@@ -152,7 +148,7 @@ pub fn make_moves(
 
     // After the earlier moves, it may do less good, or have to go farther. Then it waits its turn.
     index = wanted.account
-    move = round.best_move(team, accounts, plan, edges, index, spare != 0, cost) else continue
+    move = round.best_move(market, plan, edges, index, spare != 0) else continue
     if wanted.is_before(move) {
       waiting.push(move, (a, b) => a.is_before(b))
       continue

@@ -9,11 +9,8 @@ fn evened(
   limit: Limit = none,
 ) -> List<u32> {
   var plan = Plan(team, accounts, owners)
-  bands = team.map(_ => Edges(100.0, 0.1))
-  _ = make_moves(team, accounts, bands, edit plan, limit, (one, owner) => {
-    one.place.km_to(team[owner].base)
-  })
-
+  edges = team.map(_ => Edges(100.0, 0.1))
+  samples.with_market(team, accounts, market => { _ = make_moves(market, edges, edit plan, limit) })
   expect plan == Plan(team, accounts, plan.owners)
   plan.owners
 }
@@ -89,17 +86,16 @@ test "an account's best move is the cheapest for what it mends, of all that are 
   }
 
   plan = Plan(team, accounts, owners)
-  bands = team.map(_ => Edges(100.0, 0.1))
-  round = start_round(team, plan, bands) else return
-  for index in 0..accounts.size {
-    least = prices.filter_map((pair, price) => if pair.0 == index { price } else { none }).min()
-    move = round.best_move(team, accounts, plan, bands, index, true, (one, owner) => {
-      one.place.km_to(team[owner].base)
-    })
-
-    expect (move is none) == (least is none)
-    if move is some(best) and least is some(price) {
-      expect prices[(index, best.taker)].is_near(price, 1e-6) and best.rank.0.is_near(price, 1e-6)
+  edges = team.map(_ => Edges(100.0, 0.1))
+  round = start_round(team, plan, edges) else return
+  samples.with_market(team, accounts, market => {
+    for index in 0..accounts.size {
+      least = prices.filter_map(((at, _), price) => if at == index { price } else { none }).min()
+      move = round.best_move(market, plan, edges, index, true)
+      expect (move is none) == (least is none)
+      if move is some(best) and least is some(price) {
+        expect prices[(index, best.taker)].is_near(price, 1e-6) and best.rank.0.is_near(price, 1e-6)
+      }
     }
-  }
+  })
 }

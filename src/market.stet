@@ -31,3 +31,8 @@ pub inline fn Market.cost(self, account: Account, person: u32) -> F64 {
   charge = if account.is_held_by(person) { 0.0 } else { @move_km }
   account.place.km_to(@atlas.layout.bases[person]) + charge
 }
+
+// How much more all of an account's work costs with the taker than with the giver.
+pub inline fn Market.added_cost(self, account: Account, giver: u32, taker: u32) -> F64 {
+  (@cost(account, taker) - @cost(account, giver)) * F64(account.work)
+}

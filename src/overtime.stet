@@ -1,5 +1,6 @@
 // Repair only offers an account to a few neighbors, and in a nearly full team they may have no
 // room. So whatever overtime it leaves is offered to the whole team.
+import ./market { Market }
 import ./moves { Limit }
 import ./plan { Plan }
 import ./sales { Account, Language, Person, may_own, nobody, overtime_saved }
@@ -178,27 +179,33 @@ proof fn excess_with_load(team: [Person], loads: [Int], person: Int, load: Int) 
 }
 
 // Returns the account's best move to one of `takers`, of those that would lessen overtime.
-fn best_move(
-  team: [Person],
-  accounts: [Account],
-  plan: Plan,
-  index: Size,
-  takers: [u32],
-  cost: fn(Account, u32) -> F64,
-) -> Move? {
-  proved require plan.is_valid(team, accounts) and index < accounts.size
+fn best_move(market: Market, plan: Plan, index: Size, takers: [u32]) -> Move? {
+  proved require plan.is_valid(market.team, market.accounts) and index < market.accounts.size
   claim if result is some(move) {
     move.account == index
       and takers.has(move.taker)
-      and may_own(team, move.taker, accounts[index])
-      and would_help(team, plan.loads, accounts[index].work, plan.owners[index], move.taker)
+      and may_own(market.team, move.taker, market.accounts[index])
+      and would_help(
+        market.team,
+        plan.loads,
+        market.accounts[index].work,
+        plan.owners[index],
+        move.taker,
+      )
   } else {
     every taker in takers {
-      not (may_own(team, taker, accounts[index])
-        and would_help(team, plan.loads, accounts[index].work, plan.owners[index], taker))
+      not (may_own(market.team, taker, market.accounts[index])
+        and would_help(
+          market.team,
+          plan.loads,
+          market.accounts[index].work,
+          plan.owners[index],
+          taker,
+        ))
     }
   }
 
+  Market { team, accounts, .. } = market
   (account, giver) = (accounts[index], plan.owners[index])
   giver_room = plan.room(team, giver)
   var best: Move? = none
@@ -206,7 +213,7 @@ fn best_move(
     saved = overtime_saved(account.work, giver_room, plan.room(team, taker))
     if saved <= 0 or not may_own(team, taker, account) { continue }
 
-    added = (cost(account, taker) - cost(account, giver)) * F64(account.work)
+    added = market.added_cost(account, giver, taker)
     rank = if account.is_key_of(giver) {
       (F64(-saved), added)
     } else {
@@ -223,24 +230,23 @@ fn best_move(
 // Lists the moves that help, from the best. Unless it `may_spend`, it leaves out those that would
 // add to the plan's count.
 fn find_moves(
-  team: [Person],
-  accounts: [Account],
+  market: Market,
   plan: Plan,
   takers: [u32],
   may_spend: Bool,
   spares_keys: Bool,
-  cost: fn(Account, u32) -> F64,
 ) -> List<Move> {
-  proved require plan.is_valid(team, accounts) and has_all_with_room(team, plan.loads, takers)
+  proved require plan.is_valid(market.team, market.accounts)
+    and has_all_with_room(market.team, plan.loads, takers)
   claim every move in result {
     takers.has(move.taker)
-      and move.helps(team, accounts, plan)
-      and (may_spend or not accounts[move.account].is_held_by(plan.owners[move.account]))
+      and move.helps(market.team, market.accounts, plan)
+      and (may_spend or not market.accounts[move.account].is_held_by(plan.owners[move.account]))
   }
 
   claim if result.is_empty() {
-    every index, account in accounts {
-      not can_relieve(team, plan.loads, account, plan.owners[index])
+    every index, account in market.accounts {
+      not can_relieve(market.team, plan.loads, account, plan.owners[index])
         or (not may_spend and account.is_held_by(plan.owners[index]))
         or (spares_keys and account.is_key_of(plan.owners[index]))
     }
@@ -248,6 +254,7 @@ fn find_moves(
 
   claim terminates
 
+  Market { team, accounts, .. } = market
   var helpful = List<Move>()
   movable = find_movable(team, accounts, plan)
   for at, index in movable {
@@ -259,7 +266,7 @@ fn find_moves(
 
     if not may_spend and accounts[index].is_held_by(plan.owners[index]) { continue }
     if spares_keys and accounts[index].is_key_of(plan.owners[index]) { continue }
-    if best_move(team, accounts, plan, index, takers, cost) is some(move) { helpful.push(move) }
+    if best_move(market, plan, index, takers) is some(move) { helpful.push(move) }
   }
 
   helpful.sort_by(move => move.rank)
@@ -268,26 +275,23 @@ fn find_moves(
 
 // Makes the moves that help, from the best. Returns whether there were any. If it `spares_keys`, it
 // leaves out those that would take a key account from its owner.
-pub fn make_moves(
-  team: [Person],
-  accounts: [Account],
-  edit plan: Plan,
-  limit: Limit,
-  spares_keys: Bool,
-  cost: fn(Account, u32) -> F64,
-) -> Bool {
-  proved require plan.is_valid(team, accounts) and moves.is_within(limit, accounts, plan.owners)
-  claim moves.is_within(limit, accounts, plan.owners)
-  claim plan.is_valid(team, accounts)
+pub fn make_moves(market: Market, edit plan: Plan, limit: Limit, spares_keys: Bool) -> Bool {
+  proved require plan.is_valid(market.team, market.accounts)
+    and moves.is_within(limit, market.accounts, plan.owners)
+  claim moves.is_within(limit, market.accounts, plan.owners)
+  claim plan.is_valid(market.team, market.accounts)
   claim result
-    or (identical(plan, old plan) and is_relieved_but_for_keys(team, accounts, plan, limit))
-  claim result or spares_keys or is_relieved(team, accounts, plan, limit)
-  claim total_excess(team, plan.loads) <= total_excess(team, old plan.loads) - Int(result)
+    or (identical(plan, old plan)
+      and is_relieved_but_for_keys(market.team, market.accounts, plan, limit))
+  claim result or spares_keys or is_relieved(market.team, market.accounts, plan, limit)
+  claim total_excess(market.team, plan.loads)
+    <= total_excess(market.team, old plan.loads) - Int(result)
   claim terminates
 
+  Market { team, accounts, .. } = market
   takers = people_with_room(team, plan)
   var spare = limit.map(most => most - moves.count(accounts, plan.owners))
-  helpful = find_moves(team, accounts, plan, takers, spare != 0, spares_keys, cost)
+  helpful = find_moves(market, plan, takers, spare != 0, spares_keys)
   if helpful.is_empty() { return false }
   for at, wanted in helpful {
     invariant match (limit, spare) {
@@ -306,7 +310,7 @@ pub fn make_moves(
     // An earlier move may have used up the limit, the room or the overtime.
     (account, giver) = (accounts[wanted.account], plan.owners[wanted.account])
     if spare == 0 and account.is_held_by(giver) { continue }
-    move = best_move(team, accounts, plan, wanted.account, takers, cost) else continue
+    move = best_move(market, plan, wanted.account, takers) else continue
     move.make(team, accounts, edit plan)
     spare =
       spare.map(left => left + moves.charge(account, giver) - moves.charge(account, move.taker))
@@ -316,23 +320,20 @@ pub fn make_moves(
 }
 
 // Moves accounts until no single move within the limit would lessen the team's overtime, but takes
-// no key account from its owner. `cost` is that of an hour of an account with some owner.
-pub fn relieve(
-  team: [Person],
-  accounts: [Account],
-  edit plan: Plan,
-  limit: Limit,
-  cost: fn(Account, u32) -> F64,
-) {
-  proved require plan.is_valid(team, accounts) and moves.is_within(limit, accounts, plan.owners)
-  claim moves.is_within(limit, accounts, plan.owners)
-  claim plan.is_valid(team, accounts) and is_relieved_but_for_keys(team, accounts, plan, limit)
-  claim total_excess(team, plan.loads) <= total_excess(team, old plan.loads)
+// no key account from its owner.
+pub fn relieve(market: Market, edit plan: Plan, limit: Limit) {
+  proved require plan.is_valid(market.team, market.accounts)
+    and moves.is_within(limit, market.accounts, plan.owners)
+  claim moves.is_within(limit, market.accounts, plan.owners)
+  claim plan.is_valid(market.team, market.accounts)
+    and is_relieved_but_for_keys(market.team, market.accounts, plan, limit)
+  claim total_excess(market.team, plan.loads) <= total_excess(market.team, old plan.loads)
   claim terminates
 
+  Market { team, .. } = market
   while plan.overloads.any(hours => hours > 0) {
     decreases total_excess(team, plan.loads)
 
-    if not make_moves(team, accounts, edit plan, limit, spares_keys: true, cost) { return }
+    if not make_moves(market, edit plan, limit, spares_keys: true) { return }
   }
 }

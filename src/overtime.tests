@@ -7,7 +7,7 @@ fn relieved(
   limit: Limit = none,
 ) -> List<u32> {
   var plan = Plan(team, accounts, owners)
-  relieve(team, accounts, edit plan, limit, (wanted, owner) => wanted.place.km_to(team[owner].base))
+  samples.with_market(team, accounts, market => relieve(market, edit plan, limit))
   expect plan == Plan(team, accounts, plan.owners)
   plan.owners
 }

@@ -1,5 +1,5 @@
 // Makes a plan for a goal: scales the table, rounds it, repairs it, has the result checked, and
-// mends any overtime and misses of the band that are left.
+// takes it through the last steps.
 import parallel
 import ./atlas { Atlas }
 import ./band { Band }
@@ -8,6 +8,7 @@ import ./fairness { Shares }
 import ./finishing
 import ./idle { Assignment }
 import ./key_accounts
+import ./last_steps
 import ./layout { Layout, Patch }
 import ./market { Market, are_holders }
 import ./moves { Limit }
@@ -18,7 +19,6 @@ import ./rounding { Queue }
 import ./sales { Account, Person }
 import ./sinkhorn { Problem, Solution }
 import ./table { Table, Terms }
-import ./trading
 
 pub type Percent = F64 where 0.0 <= it <= 100.0, "must be from 0 to 100"
 
@@ -188,47 +188,6 @@ fn Planner.edges(self, goal: Goal) -> List<Edges> {
   @shares.fair_hours.map(fair => Edges(fair, goal.within / 100.0))
 }
 
-// Each change lessens the overtime, or else evens the loads without adding to it, and may make way
-// for any of the others. Key accounts are the last resort against overtime, and go back if later
-// changes make room. Trades don't count their moves, so they're left out under a limit.
-fn relieve(market: Market, keys: [Size], bands: [Edges], edit plan: Plan, limit: Limit) {
-  proved require plan.is_valid(market.team, market.accounts)
-  proved require moves.is_within(limit, market.accounts, plan.owners)
-  proved require key_accounts.are_keys_of(keys, market.accounts)
-  claim plan.is_valid(market.team, market.accounts)
-  claim moves.is_within(limit, market.accounts, plan.owners)
-  claim overtime.is_relieved(market.team, market.accounts, plan, limit)
-  claim key_accounts.are_kept(market.team, market.accounts, plan)
-
-  Market { team, accounts, .. } = market
-  loop {
-    overtime.relieve(team, accounts, edit plan, limit, (one, owner) => market.cost(one, owner))
-    has_traded = limit is none
-      and trading.make_trades(team, accounts, edit plan, (one, owner) => market.cost(one, owner))
-    if has_traded { continue }
-
-    if key_accounts.give_back(team, accounts, keys, edit plan) { continue }
-
-    has_moved = not keys.is_empty()
-      and overtime.make_moves(
-        team,
-        accounts,
-        edit plan,
-        limit,
-        spares_keys: false,
-        (one, owner) => market.cost(one, owner),
-      )
-
-    if has_moved { continue }
-
-    has_evened = evening.make_moves(team, accounts, bands, edit plan, limit, (one, owner) => {
-      market.cost(one, owner)
-    })
-
-    if not has_evened { return }
-  }
-}
-
 // Makes the plan that the goal would have with no limit.
 pub fn Planner.attempt(self, goal: Goal) -> Attempt {
   claim result.plan.is_valid(@team, @accounts)
@@ -243,7 +202,7 @@ pub fn Planner.attempt(self, goal: Goal) -> Attempt {
   market = @market(problem, solution.prices)
   owners = finishing.finish(market, bands, @queue, rounded)
   var plan = idle.plan_with(@idle_owners, @team, @accounts, owners)
-  relieve(market, @keys, @edges(goal), edit plan, none)
+  last_steps.run(market, @keys, @edges(goal), edit plan, none)
   Attempt { plan, prices: solution.prices, is_settled: solution.is_settled }
 }
 
@@ -268,6 +227,6 @@ pub fn Planner.ration(self, goal: Goal, ideal: [u32], prices: [F64]) -> Plan {
 
   if moves.count(@accounts, owners) > most { panic("the proposal moves too many accounts") }
   var plan = Plan.checked(@team, @accounts, owners)
-  relieve(market, @keys, @edges(goal), edit plan, @limit)
+  last_steps.run(market, @keys, @edges(goal), edit plan, @limit)
   plan
 }

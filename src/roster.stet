@@ -100,9 +100,7 @@ pub fn Roster.cost(self) -> F64 {
 }
 
 pub fn Roster.added_cost(self, transfer: Transfer) -> F64 {
-  account = @market.accounts[transfer.account]
-  added = @market.cost(account, transfer.taker) - @market.cost(account, transfer.giver)
-  added * F64(account.work)
+  @market.added_cost(@market.accounts[transfer.account], transfer.giver, transfer.taker)
 }
 
 pub fn Roster.make(edit self, transfer: Transfer) {

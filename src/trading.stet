@@ -1,5 +1,6 @@
 // An account can be too large to move by itself, since nobody has that much room. It can still be
 // traded for some of a colleague's smaller ones.
+import ./market { Market }
 import ./plan { Plan }
 import ./sales { Account, Person, is_movable, may_own, nobody }
 
@@ -85,29 +86,29 @@ fn Pair.pick_returns(
 
 // Returns the cheapest trade of one of the giver's `offered` accounts for some that the taker
 // holds.
-fn Pair.best_trade(
-  self,
-  team: [Person],
-  accounts: [Account],
-  offered: [Size],
-  held: [Size],
-  cost: fn(Account, u32) -> F64,
-) -> Trade? {
-  claim if result is some(trade) { trade.is_allowed(team, accounts, @giver) }
+fn Pair.best_trade(self, market: Market, offered: [Size], held: [Size]) -> Trade? {
+  claim if result is some(trade) { trade.is_allowed(market.team, market.accounts, @giver) }
+
+  Market { team, accounts, .. } = market
 
   // Only one account is given, so one of each size is enough.
   ours = cheapest_first(
     accounts,
     open_to(team, accounts, @taker, offered),
     1,
-    one => @added_cost(one, cost),
+    one => market.added_cost(one, @giver, @taker),
   )
   most = ours.map(at => Int(accounts[at].work)).max() else return none
   tradable = held.filter(at => accounts[at].work < most and is_movable(team, accounts[at]))
   theirs = open_to(team, accounts, @giver, tradable)
 
   // The largest or the smallest accounts sometimes fit where the cheapest don't.
-  cheapest = cheapest_first(accounts, theirs, most, one => cost(one, @giver) - cost(one, @taker))
+  cheapest = cheapest_first(
+    accounts,
+    theirs,
+    most,
+    one => market.cost(one, @giver) - market.cost(one, @taker),
+  )
   largest = cheapest.sorted_by(at => -accounts[at].work)
   smallest = cheapest.sorted_by(at => accounts[at].work)
   least = smallest.first().map(at => Int(accounts[at].work)) else 0
@@ -121,8 +122,8 @@ fn Pair.best_trade(
       saved = @saved(work - returned.sum(at => Int(accounts[at].work)))
       if saved <= 0 { continue }
 
-      added =
-        @added_cost(accounts[given], cost) - returned.sum(at => @added_cost(accounts[at], cost))
+      added = market.added_cost(accounts[given], @giver, @taker)
+        - returned.sum(at => market.added_cost(accounts[at], @giver, @taker))
       price = added / F64(saved)
       if best is some(rival) and rival.price <= price { continue }
       best = Trade { taker: @taker, given, returned, price }
@@ -130,11 +131,6 @@ fn Pair.best_trade(
   }
 
   best
-}
-
-// How much more all of an account's work costs with the taker than with the giver.
-fn Pair.added_cost(self, account: Account, cost: fn(Account, u32) -> F64) -> F64 {
-  (cost(account, @taker) - cost(account, @giver)) * F64(account.work)
 }
 
 // Returns the nearest people who have room and may own one of these accounts. In an office, those
@@ -162,16 +158,10 @@ fn find_partners(
 
 // Returns the best trade with the nearest colleague who has one. `books` has each person's
 // accounts.
-fn find_trade(
-  team: [Person],
-  accounts: [Account],
-  plan: Plan,
-  books: [List<Size>],
-  giver: u32,
-  cost: fn(Account, u32) -> F64,
-) -> Trade? {
-  claim if result is some(trade) { trade.is_allowed(team, accounts, giver) }
+fn find_trade(market: Market, plan: Plan, books: [List<Size>], giver: u32) -> Trade? {
+  claim if result is some(trade) { trade.is_allowed(market.team, market.accounts, giver) }
 
+  Market { team, accounts, .. } = market
   overtime = -plan.room(team, giver)
   if overtime <= 0 { return none }
 
@@ -182,7 +172,7 @@ fn find_trade(
 
   for taker in find_partners(team, accounts, plan, giver, offered) {
     pair = Pair { giver, taker, overtime, room: plan.room(team, taker) }
-    if pair.best_trade(team, accounts, offered, books[taker], cost) is some(trade) { return trade }
+    if pair.best_trade(market, offered, books[taker]) is some(trade) { return trade }
   }
 
   none
@@ -197,17 +187,13 @@ fn Trade.make(self, team: [Person], accounts: [Account], giver: u32, edit plan: 
 }
 
 // Gives everyone with overtime a chance of one trade that lessens the team's. Returns whether there
-// were any. `cost` is that of an hour of an account with some owner.
-pub fn make_trades(
-  team: [Person],
-  accounts: [Account],
-  edit plan: Plan,
-  cost: fn(Account, u32) -> F64,
-) -> Bool {
-  proved require plan.is_valid(team, accounts)
-  claim plan.is_valid(team, accounts)
+// were any.
+pub fn make_trades(market: Market, edit plan: Plan) -> Bool {
+  proved require plan.is_valid(market.team, market.accounts)
+  claim plan.is_valid(market.team, market.accounts)
   claim result or identical(plan, old plan)
 
+  Market { team, accounts, .. } = market
   if plan.overloads.all(hours => hours == 0) { return false }
 
   var books = team.map(_ => List<Size>()), has_traded = false
@@ -216,7 +202,7 @@ pub fn make_trades(
   }
 
   for giver in 0..u32(team.size) {
-    trade = find_trade(team, accounts, plan, books, giver, cost) else continue
+    trade = find_trade(market, plan, books, giver) else continue
     trade.make(team, accounts, giver, edit plan)
     both = books[giver] + books[trade.taker]
     for person in [giver, trade.taker] {

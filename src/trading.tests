@@ -3,7 +3,7 @@ import ./samples { account, key, locked, person }
 
 fn traded(team: [Person], accounts: [Account], take owners: List<u32>) -> Plan {
   var plan = Plan(team, accounts, owners)
-  _ = make_trades(team, accounts, edit plan, (one, owner) => one.place.km_to(team[owner].base))
+  samples.with_market(team, accounts, market => { _ = make_trades(market, edit plan) })
   expect plan == Plan(team, accounts, plan.owners)
   plan
 }
