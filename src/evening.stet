@@ -4,11 +4,9 @@
 // band, takes nobody farther from theirs, and adds no overtime.
 import ./band { Band, small_miss }
 import ./earth { Place }
-import ./market { Market }
-import ./moves { Limit }
 import ./plan { Plan }
-import ./sales { Account, Person, is_movable, may_own, nobody, work_per_hour }
-import ./score
+import ./revision { RankedMove, Revision }
+import ./sales { Person, is_movable, may_own, nobody, work_per_hour }
 
 // One person's band, and a small miss of it, as work.
 pub data Edges { band: Band, slack: F64 }
@@ -60,34 +58,22 @@ fn start_round(team: [Person], plan: Plan, edges: [Edges]) -> Round? {
   Round { is_far_off, everyone, short }
 }
 
-data Move {
-  account: Size,
-  taker: u32,
-  // Less is better: the cost for each hour by which it narrows the misses, and then the hours.
-  rank: (F64, F64),
+fn is_before(one: RankedMove, other: RankedMove) -> Bool {
+  (one.rank, one.account) < (other.rank, other.account)
 }
 
-fn Move.is_before(self, other: Move) -> Bool { (@rank, @account) < (other.rank, other.account) }
-
-// Returns the account's best harmless move. Unless it `may_spend`, there's none that would add to
-// the plan's count.
-fn Round.best_move(
-  self,
-  market: Market,
-  plan: Plan,
-  edges: [Edges],
-  index: Size,
-  may_spend: Bool,
-) -> Move? {
+// Returns the account's best harmless move, if the limit allows one. It goes by the cost for each
+// hour by which it narrows the misses, and then by the hours.
+fn Round.best_move(self, revision: Revision, edges: [Edges], index: Size) -> RankedMove? {
   claim if result is some(move) {
     move.account == index
-      and index < market.accounts.size
-      and (may_spend or not market.accounts[index].is_held_by(plan.owners[index]))
+      and index < revision.market.accounts.size
+      and not revision.holds_back(index)
   }
 
-  Market { team, accounts, .. } = market
-  (account, giver) = (accounts[index], plan.owners[index])
-  if giver == nobody or (not may_spend and account.is_held_by(giver)) { return none }
+  (market, plan) = (revision.market, revision.plan)
+  (team, account, giver) = (market.team, market.accounts[index], plan.owners[index])
+  if giver == nobody or revision.holds_back(index) { return none }
   work = account.work
   given = edges[giver].gain(plan.loads[giver], -work)
   if given < 0.0 or not is_movable(team, account) { return none }
@@ -96,7 +82,7 @@ fn Round.best_move(
   least_room = work - min(work, max(-plan.room(team, giver), 0))
   relief = if @is_far_off[giver] { given } else { 0.0 }
   own_cost = market.cost(account, giver)
-  var best: Move? = none, reach = F64.infinity()
+  var best: RankedMove? = none, reach = F64.infinity()
   for Taker { person, base, room } in if relief > 0.0 { @everyone[..] } else { @short[..] } {
     if room < F64(least_room) { break }
     if account.place.squared_chord(base) > reach { continue }
@@ -110,7 +96,7 @@ fn Round.best_move(
 
     rank = (max(market.cost(account, person) - own_cost, 0.0) * (F64(work) / gain), -gain)
     if best is some(rival) and rival.rank <= rank { continue }
-    best = Move { account: index, taker: person, rank }
+    best = RankedMove { account: index, taker: person, rank }
 
     // Nobody gains more than the work, and a cost is at least the distance. So anyone who's farther
     // than this would be dearer.
@@ -122,47 +108,29 @@ fn Round.best_move(
 
 // Takes whoever is far off as near to their band as it can, by harmless moves within the limit,
 // from the cheapest. Returns whether there were any.
-pub fn make_moves(market: Market, edges: [Edges], edit plan: Plan, limit: Limit) -> Bool {
-  proved require plan.is_valid(market.team, market.accounts)
-    and moves.is_within(limit, market.accounts, plan.owners)
-  claim plan.is_valid(market.team, market.accounts)
-    and moves.is_within(limit, market.accounts, plan.owners)
-  claim result or identical(plan, old plan)
+pub fn make_moves(edit revision: Revision, edges: [Edges]) -> Bool {
+  claim result or identical(revision, old revision)
 
-  Market { team, accounts, .. } = market
-  var round = start_round(team, plan, edges) else return false
-  var spare = limit.map(most => most - moves.count(accounts, plan.owners))
-  var waiting = Heap<Move>()
-  for index in 0..accounts.size {
-    move = round.best_move(market, plan, edges, index, spare != 0) else continue
-    waiting.push(move, (a, b) => a.is_before(b))
+  var round = start_round(revision.market.team, revision.plan, edges) else return false
+  var waiting = Heap<RankedMove>()
+  for index in 0..revision.market.accounts.size {
+    move = round.best_move(revision, edges, index) else continue
+    waiting.push(move, is_before)
   }
 
   if waiting.is_empty() { return false }
-  while waiting.pop((a, b) => a.is_before(b)) is some(wanted) {
-    invariant match (limit, spare) {
-      (some(most), some(left)) =>
-        0 <= left and left == most - score.count_moved(accounts, plan.owners, accounts.size)
-      else => limit is none and spare is none
-    }
-
+  while waiting.pop(is_before) is some(wanted) {
     // After the earlier moves, it may do less good, or have to go farther. Then it waits its turn.
-    index = wanted.account
-    move = round.best_move(market, plan, edges, index, spare != 0) else continue
-    if wanted.is_before(move) {
-      waiting.push(move, (a, b) => a.is_before(b))
+    move = round.best_move(revision, edges, wanted.account) else continue
+    if is_before(wanted, move) {
+      waiting.push(move, is_before)
       continue
     }
 
-    (account, giver) = (accounts[index], plan.owners[index])
-    proof moves.count_with_owner(accounts, plan.owners, index, move.taker, accounts.size)
-    plan.reassign(team, accounts, index, move.taker)
-    if F64(plan.loads[move.taker]) >= edges[move.taker].band.least {
+    revision.reassign(move.account, move.taker)
+    if F64(revision.plan.loads[move.taker]) >= edges[move.taker].band.least {
       round.short.retain(taker => taker.person != move.taker)
     }
-
-    spare =
-      spare.map(left => left + moves.charge(account, giver) - moves.charge(account, move.taker))
   }
 
   true

@@ -1,4 +1,7 @@
 import random
+import ./moves { Limit }
+import ./revision { revised }
+import ./sales { Account }
 import ./samples { account, held, key, locked, person }
 
 // Everyone's fair share is 100 h, and the band is 10%.
@@ -8,11 +11,10 @@ fn evened(
   take owners: List<u32>,
   limit: Limit = none,
 ) -> List<u32> {
-  var plan = Plan(team, accounts, owners)
   edges = team.map(_ => Edges(100.0, 0.1))
-  samples.with_market(team, accounts, market => { _ = make_moves(market, edges, edit plan, limit) })
-  expect plan == Plan(team, accounts, plan.owners)
-  plan.owners
+  revised(team, accounts, owners, limit, (edit revision) => {
+    _ = make_moves(edit revision, edges)
+  }).owners
 }
 
 // A locked account for each person.
@@ -88,10 +90,10 @@ test "an account's best move is the cheapest for what it mends, of all that are 
   plan = Plan(team, accounts, owners)
   edges = team.map(_ => Edges(100.0, 0.1))
   round = start_round(team, plan, edges) else return
-  samples.with_market(team, accounts, market => {
+  _ = revised(team, accounts, owners, none, (edit revision) => {
     for index in 0..accounts.size {
       least = prices.filter_map(((at, _), price) => if at == index { price } else { none }).min()
-      move = round.best_move(market, plan, edges, index, true)
+      move = round.best_move(revision, edges, index)
       expect (move is none) == (least is none)
       if move is some(best) and least is some(price) {
         expect prices[(index, best.taker)].is_near(price, 1e-6) and best.rank.0.is_near(price, 1e-6)

@@ -1,10 +1,11 @@
 // A key account is so large that it should stay with its owner. Plans are made as if it were
 // locked, but it isn't: whoever could own it before still can.
+import ./market { Market }
 import ./moves { Transfer }
 import ./overtime { excess }
 import ./plan { Plan }
+import ./revision { Revision }
 import ./sales { Account, Person, Work, may_own }
-import ./score
 
 pub fn mark(edit accounts: [Account], least: Work) {
   claim accounts.size == old accounts.size
@@ -72,21 +73,22 @@ pub proof fn room_keeps_a_key_account(
 }
 
 // Gives key accounts back to their owners wherever that adds no overtime. Returns whether it did.
-pub fn give_back(team: [Person], accounts: [Account], keys: [Size], edit plan: Plan) -> Bool {
-  proved require plan.is_valid(team, accounts) and are_keys_of(keys, accounts)
-  claim plan.is_valid(team, accounts)
-  claim result or (identical(plan, old plan) and are_kept(team, accounts, plan))
-  claim score.count_moved(accounts, plan.owners, accounts.size)
-    <= score.count_moved(accounts, old plan.owners, accounts.size)
+pub fn give_back(edit revision: Revision, keys: [Size]) -> Bool {
+  proved require are_keys_of(keys, revision.market.accounts)
+  claim result
+    or (identical(revision, old revision)
+      and are_kept(revision.market.team, revision.market.accounts, revision.plan))
+  claim revision.moved() <= (old revision).moved()
 
+  Market { team, accounts, .. } = revision.market
   var has_given = false
   for index in keys {
-    (account, owner) = (accounts[index], plan.owners[index])
+    (account, owner) = (accounts[index], revision.plan.owners[index])
     if account.is_held_by(owner) { continue }
     holder = sales.eligible_holder(team, account) else continue
     move = Transfer { account: index, giver: holder, taker: owner }
-    if move.saves_overtime(team, accounts, plan) { continue }
-    plan.reassign(team, accounts, index, holder)
+    if move.saves_overtime(team, accounts, revision.plan) { continue }
+    revision.reassign(index, holder)
     has_given = true
   }
 

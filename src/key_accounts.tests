@@ -1,5 +1,6 @@
 import random
 import ./planner { Goal, Planner }
+import ./revision { revised }
 import ./sales { nobody }
 import ./samples { account, held, key, person }
 import ./study
@@ -54,8 +55,10 @@ test "whoever takes a key account passes on smaller ones, and keeps their own ke
 test "a key account goes back if that adds no overtime" {
   (hours, owner) = each((100, u32(0)), (99, u32(1)))
   (team, accounts) = (pair(hours, 100), [key(account(100.0, 60), 0), key(account(0.0, 40), 0)])
-  var plan = Plan(team, accounts, [1, 0])
-  expect give_back(team, accounts, [0, 1], edit plan) == (owner == 0)
+  plan = revised(team, accounts, [1, 0], none, (edit revision) => {
+    expect give_back(edit revision, [0, 1]) == (owner == 0)
+  })
+
   expect plan.owners == [owner, 0]
 }
 

@@ -53,6 +53,10 @@ pub spec fn is_within(limit: Limit, accounts: [Account], owners: [u32]) -> Bool 
   }
 }
 
+pub spec fn is_used_up(limit: Limit, accounts: [Account], owners: [u32]) -> Bool {
+  limit is some(most) and score.count_moved(accounts, owners, accounts.size) >= most
+}
+
 // What an account adds to a plan's count of moves, if it has this owner.
 pub fn charge(account: Account, owner: u32) -> Int {
   claim result == Int(score.is_moved(account, owner))

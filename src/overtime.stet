@@ -3,8 +3,8 @@
 import ./market { Market }
 import ./moves { Limit }
 import ./plan { Plan }
+import ./revision { RankedMove, Revision }
 import ./sales { Account, Language, Person, may_own, nobody, overtime_saved }
-import ./score
 
 pub spec fn excess(load: Int, person: Person) -> Int { max(load - person.capacity, 0) }
 
@@ -29,16 +29,12 @@ spec fn can_relieve(team: [Person], loads: [Int], account: Account, owner: u32) 
   }
 }
 
-spec fn is_used_up(limit: Limit, accounts: [Account], owners: [u32]) -> Bool {
-  limit is some(most) and score.count_moved(accounts, owners, accounts.size) >= most
-}
-
 // Whether the plan has no overtime that moving one account would lessen, unless that's one move
 // more than the limit allows. An account that's new or has moved already can always move.
 pub spec fn is_relieved(team: [Person], accounts: [Account], plan: Plan, limit: Limit) -> Bool {
   plan.owners.size == accounts.size and every index, account in accounts {
     not can_relieve(team, plan.loads, account, plan.owners[index])
-      or (is_used_up(limit, accounts, plan.owners) and account.is_held_by(plan.owners[index]))
+      or (moves.is_used_up(limit, accounts, plan.owners) and account.is_held_by(plan.owners[index]))
   }
 }
 
@@ -60,18 +56,22 @@ pub proof fn only_the_limit_keeps_overtime(
   moves.count_with_owner(accounts, plan.owners, index, taker, accounts.size)
 }
 
+// Whether no move of this account that the limit allows would lessen overtime.
+spec fn is_stuck(revision: Revision, index: Int) -> Bool {
+  (market, plan) = (revision.market, revision.plan)
+  0 <= index < market.accounts.size
+    and plan.owners.size == market.accounts.size
+    and (not can_relieve(market.team, plan.loads, market.accounts[index], plan.owners[index])
+      or (moves.is_used_up(revision.limit, market.accounts, plan.owners)
+        and market.accounts[index].is_held_by(plan.owners[index])))
+}
+
 // Whether any overtime that breaks that rule would need a key account to leave its owner.
-pub spec fn is_relieved_but_for_keys(
-  team: [Person],
-  accounts: [Account],
-  plan: Plan,
-  limit: Limit,
-) -> Bool {
-  plan.owners.size == accounts.size and every index, account in accounts {
-    not can_relieve(team, plan.loads, account, plan.owners[index])
-      or (is_used_up(limit, accounts, plan.owners) and account.is_held_by(plan.owners[index]))
-      or account.is_key_of(plan.owners[index])
-  }
+pub spec fn is_relieved_but_for_keys(revision: Revision) -> Bool {
+  revision.plan.owners.size == revision.market.accounts.size
+    and every index, account in revision.market.accounts {
+      is_stuck(revision, index) or account.is_key_of(revision.plan.owners[index])
+    }
 }
 
 // Whether nobody who can serve the language has more room than this.
@@ -135,41 +135,32 @@ fn people_with_room(team: [Person], plan: Plan) -> List<u32> {
   people
 }
 
-data Move {
-  account: Size,
-  taker: u32,
-  // Less is better: the cost for each hour of overtime saved, and then the hours. A key account
-  // goes by the hours first, so that few have to move.
-  rank: (F64, F64),
-}
-
-spec fn Move.helps(self, team: [Person], accounts: [Account], plan: Plan) -> Bool {
-  @account < accounts.size
+// Whether the taker may own the account, and giving it to them would lessen overtime.
+spec fn helps(revision: Revision, index: Int, taker: u32) -> Bool {
+  (team, accounts, plan) = (revision.market.team, revision.market.accounts, revision.plan)
+  0 <= index < accounts.size
     and plan.owners.size == accounts.size
-    and @taker != nobody
-    and plan.owners[@account] != nobody
-    and may_own(team, @taker, accounts[@account])
-    and would_help(team, plan.loads, accounts[@account].work, plan.owners[@account], @taker)
+    and may_own(team, taker, accounts[index])
+    and would_help(team, plan.loads, accounts[index].work, plan.owners[index], taker)
 }
 
-fn Move.make(self, team: [Person], accounts: [Account], edit plan: Plan) {
-  proved require plan.is_valid(team, accounts) and @helps(team, accounts, plan)
-  claim plan.is_valid(team, accounts)
-  claim total_excess(team, plan.loads) < total_excess(team, old plan.loads)
-  claim score.count_moved(accounts, plan.owners, accounts.size)
-    == score.count_moved(accounts, old plan.owners, accounts.size)
-      - moves.charge(accounts[@account], (old plan.owners)[@account])
-      + moves.charge(accounts[@account], @taker)
+spec fn overtime_of(revision: Revision) -> Int {
+  total_excess(revision.market.team, revision.plan.loads)
+}
 
-  proof moves.count_with_owner(accounts, plan.owners, @account, @taker, accounts.size)
-  spec giver = plan.owners[@account]
-  spec loads = plan.loads
-  plan.reassign(team, accounts, @account, @taker)
+fn make(move: RankedMove, edit revision: Revision) {
+  proved require helps(revision, move.account, move.taker) and not revision.holds_back(move.account)
+  proved require move.taker != nobody and revision.plan.owners[move.account] != nobody
+  claim overtime_of(revision) < overtime_of(old revision)
+
+  spec giver = revision.plan.owners[move.account]
+  spec loads = revision.plan.loads
+  revision.reassign(move.account, move.taker)
 
   // The total changes by the giver's part, and then by the taker's.
-  proof excess_with_load(team, loads, giver, plan.loads[giver])
-  spec halfway = loads.with_item_at(giver, plan.loads[giver])
-  proof excess_with_load(team, halfway, @taker, plan.loads[@taker])  // This is the taker's.
+  proof excess_with_load(revision.market.team, loads, giver, revision.plan.loads[giver])
+  spec halfway = loads.with_item_at(giver, revision.plan.loads[giver])
+  proof excess_with_load(revision.market.team, halfway, move.taker, revision.plan.loads[move.taker])
 }
 
 proof fn excess_with_load(team: [Person], loads: [Int], person: Int, load: Int) {
@@ -178,40 +169,24 @@ proof fn excess_with_load(team: [Person], loads: [Int], person: Int, load: Int) 
     == total_excess(team, loads) - excess(loads[person], team[person]) + excess(load, team[person])
 }
 
-// Returns the account's best move to one of `takers`, of those that would lessen overtime.
-fn best_move(market: Market, plan: Plan, index: Size, takers: [u32]) -> Move? {
-  proved require plan.is_valid(market.team, market.accounts) and index < market.accounts.size
+// Returns the account's best move to one of `takers`, of those that would lessen overtime. It goes
+// by the cost for each hour saved, and then by the hours. A key account goes by the hours first, so
+// that few have to move.
+fn best_move(revision: Revision, index: Size, takers: [u32]) -> RankedMove? {
+  proved require index < revision.market.accounts.size
   claim if result is some(move) {
-    move.account == index
-      and takers.has(move.taker)
-      and may_own(market.team, move.taker, market.accounts[index])
-      and would_help(
-        market.team,
-        plan.loads,
-        market.accounts[index].work,
-        plan.owners[index],
-        move.taker,
-      )
+    move.account == index and takers.has(move.taker) and helps(revision, index, move.taker)
   } else {
-    every taker in takers {
-      not (may_own(market.team, taker, market.accounts[index])
-        and would_help(
-          market.team,
-          plan.loads,
-          market.accounts[index].work,
-          plan.owners[index],
-          taker,
-        ))
-    }
+    every taker in takers { not helps(revision, index, taker) }
   }
 
-  Market { team, accounts, .. } = market
-  (account, giver) = (accounts[index], plan.owners[index])
-  giver_room = plan.room(team, giver)
-  var best: Move? = none
+  (market, plan) = (revision.market, revision.plan)
+  (account, giver) = (market.accounts[index], plan.owners[index])
+  giver_room = plan.room(market.team, giver)
+  var best: RankedMove? = none
   for taker in takers {
-    saved = overtime_saved(account.work, giver_room, plan.room(team, taker))
-    if saved <= 0 or not may_own(team, taker, account) { continue }
+    saved = overtime_saved(account.work, giver_room, plan.room(market.team, taker))
+    if saved <= 0 or not may_own(market.team, taker, account) { continue }
 
     added = market.added_cost(account, giver, taker)
     rank = if account.is_key_of(giver) {
@@ -221,99 +196,63 @@ fn best_move(market: Market, plan: Plan, index: Size, takers: [u32]) -> Move? {
     }
 
     if best is some(rival) and rival.rank <= rank { continue }
-    best = Move { account: index, taker, rank }
+    best = RankedMove { account: index, taker, rank }
   }
 
   best
 }
 
-// Lists the moves that help, from the best. Unless it `may_spend`, it leaves out those that would
-// add to the plan's count.
-fn find_moves(
-  market: Market,
-  plan: Plan,
-  takers: [u32],
-  may_spend: Bool,
-  spares_keys: Bool,
-) -> List<Move> {
-  proved require plan.is_valid(market.team, market.accounts)
-    and has_all_with_room(market.team, plan.loads, takers)
+// Lists the moves of the `offered` accounts that help and that the limit allows, from the best.
+fn find_moves(revision: Revision, offered: [Size], takers: [u32]) -> List<RankedMove> {
+  proved require every index in offered { index < revision.market.accounts.size }
+  proved require has_all_with_room(revision.market.team, revision.plan.loads, takers)
   claim every move in result {
     takers.has(move.taker)
-      and move.helps(market.team, market.accounts, plan)
-      and (may_spend or not market.accounts[move.account].is_held_by(plan.owners[move.account]))
+      and helps(revision, move.account, move.taker)
+      and not revision.holds_back(move.account)
   }
 
   claim if result.is_empty() {
-    every index, account in market.accounts {
-      not can_relieve(market.team, plan.loads, account, plan.owners[index])
-        or (not may_spend and account.is_held_by(plan.owners[index]))
-        or (spares_keys and account.is_key_of(plan.owners[index]))
-    }
+    every index in offered { is_stuck(revision, index) }
   }
 
   claim terminates
 
-  Market { team, accounts, .. } = market
-  var helpful = List<Move>()
-  movable = find_movable(team, accounts, plan)
-  for at, index in movable {
-    invariant not helpful.is_empty() or every done in movable[..at] {
-      not can_relieve(team, plan.loads, accounts[done], plan.owners[done])
-        or (not may_spend and accounts[done].is_held_by(plan.owners[done]))
-        or (spares_keys and accounts[done].is_key_of(plan.owners[done]))
-    }
+  var helpful = List<RankedMove>()
+  for at, index in offered {
+    invariant not helpful.is_empty() or every done in offered[..at] { is_stuck(revision, done) }
 
-    if not may_spend and accounts[index].is_held_by(plan.owners[index]) { continue }
-    if spares_keys and accounts[index].is_key_of(plan.owners[index]) { continue }
-    if best_move(market, plan, index, takers) is some(move) { helpful.push(move) }
+    if revision.holds_back(index) { continue }
+    if best_move(revision, index, takers) is some(move) { helpful.push(move) }
   }
 
   helpful.sort_by(move => move.rank)
   helpful
 }
 
-// Makes the moves that help, from the best. Returns whether there were any. If it `spares_keys`, it
-// leaves out those that would take a key account from its owner.
-pub fn make_moves(market: Market, edit plan: Plan, limit: Limit, spares_keys: Bool) -> Bool {
-  proved require plan.is_valid(market.team, market.accounts)
-    and moves.is_within(limit, market.accounts, plan.owners)
-  claim moves.is_within(limit, market.accounts, plan.owners)
-  claim plan.is_valid(market.team, market.accounts)
+// Moves those of the `offered` accounts that help, from the best. Returns whether there were any.
+fn make_moves(edit revision: Revision, offered: [Size]) -> Bool {
+  proved require every index in offered { index < revision.market.accounts.size }
   claim result
-    or (identical(plan, old plan)
-      and is_relieved_but_for_keys(market.team, market.accounts, plan, limit))
-  claim result or spares_keys or is_relieved(market.team, market.accounts, plan, limit)
-  claim total_excess(market.team, plan.loads)
-    <= total_excess(market.team, old plan.loads) - Int(result)
+    or (identical(revision, old revision) and every index in offered { is_stuck(revision, index) })
+  claim overtime_of(revision) <= overtime_of(old revision) - Int(result)
   claim terminates
 
-  Market { team, accounts, .. } = market
-  takers = people_with_room(team, plan)
-  var spare = limit.map(most => most - moves.count(accounts, plan.owners))
-  helpful = find_moves(market, plan, takers, spare != 0, spares_keys)
+  takers = people_with_room(revision.market.team, revision.plan)
+  helpful = find_moves(revision, offered, takers)
   if helpful.is_empty() { return false }
   for at, wanted in helpful {
-    invariant match (limit, spare) {
-      (some(most), some(left)) =>
-        0 <= left and left == most - score.count_moved(accounts, plan.owners, accounts.size)
-      else => limit is none and spare is none
-    }
-
     // Nothing can get in the way of the first move.
     invariant if at == 0 {
-      identical(plan, old plan)
+      identical(revision, old revision)
     } else {
-      total_excess(team, plan.loads) < total_excess(team, old plan.loads)
+      overtime_of(revision) < overtime_of(old revision)
     }
 
     // An earlier move may have used up the limit, the room or the overtime.
-    (account, giver) = (accounts[wanted.account], plan.owners[wanted.account])
-    if spare == 0 and account.is_held_by(giver) { continue }
-    move = best_move(market, plan, wanted.account, takers) else continue
-    move.make(team, accounts, edit plan)
-    spare =
-      spare.map(left => left + moves.charge(account, giver) - moves.charge(account, move.taker))
+    if revision.holds_back(wanted.account) { continue }
+    move = best_move(revision, wanted.account, takers) else continue
+    make(move, edit revision)
   }
 
   true
@@ -321,19 +260,33 @@ pub fn make_moves(market: Market, edit plan: Plan, limit: Limit, spares_keys: Bo
 
 // Moves accounts until no single move within the limit would lessen the team's overtime, but takes
 // no key account from its owner.
-pub fn relieve(market: Market, edit plan: Plan, limit: Limit) {
-  proved require plan.is_valid(market.team, market.accounts)
-    and moves.is_within(limit, market.accounts, plan.owners)
-  claim moves.is_within(limit, market.accounts, plan.owners)
-  claim plan.is_valid(market.team, market.accounts)
-    and is_relieved_but_for_keys(market.team, market.accounts, plan, limit)
-  claim total_excess(market.team, plan.loads) <= total_excess(market.team, old plan.loads)
+pub fn relieve(edit revision: Revision) {
+  claim is_relieved_but_for_keys(revision)
+  claim overtime_of(revision) <= overtime_of(old revision)
   claim terminates
 
-  Market { team, .. } = market
-  while plan.overloads.any(hours => hours > 0) {
-    decreases total_excess(team, plan.loads)
+  Market { team, accounts, .. } = revision.market
+  while revision.plan.overloads.any(hours => hours > 0) {
+    decreases overtime_of(revision)
 
-    if not make_moves(market, edit plan, limit, spares_keys: true) { return }
+    movable = find_movable(team, accounts, revision.plan)
+    offered = movable.filter(index => not accounts[index].is_key_of(revision.plan.owners[index]))
+    if not make_moves(edit revision, offered) { return }
   }
+}
+
+// Takes key accounts from their owners where that lessens overtime. Returns whether it did. It
+// comes after `relieve`, when no other account can help.
+pub fn move_key_accounts(edit revision: Revision) -> Bool {
+  proved require is_relieved_but_for_keys(revision)
+  claim result
+    or (identical(revision, old revision)
+      and is_relieved(
+        revision.market.team, revision.market.accounts, revision.plan, revision.limit,
+      ))
+  claim overtime_of(revision) <= overtime_of(old revision) - Int(result)
+  claim terminates
+
+  movable = find_movable(revision.market.team, revision.market.accounts, revision.plan)
+  make_moves(edit revision, movable)
 }

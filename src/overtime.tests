@@ -1,3 +1,4 @@
+import ./revision { revised }
 import ./samples { account, held, locked, person }
 
 fn relieved(
@@ -6,10 +7,7 @@ fn relieved(
   take owners: List<u32>,
   limit: Limit = none,
 ) -> List<u32> {
-  var plan = Plan(team, accounts, owners)
-  samples.with_market(team, accounts, market => relieve(market, edit plan, limit))
-  expect plan == Plan(team, accounts, plan.owners)
-  plan.owners
+  revised(team, accounts, owners, limit, (edit revision) => relieve(edit revision)).owners
 }
 
 test "overtime goes to the nearest colleague with room, by the account that's cheapest to move" {

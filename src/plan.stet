@@ -25,7 +25,7 @@ pub spec fn leaves_idle_alone(team: [Person], account: Account, owner: u32) -> B
   }
 }
 
-spec fn work_for(person: Int, account: Account, owner: u32) -> Int {
+pub spec fn work_for(person: Int, account: Account, owner: u32) -> Int {
   if owner != nobody and owner == person { account.work } else { 0 }
 }
 

@@ -201,8 +201,8 @@ pub fn Planner.attempt(self, goal: Goal) -> Attempt {
   rounded = @queue.round(proof_only(@team), @accounts, scaled, solution.scales, solution.loads)
   market = @market(problem, solution.prices)
   owners = finishing.finish(market, bands, @queue, rounded)
-  var plan = idle.plan_with(@idle_owners, @team, @accounts, owners)
-  last_steps.run(market, @keys, @edges(goal), edit plan, none)
+  repaired = idle.plan_with(@idle_owners, @team, @accounts, owners)
+  plan = last_steps.run(market, @keys, @edges(goal), repaired, none)
   Attempt { plan, prices: solution.prices, is_settled: solution.is_settled }
 }
 
@@ -226,7 +226,5 @@ pub fn Planner.ration(self, goal: Goal, ideal: [u32], prices: [F64]) -> Plan {
   }.propose()
 
   if moves.count(@accounts, owners) > most { panic("the proposal moves too many accounts") }
-  var plan = Plan.checked(@team, @accounts, owners)
-  last_steps.run(market, @keys, @edges(goal), edit plan, @limit)
-  plan
+  last_steps.run(market, @keys, @edges(goal), Plan.checked(@team, @accounts, owners), @limit)
 }

@@ -1,10 +1,7 @@
 // Small teams and accounts for tests.
 import random
-import ./atlas { Atlas }
 import ./earth { Place }
 import ./fairness { Shares }
-import ./layout { Layout }
-import ./market { Market }
 import ./sales { Account, Language, Languages, Person }
 
 // A place on the equator, this far east of the prime meridian.
@@ -131,11 +128,4 @@ pub fn draw_cities(
 
 fn draw_near(town: (F64, F64), degrees: F64, edit rng: random.Rng) -> Place {
   earth.place(town.0 + degrees * (rng.float() - 0.5), town.1 + degrees * (rng.float() - 0.5))
-}
-
-// Lends a market in which an hour costs just its distance.
-pub fn with_market(team: [Person], accounts: [Account], use: fn(Market)) {
-  atlas = Atlas(Layout(team, accounts, Shares(team, accounts).pools))
-  holders = accounts.map(one => sales.eligible_holder(team, one) else sales.nobody)
-  use(Market { team, accounts, holders, atlas, prices: [], move_km: 0.0, blur_km: 1.0 })
 }

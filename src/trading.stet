@@ -2,6 +2,7 @@
 // traded for some of a colleague's smaller ones.
 import ./market { Market }
 import ./plan { Plan }
+import ./revision { Revision }
 import ./sales { Account, Person, is_movable, may_own, nobody }
 
 // An account is offered to this many of the nearest colleagues who have room.
@@ -113,11 +114,16 @@ fn Pair.best_trade(self, market: Market, offered: [Size], held: [Size]) -> Trade
   smallest = cheapest.sorted_by(at => accounts[at].work)
   least = smallest.first().map(at => Int(accounts[at].work)) else 0
 
+  prove are_open_to(team, accounts, @giver, cheapest) and are_open_to(team, accounts, @taker, ours)
+  prove are_open_to(team, accounts, @giver, largest)
+    and are_open_to(team, accounts, @giver, smallest)
+
   var best: Trade? = none
   for given in ours {
     work = accounts[given].work
     too_large = largest.partition_point(at => accounts[at].work >= work)
     for order in [cheapest[..], largest[too_large..], smallest[..]] {
+      prove are_open_to(team, accounts, @giver, order)
       returned = @pick_returns(accounts, work, order, least)
       saved = @saved(work - returned.sum(at => Int(accounts[at].work)))
       if saved <= 0 { continue }
@@ -178,35 +184,33 @@ fn find_trade(market: Market, plan: Plan, books: [List<Size>], giver: u32) -> Tr
   none
 }
 
-fn Trade.make(self, team: [Person], accounts: [Account], giver: u32, edit plan: Plan) {
-  proved require plan.is_valid(team, accounts) and @is_allowed(team, accounts, giver)
-  claim plan.is_valid(team, accounts)
+fn Trade.make(self, giver: u32, edit revision: Revision) {
+  proved require revision.limit is none
+  proved require @is_allowed(revision.market.team, revision.market.accounts, giver)
 
-  plan.reassign(team, accounts, @given, @taker)
-  for index in @returned { plan.reassign(team, accounts, index, giver) }
+  revision.reassign(@given, @taker)
+  for index in @returned { revision.reassign(index, giver) }
 }
 
 // Gives everyone with overtime a chance of one trade that lessens the team's. Returns whether there
 // were any.
-pub fn make_trades(market: Market, edit plan: Plan) -> Bool {
-  proved require plan.is_valid(market.team, market.accounts)
-  claim plan.is_valid(market.team, market.accounts)
-  claim result or identical(plan, old plan)
+pub fn make_trades(edit revision: Revision) -> Bool {
+  proved require revision.limit is none
+  claim result or identical(revision, old revision)
 
-  Market { team, accounts, .. } = market
-  if plan.overloads.all(hours => hours == 0) { return false }
+  if revision.plan.overloads.all(hours => hours == 0) { return false }
 
-  var books = team.map(_ => List<Size>()), has_traded = false
-  for index, owner in plan.owners {
+  var books = revision.market.team.map(_ => List<Size>()), has_traded = false
+  for index, owner in revision.plan.owners {
     if owner != nobody { books[owner].push(index) }
   }
 
-  for giver in 0..u32(team.size) {
-    trade = find_trade(market, plan, books, giver) else continue
-    trade.make(team, accounts, giver, edit plan)
+  for giver in 0..u32(books.size) {
+    trade = find_trade(revision.market, revision.plan, books, giver) else continue
+    trade.make(giver, edit revision)
     both = books[giver] + books[trade.taker]
     for person in [giver, trade.taker] {
-      books[person] = both.filter(index => plan.owners[index] == person)
+      books[person] = both.filter(index => revision.plan.owners[index] == person)
     }
 
     has_traded = true

@@ -1,11 +1,9 @@
 import random
+import ./revision { revised }
 import ./samples { account, key, locked, person }
 
 fn traded(team: [Person], accounts: [Account], take owners: List<u32>) -> Plan {
-  var plan = Plan(team, accounts, owners)
-  samples.with_market(team, accounts, market => { _ = make_trades(market, edit plan) })
-  expect plan == Plan(team, accounts, plan.owners)
-  plan
+  revised(team, accounts, owners, none, (edit revision) => { _ = make_trades(edit revision) })
 }
 
 test "the nearest colleague hands back as little as is needed, from the border" {
