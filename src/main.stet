@@ -109,18 +109,18 @@ fn run(options: Options) {
   check_plan_numbers("--moves", options.listed, goals.size)
   check_limit(planner)
 
-  entries = study.run(planner, goals)
+  rows = study.run(planner, goals)
   if options.out is some(out) {
-    write(out.path(), add => Sheet(planner, names, entries).write(add))
+    write(out.path(), add => Sheet(planner, names, rows).write(add))
   }
 
-  var text = report.overview(planner, names, entries, has_key_line: options.key_hours is not none)
+  var text = report.overview(planner, names, rows, has_key_line: options.key_hours is not none)
   for number in options.shown {
-    text.add("\n{report.territories(planner, entries[number - 1])}")
+    text.add("\n{report.territories(planner, rows[number - 1])}")
   }
 
   for number in options.listed {
-    text.add("\n{report.move_list(planner, names, entries[number - 1])}")
+    text.add("\n{report.move_list(planner, names, rows[number - 1])}")
   }
 
   write(none, add => add(text))

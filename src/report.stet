@@ -6,7 +6,7 @@ import ./names { Names }
 import ./planner { Planner }
 import ./sales { Account }
 import ./score
-import ./study { Entry }
+import ./study { Row }
 
 fn hours_text(hours: F64) -> Text { "{hours.to_fixed(1).with_commas()} h" }
 
@@ -19,8 +19,8 @@ fn signed(change: F64, places: Int) -> Text {
 }
 
 // The first column is a name, and the rest are numbers.
-fn number_table(rows: [List<Text>]) -> Text {
-  unicode.format_table(rows, List.filled_by(rows[0].size, at => if at == 0 {
+fn number_table(lines: [List<Text>]) -> Text {
+  unicode.format_table(lines, List.filled_by(lines[0].size, at => if at == 0 {
     Align.left
   } else {
     :right
@@ -46,30 +46,30 @@ fn key_line(planner: Planner) -> Text {
   "Key accounts: {planner.keys.size.with_commas()}, with {hours_text(hours)} of work\n"
 }
 
-fn plan_table(entries: [Entry]) -> Text {
-  var rows: List<List<Text>> = [
+fn plan_table(rows: [Row]) -> Text {
+  var lines: List<List<Text>> = [
     ["Plan", "Move cost", "Within", "Widest gap", "Uneven", "Travel", "Moved", "Overload"],
   ]
-  for entry in entries {
-    rows.push([
-      "{entry.number}",
-      "{entry.goal.move_km} km",
-      "{entry.goal.within}%",
-      "{(entry.score.widest_gap * 100.0).to_fixed(1)}%",
-      hours_text(entry.score.uneven_hours),
-      km_text(entry.score.travel_km),
-      entry.score.moved.with_commas(),
-      "{entry.score.overload_hours.with_commas()} h",
+  for row in rows {
+    lines.push([
+      "{row.number}",
+      "{row.goal.move_km} km",
+      "{row.goal.within}%",
+      "{(row.score.widest_gap * 100.0).to_fixed(1)}%",
+      hours_text(row.score.uneven_hours),
+      km_text(row.score.travel_km),
+      row.score.moved.with_commas(),
+      "{row.score.overload_hours.with_commas()} h",
     ])
   }
 
-  number_table(rows)
+  number_table(lines)
 }
 
 // Less than this would print as no gain at all.
 const least_gain_hours = 0.05
 
-fn step_row(from: Entry, to: Entry) -> List<Text> {
+fn step_line(from: Row, to: Row) -> List<Text> {
   gain = from.score.uneven_hours - to.score.uneven_hours
   added_km = to.score.travel_km - from.score.travel_km
   added_cost = to.score.cost(to.goal.move_km) - from.score.cost(to.goal.move_km)
@@ -83,30 +83,30 @@ fn step_row(from: Entry, to: Entry) -> List<Text> {
 }
 
 // Compares each plan with the next fairer one at the same move cost.
-fn step_table(entries: [Entry]) -> Text? {
-  var rows: List<List<Text>> = [["Plans", "Uneven", "Travel", "Moved", "Cost per hour evened"]]
-  for at in 1..entries.size {
-    if entries[at - 1].goal.move_km == entries[at].goal.move_km {
-      rows.push(step_row(entries[at - 1], entries[at]))
+fn step_table(rows: [Row]) -> Text? {
+  var lines: List<List<Text>> = [["Plans", "Uneven", "Travel", "Moved", "Cost per hour evened"]]
+  for at in 1..rows.size {
+    if rows[at - 1].goal.move_km == rows[at].goal.move_km {
+      lines.push(step_line(rows[at - 1], rows[at]))
     }
   }
 
-  if rows.size == 1 { return none }
-  "What each step in fairness costs\n{number_table(rows)}"
+  if lines.size == 1 { return none }
+  "What each step in fairness costs\n{number_table(lines)}"
 }
 
-fn overloads(planner: Planner, entries: [Entry]) -> Text? {
+fn overloads(planner: Planner, rows: [Row]) -> Text? {
   var lines = ""
-  for entry in entries {
+  for row in rows {
     var people = List<Text>()
-    for person, hours in entry.plan.overloads {
+    for person, hours in row.plan.overloads {
       if hours > 0 {
         people.push("{planner.team[person].id} {hours.with_commas()} h")
       }
     }
 
     if not people.is_empty() {
-      lines.add(safe_line("Plan {entry.number}: {people.join(", ")}"))
+      lines.add(safe_line("Plan {row.number}: {people.join(", ")}"))
     }
   }
 
@@ -138,19 +138,19 @@ pub fn explain(planner: Planner, names: Names, account: Account) -> Text {
 }
 
 // These are the same in every plan.
-fn unassignable(planner: Planner, names: Names, entry: Entry) -> Text? {
-  var rows = List<List<Text>>()
+fn unassignable(planner: Planner, names: Names, row: Row) -> Text? {
+  var lines = List<List<Text>>()
   for index, account in planner.accounts {
-    if entry.plan.owners[index] != sales.nobody { continue }
-    rows.push([
+    if row.plan.owners[index] != sales.nobody { continue }
+    lines.push([
       names.accounts.at(index),
       hours_text(to_hours(account.work)),
       explain(planner, names, account),
     ])
   }
 
-  if rows.is_empty() { return none }
-  "Unassignable accounts\n{unicode.format_table(rows, [:left, :right])}"
+  if lines.is_empty() { return none }
+  "Unassignable accounts\n{unicode.format_table(lines, [:left, :right])}"
 }
 
 // An owner who isn't on the team may have left, or may be a typing mistake.
@@ -163,88 +163,88 @@ fn departed_owners(planner: Planner, names: Names) -> Text? {
     if account.incumbent is :departed(number) { counts[number] += 1 }
   }
 
-  rows: List<List<Text>> =
+  lines: List<List<Text>> =
     List.filled_by(ids.size, at => [ids[at], counts[at].with_noun("account", "accounts")])
-  "Owners who aren't on the team\n{unicode.format_table(rows, [])}"
+  "Owners who aren't on the team\n{unicode.format_table(lines, [])}"
 }
 
-fn unsettled(entries: [Entry]) -> Text? {
-  numbers = entries.filter_map(entry => if entry.is_settled { none } else { "{entry.number}" })
+fn unsettled(rows: [Row]) -> Text? {
+  numbers = rows.filter_map(row => if row.is_settled { none } else { "{row.number}" })
   if numbers.is_empty() { return none }
   "The scaling stopped before it settled, so these plans may cost more than they need to: "
     + "{numbers.join(", ")}\n"
 }
 
-pub fn overview(planner: Planner, names: Names, entries: [Entry], has_key_line: Bool) -> Text {
-  require not entries.is_empty()
-  proved require every entry in entries { entry.is_sound(planner) }
-  proved require study.has_no_shortfall(entries)
+pub fn overview(planner: Planner, names: Names, rows: [Row], has_key_line: Bool) -> Text {
+  require not rows.is_empty()
+  proved require every row in rows { row.is_sound(planner) }
+  proved require study.has_no_shortfall(rows)
 
   sections: List<Text?> = [
     summary(planner) + limit_line(planner) + if has_key_line { key_line(planner) } else { "" },
-    plan_table(entries),
-    step_table(entries),
-    overloads(planner, entries),
-    unassignable(planner, names, entries[0]),
+    plan_table(rows),
+    step_table(rows),
+    overloads(planner, rows),
+    unassignable(planner, names, rows[0]),
     departed_owners(planner, names),
-    unsettled(entries),
+    unsettled(rows),
   ]
   sections.filter_map(section => section).join("\n")
 }
 
 // Shows what one plan means for each person.
-pub fn territories(planner: Planner, entry: Entry) -> Text {
-  proved require entry.is_sound(planner)
+pub fn territories(planner: Planner, row: Row) -> Text {
+  proved require row.is_sound(planner)
 
-  var rows: List<List<Text>> = [
+  var lines: List<List<Text>> = [
     [
       "Person", "Accounts", "Load", "Fair share", "Capacity", "Overload", "Travel", "Gained",
       "Lost",
     ],
   ]
   for index, person in planner.team {
-    territory = entry.score.territories[index]
-    load = entry.plan.loads[index]
-    rows.push([
+    territory = row.score.territories[index]
+    load = row.plan.loads[index]
+    lines.push([
       person.id,
       territory.accounts.with_commas(),
       hours_text(to_hours(load)),
       hours_text(planner.shares.fair_hours[index]),
       hours_text(to_hours(person.capacity)),
-      "{entry.plan.overloads[index].with_commas()} h",
+      "{row.plan.overloads[index].with_commas()} h",
       km_text(score.average_km(territory.hour_km, load)),
       territory.gained.with_commas(),
       territory.lost.with_commas(),
     ])
   }
 
-  "Plan {entry.number} by person\n{number_table(rows)}"
+  "Plan {row.number} by person\n{number_table(lines)}"
 }
 
-fn move_table(planner: Planner, names: Names, entry: Entry, listed: [Transfer]) -> Text {
-  proved require moves.are_moves_of(listed, planner.accounts, entry.plan.owners)
+fn move_table(planner: Planner, names: Names, row: Row, listed: [Transfer]) -> Text {
+  proved require moves.are_moves_of(listed, planner.accounts, row.plan.owners)
 
   (team, accounts) = (planner.team[..], planner.accounts[..])
-  var rows: List<List<Text>> = [["Account", "From", "To", "Hours", "Distance", "Reason"]]
+  var lines: List<List<Text>> = [["Account", "From", "To", "Hours", "Distance", "Reason"]]
   for move in listed {
-    rows.push([
+    lines.push([
       names.accounts.at(move.account),
       team[move.giver].id,
       team[move.taker].id,
       hours_text(to_hours(accounts[move.account].work)),
       "{signed(move.added_km(team, accounts), 1)} km",
-      move.reason(team, accounts, planner.shares.fair_hours, entry.plan).name,
+      move.reason(team, accounts, planner.shares.fair_hours, row.plan).name,
     ])
   }
 
-  unicode.format_table(rows, [:left, :left, :left, :right, :right])
+  unicode.format_table(lines, [:left, :left, :left, :right, :right])
 }
 
 // Lists the accounts that one plan moves.
-pub fn move_list(planner: Planner, names: Names, entry: Entry) -> Text {
-  proved require entry.is_sound(planner)
+pub fn move_list(planner: Planner, names: Names, row: Row) -> Text {
+  proved require row.is_sound(planner)
 
-  listed = moves.list(planner.accounts, entry.plan.owners)
-  title = "Plan {entry.number} moves {listed.size.with_noun("account", "accounts")}\n"
-  if listed.is_empty() { title } else { title + move_table(planner, names, entry, listed) }
+  listed = moves.list(planner.accounts, row.plan.owners)
+  title = "Plan {row.number} moves {listed.size.with_noun("account", "accounts")}\n"
+  if listed.is_empty() { title } else { title + move_table(planner, names, row, listed) }
 }

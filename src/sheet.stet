@@ -1,10 +1,10 @@
-// The spreadsheet that `--out` saves, with a row for each account and its owner in each plan.
+// The spreadsheet that `--out` saves, with a line for each account and its owner in each plan.
 import csv
 import ./names { Names }
 import ./planner { Planner }
 import ./report
 import ./sales { Incumbent, nobody }
-import ./study { Entry }
+import ./study { Row }
 
 // An id of up to this many bytes is copied in one step, with the comma before it.
 const stamp_size = 32
@@ -15,7 +15,7 @@ data Stamp { bytes: [u8; stamp_size] = [0; stamp_size], size: u8 = 0 }
 pub type Sheet {
   planner: read Planner,
   names: read Names,
-  entries: [Entry],
+  rows: [Row],
   stamps: List<Stamp>,            // for each person
   incumbent_stamps: List<Stamp>,  // for nobody, each person, and each owner who has departed
 }
@@ -43,12 +43,12 @@ fn Stamp.new(id: Str) -> Stamp {
   stamp
 }
 
-pub fn Sheet.new(planner: Planner, names: Names, entries: [Entry]) -> Sheet {
-  proved require every entry in entries { entry.is_sound(planner) }
+pub fn Sheet.new(planner: Planner, names: Names, rows: [Row]) -> Sheet {
+  proved require every row in rows { row.is_sound(planner) }
 
   stamps = planner.team.map(person => Stamp(person.id))
   incumbent_stamps = [Stamp("")] + stamps + names.departed.texts.map(id => Stamp(id))
-  Sheet { planner, names, entries, stamps, incumbent_stamps }
+  Sheet { planner, names, rows, stamps, incumbent_stamps }
 }
 
 fn Sheet.stamp_number(self, incumbent: Incumbent) -> Int {
@@ -60,26 +60,24 @@ fn Sheet.stamp_number(self, incumbent: Incumbent) -> Int {
 }
 
 fn Sheet.write_header(self, edit writer: csv.Writer) {
-  writer.write_row(
-    ["id", "owner"] + @entries.map(entry => "plan {entry.number}") + ["unassignable"]
-  )
+  writer.write_row(["id", "owner"] + @rows.map(row => "plan {row.number}") + ["unassignable"])
 }
 
-fn Sheet.write_row(self, index: Size, edit writer: csv.Writer) {
+fn Sheet.write_line(self, index: Size, edit writer: csv.Writer) {
   account = @planner.accounts[index]
   writer.write_cell(@names.accounts.at(index))
   writer.write_cell(report.incumbent_id(@planner, @names, account))
-  for entry in @entries {
-    owner = entry.plan.owners[index]
+  for row in @rows {
+    owner = row.plan.owners[index]
     writer.write_cell(if owner == nobody { "" } else { @planner.team[owner].id })
   }
 
-  is_unassignable = @entries.any(entry => entry.plan.owners[index] == nobody)
+  is_unassignable = @rows.any(row => row.plan.owners[index] == nobody)
   writer.write_cell(if is_unassignable { report.explain(@planner, @names, account) } else { "" })
   writer.end_row()
 }
 
-// Some of the rows. The bytes past `size` are spare.
+// Some of the lines. The bytes past `size` are spare.
 type Page { bytes: List<u8> = [], size: Size = 0 }
 
 fn Page.make_room(edit self, more: Size) {
@@ -92,41 +90,41 @@ fn Page.add(edit self, text: Str) {
   @size += text.size
 }
 
-// Adds a row if it has owners and all its ids are plain. Returns whether it did.
-inline fn Sheet.add_plain_row(self, index: Size, owners: [[u32]], edit page: Page) -> Bool {
+// Adds a line if it has owners and all its ids are plain. Returns whether it did.
+inline fn Sheet.add_plain_line(self, index: Size, owners: [[u32]], edit page: Page) -> Bool {
   id = @names.accounts.at(index)
   incumbent = @incumbent_stamps[@stamp_number(@planner.accounts[index].incumbent)]
   if incumbent.size == 0 or not is_plain(id) { return false }
 
   page.make_room(id.size + (owners.size + 2) * stamp_size)
-  edit row = page.bytes[page.size..]
-  row[..id.size].copy_from(id)
-  row[id.size..id.size + stamp_size].copy_from(incumbent.bytes)
+  edit line = page.bytes[page.size..]
+  line[..id.size].copy_from(id)
+  line[id.size..id.size + stamp_size].copy_from(incumbent.bytes)
   var end = id.size + incumbent.size
   for in_plan in owners {
     stamp = @stamps.get(in_plan[index]) else return false
     if stamp.size == 0 { return false }
-    row[end..end + stamp_size].copy_from(stamp.bytes)
+    line[end..end + stamp_size].copy_from(stamp.bytes)
     end += stamp.size
   }
 
-  row[end..end + 3].copy_from(",\r\n")
+  line[end..end + 3].copy_from(",\r\n")
   page.size += end + 3
   true
 }
 
 simd fn Sheet.fill(self, first: Size, count: Size, edit page: Page) {
-  // A writer treats its first row specially, so each one is given the header.
+  // A writer treats its first line specially, so each one is given the header.
   var writer = csv.Writer.for_people(',')
   @write_header(edit writer)
   header = writer.take_text()
   page.size = 0
   if first == 0 { page.add(header) }
 
-  owners = @entries.map(entry => entry.plan.owners[..])
+  owners = @rows.map(row => row.plan.owners[..])
   for index in first..min(first + count, @planner.accounts.size) {
-    if not @add_plain_row(index, owners, edit page) {
-      @write_row(index, edit writer)
+    if not @add_plain_line(index, owners, edit page) {
+      @write_line(index, edit writer)
       page.add(writer.take_text())
     }
   }
@@ -135,12 +133,12 @@ simd fn Sheet.fill(self, first: Size, count: Size, edit page: Page) {
 const pages_at_once = 16
 
 // Passes the sheet to `add` a page at a time. The pages are filled on all cores.
-pub fn Sheet.write<E>(self, add: fn([u8]) fails E, rows_per_page: Size = 1024) {
+pub fn Sheet.write<E>(self, add: fn([u8]) fails E, lines_per_page: Size = 1024) {
   add("\u{feff}")  // Without this mark, Excel garbles letters that aren't ASCII.
   var pages = List.filled(pages_at_once, Page {})
-  for batch in 0..=@planner.accounts.size / (pages_at_once * rows_per_page) {
+  for batch in 0..=@planner.accounts.size / (pages_at_once * lines_per_page) {
     pages.parallel_each((at, edit page) => {
-      @fill((batch * pages_at_once + at) * rows_per_page, rows_per_page, edit page)
+      @fill((batch * pages_at_once + at) * lines_per_page, lines_per_page, edit page)
     })
 
     for page in pages { add(page.bytes[..page.size]) }

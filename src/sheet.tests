@@ -9,20 +9,20 @@ fn any_id() -> Text {
   id
 }
 
-test "the pages are what one writer would make of all the rows" (seed: u16) {
+test "the pages are what one writer would make of all the lines" (seed: u16) {
   (drawn_team, accounts) = samples.draw(seed, 3, seed % 12)
   var names = Names()
   _ = names.read_languages("en;fr;de;eu")
   _ = names.departed.number(any_id())
   for _ in accounts { names.accounts.push(any_id()) }
   planner = Planner(drawn_team.map(person => sales.Person { ..person, id: any_id() }), accounts)
-  entries = study.run(planner, study.choose_goals(planner, [100.0], [0.0, 500.0]))
-  sheet = Sheet(planner, names, entries)
+  rows = study.run(planner, study.choose_goals(planner, [100.0], [0.0, 500.0]))
+  sheet = Sheet(planner, names, rows)
 
   var writer = csv.Writer.for_people(','), written = List<u8>()
   sheet.write_header(edit writer)
-  for index in 0..accounts.size { sheet.write_row(index, edit writer) }
-  sheet.write(bytes => written.extend(bytes), rows_per_page: 1 + Sim.below(5))
+  for index in 0..accounts.size { sheet.write_line(index, edit writer) }
+  sheet.write(bytes => written.extend(bytes), lines_per_page: 1 + Sim.below(5))
   expect written.utf8() == "\u{feff}{writer.take_text()}"
 }
 

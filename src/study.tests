@@ -27,7 +27,7 @@ test "chosen goals are put in order, once each" {
 test "fairness costs travel, and a dearer move means fewer moves" {
   (team, accounts) = samples.draw(5, 8, 1500)
   planner = Planner(team, accounts)
-  scores = run(planner, choose_goals(planner, [100.0, 2.0], [0.0, 200.0])).map(entry => entry.score)
+  scores = run(planner, choose_goals(planner, [100.0, 2.0], [0.0, 200.0])).map(row => row.score)
   [loose, fair, loyal_loose, loyal_fair] = scores else panic("there are four goals")
   expect fair.uneven_hours < loose.uneven_hours and fair.travel_km > loose.travel_km
   expect loyal_loose.moved < loose.moved and loyal_loose.travel_km > loose.travel_km
@@ -37,12 +37,12 @@ test "fairness costs travel, and a dearer move means fewer moves" {
 fn expect_unbeaten(seed: u16) {
   (team, accounts) = samples.draw(seed, 4, 25)
   planner = Planner(team, accounts)
-  entries = run(planner, choose_goals(planner, [], []))
-  for entry in entries {
-    own = entry.score
-    for rival in entries.map(other => other.score) {
+  rows = run(planner, choose_goals(planner, [], []))
+  for row in rows {
+    own = row.score
+    for rival in rows.map(other => other.score) {
       // A tie goes to the lowest plan number, though its sum may end in a higher digit.
-      expect rival.cost(entry.goal.move_km) >= own.cost(entry.goal.move_km) * (1.0 - 1e-15)
+      expect rival.cost(row.goal.move_km) >= own.cost(row.goal.move_km) * (1.0 - 1e-15)
         or rival.overload_hours > own.overload_hours
         or rival.uneven_hours > own.uneven_hours
         or rival.widest_gap > own.widest_gap
@@ -63,10 +63,10 @@ test "a goal that takes another's plan takes its score too" {
   for seed in 0..10 {
     (team, accounts) = samples.draw(seed, 4, 25)
     planner = Planner(team, accounts)
-    for entry in run(planner, choose_goals(planner, [], [])) {
-      remade = Plan(team, accounts, entry.plan.owners)
-      expect entry.score == Score(team, accounts, planner.shares.fair_hours, remade)
-      taken += Int(entry.plan.owners != planner.attempt(entry.goal).plan.owners)
+    for row in run(planner, choose_goals(planner, [], [])) {
+      remade = Plan(team, accounts, row.plan.owners)
+      expect row.score == Score(team, accounts, planner.shares.fair_hours, remade)
+      taken += Int(row.plan.owners != planner.attempt(row.goal).plan.owners)
     }
   }
 
@@ -85,22 +85,24 @@ data ModelRow {
 }
 
 // Returns the position of the plan that the row should have, by the words of the rule.
-fn model_choice(own: Size, rows: [ModelRow]) -> Int {
-  row = rows[own]
-  costs = rows.map(other => other.hour_km + row.move_km * other.moved_hours)
-  all: List<Int> = List.filled_by(rows.size, at => at)
-  without_overload = all.filter(at => rows[at].overload == 0)
-  in_band = all.filter(at => rows[at].gap <= row.band and rows[at].overload <= row.overload)
-  if row.overload > 0 and not without_overload.is_empty() {
-    return in_band.filter(at => rows[at].overload == 0).min_by(at => (rows[at].keys, costs[at], at))
-      else without_overload.min_by(at => (rows[at].keys, rows[at].gap, costs[at], at))
+fn model_choice(own: Size, models: [ModelRow]) -> Int {
+  model = models[own]
+  costs = models.map(other => other.hour_km + model.move_km * other.moved_hours)
+  all: List<Int> = List.filled_by(models.size, at => at)
+  without_overload = all.filter(at => models[at].overload == 0)
+  in_band = all.filter(at => models[at].gap <= model.band and models[at].overload <= model.overload)
+  if model.overload > 0 and not without_overload.is_empty() {
+    return in_band
+        .filter(at => models[at].overload == 0)
+        .min_by(at => (models[at].keys, costs[at], at))
+      else without_overload.min_by(at => (models[at].keys, models[at].gap, costs[at], at))
       else panic("there's one")
   }
 
-  if row.gap <= row.band + 2 {
+  if model.gap <= model.band + 2 {
     own
   } else {
-    in_band.min_by(at => (rows[at].keys, costs[at], at)) else own
+    in_band.min_by(at => (models[at].keys, costs[at], at)) else own
   }
 }
 
@@ -109,22 +111,22 @@ fn blurred(exact: F64) -> F64 {
   (exact + sim.one_of([0.0, 1e-16])) * sim.one_of([1.0, 1.0 + 1e-15])
 }
 
-// The entry's count of moves is its position, which shows whose score a row has.
-fn entry_for(at: Size, row: ModelRow) -> Entry {
-  Entry {
+// The row's count of moves is its position, which shows whose score a row has.
+fn row_for(at: Size, model: ModelRow) -> Row {
+  Row {
     number: at + 1,
-    goal: Goal { within: F64(row.band) / 2.0, move_km: F64(row.move_km) },
+    goal: Goal { within: F64(model.band) / 2.0, move_km: F64(model.move_km) },
     plan: Frozen.of(Plan([], [], [])),
     score: Score {
       territories: [],
       travel_km: 0.0,
       uneven_hours: 0.0,
-      widest_gap: F64(row.gap) / 200.0,
+      widest_gap: F64(model.gap) / 200.0,
       moved: at,
-      moved_keys: row.keys,
-      moved_hours: F64(row.moved_hours),
-      hour_km: F64(row.hour_km),
-      overload_hours: row.overload,
+      moved_keys: model.keys,
+      moved_hours: F64(model.moved_hours),
+      hour_km: F64(model.hour_km),
+      overload_hours: model.overload,
     },
     prices: [],
     is_settled: true,
@@ -146,51 +148,52 @@ fn draw_model_row(has_keys: Bool) -> ModelRow {
 test "rows that fall short change as a plain model says, ties and all" (size: u8) {
   has_keys = each(false, true)
   for _ in 0..20 {
-    rows = List.filled_by(1 + size % 7, _ => draw_model_row(has_keys))
-    var entries = List.filled_by(rows.size, at => entry_for(at, rows[at]))
-    for edit entry in entries {
-      entry.score.widest_gap = blurred(entry.score.widest_gap)
-      entry.score.hour_km = blurred(entry.score.hour_km)
+    models = List.filled_by(1 + size % 7, _ => draw_model_row(has_keys))
+    var rows = List.filled_by(models.size, at => row_for(at, models[at]))
+    for edit row in rows {
+      row.score.widest_gap = blurred(row.score.widest_gap)
+      row.score.hour_km = blurred(row.score.hour_km)
     }
 
-    for at, entry in entries {
-      mended = mend_shortfall(entry, entries)
-      expect mended.score.moved == model_choice(at, rows)
-      expect mended.number == entry.number and mended.goal == entry.goal
+    for at, row in rows {
+      mended = mend_shortfall(row, rows)
+      expect mended.score.moved == model_choice(at, models)
+      expect mended.number == row.number and mended.goal == row.goal
     }
   }
 }
 
 test "a row only gets dearer or less fair to move no key account at all, or for rule 8" (size: u8) {
   for _ in 0..20 {
-    rows = List.filled_by(1 + size % 7, _ => draw_model_row(has_keys: true))
-    for at, entry in share_plans(List.filled_by(rows.size, at => entry_for(at, rows[at]))) {
-      (own, taken) = (rows[at], rows[entry.score.moved])
-      costs = [own, taken].map(row => row.hour_km + own.move_km * row.moved_hours)
+    models = List.filled_by(1 + size % 7, _ => draw_model_row(has_keys: true))
+    for at, row in share_plans(List.filled_by(models.size, at => row_for(at, models[at]))) {
+      (own, taken) = (models[at], models[row.score.moved])
+      costs = [own, taken].map(model => model.hour_km + own.move_km * model.moved_hours)
       is_no_worse = costs[1] <= costs[0] and taken.gap <= max(own.gap, own.band)
-      could_spare = own.keys > 0 and rows.any(row => row.keys == 0 and row.overload <= own.overload)
-      expect is_no_worse or could_spare or model_choice(at, rows) != at
+      could_spare =
+        own.keys > 0 and models.any(model => model.keys == 0 and model.overload <= own.overload)
+      expect is_no_worse or could_spare or model_choice(at, models) != at
       expect taken.overload <= own.overload
     }
   }
 }
 
 test "gaps are compared before they're rounded for printing" {
-  row = ModelRow { band: 4, move_km: 0, overload: 0, gap: 0, hour_km: 1, moved_hours: 0 }
+  model = ModelRow { band: 4, move_km: 0, overload: 0, gap: 0, hour_km: 1, moved_hours: 0 }
   (own_gap, other_gap, chosen) = each((0.030001, 0.02, 1), (0.03, 0.02, 0), (0.05, 0.020001, 0))
-  var entries = List.filled_by(2, at => entry_for(at, row))
-  (entries[0].score.widest_gap, entries[1].score.widest_gap) = (own_gap, other_gap)
-  expect mend_shortfall(entries[0], entries).score.moved == chosen
+  var rows = List.filled_by(2, at => row_for(at, model))
+  (rows[0].score.widest_gap, rows[1].score.widest_gap) = (own_gap, other_gap)
+  expect mend_shortfall(rows[0], rows).score.moved == chosen
 }
 
 // Each row has a band of 2%, and is given as its overload, gap, cost and moved key accounts.
-fn shared_from(rows: [(Int, Int, Int, Int)]) -> List<Int> {
-  entries = List.filled_by(rows.size, at => {
-    (overload, gap, hour_km, keys) = rows[at]
-    entry_for(at, ModelRow { band: 4, move_km: 0, overload, gap, hour_km, moved_hours: 0, keys })
+fn shared_from(models: [(Int, Int, Int, Int)]) -> List<Int> {
+  rows = List.filled_by(models.size, at => {
+    (overload, gap, hour_km, keys) = models[at]
+    row_for(at, ModelRow { band: 4, move_km: 0, overload, gap, hour_km, moved_hours: 0, keys })
   })
 
-  share_plans(entries).map(entry => entry.score.moved)
+  share_plans(rows).map(row => row.score.moved)
 }
 
 test "a row keeps a key account if another shows that it can, whatever the cost and the gap" {
@@ -242,8 +245,8 @@ test "no row passes the limit, or has overtime that a move within it would lesse
   team = samples.tightened(drawn, accounts, [0.7, 0.95, 1.0, 1.2][rng.below(4)])
   limit = moves.count_forced(team, accounts) + rng.below(8)
   planner = Planner(team, accounts, limit)
-  for entry in run(planner, choose_goals(planner, [100.0, 5.0], [0.0, 300.0])) {
-    expect_rules_of_limit(team, accounts, entry.plan.owners, limit)
+  for row in run(planner, choose_goals(planner, [100.0, 5.0], [0.0, 300.0])) {
+    expect_rules_of_limit(team, accounts, row.plan.owners, limit)
   }
 }
 
@@ -280,7 +283,7 @@ test "with room to spare, key accounts give the plans that locking them would" (
 
 // Draws one goal for a team that may be roomy or overfull, with a few accounts that are far larger
 // than the rest, and perhaps key accounts. Returns its row, when it's run by itself.
-fn draw_row(seed: u16, team_size: Size, account_count: Size, is_limited: Bool) -> (Planner, Entry) {
+fn draw_row(seed: u16, team_size: Size, account_count: Size, is_limited: Bool) -> (Planner, Row) {
   var rng = random.new(seed)
   (drawn_team, drawn) = if rng.chance(0.5) {
     samples.draw(seed, team_size, account_count)
@@ -315,7 +318,7 @@ fn added_overtime(team: [Person], plan: Plan, giver: u32, taker: u32, work: Int)
 }
 
 // The hours by which someone would be farther outside the row's band, with this much more work.
-fn added_miss(planner: Planner, row: Entry, member: u32, work: Int) -> F64 {
+fn added_miss(planner: Planner, row: Row, member: u32, work: Int) -> F64 {
   (fair, load) = (planner.shares.fair_hours[member], row.plan.loads[member])
   misses = [load, load + work].map(
     total => max((F64(total) / 100.0 - fair).abs() - fair * row.goal.within / 100.0, 0.0)
@@ -323,13 +326,13 @@ fn added_miss(planner: Planner, row: Entry, member: u32, work: Int) -> F64 {
   misses[1] - misses[0]
 }
 
-fn is_far_off(planner: Planner, row: Entry, member: u32) -> Bool {
+fn is_far_off(planner: Planner, row: Row, member: u32) -> Bool {
   (fair, load) = (planner.shares.fair_hours[member], F64(row.plan.loads[member]) / 100.0)
   (load - fair).abs() > fair * (row.goal.within + 1.0) / 100.0 + 1e-4
 }
 
 // Tries every account with every other person, by the words of the rule.
-fn expect_no_harmless_move(planner: Planner, row: Entry) {
+fn expect_no_harmless_move(planner: Planner, row: Row) {
   (team, accounts) = (planner.team[..], planner.accounts[..])
   has_spare = row.score.moved != planner.limit
   for index, giver in row.plan.owners {
