@@ -1,4 +1,5 @@
 import random
+import ./goals { choose_goals }
 import ./planner { Goal, Planner }
 import ./revision { revised }
 import ./sales { nobody }
@@ -82,7 +83,7 @@ test "a key account moves if overtime calls for it, and for nothing else" (seed:
   mark(edit accounts, least)
 
   planner = Planner(team, accounts, limit)
-  for row in study.run(planner, study.choose_goals(planner, [100.0, 5.0], [0.0, 300.0])) {
+  for row in study.run(planner, choose_goals(planner, [100.0, 5.0], [0.0, 300.0])) {
     owners = row.plan.owners[..]
     before = overtime_of(team, drawn, owners)
     for index, one in drawn {

@@ -4,6 +4,7 @@
 import cli
 import io
 import system
+import ./goals { choose_goals }
 import ./input { GivenHours, InvalidInput }
 import ./key_accounts
 import ./moves
@@ -104,7 +105,7 @@ fn run(options: Options) {
   var accounts = load(options.accounts, text => input.read_accounts(text, team, edit names))
   if options.key_hours is some(hours) { key_accounts.mark(edit accounts, hours.work()) }
   planner = Planner(team, accounts, options.max_moves)
-  goals = study.choose_goals(planner, options.bands, options.move_costs)
+  goals = choose_goals(planner, options.bands, options.move_costs)
   check_plan_numbers("--show", options.shown, goals.size)
   check_plan_numbers("--moves", options.listed, goals.size)
   check_limit(planner)

@@ -4,9 +4,10 @@ import ./fairness { to_hours }
 import ./moves { Transfer }
 import ./names { Names }
 import ./planner { Planner }
+import ./row { Row }
 import ./sales { Account }
 import ./score
-import ./study { Row }
+import ./sharing
 
 fn hours_text(hours: F64) -> Text { "{hours.to_fixed(1).with_commas()} h" }
 
@@ -178,7 +179,7 @@ fn unsettled(rows: [Row]) -> Text? {
 pub fn overview(planner: Planner, names: Names, rows: [Row], has_key_line: Bool) -> Text {
   require not rows.is_empty()
   proved require every row in rows { row.is_sound(planner) }
-  proved require study.has_no_shortfall(rows)
+  proved require sharing.has_no_shortfall(rows)
 
   sections: List<Text?> = [
     summary(planner) + limit_line(planner) + if has_key_line { key_line(planner) } else { "" },

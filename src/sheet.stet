@@ -3,8 +3,8 @@ import csv
 import ./names { Names }
 import ./planner { Planner }
 import ./report
+import ./row { Row }
 import ./sales { Incumbent, nobody }
-import ./study { Row }
 
 // An id of up to this many bytes is copied in one step, with the comma before it.
 const stamp_size = 32

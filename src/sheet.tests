@@ -1,5 +1,7 @@
 import sim
+import ./goals { choose_goals }
 import ./samples
+import ./study
 
 fn any_id() -> Text {
   starts = ["a", "7", "ID", "sep", "TRUE", "", " ", "-", "=", "é", "a name of about 30 characters"]
@@ -16,7 +18,7 @@ test "the pages are what one writer would make of all the lines" (seed: u16) {
   _ = names.departed.number(any_id())
   for _ in accounts { names.accounts.push(any_id()) }
   planner = Planner(drawn_team.map(person => sales.Person { ..person, id: any_id() }), accounts)
-  rows = study.run(planner, study.choose_goals(planner, [100.0], [0.0, 500.0]))
+  rows = study.run(planner, choose_goals(planner, [100.0], [0.0, 500.0]))
   sheet = Sheet(planner, names, rows)
 
   var writer = csv.Writer.for_people(','), written = List<u8>()

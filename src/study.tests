@@ -1,28 +1,10 @@
 import random
-import sim
+import ./goals { choose_goals }
 import ./key_accounts
+import ./moves
+import ./plan { Plan }
 import ./sales { Account, Person }
-import ./samples { account, held, key, person }
-
-fn goal_pairs(goals: [Goal]) -> List<(F64, F64)> { goals.map(goal => (goal.move_km, goal.within)) }
-
-test "the default move costs follow the map, and are left out if nothing can move" {
-  team = [person(0.0, 10)]
-  expect default_move_costs(Planner(team, [held(account(34.0, 1), 0)])) == [0.0, 30.0, 150.0]
-  expect default_move_costs(Planner(team, [held(account(0.0, 1), 0)])) == [0.0, 1.0, 5.0]
-  expect default_move_costs(Planner(team, [account(34.0, 1)])) == [0.0]
-}
-
-test "the default move costs leave out a key account that stays" {
-  (team, far) = ([person(0.0, 10)], key(account(900.0, 5), 0))
-  expect default_move_costs(Planner(team, [far])) == [0.0]
-  expect default_move_costs(Planner(team, [far, held(account(34.0, 1), 0)])) == [0.0, 30.0, 150.0]
-}
-
-test "chosen goals are put in order, once each" {
-  goals = choose_goals(Planner([], []), [5.0, 30.0, 5.0], [9.0, 0.0])
-  expect goal_pairs(goals) == [(0.0, 30.0), (0.0, 5.0), (9.0, 30.0), (9.0, 5.0)]
-}
+import ./samples
 
 test "fairness costs travel, and a dearer move means fewer moves" {
   (team, accounts) = samples.draw(5, 8, 1500)
@@ -71,145 +53,6 @@ test "a goal that takes another's plan takes its score too" {
   }
 
   expect taken > 0
-}
-
-// A row in whole numbers, whose ties are exact. Its band and its gap are in halves of a point.
-data ModelRow {
-  band: Int,
-  move_km: Int,
-  overload: Int,
-  gap: Int,
-  hour_km: Int,
-  moved_hours: Int,
-  keys: Int = 0,
-}
-
-// Returns the position of the plan that the row should have, by the words of the rule.
-fn model_choice(own: Size, models: [ModelRow]) -> Int {
-  model = models[own]
-  costs = models.map(other => other.hour_km + model.move_km * other.moved_hours)
-  all: List<Int> = List.filled_by(models.size, at => at)
-  without_overload = all.filter(at => models[at].overload == 0)
-  in_band = all.filter(at => models[at].gap <= model.band and models[at].overload <= model.overload)
-  if model.overload > 0 and not without_overload.is_empty() {
-    return in_band
-        .filter(at => models[at].overload == 0)
-        .min_by(at => (models[at].keys, costs[at], at))
-      else without_overload.min_by(at => (models[at].keys, models[at].gap, costs[at], at))
-      else panic("there's one")
-  }
-
-  if model.gap <= model.band + 2 {
-    own
-  } else {
-    in_band.min_by(at => (models[at].keys, costs[at], at)) else own
-  }
-}
-
-// Changes the last digits, as adding up in another order would.
-fn blurred(exact: F64) -> F64 {
-  (exact + sim.one_of([0.0, 1e-16])) * sim.one_of([1.0, 1.0 + 1e-15])
-}
-
-// The row's count of moves is its position, which shows whose score a row has.
-fn row_for(at: Size, model: ModelRow) -> Row {
-  Row {
-    number: at + 1,
-    goal: Goal { within: F64(model.band) / 2.0, move_km: F64(model.move_km) },
-    plan: Frozen.of(Plan([], [], [])),
-    score: Score {
-      territories: [],
-      travel_km: 0.0,
-      uneven_hours: 0.0,
-      widest_gap: F64(model.gap) / 200.0,
-      moved: at,
-      moved_keys: model.keys,
-      moved_hours: F64(model.moved_hours),
-      hour_km: F64(model.hour_km),
-      overload_hours: model.overload,
-    },
-    prices: [],
-    is_settled: true,
-  }
-}
-
-fn draw_model_row(has_keys: Bool) -> ModelRow {
-  ModelRow {
-    band: Sim.below(6),
-    move_km: Sim.below(3),
-    overload: Sim.below(3),
-    gap: Sim.below(8),
-    hour_km: 1 + Sim.below(3),
-    moved_hours: Sim.below(2),
-    keys: if has_keys { Sim.below(3) } else { 0 },
-  }
-}
-
-test "rows that fall short change as a plain model says, ties and all" (size: u8) {
-  has_keys = each(false, true)
-  for _ in 0..20 {
-    models = List.filled_by(1 + size % 7, _ => draw_model_row(has_keys))
-    var rows = List.filled_by(models.size, at => row_for(at, models[at]))
-    for edit row in rows {
-      row.score.widest_gap = blurred(row.score.widest_gap)
-      row.score.hour_km = blurred(row.score.hour_km)
-    }
-
-    for at, row in rows {
-      mended = mend_shortfall(row, rows)
-      expect mended.score.moved == model_choice(at, models)
-      expect mended.number == row.number and mended.goal == row.goal
-    }
-  }
-}
-
-test "a row only gets dearer or less fair to move no key account at all, or for rule 8" (size: u8) {
-  for _ in 0..20 {
-    models = List.filled_by(1 + size % 7, _ => draw_model_row(has_keys: true))
-    for at, row in share_plans(List.filled_by(models.size, at => row_for(at, models[at]))) {
-      (own, taken) = (models[at], models[row.score.moved])
-      costs = [own, taken].map(model => model.hour_km + own.move_km * model.moved_hours)
-      is_no_worse = costs[1] <= costs[0] and taken.gap <= max(own.gap, own.band)
-      could_spare =
-        own.keys > 0 and models.any(model => model.keys == 0 and model.overload <= own.overload)
-      expect is_no_worse or could_spare or model_choice(at, models) != at
-      expect taken.overload <= own.overload
-    }
-  }
-}
-
-test "gaps are compared before they're rounded for printing" {
-  model = ModelRow { band: 4, move_km: 0, overload: 0, gap: 0, hour_km: 1, moved_hours: 0 }
-  (own_gap, other_gap, chosen) = each((0.030001, 0.02, 1), (0.03, 0.02, 0), (0.05, 0.020001, 0))
-  var rows = List.filled_by(2, at => row_for(at, model))
-  (rows[0].score.widest_gap, rows[1].score.widest_gap) = (own_gap, other_gap)
-  expect mend_shortfall(rows[0], rows).score.moved == chosen
-}
-
-// Each row has a band of 2%, and is given as its overload, gap, cost and moved key accounts.
-fn shared_from(models: [(Int, Int, Int, Int)]) -> List<Int> {
-  rows = List.filled_by(models.size, at => {
-    (overload, gap, hour_km, keys) = models[at]
-    row_for(at, ModelRow { band: 4, move_km: 0, overload, gap, hour_km, moved_hours: 0, keys })
-  })
-
-  share_plans(rows).map(row => row.score.moved)
-}
-
-test "a row keeps a key account if another shows that it can, whatever the cost and the gap" {
-  expect shared_from([(0, 0, 1, 2), (0, 0, 1, 1), (0, 50, 9, 0)]) == [2, 2, 2]
-  expect shared_from([(0, 0, 1, 1), (0, 50, 1, 0), (0, 4, 9, 0)]) == [2, 2, 2]
-}
-
-test "a row doesn't take a dearer plan that only moves fewer key accounts" {
-  expect shared_from([(0, 0, 1, 47), (0, 44, 900, 46)]) == [0, 0]
-  expect shared_from([(0, 0, 1, 47), (0, 0, 900, 46)]) == [0, 1]
-}
-
-test "a row only gives up a key account for a plan that rule 8 calls for" {
-  expect shared_from([(9, 0, 9, 0), (5, 0, 1, 1)]) == [0, 1]
-  expect shared_from([(9, 0, 9, 0), (0, 0, 1, 1)]) == [1, 1]
-  expect shared_from([(9, 50, 9, 0), (5, 0, 9, 1), (3, 0, 1, 2)]) == [1, 1, 2]
 }
 
 fn overtime_of(team: [Person], accounts: [Account], owners: [u32]) -> Int {
