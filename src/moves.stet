@@ -150,5 +150,5 @@ pub fn Transfer.reason(
   if @saves_overtime(team, accounts, plan) { return :overtime }
   if @added_km(team, accounts).round_to(1) < 0.0 { return :nearer }
   widening = @larger_gap(fair_hours, plan, work) - @larger_gap(fair_hours, plan, 0)
-  if widening > 1e-9 { :balance } else { :other }
+  if widening > score.noise { :balance } else { :other }
 }

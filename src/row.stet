@@ -11,7 +11,9 @@ pub data Row {
   goal: Goal,
   plan: Frozen<Plan>,
   score: Score,
-  prices: List<F64>,  // from the goal's own scaling
+
+  // These are from the goal's own scaling, even if the plan is another goal's.
+  prices: List<F64>,
   is_settled: Bool,
 }
 

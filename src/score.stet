@@ -3,6 +3,10 @@ import ./fairness { to_hours }
 import ./plan { Plan }
 import ./sales { Account, Person }
 
+// Gaps and costs are floats, so two that are really equal can differ in their last digits. They
+// count as equal if they're within this part of a fair share, or of the cost.
+pub const noise = 1e-9
+
 pub data Territory {
   accounts: Int = 0,
   hour_km: F64 = 0.0,  // each account's hours times its distance from the base

@@ -84,7 +84,7 @@ test "rows that fall short change as a plain model says, ties and all" (size: u8
     }
 
     for at, row in rows {
-      mended = mend_shortfall(row, rows)
+      mended = with_plan_of(row, rows[without_shortfall(rows, at)])
       expect mended.score.moved == model_choice(at, models)
       expect mended.number == row.number and mended.goal == row.goal
     }
@@ -111,7 +111,7 @@ test "gaps are compared before they're rounded for printing" {
   (own_gap, other_gap, chosen) = each((0.030001, 0.02, 1), (0.03, 0.02, 0), (0.05, 0.020001, 0))
   var rows = List.filled_by(2, at => row_for(at, model))
   (rows[0].score.widest_gap, rows[1].score.widest_gap) = (own_gap, other_gap)
-  expect mend_shortfall(rows[0], rows).score.moved == chosen
+  expect without_shortfall(rows, 0) == chosen
 }
 
 // Each row has a band of 2%, and is given as its overload, gap, cost and moved key accounts.
