@@ -3,6 +3,7 @@ import ./fairness { Shares }
 import ./layout { Layout }
 import ./plain
 import ./samples
+import ./table { dense_shares }
 
 // The balanced table is the only one whose prices hold its loads in their bands. So this builds the
 // plain table from the prices, and checks both that it's balanced and that it's the fast one.
@@ -25,11 +26,8 @@ test "the prices balance the plain table, which matches the fast one" (seed: u16
     plain.expect_balanced(load, solution.prices[person], band, 0.01)
   }
 
-  var found = List.filled(accounts.size, List.filled(team.size, 0.0))
-  atlas.table(solution.built_at, solution.terms).each_row(solution.scales, (index, parts) => {
-    for part in parts { found[index][part.person] += F64(part.share) }
-  })
-
+  found =
+    dense_shares(atlas.table(solution.built_at, solution.terms), solution.scales, accounts.size)
   expect plain.largest_difference(found, expected) < 0.002
 }
 

@@ -1,5 +1,6 @@
-// Decides which accounts are worth repairing. The large ones are, and so are those that could mend
-// a load that's out of its band. Any other account only moves to one of its picks who costs less.
+// Turns rounded owners into repaired ones. The large accounts are worth repairing, and so are those
+// that could mend a load that's out of its band. Before that, each small account has one chance to
+// go to one of its picks or to its incumbent.
 import ./band { Band }
 import ./ledger { Ledger }
 import ./lottery { PickList, Picks }
@@ -25,7 +26,8 @@ spec fn Lot.is_allowed(self, market: Market) -> Bool {
     }
 }
 
-// `people` starts with the account's best owner.
+// Offers the account to these people. Each offer's regret is measured from `best`, who needn't be
+// one of them.
 fn Lot.add(edit self, market: Market, index: u32, owner: u32, best: u32, people: [u32]) {
   proved require @is_allowed(market) and every person in people { market.allows(person, index) }
   proved require sales.is_allowed(market.team, market.accounts, owner, index)

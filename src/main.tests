@@ -4,13 +4,13 @@ import server/scenarios {
 }
 
 // On the equator, a degree is 111.2 km.
-const team_csv = """
+pub const team_csv = """
   id,latitude,longitude,capacity,languages
   ann,0,0,100,en
   bo,0,1,100,en;fr
   """
 
-const accounts_csv = """
+pub const accounts_csv = """
   id,latitude,longitude,hours,language,owner,locked
   a,0,0.1,10,en,ann,
   b,0,0.2,10,,zed,
@@ -20,16 +20,29 @@ const accounts_csv = """
   f,0,0.5,8,fr,ann,yes
   """
 
-const account_header = "id,latitude,longitude,hours,language,owner,locked\n"
-const team_header = "id,latitude,longitude,capacity,languages\n"
+pub const account_header = "id,latitude,longitude,hours,language,owner,locked\n"
+pub const team_header = "id,latitude,longitude,capacity,languages\n"
 
-fn with_tool(scene: fn()) {
+// Runs the scene on a machine whose files `team` and `accounts` start as those above.
+pub fn with_tool(scene: fn()) {
   scenarios.run(
     main,
     autostart: false,
     files: [("team", team_csv), ("accounts", accounts_csv)],
     scene,
   )
+}
+
+// Writes the two files, each as a header and these rows, and runs the command on them.
+pub fn run_on(
+  accounts: Str,
+  team: Str,
+  options: Str,
+  headers: (Str, Str) = (account_header, team_header),
+) -> CommandResult {
+  write_file("accounts", headers.0 + accounts)
+  write_file("team", headers.1 + team)
+  run_command("accounts team {options}")
 }
 
 // Evening out 20 hours sends b and c to bo, which is 0.6 and 0.4 degrees farther.
@@ -147,10 +160,8 @@ test "whatever fails, the sheet is the old one or the new one" with scenarios {
   })
 }
 
-// Prints the plans for one band, with free moves and with dear ones.
-fn run_two_goals(accounts: Str, team: Str, options: Str) -> CommandResult {
-  run_on(accounts, team, "--move-cost 0 --move-cost 500 {options}")
-}
+// Each band then has two rows, one with free moves and one with dear ones.
+const two_move_costs = "--move-cost 0 --move-cost 500"
 
 // The goal with dear moves has a plan with a gap of 7.3%.
 test "a row that's over a point outside its band takes a plan that meets it" with scenarios {
@@ -179,8 +190,8 @@ test "a row that's over a point outside its band takes a plan that meets it" wit
 
     """
   with_tool(() => {
-    expect run_two_goals(accounts, team, "--within 5") == CommandResult { stdout: taken }
-    expect run_two_goals(accounts, team, "--within 6.5") == CommandResult { stdout: kept }
+    expect run_on(accounts, team, "{two_move_costs} --within 5") == CommandResult { stdout: taken }
+    expect run_on(accounts, team, "{two_move_costs} --within 6.5") == CommandResult { stdout: kept }
   })
 }
 
@@ -203,7 +214,8 @@ test "a row gives up its overload for a plan that meets its band" with scenarios
 
     """
   with_tool(() => {
-    expect run_two_goals(accounts, team, "--within 1") == CommandResult { stdout: expected }
+    expect run_on(accounts, team, "{two_move_costs} --within 1")
+      == CommandResult { stdout: expected }
   })
 }
 
@@ -225,7 +237,8 @@ test "a row gives up its overload even if no plan meets its band" with scenarios
 
     """
   with_tool(() => {
-    expect run_two_goals(accounts, team, "--within 1") == CommandResult { stdout: expected }
+    expect run_on(accounts, team, "{two_move_costs} --within 1")
+      == CommandResult { stdout: expected }
   })
 }
 
@@ -252,7 +265,8 @@ test "a row of an overfull team takes a plan that meets its band with no more ov
 
     """
   with_tool(() => {
-    expect run_two_goals(accounts, team, "--within 1") == CommandResult { stdout: expected }
+    expect run_on(accounts, team, "{two_move_costs} --within 1")
+      == CommandResult { stdout: expected }
   })
 }
 
@@ -270,7 +284,7 @@ test "a gap that equals the band meets it, and --show and --out follow the plan 
     """
   team = "ann,51.1,4.7,840,\nbob,51.4,5.8,420,"
   with_tool(() => {
-    output = run_two_goals(accounts, team, "--within 0 --show 1 --show 2 --out o").stdout
+    output = run_on(accounts, team, "{two_move_costs} --within 0 --show 1 --show 2 --out o").stdout
     expect output.contains("\n2        500 km      0%        0.0%   0.0 h  235.4 km      3 ")
 
     first = output.cut_text("Plan 1 by person\n").1 else panic("it's shown")
@@ -287,6 +301,8 @@ test "a gap that equals the band meets it, and --show and --out follow the plan 
 
 const two_people = "ann,48.5,2.0,200,fr\nbob,51.0,4.0,200,en\n"
 
+const one_goal = "--within 10 --move-cost 0"
+
 const two_accounts_report = """
   2 accounts with 200.0 h of work, for 2 salespeople with 400.0 h of capacity
 
@@ -294,12 +310,6 @@ const two_accounts_report = """
   1          0 km     10%        0.0%   0.0 h  83.4 km      1       0 h
 
   """
-
-fn run_one_goal(accounts: Str, team: Str) -> CommandResult {
-  write_file("accounts", accounts)
-  write_file("team", team)
-  run_command("accounts team --within 10 --move-cost 0")
-}
 
 test "unused columns may share a heading" with scenarios {
   accounts = """
@@ -315,7 +325,8 @@ test "unused columns may share a heading" with scenarios {
 
     """
   with_tool(() => {
-    expect run_one_goal(accounts, team) == CommandResult { stdout: two_accounts_report }
+    expect run_on(accounts, team, one_goal, headers: ("", ""))
+      == CommandResult { stdout: two_accounts_report }
   })
 }
 
@@ -327,7 +338,7 @@ test "a used heading that appears twice is refused by name" with scenarios {
 
     """
   with_tool(() => {
-    expect run_one_goal(accounts, team_header + two_people) == CommandResult {
+    expect run_on(accounts, two_people, one_goal, headers: ("", team_header)) == CommandResult {
       exit_code: 1,
       stderr: "territories: accounts: there's more than one hours column\n",
     }
@@ -343,23 +354,16 @@ test "a row with nothing but a note in an unused column is blank" with scenarios
 
     """
   with_tool(() => {
-    expect run_one_goal(accounts, team_header + two_people)
+    expect run_on(accounts, two_people, one_goal, headers: ("", team_header))
       == CommandResult { stdout: two_accounts_report }
   })
 }
 
 test "an account's language may be written twice" with scenarios {
-  accounts = account_header + "a1,50.0,4.0,100,en;EN,ann,\na2,48.0,2.0,100,,ann,\n"
+  accounts = "a1,50.0,4.0,100,en;EN,ann,\na2,48.0,2.0,100,,ann,\n"
   with_tool(() => {
-    expect run_one_goal(accounts, team_header + two_people)
-      == CommandResult { stdout: two_accounts_report }
+    expect run_on(accounts, two_people, one_goal) == CommandResult { stdout: two_accounts_report }
   })
-}
-
-fn run_on(accounts: Str, team: Str, options: Str) -> CommandResult {
-  write_file("accounts", account_header + accounts)
-  write_file("team", team_header + team)
-  run_command("accounts team {options}")
 }
 
 const busy_accounts = """

@@ -1,4 +1,4 @@
-// Which accounts a plan moves, and why.
+// Which accounts a plan moves and why, and how they count toward a limit.
 import ./fairness { to_hours }
 import ./plan { Plan }
 import ./sales { Account, Person, nobody }

@@ -66,7 +66,7 @@ spec fn is_stuck(revision: Revision, index: Int) -> Bool {
         and market.accounts[index].is_held_by(plan.owners[index])))
 }
 
-// Whether any overtime that breaks that rule would need a key account to leave its owner.
+// Whether the only moves that could lessen overtime would take a key account from its owner.
 pub spec fn is_relieved_but_for_keys(revision: Revision) -> Bool {
   revision.plan.owners.size == revision.market.accounts.size
     and every index, account in revision.market.accounts {
@@ -93,7 +93,7 @@ fn most_room(team: [Person], plan: Plan, language: Language) -> Int {
   most
 }
 
-// Lists the accounts that would lessen overtime by going to someone else.
+// Lists the accounts that would lessen overtime by going to someone else, whatever the limit.
 fn find_movable(team: [Person], accounts: [Account], plan: Plan) -> List<Size> {
   proved require plan.is_valid(team, accounts)
   claim every index in result { index < accounts.size }

@@ -4,7 +4,8 @@ import ./fairness
 import ./sales { Account, Person }
 
 // Returns the cost of an hour for each account and person. It's infinite where the table has no
-// cell: for a locked account, or for a person who isn't one of the account's takers.
+// cell: for an account in no pool, such as a locked one, or for a person who isn't one of the
+// account's takers.
 pub fn costs(
   team: [Person],
   accounts: [Account],

@@ -45,7 +45,6 @@ fn Draft.current(self, account: Size) -> Offer {
   @chosen[account] else panic("only an account with an owner has offers")
 }
 
-// An account with no hours counts for a little, so that it too goes to its cheapest owner.
 fn Draft.added_cost(self, offer: Offer) -> F64 {
   (offer.cost - @current(offer.account).cost) * F64(@works[offer.account])
 }

@@ -30,6 +30,7 @@ pub data Goal {
   move_km: MoveCost,  // An account stays with its owner unless moving it is worth this distance.
 }
 
+// A goal's plan with no limit, and the prices that its scaling found.
 pub data Attempt { plan: Plan, prices: List<F64>, is_settled: Bool }
 
 // What all the plans for one input have in common.
@@ -215,7 +216,7 @@ pub fn Planner.ration(self, goal: Goal, ideal: [u32], prices: [F64]) -> Plan {
   most = @limit else panic("there's nothing to ration without a limit")
   market = @market(@problem(goal), prices)
 
-  // The search starts with any key account that the attempt moved back with its owner.
+  // Any key account that the attempt took from its owner is back with them when the search starts.
   start = List.filled_by(ideal.size, at => sales.locked_owner(@team, @accounts[at]) else ideal[at])
   owners = Brief {
     market,

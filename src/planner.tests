@@ -5,6 +5,7 @@ import ./earth
 import ./plain
 import ./samples { account, held, locked, person }
 import ./score
+import ./table { dense_shares }
 
 fn plan_for(team: [Person], accounts: [Account], within: Percent, move_km: MoveCost) -> Plan {
   Planner(copy team, copy accounts).attempt(Goal { within, move_km }).plan
@@ -442,12 +443,7 @@ test "a small team has no overtime that a trade would lessen" (seed: u16) {
 // The shares of the very table that `attempt` rounds.
 fn rounded_shares(planner: Planner, problem: Problem, solution: Solution) -> List<List<F64>> {
   expect solution.is_settled
-  var shares = List.filled(planner.accounts.size, List.filled(planner.team.size, 0.0))
-  planner.solved_table(problem, solution).each_row(solution.scales, (index, parts) => {
-    for part in parts { shares[index][part.person] += F64(part.share) }
-  })
-
-  shares
+  dense_shares(planner.solved_table(problem, solution), solution.scales, planner.accounts.size)
 }
 
 fn plain_costs(planner: Planner, problem: Problem) -> List<List<F64>> {

@@ -21,8 +21,8 @@ pub data Score {
   travel_km: F64,     // the distance from the base of the average hour of work
   uneven_hours: F64,  // the hours that people have beyond their fair shares
   widest_gap: F64,    // the farthest that a load is from its fair share, as a part of that share
-  moved: Int,
-  moved_keys: Int,
+  moved: Int,         // accounts, including forced moves
+  moved_keys: Int,    // those of them that are key accounts, leaving out forced moves
   moved_hours: F64,
   hour_km: F64,  // the territories' total
   overload_hours: Int,

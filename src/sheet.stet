@@ -6,7 +6,7 @@ import ./report
 import ./row { Row }
 import ./sales { Incumbent, nobody }
 
-// An id of up to this many bytes is copied in one step, with the comma before it.
+// An id is copied in one step if it fits in this many bytes, with the comma before it.
 const stamp_size = 32
 
 // A cell that's ready to be copied. Its size is 0 if it has to be written the general way.

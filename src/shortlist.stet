@@ -12,7 +12,6 @@ pub type Finder {
   pub readonly sites: read Sites,
   cheapest: List<List<Entry>>,     // for each office, its people with the lowest prices
   site_prices: List<List<Lanes>>,  // for each section, the lowest price at each site
-  prices: [F64],
   costs: List<Lanes> = [],
   pub readonly found: List<Entry> = [],  // from the cheapest
 }
@@ -46,7 +45,7 @@ pub fn Finder.new(sites: Sites, prices: [F64]) -> Finder {
   })
 
   column_prices = prices.map(price => F32(price)) + cheapest.map(found => found[0].cost)
-  Finder { sites, cheapest, site_prices: sites.by_section(column_prices), prices }
+  Finder { sites, cheapest, site_prices: sites.by_section(column_prices) }
 }
 
 // Fills `found` from one section's takers, leaving out those who cost `reach_km` more than the

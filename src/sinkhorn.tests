@@ -3,6 +3,7 @@ import ./fairness { Shares }
 import ./plain
 import ./sales { Account }
 import ./samples { account, person }
+import ./table { dense_shares }
 
 fn in_hours(accounts: [Account], shares: [List<F64>]) -> List<List<F64>> {
   List.filled_by(
@@ -16,12 +17,7 @@ fn solved_shares(accounts: [Account], arranged: Layout, problem: Problem) -> Lis
   solution = solve(atlas, problem)
   if not solution.is_settled { panic("the scaling didn't settle") }
 
-  var shares = List.filled(accounts.size, List.filled(problem.bands.size, 0.0))
-  atlas.table(solution.built_at, solution.terms).each_row(solution.scales, (index, parts) => {
-    for part in parts { shares[index][part.person] += F64(part.share) }
-  })
-
-  shares
+  dense_shares(atlas.table(solution.built_at, solution.terms), solution.scales, accounts.size)
 }
 
 fn compare_with_plain(seed: Int) {

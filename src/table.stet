@@ -396,14 +396,3 @@ pub fn Table.find_parts(
   total = parts.sum(part => part.share * scales[part.person])
   for edit part in parts { part.share = part.share * scales[part.person] / total }
 }
-
-// Visits each account in the table with its parts, whose shares add up to 1.
-pub simd fn Table.each_row(self, scales: [F32], visit: fn(Size, [Part])) {
-  var parts = List<Part>()
-  @each_block(@layout.patches, (block, cells) => {
-    for lane in 0..block.count() {
-      @find_parts(block, cells, lane, scales, edit parts)
-      visit(block.accounts[lane], parts)
-    }
-  })
-}

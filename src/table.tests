@@ -6,6 +6,27 @@ import ./sales
 import ./samples
 import ./sweep { Kept, blocks_per_sum }
 
+// Visits each account in the table with its parts, whose shares add up to 1.
+simd fn Table.each_row(self, scales: [F32], visit: fn(Size, [Part])) {
+  var parts = List<Part>()
+  @each_block(@layout.patches, (block, cells) => {
+    for lane in 0..block.count() {
+      @find_parts(block, cells, lane, scales, edit parts)
+      visit(block.accounts[lane], parts)
+    }
+  })
+}
+
+// Returns each account's share for each person, to compare with the plain table.
+pub fn dense_shares(table: Table, scales: [F32], account_count: Size) -> List<List<F64>> {
+  var shares = List.filled(account_count, List.filled(scales.size, 0.0))
+  table.each_row(scales, (account, parts) => {
+    for part in parts { shares[account][part.person] += F64(part.share) }
+  })
+
+  shares
+}
+
 // Teams of up to 40 fill several vectors of bases, and end partway through one.
 type TeamSize = Int where 0 <= it <= 40
 type AccountCount = Int where 0 <= it <= 150
@@ -26,11 +47,7 @@ test "building and sweeping match the plain version" (
 
   sites = Sites(arranged)
   fast = Table(arranged, sites, prices, Terms { move_km, blur_km })
-  var shares = List.filled(accounts.size, List.filled(team.size, 0.0))
-  fast.each_row(scales, (account, parts) => {
-    for part in parts { shares[account][part.person] += F64(part.share) }
-  })
-
+  shares = dense_shares(fast, scales, accounts.size)
   scaled_prices = List.filled_by(team.size, at => prices[at] - blur_km * F64(scales[at]).ln())
   expected = plain.costs(team, accounts, pools, move_km)
     .map(row => plain.row_shares(row, scaled_prices, blur_km))
