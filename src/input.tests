@@ -1,7 +1,6 @@
 import sim
-
-const team_header = "id,latitude,longitude,capacity,languages\n"
-const account_header = "id,latitude,longitude,hours,language,owner,locked\n"
+import server/scenarios { CommandResult }
+import ./main { account_header, run_on, team_header, with_tool }
 
 fn team_from(text: Str) -> (List<Person>, Names) {
   var names = Names()
@@ -285,4 +284,71 @@ test "given hours are read just as an account's are" {
   text = each("7", "120.01", "120.500", "120.005", ".5", "-1", "1e3", "1e-2", "1\n2", "1,5", "")
   in_file: Work? = accounts_from("a,0,0,\"{text}\",,,").0[0].work catch _ { none }
   expect GivenHours.read(text).map(given => given.work()) == in_file
+}
+
+const two_people = "ann,48.5,2.0,200,fr\nbob,51.0,4.0,200,en\n"
+
+const one_goal = "--within 10 --move-cost 0"
+
+const two_accounts_report = """
+  2 accounts with 200.0 h of work, for 2 salespeople with 400.0 h of capacity
+
+  Plan  Move cost  Within  Widest gap  Uneven   Travel  Moved  Overload
+  1          0 km     10%        0.0%   0.0 h  83.4 km      1       0 h
+
+  """
+
+test "unused columns may share a heading" with scenarios {
+  accounts = """
+    id,latitude,longitude,hours,language,owner,locked,notes,Notes
+    a1,50.0,4.0,100,en,ann,,x,y
+    a2,48.0,2.0,100,,ann,,x,y
+
+    """
+  team = """
+    id,latitude,longitude,capacity,languages,region,region
+    ann,48.5,2.0,200,fr,north,west
+    bob,51.0,4.0,200,en,north,west
+
+    """
+  with_tool(() => {
+    expect run_on(accounts, team, one_goal, headers: ("", ""))
+      == CommandResult { stdout: two_accounts_report }
+  })
+}
+
+test "a used heading that appears twice is refused by name" with scenarios {
+  accounts = """
+    id,latitude,longitude,hours,language,owner,locked,hours
+    a1,50.0,4.0,100,en,ann,,5
+    a2,48.0,2.0,100,,ann,,5
+
+    """
+  with_tool(() => {
+    expect run_on(accounts, two_people, one_goal, headers: ("", team_header)) == CommandResult {
+      exit_code: 1,
+      stderr: "territories: accounts: there's more than one hours column\n",
+    }
+  })
+}
+
+test "a row with nothing but a note in an unused column is blank" with scenarios {
+  accounts = """
+    id,latitude,longitude,hours,language,owner,locked,notes
+    a1,50.0,4.0,100,en,ann,,
+    ,,,,,,,the south
+    a2,48.0,2.0,100,,ann,,
+
+    """
+  with_tool(() => {
+    expect run_on(accounts, two_people, one_goal, headers: ("", team_header))
+      == CommandResult { stdout: two_accounts_report }
+  })
+}
+
+test "an account's language may be written twice" with scenarios {
+  accounts = "a1,50.0,4.0,100,en;EN,ann,\na2,48.0,2.0,100,,ann,\n"
+  with_tool(() => {
+    expect run_on(accounts, two_people, one_goal) == CommandResult { stdout: two_accounts_report }
+  })
 }

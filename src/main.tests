@@ -1,7 +1,5 @@
 // These tests run the real main on a simulated machine.
-import server/scenarios {
-  CommandResult, check_all_or_nothing, read_file, read_file_bytes, run_command, write_file,
-}
+import server/scenarios { CommandResult, read_file, run_command, write_file }
 
 // On the equator, a degree is 111.2 km.
 pub const team_csv = """
@@ -45,59 +43,6 @@ pub fn run_on(
   run_command("accounts team {options}")
 }
 
-// Evening out 20 hours sends b and c to bo, which is 0.6 and 0.4 degrees farther.
-test "the overview has the plans, their costs and what's left over" with scenarios {
-  expected = """
-    6 accounts with 55.0 h of work, for 2 salespeople with 200.0 h of capacity
-
-    Plan  Move cost  Within  Widest gap  Uneven   Travel  Moved  Overload
-    1          0 km    100%      100.0%  20.0 h  27.8 km      0       0 h
-    2          0 km      0%        0.0%   0.0 h  55.6 km      1       0 h
-
-    What each step in fairness costs
-    Plans    Uneven    Travel  Moved  Cost per hour evened
-    1 to 2  -20.0 h  +27.8 km     +1                +56 km
-
-    Unassignable accounts
-    e  7.0 h  nobody with capacity speaks eu
-    f  8.0 h  locked to ann, who doesn't speak fr
-
-    Owners who aren't on the team
-    zed  1 account
-
-    """
-  with_tool(() => {
-    expect run_command("accounts team --within 0 --within 100 --move-cost 0")
-      == CommandResult { stdout: expected }
-  })
-}
-
-test "overloads are listed by person, rounded up" with scenarios {
-  with_tool(() => {
-    write_file("accounts", account_header + "a,0,0,100.01,,ann,yes\nb,0,0,102,fr,,")
-    output = run_command("accounts team --within 10").stdout
-    expect output.contains("Overloads, rounded up to whole hours\nPlan 1: ann 1 h, bo 2 h\n")
-  })
-}
-
-test "there may be no accounts, or no team" with scenarios {
-  with_tool(() => {
-    write_file("no-accounts", account_header)
-    write_file("no-team", "id,latitude,longitude,capacity,languages")
-    expect run_command("no-accounts team").stdout.contains("no fairer")
-    expect run_command("accounts no-team").stdout.contains("b  10.0 h  nobody has any capacity\n")
-  })
-}
-
-test "an id can't forge a line of the report" with scenarios {
-  with_tool(() => {
-    write_file("team", "id,latitude,longitude,capacity,languages\n\"x\nPlan 9\u{1b}\",0,0,1,")
-    output = run_command("accounts team").stdout
-    expect output.contains("Plan 9") and not output.contains("\nPlan 9")
-    expect not output.contains("\u{1b}")
-  })
-}
-
 test "each kind of mistake has its message and exit code" with scenarios {
   with_tool(() => {
     expect run_command("team team")
@@ -111,262 +56,7 @@ test "each kind of mistake has its message and exit code" with scenarios {
   })
 }
 
-test "a plan can be shown person by person" with scenarios {
-  expected = """
-
-    Plan 1 by person
-    Person  Accounts    Load  Fair share  Capacity  Overload   Travel  Gained  Lost
-    ann            2  20.0 h      20.0 h   100.0 h       0 h  27.8 km       0     1
-    bo             2  20.0 h      20.0 h   100.0 h       0 h  83.4 km       1     0
-
-    """
-  with_tool(() => {
-    expect run_command("accounts team --within 0 --move-cost 0 --show 1").stdout.ends_with(expected)
-    expect run_command("accounts team --show 13")
-      == CommandResult { exit_code: 2, stderr: "territories: --show must be from 1 to 12\n" }
-  })
-}
-
-test "the saved sheet is marked as UTF-8, and has every account's owner in every plan"
-    with scenarios {
-  expected = """
-    id,owner,plan 1,plan 2,unassignable
-    a,ann,ann,ann,
-    b,zed,ann,bo,
-    c,ann,ann,bo,
-    d,ann,ann,ann,
-    e,bo,,,nobody with capacity speaks eu
-    f,ann,,,"locked to ann, who doesn't speak fr"
-
-    """
-  with_tool(() => {
-    expect run_command("accounts team --within 0 --within 100 --move-cost 0 --out o").exit_code == 0
-    expect read_file_bytes("o") == concat(["\u{feff}", expected.replace("\n", "\r\n")])
-  })
-}
-
-test "the sheet never replaces an input" with scenarios {
-  with_tool(() => {
-    expect run_command("accounts team --out {each("accounts", "./team")}")
-      == CommandResult { exit_code: 2, stderr: "territories: --out would overwrite an input\n" }
-    expect read_file("accounts") == accounts_csv and read_file("team") == team_csv
-  })
-}
-
-test "whatever fails, the sheet is the old one or the new one" with scenarios {
-  with_tool(() => {
-    write_file("o", "last year's")
-    check_all_or_nothing("accounts team --within 5 --move-cost 0 --out o")
-  })
-}
-
-// Each band then has two rows, one with free moves and one with dear ones.
-const two_move_costs = "--move-cost 0 --move-cost 500"
-
-// The goal with dear moves has a plan with a gap of 7.3%.
-test "a row that's over a point outside its band takes a plan that meets it" with scenarios {
-  accounts = """
-    a1,51.6,4.0,50,,ann,
-    a2,48.6,8.0,140,,bob,
-    a3,50.3,3.1,200,,bob,
-    a4,49.9,7.0,380,,bob,
-    a5,50.4,2.4,50,,ann,
-    """
-  team = "ann,51.6,2.8,510,en\nbob,48.4,6.4,510,en"
-  taken = """
-    5 accounts with 820.0 h of work, for 2 salespeople with 1,020.0 h of capacity
-
-    Plan  Move cost  Within  Widest gap  Uneven    Travel  Moved  Overload
-    1          0 km      5%        4.9%  20.0 h  228.0 km      3       0 h
-    2        500 km      5%        4.9%  20.0 h  228.0 km      3       0 h
-
-    """
-  kept = """
-    5 accounts with 820.0 h of work, for 2 salespeople with 1,020.0 h of capacity
-
-    Plan  Move cost  Within  Widest gap  Uneven    Travel  Moved  Overload
-    1          0 km    6.5%        4.9%  20.0 h  228.0 km      3       0 h
-    2        500 km    6.5%        7.3%  30.0 h  214.0 km      2       0 h
-
-    """
-  with_tool(() => {
-    expect run_on(accounts, team, "{two_move_costs} --within 5") == CommandResult { stdout: taken }
-    expect run_on(accounts, team, "{two_move_costs} --within 6.5") == CommandResult { stdout: kept }
-  })
-}
-
-test "a row gives up its overload for a plan that meets its band" with scenarios {
-  accounts = """
-    a1,51.2,6.3,330,,bob,
-    a2,48.5,3.5,230,,ann,
-    a3,51.7,4.4,300,,ann,
-    a4,49.2,3.2,150,,bob,
-    a5,48.7,2.6,70,,ann,
-    a6,48.6,5.3,180,,bob,
-    """
-  team = "ann,51.6,3.4,650,en\nbob,48.8,4.9,650,en"
-  expected = """
-    6 accounts with 1,260.0 h of work, for 2 salespeople with 1,300.0 h of capacity
-
-    Plan  Move cost  Within  Widest gap  Uneven    Travel  Moved  Overload
-    1          0 km      1%        0.0%   0.0 h  120.7 km      3       0 h
-    2        500 km      1%        0.0%   0.0 h  120.7 km      3       0 h
-
-    """
-  with_tool(() => {
-    expect run_on(accounts, team, "{two_move_costs} --within 1")
-      == CommandResult { stdout: expected }
-  })
-}
-
-test "a row gives up its overload even if no plan meets its band" with scenarios {
-  accounts = """
-    a1,50.0,6.1,320,,bob,
-    a2,51.1,5.0,190,,ann,
-    a3,50.3,6.9,290,,ann,
-    a4,50.5,4.5,190,,bob,
-    a5,49.3,5.1,210,,bob,
-    """
-  team = "ann,50.4,7.9,660,en\nbob,51.0,2.6,660,en"
-  expected = """
-    5 accounts with 1,200.0 h of work, for 2 salespeople with 1,320.0 h of capacity
-
-    Plan  Move cost  Within  Widest gap  Uneven    Travel  Moved  Overload
-    1          0 km      1%        1.7%  10.0 h  148.5 km      2       0 h
-    2        500 km      1%        1.7%  10.0 h  148.5 km      2       0 h
-
-    """
-  with_tool(() => {
-    expect run_on(accounts, team, "{two_move_costs} --within 1")
-      == CommandResult { stdout: expected }
-  })
-}
-
-test "a row of an overfull team takes a plan that meets its band with no more overload"
-    with scenarios {
-  accounts = """
-    a1,51.4,8.0,190,,ann,
-    a2,51.1,5.4,240,,bob,
-    a3,49.8,4.0,230,,bob,
-    a4,48.5,2.7,150,,bob,
-    a5,49.1,7.9,50,,ann,
-    """
-  team = "ann,50.7,5.6,390,en\nbob,49.6,6.0,390,en"
-  expected = """
-    5 accounts with 860.0 h of work, for 2 salespeople with 780.0 h of capacity
-
-    Plan  Move cost  Within  Widest gap  Uneven    Travel  Moved  Overload
-    1          0 km      1%        0.0%   0.0 h  148.5 km      2      80 h
-    2        500 km      1%        0.0%   0.0 h  148.5 km      2      80 h
-
-    Overloads, rounded up to whole hours
-    Plan 1: ann 40 h, bob 40 h
-    Plan 2: ann 40 h, bob 40 h
-
-    """
-  with_tool(() => {
-    expect run_on(accounts, team, "{two_move_costs} --within 1")
-      == CommandResult { stdout: expected }
-  })
-}
-
-// The fair shares are 460 h and 230 h, but as floats they're a last digit off.
-test "a gap that equals the band meets it, and --show and --out follow the plan that's taken"
-    with scenarios {
-  accounts = """
-    a1,49.0,8.0,180,,bob,
-    a2,49.1,3.8,130,,ann,
-    a3,50.0,4.2,30,,ann,
-    a4,49.3,3.2,60,,ann,
-    a5,48.5,4.6,80,,bob,
-    a6,49.5,3.9,160,,bob,
-    a7,50.9,4.2,50,,ann,
-    """
-  team = "ann,51.1,4.7,840,\nbob,51.4,5.8,420,"
-  with_tool(() => {
-    output = run_on(accounts, team, "{two_move_costs} --within 0 --show 1 --show 2 --out o").stdout
-    expect output.contains("\n2        500 km      0%        0.0%   0.0 h  235.4 km      3 ")
-
-    first = output.cut_text("Plan 1 by person\n").1 else panic("it's shown")
-    (in_first, in_second) = first.cut_text("\nPlan 2 by person\n")
-    expect in_second == in_first
-
-    sheet = read_file("o") else panic("it's saved")
-    expect sheet.lines()[1..] == [
-      "a1,bob,bob,bob,", "a2,ann,ann,ann,", "a3,ann,ann,ann,", "a4,ann,ann,ann,", "a5,bob,ann,ann,",
-      "a6,bob,ann,ann,", "a7,ann,bob,bob,",
-    ]
-  })
-}
-
-const two_people = "ann,48.5,2.0,200,fr\nbob,51.0,4.0,200,en\n"
-
-const one_goal = "--within 10 --move-cost 0"
-
-const two_accounts_report = """
-  2 accounts with 200.0 h of work, for 2 salespeople with 400.0 h of capacity
-
-  Plan  Move cost  Within  Widest gap  Uneven   Travel  Moved  Overload
-  1          0 km     10%        0.0%   0.0 h  83.4 km      1       0 h
-
-  """
-
-test "unused columns may share a heading" with scenarios {
-  accounts = """
-    id,latitude,longitude,hours,language,owner,locked,notes,Notes
-    a1,50.0,4.0,100,en,ann,,x,y
-    a2,48.0,2.0,100,,ann,,x,y
-
-    """
-  team = """
-    id,latitude,longitude,capacity,languages,region,region
-    ann,48.5,2.0,200,fr,north,west
-    bob,51.0,4.0,200,en,north,west
-
-    """
-  with_tool(() => {
-    expect run_on(accounts, team, one_goal, headers: ("", ""))
-      == CommandResult { stdout: two_accounts_report }
-  })
-}
-
-test "a used heading that appears twice is refused by name" with scenarios {
-  accounts = """
-    id,latitude,longitude,hours,language,owner,locked,hours
-    a1,50.0,4.0,100,en,ann,,5
-    a2,48.0,2.0,100,,ann,,5
-
-    """
-  with_tool(() => {
-    expect run_on(accounts, two_people, one_goal, headers: ("", team_header)) == CommandResult {
-      exit_code: 1,
-      stderr: "territories: accounts: there's more than one hours column\n",
-    }
-  })
-}
-
-test "a row with nothing but a note in an unused column is blank" with scenarios {
-  accounts = """
-    id,latitude,longitude,hours,language,owner,locked,notes
-    a1,50.0,4.0,100,en,ann,,
-    ,,,,,,,the south
-    a2,48.0,2.0,100,,ann,,
-
-    """
-  with_tool(() => {
-    expect run_on(accounts, two_people, one_goal, headers: ("", team_header))
-      == CommandResult { stdout: two_accounts_report }
-  })
-}
-
-test "an account's language may be written twice" with scenarios {
-  accounts = "a1,50.0,4.0,100,en;EN,ann,\na2,48.0,2.0,100,,ann,\n"
-  with_tool(() => {
-    expect run_on(accounts, two_people, one_goal) == CommandResult { stdout: two_accounts_report }
-  })
-}
-
-const busy_accounts = """
+pub const busy_accounts = """
   a1,50.6,4.0,120,fr,ann,yes
   a2,49.3,2.8,110,fr,ann,
   a3,48.8,2.2,220,fr,ann,
@@ -375,40 +65,11 @@ const busy_accounts = """
   a6,50.0,8.6,240,de,cy,
   """
 
-const busy_team = """
+pub const busy_team = """
   ann,48.9,2.3,400,fr
   bob,50.9,4.4,400,fr;de
   cy,50.1,8.7,400,de
   """
-
-test "a plan's moves can be listed, with a reason for each" with scenarios {
-  expected = """
-    6 accounts with 920.0 h of work, for 3 salespeople with 1,200.0 h of capacity
-
-    Plan  Move cost  Within  Widest gap  Uneven   Travel  Moved  Overload
-    1          0 km     20%       18.5%  56.7 h  65.0 km      2       0 h
-
-    Plan 1 moves 2 accounts
-    Account  From  To     Hours   Distance  Reason
-    a2       ann   bob  110.0 h  +153.9 km  overtime
-    a5       bob   cy    90.0 h  -281.8 km  nearer
-
-    """
-  with_tool(() => {
-    expect run_on(busy_accounts, busy_team, "--within 20 --move-cost 0 --moves 1")
-      == CommandResult { stdout: expected }
-    expect run_command("accounts team --moves 13")
-      == CommandResult { exit_code: 2, stderr: "territories: --moves must be from 1 to 12\n" }
-    expect run_command("accounts team --moves 0").exit_code == 2
-  })
-}
-
-test "a listed distance is never -0.0, and a listed id can't forge a line" with scenarios {
-  with_tool(() => {
-    output = run_on("\"a\nb\",0,0.5001,5,fr,ann,", "ann,0,0,9,\nbo,0,1,9,fr", "--moves 1").stdout
-    expect output.ends_with("\na\u{fffd}b      ann   bo  5.0 h   +0.0 km  forced\n")
-  })
-}
 
 test "a limit of 0 outranks capacity, and new and departed owners' accounts still help"
     with scenarios {

@@ -1,4 +1,6 @@
 import sim
+import server/scenarios { CommandResult, read_file }
+import ./main { run_on, with_tool }
 import ./plan { Plan }
 
 // A row in whole numbers, whose ties are exact. Its band and its gap are in halves of a point.
@@ -138,4 +140,143 @@ test "a row only gives up a key account for a plan that rule 8 calls for" {
   expect shared_from([(9, 0, 9, 0), (5, 0, 1, 1)]) == [0, 1]
   expect shared_from([(9, 0, 9, 0), (0, 0, 1, 1)]) == [1, 1]
   expect shared_from([(9, 50, 9, 0), (5, 0, 9, 1), (3, 0, 1, 2)]) == [1, 1, 2]
+}
+
+// Each band then has two rows, one with free moves and one with dear ones.
+const two_move_costs = "--move-cost 0 --move-cost 500"
+
+// The goal with dear moves has a plan with a gap of 7.3%.
+test "a row that's over a point outside its band takes a plan that meets it" with scenarios {
+  accounts = """
+    a1,51.6,4.0,50,,ann,
+    a2,48.6,8.0,140,,bob,
+    a3,50.3,3.1,200,,bob,
+    a4,49.9,7.0,380,,bob,
+    a5,50.4,2.4,50,,ann,
+    """
+  team = "ann,51.6,2.8,510,en\nbob,48.4,6.4,510,en"
+  taken = """
+    5 accounts with 820.0 h of work, for 2 salespeople with 1,020.0 h of capacity
+
+    Plan  Move cost  Within  Widest gap  Uneven    Travel  Moved  Overload
+    1          0 km      5%        4.9%  20.0 h  228.0 km      3       0 h
+    2        500 km      5%        4.9%  20.0 h  228.0 km      3       0 h
+
+    """
+  kept = """
+    5 accounts with 820.0 h of work, for 2 salespeople with 1,020.0 h of capacity
+
+    Plan  Move cost  Within  Widest gap  Uneven    Travel  Moved  Overload
+    1          0 km    6.5%        4.9%  20.0 h  228.0 km      3       0 h
+    2        500 km    6.5%        7.3%  30.0 h  214.0 km      2       0 h
+
+    """
+  with_tool(() => {
+    expect run_on(accounts, team, "{two_move_costs} --within 5") == CommandResult { stdout: taken }
+    expect run_on(accounts, team, "{two_move_costs} --within 6.5") == CommandResult { stdout: kept }
+  })
+}
+
+test "a row gives up its overload for a plan that meets its band" with scenarios {
+  accounts = """
+    a1,51.2,6.3,330,,bob,
+    a2,48.5,3.5,230,,ann,
+    a3,51.7,4.4,300,,ann,
+    a4,49.2,3.2,150,,bob,
+    a5,48.7,2.6,70,,ann,
+    a6,48.6,5.3,180,,bob,
+    """
+  team = "ann,51.6,3.4,650,en\nbob,48.8,4.9,650,en"
+  expected = """
+    6 accounts with 1,260.0 h of work, for 2 salespeople with 1,300.0 h of capacity
+
+    Plan  Move cost  Within  Widest gap  Uneven    Travel  Moved  Overload
+    1          0 km      1%        0.0%   0.0 h  120.7 km      3       0 h
+    2        500 km      1%        0.0%   0.0 h  120.7 km      3       0 h
+
+    """
+  with_tool(() => {
+    expect run_on(accounts, team, "{two_move_costs} --within 1")
+      == CommandResult { stdout: expected }
+  })
+}
+
+test "a row gives up its overload even if no plan meets its band" with scenarios {
+  accounts = """
+    a1,50.0,6.1,320,,bob,
+    a2,51.1,5.0,190,,ann,
+    a3,50.3,6.9,290,,ann,
+    a4,50.5,4.5,190,,bob,
+    a5,49.3,5.1,210,,bob,
+    """
+  team = "ann,50.4,7.9,660,en\nbob,51.0,2.6,660,en"
+  expected = """
+    5 accounts with 1,200.0 h of work, for 2 salespeople with 1,320.0 h of capacity
+
+    Plan  Move cost  Within  Widest gap  Uneven    Travel  Moved  Overload
+    1          0 km      1%        1.7%  10.0 h  148.5 km      2       0 h
+    2        500 km      1%        1.7%  10.0 h  148.5 km      2       0 h
+
+    """
+  with_tool(() => {
+    expect run_on(accounts, team, "{two_move_costs} --within 1")
+      == CommandResult { stdout: expected }
+  })
+}
+
+test "a row of an overfull team takes a plan that meets its band with no more overload"
+    with scenarios {
+  accounts = """
+    a1,51.4,8.0,190,,ann,
+    a2,51.1,5.4,240,,bob,
+    a3,49.8,4.0,230,,bob,
+    a4,48.5,2.7,150,,bob,
+    a5,49.1,7.9,50,,ann,
+    """
+  team = "ann,50.7,5.6,390,en\nbob,49.6,6.0,390,en"
+  expected = """
+    5 accounts with 860.0 h of work, for 2 salespeople with 780.0 h of capacity
+
+    Plan  Move cost  Within  Widest gap  Uneven    Travel  Moved  Overload
+    1          0 km      1%        0.0%   0.0 h  148.5 km      2      80 h
+    2        500 km      1%        0.0%   0.0 h  148.5 km      2      80 h
+
+    Overloads, rounded up to whole hours
+    Plan 1: ann 40 h, bob 40 h
+    Plan 2: ann 40 h, bob 40 h
+
+    """
+  with_tool(() => {
+    expect run_on(accounts, team, "{two_move_costs} --within 1")
+      == CommandResult { stdout: expected }
+  })
+}
+
+// The fair shares are 460 h and 230 h, but as floats they're a last digit off.
+test "a gap that equals the band meets it, and --show and --out follow the plan that's taken"
+    with scenarios {
+  accounts = """
+    a1,49.0,8.0,180,,bob,
+    a2,49.1,3.8,130,,ann,
+    a3,50.0,4.2,30,,ann,
+    a4,49.3,3.2,60,,ann,
+    a5,48.5,4.6,80,,bob,
+    a6,49.5,3.9,160,,bob,
+    a7,50.9,4.2,50,,ann,
+    """
+  team = "ann,51.1,4.7,840,\nbob,51.4,5.8,420,"
+  with_tool(() => {
+    output = run_on(accounts, team, "{two_move_costs} --within 0 --show 1 --show 2 --out o").stdout
+    expect output.contains("\n2        500 km      0%        0.0%   0.0 h  235.4 km      3 ")
+
+    first = output.cut_text("Plan 1 by person\n").1 else panic("it's shown")
+    (in_first, in_second) = first.cut_text("\nPlan 2 by person\n")
+    expect in_second == in_first
+
+    sheet = read_file("o") else panic("it's saved")
+    expect sheet.lines()[1..] == [
+      "a1,bob,bob,bob,", "a2,ann,ann,ann,", "a3,ann,ann,ann,", "a4,ann,ann,ann,", "a5,bob,ann,ann,",
+      "a6,bob,ann,ann,", "a7,ann,bob,bob,",
+    ]
+  })
 }

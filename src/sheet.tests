@@ -1,5 +1,9 @@
 import sim
+import server/scenarios {
+  CommandResult, check_all_or_nothing, read_file, read_file_bytes, run_command, write_file,
+}
 import ./goals { choose_goals }
+import ./main { accounts_csv, team_csv, with_tool }
 import ./samples
 import ./study
 
@@ -37,4 +41,37 @@ test "a writer leaves every short plain id as it is" {
       expect writer.take_text() == "{id},{id},\r\n"
     }
   }
+}
+
+test "the saved sheet is marked as UTF-8, and has every account's owner in every plan"
+    with scenarios {
+  expected = """
+    id,owner,plan 1,plan 2,unassignable
+    a,ann,ann,ann,
+    b,zed,ann,bo,
+    c,ann,ann,bo,
+    d,ann,ann,ann,
+    e,bo,,,nobody with capacity speaks eu
+    f,ann,,,"locked to ann, who doesn't speak fr"
+
+    """
+  with_tool(() => {
+    expect run_command("accounts team --within 0 --within 100 --move-cost 0 --out o").exit_code == 0
+    expect read_file_bytes("o") == concat(["\u{feff}", expected.replace("\n", "\r\n")])
+  })
+}
+
+test "the sheet never replaces an input" with scenarios {
+  with_tool(() => {
+    expect run_command("accounts team --out {each("accounts", "./team")}")
+      == CommandResult { exit_code: 2, stderr: "territories: --out would overwrite an input\n" }
+    expect read_file("accounts") == accounts_csv and read_file("team") == team_csv
+  })
+}
+
+test "whatever fails, the sheet is the old one or the new one" with scenarios {
+  with_tool(() => {
+    write_file("o", "last year's")
+    check_all_or_nothing("accounts team --within 5 --move-cost 0 --out o")
+  })
 }
