@@ -1,4 +1,6 @@
 import random
+import server/scenarios { CommandResult }
+import ./main { distant_pair, run_on, with_tool }
 import ./moves { Limit }
 import ./revision { revised }
 import ./sales { Account }
@@ -99,5 +101,75 @@ test "an account's best move is the cheapest for what it mends, of all that are 
         expect prices[(index, best.taker)].is_near(price, 1e-6) and best.rank.0.is_near(price, 1e-6)
       }
     }
+  })
+}
+
+test "a smaller account evens the loads if the cheapest one is too large" with scenarios {
+  accounts = """
+    bank,47.5,5,600,,ann,
+    shop,47,5,300,,ann,
+    mill,47,5,500,,ann,yes
+    port,53,9,800,,bob,
+    """
+  expected = """
+    4 accounts with 2,200.0 h of work, for 2 salespeople with 3,200.0 h of capacity
+
+    Plan  Move cost  Within  Widest gap  Uneven    Travel  Moved  Overload
+    1          0 km     10%        0.0%   0.0 h  114.1 km      1       0 h
+
+    Plan 1 moves 1 account
+    Account  From  To     Hours   Distance  Reason
+    shop     ann   bob  300.0 h  +725.6 km  balance
+
+    """
+  options = "--within 10 --move-cost 0 --moves 1"
+  with_tool(() => {
+    expect run_on(accounts, distant_pair, options) == CommandResult { stdout: expected }
+  })
+}
+
+// Ann has 1,400 h and bob 800 h. The bank is the cheapest to move, but would only swap their loads.
+fn bank_and_shops() -> Text {
+  var accounts = "bank,47.5,5,600,,ann,\n"
+  for number in 1..=80 {
+    accounts.add("a{number},47,5,10,,ann,\nb{number},53,9,10,,bob,\n")
+  }
+
+  accounts
+}
+
+test "each band gets as many small accounts as it needs" with scenarios {
+  expected = """
+    161 accounts with 2,200.0 h of work, for 2 salespeople with 3,200.0 h of capacity
+
+    Plan  Move cost  Within  Widest gap   Uneven    Travel  Moved  Overload
+    1          0 km     20%       20.0%  220.0 h   41.5 km      8       0 h
+    2          0 km     10%       10.0%  110.0 h   77.8 km     19       0 h
+    3          0 km      2%        1.8%   20.0 h  107.5 km     28       0 h
+
+    What each step in fairness costs
+    Plans     Uneven    Travel  Moved  Cost per hour evened
+    1 to 2  -110.0 h  +36.3 km    +11               +726 km
+    2 to 3   -90.0 h  +29.7 km     +9               +726 km
+
+    """
+  options = "--within 20 --within 10 --within 2 --move-cost 0"
+  with_tool(() => {
+    expect run_on(bank_and_shops(), distant_pair, options) == CommandResult { stdout: expected }
+  })
+}
+
+test "small accounts even the loads as far as a limit allows" with scenarios {
+  expected = """
+    161 accounts with 2,200.0 h of work, for 2 salespeople with 3,200.0 h of capacity
+    Move limit: 10, of which 0 forced
+
+    Plan  Move cost  Within  Widest gap   Uneven   Travel  Moved  Overload
+    1          0 km     10%       18.2%  200.0 h  48.1 km     10       0 h
+
+    """
+  options = "--within 10 --move-cost 0 --max-moves 10"
+  with_tool(() => {
+    expect run_on(bank_and_shops(), distant_pair, options) == CommandResult { stdout: expected }
   })
 }

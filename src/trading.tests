@@ -1,4 +1,6 @@
 import random
+import server/scenarios { CommandResult }
+import ./main { run_on, with_tool }
 import ./revision { revised }
 import ./samples { account, key, locked, person }
 
@@ -58,4 +60,52 @@ test "owners only change if that lessens the overtime" (seed: u16) {
   })
 
   expect after == before or overtimes[1] < overtimes[0]
+}
+
+const unequal_pair = "ann,47,5,1600,\nbob,53,9,800,"
+
+test "new accounts are swapped before a key account moves, however little the overtime"
+    with scenarios {
+  accounts = """
+    bank,47,5,1380,,ann,
+    port,53,9,570,,bob,
+    mill,53,9,100,,bob,
+    new1,53,7,140,,,
+    new2,47,3,120,,,
+    """
+  expected = """
+    5 accounts with 2,310.0 h of work, for 2 salespeople with 2,400.0 h of capacity
+    Key accounts: 5, with 2,310.0 h of work
+
+    Plan  Move cost  Within  Widest gap  Uneven   Travel  Moved  Overload
+    1          0 km    100%        2.6%  20.0 h  82.5 km      0       0 h
+
+    Plan 1 moves 0 accounts
+
+    """
+  options = "--key-hours 100 --within 100 --move-cost 0 --moves 1"
+  with_tool(() => {
+    expect run_on(accounts, unequal_pair, options) == CommandResult { stdout: expected }
+  })
+}
+
+test "overload of under 2% doesn't stay if a swap clears it" with scenarios {
+  accounts = """
+    bank,47,5,1380,,ann,yes
+    port,53,9,570,,bob,yes
+    mill,53,9,100,,bob,yes
+    new1,53,7,140,,,
+    new2,47,3,120,,,
+    """
+  expected = """
+    5 accounts with 2,310.0 h of work, for 2 salespeople with 2,400.0 h of capacity
+
+    Plan  Move cost  Within  Widest gap  Uneven   Travel  Moved  Overload
+    1          0 km    100%        2.6%  20.0 h  82.5 km      0       0 h
+
+    """
+  options = "--within 100 --move-cost 0"
+  with_tool(() => {
+    expect run_on(accounts, unequal_pair, options) == CommandResult { stdout: expected }
+  })
 }
