@@ -4,7 +4,7 @@ import ./main { distant_pair, run_on, with_tool }
 import ./moves { Limit }
 import ./revision { revised }
 import ./sales { Account }
-import ./samples { account, held, key, locked, person }
+import ./samples { account, held, key, locked, pair, person }
 
 // Everyone's fair share is 100 h, and the band is 10%.
 fn evened(
@@ -20,33 +20,32 @@ fn evened(
 }
 
 // A locked account for each person.
-fn fixed(hours: [Int]) -> List<Account> {
+fn locked_loads(hours: [Int]) -> List<Account> {
   List.filled_by(hours.size, at => locked(account(0.0, hours[at]), at))
 }
 
-fn pair() -> List<Person> { [person(0.0, 200), person(100.0, 200)] }
-
 test "the cheapest accounts move, until the band is met or the limit is used up" {
-  accounts = [10.0, 40.0, 20.0, 30.0].map(km => held(account(km, 5), 0)) + fixed([100, 80])
-  expect evened(pair(), accounts, [0, 0, 0, 0, 0, 1])[..4] == [0, 1, 0, 1]
-  expect evened(pair(), accounts, [0, 0, 0, 0, 0, 1], 1)[..4] == [0, 1, 0, 0]
-  expect evened(pair(), accounts, [0, 0, 0, 0, 0, 1], 0)[..4] == [0, 0, 0, 0]
+  accounts = [10.0, 40.0, 20.0, 30.0].map(km => held(account(km, 5), 0)) + locked_loads([100, 80])
+  expect evened(pair(200, 200), accounts, [0, 0, 0, 0, 0, 1])[..4] == [0, 1, 0, 1]
+  expect evened(pair(200, 200), accounts, [0, 0, 0, 0, 0, 1], 1)[..4] == [0, 1, 0, 0]
+  expect evened(pair(200, 200), accounts, [0, 0, 0, 0, 0, 1], 0)[..4] == [0, 0, 0, 0]
 }
 
 test "a nearer account that overshoots costs more for what it mends" {
-  accounts = [account(10.0, 35), account(0.0, 10)] + fixed([75, 80])
-  expect evened(pair(), accounts, [0, 0, 0, 1])[..2] == [0, 1]
+  accounts = [account(10.0, 35), account(0.0, 10)] + locked_loads([75, 80])
+  expect evened(pair(200, 200), accounts, [0, 0, 0, 1])[..2] == [0, 1]
 }
 
 test "a miss of a point is left alone, but a wider one is mended all the way" {
   small = List.filled(3, account(0.0, 1))
-  expect evened(pair(), small + fixed([108, 89]), [0, 0, 0, 0, 1])[..3] == [0, 0, 0]
-  expect evened(pair(), small + fixed([109, 88]), [0, 0, 0, 0, 1])[..3] == [1, 1, 0]
+  expect evened(pair(200, 200), small + locked_loads([108, 89]), [0, 0, 0, 0, 1])[..3] == [0, 0, 0]
+  expect evened(pair(200, 200), small + locked_loads([109, 88]), [0, 0, 0, 0, 1])[..3] == [1, 1, 0]
 }
 
 test "the other person may end as far out as they were, but no farther" {
   (hours, owner) = each((30, u32(1)), (31, u32(0)))
-  expect evened(pair(), [account(0.0, hours)] + fixed([120, 85]), [0, 0, 1])[0] == owner
+  expect evened(pair(200, 200), [account(0.0, hours)] + locked_loads([120, 85]), [0, 0, 1])[0]
+    == owner
 }
 
 test "a lock, a key account, a language or overtime stops a move" {
@@ -59,7 +58,7 @@ test "a lock, a key account, a language or overtime stops a move" {
     (account(0.0, 10, "fr"), 90, u32(0)),
   )
   team = [person(0.0, 200, ["fr"]), person(100.0, capacity)]
-  expect evened(team, [offered] + fixed([110, 80]), [0, 0, 1])[0] == owner
+  expect evened(team, [offered] + locked_loads([110, 80]), [0, 0, 1])[0] == owner
 }
 
 // The whole hours by which a load misses the band, if it's one of those that are far off.

@@ -37,10 +37,10 @@ test "overtime stays once the limit is used up" {
 
 test "a new or moved account can still move then, and one that goes back frees a move" {
   team = [person(0.0, 10), person(50.0, 10), person(90.0, 20)]
-  fixed = locked(account(0.0, 10), 0)
-  expect relieved(team, [fixed, account(0.0, 5)], [0, 0], 0) == [0, 1]
-  expect relieved(team, [fixed, held(account(0.0, 5), 2)], [0, 0], 1) == [0, 1]
+  full_load = locked(account(0.0, 10), 0)
+  expect relieved(team, [full_load, account(0.0, 5)], [0, 0], 0) == [0, 1]
+  expect relieved(team, [full_load, held(account(0.0, 5), 2)], [0, 0], 1) == [0, 1]
 
-  accounts = [fixed, held(account(90.0, 5), 2), held(account(50.0, 15), 1)]
+  accounts = [full_load, held(account(90.0, 5), 2), held(account(50.0, 15), 1)]
   expect relieved(team, accounts, [0, 0, 1], 1) == [0, 2, 2]
 }

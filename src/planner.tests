@@ -3,6 +3,7 @@ import tasks
 import ./descent
 import ./earth
 import ./plain
+import ./plain_rules { added_overtime, excesses_of, expect_no_helpful_move }
 import ./samples { account, held, locked, person }
 import ./score
 import ./table { dense_shares }
@@ -360,32 +361,13 @@ test "the shortcuts give a plan that's as good as the one without them" {
   expect scores[0].widest_gap <= goal.within / 100.0 + 1e-5
 }
 
-// Tries every account with every other person, on loads that it adds up itself.
-fn count_helpful_moves(team: [Person], accounts: [Account], owners: [u32]) -> Int {
-  var excess = team.map(member => -member.capacity), count = 0
-  for index, owner in owners {
-    if owner != sales.nobody { excess[owner] += accounts[index].work }
-  }
-
-  for index, owner in owners {
-    for other in 0..team.size {
-      if other == owner or not sales.may_own(team, other, accounts[index]) { continue }
-      work = accounts[index].work
-      after = max(excess[owner] - work, 0) + max(excess[other] + work, 0)
-      if after < max(excess[owner], 0) + max(excess[other], 0) { count += 1 }
-    }
-  }
-
-  count
-}
-
 fn expect_no_needless_overtime(seed: Int, account_count: Size, busiest: F64) {
   var rng = random.new(seed)
   (drawn, accounts) = samples.draw(seed, account_count / rng.between(20, 80), account_count)
   team = samples.tightened(drawn, accounts, busiest)
   plan =
     plan_for(team, accounts, [100.0, 10.0, 2.0][rng.below(3)], [0.0, 30.0, 150.0][rng.below(3)])
-  expect count_helpful_moves(team, accounts, plan.owners) == 0
+  expect_no_helpful_move(team, accounts, plan.owners)
 }
 
 test "a nearly full team has no overtime that moving one account would lessen" (seed: u16) {
@@ -407,12 +389,12 @@ test "a part-timer doesn't keep an account that only a colleague has the capacit
 // Tries each account whose owner has overtime with every colleague, in return for any
 // one of theirs, or for any number of their smallest.
 fn count_helpful_trades(team: [Person], accounts: [Account], plan: Plan) -> Int {
-  excess = List.filled_by(team.size, at => plan.loads[at] - team[at].capacity)
+  excesses = excesses_of(team, accounts, plan.owners)
   var count = 0
   for index, owner in plan.owners {
     work = accounts[index].work
-    if owner == sales.nobody or excess[owner] <= 0 { continue }
-    for other in 0..team.size {
+    if owner == sales.nobody or excesses[owner] <= 0 { continue }
+    for other in 0..u32(team.size) {
       if other == owner or not sales.may_own(team, other, accounts[index]) { continue }
       var theirs = List<Int>()
       for at, one in accounts {
@@ -421,8 +403,7 @@ fn count_helpful_trades(team: [Person], accounts: [Account], plan: Plan) -> Int 
 
       theirs.sort()
       for back in theirs + List.filled_by(theirs.size, at => theirs[..at + 1].sum()) {
-        after = max(excess[owner] - work + back, 0) + max(excess[other] + work - back, 0)
-        count += Int(after < excess[owner] + max(excess[other], 0))
+        count += Int(added_overtime(excesses, owner, other, work - back) < 0)
       }
     }
   }

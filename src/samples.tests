@@ -19,6 +19,11 @@ pub fn person(km: F64, hours: Int, take languages: List<Text> = []) -> Person {
   Person { id: "at {km}", base: at_km(km), capacity: hours * 100, languages: speaking(languages) }
 }
 
+// Two people with these capacities, who are 100 km apart.
+pub fn pair(first_hours: Int, second_hours: Int) -> List<Person> {
+  [person(0.0, first_hours), person(100.0, second_hours)]
+}
+
 pub fn account(km: F64, hours: Int, needs: Str = "") -> Account {
   Account { place: at_km(km), work: hours * 100, language: language(needs) }
 }

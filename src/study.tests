@@ -2,6 +2,9 @@ import random
 import ./goals { choose_goals }
 import ./key_accounts
 import ./moves
+import ./plain_rules {
+  added_overtime, each_single_move, excesses_of, expect_no_helpful_move, is_pinned,
+}
 import ./plan { Plan }
 import ./sales { Account, Person }
 import ./samples
@@ -55,32 +58,6 @@ test "a goal that takes another's plan takes its score too" {
   expect taken > 0
 }
 
-fn overtime_of(team: [Person], accounts: [Account], owners: [u32]) -> Int {
-  var excess = team.map(member => -member.capacity)
-  for index, owner in owners {
-    if owner != sales.nobody { excess[owner] += accounts[index].work }
-  }
-
-  excess.sum(work => max(work, 0))
-}
-
-// Tries every account with every other person, and counts for itself.
-fn expect_rules_of_limit(team: [Person], accounts: [Account], owners: [u32], limit: Int) {
-  expect moves.list(accounts, owners).size <= limit
-  before = overtime_of(team, accounts, owners)
-  var changed = copy owners
-  for index, one in accounts {
-    for other in 0..u32(team.size) {
-      if not sales.may_own(team, other, one) { continue }
-      changed[index] = other
-      expect overtime_of(team, accounts, changed) >= before
-        or moves.list(accounts, changed).size > limit
-    }
-
-    changed[index] = owners[index]
-  }
-}
-
 test "no row passes the limit, or has overtime that a move within it would lessen" (seed: u16) {
   set_time_limit(120s)
   var rng = random.new(seed)
@@ -89,7 +66,7 @@ test "no row passes the limit, or has overtime that a move within it would lesse
   limit = moves.count_forced(team, accounts) + rng.below(8)
   planner = Planner(team, accounts, limit)
   for row in run(planner, choose_goals(planner, [100.0, 5.0], [0.0, 300.0])) {
-    expect_rules_of_limit(team, accounts, row.plan.owners, limit)
+    expect_no_helpful_move(team, accounts, row.plan.owners, limit)
   }
 }
 
@@ -148,18 +125,6 @@ fn draw_row(seed: u16, team_size: Size, account_count: Size, is_limited: Bool) -
   (planner, row)
 }
 
-// Whether it's locked, or is a key account whose present owner may keep it.
-fn is_pinned(team: [Person], one: Account) -> Bool {
-  one.is_locked
-    or (one.is_key and one.incumbent is :person(holder) and sales.may_own(team, holder, one))
-}
-
-// The overtime that two people would gain between them, if the taker got this much more work.
-fn added_overtime(team: [Person], plan: Plan, giver: u32, taker: u32, work: Int) -> Int {
-  (from, to) = (plan.loads[giver] - team[giver].capacity, plan.loads[taker] - team[taker].capacity)
-  max(from - work, 0) + max(to + work, 0) - max(from, 0) - max(to, 0)
-}
-
 // The hours by which someone would be farther outside the row's band, with this much more work.
 fn added_miss(planner: Planner, row: Row, member: u32, work: Int) -> F64 {
   (fair, load) = (planner.shares.fair_hours[member], row.plan.loads[member])
@@ -176,22 +141,16 @@ fn is_far_off(planner: Planner, row: Row, member: u32) -> Bool {
 
 // Tries every account with every other person, by the words of the rule.
 fn expect_no_harmless_move(planner: Planner, row: Row) {
-  (team, accounts) = (planner.team[..], planner.accounts[..])
   has_spare = row.score.moved != planner.limit
-  for index, giver in row.plan.owners {
-    one = accounts[index]
-    if is_pinned(team, one) or (one.is_held_by(giver) and not has_spare) { continue }
-    for taker in 0..u32(team.size) {
-      if taker == giver or not sales.may_own(team, taker, one) { continue }
-      (from, to) =
-        (added_miss(planner, row, giver, -one.work), added_miss(planner, row, taker, one.work))
-      helps = (from < -1e-4 and is_far_off(planner, row, giver))
-        or (to < -1e-4 and is_far_off(planner, row, taker))
-      expect not helps
-        or max(from, to) > 1e-9
-        or added_overtime(team, row.plan, giver, taker, one.work) > 0
-    }
-  }
+  each_single_move(planner.team, planner.accounts, row.plan.owners, move => {
+    (one, giver, taker) = (move.account, move.giver, move.taker)
+    if is_pinned(planner.team, one) or (one.is_held_by(giver) and not has_spare) { return }
+    (from, to) =
+      (added_miss(planner, row, giver, -one.work), added_miss(planner, row, taker, one.work))
+    helps = (from < -1e-4 and is_far_off(planner, row, giver))
+      or (to < -1e-4 and is_far_off(planner, row, taker))
+    expect not helps or max(from, to) > 1e-9 or move.added_overtime > 0
+  })
 }
 
 test "a goal by itself leaves nobody over a point out while a harmless move would help" (
@@ -211,6 +170,7 @@ test "nor does one for a large team, with enough accounts for the shortcuts" {
 
 // Tries every two accounts that are free to move.
 fn expect_no_helpful_swap(team: [Person], accounts: [Account], plan: Plan) {
+  excesses = excesses_of(team, accounts, plan.owners)
   free = List
     .filled_by(accounts.size, at => at)
     .filter(at => plan.owners[at] != sales.nobody and not is_pinned(team, accounts[at]))
@@ -220,7 +180,7 @@ fn expect_no_helpful_swap(team: [Person], accounts: [Account], plan: Plan) {
       if giver == taker or not sales.may_own(team, taker, accounts[first]) { continue }
       if not sales.may_own(team, giver, accounts[second]) { continue }
       work = accounts[first].work - accounts[second].work
-      expect added_overtime(team, plan, giver, taker, work) >= 0
+      expect added_overtime(excesses, giver, taker, work) >= 0
     }
   }
 }

@@ -1,6 +1,7 @@
 import random
 import server/scenarios { CommandResult }
 import ./main { run_on, with_tool }
+import ./plain_rules { excesses_of }
 import ./revision { revised }
 import ./samples { account, key, locked, person }
 
@@ -56,7 +57,7 @@ test "owners only change if that lessens the overtime" (seed: u16) {
   before = Plan(team, accounts, accounts.map(_ => u32(rng.below(team.size))))
   after = traded(team, accounts, before.owners)
   overtimes = [before, after].map(plan => {
-    List.filled_by(team.size, at => max(plan.loads[at] - team[at].capacity, 0)).sum()
+    excesses_of(team, accounts, plan.owners).sum(work => max(work, 0))
   })
 
   expect after == before or overtimes[1] < overtimes[0]
