@@ -3,6 +3,7 @@ import ./atlas { Atlas }
 import ./fairness { Shares }
 import ./idle
 import ./layout { Layout }
+import ./odd_samples { FewAccounts, FewPeople, odd_input }
 import ./plan { Plan }
 import ./planner { Goal, MoveCost, Percent, Planner }
 import ./sales { Account, Person, may_own }
@@ -186,4 +187,18 @@ test "with a tenth more moves than the plain way, a plan meets the band at no mo
   }) else panic("there are two")
 
   expect own.widest_gap <= within / 100.0 + 1e-9 and own.cost(move_km) <= rival.cost(move_km)
+}
+
+// A proposal that broke a rule or the limit would panic in `ration`.
+test "extreme places and sizes give a plan within a limit" (
+  people: FewPeople,
+  odd_accounts: FewAccounts,
+  goal: Goal,
+  extra: u8,
+) {
+  set_time_limit(120s)
+  (team, accounts) = odd_input(people, odd_accounts.repeat(3))
+  planner = Planner(team, accounts, moves.count_forced(team, accounts) + extra % 5)
+  attempt = planner.attempt(goal)
+  expect planner.ration(goal, attempt.plan.owners, attempt.prices).owners.size == accounts.size
 }
