@@ -31,7 +31,7 @@ test "the prices balance the plain table, which matches the fast one" (seed: u16
   expect plain.largest_difference(found, expected) < 0.002
 }
 
-test "it settles without falling back on the slower scaling" {
+test "digests settle without falling back on the slower scaling" {
   (team, accounts) = samples.draw(4, 24, 3000)
   shares = Shares(team, accounts)
   bands = shares.unlocked_bands(shares.bands(team, each(1.0, 0.02)))

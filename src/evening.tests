@@ -2,9 +2,13 @@ import random
 import server/scenarios { CommandResult }
 import ./main { distant_pair, run_on, with_tool }
 import ./moves { Limit }
+import ./plain_rules { each_single_move, is_pinned }
+import ./planner { Planner }
 import ./revision { revised }
+import ./row { Row }
 import ./sales { Account }
 import ./samples { account, held, key, locked, pair, person }
+import ./study { draw_row }
 
 // Everyone's fair share is 100 h, and the band is 10%.
 fn evened(
@@ -24,7 +28,7 @@ fn locked_loads(hours: [Int]) -> List<Account> {
   List.filled_by(hours.size, at => locked(account(0.0, hours[at]), at))
 }
 
-test "the cheapest accounts move, until the band is met or the limit is used up" {
+test "harmless moves go from the cheapest, until the band is met or the limit is used up" {
   accounts = [10.0, 40.0, 20.0, 30.0].map(km => held(account(km, 5), 0)) + locked_loads([100, 80])
   expect evened(pair(200, 200), accounts, [0, 0, 0, 0, 0, 1])[..4] == [0, 1, 0, 1]
   expect evened(pair(200, 200), accounts, [0, 0, 0, 0, 0, 1], 1)[..4] == [0, 1, 0, 0]
@@ -42,13 +46,13 @@ test "a miss of a point is left alone, but a wider one is mended all the way" {
   expect evened(pair(200, 200), small + locked_loads([109, 88]), [0, 0, 0, 0, 1])[..3] == [1, 1, 0]
 }
 
-test "the other person may end as far out as they were, but no farther" {
+test "a harmless move may leave the other person as far out as they were, but no farther" {
   (hours, owner) = each((30, u32(1)), (31, u32(0)))
   expect evened(pair(200, 200), [account(0.0, hours)] + locked_loads([120, 85]), [0, 0, 1])[0]
     == owner
 }
 
-test "a lock, a key account, a language or overtime stops a move" {
+test "a lock, a key account, a language or overtime stops a harmless move" {
   one = account(0.0, 10)
   (offered, capacity, owner) = each(
     (one, 90, u32(1)),
@@ -171,4 +175,47 @@ test "small accounts even the loads as far as a limit allows" with scenarios {
   with_tool(() => {
     expect run_on(bank_and_shops(), distant_pair, options) == CommandResult { stdout: expected }
   })
+}
+
+// The hours by which someone would be farther outside the row's band, with this much more work.
+fn added_miss(planner: Planner, row: Row, member: u32, work: Int) -> F64 {
+  (fair, load) = (planner.shares.fair_hours[member], row.plan.loads[member])
+  misses = [load, load + work].map(
+    total => max((F64(total) / 100.0 - fair).abs() - fair * row.goal.within / 100.0, 0.0)
+  )
+  misses[1] - misses[0]
+}
+
+fn is_far_off(planner: Planner, row: Row, member: u32) -> Bool {
+  (fair, load) = (planner.shares.fair_hours[member], F64(row.plan.loads[member]) / 100.0)
+  (load - fair).abs() > fair * (row.goal.within + 1.0) / 100.0 + 1e-4
+}
+
+// Tries every account with every other person, by the words of the rule.
+fn expect_no_harmless_move(planner: Planner, row: Row) {
+  has_spare = row.score.moved != planner.limit
+  each_single_move(planner.team, planner.accounts, row.plan.owners, move => {
+    (one, giver, taker) = (move.account, move.giver, move.taker)
+    if is_pinned(planner.team, one) or (one.is_held_by(giver) and not has_spare) { return }
+    (from, to) =
+      (added_miss(planner, row, giver, -one.work), added_miss(planner, row, taker, one.work))
+    helps = (from < -1e-4 and is_far_off(planner, row, giver))
+      or (to < -1e-4 and is_far_off(planner, row, taker))
+    expect not helps or max(from, to) > 1e-9 or move.added_overtime > 0
+  })
+}
+
+test "a goal by itself leaves nobody over a point out while a harmless move would help" (
+  seed: u16,
+  is_limited: Bool,
+) {
+  set_time_limit(120s)
+  (planner, row) = draw_row(seed, 2 + seed % 11, [8, 30, 150][seed % 3], is_limited)
+  expect_no_harmless_move(planner, row)
+}
+
+test "no harmless move would help a large team, with enough accounts for the shortcuts" {
+  set_time_limit(120s)
+  (planner, row) = draw_row(u16(each(0..6)), 50, 2600, each(false, true))
+  expect_no_harmless_move(planner, row)
 }

@@ -1,5 +1,6 @@
 import server/scenarios { CommandResult }
 import ./main { distant_pair, run_on, with_tool }
+import ./study { draw_row }
 
 test "an account of 0 hours stays with its owner, or else goes to the nearest who may have it"
     with scenarios {
@@ -52,4 +53,23 @@ test "an account of 0 hours doesn't use up a spare move" with scenarios {
   with_tool(() => {
     expect run_on(accounts, distant_pair, options) == CommandResult { stdout: expected }
   })
+}
+
+test "an account of 0 hours stays if it may, or else goes to the nearest who may have it" (
+  seed: u16,
+  is_limited: Bool,
+) {
+  set_time_limit(120s)
+  (planner, row) = draw_row(seed, 2 + seed % 11, [40, 200, 200, 2100][seed % 4], is_limited)
+  team = planner.team[..]
+  for index, one in planner.accounts {
+    if one.work > 0 { continue }
+    takers = List.filled_by(team.size, at => u32(at)).filter(at => sales.may_own(team, at, one))
+    owner = row.plan.owners[index]
+    if takers.first_where(at => one.is_held_by(at)) is some(holder) {
+      expect owner == holder
+    } else {
+      expect takers.all(at => one.place.km_to(team[at].base) >= one.place.km_to(team[owner].base))
+    }
+  }
 }

@@ -311,3 +311,25 @@ test "a key account that has to move for overtime is listed with that reason" wi
     expect run_on(accounts, "ann,0,0,100,\nbo,0,1,100,", options).stdout.ends_with(listed)
   })
 }
+
+fn owners_by_row(planner: Planner) -> List<List<u32>> {
+  study.run(planner, choose_goals(planner, [100.0, 5.0], [])).map(row => row.plan.owners)
+}
+
+test "with room to spare, key accounts give the plans that locking them would" (seed: u16) {
+  set_time_limit(120s)
+  var rng = random.new(seed)
+  (drawn_team, drawn) = samples.draw(seed, rng.below(6), rng.below(40))
+  team = drawn_team.map(member => Person { ..member, capacity: 1000 * member.capacity })
+  least = rng.below(2000)
+  limit: Int? = if rng.chance(0.5) { moves.count_forced(team, drawn) + rng.below(8) } else { none }
+
+  var marked = copy drawn
+  mark(edit marked, least)
+  edited = drawn.map(one => {
+    may_stay = one.incumbent is :person(holder) and sales.may_own(team, holder, one)
+    Account { ..one, is_locked: one.is_locked or (one.work >= least and may_stay) }
+  })
+
+  expect owners_by_row(Planner(team, marked, limit)) == owners_by_row(Planner(team, edited, limit))
+}

@@ -1,6 +1,13 @@
 // What `--max-moves` promises. The search for a plan within it is tested in rationing.tests.
+import random
 import server/scenarios { CommandResult, read_file, run_command }
+import ./goals { choose_goals }
 import ./main { busy_accounts, busy_team, lopsided_accounts, run_on, with_tool }
+import ./moves
+import ./plain_rules { expect_no_helpful_move }
+import ./planner { Planner }
+import ./samples
+import ./study { run }
 
 test "a limit of 0 outranks capacity, and new and departed owners' accounts still help"
     with scenarios {
@@ -162,4 +169,25 @@ test "one large account may do the work of several small ones" with scenarios {
   with_tool(() => {
     expect run_on(lopsided_accounts, lopsided_team, options) == CommandResult { stdout: expected }
   })
+}
+
+test "no row passes the limit, or has overtime that a move within it would lessen" (seed: u16) {
+  set_time_limit(120s)
+  var rng = random.new(seed)
+  (drawn, accounts) = samples.draw(seed, rng.below(8), rng.below(40))
+  team = samples.tightened(drawn, accounts, [0.7, 0.95, 1.0, 1.2][rng.below(4)])
+  limit = moves.count_forced(team, accounts) + rng.below(8)
+  planner = Planner(team, accounts, limit)
+  for row in run(planner, choose_goals(planner, [100.0, 5.0], [0.0, 300.0])) {
+    expect_no_helpful_move(team, accounts, row.plan.owners, limit)
+  }
+}
+
+test "a limit that no row would pass changes no plan" (seed: u16) {
+  (team, accounts) = samples.draw(seed, 4, 25)
+  free = Planner(team, accounts)
+  goals = choose_goals(free, [], [])
+  rows = run(free, goals)
+  limited = run(Planner(team, accounts, rows.map(row => row.score.moved).max()), goals)
+  expect limited.map(row => row.plan.owners) == rows.map(row => row.plan.owners)
 }

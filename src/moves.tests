@@ -24,7 +24,7 @@ fn reason_for(moved: Account, kept: [Int; 2], fair_hours: [F64; 2] = [50.0, 50.0
   Transfer { account: 0, giver: 0, taker: 1 }.reason(team, accounts, fair_hours, plan)
 }
 
-test "the reason is the first that fits" {
+test "a move's reason is the first that fits" {
   expect reason_for(account(90.0, 10, "fr"), [95, 0]) == :forced
   expect reason_for(account(90.0, 10), [95, 0]) == :overtime
   expect reason_for(account(90.0, 10), [90, 0]) == :nearer
@@ -32,7 +32,7 @@ test "the reason is the first that fits" {
   expect reason_for(account(10.0, 10), [0, 90]) == :other
 }
 
-test "overtime is the team's, and is exact" {
+test "the overtime that explains a move is the team's, and is exact" {
   expect reason_for(account(90.0, 10), [95, 95]) == :nearer
   expect reason_for(Account { ..account(90.0, 0), work: 1001 }, [90, 0]) == :overtime
 }
@@ -42,7 +42,7 @@ test "an account is only nearer if its printed distance is negative" {
   expect reason_for(account(50.02, 10), [45, 45]) == :other
 }
 
-test "a gap has to widen by more than a billionth" {
+test "a move is only for balance if undoing it widens a gap by more than a billionth" {
   expect reason_for(account(10.0, 10), [50, 50], [50.0, 50.0 + 1e-8]) == :other
   expect reason_for(account(10.0, 10), [50, 50], [50.0, 50.0 + 1e-7]) == :balance
   expect reason_for(account(10.0, 0), [0, 0], [0.0, 0.0]) == :other

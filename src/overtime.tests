@@ -1,3 +1,6 @@
+import random
+import ./plain_rules { expect_no_helpful_move }
+import ./planner { plan_for }
 import ./revision { revised }
 import ./samples { account, held, locked, person }
 
@@ -35,7 +38,7 @@ test "overtime stays once the limit is used up" {
   expect relieved(team, accounts, [0, 0, 0], 2) == [0, 1, 1]
 }
 
-test "a new or moved account can still move then, and one that goes back frees a move" {
+test "a new or moved account can move at the limit, and one that goes back frees a move" {
   team = [person(0.0, 10), person(50.0, 10), person(90.0, 20)]
   full_load = locked(account(0.0, 10), 0)
   expect relieved(team, [full_load, account(0.0, 5)], [0, 0], 0) == [0, 1]
@@ -43,4 +46,29 @@ test "a new or moved account can still move then, and one that goes back frees a
 
   accounts = [full_load, held(account(90.0, 5), 2), held(account(50.0, 15), 1)]
   expect relieved(team, accounts, [0, 0, 1], 1) == [0, 2, 2]
+}
+
+fn expect_no_needless_overtime(seed: Int, account_count: Size, busiest: F64) {
+  var rng = random.new(seed)
+  (drawn, accounts) = samples.draw(seed, account_count / rng.between(20, 80), account_count)
+  team = samples.tightened(drawn, accounts, busiest)
+  plan =
+    plan_for(team, accounts, [100.0, 10.0, 2.0][rng.below(3)], [0.0, 30.0, 150.0][rng.below(3)])
+  expect_no_helpful_move(team, accounts, plan.owners)
+}
+
+test "a nearly full team has no overtime that moving one account would lessen" (seed: u16) {
+  set_time_limit(120s)
+  expect_no_needless_overtime(seed, [600, 2500][seed % 2], [0.98, 0.995, 1.0, 1.005, 1.1][seed % 5])
+}
+
+test "no move would lessen overtime when the busy people have only full neighbors" {
+  expect_no_needless_overtime(2, 600, 1.0)
+}
+
+test "a part-timer doesn't keep an account that only a colleague has the capacity for" {
+  team = [person(0.0, 800), person(100.0, 1600)]
+  small = List.filled_by(25, at => held(account(60.0 + F64(at), 40), 1))
+  plan = plan_for(team, small + [held(account(0.0, 1200), 0)], 100.0, each(0.0, 500.0))
+  expect plan.overloads == [0, 0]
 }

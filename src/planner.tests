@@ -1,7 +1,6 @@
 import random
 import tasks
 import ./earth
-import ./plain_rules { added_overtime, excesses_of, expect_no_helpful_move }
 import ./samples { account, held, locked, person }
 import ./score
 import ./table { dense_shares }
@@ -145,66 +144,6 @@ test "the shortcuts give a plan that's as good as the one without them" {
   expect scores[0].cost(goal.move_km) <= 1.002 * scores[1].cost(goal.move_km)
   expect scores[0].overload_hours <= scores[1].overload_hours + team.size  // Each is rounded up.
   expect scores[0].widest_gap <= goal.within / 100.0 + 1e-5
-}
-
-fn expect_no_needless_overtime(seed: Int, account_count: Size, busiest: F64) {
-  var rng = random.new(seed)
-  (drawn, accounts) = samples.draw(seed, account_count / rng.between(20, 80), account_count)
-  team = samples.tightened(drawn, accounts, busiest)
-  plan =
-    plan_for(team, accounts, [100.0, 10.0, 2.0][rng.below(3)], [0.0, 30.0, 150.0][rng.below(3)])
-  expect_no_helpful_move(team, accounts, plan.owners)
-}
-
-test "a nearly full team has no overtime that moving one account would lessen" (seed: u16) {
-  set_time_limit(120s)
-  expect_no_needless_overtime(seed, [600, 2500][seed % 2], [0.98, 0.995, 1.0, 1.005, 1.1][seed % 5])
-}
-
-test "nor does one whose busy people have only full neighbors" {
-  expect_no_needless_overtime(2, 600, 1.0)
-}
-
-test "a part-timer doesn't keep an account that only a colleague has the capacity for" {
-  team = [person(0.0, 800), person(100.0, 1600)]
-  small = List.filled_by(25, at => held(account(60.0 + F64(at), 40), 1))
-  plan = plan_for(team, small + [held(account(0.0, 1200), 0)], 100.0, each(0.0, 500.0))
-  expect plan.overloads == [0, 0]
-}
-
-// Tries each account whose owner has overtime with every colleague, in return for any
-// one of theirs, or for any number of their smallest.
-fn count_helpful_trades(team: [Person], accounts: [Account], plan: Plan) -> Int {
-  excesses = excesses_of(team, accounts, plan.owners)
-  var count = 0
-  for index, owner in plan.owners {
-    work = accounts[index].work
-    if owner == sales.nobody or excesses[owner] <= 0 { continue }
-    for other in 0..u32(team.size) {
-      if other == owner or not sales.may_own(team, other, accounts[index]) { continue }
-      var theirs = List<Int>()
-      for at, one in accounts {
-        if plan.owners[at] == other and sales.may_own(team, owner, one) { theirs.push(one.work) }
-      }
-
-      theirs.sort()
-      for back in theirs + List.filled_by(theirs.size, at => theirs[..at + 1].sum()) {
-        count += Int(added_overtime(excesses, owner, other, work - back) < 0)
-      }
-    }
-  }
-
-  count
-}
-
-test "a small team has no overtime that a trade would lessen" (seed: u16) {
-  var rng = random.new(seed)
-  (drawn, even) = samples.draw(seed, rng.between(2, 16), rng.between(2, 150))
-  accounts =
-    even.map(one => Account { ..one, work: one.work * (if rng.chance(0.05) { 20 } else { 1 }) })
-  team = samples.tightened(drawn, accounts, [0.8, 0.95, 1.0, 1.05][rng.below(4)])
-  plan = plan_for(team, accounts, [100.0, 10.0, 2.0][rng.below(3)], [0.0, 150.0][rng.below(2)])
-  expect count_helpful_trades(team, accounts, plan) == 0
 }
 
 // The rest lets settling.tests and tolerance.tests see what a planner keeps to itself.

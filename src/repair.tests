@@ -51,7 +51,7 @@ test "repair never adds to the total overload" (rows: List<(u8, u8, Bool)>, capa
     <= loads_before.sum(load => max(load - capacity, 0))
 }
 
-test "it makes the same changes as the plain version" (seed: u16, count: u8) {
+test "repair makes the same changes as the plain version" (seed: u16, count: u8) {
   var rng = random.new(seed)
   team_size = rng.between(1, 8)
   usual_hours = 10 * Int(count) / team_size

@@ -1,7 +1,11 @@
 import sim
 import server/scenarios { CommandResult, read_file }
+import ./goals { choose_goals }
 import ./main { run_on, with_tool }
 import ./plan { Plan }
+import ./planner { Planner }
+import ./samples
+import ./study { run }
 
 // A row in whole numbers, whose ties are exact. Its band and its gap are in halves of a point.
 data ModelRow {
@@ -93,7 +97,9 @@ test "rows that fall short change as a plain model says, ties and all" (size: u8
   }
 }
 
-test "a row only gets dearer or less fair to move no key account at all, or for rule 8" (size: u8) {
+test "a row only gets dearer or less fair to move no key account, or to mend a shortfall" (
+  size: u8,
+) {
   for _ in 0..20 {
     models = List.filled_by(1 + size % 7, _ => draw_model_row(has_keys: true))
     for at, row in share_plans(List.filled_by(models.size, at => row_for(at, models[at]))) {
@@ -136,7 +142,7 @@ test "a row doesn't take a dearer plan that only moves fewer key accounts" {
   expect shared_from([(0, 0, 1, 47), (0, 0, 900, 46)]) == [0, 1]
 }
 
-test "a row only gives up a key account for a plan that rule 8 calls for" {
+test "a row only gives up a key account to lose its overload or to meet its band" {
   expect shared_from([(9, 0, 9, 0), (5, 0, 1, 1)]) == [0, 1]
   expect shared_from([(9, 0, 9, 0), (0, 0, 1, 1)]) == [1, 1]
   expect shared_from([(9, 50, 9, 0), (5, 0, 9, 1), (3, 0, 1, 2)]) == [1, 1, 2]
@@ -279,4 +285,43 @@ test "a gap that equals the band meets it, and --show and --out follow the plan 
       "a6,bob,ann,ann,", "a7,ann,bob,bob,",
     ]
   })
+}
+
+fn expect_unbeaten(seed: u16) {
+  (team, accounts) = samples.draw(seed, 4, 25)
+  planner = Planner(team, accounts)
+  rows = run(planner, choose_goals(planner, [], []))
+  for row in rows {
+    own = row.score
+    for rival in rows.map(other => other.score) {
+      // A tie goes to the lowest plan number, though its sum may end in a higher digit.
+      expect rival.cost(row.goal.move_km) >= own.cost(row.goal.move_km) * (1.0 - 1e-15)
+        or rival.overload_hours > own.overload_hours
+        or rival.uneven_hours > own.uneven_hours
+        or rival.widest_gap > own.widest_gap
+    }
+  }
+}
+
+test "no plan is beaten on every count by another that's shown" (seed: u16) {
+  expect_unbeaten(seed)
+}
+
+test "no plan is beaten on every count when costs tie, because people share an office" {
+  expect_unbeaten(each(12485, 25849, 37028, 49924, 58339, 63273, 63573, 63689))
+}
+
+test "a goal that takes another's plan takes its score too" {
+  var taken = 0
+  for seed in 0..10 {
+    (team, accounts) = samples.draw(seed, 4, 25)
+    planner = Planner(team, accounts)
+    for row in run(planner, choose_goals(planner, [], [])) {
+      remade = Plan(team, accounts, row.plan.owners)
+      expect row.score == Score(team, accounts, planner.shares.fair_hours, remade)
+      taken += Int(row.plan.owners != planner.attempt(row.goal).plan.owners)
+    }
+  }
+
+  expect taken > 0
 }

@@ -47,7 +47,7 @@ test "the fractional table matches the plain version" (seed: u16) {
   compare_with_plain(seed)
 }
 
-test "it matches where the bands' edges add up to almost exactly the work" {
+test "the table matches the plain one where the bands' edges add up to almost exactly the work" {
   set_time_limit(120s)
   compare_with_plain(each(5132, 6955))
 }

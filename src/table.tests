@@ -31,7 +31,7 @@ pub fn dense_shares(table: Table, scales: [F32], account_count: Size) -> List<Li
 type TeamSize = Int where 0 <= it <= 40
 type AccountCount = Int where 0 <= it <= 150
 
-test "building and sweeping match the plain version" (
+test "building and sweeping the table match the plain version" (
   seed: u16,
   team_size: TeamSize,
   account_count: AccountCount,
