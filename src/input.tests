@@ -1,6 +1,6 @@
 import sim
 import server/scenarios { CommandResult }
-import ./main { account_header, run_on, team_header, with_tool }
+import ./main { account_header, distant_pair, run_on, team_header, with_tool }
 
 fn team_from(text: Str) -> (List<Person>, Names) {
   var names = Names()
@@ -350,5 +350,74 @@ test "an account's language may be written twice" with scenarios {
   accounts = "a1,50.0,4.0,100,en;EN,ann,\na2,48.0,2.0,100,,ann,\n"
   with_tool(() => {
     expect run_on(accounts, two_people, one_goal) == CommandResult { stdout: two_accounts_report }
+  })
+}
+
+test "a lock may be spelled yes, y, true, t, 1 or on, in either case" with scenarios {
+  accounts = """
+    a1,53,9,10,,ann,yes
+    a2,53,9,10,,ann,Y
+    a3,53,9,10,,ann,true
+    a4,53,9,10,,ann,T
+    a5,53,9,10,,ann,1
+    a6,53,9,10,,ann,On
+    a7,53,9,10,,ann,no
+    a8,53,9,10,,ann,N
+    a9,53,9,10,,ann,FALSE
+    a10,53,9,10,,ann,f
+    a11,53,9,10,,ann,0
+    a12,53,9,10,,ann,off
+    """
+  expected = """
+    12 accounts with 120.0 h of work, for 2 salespeople with 3,200.0 h of capacity
+
+    Plan  Move cost  Within  Widest gap  Uneven    Travel  Moved  Overload
+    1          0 km    100%        0.0%   0.0 h  362.8 km      6       0 h
+
+    Plan 1 moves 6 accounts
+    Account  From  To    Hours   Distance  Reason
+    a7       ann   bob  10.0 h  -725.6 km  nearer
+    a8       ann   bob  10.0 h  -725.6 km  nearer
+    a9       ann   bob  10.0 h  -725.6 km  nearer
+    a10      ann   bob  10.0 h  -725.6 km  nearer
+    a11      ann   bob  10.0 h  -725.6 km  nearer
+    a12      ann   bob  10.0 h  -725.6 km  nearer
+
+    """
+  options = "--within 100 --move-cost 0 --moves 1"
+  with_tool(() => {
+    expect run_on(accounts, distant_pair, options) == CommandResult { stdout: expected }
+  })
+}
+
+test "a file with any other spelling of a lock, or with a repeated id, is refused" with scenarios {
+  (accounts, word) =
+    each(("a1,47,5,10,,ann,x", "locked"), ("a1,47,5,10,,ann,\na1,53,9,10,,bob,", "twice"))
+  with_tool(() => {
+    refused = run_on(accounts, distant_pair, "")
+    expect refused.exit_code == 1 and refused.stdout == "" and refused.stderr.contains(word)
+  })
+}
+
+test "files as a spreadsheet saves them give a plan, even across the date line" with scenarios {
+  accounts = "\u{feff}Owner, ID ,Hours,Locked,Language,Longitude,Latitude\r\n"
+    + "ann,\"Reef, Ltd\",100,,FR,179.6,-17\r\n,,,,,,\r\n bob , Isle ,100.00,,En,-179.5,-17\r\n"
+  team = "Languages,Capacity,Id,Latitude,Longitude\r\n"
+    + "\"EN, fr\",400,ann,-17,-179\r\nen; FR,400,bob,-17,178\r\n"
+  expected = """
+    2 accounts with 200.0 h of work, for 2 salespeople with 800.0 h of capacity
+
+    Plan  Move cost  Within  Widest gap  Uneven    Travel  Moved  Overload
+    1          0 km      2%        0.0%   0.0 h  111.7 km      2       0 h
+
+    Plan 1 moves 2 accounts
+    Account    From  To     Hours   Distance  Reason
+    Reef, Ltd  ann   bob  100.0 h   +21.3 km  balance
+    Isle       bob   ann  100.0 h  -212.7 km  nearer
+
+    """
+  options = "--within 2 --move-cost 0 --moves 1"
+  with_tool(() => {
+    expect run_on(accounts, team, options, headers: ("", "")) == CommandResult { stdout: expected }
   })
 }

@@ -1,7 +1,7 @@
 import random
 import server/scenarios { CommandResult, run_command }
 import ./goals { choose_goals }
-import ./main { lopsided_accounts, run_on, with_tool }
+import ./main { distant_pair, lopsided_accounts, run_on, with_tool }
 import ./plain_rules { each_single_move, expect_no_helpful_move }
 import ./planner { Goal, Planner }
 import ./revision { revised }
@@ -332,4 +332,29 @@ test "with room to spare, key accounts give the plans that locking them would" (
   })
 
   expect owners_by_row(Planner(team, marked, limit)) == owners_by_row(Planner(team, edited, limit))
+}
+
+test "a key account moves for overtime, even if that takes the loads far out of the band"
+    with scenarios {
+  accounts = """
+    bank,47,5,1000,,ann,
+    mill,49,6,700,,ann,
+    port,53,9,500,,bob,
+    """
+  expected = """
+    3 accounts with 2,200.0 h of work, for 2 salespeople with 3,200.0 h of capacity
+    Key accounts: 3, with 2,200.0 h of work
+
+    Plan  Move cost  Within  Widest gap   Uneven    Travel  Moved  Overload
+    1          0 km     10%      140.0%  700.0 h  156.5 km      1       0 h
+
+    Plan 1 moves 1 account
+    Account  From  To     Hours   Distance  Reason
+    mill     ann   bob  700.0 h  +257.2 km  overtime
+
+    """
+  options = "--key-hours 500 --within 10 --move-cost 0 --moves 1"
+  with_tool(() => {
+    expect run_on(accounts, distant_pair, options) == CommandResult { stdout: expected }
+  })
 }

@@ -1,5 +1,5 @@
 import server/scenarios { CommandResult, run_command, write_file }
-import ./main { account_header, with_tool }
+import ./main { account_header, distant_pair, run_on, with_tool }
 
 // Evening out 20 hours sends b and c to bo, which is 0.6 and 0.4 degrees farther.
 test "the overview has the plans, their costs and what's left over" with scenarios {
@@ -67,5 +67,32 @@ test "a plan can be shown person by person" with scenarios {
     expect run_command("accounts team --within 0 --move-cost 0 --show 1").stdout.ends_with(expected)
     expect run_command("accounts team --show 13")
       == CommandResult { exit_code: 2, stderr: "territories: --show must be from 1 to 12\n" }
+  })
+}
+
+test "an account whose lock can't be kept is listed, and counts toward no load" with scenarios {
+  accounts = """
+    a1,47,5,100,,ann,
+    a2,53,9,100,,bob,
+    a3,50,7,70,,zoe,yes
+    a4,50,7,5.5,de,ann,yes
+    """
+  expected = """
+    4 accounts with 275.5 h of work, for 2 salespeople with 3,200.0 h of capacity
+
+    Plan  Move cost  Within  Widest gap  Uneven  Travel  Moved  Overload
+    1          0 km     10%        0.0%   0.0 h  0.0 km      0       0 h
+
+    Unassignable accounts
+    a3  70.0 h  locked to zoe, who isn't on the team
+    a4   5.5 h  locked to ann, who doesn't speak de
+
+    Owners who aren't on the team
+    zoe  1 account
+
+    """
+  options = "--within 10 --move-cost 0"
+  with_tool(() => {
+    expect run_on(accounts, distant_pair, options) == CommandResult { stdout: expected }
   })
 }

@@ -63,7 +63,7 @@ test "the saved sheet is marked as UTF-8, and has every account's owner in every
 
 test "the sheet never replaces an input" with scenarios {
   with_tool(() => {
-    expect run_command("accounts team --out {each("accounts", "./team")}")
+    expect run_command("accounts team --out {each("accounts", "team", "./team")}")
       == CommandResult { exit_code: 2, stderr: "territories: --out would overwrite an input\n" }
     expect read_file("accounts") == accounts_csv and read_file("team") == team_csv
   })
