@@ -5,7 +5,7 @@
 2. An account is only called unassignable if there's really nobody who may have it.
 3. A locked account never goes to anyone else.
 4. If a plan gives me more than my capacity, it says so, in whole hours, and never understates it.
-5. The fast fractional table is the one that plain Sinkhorn scaling gives, within tolerance.
+5. The fast fractional table is the one that plain Sinkhorn scaling gives, within README.md's tolerances.
 6. The travel, balance and moves that are printed for a plan are those of its actual owners.
 7. No plan has overtime that moving one account to an eligible colleague would lessen, unless that
    would take the plan past my limit.

@@ -26,6 +26,13 @@ expect_text out '12       500 km      2%        2.0%'
 expect_text out '11 to 12   -59.0 h   -6.4 km     +8'
 expect_text out 'Bilbao Wind  90.0 h  nobody with capacity speaks es'
 
+# README.md's example prints and saves what it shows.
+expect_exit 0 "$PROGRAM" accounts.csv team.csv --move-cost 500 --moves 3 --out owners.csv
+{ cat out; sed -n 2,4p owners.csv | tr -d '\r'; } > shown
+while IFS= read -r line; do
+  expect_text "$(dirname "$0")/../README.md" "$line"
+done < shown
+
 expect_exit 1 "$PROGRAM" team.csv accounts.csv
 expect_text err "there's no capacity column"
 
