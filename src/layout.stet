@@ -372,6 +372,8 @@ pub fn Layout.new(team: [Person], accounts: [Account], pools: [Pool]) -> Layout 
   by_language =
     Map.of(pools, pool => (pool.language, positions.get(pool.takers) else panic("it was added")))
   patches = joined(by_section)
+
+  // Each group's accounts have lanes, and each pool is part of a group.
   prove every group in groups {
     every index in group.value { has_lane(patches, index) }
   }

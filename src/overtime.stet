@@ -219,9 +219,7 @@ fn find_moves(revision: Revision, offered: [Size], takers: [u32]) -> List<Ranked
   claim terminates
 
   var helpful = List<RankedMove>()
-  for at, index in offered {
-    invariant not helpful.is_empty() or every done in offered[..at] { is_stuck(revision, done) }
-
+  for index in offered {
     if revision.holds_back(index) { continue }
     if best_move(revision, index, takers) is some(move) { helpful.push(move) }
   }

@@ -56,6 +56,8 @@ pub fn Revision.reassign(edit self, index: Size, taker: u32) {
 
   Market { team, accounts, .. } = @market
   charge = moves.Transfer { account: index, giver: @plan.owners[index], taker }.charge(accounts)
+
+  // The count of moves changes by just this account's charge.
   proof moves.count_with_owner(accounts, @plan.owners, index, taker, accounts.size)
   @plan.reassign(team, accounts, index, taker)
   @spare = @spare.map(left => left - charge)

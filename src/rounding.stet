@@ -152,6 +152,7 @@ pub fn Queue.new(
     is_set == any account in small { account == index }
   }
 
+  // A pooled account is unlocked, and is in one of the two lists.
   prove every index: u32 {
     if fairness.is_pooled(shares.pools, index) {
       index < accounts.size
@@ -160,6 +161,7 @@ pub fn Queue.new(
     }
   }
 
+  // Any other assignable account counts as locked.
   prove every index, account in accounts {
     if not sales.counts_as_locked(team, account) and sales.is_assignable(team, account) {
       fairness.is_pooled(shares.pools, index)
@@ -316,6 +318,7 @@ inline fn Rows.add_picks(
   }
 
   for lane, account in block.accounts {
+    // Setting one account's picks leaves room for the others', and doesn't change them.
     invariant @picks.can_hold(team.size - 1)
     invariant every done in 0..lane { @picks.fits(team, accounts, block.accounts[done]) }
     invariant every other: u32 {
@@ -438,6 +441,7 @@ pub fn Queue.round(
   Rows { picks, spots, picked_hours, .. } = take @read_rows(table, team, proof_only(accounts))
   var rounded = Rounded { owners: List.filled(accounts.size, nobody), picks, loads: @locked_work }
   for at, (account, owner) in @locked_owners {
+    // Nobody has an account that they may not own, and the earlier locks are placed.
     invariant are_allowed_so_far(team, accounts, rounded.owners)
     invariant every lock in @locked_owners[..at] {
       is_placed(team, accounts, rounded.owners, lock.0)

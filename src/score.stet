@@ -178,6 +178,7 @@ pub fn Score.new(team: [Person], accounts: [Account], fair_hours: [F64], plan: P
 
   var uneven_hours = 0.0, widest_gap = 0.0
   for person, fair in fair_hours {
+    // So far, the figures are those of the people before this one.
     invariant identical((uneven_hours, widest_gap), balance(plan, fair_hours, person))
 
     excess = to_hours(plan.loads[person]) - fair

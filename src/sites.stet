@@ -181,6 +181,7 @@ pub fn Sites.new(layout: Layout, width_km: F64 = 0.0) -> Sites {
   team_size = layout.bases.size
   var lists = List<SiteList>(), offices = Map<List<Size>, Size>()
   for section, takers in layout.sections {
+    // A later section only adds offices, so the earlier lists' columns stay right.
     invariant are_numbered(offices, team_size) and lists.size == section
 
     lists.push(SiteList(layout.bases, layout.origin, takers, width_km, edit offices))

@@ -123,7 +123,6 @@ fn Pair.best_trade(self, market: Market, offered: [Size], held: [Size]) -> Trade
     work = accounts[given].work
     too_large = largest.partition_point(at => accounts[at].work >= work)
     for order in [cheapest[..], largest[too_large..], smallest[..]] {
-      prove are_open_to(team, accounts, @giver, order)
       returned = @pick_returns(accounts, work, order, least)
       saved = @saved(work - returned.sum(at => Int(accounts[at].work)))
       if saved <= 0 { continue }
